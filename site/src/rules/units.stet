@@ -1,0 +1,81 @@
+// Units and amounts.
+//
+// Every amount is a whole number of grains, so that sums are exact. A grain is a microgram, a
+// nanoliter, or a 600,000th of something that's counted. Each US unit is a multiple of 600 grains,
+// which keeps its thirds, eighths and hundredths whole.
+import json { Json }
+
+pub const one = 600_000
+const teaspoon = 4_929_000
+const ounce = 28_349_400
+
+// Units of one measure always convert. Those of two measures convert only if a product says how.
+pub type Measure =
+  | volume
+  | weight
+  | count
+  | cloves
+  | heads
+  | bunches
+  | stalks
+  | sprigs
+  | slices
+  | sticks
+  | cans
+  | jars
+  | packs
+  | unmeasured
+
+pub table Unit | measure: Measure | grains: Int    | singular: Str | plural: Str {
+  pinch        | :volume          | teaspoon / 16  | "pinch"       | "pinches"
+  tsp          | :volume          | teaspoon       | "tsp"         | "tsp"
+  tbsp         | :volume          | 3 * teaspoon   | "tbsp"        | "tbsp"
+  fl_oz        | :volume          | 6 * teaspoon   | "fl oz"       | "fl oz"
+  cup          | :volume          | 48 * teaspoon  | "cup"         | "cups"
+  pint         | :volume          | 96 * teaspoon  | "pint"        | "pints"
+  quart        | :volume          | 192 * teaspoon | "quart"       | "quarts"
+  gallon       | :volume          | 768 * teaspoon | "gallon"      | "gallons"
+  ml           | :volume          | 1_000_000      | "ml"          | "ml"
+  liter        | :volume          | 1_000_000_000  | "liter"       | "liters"
+  oz           | :weight          | ounce          | "oz"          | "oz"
+  lb           | :weight          | 16 * ounce     | "lb"          | "lb"
+  gram         | :weight          | 1_000_000      | "g"           | "g"
+  kg           | :weight          | 1_000_000_000  | "kg"          | "kg"
+  whole        | :count           | one            | ""            | ""
+  clove        | :cloves          | one            | "clove"       | "cloves"
+  head         | :heads           | one            | "head"        | "heads"
+  bunch        | :bunches         | one            | "bunch"       | "bunches"
+  stalk        | :stalks          | one            | "stalk"       | "stalks"
+  sprig        | :sprigs          | one            | "sprig"       | "sprigs"
+  slice        | :slices          | one            | "slice"       | "slices"
+  stick        | :sticks          | one            | "stick"       | "sticks"
+  can          | :cans            | one            | "can"         | "cans"
+  jar          | :jars            | one            | "jar"         | "jars"
+  pack         | :packs           | one            | "pack"        | "packs"
+  to_taste     | :unmeasured      | 1              | ""            | ""
+}
+
+pub Unit is Json
+
+pub fn Unit.is_metric(self) -> Bool { self is :ml | :liter | :gram | :kg }
+
+// The limit is a metric ton, or a thousand liters. It keeps a week's sums far from overflowing.
+pub type Grains = Int where 1 <= it <= 1_000_000_000_000
+
+// The unit says what the grains measure, and how the amount was written.
+pub data Amount { grains: Grains, unit: Unit }
+pub Amount is Json
+
+// What a recipe asks for when it gives no amount, as in "salt, to taste".
+pub const a_little = Amount { grains: 1, unit: :to_taste }
+
+pub type People = Int where 1 <= it <= 99, "Enter a number of people from 1 to 99."
+
+// Scales an amount from the people that a recipe serves to those who will eat it. A part of a grain
+// is dropped, since rounding up would buy a second onion for seven sevenths of one.
+pub fn scale(grains: Grains, serves: People, eaters: People) -> Int {
+  claim result >= 0
+  claim result * serves <= grains * eaters < (result + 1) * serves
+
+  grains * eaters / serves
+}
