@@ -1,13 +1,14 @@
 // Units and amounts.
 //
-// Every amount is a whole number of grains, so that sums are exact. A grain is a microgram, a
-// nanoliter, or a 600,000th of something that's counted. Each US unit is a multiple of 600 grains,
+// Every amount is a whole number of grains, so that sums are exact. A grain is 1/1,200,000 of a
+// gram, of a milliliter or of something that's counted. Each unit is a multiple of 600 grains,
 // which keeps its thirds, eighths and hundredths whole.
 import json { Json }
 
-pub const one = 600_000
-const teaspoon = 4_929_000
-const ounce = 28_349_400
+pub const one = 1_200_000
+const teaspoon = 5_914_800
+const a_pinch = 369_600  // This is about a sixteenth of a teaspoon.
+const ounce = 34_019_400
 
 // Units of one measure always convert. Those of two measures convert only if a product says how.
 pub type Measure =
@@ -27,7 +28,7 @@ pub type Measure =
   | unmeasured
 
 pub table Unit | measure: Measure | grains: Int    | singular: Str | plural: Str {
-  pinch        | :volume          | teaspoon / 16  | "pinch"       | "pinches"
+  pinch        | :volume          | a_pinch        | "pinch"       | "pinches"
   tsp          | :volume          | teaspoon       | "tsp"         | "tsp"
   tbsp         | :volume          | 3 * teaspoon   | "tbsp"        | "tbsp"
   fl_oz        | :volume          | 6 * teaspoon   | "fl oz"       | "fl oz"
@@ -35,12 +36,12 @@ pub table Unit | measure: Measure | grains: Int    | singular: Str | plural: Str
   pint         | :volume          | 96 * teaspoon  | "pint"        | "pints"
   quart        | :volume          | 192 * teaspoon | "quart"       | "quarts"
   gallon       | :volume          | 768 * teaspoon | "gallon"      | "gallons"
-  ml           | :volume          | 1_000_000      | "ml"          | "ml"
-  liter        | :volume          | 1_000_000_000  | "liter"       | "liters"
+  ml           | :volume          | one            | "ml"          | "ml"
+  liter        | :volume          | 1000 * one     | "liter"       | "liters"
   oz           | :weight          | ounce          | "oz"          | "oz"
   lb           | :weight          | 16 * ounce     | "lb"          | "lb"
-  gram         | :weight          | 1_000_000      | "g"           | "g"
-  kg           | :weight          | 1_000_000_000  | "kg"          | "kg"
+  gram         | :weight          | one            | "g"           | "g"
+  kg           | :weight          | 1000 * one     | "kg"          | "kg"
   whole        | :count           | one            | ""            | ""
   clove        | :cloves          | one            | "clove"       | "cloves"
   head         | :heads           | one            | "head"        | "heads"
@@ -60,7 +61,7 @@ pub Unit is Json
 pub fn Unit.is_metric(self) -> Bool { self is :ml | :liter | :gram | :kg }
 
 // The limit is a metric ton, or a thousand liters. It keeps a week's sums far from overflowing.
-pub type Grains = Int where 1 <= it <= 1_000_000_000_000
+pub type Grains = Int where 1 <= it <= 1_200_000_000_000
 
 // The unit says what the grains measure, and how the amount was written.
 pub data Amount { grains: Grains, unit: Unit }
