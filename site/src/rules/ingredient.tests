@@ -1,0 +1,32 @@
+import ./amount_text { exact_text }
+
+fn parts(line: Str) -> Text {
+  ingredient = read_ingredient(line)
+  "{exact_text(ingredient.amount)} | {ingredient.name}"
+}
+
+test "a line has an amount and a name, and its remarks are left out" {
+  expect parts("2 cups rice") == "2 cups | rice"
+  expect parts("• 3 cloves of garlic, minced") == "3 cloves | garlic"
+  expect parts("- 1 cup (about 4 oz, packed) cheddar") == "1 cup | cheddar"
+  expect parts("2 lb boneless, skinless chicken, cubed") == "2 lb | boneless skinless chicken"
+  expect parts("An onion") == "1 | onion"
+  expect parts("pinch of salt") == "1 pinch | salt"
+  expect parts("8 (6-inch) tortillas") == "8 | tortillas"
+}
+
+test "a line needn't have an amount" {
+  expect parts(each("salt", "salt to taste", "salt, to taste", "a little salt"))
+    == "a little | salt"
+}
+
+test "containers of a stated size count as what's in them" {
+  line = each("2 (15 oz) cans beans, drained", "2 15-ounce cans of beans", "2 cans (15 oz) beans")
+  expect parts(line) == "30 oz | beans"
+  expect parts("4 (6 oz) salmon fillets") == "24 oz | salmon fillets"
+  expect parts("2 cans beans") == "2 cans | beans"
+}
+
+expect read_ingredient("2 cups") fails ReadError.no_name
+expect read_ingredient("0 eggs") fails ReadError.bad_number
+expect read_ingredient("9999 (900 kg) bags rice") fails ReadError.too_large
