@@ -1,0 +1,39 @@
+import ./amount_reading { read_amount }
+import ./amount_text { exact_text }
+import ./ingredient { read_ingredient }
+import ./product { Package }
+
+fn measured(line: Str) -> Measured {
+  bag = Package { size: read_amount("3 lb"), label: "bag", cents: 300 }
+  catalog = Catalog([
+    Product {
+      name: "onions",
+      other_names: ["yellow onion"],
+      equivalents: [read_amount("1"), read_amount("1 cup"), read_amount("6 oz")],
+      packages: [bag],
+    },
+    Product { name: "tomatoes" },
+    Product { name: "diced tomatoes" },
+  ])
+  ingredient = read_ingredient(line)
+  catalog.measure(ingredient.name, ingredient.amount)
+}
+
+test "cups, ounces and counts of one product meet on one line" {
+  found = measured(each("8 tbsp chopped Onion", "3 oz yellow onions", "1/2 large onion"))
+  expect found.key == measured("1 onion").key
+  expect found.name == "onions" and exact_text(found.amount) == "½"
+}
+
+test "a unit that the product doesn't relate keeps its own line and amount" {
+  expect measured("2 slices onion").key != measured("1 onion").key
+  expect exact_text(measured("2 slices onion").amount) == "2 slices"
+}
+
+test "something that isn't in the store merges within a measure" {
+  expect measured("1 cup chopped leeks").key == measured("2 tbsp leek").key
+  expect measured("1 cup leeks").key != measured("2 oz leeks").key
+}
+
+expect measured("1 cup diced tomatoes").key != measured("1 cup tomatoes").key
+expect measured("onion, to taste").key == measured("1 onion").key

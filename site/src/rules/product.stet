@@ -1,0 +1,69 @@
+// What the store sells, and how its units convert.
+import json { Json }
+import ./units { Amount, Grains }
+
+pub table Aisle | title: Str        | emoji: Str {
+  produce       | "Produce"         | "🥬"
+  bakery        | "Bakery"          | "🥖"
+  meat          | "Meat & fish"     | "🥩"
+  dry_goods     | "Pasta & grains"  | "🌾"
+  canned        | "Cans & jars"     | "🥫"
+  spices        | "Oils & spices"   | "🧂"
+  dairy         | "Dairy & eggs"    | "🥛"
+  frozen        | "Frozen"          | "🧊"
+  household     | "Household"       | "🧻"
+  other         | "Everything else" | "🛒"
+}
+
+pub Aisle is Json
+
+pub type Cents = Int where 0 <= it <= 1_000_000
+
+// The label says what it comes in, such as "bag", and is empty for something that's sold loose.
+pub data Package { size: Amount, label: Text, cents: Cents }
+pub Package is Json
+
+// The search for the cheapest packages grows quickly with each size.
+pub const max_package_sizes = 4
+
+pub data Product {
+  name: Text,
+  emoji: Text = "",
+  aisle: Aisle = :other,
+  other_names: List<Text> = [],
+  // Amounts that are all the same quantity, such as 1 onion, 1 cup and 6 oz. The product is added
+  // up in the unit of the first.
+  equivalents: List<Amount> = [],
+  packages: List<Package> = [],
+} where packages.size <= max_package_sizes
+
+pub Product is Json
+
+pub fn Product.picture(self) -> Str {
+  if @emoji.is_empty() { @aisle.emoji } else { @emoji }
+}
+
+pub fn Product.knows(self, amount: Amount) -> Bool {
+  @equivalents.any(known => known.unit.measure == amount.unit.measure)
+}
+
+// Returns an amount in the product's own unit, or else as it is.
+pub fn Product.convert(self, amount: Amount) -> Amount {
+  // No conversion is ever guessed.
+  claim if amount.unit != :to_taste and not @knows(amount) { result == amount }
+
+  // "To taste" is the least that there can be of a package, so that there's some in the house.
+  if amount.unit == :to_taste and @packages.first() is some(package) {
+    return Amount { grains: 1, unit: @by_equivalents(package.size).unit }
+  }
+
+  @by_equivalents(amount)
+}
+
+fn Product.by_equivalents(self, amount: Amount) -> Amount {
+  from =
+    @equivalents.first_where(known => known.unit.measure == amount.unit.measure) else return amount
+  to = @equivalents[0]
+  grains = Grains.of(max(i128(amount.grains) * to.grains / from.grains, 1)) else return amount
+  Amount { grains, unit: to.unit }
+}
