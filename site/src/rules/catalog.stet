@@ -33,6 +33,9 @@ pub fn Catalog.product(self, name: Str) -> Frozen<Product> {
   @find(name) else Frozen.of(Product { name: without_preparation(name) })
 }
 
+// The part of a line's key that all the names of one product share.
+pub fn Catalog.item(self, name: Str) -> Text { name_key(@product(name).name) }
+
 pub fn Catalog.measure(self, name: Str, amount: Amount) -> Measured {
   claim result.key.measure == result.amount.unit.measure
 

@@ -1,6 +1,7 @@
 // What the week's dinners need, and what's at home.
-import ./catalog { Catalog, LineKey, Measured }
-import ./kitchen { Dinner, Kitchen, Recipe, Stock }
+import ./catalog { Catalog, LineKey }
+import ./kitchen { Day, Dinner, Kitchen, Recipe, Stock }
+import ./units { Unit, scale }
 
 // These three define the figures that the claims speak of, straight from what's saved.
 pub spec fn contribution(
@@ -12,7 +13,11 @@ pub spec fn contribution(
   recipe = recipes.get(dinner.recipe_id) else return 0
   recipe.ingredients.sum(ingredient => {
     measured = catalog.measure(ingredient.name, ingredient.amount)
-    if measured.key == key { measured.amount.grains * dinner.eaters / recipe.serves } else { 0 }
+    if measured.key == key {
+      scale(measured.amount.grains, recipe.serves, dinner.eaters)
+    } else {
+      0
+    }
   })
 }
 
@@ -25,4 +30,64 @@ pub spec fn stocked(stocks: [Stock], catalog: Catalog, key: LineKey) -> Int {
     measured = catalog.measure(stock.name, stock.amount)
     if measured.key == key { measured.amount.grains } else { 0 }
   })
+}
+
+// An amount that counts toward one line of the list.
+pub data Entry { key: LineKey, name: Text, unit: Unit, grains: Int, reason: Reason? = none }
+
+// Which dinner asked for an entry, and for how much in the recipe's own unit.
+pub data Reason { day: Day, title: Text, grains: Int, unit: Unit }
+
+pub spec fn total(entries: [Entry], key: LineKey) -> Int {
+  entries.sum(entry => if entry.key == key { entry.grains } else { 0 })
+}
+
+pub fn week_entries(kitchen: Kitchen, catalog: Catalog) -> List<Entry> {
+  claim every key: LineKey { total(result, key) == needed(kitchen, catalog, key) }
+
+  var entries = List<Entry>()
+  for dinner in kitchen.dinners { entries.append(dinner_entries(kitchen, catalog, dinner)) }
+  entries
+}
+
+pub fn dinner_entries(kitchen: Kitchen, catalog: Catalog, dinner: Dinner) -> List<Entry> {
+  claim every key: LineKey {
+    total(result, key) == contribution(kitchen.recipes, catalog, dinner, key)
+  }
+
+  recipe = kitchen.recipe_for(dinner)
+  var entries = List<Entry>()
+  for ingredient in recipe.ingredients {
+    measured = catalog.measure(ingredient.name, ingredient.amount)
+    reason = Reason {
+      day: dinner.day,
+      title: recipe.title,
+      grains: scale(ingredient.amount.grains, recipe.serves, dinner.eaters),
+      unit: ingredient.amount.unit,
+    }
+
+    grains = scale(measured.amount.grains, recipe.serves, dinner.eaters)
+    entries.push(Entry {
+      key: measured.key,
+      name: measured.name,
+      unit: measured.amount.unit,
+      grains,
+      reason,
+    })
+  }
+
+  entries
+}
+
+pub fn stock_entries(stocks: [Stock], catalog: Catalog) -> List<Entry> {
+  claim every key: LineKey { total(result, key) == stocked(stocks, catalog, key) }
+
+  var entries = List<Entry>()
+  for stock in stocks {
+    measured = catalog.measure(stock.name, stock.amount)
+    (unit, grains) = (measured.amount.unit, measured.amount.grains)
+    entries.push(Entry { key: measured.key, name: measured.name, unit, grains })
+  }
+
+  entries
 }

@@ -73,10 +73,12 @@ pub const a_little = Amount { grains: 1, unit: :to_taste }
 pub type People = Int where 1 <= it <= 99, "Enter a number of people from 1 to 99."
 
 // Scales an amount from the people that a recipe serves to those who will eat it. A part of a grain
-// is dropped, since rounding up would buy a second onion for seven sevenths of one.
+// is dropped, since rounding up would buy a second onion for seven sevenths of one. At least
+// a grain is kept, or "to taste" would vanish from a halved recipe.
 pub fn scale(grains: Grains, serves: People, eaters: People) -> Int {
-  claim result >= 0
-  claim result * serves <= grains * eaters < (result + 1) * serves
+  claim result >= 1
+  claim grains * eaters < (result + 1) * serves
+  claim result == 1 or result * serves <= grains * eaters
 
-  grains * eaters / serves
+  max(grains * eaters / serves, 1)
 }

@@ -1,0 +1,171 @@
+// Merges what the dinners need, takes off the pantry, and covers the rest with packages.
+import ./amount_text { handy_unit, is_trace }
+import ./catalog { Catalog, LineKey }
+import ./kitchen { Kitchen }
+import ./needs { Entry, Reason, needed, stock_entries, stocked, total, week_entries }
+import ./packing { Offer, Pick, choose_packages, contents, cost_of, grains_in }
+import ./product { Aisle, Product }
+import ./units { Unit }
+
+// One ingredient in one measure. Its amounts are in grains.
+pub type Line {
+  pub readonly key: LineKey,
+  pub readonly name: Text,
+  pub readonly picture: Text,
+  pub readonly aisle: Aisle,
+  pub readonly unit: Unit,
+  pub readonly reasons: List<Reason>,
+  pub readonly is_staple: Bool,
+  pub readonly needed: Int,
+  pub readonly at_home: Int,
+  pub readonly in_cart: Int,
+  pub readonly picks: List<Pick>,
+  // What to buy if no package is known in this measure. It has no price.
+  pub readonly loose: Int,
+}
+  claim @is_staple or @at_home + contents(@picks) + @loose >= @needed
+  // Nothing is bought that's already at home.
+  claim if @is_staple or @at_home >= @needed { @picks.is_empty() and @loose == 0 }
+
+pub fn Line.to_buy(self) -> Int {
+  claim result == contents(@picks) + @loose
+
+  grains_in(@picks) + @loose
+}
+
+pub fn Line.cents(self) -> Int { cost_of(@picks) }
+
+pub fn Line.is_ticked(self) -> Bool { @in_cart > 0 and @in_cart >= @to_buy() }
+
+// The cart may have more than the list now asks for, if a dinner was dropped after the tick.
+pub fn Line.coming_home(self) -> Int { max(@to_buy(), @in_cart) }
+
+pub fn Line.left_over(self) -> Int { max(@at_home + @coming_home() - @needed, 0) }
+
+data Sources { week: List<Entry>, pantry: List<Entry>, cart: List<Entry>, staples: List<Text> }
+
+// Returns a line for everything that's needed, at home or in the cart.
+pub fn all_lines(kitchen: Kitchen, catalog: Catalog) -> List<Line> {
+  // The pantry and the list together cover every dinner.
+  claim every key: LineKey {
+    stocked(kitchen.pantry, catalog, key) >= needed(kitchen, catalog, key)
+      or staple_items(kitchen, catalog).has(key.item)
+      or any line in result {
+        line.key == key
+          and stocked(kitchen.pantry, catalog, key) + contents(line.picks) + line.loose
+            >= needed(kitchen, catalog, key)
+      }
+  }
+
+  // Each line counts all the amounts that have its key, and no others.
+  claim every line in result {
+    line.needed == needed(kitchen, catalog, line.key)
+      and line.at_home == stocked(kitchen.pantry, catalog, line.key)
+  }
+
+  claim every later in 0..result.size {
+    every earlier in 0..later { result[earlier].key != result[later].key }
+  }
+
+  sources = Sources {
+    week: week_entries(kitchen, catalog),
+    pantry: stock_entries(kitchen.pantry, catalog),
+    cart: stock_entries(kitchen.cart, catalog),
+    staples: staple_items(kitchen, catalog),
+  }
+
+  merge(sources.week + sources.pantry + sources.cart, sources, catalog)
+}
+
+pub fn staple_items(kitchen: Kitchen, catalog: Catalog) -> List<Text> {
+  kitchen.staples.map(name => catalog.item(name))
+}
+
+spec fn is_drawn_from(line: Line, sources: Sources) -> Bool {
+  line.needed == total(sources.week, line.key)
+    and line.at_home == total(sources.pantry, line.key)
+    and line.is_staple == sources.staples.has(line.key.item)
+}
+
+fn merge(entries: [Entry], sources: Sources, catalog: Catalog) -> List<Line> {
+  claim every entry in entries {
+    any line in result { line.key == entry.key }
+  }
+
+  claim every line in result { is_drawn_from(line, sources) }
+  claim every later in 0..result.size {
+    every earlier in 0..later { result[earlier].key != result[later].key }
+  }
+
+  var lines = List<Line>()
+  for entry in entries {
+    if not lines.any(line => line.key == entry.key) {
+      lines.push(line_for(entry, catalog.product(entry.name), sources))
+    }
+  }
+
+  lines
+}
+
+fn line_for(first: Entry, product: Product, sources: Sources) -> Line {
+  claim result.key == first.key and is_drawn_from(result, sources)
+
+  key = first.key
+  (wanted, at_home) = (add_up(sources.week, key), add_up(sources.pantry, key))
+  is_staple = sources.staples.has(key.item)
+  short = if is_staple { 0 } else { wanted - at_home }
+  offers = offers_for(product, key)
+
+  Line {
+    key,
+    name: first.name,
+    picture: product.picture(),
+    aisle: product.aisle,
+    unit: first.unit,
+    reasons: sources.week.filter(entry => entry.key == key).filter_map(entry => entry.reason),
+    is_staple,
+    needed: wanted,
+    at_home,
+    in_cart: add_up(sources.cart, key),
+    picks: choose_packages(offers, short),
+    loose: if offers.is_empty() and short > 0 { round_up(short, first.unit) } else { 0 },
+  }
+}
+
+pub fn add_up(entries: [Entry], key: LineKey) -> Int {
+  claim result == total(entries, key)
+
+  entries.sum(entry => if entry.key == key { entry.grains } else { 0 })
+}
+
+// A package can only cover a line whose measure it converts to.
+fn offers_for(product: Product, key: LineKey) -> List<Offer> {
+  claim every offer in result {
+    product.convert(offer.package.size).unit.measure == key.measure
+      and product.convert(offer.package.size).grains == offer.grains
+  }
+
+  var offers = List<Offer>()
+  for package in product.packages {
+    size = product.convert(package.size)
+    if size.unit.measure == key.measure and not is_trace(size.grains, size.unit) {
+      offers.push(Offer { package, grains: size.grains })
+    }
+  }
+
+  offers
+}
+
+// Rounds up to something that can be asked for, such as a whole leek or a quarter of a pound.
+fn round_up(short: Int, like: Unit) -> Int {
+  claim result >= short
+
+  unit = handy_unit(short, like)
+  step = match unit {
+    :tsp | :tbsp | :cup | :lb => unit.grains / 4
+    :kg | :liter => unit.grains / 100
+    else => unit.grains
+  }
+
+  short.ceil_div(step) * step
+}
