@@ -113,6 +113,8 @@ pub fn Kitchen.remove_dinner(edit self, id: Int) {
   _ = @dinners.remove(at)
 }
 
+pub fn Kitchen.clear_dinners(edit self) { @dinners = [] }
+
 pub fn Kitchen.add_recipe(edit self, take recipe: Recipe) {
   @recipes[@next_id] = recipe
   @next_id += 1

@@ -61,7 +61,9 @@ pub Unit is Json
 pub fn Unit.is_metric(self) -> Bool { self is :ml | :liter | :gram | :kg }
 
 // The limit is a metric ton, or a thousand liters. It keeps a week's sums far from overflowing.
-pub type Grains = Int where 1 <= it <= 1_200_000_000_000
+pub const max_grains = 1_000_000 * one
+
+pub type Grains = Int where 1 <= it <= max_grains
 
 // The unit says what the grains measure, and how the amount was written.
 pub data Amount { grains: Grains, unit: Unit }

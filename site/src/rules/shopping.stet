@@ -1,0 +1,83 @@
+// The list as it's walked through the store.
+import ./kitchen { Extra, Kitchen }
+import ./lines { Line }
+import ./names { name_key }
+import ./product { Aisle }
+
+pub data Section { key aisle: Aisle, lines: List<Line>, extras: List<(Int, Extra)> }
+
+// A line that's no longer needed stays while it's in the cart, so that it can be put back.
+pub fn is_listed(line: Line) -> Bool {
+  not line.picks.is_empty() or line.loose > 0 or line.in_cart > 0
+}
+
+pub fn by_aisle(kitchen: Kitchen, lines: [Line]) -> List<Section> {
+  // Nothing that has to be bought is lost in the sorting.
+  claim every line in lines {
+    not is_listed(line) or any section in result { section.lines.has(line) }
+  }
+
+  aisles = kitchen.aisles()
+  var sections = List<Section>()
+  for at, aisle in aisles {
+    invariant every line in lines {
+      if is_listed(line) and aisles[..at].has(line.aisle) {
+        any section in sections { section.lines.has(line) }
+      }
+    }
+
+    here = lines_in(aisle, lines)
+    extras =
+      kitchen.extras.map((id, extra) => (id, extra)).filter(((_, extra)) => extra.aisle == aisle)
+    if not here.is_empty() or not extras.is_empty() {
+      sections.push(Section { aisle, lines: here, extras })
+    }
+  }
+
+  sections
+}
+
+fn lines_in(aisle: Aisle, lines: [Line]) -> List<Line> {
+  claim every line in lines {
+    if line.aisle == aisle and is_listed(line) { result.has(line) }
+  }
+
+  claim is_permutation(result, lines.filter(line => line.aisle == aisle and is_listed(line)))
+
+  lines
+    .filter(line => line.aisle == aisle and is_listed(line))
+    .sorted_by(line => name_key(line.name))
+}
+
+pub data Totals {
+  items: Int = 0,
+  ticked: Int = 0,
+  unpriced: Int = 0,
+  cents: Int = 0,
+  ticked_cents: Int = 0,
+}
+
+pub fn totals_of(sections: [Section]) -> Totals {
+  var totals = Totals {}
+  for section in sections {
+    for line in section.lines {
+      totals.add(if line.loose > 0 { none } else { line.cents() }, line.is_ticked())
+    }
+
+    for (_, extra) in section.extras { totals.add(extra.cents, extra.is_ticked) }
+  }
+
+  totals
+}
+
+fn Totals.add(edit self, price: Int?, is_ticked: Bool) {
+  @items += 1
+  if is_ticked { @ticked += 1 }
+  cents = price else {
+    @unpriced += 1
+    return
+  }
+
+  @cents += cents
+  if is_ticked { @ticked_cents += cents }
+}
