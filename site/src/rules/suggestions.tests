@@ -1,0 +1,25 @@
+import ./helpers { lines_of, plan, save, small_kitchen }
+
+// The week leaves 6 oz of cheddar and half an onion.
+fn suggested(recipe: [Str], serves: u8 = 4) -> List<Idea> {
+  var kitchen = small_kitchen()
+  kitchen.staples = ["salt", "water"]
+  _ = plan(edit kitchen, ["2 oz cheddar", "1/2 onion"])
+  _ = save(edit kitchen, recipe, serves)
+  suggestions(kitchen, Catalog(kitchen.products), lines_of(kitchen))
+}
+
+test "a recipe is suggested if the leftovers cover more than half of its ingredients" {
+  [idea] =
+    suggested(["1 1/2 cups cheddar", "3 oz onion", "1 leek", "salt"]) else panic("expected one")
+  expect idea.fit == Fit { on_hand: ["cheddar", "onions"], missing: ["leek"] }
+}
+
+test "half isn't mostly, and staples don't count" {
+  expect suggested(["1 oz cheddar", "1 leek", "salt", "1 cup water"]).is_empty()
+}
+
+test "an ingredient counts only if there's enough for all its lines, and for the household" {
+  expect suggested(["4 oz cheddar", "3 oz cheddar", "1/2 onion"]).is_empty()
+  expect suggested(["4 oz cheddar", "1/4 onion"], serves: 2).is_empty()
+}
