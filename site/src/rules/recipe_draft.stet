@@ -1,0 +1,41 @@
+// A recipe as it's typed or pasted into its form.
+import ./amount_reading { explain }
+import ./ingredient { read_ingredient }
+import ./kitchen { Recipe }
+import ./product_draft { Mistake, parts_of }
+import ./units { People }
+
+pub data RecipeDraft {
+  title: Text = "",
+  emoji: Text = "🍲",
+  serves: People? = 4,
+  ingredients: Text = "",
+  method: Text = "",
+}
+
+pub fn draft_of(recipe: Recipe) -> RecipeDraft {
+  RecipeDraft {
+    title: recipe.title,
+    emoji: recipe.emoji,
+    serves: recipe.serves,
+    ingredients: recipe.ingredients.map(ingredient => ingredient.written).join("\n"),
+    method: recipe.method,
+  }
+}
+
+// Leaves out blank lines, and headings such as "For the sauce:".
+pub fn RecipeDraft.ingredient_lines(self) -> List<Text> {
+  parts_of(@ingredients, '\n').filter(line => not line.ends_with(":") or line[0].is_digit())
+}
+
+pub fn RecipeDraft.to_recipe(self) -> Recipe {
+  if @title.is_blank() { fail Mistake { message: "Give the recipe a name." } }
+  serves = @serves else fail Mistake { message: "Say how many it serves." }
+  ingredients = @ingredient_lines().map(line => {
+    read_ingredient(line) catch error { fail Mistake { message: "“{line}”: {explain(error)}" } }
+  })
+
+  if ingredients.is_empty() { fail Mistake { message: "List at least one ingredient." } }
+
+  Recipe { title: @title.trim(), emoji: @emoji, serves, ingredients, method: @method.trim() }
+}
