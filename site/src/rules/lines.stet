@@ -35,6 +35,10 @@ pub fn Line.to_buy(self) -> Int {
 
 pub fn Line.cents(self) -> Int { cost_of(@picks) }
 
+pub fn Line.price(self) -> Int? {
+  if @loose > 0 { none } else { @cents() }
+}
+
 pub fn Line.is_ticked(self) -> Bool { @in_cart > 0 and @in_cart >= @to_buy() }
 
 // The cart may have more than the list now asks for, if a dinner was dropped after the tick.

@@ -60,9 +60,7 @@ pub data Totals {
 pub fn totals_of(sections: [Section]) -> Totals {
   var totals = Totals {}
   for section in sections {
-    for line in section.lines {
-      totals.add(if line.loose > 0 { none } else { line.cents() }, line.is_ticked())
-    }
+    for line in section.lines { totals.add(line.price(), line.is_ticked()) }
 
     for (_, extra) in section.extras { totals.add(extra.cents, extra.is_ticked) }
   }

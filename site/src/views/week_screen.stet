@@ -1,0 +1,115 @@
+import icons { Icon }
+import extra/sortable
+import ../rules/kitchen { Day, Dinner }
+import ../state
+import ./receipt { Receipt }
+import ./stepper { Stepper }
+
+pub view WeekScreen() {
+  <header>
+    <hgroup>
+      <h1>"What's for dinner?"</h1>
+      <p>"Pick the week's recipes, and say how many will eat each one."</p>
+    </hgroup>
+    <div class="row">
+      <span class="muted">"New dinners are for"</span>
+      <Stepper
+        people={state.kitchen.household}
+        subject="for new dinners"
+        on.change={state.change(it => it.household = value)}
+      />
+    </div>
+  </header>
+  <div class="with-aside">
+    <div class="stack">
+      if state.kitchen.is_sample { <SampleNote/> }
+      <Days/>
+    </div>
+    <Receipt/>
+  </div>
+}
+
+view SampleNote() {
+  fn start_fresh() {
+    state.change(it => {
+      it.clear_dinners()
+      it.pantry = []
+      it.cart = []
+      it.is_sample = false
+    })
+
+    state.offer_undo("The week and the pantry are empty.")
+  }
+
+  <div class="sample row">
+    <span class="grow">"This is a sample week and pantry to play with."</span>
+    <button class="small" on.click={start_fresh()}>"Empty them"</button>
+    <button class="small ghost" on.click={state.change(it => it.is_sample = false)}>
+      "Keep them"
+    </button>
+  </div>
+}
+
+// A dinner with all that its row shows.
+data Planned { dinner: Dinner, title: Text, emoji: Text, serves: Int }
+
+fn planned_on(day: Day) -> List<Planned> {
+  state.kitchen.dinners_on(day).map(dinner => {
+    recipe = state.kitchen.recipe_for(dinner)
+    Planned { dinner, title: recipe.title, emoji: recipe.emoji, serves: recipe.serves }
+  })
+}
+
+fn move_dinner(move: sortable.Move<Int>) {
+  state.change(it => it.move_dinner(move.id, Day.all[move.to.list], move.before))
+}
+
+view Days() {
+  live by_day = Day.all.map(day => planned_on(day))
+  live board =
+    sortable.board(@by_day, it => it.dinner.id, it => it.title, on.move: move_dinner(value))
+
+  <div class="paper" tabindex="-1">
+    for at, day in Day.all key day {
+      <div class="day" id={day.name} class.free={@by_day[at].is_empty()}>
+        <h2 aria-label={day.title}>{day.short}</h2>
+        <sortable.Column
+          board={@board}
+          index={at}
+          label="Dinners on {day.title}"
+          by_handle_only={true}
+          class="dinners"
+        >
+          view row(planned) { <DinnerRow planned={planned}/> }
+        </sortable.Column>
+      </div>
+    }
+  </div>
+}
+
+view DinnerRow(planned: Planned) {
+  live subject = "{planned.title} on {planned.dinner.day.title}"
+
+  fn remove(id: Int) {
+    state.change(it => it.remove_dinner(id))
+    state.offer_undo("Removed {@subject}.")
+  }
+
+  <div class="dinner">
+    <span class="plate" aria-hidden="true">{planned.emoji}</span>
+    <div class="grow">
+      <span class="name">{planned.title}</span>
+      if planned.dinner.eaters != planned.serves {
+        <small>"Scaled from {planned.serves} to {planned.dinner.eaters}"</small>
+      }
+    </div>
+    <Stepper
+      people={planned.dinner.eaters}
+      subject="for {@subject}"
+      on.change={state.change(it => it.set_eaters(planned.dinner.id, value))}
+    />
+    <button class="ghost icon" aria-label="Remove {@subject}" on.click={remove(planned.dinner.id)}>
+      <Icon name={icons.x}/>
+    </button>
+  </div>
+}
