@@ -1,4 +1,5 @@
 .sample { padding: 0.6rem 1rem; border-radius: 14px; background: var(--leaf-tint) }
+.sample button:not(.ghost) { background: var(--paper) }
 .sample .grow { min-width: 14rem }
 
 .day {
@@ -15,6 +16,15 @@
 .dinners { grid-area: 1 / 2; min-height: 2.8rem }
 .dinners > :global(li) { padding: 0.2rem 0; border: 0; background: var(--paper); box-shadow: none }
 .dinner { display: flex; flex: 1; align-items: center; gap: 0.6rem; min-width: 0 }
+.add { grid-area: 1 / 3; color: var(--muted-foreground) }
+
+.free .add {
+  z-index: 1;
+  grid-area: 1 / 2;
+  justify-self: start;
+  margin-left: 2.1rem;
+  border: 1px dashed var(--muted-foreground);
+}
 
 @media (max-width: 600px) {
   .day { padding-inline: 0.7rem 0.3rem }

@@ -2,6 +2,7 @@ import icons { Icon }
 import extra/sortable
 import ../rules/kitchen { Day, Dinner }
 import ../state
+import ./ideas { RecipePicker, Suggestions }
 import ./receipt { Receipt }
 import ./stepper { Stepper }
 
@@ -27,6 +28,7 @@ pub view WeekScreen() {
     </div>
     <Receipt/>
   </div>
+  <Suggestions/>
 }
 
 view SampleNote() {
@@ -65,6 +67,7 @@ fn move_dinner(move: sortable.Move<Int>) {
 }
 
 view Days() {
+  var picking_for: Day? = none
   live by_day = Day.all.map(day => planned_on(day))
   live board =
     sortable.board(@by_day, it => it.dinner.id, it => it.title, on.move: move_dinner(value))
@@ -82,9 +85,19 @@ view Days() {
         >
           view row(planned) { <DinnerRow planned={planned}/> }
         </sortable.Column>
+        <button
+          class="ghost add"
+          class.icon={not @by_day[at].is_empty()}
+          aria-label="Add dinner on {day.title}"
+          on.click={@picking_for = day}
+        >
+          <Icon name={icons.plus}/>
+          if @by_day[at].is_empty() { "Add dinner" }
+        </button>
       </div>
     }
   </div>
+  if @picking_for is some(day) { <RecipePicker day={day} on.close={@picking_for = none}/> }
 }
 
 view DinnerRow(planned: Planned) {

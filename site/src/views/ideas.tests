@@ -1,0 +1,34 @@
+import test_tabs { css }
+import ../page_helpers { open, total, two_dinners }
+
+with test_tabs
+
+test "the picker says what each recipe would add, and the total then rises by that" {
+  tab = open("week", two_dinners())
+  tab.click("Add dinner on Friday")
+  expect tab.texts(css(".idea .name")) == ["Melt", "Fondue", "Tart", "Soup"]
+  expect tab.texts(css(".idea .cost")) == ["+$0.00", "+$5.00", "+$0.50", "+$0.50"]
+  tab.type("Search recipes", "fon")
+  tab.click(css(".idea"))
+  expect tab.texts(css("#friday .name")) == ["Fondue"] and total(tab) == "$13.00"
+  expect tab.is_visible("The total leaves out 1 with no price.")
+}
+
+test "a suggestion says what it uses and lacks, and goes once it's planned" {
+  tab = open("week", two_dinners())
+  expect tab.texts(css(".suggestion .name")) == ["Melt"] and tab.is_visible("2 of 3 on hand")
+  expect tab.texts(css(".suggestion p")) == ["Uses onions, cheddar.", "Short of bread."]
+  tab.click("Plan Melt")
+  tab.click("Saturday (free)")
+  expect tab.texts(css("#saturday .name")) == ["Melt"] and tab.count(css(".suggestion")) == 0
+}
+
+test "the household's size sets new dinners and suggestions, but not those already planned" {
+  tab = open("week", two_dinners())
+  tab.click("One more for new dinners")
+  expect tab.count(css(".suggestion")) == 0 and total(tab) == "$8.00"
+  tab.click("Add dinner on Monday")
+  tab.click(css(".idea .name", text: "Melt"))
+  expect tab.value("People for Melt on Monday") == "5"
+    and tab.value("People for Tart on Monday") == "4"
+}
