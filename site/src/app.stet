@@ -3,12 +3,14 @@ import router
 import site
 import widgets/toasts
 import ./state
+import ./views/list_screen { ListScreen }
 import ./views/week_screen { WeekScreen }
 
 const config = site.Config { base: "./" }
 
 table Screen | title: Str {
   week       | "Week"
+  list       | "List"
 }
 
 // The screen is in the query and not the path, so that a reload works on any static host.
@@ -47,6 +49,7 @@ view Page() {
       }
       match @screen {
         :week => <WeekScreen/>
+        :list => <ListScreen/>
       }
     </main>
   </div>
@@ -56,5 +59,6 @@ view Page() {
 view ScreenIcon(shown: Screen) {
   match shown {
     :week => <Icon name={icons.calendar_days}/>
+    :list => <Icon name={icons.list_checks}/>
   }
 }

@@ -2,6 +2,8 @@
 import ./amount_text { exact_text, kitchen_text }
 import ./lines { Line }
 import ./money { dollars }
+import ./needs { Reason }
+import ./shopping { Section }
 import ./packing { Pick }
 import ./product { Package }
 import ./units { Amount, Grains }
@@ -35,3 +37,34 @@ pub fn purchase_text(line: Line) -> Text {
 }
 
 pub fn price_text(cents: Int?) -> Text { cents.map(dollars) else "no price" }
+
+pub fn reason_text(reason: Reason) -> Text {
+  "{kitchen_text(reason.grains, reason.unit)} for {reason.title} ({reason.day.short})"
+}
+
+pub fn balance_text(line: Line) -> Text {
+  "Need {amount_on(line, line.needed)}, have {amount_on(line, line.at_home)}, {amount_on(line, line.left_over())} left over"
+}
+
+pub fn amount_on(line: Line, grains: Int) -> Text {
+  if grains == 0 { "none" } else { kitchen_text(grains, line.unit) }
+}
+
+// Writes what's still to be picked up, for sending to whoever is at the store.
+pub fn list_as_text(sections: [Section]) -> Text {
+  var paragraphs = List<Text>()
+  for section in sections {
+    var rows = List<Text>()
+    for line in section.lines {
+      if not line.is_ticked() { rows.push("- {line.name}: {purchase_text(line)}") }
+    }
+
+    for (_, extra) in section.extras {
+      if not extra.is_ticked { rows.push("- {extra.text}") }
+    }
+
+    if not rows.is_empty() { paragraphs.push("{section.aisle.title}\n{rows.join("\n")}") }
+  }
+
+  paragraphs.join("\n\n")
+}

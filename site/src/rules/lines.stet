@@ -143,7 +143,7 @@ pub fn add_up(entries: [Entry], key: LineKey) -> Int {
 }
 
 // A package can only cover a line whose measure it converts to.
-fn offers_for(product: Product, key: LineKey) -> List<Offer> {
+pub fn offers_for(product: Product, key: LineKey) -> List<Offer> {
   claim every offer in result {
     product.convert(offer.package.size).unit.measure == key.measure
       and product.convert(offer.package.size).grains == offer.grains

@@ -1,8 +1,11 @@
 // The list as it's walked through the store.
 import ./kitchen { Extra, Kitchen }
-import ./lines { Line }
+import ./catalog { Catalog }
+import ./ingredient { read_ingredient }
+import ./packing { choose_packages, cost_of }
+import ./lines { Line, offers_for }
 import ./names { name_key }
-import ./product { Aisle }
+import ./product { Aisle, Cents }
 
 pub data Section { key aisle: Aisle, lines: List<Line>, extras: List<(Int, Extra)> }
 
@@ -78,4 +81,18 @@ fn Totals.add(edit self, price: Int?, is_ticked: Bool) {
 
   @cents += cents
   if is_ticked { @ticked_cents += cents }
+}
+
+// Makes a hand-added item. If the store lists it, it gets that aisle and the price of the cheapest
+// packages that cover it.
+pub fn guess_extra(text: Str, catalog: Catalog) -> Extra {
+  wanted = read_ingredient(text) catch _ { return Extra { text, aisle: :other } }
+  product = catalog.product(wanted.name)
+  measured = catalog.measure(wanted.name, wanted.amount)
+  picks = choose_packages(offers_for(product, measured.key), measured.amount.grains)
+  Extra {
+    text,
+    aisle: product.aisle,
+    cents: if picks.is_empty() { none } else { Cents.of(cost_of(picks)) },
+  }
 }

@@ -1,0 +1,85 @@
+import test_tabs { css }
+import ../page_helpers { open, total, two_dinners }
+
+with test_tabs
+
+test "the list is merged, priced and sorted by aisle, and a line explains itself" {
+  tab = open("list", two_dinners())
+  expect tab.texts(css(".aisle h2")) == ["Produce", "Dairy & eggs"]
+  expect tab.texts(css(".purchase")) == ["3 loose", "1 × 1 lb block"]
+  expect tab.texts(css(".price")) == ["$3.00", "$5.00"] and total(tab) == "$8.00"
+  expect tab.texts(css(".at-home li")) == ["salt"]
+  tab.click("Why onions, 3 loose?")
+  expect tab.texts(css(".why p"))
+    == ["1½ cups for Tart (Mon)", "12 oz for Soup (Tue)", "Need 3½, have 1, ½ left over"]
+}
+
+test "an amount that can't be converted has its own line" {
+  var kitchen = two_dinners()
+  kitchen.add_dinner(4, :friday)
+  tab = open("list", kitchen)
+  expect tab.texts(css(".item .name")) == ["onions", "onions", "cheddar"]
+  expect tab.texts(css(".purchase")) == ["3 loose", "2 slices", "2 × 1 lb block"]
+  expect tab.texts(css(".price")) == ["$3.00", "no price", "$10.00"]
+  expect tab.texts(css(".item .badge")) == ["Can't convert this unit"]
+}
+
+test "ticks are counted and kept, and the copy leaves them out" {
+  tab = open("list", two_dinners())
+  tab.click("onions, 3 loose")
+  tab.reload()
+  expect tab.is_visible("1 of 2 in the cart") and tab.texts(css(".spent")) == ["$3.00"]
+  tab.click("Copy")
+  expect tab.copied() == "Dairy & eggs\n- cheddar: 1 × 1 lb block"
+  tab.click("cheddar, 1 × 1 lb block")
+  expect tab.is_visible("That's everything!")
+  tab.click("onions, 3 loose")
+  expect tab.texts(css(".spent")) == ["$5.00"]
+}
+
+test "a guest who comes after the ticks unticks only what's now short" {
+  tab = open("list", two_dinners())
+  tab.click("onions, 3 loose")
+  tab.click("cheddar, 1 × 1 lb block")
+  tab.click("Week")
+  tab.type("People for Soup on Tuesday", "6")
+  tab.click("List")
+  expect tab.is_checked("cheddar, 1 × 1 lb block")
+  expect not tab.is_checked("onions, 1 × 3 lb bag") and tab.is_visible("3 in the cart")
+}
+
+test "removing dinners leaves hand-added items alone, even of the same ingredient" {
+  tab = open("list", two_dinners())
+  tab.type("Item", "2 onions")
+  tab.press("enter")
+  tab.click("2 onions")
+  tab.click("cheddar, 1 × 1 lb block")
+  expect total(tab) == "$10.00"
+
+  tab.click("Week")
+  tab.click("Remove Soup on Tuesday")
+  tab.click("List")
+  expect tab.texts(css(".purchase")) == ["1 loose", "added by hand", "1 × 8 oz block"]
+
+  tab.click("Week")
+  tab.click("Remove Tart on Monday")
+  tab.click("List")
+  tab.click("cheddar, no longer needed")
+  expect tab.texts(css(".item .name")) == ["2 onions"] and tab.is_checked("2 onions")
+  expect tab.texts(css(".aisle h2")) == ["Produce"] and total(tab) == "$2.00"
+}
+
+test "a hand-added item takes the price and aisle that it's given, once the price makes sense" {
+  tab = open("list", two_dinners())
+  tab.type("Item", "candles")
+  tab.type("Aisle", "Household")
+  tab.type("Price", "cheap")
+  tab.click("Add to the list")
+  expect tab.is_visible("Give a price such as 2.49.") and total(tab) == "$8.00"
+  tab.type("Price", "1.25")
+  tab.click("Add to the list")
+  expect tab.texts(css(".aisle h2")) == ["Produce", "Dairy & eggs", "Household"]
+  expect total(tab) == "$9.25" and tab.value("Price") == ""
+  tab.click("Remove candles")
+  expect total(tab) == "$8.00"
+}
