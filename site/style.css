@@ -11,6 +11,7 @@
   --plate: light-dark(#f4ecd9, #38332b);
   --leaf: light-dark(#2f6b45, #86c79c);
   --leaf-tint: light-dark(#e9f2e4, #1e2b21);
+  --glass: light-dark(#cdbf9f, #6b6252);
   --carrot: light-dark(#e08a2e, #e9a255);
 }
 
@@ -44,7 +45,6 @@ h2, h3, p { margin: 0 }
 .grow { flex: 1; min-width: 0; overflow-wrap: anywhere }
 .grow > small { display: block; color: var(--muted-foreground) }
 .name { display: block; font-weight: 600 }
-.name::first-letter { text-transform: uppercase }
 
 .with-aside {
   display: grid;

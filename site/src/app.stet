@@ -4,6 +4,7 @@ import site
 import widgets/toasts
 import ./state
 import ./views/list_screen { ListScreen }
+import ./views/leftovers_screen { LeftoversScreen }
 import ./views/week_screen { WeekScreen }
 
 const config = site.Config { base: "./" }
@@ -11,6 +12,7 @@ const config = site.Config { base: "./" }
 table Screen | title: Str {
   week       | "Week"
   list       | "List"
+  leftovers  | "Leftovers"
 }
 
 // The screen is in the query and not the path, so that a reload works on any static host.
@@ -50,6 +52,7 @@ view Page() {
       match @screen {
         :week => <WeekScreen/>
         :list => <ListScreen/>
+        :leftovers => <LeftoversScreen/>
       }
     </main>
   </div>
@@ -60,5 +63,6 @@ view ScreenIcon(shown: Screen) {
   match shown {
     :week => <Icon name={icons.calendar_days}/>
     :list => <Icon name={icons.list_checks}/>
+    :leftovers => <Icon name={icons.carrot}/>
   }
 }

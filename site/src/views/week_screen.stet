@@ -3,6 +3,7 @@ import extra/sortable
 import ../rules/kitchen { Day, Dinner }
 import ../state
 import ./ideas { RecipePicker, Suggestions }
+import ./next_week { NextWeekButton }
 import ./receipt { Receipt }
 import ./stepper { Stepper }
 
@@ -19,6 +20,7 @@ pub view WeekScreen() {
         subject="for new dinners"
         on.change={state.change(it => it.household = value)}
       />
+      <NextWeekButton/>
     </div>
   </header>
   <div class="with-aside">
