@@ -5,6 +5,7 @@ import widgets/toasts
 import ./state
 import ./views/list_screen { ListScreen }
 import ./views/leftovers_screen { LeftoversScreen }
+import ./views/pantry_screen { PantryScreen }
 import ./views/week_screen { WeekScreen }
 
 const config = site.Config { base: "./" }
@@ -13,6 +14,7 @@ table Screen | title: Str {
   week       | "Week"
   list       | "List"
   leftovers  | "Leftovers"
+  pantry     | "Pantry"
 }
 
 // The screen is in the query and not the path, so that a reload works on any static host.
@@ -53,6 +55,7 @@ view Page() {
         :week => <WeekScreen/>
         :list => <ListScreen/>
         :leftovers => <LeftoversScreen/>
+        :pantry => <PantryScreen/>
       }
     </main>
   </div>
@@ -64,5 +67,6 @@ view ScreenIcon(shown: Screen) {
     :week => <Icon name={icons.calendar_days}/>
     :list => <Icon name={icons.list_checks}/>
     :leftovers => <Icon name={icons.carrot}/>
+    :pantry => <Icon name={icons.refrigerator}/>
   }
 }

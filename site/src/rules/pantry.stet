@@ -1,4 +1,6 @@
 // Changes to the pantry and the cart.
+import ./amount_reading { read_amount }
+import ./amount_text { handy_unit }
 import ./catalog { Catalog, LineKey }
 import ./kitchen { Kitchen, Stock }
 import ./lines { Line, all_lines }
@@ -13,6 +15,18 @@ pub fn replace_stock(
 ) {
   stocks.retain(stock => catalog.measure(stock.name, stock.amount).key != key)
   stocks.extend(replacement)
+}
+
+// Reads what was typed over a pantry line's amount. A bare number keeps the unit that was shown,
+// and 0 means that it's gone.
+pub fn read_correction(line: Line, typed: Str) -> List<Stock> {
+  if typed.trim().cut(' ').0 == "0" { return [] }
+  var amount = read_amount(typed)
+  if amount.unit == :whole {
+    amount = read_amount("{typed} {handy_unit(line.at_home, line.unit).plural}")
+  }
+
+  [Stock { name: line.name, amount }]
 }
 
 // Returns an amount of a line's ingredient, in as many parts as it takes to hold it.

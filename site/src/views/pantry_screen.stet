@@ -1,0 +1,155 @@
+import icons { Icon }
+import text_search
+import widgets/combobox
+import widgets/toasts
+import ../rules/amount_reading { explain, read_amount }
+import ../rules/line_text { amount_on }
+import ../rules/kitchen { Stock }
+import ../rules/lines { Line }
+import ../rules/names { name_key }
+import ../rules/pantry { read_correction, replace_stock }
+import ../rules/catalog { Catalog }
+import ../state
+
+pub view PantryScreen() {
+  live stocked = state.lines.filter(line => line.at_home > 0).sorted_by(line => name_key(line.name))
+
+  <header>
+    <hgroup>
+      <h1>"Pantry"</h1><p>"What's at home before this week's shopping. It comes off the list."</p>
+    </hgroup>
+  </header>
+  <div class="with-aside">
+    <div class="stack" tabindex="-1">
+      <StockForm/>
+      if @stocked.is_empty() {
+        <p class="empty">
+          "The pantry is empty. Add what you already have, and you won't buy it twice."
+        </p>
+      } else {
+        <ul class="paper bare-list">
+          for line in @stocked key line.key { <StockRow line={line}/> }
+        </ul>
+      }
+    </div>
+    <Staples/>
+  </div>
+}
+
+fn names_like(typed: Str) -> List<Text> {
+  known = Set.of(state.lines.map(line => line.name) + state.kitchen.products.map(it => it.name))
+  var found = List<Text>()
+  for name in known {
+    if found.size < 8 and text_search.contains(name, typed.trim()) { found.push(name) }
+  }
+
+  found
+}
+
+view StockForm() {
+  var name = ""
+  var amount = ""
+  var problem = ""
+
+  fn add() {
+    how_much = read_amount(@amount) catch error {
+      @problem = explain(error)
+      return
+    }
+
+    stock = Stock { name: @name.trim(), amount: how_much }
+    state.change(it => it.pantry.push(stock))
+    state.offer_undo("Added {@amount.trim()} {stock.name}.")
+    @name = ""
+    @amount = ""
+    @problem = ""
+    Window.focus("stock-name")
+  }
+
+  <form class="paper stock-form" on.submit={add()}>
+    <combobox.Combobox
+      id="stock-name"
+      aria-label="Ingredient"
+      placeholder="Ingredient, such as rice"
+      text={@name}
+      options={names_like(@name)}
+      no_options=""
+      on.input={@name = value}
+      on.pick={
+        @name = value
+        Window.focus("stock-amount")
+      }
+    >
+      view row(option) { {option} }
+    </combobox.Combobox>
+    <input
+      id="stock-amount"
+      aria-label="Amount"
+      placeholder="Amount, such as 2 cups"
+      autocomplete="off"
+      value={edit @amount}
+    />
+    <button class="primary" disabled={@name.is_blank()}>"Add"</button>
+    if not @problem.is_empty() { <p class="danger" role="alert">{@problem}</p> }
+  </form>
+}
+
+fn set_stock(line: Line, stocks: [Stock]) {
+  state.change(it => replace_stock(edit it.pantry, Catalog(it.products), line.key, stocks))
+}
+
+view StockRow(line: Line) {
+  fn correct(typed: Str) {
+    stocks = read_correction(line, typed) catch error {
+      toasts.show(explain(error), kind: :error)
+      return
+    }
+
+    set_stock(line, stocks)
+  }
+
+  fn remove() {
+    set_stock(line, [])
+    state.offer_undo("Removed {line.name}.")
+  }
+
+  <li class="stock">
+    <span class="picture" aria-hidden="true">{line.picture}</span>
+    <div class="grow"><span class="name">{line.name}</span><small>{usage_text(line)}</small></div>
+    <input
+      aria-label="Amount of {line.name}"
+      value={amount_on(line, line.at_home)}
+      on.change={correct(value)}
+    />
+    <button class="ghost icon" aria-label="Remove {line.name}" on.click={remove()}>
+      <Icon name={icons.x}/>
+    </button>
+  </li>
+}
+
+fn usage_text(line: Line) -> Text {
+  if line.needed > 0 { return "This week needs {amount_on(line, line.needed)}" }
+  other = state.lines.first_where(it => it.key.item == line.key.item and it.needed > 0)
+    else return "Not used this week"
+  "Can't convert this to the {amount_on(other, other.needed)} needed"
+}
+
+fn as_option(name: Str) -> combobox.Option { combobox.Option { value: name, label: name } }
+
+view Staples() {
+  var search = ""
+
+  <div class="paper stack staples">
+    <h2>"Always on hand"</h2>
+    <p class="muted">"These count as never running out, so no recipe puts them on the list."</p>
+    <combobox.MultiSelect
+      aria-label="Staples"
+      allows_custom={true}
+      no_options=""
+      chosen={state.kitchen.staples.map(name => as_option(name))}
+      options={names_like(@search).map(name => as_option(name))}
+      on.search={@search = value}
+      on.change={state.change(it => it.staples = value.map(option => option.value))}
+    />
+  </div>
+}

@@ -1,0 +1,61 @@
+import test_tabs { BrowserTab, css }
+import ../page_helpers { open, total, two_dinners }
+
+with test_tabs
+
+fn add(tab: BrowserTab, name: Str, amount: Str) {
+  tab.type("Ingredient", name)
+  tab.type("Amount", amount)
+  tab.press("enter")
+}
+
+test "amounts in different units add up, and come off the list" {
+  tab = open("pantry", two_dinners())
+  add(tab, "Cheddar", "2 cups")
+  add(tab, "cheddar", "2 oz")
+  expect tab.value("Amount of cheddar") == "10 oz"
+  expect tab.texts(css(".stock small")) == ["This week needs 10 oz", "This week needs 3½"]
+  tab.click("List")
+  expect tab.texts(css(".item .name")) == ["onions"] and total(tab) == "$3.00"
+}
+
+test "an amount that can't be converted covers nothing, and says so" {
+  tab = open("pantry", two_dinners())
+  add(tab, "cheddar", "40 slices")
+  expect tab.is_visible("Can't convert this to the 10 oz needed")
+  tab.click("List")
+  expect total(tab) == "$8.00"
+}
+
+test "an amount is needed, and the name is kept meanwhile" {
+  tab = open("pantry", two_dinners())
+  add(tab, "cheddar", "lots")
+  expect tab.is_visible("Give an amount, such as 3, 2 cups or 8 oz.")
+  expect tab.value("Ingredient") == "cheddar" and tab.count(css(".stock")) == 1
+}
+
+test "an amount can be corrected in place, where a bare number keeps the unit" {
+  tab = open("pantry", two_dinners())
+  add(tab, "cheddar", "1 cup")
+  for (typed, shown) in [("3", "3 oz"), ("1/2 cup", "2 oz"), ("some", "2 oz")] {
+    tab.type("Amount of cheddar", typed)
+    tab.press("enter")
+    expect tab.value("Amount of cheddar") == shown
+  }
+
+  tab.type("Amount of cheddar", "0 oz")
+  tab.press("enter")
+  tab.click("Remove onions")
+  expect tab.count(css(".stock")) == 0
+  tab.click("List")
+  expect total(tab) == "$8.50"
+}
+
+test "a staple stays off the list" {
+  tab = open("pantry", two_dinners())
+  tab.type("Staples", "cheddar")
+  tab.press("enter")
+  tab.click("Remove: salt")
+  tab.click("List")
+  expect tab.texts(css(".item .name")) == ["onions", "salt"]
+}
