@@ -59,6 +59,7 @@ h2, h3, p { margin: 0 }
   gap: 0.75rem;
 }
 
+dialog.medium { width: min(36rem, 100vw - 1rem); max-width: none }
 dialog.roomy { width: min(56rem, 100vw - 1rem); max-width: none }
 
 @media (max-width: 900px) {

@@ -1,11 +1,13 @@
 import icons { Icon }
 import router
 import site
+import widgets/dialog
 import widgets/toasts
 import ./state
 import ./views/list_screen { ListScreen }
 import ./views/leftovers_screen { LeftoversScreen }
 import ./views/pantry_screen { PantryScreen }
+import ./views/recipes_screen { RecipesScreen }
 import ./views/week_screen { WeekScreen }
 
 const config = site.Config { base: "./" }
@@ -15,6 +17,7 @@ table Screen | title: Str {
   list       | "List"
   leftovers  | "Leftovers"
   pantry     | "Pantry"
+  recipes    | "Recipes"
 }
 
 // The screen is in the query and not the path, so that a reload works on any static host.
@@ -56,9 +59,11 @@ view Page() {
         :list => <ListScreen/>
         :leftovers => <LeftoversScreen/>
         :pantry => <PantryScreen/>
+        :recipes => <RecipesScreen/>
       }
     </main>
   </div>
+  <dialog.ConfirmDialog/>
   <toasts.ToastList/>
 }
 
@@ -68,5 +73,6 @@ view ScreenIcon(shown: Screen) {
     :list => <Icon name={icons.list_checks}/>
     :leftovers => <Icon name={icons.carrot}/>
     :pantry => <Icon name={icons.refrigerator}/>
+    :recipes => <Icon name={icons.book_open}/>
   }
 }

@@ -22,7 +22,8 @@ pub live totals = totals_of(@sections)
 pub live can_undo = @history.can_undo()
 pub live is_unreadable = @saved.is_unreadable
 
-pub fn change<E>(make_change: pure fn(edit Kitchen) fails E) fails E {
+// Saves a change as one step of Undo. If it changes anything, its notice is shown.
+pub fn change<E>(make_change: pure fn(edit Kitchen) fails E, notice: Str = "") fails E {
   before = @saved.change(it => {
     unchanged = copy it
     make_change(edit it)
@@ -32,11 +33,11 @@ pub fn change<E>(make_change: pure fn(edit Kitchen) fails E) fails E {
   if before == @kitchen { return }
   offer_undo.stop()
   @history.record(before)
+  if not notice.is_empty() { offer_undo(notice) }
 }
 
-// Tells of the change that was just made. The notice goes at the next one, so that its button can't
-// undo something else.
-pub action offer_undo(message: Text) {
+// A notice goes at the next change, so that its button can't undo something else.
+action offer_undo(message: Text) {
   restart if running
 
   if await toasts.show_with_button(message, "Undo") { step_back() }

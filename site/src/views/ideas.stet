@@ -111,8 +111,7 @@ pub view PlanMenu(recipe_id: Int, title: Str) {
 }
 
 fn plan(recipe_id: Int, title: Str, day: Day) {
-  state.change(it => it.add_dinner(recipe_id, day))
-  state.offer_undo("Planned {title} for {day.title}.")
+  state.change(it => it.add_dinner(recipe_id, day), notice: "Planned {title} for {day.title}.")
 }
 
 fn on_hand_text(idea: Idea) -> Text { "{idea.fit.on_hand.size} of {idea.fit.size()} on hand" }

@@ -77,6 +77,5 @@ pub view ExtraRow(id: Int, extra: Extra) {
 }
 
 fn remove_extra(id: Int, text: Str) {
-  state.change(it => it.remove_extra(id))
-  state.offer_undo("Removed {text}.")
+  state.change(it => it.remove_extra(id), notice: "Removed {text}.")
 }

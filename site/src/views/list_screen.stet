@@ -98,8 +98,7 @@ view ExtraForm() {
     var extra = guess_extra(@text.trim(), state.catalog)
     if cents is not none { extra.cents = cents }
     if @aisle is some(chosen) { extra.aisle = chosen }
-    state.change(it => it.add_extra(extra))
-    state.offer_undo("Added {extra.text} to {extra.aisle.title}.")
+    state.change(it => it.add_extra(extra), notice: "Added {extra.text} to {extra.aisle.title}.")
     @text = ""
     @price = ""
     @aisle = none

@@ -19,8 +19,7 @@ view NextWeekDialog(on.close) {
   live unticked = state.totals.items - state.totals.ticked
 
   fn finish(bought_all: Bool) {
-    state.change(it => finish_week(edit it, bought_all))
-    state.offer_undo("The leftovers are in the pantry.")
+    state.change(it => finish_week(edit it, bought_all), notice: "The leftovers are in the pantry.")
     on.close()
   }
 

@@ -58,8 +58,7 @@ view StockForm() {
     }
 
     stock = Stock { name: @name.trim(), amount: how_much }
-    state.change(it => it.pantry.push(stock))
-    state.offer_undo("Added {@amount.trim()} {stock.name}.")
+    state.change(it => it.pantry.push(stock), notice: "Added {@amount.trim()} {stock.name}.")
     @name = ""
     @amount = ""
     @problem = ""
@@ -94,8 +93,11 @@ view StockForm() {
   </form>
 }
 
-fn set_stock(line: Line, stocks: [Stock]) {
-  state.change(it => replace_stock(edit it.pantry, Catalog(it.products), line.key, stocks))
+fn set_stock(line: Line, stocks: [Stock], notice: Str = "") {
+  state.change(
+    it => replace_stock(edit it.pantry, Catalog(it.products), line.key, stocks),
+    notice: notice,
+  )
 }
 
 view StockRow(line: Line) {
@@ -108,10 +110,7 @@ view StockRow(line: Line) {
     set_stock(line, stocks)
   }
 
-  fn remove() {
-    set_stock(line, [])
-    state.offer_undo("Removed {line.name}.")
-  }
+  fn remove() { set_stock(line, [], notice: "Removed {line.name}.") }
 
   <li class="stock">
     <span class="picture" aria-hidden="true">{line.picture}</span>

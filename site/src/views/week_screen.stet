@@ -35,14 +35,15 @@ pub view WeekScreen() {
 
 view SampleNote() {
   fn start_fresh() {
-    state.change(it => {
-      it.clear_dinners()
-      it.pantry = []
-      it.cart = []
-      it.is_sample = false
-    })
-
-    state.offer_undo("The week and the pantry are empty.")
+    state.change(
+      it => {
+        it.clear_dinners()
+        it.pantry = []
+        it.cart = []
+        it.is_sample = false
+      },
+      notice: "The week and the pantry are empty.",
+    )
   }
 
   <div class="sample row">
@@ -106,8 +107,7 @@ view DinnerRow(planned: Planned) {
   live subject = "{planned.title} on {planned.dinner.day.title}"
 
   fn remove(id: Int) {
-    state.change(it => it.remove_dinner(id))
-    state.offer_undo("Removed {@subject}.")
+    state.change(it => it.remove_dinner(id), notice: "Removed {@subject}.")
   }
 
   <div class="dinner">

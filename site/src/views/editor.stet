@@ -1,0 +1,52 @@
+import icons { Icon }
+import widgets/dialog
+
+// A form in a dialog, which asks before it throws away what was typed.
+pub view Editor(
+  title: Str,
+  is_changed: Bool,
+  can_delete: Bool,
+  problem: Str,
+  on.save,
+  on.delete,
+  on.close,
+  children: view(),
+  is_roomy: Bool = false,
+) {
+  action leave() {
+    skip if running
+
+    if is_changed {
+      is_sure = await dialog.confirm(
+        "Discard your changes?",
+        accept: "Discard",
+        decline: "Keep editing",
+        is_destructive: true,
+      )
+      if not is_sure { return }
+    }
+
+    await on.close()
+  }
+
+  <dialog.Dialog
+    class={if is_roomy { "roomy" } else { "medium" }}
+    aria-label={title}
+    on.close={leave()}
+  >
+    <form on.submit={on.save()}>
+      <h2>{title}</h2>
+      children()
+      if not problem.is_empty() { <p class="alert danger" role="alert">{problem}</p> }
+      <footer>
+        if can_delete {
+          <button type="button" class="ghost danger delete" on.click={on.delete()}>
+            <Icon name={icons.trash}/>"Delete"
+          </button>
+        }
+        <button type="button" on.click={leave()}>"Cancel"</button>
+        <button class="primary">"Save"</button>
+      </footer>
+    </form>
+  </dialog.Dialog>
+}
