@@ -7,7 +7,9 @@ import ./state
 import ./views/list_screen { ListScreen }
 import ./views/leftovers_screen { LeftoversScreen }
 import ./views/pantry_screen { PantryScreen }
+import ./views/product_editor { ProductEditor }
 import ./views/recipes_screen { RecipesScreen }
+import ./views/store_screen { StoreScreen }
 import ./views/week_screen { WeekScreen }
 
 const config = site.Config { base: "./" }
@@ -18,6 +20,7 @@ table Screen | title: Str {
   leftovers  | "Leftovers"
   pantry     | "Pantry"
   recipes    | "Recipes"
+  store      | "Store"
 }
 
 // The screen is in the query and not the path, so that a reload works on any static host.
@@ -60,9 +63,11 @@ view Page() {
         :leftovers => <LeftoversScreen/>
         :pantry => <PantryScreen/>
         :recipes => <RecipesScreen/>
+        :store => <StoreScreen/>
       }
     </main>
   </div>
+  <ProductEditor/>
   <dialog.ConfirmDialog/>
   <toasts.ToastList/>
 }
@@ -74,5 +79,6 @@ view ScreenIcon(shown: Screen) {
     :leftovers => <Icon name={icons.carrot}/>
     :pantry => <Icon name={icons.refrigerator}/>
     :recipes => <Icon name={icons.book_open}/>
+    :store => <Icon name={icons.store}/>
   }
 }

@@ -4,6 +4,7 @@ import ../rules/line_text { amount_on, balance_text, price_text, purchase_text, 
 import ../rules/lines { Line }
 import ../rules/pantry { tick }
 import ../state
+import ./product_editor { edit_product }
 
 pub view LineRow(line: Line) {
   var is_open = false
@@ -39,6 +40,9 @@ pub view LineRow(line: Line) {
       <div class="why">
         for at, reason in line.reasons key at { <p>{reason_text(reason)}</p> }
         <p><strong>{balance_text(line)}</strong></p>
+        <button class="link screen-only" on.click={edit_product(line.name)}>
+          "Edit packages and units"
+        </button>
       </div>
     }
   </li>

@@ -1,0 +1,56 @@
+import test_tabs { css }
+import ../page_helpers { open, total, two_dinners }
+
+with test_tabs
+
+test "a new price changes which packages are chosen" {
+  tab = open("store", two_dinners())
+  tab.click("Edit cheddar")
+  tab.type("Price 1", "2.25")
+  tab.click("Save")
+  expect tab.texts(css(".offers"))
+    == ["8 oz block for $2.25, 1 lb block for $5.00", "1 for $1.00, 3 lb bag for $3.50"]
+  tab.click("List")
+  expect tab.texts(css(".purchase")) == ["3 loose", "2 × 8 oz block"] and total(tab) == "$7.50"
+}
+
+test "teaching it a conversion joins two lines" {
+  var kitchen = two_dinners()
+  kitchen.add_dinner(4, :friday)
+  tab = open("list", kitchen)
+  tab.click("Why onions, 2 slices?")
+  tab.click("Edit packages and units")
+  tab.type("Conversion", "1 = 1 cup = 6 oz = 2 slices")
+  tab.click("Remove size 2")
+  tab.click("Save")
+  expect tab.texts(css(".purchase")) == ["4 loose", "2 × 1 lb block"]
+}
+
+test "a product that's refused keeps its form open, and changes nothing" {
+  tab = open("store", two_dinners())
+  tab.click("New product")
+  tab.type("Name", "Onion")
+  tab.type("Size 1", "1 lb")
+  tab.click("Save")
+  expect tab.is_visible("Give a price such as 2.49.")
+  tab.type("Price 1", "1")
+  tab.click("Save")
+  expect tab.is_visible("“Onion” already means onions.") and tab.count(css(".offers")) == 2
+}
+
+test "a deleted product is still shopped for, without a price" {
+  tab = open("store", two_dinners())
+  tab.click("Edit cheddar")
+  tab.click("Delete")
+  tab.click("List")
+  expect tab.texts(css(".purchase")) == ["3 loose", "1 cup", "6 oz"] and total(tab) == "$3.00"
+}
+
+test "the list follows the route through the aisles" {
+  tab = open("store", two_dinners())
+  tab.press_in("Move Dairy & eggs", "space")
+  for _ in 0..6 { tab.press("up") }
+  tab.press("space")
+  tab.click("List")
+  expect tab.texts(css(".aisle h2")) == ["Dairy & eggs", "Produce"]
+}
