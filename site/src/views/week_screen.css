@@ -16,6 +16,8 @@
 .dinners { grid-area: 1 / 2; min-height: 2.8rem }
 .dinners > :global(li) { padding: 0.2rem 0; border: 0; background: var(--paper); box-shadow: none }
 .dinner { display: flex; flex: 1; align-items: center; gap: 0.6rem; min-width: 0 }
+.name { text-align: start; white-space: normal }
+.name:hover { text-decoration: underline }
 .add { grid-area: 1 / 3; color: var(--muted-foreground) }
 
 .free .add {

@@ -2,6 +2,7 @@ import icons { Icon }
 import extra/sortable
 import ../rules/kitchen { Day, Dinner }
 import ../state
+import ./cooking_card { CookingCard }
 import ./ideas { RecipePicker, Suggestions }
 import ./next_week { NextWeekButton }
 import ./receipt { Receipt }
@@ -104,6 +105,7 @@ view Days() {
 }
 
 view DinnerRow(planned: Planned) {
+  var is_open = false
   live subject = "{planned.title} on {planned.dinner.day.title}"
 
   fn remove(id: Int) {
@@ -113,7 +115,7 @@ view DinnerRow(planned: Planned) {
   <div class="dinner">
     <span class="plate" aria-hidden="true">{planned.emoji}</span>
     <div class="grow">
-      <span class="name">{planned.title}</span>
+      <button class="plain name" on.click={@is_open = true}>{planned.title}</button>
       if planned.dinner.eaters != planned.serves {
         <small>"Scaled from {planned.serves} to {planned.dinner.eaters}"</small>
       }
@@ -127,4 +129,7 @@ view DinnerRow(planned: Planned) {
       <Icon name={icons.x}/>
     </button>
   </div>
+  if @is_open {
+    <CookingCard dinner={planned.dinner} on.close={@is_open = false}/>
+  }
 }

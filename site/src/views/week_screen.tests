@@ -41,3 +41,10 @@ test "a dinner can be dragged to another day" {
   expect tab.texts(css("#thursday .name")) == ["Tart"] and tab.count(css("#monday .name")) == 0
   expect total(tab) == "$8.00"
 }
+
+test "a dinner opens as a recipe that's scaled to its eaters" {
+  tab = open("week", two_dinners())
+  tab.type("People for Tart on Monday", "6")
+  tab.click("Tart")
+  expect tab.texts(css(".scaled li")) == ["2¼ cups chopped onion", "1½ cups cheddar", "1½ tsp salt"]
+}
