@@ -4,6 +4,7 @@ import site
 import widgets/dialog
 import widgets/toasts
 import ./state
+import ./views/backup { BackupBar }
 import ./views/list_screen { ListScreen }
 import ./views/leftovers_screen { LeftoversScreen }
 import ./views/pantry_screen { PantryScreen }
@@ -65,6 +66,7 @@ view Page() {
         :recipes => <RecipesScreen/>
         :store => <StoreScreen/>
       }
+      <BackupBar/>
     </main>
   </div>
   <ProductEditor/>

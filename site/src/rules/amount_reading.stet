@@ -152,5 +152,10 @@ fn leading_unit(words: [Text]) -> (Unit, Int) {
     }
   }
 
+  if words is ["large" | "medium" | "small" | "level" | "packed", next, ..]
+      and read_unit(next) is some(unit) {
+    return (unit, 2)
+  }
+
   (:whole, 0)
 }

@@ -9,11 +9,35 @@ pub Ingredient is Json
 
 pub fn read_ingredient(line: Str) -> Ingredient {
   written = without_bullet(line.trim())
-  (stated, rest) = read_leading_amount(with_digit_for_article(written)) else (a_little, written)
-  (amount, description) = in_containers(stated, rest) else (stated, rest)
+  (amount, description) = amount_first(written) else amount_last(written) else (a_little, written)
   name = name_in(description)
   if name.is_empty() { fail ReadError.no_name }
   Ingredient { name, amount, written }
+}
+
+fn amount_first(line: Str) -> (Amount, Text)? {
+  (stated, rest) = try read_leading_amount(with_digit_for_article(line))
+  (amount, description) =
+    in_containers(stated, rest) else with_second_part(stated, rest) else (stated, rest)
+  is_a_size = amount.unit.measure is :weight | :volume
+  (amount, if is_a_size { without_container(description) } else { description })
+}
+
+// Reads "rice, 2 cups", "rice: 2 cups" or "rice (2 cups)".
+fn amount_last(line: Str) -> (Amount, Text)? {
+  marked = line.replace(":", ",").replace("(", ",").replace(")", "")
+  (name, some(after)) = marked.cut(',') else return none
+  (amount, _) = try read_leading_amount(after.replace(", ", " ").replace("about ", ""))
+  (amount, name)
+}
+
+// Reads the rest of "1 lb 4 oz beef" or "1 cup plus 2 tbsp flour".
+fn with_second_part(first: Amount, text: Str) -> (Amount, Text)? {
+  after_plus = text.strip_prefix("plus ") else text.strip_prefix("+") else text
+  (second, rest) = try (read_leading_amount(after_plus) catch _ { none })
+  if second.unit == :whole or second.unit.measure != first.unit.measure { return none }
+  grains = Grains.of(first.grains + second.grains) else fail ReadError.too_large
+  (Amount { grains, unit: first.unit }, rest)
 }
 
 // Lists that are pasted from a web page often have these.
@@ -47,14 +71,18 @@ fn in_containers(count: Amount, text: Str) -> (Amount, Text)? {
   if count.unit != :whole { return none }
   unbracketed = match text.strip_prefix("(")?.cut(')') {
     some((size, some(after))) => "{size} {after}"
-    else => "{text}"
+    else => "{text.strip_prefix("x ") else text}"
   }
 
   (size, rest) = try (read_leading_amount(unbracketed) catch _ { none })
   if size.unit == :whole { return none }
-  (word, description) = rest.cut(' ')
+  (times(count, size), rest)
+}
+
+fn without_container(description: Str) -> Text {
+  (word, rest) = description.cut(' ')
   is_container = containers.any(it => word.lower_ascii().strip_prefix(it) is some("" | "s" | "es"))
-  (times(count, size), if is_container { description else "" } else { rest })
+  if is_container { rest else "" } else { description }
 }
 
 fn times(count: Amount, size: Amount) -> Amount {

@@ -27,6 +27,16 @@ test "containers of a stated size count as what's in them" {
   expect parts("2 cans beans") == "2 cans | beans"
 }
 
+test "no part of an amount is lost, wherever it's written" {
+  expect parts(each("rice, 2 cups", "rice: 2 cups, rinsed", "rice (about 2 cups)"))
+    == "2 cups | rice"
+  expect parts("1 lb 4 oz beef") == "1¼ lb | beef"
+  expect parts("1 cup plus 2 tbsp flour") == "1⅛ cups | flour"
+  expect parts("2 x 400g tins beans") == "800 g | beans"
+  expect parts("15 oz can beans") == "15 oz | beans"
+  expect parts("2 large cloves garlic") == "2 cloves | garlic"
+}
+
 expect read_ingredient("2 cups") fails ReadError.no_name
 expect read_ingredient("0 eggs") fails ReadError.bad_number
 expect read_ingredient("9999 (900 kg) bags rice") fails ReadError.too_large

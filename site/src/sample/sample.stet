@@ -24,7 +24,9 @@ fn read_sample() -> Kitchen {
   var kitchen = Kitchen()
   kitchen.is_sample = true
   kitchen.products = read_store()
-  kitchen.staples = ["salt", "black pepper", "olive oil", "vegetable oil", "water"]
+  kitchen.staples = [
+    "salt", "black pepper", "salt and pepper", "olive oil", "vegetable oil", "water",
+  ]
   for line in pantry {
     ingredient = read_ingredient(line)
     kitchen.pantry.push(Stock { name: ingredient.name, amount: ingredient.amount })
