@@ -20,6 +20,7 @@ body, .shell { background: var(--table-top) }
 h1 { font-size: 2.1rem }
 h2 { font-family: var(--font-heading); font-size: 1.35rem }
 h2, h3, p { margin: 0 }
+hgroup p { margin-top: 0.3rem }
 .brand { font-family: var(--font-heading); font-size: 1.2rem; color: var(--leaf) }
 [tabindex="-1"]:focus { outline: none }
 
@@ -45,6 +46,10 @@ h2, h3, p { margin: 0 }
 .grow { flex: 1; min-width: 0; overflow-wrap: anywhere }
 .grow > small { display: block; color: var(--muted-foreground) }
 .name { display: block; font-weight: 600 }
+
+/* A heading belongs to what follows it, so it has more room above than below. */
+main > .stack:has(> h2) { --gap: 0.7rem }
+main > :not(header) + .stack > h2 { margin-top: 1.2rem }
 
 .with-aside {
   display: grid;

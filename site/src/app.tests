@@ -28,3 +28,15 @@ test "two tabs keep each other's changes, and Undo can't erase the other's" {
   expect second.texts(css(".dinner .name")) == ["Soup"]
   expect first.is_disabled("Undo last change") and not first.is_visible("Removed Tart on Monday.")
 }
+
+test "every screen fits a phone, and opens at its top" {
+  set_time_limit(120s)
+  tab = open_tab("/")
+  tab.resize(360, 740)
+  for name in ["List", "Leftovers", "Pantry", "Recipes", "Store", "Week"] {
+    tab.scroll_by(css("html"), 0, 500)
+    tab.click(name)
+    expect not tab.overflows_horizontally(css("html"))
+    expect tab.bounding_box(css("h1")).y > 0.0
+  }
+}

@@ -21,3 +21,8 @@
 @media (prefers-reduced-motion: no-preference) {
   .level { transition: height 0.5s }
 }
+
+@media (max-width: 600px) {
+  .leftover { gap: 0.5rem; padding: 0.55rem; font-size: 0.9rem }
+  .jar { width: 2.3rem }
+}

@@ -25,6 +25,9 @@ pub view ListScreen() {
       </p>
     </hgroup>
     <div class="row screen-only">
+      <button class="narrow-only" on.click={Window.focus("extra")}>
+        <Icon name={icons.plus}/>"Add item"
+      </button>
       <button
         class="ghost"
         disabled={state.totals.ticked == state.totals.items}

@@ -20,3 +20,8 @@ input {
   font-weight: 600;
   text-align: center;
 }
+
+@media (max-width: 600px) {
+  button { width: 2.1rem; min-width: 0 }
+  .stepper > :global(svg) { display: none }
+}

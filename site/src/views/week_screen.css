@@ -32,5 +32,6 @@
   .day { padding-inline: 0.7rem 0.3rem }
   .day:not(.free) .dinners { grid-area: 2 / 1 / 3 / 4 }
   .dinner { gap: 0.3rem }
-  .plate { font-size: 1.1rem }
+  .plate { width: auto; background: none; font-size: 1.3rem }
+  .day:not(.free) .add { height: 2rem; min-height: 0 }
 }

@@ -93,9 +93,10 @@ view Days() {
           class="ghost add"
           class.icon={not @by_day[at].is_empty()}
           aria-label="Add dinner on {day.title}"
+          title="Add a dish to {day.title}"
           on.click={@picking_for = day}
         >
-          <Icon name={icons.plus}/>
+          <Icon name={icons.list_plus}/>
           if @by_day[at].is_empty() { "Add dinner" }
         </button>
       </div>
