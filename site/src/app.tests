@@ -40,3 +40,9 @@ test "every screen fits a phone, and opens at its top" {
     expect tab.bounding_box(css("h1")).y > 0.0
   }
 }
+
+test "nothing panics under random use" {
+  set_time_limit(120s)
+  tab = open(each("week", "list", "pantry", "recipes"), two_dinners())
+  tab.run_random_steps(50)
+}

@@ -44,7 +44,13 @@ pub fn Line.is_ticked(self) -> Bool { @in_cart > 0 and @in_cart >= @to_buy() }
 // The cart may have more than the list now asks for, if a dinner was dropped after the tick.
 pub fn Line.coming_home(self) -> Int { max(@to_buy(), @in_cart) }
 
-pub fn Line.left_over(self) -> Int { max(@at_home + @coming_home() - @needed, 0) }
+pub fn Line.left_over(self) -> Int { @left_after_buying(@coming_home()) }
+
+// Scaling can leave a few grains of something that's used up, and those don't count.
+pub fn Line.left_after_buying(self, bought: Int) -> Int {
+  left = @at_home + bought - @needed
+  if left <= 0 or (@needed > 0 and is_trace(left, @unit)) { 0 } else { left }
+}
 
 data Sources { week: List<Entry>, pantry: List<Entry>, cart: List<Entry>, staples: List<Text> }
 
@@ -114,6 +120,9 @@ fn merge(entries: [Entry], sources: Sources, catalog: Catalog) -> List<Line> {
 fn line_for(first: Entry, product: Product, sources: Sources) -> Line {
   claim result.key == first.key and is_drawn_from(result, sources)
 
+  // The list has only the product's real packages, at their real sizes.
+  claim every pick in result.picks { is_sold(pick.offer, product, first.key) }
+
   key = first.key
   (wanted, at_home) = (add_up(sources.week, key), add_up(sources.pantry, key))
   is_staple = sources.staples.has(key.item)
@@ -143,11 +152,15 @@ pub fn add_up(entries: [Entry], key: LineKey) -> Int {
 }
 
 // A package can only cover a line whose measure it converts to.
+pub spec fn is_sold(offer: Offer, product: Product, key: LineKey) -> Bool {
+  size = product.convert(offer.package.size)
+  product.packages.has(offer.package)
+    and size.unit.measure == key.measure
+    and size.grains == offer.grains
+}
+
 pub fn offers_for(product: Product, key: LineKey) -> List<Offer> {
-  claim every offer in result {
-    product.convert(offer.package.size).unit.measure == key.measure
-      and product.convert(offer.package.size).grains == offer.grains
-  }
+  claim every offer in result { is_sold(offer, product, key) }
 
   var offers = List<Offer>()
   for package in product.packages {

@@ -1,4 +1,6 @@
 import ./helpers { grains, lines_of, plan, small_kitchen, stock }
+import ./line_text { purchase_text }
+import ./units { People }
 
 test "cups and ounces are merged and scaled, less the pantry, and rounded up to packages" {
   var kitchen = small_kitchen()
@@ -26,6 +28,7 @@ test "seven sevenths of an onion are one onion" {
   var kitchen = small_kitchen()
   for _ in 0..7 { _ = plan(edit kitchen, ["1 onion"], serves: 7, eaters: 1) }
   expect lines_of(kitchen)[0].to_buy() == grains("1")
+  expect lines_of(kitchen)[0].left_over() == 0
 }
 
 test "something that's used to taste is bought only if there's none at home" {
@@ -41,4 +44,55 @@ test "a staple is never bought, in any unit" {
   _ = plan(edit kitchen, ["2 onions", "3 slices onion", "1 tsp salt"])
   kitchen.staples = ["Onion", "salt"]
   expect lines_of(kitchen).map(line => line.to_buy()) == [0, 0, 0]
+}
+
+test "an amount with no package is never printed as less than is needed" (
+  count: u8,
+  serves: People,
+  eaters: People,
+) {
+  var kitchen = small_kitchen()
+  _ = plan(
+    edit kitchen,
+    ["{Int(count) + 1} {each("tsp", "tbsp", "oz", "g", "ml", "")} leeks"],
+    serves,
+    eaters,
+  )
+  line = lines_of(kitchen)[0]
+  expect grains(purchase_text(line)) >= line.needed
+}
+
+table CheeseUnit | words: Str    | ounces: F64 {
+  weighed        | "oz"          | 1.0
+  cups           | "cups grated" | 4.0
+  spoons         | "tbsp"        | 0.25
+  grams          | "g"           | 0.035274
+}
+
+data CheeseDinner { count: u8, unit: CheeseUnit, serves: People, eaters: People, is_removed: Bool }
+
+// This does the sums in ounces, and shares no conversion or scaling with the code.
+test "any week's cheese is covered, with less than a block to spare" (
+  dinners: List<CheeseDinner>,
+  at_home: u8,
+) {
+  var kitchen = small_kitchen(), short = -F64(at_home) - 1.0
+  kitchen.pantry = [stock("{Int(at_home) + 1} oz cheddar")]
+  for dinner in dinners {
+    count = Int(dinner.count) + 1
+    id = plan(edit kitchen, ["{count} {dinner.unit.words} cheddar"], dinner.serves, dinner.eaters)
+    if dinner.is_removed {
+      kitchen.remove_dinner(id)
+    } else {
+      short += F64(count) * dinner.unit.ounces * F64(dinner.eaters) / F64(dinner.serves)
+    }
+  }
+
+  [line] = lines_of(kitchen) else panic("expected one line")
+  bought =
+    F64(line.picks.sum(pick => pick.count * (if pick.offer.package.cents == 300 { 8 } else { 16 })))
+
+  // The gram above is given to five figures.
+  slack = 0.001 + short.abs() / 100_000.0
+  expect short - slack <= bought <= max(short, 0.0) + 8.0 + slack
 }

@@ -20,6 +20,8 @@ pub fn choose_packages(offers: [Offer], short: Int) -> List<Pick> {
   claim if not offers.is_empty() { contents(result) >= short }
   claim if short <= 0 or offers.is_empty() { result.is_empty() }
 
+  claim every pick in result { offers.has(pick.offer) }
+
   // The mix never costs more than buying just one size would.
   claim if short > 0 {
     every offer in offers {
@@ -29,6 +31,7 @@ pub fn choose_packages(offers: [Offer], short: Int) -> List<Pick> {
 
   var best = List<Pick>()
   for at, filler in offers {
+    invariant every pick in best { offers.has(pick.offer) }
     invariant if at > 0 { contents(best) >= short }
     invariant if short <= 0 or at == 0 { best.is_empty() }
     invariant if short > 0 {
@@ -47,6 +50,7 @@ pub fn choose_packages(offers: [Offer], short: Int) -> List<Pick> {
 // Tries each count of the other sizes, and makes up the rest with the filler.
 fn best_mix(filler: Offer, others: [Offer], short: Int) -> List<Pick> {
   claim contents(result) >= short
+  claim every pick in result { pick.offer == filler or others.has(pick.offer) }
   claim if short <= 0 { result.is_empty() }
   claim if short > 0 {
     cost_of(result) <= short.ceil_div(filler.grains) * filler.package.cents

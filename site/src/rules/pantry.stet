@@ -50,7 +50,7 @@ pub fn finish_week(edit kitchen: Kitchen, bought_unticked: Bool) {
   lines = all_lines(kitchen, Catalog(kitchen.products))
   kitchen.pantry = lines.flat_map(line => {
     bought = if bought_unticked { line.coming_home() } else { line.in_cart }
-    as_stock(line, line.at_home + bought - line.needed)
+    as_stock(line, line.left_after_buying(bought))
   })
 
   kitchen.cart = []
