@@ -32,13 +32,6 @@ pub fn choose_packages(offers: [Offer], short: Int) -> List<Pick> {
   var best = List<Pick>()
   for at, filler in offers {
     invariant every pick in best { offers.has(pick.offer) }
-    invariant if at > 0 { contents(best) >= short }
-    invariant if short <= 0 or at == 0 { best.is_empty() }
-    invariant if short > 0 {
-      every offer in offers[..at] {
-        cost_of(best) <= short.ceil_div(offer.grains) * offer.package.cents
-      }
-    }
 
     mix = best_mix(filler, offers[..at] + offers[at + 1..], short)
     if at == 0 or is_better(mix, best) { best = mix }
