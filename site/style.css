@@ -72,6 +72,11 @@ dialog.roomy { width: min(56rem, 100vw - 1rem); max-width: none }
   h1 { font-size: 1.7rem }
 }
 
+/* On a tablet, the links are still in the top bar, and leave no room for the name. */
+@media (min-width: 600px) and (max-width: 1050px) {
+  .brand-name, .shell > header .wide-only { display: none }
+}
+
 @media print {
   body, .shell { background: none }
   .with-aside { display: block }

@@ -31,8 +31,8 @@ view Page() {
   <title>"{@screen.title} · Groceries From Recipes"</title>
   <div class="shell">
     <header>
-      <a class="brand" href="?screen=week">
-        <Icon name={icons.shopping_basket}/>"Groceries From Recipes"
+      <a class="brand" aria-label="Groceries From Recipes" href="?screen=week">
+        <Icon name={icons.shopping_basket}/><span class="brand-name">"Groceries From Recipes"</span>
       </a>
       <nav>
         for it in Screen.all {

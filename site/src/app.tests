@@ -29,10 +29,10 @@ test "two tabs keep each other's changes, and Undo can't erase the other's" {
   expect first.is_disabled("Undo last change") and not first.is_visible("Removed Tart on Monday.")
 }
 
-test "every screen fits a phone, and opens at its top" {
+test "every screen fits a phone and a tablet, and opens at its top" {
   set_time_limit(120s)
   tab = open_tab("/")
-  tab.resize(360, 740)
+  tab.resize(each(360, 700, 780), 740)
   for name in ["List", "Leftovers", "Pantry", "Recipes", "Store", "Week"] {
     tab.scroll_by(css("html"), 0, 500)
     tab.click(name)
