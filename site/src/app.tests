@@ -10,6 +10,8 @@ test "a first visit has a sample week, which can be emptied for good" {
   tab.reload()
   expect tab.count(css(".dinner")) == 0 and total(tab) == "$0.00"
   expect tab.is_visible("Nothing to buy yet.") and not tab.is_visible("Empty them")
+  tab.click("Leftovers")
+  expect tab.is_visible("Nothing will be left over.")
 }
 
 test "saved text that can't be read is reported" {

@@ -8,6 +8,7 @@ test "each leftover shows its amount, and its jar is filled to match" {
   expect tab.texts(css(".leftover .grow > *"))
     == ["cheddar", "6 oz left", "of 1 lb", "onions", "½ left", "of 4"]
   expect tab.attribute(css(".leftover:first-child .level"), "style")?.contains("37%") == true
+  expect tab.attribute(css(".leftover:last-child .level"), "style")?.contains("12%") == true
   expect tab.is_visible("From this week's shopping") and not tab.is_visible("Still in the pantry")
 }
 
@@ -29,4 +30,13 @@ test "someone who shopped from paper can count the unticked items, and can undo 
   expect total(tab) == "$0.00" and tab.texts(css(".suggestion .name")) == ["Melt"]
   tab.click("Undo last change")
   expect total(tab) == "$8.00"
+}
+
+test "what was picked up for a dinner that's then dropped is left over" {
+  tab = open("list", two_dinners())
+  tab.click("cheddar, 1 × 1 lb block")
+  tab.click("Week")
+  tab.click("Remove Soup on Tuesday")
+  tab.click("Leftovers")
+  expect tab.texts(css(".leftover .amount")) == ["12 oz left", "½ left"]
 }

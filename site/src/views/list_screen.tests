@@ -80,6 +80,9 @@ test "a hand-added item takes the price and aisle that it's given, once the pric
   tab.click("Add to the list")
   expect tab.texts(css(".aisle h2")) == ["Produce", "Dairy & eggs", "Household"]
   expect total(tab) == "$9.25" and tab.value("Price") == ""
+  tab.click("Copy")
+  expect tab.copied()
+    == "Produce\n- onions: 3 loose\n\nDairy & eggs\n- cheddar: 1 × 1 lb block\n\nHousehold\n- candles"
   tab.click("Remove candles")
   expect total(tab) == "$8.00"
 }
