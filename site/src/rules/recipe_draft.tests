@@ -1,8 +1,10 @@
 // Follows pasted lines all the way to the list, in the sample store.
+import sim { one_of }
 import ../sample/sample { sample_kitchen }
 import ./helpers { lines_of }
-import ./kitchen { Kitchen }
+import ./kitchen { Kitchen, Stock }
 import ./line_text { price_text, purchase_text }
+import ./units { Amount, Unit }
 
 const store = sample_kitchen().products
 
@@ -23,10 +25,62 @@ fn bought(kitchen: Kitchen) -> List<Text> {
     .map(line => "{line.name}: {purchase_text(line)}, {price_text(line.price())}")
 }
 
+type Count = Int where 1 <= it <= 12
+
+// How many eat, and how many of the ingredient's unit are at home.
+data Household { eaters: People, at_home: u8 }
+
+// Expects that a line asks for `number` of `unit`, scaled to the eaters, and that the pantry and
+// the store's packages cover it. `unit` has to be of the kind that the product is added up in.
+fn expect_covered(written: Str, number: F64, unit: Unit, name: Str, home: Household) {
+  var kitchen = planned([one_of([written, written.upper_ascii()])], eaters: home.eaters)
+  at_home = Int(home.at_home) * unit.grains
+  if at_home > 0 {
+    kitchen.pantry = [Stock { name, amount: Amount { grains: at_home, unit } }]
+  }
+
+  wanted = number * F64(unit.grains) * F64(home.eaters) / 4.0
+
+  lines = lines_of(kitchen)
+  expect (written, lines.map(line => (line.name, F64(line.needed)))) == (written, [(name, wanted)])
+  expect F64(at_home + lines[0].to_buy()) >= wanted and lines[0].price() is not none
+}
+
 test "a size in brackets is bought, after the name or after a box" {
   line = each("1 can diced tomatoes (28 oz)", "2 cans diced tomatoes (28 oz total)")
   expect bought(planned([line])) == ["diced tomatoes: 2 × 14½ oz can, $2.38"]
   expect bought(planned(["2 cans diced tomatoes (28 oz each)"]))
     == ["diced tomatoes: 4 × 14½ oz can, $4.76"]
   expect bought(planned(["1 box (16 oz) spaghetti"])) == ["spaghetti: 1 × 1 lb box, $1.49"]
+}
+
+test "any container's size is covered, wherever its brackets stand" (
+  count: Count,
+  size: Count,
+  is_total: Bool,
+  home: Household,
+) {
+  container = one_of([
+    "can", "cans", "tins", "jars", "box", "boxes", "bags", "large bags", "bottles", "cartons",
+    "blocks", "packages", "packets", "pkg.", "tubs", "containers", "pouches",
+  ])
+  ounces = "{size}{one_of([" oz", "-ounce", "oz.", " ounces"])}"
+  inside = if is_total {
+    one_of(["{ounces} total", "about {ounces} in total", "total {ounces}", "{ounces}, total"])
+  } else {
+    one_of([ounces, "{ounces} each", "about {ounces}", "{ounces}, grated", "sharp, {ounces}"])
+  }
+
+  note = one_of(["({inside})", "[{inside}]"])
+  line = one_of([
+    "{count} {note} {container} cheddar",
+    "{count} {container} {note} of cheddar",
+    "{count} {container} cheddar {note}",
+    "{count} {container} of cheddar{note}, grated",
+    "{count} {container} cheddar (sharp), grated {note}",
+    "cheddar: {count} {container} {note}",
+    "cheddar, {count} {note} {container}",
+    "cheddar {note}, {count} {container}",
+  ])
+  expect_covered(line, F64(if is_total { size } else { count * size }), :oz, "cheddar", home)
 }
