@@ -29,6 +29,25 @@ A first visit has a sample week and pantry, which one button empties.
 Undo takes back the last 50 changes, until you reload or another tab makes one. To shop with another
 device, copy the list, print it, or carry a backup across.
 
+## How a recipe's lines are read
+
+A line has an amount and a name. What's in brackets or after a comma is a remark, unless it's in one
+of these forms.
+
+| Form | Examples | Read as |
+|-|-|-|
+| Numbers | 1.5, 1 1/2, 1-1/2, 1½ | 1½ |
+| Ranges | 2-3, 2 to 3 | 3 |
+| The amount last | "rice, 2 cups", "rice: 2 cups", "rice (2 cups)" | 2 cups |
+| An amount in two parts | 1 lb 4 oz beef | 1¼ lb |
+| A count and a size | 2 15-oz cans, 2 x 15 oz cans, 2 (15 oz) steaks | 30 oz |
+| A container's size, in brackets anywhere | 2 boxes (16 oz) spaghetti, 2 bags rice (16 oz each) | 32 oz |
+| The size of all the containers | 2 cans tomatoes (28 oz total) | 28 oz |
+| No amount | "salt, to taste" | a little |
+
+- Containers are cans, jars, boxes, bags, tubs and the like, as listed in
+  site/src/rules/wording.stet.
+
 ## The rules
 
 The rules are in site/src/rules, which has no vars or views. The list is never saved, and is worked

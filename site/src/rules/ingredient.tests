@@ -27,6 +27,21 @@ test "containers of a stated size count as what's in them" {
   expect parts("2 cans beans") == "2 cans | beans"
 }
 
+test "brackets that aren't a container's size leave the amount alone" {
+  expect parts(
+    each(
+      "2 cans beans (1 cup for the top)",
+      "2 cans beans (1 drained)",
+      "2 cans beans (1 can drained)",
+    )
+  ) == "2 cans | beans"
+  expect parts(each("2 avocados (6 oz each)", "2 (about 1 lb) avocados")) == "2 | avocados"
+  expect parts("2 (15 oz) cans beans (425 g)") == "30 oz | beans"
+  expect parts("chicken (2 lb), 1-inch cubes") == "2 lb | chicken"
+}
+
+expect parts(each("2 packs (10) tortillas", "2 bags tortillas (10 count)")) == "20 | tortillas"
+
 test "no part of an amount is lost, wherever it's written" {
   expect parts(each("rice, 2 cups", "rice: 2 cups, rinsed", "rice (about 2 cups)"))
     == "2 cups | rice"

@@ -22,9 +22,11 @@ const preparations = [
   "boneless", "skinless",
 ]
 
+pub fn is_preparation(word: Str) -> Bool { preparations.has(word.lower_ascii()) }
+
 // Turns "finely chopped onion" into "onion".
 pub fn without_preparation(name: Str) -> Text {
-  kept = name.words().list().filter(word => not preparations.has(word.lower_ascii()))
+  kept = name.words().list().filter(word => not is_preparation(word))
   if kept.is_empty() { name } else { kept.join(" ") }
 }
 

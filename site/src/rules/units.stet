@@ -60,6 +60,9 @@ pub Unit is Json
 
 pub fn Unit.is_metric(self) -> Bool { self is :ml | :liter | :gram | :kg }
 
+// Whether it says how much there is, rather than how many.
+pub fn Unit.is_size(self) -> Bool { @measure is :weight | :volume }
+
 // The limit is a metric ton, or a thousand liters. It keeps a week's sums far from overflowing.
 pub const max_grains = 1_000_000 * one
 

@@ -1,0 +1,147 @@
+// Reads one amount of something, with its containers and brackets, as in "2 cans beans (15 oz)".
+import ./amount_reading { ReadError, read_amount, read_leading_amount, read_unit }
+import ./names { is_preparation }
+import ./units { Amount, Grains, one }
+import ./wording { after_any, is_container, leading_container, skipping, split_brackets }
+
+pub data Portion {
+  amount: Amount,
+  // The words that aren't in the amount or in brackets.
+  description: Text,
+  // What stood in brackets, or after an amount that came last, and hasn't been used.
+  remarks: List<Text> = [],
+  // How many there are, if the amount comes from their size, as in "2 (15 oz) cans".
+  count: Amount? = none,
+}
+
+// Returns none if the text has no amount.
+pub fn read_portion(text: Str) -> Portion? { amount_first(text) else amount_last(text) }
+
+const opening_brackets = ascii_set("([")
+const name_endings = ascii_set(",:([")
+
+fn amount_first(text: Str) -> Portion? {
+  (plain, remarks) = split_brackets(text)
+  var portion = try leading_portion(with_digit_for_article(plain))
+  portion.read_brackets(remarks, takes_size: portion.is_in_containers() or size_follows_count(text))
+  if portion.count is not none or portion.amount.unit.is_size() {
+    if leading_container(portion.description) is some((_, rest)) { portion.description = rest }
+  }
+
+  portion
+}
+
+// The brackets in "4 (6 oz) salmon fillets" give a size, though there's no container.
+fn size_follows_count(text: Str) -> Bool {
+  (before, some(inside)) = text.cut_in(opening_brackets) else return false
+  count = read_amount(with_digit_for_article(before)) catch _ { return false }
+  count.unit == :whole and try_leading_amount(inside) is not none
+}
+
+// Reads "rice, 2 cups", "rice: 2 cups" or "rice (2 cups)".
+fn amount_last(text: Str) -> Portion? {
+  (plain, remarks) = split_brackets(text)
+  (name, after) = plain.cut_in(name_endings)
+  is_bracket_first = text.bytes.find_in(opening_brackets) == text.bytes.find_in(name_endings)
+
+  var clauses: List<Text> = [after else ""] + remarks
+
+  // In "beans (15 oz), 2 cans", the brackets only give the size of a can.
+  is_count_next = (trailing_portion(clauses[0]) catch _ { none })?.is_in_containers() == true
+  if is_bracket_first
+      and not is_count_next
+      and trailing_portion(clauses.get(1) else "") is not none {
+    clauses.swap(0, 1)
+  }
+
+  var portion = try trailing_portion(clauses[0])
+  portion.read_brackets(clauses[1..], takes_size: portion.is_in_containers())
+  portion.remarks.push(replace(edit portion.description, name))
+  portion
+}
+
+// Reads an amount that needn't have a name after it, so that a comma may touch its unit.
+fn trailing_portion(text: Str) -> Portion? {
+  leading_portion(skipping(text.replace(", ", " , ").trim(), ["about "]))
+}
+
+// Reads "2 cups rice", or a count and a size, as in "2 15-oz cans" or "2 x 400g tins".
+fn leading_portion(text: Str) -> Portion? {
+  stated = try stated_portion(text)
+  if stated.amount.unit != :whole { return stated }
+  size = (stated_portion(skipping(stated.description, ["x "])) catch _ { none }) else return stated
+  if size.amount.unit == :whole { return stated }
+  Portion { ..size, amount: times(stated.amount, size.amount), count: stated.amount }
+}
+
+// Reads "1 lb beef", "1 lb 4 oz beef" or "1 cup plus 2 tbsp flour".
+fn stated_portion(text: Str) -> Portion? {
+  (first, rest) = try read_leading_amount(text)
+  if try_leading_amount(after_any(rest, ["plus ", "+"]) else rest) is some((second, description))
+      and second.unit != :whole
+      and second.unit.measure == first.unit.measure {
+    return Portion { amount: sum_of(first, second), description }
+  }
+
+  Portion { amount: first, description: rest }
+}
+
+fn try_leading_amount(text: Str) -> (Amount, Text)? {
+  read_leading_amount(text) catch _ { none }
+}
+
+// Turns "an onion" into "1 onion", and "pinch of salt" into "1 pinch of salt".
+fn with_digit_for_article(line: Str) -> Text {
+  (first, some(rest)) = line.cut(' ') else return line
+  is_vague = rest.cut(' ').0 is "little" | "few" | "couple" | "dozen"
+  if first.lower_ascii() is "a" | "an" | "one" and not is_vague { return "1 {rest}" }
+  if read_unit(first) is not none and rest.starts_with("of ") { "1 {line}" } else { line }
+}
+
+// Whether the amount is a number of containers, whose size isn't known.
+fn Portion.is_in_containers(self) -> Bool {
+  @count is none
+    and (@amount.unit is :can | :jar | :pack
+      or (@amount.unit == :whole and leading_container(@description) is not none))
+}
+
+fn Portion.read_brackets(edit self, remarks: [Text], takes_size: Bool) {
+  for at, remark in remarks {
+    is_total =
+      remark.lower_ascii().contains("total") or remarks.get(at + 1)?.lower_ascii() == "total"
+    if takes_size
+        and @count is none
+        and read_size(remark) is some(size)
+        and (size.amount.unit == :whole or size.amount.unit != @amount.unit) {
+      @count = @amount
+      @amount = if is_total { size.amount } else { times(@amount, size.amount) }
+    } else {
+      @remarks.push(remark)
+    }
+  }
+}
+
+const words_before_size = ["a total ", "total", "net ", "weight", ":", "of ", "each ", "about "]
+
+const words_after_size = [
+  "each", "ea", "apiece", "per", "in", "total", "net", "weight", "size", "drained", "undrained",
+]
+
+// Reads a remark that's only an amount, such as "about 28 oz total", and not "1 cup for the top".
+fn read_size(remark: Str) -> Portion? {
+  size = try (stated_portion(skipping(remark, words_before_size)) catch _ { none })
+  words = size.description.lower_ascii().replace(".", "").words().list()
+  if size.amount.unit == :whole and not words.all(word => word == "total") { return none }
+  is_bare = words.all(it => words_after_size.has(it) or is_container(it) or is_preparation(it))
+  if is_bare { size } else { none }
+}
+
+fn sum_of(first: Amount, second: Amount) -> Amount {
+  grains = Grains.of(first.grains + second.grains) else fail ReadError.too_large
+  Amount { grains, unit: first.unit }
+}
+
+fn times(count: Amount, size: Amount) -> Amount {
+  grains = Grains.of(max(i128(count.grains) * size.grains / one, 1)) else fail ReadError.too_large
+  Amount { grains, unit: size.unit }
+}
