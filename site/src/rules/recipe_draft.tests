@@ -3,7 +3,7 @@ import sim { one_of }
 import ../sample/sample { sample_kitchen }
 import ./helpers { lines_of }
 import ./kitchen { Kitchen, Stock }
-import ./line_text { price_text, purchase_text }
+import ./line_text { amount_on, price_text, purchase_text }
 import ./units { Amount, Unit }
 
 const store = sample_kitchen().products
@@ -23,6 +23,10 @@ fn bought(kitchen: Kitchen) -> List<Text> {
   lines_of(kitchen)
     .filter(line => line.to_buy() > 0)
     .map(line => "{line.name}: {purchase_text(line)}, {price_text(line.price())}")
+}
+
+fn left_over(kitchen: Kitchen) -> List<Text> {
+  lines_of(kitchen).map(line => amount_on(line, line.left_over()))
 }
 
 type Count = Int where 1 <= it <= 12
@@ -83,4 +87,11 @@ test "any container's size is covered, wherever its brackets stand" (
     "cheddar {note}, {count} {container}",
   ])
   expect_covered(line, F64(if is_total { size } else { count * size }), :oz, "cheddar", home)
+}
+
+test "an amount after plus is bought, and plus more adds nothing" {
+  kitchen = planned(["2 cups cheddar, plus 1 cup for topping"])
+  expect bought(kitchen) == ["cheddar: 1 × 1 lb block, $4.99"] and left_over(kitchen) == ["4 oz"]
+  expect bought(planned(["2 cups cheddar, plus more for topping"]))
+    == ["cheddar: 1 × 8 oz block, $2.79"]
 }
