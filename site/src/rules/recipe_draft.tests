@@ -95,3 +95,41 @@ test "an amount after plus is bought, and plus more adds nothing" {
   expect bought(planned(["2 cups cheddar, plus more for topping"]))
     == ["cheddar: 1 × 8 oz block, $2.79"]
 }
+
+type Addition = cups(Count) | spoons(Count) | more | other_unit | other_ingredient
+
+test "every amount after a plus is covered, if it's of the same ingredient and kind of unit" (
+  first: Count,
+  additions: List<Addition>,
+  home: Household,
+) {
+  var line =
+    one_of(["{first} cups cheddar", "cheddar: {first} cups", "{first} cups cheddar, grated"])
+  var cups = F64(first)
+  for addition in additions.first_items(3) {
+    purpose = one_of([
+      "",
+      " for topping",
+      " more",
+      " extra to serve",
+      ", shredded",
+      " grated cheddar cheese",
+      " of cheddar for the eggs",
+    ])
+    words: Text = match addition {
+      :cups(count) => "{one_of(["", "about ", "an extra ", "another "])}{count} cups{purpose}"
+      :spoons(count) => "{count} tbsp{purpose}"
+      :more => "{one_of(["more", "extra", "a little more"])}{purpose}"
+      :other_unit => "4 oz{purpose}"
+      :other_ingredient => "1 cup {one_of(["Parmesan", "Gruyère for topping", "cheddar crackers"])}"
+    }
+
+    plus = one_of(["plus ", "+ ", "+"])
+    line.add(one_of([", {plus}{words}", " {plus}{words}", "; {plus}{words}", " ({plus}{words})"]))
+    if addition is :cups(count) { cups += F64(count) }
+    if addition is :spoons(count) { cups += F64(count) / 16.0 }
+
+  }
+
+  expect_covered(line, 4.0 * cups, :oz, "cheddar", home)
+}
