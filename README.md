@@ -43,10 +43,13 @@ of these forms.
 | A count and a size | 2 15-oz cans, 2 x 15 oz cans, 2 (15 oz) steaks | 30 oz |
 | A container's size, in brackets anywhere | 2 boxes (16 oz) spaghetti, 2 bags rice (16 oz each) | 32 oz |
 | The size of all the containers | 2 cans tomatoes (28 oz total) | 28 oz |
+| More after "plus" or "+" | "2 cups cheddar, plus 1 cup for topping" | 3 cups |
 | No amount | "salt, to taste" | a little |
 
 - Containers are cans, jars, boxes, bags, tubs and the like, as listed in
   site/src/rules/wording.stet.
+- An amount after a plus is added only if it's in the same kind of unit, and names no other
+  ingredient. "Plus more" adds nothing.
 
 ## The rules
 

@@ -1,6 +1,7 @@
 // Opens the page on a kitchen that's small enough to work out by hand.
 import json
 import test_tabs { BrowserTab, css, open_tab }
+import ./rules/catalog { Catalog }
 import ./rules/helpers { small_kitchen, stock }
 import ./rules/ingredient { read_ingredient }
 import ./rules/kitchen { Kitchen, Recipe }
@@ -8,7 +9,7 @@ import ./rules/kitchen { Kitchen, Recipe }
 pub const storage_key = "groceries-kitchen"
 
 fn recipe(title: Str, lines: [Str]) -> Recipe {
-  Recipe { title, emoji: "", serves: 4, ingredients: lines.map(line => read_ingredient(line)) }
+  Recipe { title, emoji: "", serves: 4, ingredients: lines.map(line => read_ingredient(line, Catalog([]))) }
 }
 
 // Onions are $1 each or $3.50 for 8. Cheddar is $3 for 8 oz or $5 for 16.

@@ -152,7 +152,9 @@ fn leading_unit(words: [Text]) -> (Unit, Int) {
     }
   }
 
-  if words is ["large" | "medium" | "small" | "level" | "packed", next, ..]
+  if words is [adjective, next, ..]
+      and adjective.lower_ascii() is "large" | "medium" | "small" | "level" | "packed" | "more"
+        | "extra"
       and read_unit(next) is some(unit) {
     return (unit, 2)
   }

@@ -15,7 +15,7 @@ fn measured(line: Str) -> Measured {
     Product { name: "tomatoes" },
     Product { name: "diced tomatoes" },
   ])
-  ingredient = read_ingredient(line)
+  ingredient = read_ingredient(line, catalog)
   catalog.measure(ingredient.name, ingredient.amount)
 }
 

@@ -32,7 +32,7 @@ pub fn small_kitchen() -> Kitchen {
 
 // Saves a recipe, and returns its id.
 pub fn save(edit kitchen: Kitchen, lines: [Str], serves: People = 4) -> Int {
-  ingredients = lines.map(line => read_ingredient(line))
+  ingredients = lines.map(line => read_ingredient(line, Catalog(kitchen.products)))
   kitchen.add_recipe(Recipe { title: "Pie", emoji: "", serves, ingredients })
   kitchen.recipes.keys().max() else panic("a recipe was just added")
 }
@@ -47,7 +47,7 @@ pub fn plan(edit kitchen: Kitchen, lines: [Str], serves: People = 4, eaters: Peo
 }
 
 pub fn stock(line: Str) -> Stock {
-  ingredient = read_ingredient(line)
+  ingredient = read_ingredient(line, Catalog([]))
   Stock { name: ingredient.name, amount: ingredient.amount }
 }
 

@@ -1,20 +1,78 @@
 // Reads a line of a recipe, such as "2 (15 oz) cans black beans, drained".
 import json { Json }
 import ./amount_reading { ReadError }
-import ./portion { Portion, read_portion }
+import ./catalog { Catalog }
+import ./portion { Portion, read_addition, read_portion }
 import ./units { Amount, a_little }
-import ./wording { name_in, split_brackets }
+import ./wording { after_any, ingredient_in, name_in, places_of, punctuation, split_brackets }
 
 // `written` is the whole line as it was typed, which is kept for the recipe's editor.
 pub data Ingredient { name: Text, amount: Amount, written: Text = "" }
 pub Ingredient is Json
 
-pub fn read_ingredient(line: Str) -> Ingredient {
+pub fn read_ingredient(line: Str, catalog: Catalog) -> Ingredient {
   written = without_bullet(line.trim())
-  portion = read_portion(written) else unmeasured(written)
+  portion = with_additions(written, catalog)
   name = name_in(portion.description)
   if name.is_empty() { fail ReadError.no_name }
   Ingredient { name, amount: portion.amount, written }
+}
+
+// Reads "2 cups cheddar, plus 1 cup for topping" as 3 cups.
+fn with_additions(text: Str, catalog: Catalog) -> Portion {
+  (first, additions) = split_at_plus(text)
+  var portion = read_portion(first) else unmeasured(first)
+  for addition in additions { add_to(edit portion, addition, catalog) }
+  for remark in replace(edit portion.remarks, []) {
+    if after_any(remark, ["plus ", "+"]) is some(addition) {
+      add_to(edit portion, addition, catalog)
+    } else {
+      portion.remarks.push(remark)
+    }
+  }
+
+  portion
+}
+
+// The plus in "salt + pepper" is part of a name, and doesn't split the line.
+fn split_at_plus(text: Str) -> (Text, List<Text>) {
+  marks = [" plus ", ",plus ", "+"]
+  var end = text.size, additions = List<Text>()
+  for at in reverse places_of(text, marks) {
+    after = after_any(text[at..end], marks) else continue
+    if is_addition(after) {
+      additions.push(after.trim_end_chars(punctuation))
+      end = at
+    }
+  }
+
+  if additions.is_empty() { return (text, []) }
+  (text[..end].trim_end_chars(punctuation), additions.reversed())
+}
+
+fn is_addition(text: Str) -> Bool {
+  after_any(text, ["more", "extra", "additional", "some ", "a little", "a few"]) is not none
+    or (read_addition(text) catch _ { return true }) is not none
+}
+
+// What can't be added is kept as a remark.
+fn add_to(edit portion: Portion, addition: Str, catalog: Catalog) {
+  var unused = unmeasured(addition)
+  if (read_addition(addition) catch :bad_number { none }) is some(more) {
+    // In "1 cup plus 2 tbsp flour", the name comes after both amounts.
+    if ingredient_in(portion.description) is none and ingredient_in(more.description) is not none {
+      portion.remarks.push(replace(edit portion.description, more.description))
+    }
+
+    if is_more_of(more, portion, catalog) and portion.add(more) { unused = more }
+  }
+
+  portion.remarks.extend([unused.description] + unused.remarks)
+}
+
+fn is_more_of(more: Portion, first: Portion, catalog: Catalog) -> Bool {
+  name = ingredient_in(more.description) else return true
+  ingredient_in(first.description).map(it => catalog.item(it)) == catalog.item(name)
 }
 
 fn unmeasured(text: Str) -> Portion {

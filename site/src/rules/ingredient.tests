@@ -1,7 +1,7 @@
 import ./amount_text { exact_text }
 
 fn parts(line: Str) -> Text {
-  ingredient = read_ingredient(line)
+  ingredient = read_ingredient(line, Catalog([]))
   "{exact_text(ingredient.amount)} | {ingredient.name}"
 }
 
@@ -52,6 +52,19 @@ test "no part of an amount is lost, wherever it's written" {
   expect parts("2 large cloves garlic") == "2 cloves | garlic"
 }
 
-expect read_ingredient("2 cups") fails ReadError.no_name
-expect read_ingredient("0 eggs") fails ReadError.bad_number
-expect read_ingredient("9999 (900 kg) bags rice") fails ReadError.too_large
+test "a plus can stand before the name, or add another container" {
+  expect parts(each("1 cup (240 ml) + 2 tbsp milk", "1 cup (plus 2 tbsp) milk")) == "1⅛ cups | milk"
+  expect parts("2 eggs, plus 1 for the glaze") == "3 | eggs"
+  expect parts("1 can beans (28 oz), plus 1 can (14 oz)") == "42 oz | beans"
+  expect parts("2 boxes pasta (24 oz total), plus 1 more box") == "36 oz | pasta"
+}
+
+test "a plus doesn't always add" {
+  expect parts("2 onions, plus 1 bag") == "2 | onions"
+  expect parts("10 tbsp butter (1 stick plus 2 tbsp)") == "10 tbsp | butter"
+  expect parts("salt + pepper, 1 tsp") == "1 tsp | salt + pepper"
+}
+
+expect parts("2 cups") fails ReadError.no_name
+expect parts("0 eggs") fails ReadError.bad_number
+expect parts("9999 (900 kg) bags rice") fails ReadError.too_large

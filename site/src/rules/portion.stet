@@ -1,6 +1,6 @@
 // Reads one amount of something, with its containers and brackets, as in "2 cans beans (15 oz)".
 import ./amount_reading { ReadError, read_amount, read_leading_amount, read_unit }
-import ./names { is_preparation }
+import ./names { is_preparation, name_key }
 import ./units { Amount, Grains, one }
 import ./wording { after_any, is_container, leading_container, skipping, split_brackets }
 
@@ -10,12 +10,36 @@ pub data Portion {
   description: Text,
   // What stood in brackets, or after an amount that came last, and hasn't been used.
   remarks: List<Text> = [],
-  // How many there are, if the amount comes from their size, as in "2 (15 oz) cans".
-  count: Amount? = none,
+  // The size of one, if the amount comes from a count and a size, as in "2 (15 oz) cans".
+  size: Amount? = none,
+  // The key of what it comes in, such as a can or a box.
+  container: Text? = none,
 }
 
 // Returns none if the text has no amount.
 pub fn read_portion(text: Str) -> Portion? { amount_first(text) else amount_last(text) }
+
+// Reads what follows a plus, such as "an extra 2 tbsp, melted".
+pub fn read_addition(text: Str) -> Portion? {
+  plain =
+    skipping(text, ["about ", "another ", "an extra ", "an additional ", "a further ", "extra "])
+  amount_first(with_commas_apart(plain))
+}
+
+// Returns false, and adds nothing, if the two aren't in the same kind of unit.
+pub fn Portion.add(edit self, more: Portion) -> Bool {
+  var amount = more.amount
+  if more.is_in_containers() {
+    if more.container != @container { return false }
+
+    // In "2 (15 oz) cans beans, plus 1 can", the third can is like the others.
+    if @size is some(size) { amount = times(more.amount, size) }
+  }
+
+  if amount.unit.measure != @amount.unit.measure { return false }
+  @amount = sum_of(@amount, amount)
+  true
+}
 
 const opening_brackets = ascii_set("([")
 const name_endings = ascii_set(",:([")
@@ -24,7 +48,7 @@ fn amount_first(text: Str) -> Portion? {
   (plain, remarks) = split_brackets(text)
   var portion = try leading_portion(with_digit_for_article(plain))
   portion.read_brackets(remarks, takes_size: portion.is_in_containers() or size_follows_count(text))
-  if portion.count is not none or portion.amount.unit.is_size() {
+  if portion.size is not none or portion.amount.unit.is_size() {
     if leading_container(portion.description) is some((_, rest)) { portion.description = rest }
   }
 
@@ -60,18 +84,33 @@ fn amount_last(text: Str) -> Portion? {
   portion
 }
 
-// Reads an amount that needn't have a name after it, so that a comma may touch its unit.
 fn trailing_portion(text: Str) -> Portion? {
-  leading_portion(skipping(text.replace(", ", " , ").trim(), ["about "]))
+  leading_portion(skipping(with_commas_apart(text), ["about "]))
+}
+
+// Where no name has to follow an amount, a comma may touch its unit. Elsewhere, as in "4 cloves,
+// whole", the word before a comma is the name.
+fn with_commas_apart(text: Str) -> Text { text.replace(", ", " , ").trim() }
+
+fn leading_portion(text: Str) -> Portion? {
+  portion = try counted_portion(text)
+  unit = portion.amount.unit
+  word = if unit is :can | :jar | :pack {
+    "{unit.singular}"
+  } else {
+    (leading_container(portion.description) else return portion).0
+  }
+
+  Portion { ..portion, container: name_key(read_unit(word)?.singular else word) }
 }
 
 // Reads "2 cups rice", or a count and a size, as in "2 15-oz cans" or "2 x 400g tins".
-fn leading_portion(text: Str) -> Portion? {
+fn counted_portion(text: Str) -> Portion? {
   stated = try stated_portion(text)
   if stated.amount.unit != :whole { return stated }
   size = (stated_portion(skipping(stated.description, ["x "])) catch _ { none }) else return stated
   if size.amount.unit == :whole { return stated }
-  Portion { ..size, amount: times(stated.amount, size.amount), count: stated.amount }
+  Portion { ..size, amount: times(stated.amount, size.amount), size: size.amount }
 }
 
 // Reads "1 lb beef", "1 lb 4 oz beef" or "1 cup plus 2 tbsp flour".
@@ -100,9 +139,7 @@ fn with_digit_for_article(line: Str) -> Text {
 
 // Whether the amount is a number of containers, whose size isn't known.
 fn Portion.is_in_containers(self) -> Bool {
-  @count is none
-    and (@amount.unit is :can | :jar | :pack
-      or (@amount.unit == :whole and leading_container(@description) is not none))
+  @container is not none and @size is none and not @amount.unit.is_size()
 }
 
 fn Portion.read_brackets(edit self, remarks: [Text], takes_size: Bool) {
@@ -110,10 +147,10 @@ fn Portion.read_brackets(edit self, remarks: [Text], takes_size: Bool) {
     is_total =
       remark.lower_ascii().contains("total") or remarks.get(at + 1)?.lower_ascii() == "total"
     if takes_size
-        and @count is none
+        and @size is none
         and read_size(remark) is some(size)
         and (size.amount.unit == :whole or size.amount.unit != @amount.unit) {
-      @count = @amount
+      @size = if is_total { share_of(size.amount, @amount) } else { size.amount }
       @amount = if is_total { size.amount } else { times(@amount, size.amount) }
     } else {
       @remarks.push(remark)
@@ -144,4 +181,9 @@ fn sum_of(first: Amount, second: Amount) -> Amount {
 fn times(count: Amount, size: Amount) -> Amount {
   grains = Grains.of(max(i128(count.grains) * size.grains / one, 1)) else fail ReadError.too_large
   Amount { grains, unit: size.unit }
+}
+
+fn share_of(total: Amount, count: Amount) -> Amount {
+  grains = Grains.of(max(i128(total.grains) * one / count.grains, 1)) else fail ReadError.too_large
+  Amount { grains, unit: total.unit }
 }

@@ -1,5 +1,6 @@
 // A recipe as it's typed or pasted into its form.
 import ./amount_reading { explain }
+import ./catalog { Catalog }
 import ./ingredient { read_ingredient }
 import ./kitchen { Recipe }
 import ./product_draft { Mistake, parts_of }
@@ -28,11 +29,13 @@ pub fn RecipeDraft.ingredient_lines(self) -> List<Text> {
   parts_of(@ingredients, '\n').filter(line => not line.ends_with(":") or line[0].is_digit())
 }
 
-pub fn RecipeDraft.to_recipe(self) -> Recipe {
+pub fn RecipeDraft.to_recipe(self, catalog: Catalog) -> Recipe {
   if @title.is_blank() { fail Mistake { message: "Give the recipe a name." } }
   serves = @serves else fail Mistake { message: "Say how many it serves." }
   ingredients = @ingredient_lines().map(line => {
-    read_ingredient(line) catch error { fail Mistake { message: "“{line}”: {explain(error)}" } }
+    read_ingredient(line, catalog) catch error {
+      fail Mistake { message: "“{line}”: {explain(error)}" }
+    }
   })
 
   if ingredients.is_empty() { fail Mistake { message: "List at least one ingredient." } }

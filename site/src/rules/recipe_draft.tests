@@ -14,7 +14,7 @@ fn planned(lines: [Str], eaters: People = 4) -> Kitchen {
   kitchen.products = store
   kitchen.household = eaters
   draft = RecipeDraft { title: "Pie", serves: 4, ingredients: lines.join("\n") }
-  kitchen.add_recipe(draft.to_recipe())
+  kitchen.add_recipe(draft.to_recipe(Catalog(store)))
   kitchen.add_dinner(1, :monday)
   kitchen
 }
@@ -43,7 +43,8 @@ fn expect_covered(written: Str, number: F64, unit: Unit, name: Str, home: Househ
     kitchen.pantry = [Stock { name, amount: Amount { grains: at_home, unit } }]
   }
 
-  wanted = number * F64(unit.grains) * F64(home.eaters) / 4.0
+  // Scaling drops a part of a grain, as README.md says.
+  wanted = (number * F64(unit.grains) * F64(home.eaters) / 4.0).floor()
 
   lines = lines_of(kitchen)
   expect (written, lines.map(line => (line.name, F64(line.needed)))) == (written, [(name, wanted)])
@@ -128,7 +129,6 @@ test "every amount after a plus is covered, if it's of the same ingredient and k
     line.add(one_of([", {plus}{words}", " {plus}{words}", "; {plus}{words}", " ({plus}{words})"]))
     if addition is :cups(count) { cups += F64(count) }
     if addition is :spoons(count) { cups += F64(count) / 16.0 }
-
   }
 
   expect_covered(line, 4.0 * cups, :oz, "cheddar", home)

@@ -86,7 +86,7 @@ fn Totals.add(edit self, price: Int?, is_ticked: Bool) {
 // Makes a hand-added item. If the store lists it, it gets that aisle and the price of the cheapest
 // packages that cover it.
 pub fn guess_extra(text: Str, catalog: Catalog) -> Extra {
-  wanted = read_ingredient(text) catch _ { return Extra { text, aisle: :other } }
+  wanted = read_ingredient(text, catalog) catch _ { return Extra { text, aisle: :other } }
   product = catalog.product(wanted.name)
   measured = catalog.measure(wanted.name, wanted.amount)
   picks = choose_packages(offers_for(product, measured.key), measured.amount.grains)

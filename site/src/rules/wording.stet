@@ -1,5 +1,5 @@
 // The words that stand around a recipe's amounts: names, containers and remarks.
-import ./names { name_key }
+import ./names { is_preparation, name_key }
 
 // Returns what follows the first of the prefixes that the text starts with, in any capitals.
 pub fn after_any(text: Str, prefixes: [Str]) -> Text? {
@@ -35,6 +35,20 @@ pub fn split_brackets(text: Str) -> (Text, List<Text>) {
   (single_spaced(outside), remarks.filter(remark => not remark.is_empty()))
 }
 
+// Returns the places, outside brackets, where one of the marks starts, in any capitals.
+pub fn places_of(text: Str, marks: [Str]) -> List<Int> {
+  var places = List<Int>(), depth = 0
+  for at, byte in text.bytes {
+    if byte is '(' | '[' { depth += 1 }
+    if byte is ')' | ']' { depth = max(depth - 1, 0) }
+    if depth == 0 and marks.any(mark => text.bytes[at..].starts_with_no_case_ascii(mark)) {
+      places.push(at)
+    }
+  }
+
+  places
+}
+
 const containers = [
   "can", "tin", "jar", "bag", "box", "bottle", "carton", "block", "package", "pack", "packet",
   "pkg", "tub", "tube", "container", "canister", "jug", "pouch", "envelope", "sachet", "wedge",
@@ -47,7 +61,7 @@ pub fn is_container(word: Str) -> Bool { container_keys.has(name_key(word.trim_s
 
 // Splits "large boxes of rice" into "boxes" and "of rice".
 pub fn leading_container(text: Str) -> (Text, Text)? {
-  plain = after_any(text, ["large ", "medium ", "small ", "big "]) else text
+  plain = after_any(text, ["large ", "medium ", "small ", "big ", "more ", "extra "]) else text
   (word, rest) = plain.cut(' ')
   if is_container(word) { (word, rest else "") } else { none }
 }
@@ -71,4 +85,30 @@ pub fn name_in(description: Str) -> Text {
 // The comma in "boneless, skinless chicken" doesn't start a remark.
 fn is_only_adjective(words: Str) -> Bool {
   words.trim().lower_ascii() is "boneless" | "skinless" | "bone-in" | "large" | "small" | "ripe"
+}
+
+const words_that_start_a_remark = ["for", "to", "as", "if", "when", "at", "on", "in", "or", "with"]
+
+const words_that_name_nothing = [
+  "more", "extra", "additional", "of", "the", "and", "total", "each", "optional", "divided",
+  "reserved", "topping", "garnish", "packed", "heaping", "lightly", "well", "cold", "warm", "hot",
+  "room", "temperature", "whole", "raw", "cooked", "uncooked", "rinsed", "washed", "drained",
+  "trimmed", "halved", "quartered", "cubed", "crumbled", "sifted", "beaten", "toasted", "juiced",
+]
+
+pub const punctuation = ascii_set(" ,;:.!*-")
+
+// Returns the ingredient that the words after an amount name. That's "butter" for "melted butter
+// for the pan", and none for "more, to serve". A word that isn't known is taken for an ingredient.
+pub fn ingredient_in(description: Str) -> Text? {
+  var named = List<Text>()
+  for written in name_in(description).lower_ascii().words() {
+    word = written.trim_chars(punctuation)
+    if words_that_start_a_remark.has(word) { break }
+    if not (word.is_empty() or words_that_name_nothing.has(word) or is_container(word)) {
+      named.push(word)
+    }
+  }
+
+  if named.all(word => is_preparation(word)) { none } else { named.join(" ") }
 }

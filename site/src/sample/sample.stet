@@ -1,4 +1,5 @@
 // The kitchen that a first visit starts with. Its text goes through the same readers as the forms.
+import ../rules/catalog { Catalog }
 import ../rules/ingredient { read_ingredient }
 import ../rules/kitchen { Day, Kitchen, Recipe, Stock }
 import ../rules/product { Aisle, Product }
@@ -27,12 +28,16 @@ fn read_sample() -> Kitchen {
   kitchen.staples = [
     "salt", "black pepper", "salt and pepper", "olive oil", "vegetable oil", "water",
   ]
+  catalog = Catalog(kitchen.products)
   for line in pantry {
-    ingredient = read_ingredient(line)
+    ingredient = read_ingredient(line, catalog)
     kitchen.pantry.push(Stock { name: ingredient.name, amount: ingredient.amount })
   }
 
-  for paragraph in recipes_text.split_text("\n\n") { kitchen.add_recipe(read_recipe(paragraph)) }
+  for paragraph in recipes_text.split_text("\n\n") {
+    kitchen.add_recipe(read_recipe(paragraph, catalog))
+  }
+
   ids = kitchen.recipes.keys()
   for at, weekday in Day.all[1..6] { kitchen.add_dinner(ids[at], weekday) }
   kitchen.set_eaters(kitchen.dinners[0].id, 6)
@@ -66,7 +71,7 @@ fn read_product(line: Str, aisle: Aisle) -> Product {
   ProductDraft { name, emoji, aisle, other_names, equivalents, packages }.to_product()
 }
 
-fn read_recipe(paragraph: Str) -> Recipe {
+fn read_recipe(paragraph: Str, catalog: Catalog) -> Recipe {
   (heading, some(rest)) = paragraph.cut('\n') else panic("no ingredients")
   [emoji, title, serves, method] = columns(heading, '|') else panic("bad recipe")
   people = serves.to_int() else panic("bad number")
@@ -76,5 +81,5 @@ fn read_recipe(paragraph: Str) -> Recipe {
     serves: people,
     ingredients: rest.replace(";", "\n"),
     method,
-  }.to_recipe()
+  }.to_recipe(catalog)
 }

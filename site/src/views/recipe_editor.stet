@@ -16,7 +16,7 @@ pub view RecipeEditor(id: Int?, original: RecipeDraft, on.close) {
   var problem = ""
 
   fn save(recipe_id: Int?) {
-    recipe = @draft.to_recipe() catch mistake {
+    recipe = @draft.to_recipe(state.catalog) catch mistake {
       @problem = mistake.message
       return
     }
@@ -81,7 +81,7 @@ pub view RecipeEditor(id: Int?, original: RecipeDraft, on.close) {
 data Reading { text: Text, warning: Text = "" }
 
 fn reading_of(line: Str) -> Reading {
-  ingredient = read_ingredient(line) catch error {
+  ingredient = read_ingredient(line, state.catalog) catch error {
     return Reading { text: line, warning: explain(error) }
   }
 
