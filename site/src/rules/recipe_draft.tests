@@ -133,3 +133,12 @@ test "every amount after a plus is covered, if it's of the same ingredient and k
 
   expect_covered(line, 4.0 * cups, :oz, "cheddar", home)
 }
+
+test "what follows a label is bought, and the label isn't" {
+  expect bought(planned([
+    "For the sauce: 2 cups milk",
+    "Optional: 1 avocado",
+    "rice: 2 cups, rinsed",
+  ]))
+    == ["milk: 1 × 1 quart carton, $1.79", "avocados: 1 loose, $1.19", "rice: 1 × 2 lb bag, $2.49"]
+}
