@@ -44,12 +44,17 @@ of these forms.
 | A container's size, in brackets anywhere | 2 boxes (16 oz) spaghetti, 2 bags rice (16 oz each) | 32 oz |
 | The size of all the containers | 2 cans tomatoes (28 oz total) | 28 oz |
 | More after "plus" or "+" | "2 cups cheddar, plus 1 cup for topping" | 3 cups |
+| A label | "For the sauce: 2 cups milk" | 2 cups of milk |
 | No amount | "salt, to taste" | a little |
 
 - Containers are cans, jars, boxes, bags, tubs and the like, as listed in
   site/src/rules/wording.stet.
 - An amount after a plus is added only if it's in the same kind of unit, and names no other
   ingredient. "Plus more" adds nothing.
+- The words before a colon are a label if both an amount and a name follow, unless the store lists
+  those words or they have a measured amount of their own.
+- A line is read when its recipe is saved, with the store as it is then. So an older recipe keeps
+  its reading until it's next saved.
 
 ## The rules
 

@@ -2,7 +2,7 @@
 import json { Json }
 import ./amount_reading { ReadError }
 import ./catalog { Catalog }
-import ./portion { Portion, read_addition, read_portion }
+import ./portion { Portion, read_addition, read_portion, with_commas_apart }
 import ./units { Amount, a_little }
 import ./wording { after_any, ingredient_in, name_in, places_of, punctuation, split_brackets }
 
@@ -12,10 +12,34 @@ pub Ingredient is Json
 
 pub fn read_ingredient(line: Str, catalog: Catalog) -> Ingredient {
   written = without_bullet(line.trim())
-  portion = with_additions(written, catalog)
+  portion = after_label(written, catalog) else with_additions(written, catalog)
   name = name_in(portion.description)
   if name.is_empty() { fail ReadError.no_name }
   Ingredient { name, amount: portion.amount, written }
+}
+
+// Reads "For the sauce: 2 cups milk". Returns none if no label is followed by an amount and a name.
+fn after_label(text: Str, catalog: Catalog) -> Portion? {
+  var found: Portion? = none, start = 0
+  for colon in places_of(text, [":"]) {
+    if not can_be_label(text[start..colon], catalog) { break }
+    start = colon + 1
+    var portion = with_additions(with_commas_apart(text[start..]), catalog)
+    if portion.amount != a_little and ingredient_in(portion.description) is not none {
+      portion.remarks.push(text[..colon])
+      found = portion
+    }
+  }
+
+  found
+}
+
+// Words aren't a label if the store lists them, or if they measure something, as "1 cup ale" does.
+fn can_be_label(words: Str, catalog: Catalog) -> Bool {
+  (plain, _) = split_brackets(words)
+  portion =
+    (read_portion(plain) catch _ { none }) else return catalog.find(plain.replace(",", " ")) is none
+  portion.amount.unit == :whole and catalog.find(name_in(portion.description)) is none
 }
 
 // Reads "2 cups cheddar, plus 1 cup for topping" as 3 cups.

@@ -65,6 +65,13 @@ test "a plus doesn't always add" {
   expect parts("salt + pepper, 1 tsp") == "1 tsp | salt + pepper"
 }
 
+test "the words before a colon are the name, if no other follows" {
+  expect parts(each("farro: 2 cups, rinsed", "farro: 2 cups cooked", "Salad: farro: 2 cups"))
+    == "2 cups | farro"
+  expect parts(each("leeks: 2 large, sliced", "leeks: 2 for the stock")) == "2 | leeks"
+  expect parts("1 cup ale: 1 bottle is plenty") == "1 cup | ale: 1 bottle is plenty"
+}
+
 expect parts("2 cups") fails ReadError.no_name
 expect parts("0 eggs") fails ReadError.bad_number
 expect parts("9999 (900 kg) bags rice") fails ReadError.too_large

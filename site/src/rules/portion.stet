@@ -90,7 +90,7 @@ fn trailing_portion(text: Str) -> Portion? {
 
 // Where no name has to follow an amount, a comma may touch its unit. Elsewhere, as in "4 cloves,
 // whole", the word before a comma is the name.
-fn with_commas_apart(text: Str) -> Text { text.replace(", ", " , ").trim() }
+pub fn with_commas_apart(text: Str) -> Text { text.replace(", ", " , ").trim() }
 
 fn leading_portion(text: Str) -> Portion? {
   portion = try counted_portion(text)
