@@ -169,3 +169,21 @@ test "a line is covered under any label, but a product before a colon isn't a la
     home,
   )
 }
+
+test "amounts in words, or after a lead-in, are bought for twice as many eaters" {
+  kitchen = planned(
+    [
+      "Two 15-ounce cans black beans",
+      "half an onion",
+      "About 2 lb ground beef",
+      "Juice of 2 lemons",
+    ],
+    eaters: 8,
+  )
+  expect bought(kitchen) == [
+    "black beans: 4 × 15 oz can, $4.36",
+    "onions: 1 loose, $0.89",
+    "ground beef: 1 × 3 lb pack + 1 × 1 lb pack, $20.98",
+    "lemons: 4 loose, $2.76",
+  ]
+}
