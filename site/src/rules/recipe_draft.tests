@@ -187,3 +187,40 @@ test "amounts in words, or after a lead-in, are bought for twice as many eaters"
     "lemons: 4 loose, $2.76",
   ]
 }
+
+// Writes a number in figures, or as a word.
+fn spelled(count: Count) -> Text {
+  words = "One two Three four five Six seven eight Nine ten eleven Twelve".words().list()
+  one_of(["{count}", "{words[count - 1]}"])
+}
+
+test "a number is covered in words or figures, after any lead-in" (
+  count: Count,
+  size: Count,
+  is_half: Bool,
+  home: Household,
+) {
+  half: Text = one_of(["half", "Half a", "half of a", "a half", "one-half", "½ a", "1/2 of a"])
+  (words, number) = if is_half { (half, 0.5) } else { (spelled(count), F64(count)) }
+  start = "{one_of(["", "About ", "roughly ", "approx. ", "~"])}{words}"
+  part = one_of(["Juice", "Zest", "Zest and juice", "the juice and zest", "Finely grated zest"])
+
+  expect_covered(
+    one_of(["{start} onion", "onions: {start}", "Optional: {start} large onion"]),
+    number,
+    :whole,
+    "onions",
+    home,
+  )
+  expect_covered("{part} of {start} lemon", number, :whole, "lemons", home)
+  expect_covered(
+    one_of(["{start} lb of ground beef", "ground beef ({start} lb)"]),
+    number,
+    :lb,
+    "ground beef",
+    home,
+  )
+  ounces = one_of(["{spelled(size)}-ounce", "({spelled(size)} oz)"])
+  expect_covered("{start} {ounces} box spaghetti", number * F64(size), :oz, "spaghetti", home)
+  expect_covered("1 egg, plus {start} for the glaze", 1.0 + number, :whole, "eggs", home)
+}
