@@ -32,11 +32,13 @@ device, copy the list, print it, or carry a backup across.
 ## How a recipe's lines are read
 
 A line has an amount and a name. What's in brackets or after a comma is a remark, unless it's in one
-of these forms.
+of these forms. Capitals make no difference, except that T is a tablespoon and t a teaspoon.
 
 | Form | Examples | Read as |
 |-|-|-|
 | Numbers | 1.5, 1 1/2, 1-1/2, 1½ | 1½ |
+| Numbers in words | one to twelve, a, an, half, half of an | 1 to 12, or ½ |
+| Lead-ins | About 2, Juice of 2, Zest of 2, Zest and juice of 2 | 2 |
 | Ranges | 2-3, 2 to 3 | 3 |
 | The amount last | "rice, 2 cups", "rice: 2 cups", "rice (2 cups)" | 2 cups |
 | An amount in two parts | 1 lb 4 oz beef | 1¼ lb |

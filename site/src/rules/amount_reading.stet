@@ -1,5 +1,6 @@
-// Reads amounts as cooks write them, such as "1 1/2 cups", "½ lb" or "400g".
+// Reads amounts as cooks write them, such as "1 1/2 cups", "½ lb", "400g" or "half a cup".
 import ./units { Amount, Grains, Unit }
+import ./wording { after_any, single_spaced, skipping }
 
 pub type ReadError = bad_number | too_large | no_amount | no_name
 
@@ -11,6 +12,8 @@ pub table explain(error: ReadError) -> Str {
 }
 
 data Fraction { top: Int, bottom: Int } where top >= 0 and bottom > 0
+
+fn Fraction.is_proper(self) -> Bool { @top < @bottom }
 
 const fraction_signs = [
   ("½", "1/2"), ("⅓", "1/3"), ("⅔", "2/3"), ("¼", "1/4"), ("¾", "3/4"),
@@ -52,14 +55,14 @@ pub fn read_unit(written: Str) -> Unit? {
 pub fn read_leading_amount(text: Str) -> (Amount, Text)? {
   plain = with_plain_numbers(text)
   if plain.starts_with("-") { fail ReadError.bad_number }
-  words = split_words(plain)
-  (number, used) = try read_range(words)
-  (unit, unit_words) = leading_unit(words[used..])
+  (number, rest) = try read_range(plain)
+  words = skipping(rest, ["-"]).words().list()
+  (unit, unit_words) = leading_unit(words)
   if number.top == 0 { fail ReadError.bad_number }
 
   exact = i128(number.top) * unit.grains / number.bottom
   grains = Grains.of(max(exact, 1)) else fail ReadError.too_large
-  (Amount { grains, unit }, words[used + unit_words..].join(" "))
+  (Amount { grains, unit }, words[unit_words..].join(" "))
 }
 
 // Reads a text that's an amount and nothing else.
@@ -72,59 +75,91 @@ pub fn read_amount(text: Str) -> Amount {
 fn with_plain_numbers(text: Str) -> Text {
   var plain = text.replace("\u{2044}", "/").replace("–", "-").replace("\u{a0}", " ")
   for (sign, spelled) in fraction_signs { plain = plain.replace(sign, " {spelled}") }
-  plain.trim()
+  single_spaced(plain)
 }
 
 const number_bytes = ascii_set("0123456789./,")
 
-// Splits at spaces, and also parts the leading numbers from what touches them, as in "400g" or
-// "2-3". The name keeps its own numbers, as in "1 cup 2% milk".
-fn split_words(text: Str) -> List<Text> {
-  var words = List<Text>(), rest = text
-  while starts_with_number(rest) {
-    end = rest.bytes.skip(0, number_bytes)
-    if words.last() is some(last) and last != "-" and not rest[..end].has('/') { break }
-    words.push(rest[..end])
-    rest = rest[end..].trim()
-    if (rest.strip_prefix("-") else rest.strip_prefix("to ")) is some(after) {
-      rest = after.trim()
-      if starts_with_number(rest) { words.push("-") }
-    }
-  }
-
-  for word in rest.words() { words.push(word) }
-  words
-}
-
-fn starts_with_number(text: Str) -> Bool {
+// The name keeps its own numbers, as in "2% milk".
+fn starts_with_figures(text: Str) -> Bool {
   end = text.bytes.skip(0, number_bytes)
   text.bytes[..end].any(byte => byte.is_digit()) and not text.bytes[end..].starts_with("%")
 }
 
-// Returns a number, and how many words it took. Of a range such as "2-3", that's the larger end,
-// so that there's enough.
-fn read_range(words: [Text]) -> (Fraction, Int)? {
-  (low, used) = try read_mixed_number(words)
-  if words.get(used) != "-" { return (low, used) }
-  (high, more) = read_mixed_number(words[used + 1..]) else fail ReadError.bad_number
+// Returns a number, and the text after it. Of a range such as "2-3", that's the larger end, so that
+// there's enough.
+fn read_range(text: Str) -> (Fraction, Text)? {
+  (low, rest) = try read_mixed_number(text)
+  next = after_any(rest, ["-", "to "]) else return (low, rest)
+
+  // "Two - 8 oz cans" is a count and a size.
+  if rest.starts_with("-") and starts_with_figures(text) != starts_with_figures(next) {
+    return (low, rest)
+  }
+
+  (high, after) = read_mixed_number(next) else return (low, rest)
 
   // "2-14 oz cans" isn't a range, and guessing at it would buy too little.
   if high.top * low.bottom > 4 * low.top * high.bottom { fail ReadError.bad_number }
-  (if high.top * low.bottom > low.top * high.bottom { high } else { low }, used + 1 + more)
+  (if high.top * low.bottom > low.top * high.bottom { high } else { low }, after)
 }
 
-// Reads "2", "1 1/2" or "1-1/2".
-fn read_mixed_number(words: [Text]) -> (Fraction, Int)? {
-  if not starts_with_number(try words.first()) { return none }
-  first = read_number(words[0]) else fail ReadError.bad_number
-  next = if words.get(1) == "-" { 2 } else { 1 }
-  if first.bottom == 1
-      and read_number(words.get(next) else "") is some(part)
-      and part.top < part.bottom {
-    return (Fraction { top: first.top * part.bottom + part.top, bottom: part.bottom }, next + 1)
+// Reads "2", "1 1/2", "1-1/2" or "half of an". "Two 1/2 lb steaks" is a count and a size.
+fn read_mixed_number(text: Str) -> (Fraction, Text)? {
+  (first, rest) = try leading_number(text)
+  if first.is_proper() {
+    return (first, after_any("{rest} ", ["a ", "an ", "of a ", "of an "]) else rest)
   }
 
-  (first, 1)
+  next = skipping(rest, ["-"])
+  if first.bottom == 1
+      and starts_with_figures(text)
+      and starts_with_figures(next)
+      and (leading_number(next) catch _ { none }) is some((part, after))
+      and part.is_proper() {
+    return (Fraction { top: first.top * part.bottom + part.top, bottom: part.bottom }, after)
+  }
+
+  (first, rest)
+}
+
+fn leading_number(text: Str) -> (Fraction, Text)? {
+  if not starts_with_figures(text) { return leading_number_word(text) }
+  end = text.bytes.skip(0, number_bytes)
+  (read_number(text[..end]) else fail ReadError.bad_number, text[end..].trim())
+}
+
+const number_words = [
+  ("half", "1/2"), ("a half", "1/2"), ("one half", "1/2"), ("one-half", "1/2"),
+  ("a", "1"), ("an", "1"),
+  ("one", "1"), ("two", "2"), ("three", "3"), ("four", "4"), ("five", "5"), ("six", "6"),
+  ("seven", "7"), ("eight", "8"), ("nine", "9"), ("ten", "10"), ("eleven", "11"), ("twelve", "12"),
+]
+
+// These only start like numbers.
+const set_phrases = [
+  "a little", "a few", "a couple", "a dozen", "half and half", "half & half", "half n half",
+  "five spice ", "seven spice ", "seven grain ", "three cheese blend", "four cheese blend",
+  "six-pack", "six pack ",
+]
+
+fn leading_number_word(text: Str) -> (Fraction, Text)? {
+  if after_any("{text.cut(',').0} ", set_phrases) is not none or text.lower_ascii() is "a" | "an" {
+    return none
+  }
+
+  for (word, figures) in number_words {
+    if not text.bytes.starts_with_no_case_ascii(word) { continue }
+    rest = text[word.size..]
+
+    // "Five-ounce" has a number, and "five-spice" doesn't.
+    touching = rest.cut(' ').0
+    if touching.is_empty() or read_unit(touching.strip_prefix("-") else "") is not none {
+      return (try read_number(figures), rest.trim())
+    }
+  }
+
+  none
 }
 
 fn read_number(word: Str) -> Fraction? {
@@ -145,7 +180,7 @@ fn read_digits(digits: Str) -> Int? {
 }
 
 // Returns the unit that the words start with, and how many words it took.
-fn leading_unit(words: [Text]) -> (Unit, Int) {
+fn leading_unit(words: [Str]) -> (Unit, Int) {
   for length in [2, 1] {
     if length <= words.size and read_unit(words[..length].join(" ")) is some(unit) {
       return (unit, length)

@@ -4,7 +4,9 @@ import ./amount_reading { ReadError }
 import ./catalog { Catalog }
 import ./portion { Portion, read_addition, read_portion, with_commas_apart }
 import ./units { Amount, a_little }
-import ./wording { after_any, ingredient_in, name_in, places_of, punctuation, split_brackets }
+import ./wording {
+  after_any, has_figures, ingredient_in, name_in, places_of, punctuation, split_brackets,
+}
 
 // `written` is the whole line as it was typed, which is kept for the recipe's editor.
 pub data Ingredient { name: Text, amount: Amount, written: Text = "" }
@@ -37,15 +39,15 @@ fn after_label(text: Str, catalog: Catalog) -> Portion? {
 // Words aren't a label if the store lists them, or if they measure something, as "1 cup ale" does.
 fn can_be_label(words: Str, catalog: Catalog) -> Bool {
   (plain, _) = split_brackets(words)
-  portion =
-    (read_portion(plain) catch _ { none }) else return catalog.find(plain.replace(",", " ")) is none
+  portion = (read_portion(plain, catalog) catch _ { none })
+    else return catalog.find(plain.replace(",", " ")) is none
   portion.amount.unit == :whole and catalog.find(name_in(portion.description)) is none
 }
 
 // Reads "2 cups cheddar, plus 1 cup for topping" as 3 cups.
 fn with_additions(text: Str, catalog: Catalog) -> Portion {
-  (first, additions) = split_at_plus(text)
-  var portion = read_portion(first) else unmeasured(first)
+  (first, additions) = split_at_plus(text, catalog)
+  var portion = read_portion(first, catalog) else unmeasured(first)
   for addition in additions { add_to(edit portion, addition, catalog) }
   for remark in replace(edit portion.remarks, []) {
     if after_any(remark, ["plus ", "+"]) is some(addition) {
@@ -58,13 +60,13 @@ fn with_additions(text: Str, catalog: Catalog) -> Portion {
   portion
 }
 
-// The plus in "salt + pepper" is part of a name, and doesn't split the line.
-fn split_at_plus(text: Str) -> (Text, List<Text>) {
+fn split_at_plus(text: Str, catalog: Catalog) -> (Text, List<Text>) {
   marks = [" plus ", ",plus ", "+"]
+  places = places_of(text, marks)
   var end = text.size, additions = List<Text>()
-  for at in reverse places_of(text, marks) {
+  for at in reverse places {
     after = after_any(text[at..end], marks) else continue
-    if is_addition(after) {
+    if (is_addition(after, text[..places[0]], catalog) catch _ { true }) {
       additions.push(after.trim_end_chars(punctuation))
       end = at
     }
@@ -74,9 +76,15 @@ fn split_at_plus(text: Str) -> (Text, List<Text>) {
   (text[..end].trim_end_chars(punctuation), additions.reversed())
 }
 
-fn is_addition(text: Str) -> Bool {
-  after_any(text, ["more", "extra", "additional", "some ", "a little", "a few"]) is not none
-    or (read_addition(text) catch _ { return true }) is not none
+// "Salt + pepper" and "milk plus an egg" stay whole as names, so that the list still shows both.
+fn is_addition(text: Str, first: Str, catalog: Catalog) -> Bool {
+  if after_any(text, ["more", "extra", "additional", "some ", "a little", "a few"]) is not none {
+    return true
+  }
+
+  more = read_addition(text) else return false
+  has_figures(text)
+    or is_more_of(more, read_portion(first, catalog) else unmeasured(first), catalog)
 }
 
 // What can't be added is kept as a remark.

@@ -1,4 +1,5 @@
 import ./amount_text { exact_text }
+import ./product { Product }
 
 fn parts(line: Str) -> Text {
   ingredient = read_ingredient(line, Catalog([]))
@@ -71,6 +72,27 @@ test "the words before a colon are the name, if no other follows" {
   expect parts(each("leeks: 2 large, sliced", "leeks: 2 for the stock")) == "2 | leeks"
   expect parts("1 cup ale: 1 bottle is plenty") == "1 cup | ale: 1 bottle is plenty"
 }
+
+test "a name or a remark may only start like a number" {
+  name = each("half and half", "Half-and-half", "five spice powder", "five-spice", "tenderloin")
+  expect parts(name) == "a little | {name}"
+  expect parts(each("1 cup {name}", "{name}, 1 cup")) == "1 cup | {name}"
+}
+
+test "a product's name keeps its number" {
+  salad =
+    read_ingredient("Three bean salad, 2 cups", Catalog([Product { name: "three bean salad" }]))
+  expect salad.name == "Three bean salad" and exact_text(salad.amount) == "2 cups"
+}
+
+expect parts(each("dill, a handful", "dill (half for the top)", "A little dill"))
+  == "a little | dill"
+
+expect parts("roughly chopped dill") == "a little | roughly chopped dill"
+expect parts("1 cup milk plus an egg") == "1 cup | milk plus an egg"
+
+expect parts(each("two 1/2 lb steaks", "2 half-pound steaks", "Two - 1/2 lb steaks"))
+  == "1 lb | steaks"
 
 expect parts("2 cups") fails ReadError.no_name
 expect parts("0 eggs") fails ReadError.bad_number

@@ -1,8 +1,11 @@
 // Reads one amount of something, with its containers and brackets, as in "2 cans beans (15 oz)".
-import ./amount_reading { ReadError, read_amount, read_leading_amount, read_unit }
+import ./amount_reading { ReadError, read_leading_amount, read_unit }
+import ./catalog { Catalog }
 import ./names { is_preparation, name_key }
 import ./units { Amount, Grains, one }
-import ./wording { after_any, is_container, leading_container, skipping, split_brackets }
+import ./wording {
+  after_any, has_figures, is_container, leading_container, name_in, skipping, split_brackets,
+}
 
 pub data Portion {
   amount: Amount,
@@ -17,7 +20,11 @@ pub data Portion {
 }
 
 // Returns none if the text has no amount.
-pub fn read_portion(text: Str) -> Portion? { amount_first(text) else amount_last(text) }
+pub fn read_portion(text: Str, catalog: Catalog) -> Portion? {
+  // A product's own name may start like an amount, as "three bean salad" does.
+  if catalog.find(text.cut_in(name_endings).0) is not none { return amount_last(text) }
+  amount_first(text) else amount_last(text)
+}
 
 // Reads what follows a plus, such as "an extra 2 tbsp, melted".
 pub fn read_addition(text: Str) -> Portion? {
@@ -46,7 +53,7 @@ const name_endings = ascii_set(",:([")
 
 fn amount_first(text: Str) -> Portion? {
   (plain, remarks) = split_brackets(text)
-  var portion = try leading_portion(with_digit_for_article(plain))
+  var portion = try leading_portion(plain)
   portion.read_brackets(remarks, takes_size: portion.is_in_containers() or size_follows_count(text))
   if portion.size is not none or portion.amount.unit.is_size() {
     if leading_container(portion.description) is some((_, rest)) { portion.description = rest }
@@ -57,8 +64,8 @@ fn amount_first(text: Str) -> Portion? {
 
 // The brackets in "4 (6 oz) salmon fillets" give a size, though there's no container.
 fn size_follows_count(text: Str) -> Bool {
-  (before, some(inside)) = text.cut_in(opening_brackets) else return false
-  count = read_amount(with_digit_for_article(before)) catch _ { return false }
+  (count, rest) = try_leading_amount(without_lead_in(text)) else return false
+  inside = after_any(rest, ["(", "["]) else return false
   count.unit == :whole and try_leading_amount(inside) is not none
 }
 
@@ -85,7 +92,14 @@ fn amount_last(text: Str) -> Portion? {
 }
 
 fn trailing_portion(text: Str) -> Portion? {
-  leading_portion(skipping(with_commas_apart(text), ["about "]))
+  portion = try leading_portion(with_commas_apart(text))
+  if portion.amount.unit != :whole or has_figures(without_lead_in(text.trim()).first_chars(2)) {
+    return portion
+  }
+
+  // Remarks such as "half for the top" and "a handful" only start like counts.
+  words = name_in(portion.description).words().list()
+  if words.all(word => is_preparation(word) or is_container(word)) { portion } else { none }
 }
 
 // Where no name has to follow an amount, a comma may touch its unit. Elsewhere, as in "4 cloves,
@@ -93,7 +107,7 @@ fn trailing_portion(text: Str) -> Portion? {
 pub fn with_commas_apart(text: Str) -> Text { text.replace(", ", " , ").trim() }
 
 fn leading_portion(text: Str) -> Portion? {
-  portion = try counted_portion(text)
+  portion = try counted_portion(without_lead_in(text))
   unit = portion.amount.unit
   word = if unit is :can | :jar | :pack {
     "{unit.singular}"
@@ -129,12 +143,19 @@ fn try_leading_amount(text: Str) -> (Amount, Text)? {
   read_leading_amount(text) catch _ { none }
 }
 
-// Turns "an onion" into "1 onion", and "pinch of salt" into "1 pinch of salt".
-fn with_digit_for_article(line: Str) -> Text {
-  (first, some(rest)) = line.cut(' ') else return line
-  is_vague = rest.cut(' ').0 is "little" | "few" | "couple" | "dozen"
-  if first.lower_ascii() is "a" | "an" | "one" and not is_vague { return "1 {rest}" }
-  if read_unit(first) is not none and rest.starts_with("of ") { "1 {line}" } else { line }
+const lead_ins = [
+  "the ", "finely ", "freshly ", "fresh ", "grated ", "zest and ", "zest & ", "juice and ",
+  "juice & ",
+  "juice of ", "juice from ", "zest of ", "zest from ",
+  "about ", "around ", "roughly ", "approximately ", "approx.", "approx ", "~",
+]
+
+// Turns "Juice of about 2 lemons" into "2 lemons", and "pinch of salt" into "a pinch of salt".
+fn without_lead_in(text: Str) -> Text {
+  rest = skipping(text, lead_ins)
+  (first, some(after)) = rest.cut(' ') else return rest
+  is_one = read_unit(first) is not none or is_container(first)
+  if is_one and after_any(after, ["of "]) is not none { "a {rest}" } else { rest }
 }
 
 // Whether the amount is a number of containers, whose size isn't known.
@@ -158,7 +179,7 @@ fn Portion.read_brackets(edit self, remarks: [Text], takes_size: Bool) {
   }
 }
 
-const words_before_size = ["a total ", "total", "net ", "weight", ":", "of ", "each ", "about "]
+const words_before_size = ["a total ", "total", "net ", "weight", ":", "of ", "each "]
 
 const words_after_size = [
   "each", "ea", "apiece", "per", "in", "total", "net", "weight", "size", "drained", "undrained",
@@ -166,9 +187,10 @@ const words_after_size = [
 
 // Reads a remark that's only an amount, such as "about 28 oz total", and not "1 cup for the top".
 fn read_size(remark: Str) -> Portion? {
-  size = try (stated_portion(skipping(remark, words_before_size)) catch _ { none })
+  size = try (stated_portion(without_lead_in(skipping(remark, words_before_size))) catch _ { none })
   words = size.description.lower_ascii().replace(".", "").words().list()
-  if size.amount.unit == :whole and not words.all(word => word == "total") { return none }
+  is_plain_count = has_figures(remark) and words.all(word => word == "total")
+  if size.amount.unit == :whole and not is_plain_count { return none }
   is_bare = words.all(it => words_after_size.has(it) or is_container(it) or is_preparation(it))
   if is_bare { size } else { none }
 }

@@ -1,4 +1,5 @@
 // The words that stand around a recipe's amounts: names, containers and remarks.
+import unicode
 import ./names { is_preparation, name_key }
 
 // Returns what follows the first of the prefixes that the text starts with, in any capitals.
@@ -15,6 +16,11 @@ pub fn skipping(text: Str, prefixes: [Str]) -> Text {
 }
 
 pub fn single_spaced(text: Str) -> Text { text.replace("\u{a0}", " ").words().list().join(" ") }
+
+// Whether the text has a number that isn't written in words.
+pub fn has_figures(text: Str) -> Bool {
+  text.char_list().any(char => unicode.category(char) is :decimal_number | :other_number)
+}
 
 // Turns "1 can (15 oz, drained) beans" into "1 can beans", and the remarks "15 oz" and "drained".
 pub fn split_brackets(text: Str) -> (Text, List<Text>) {
