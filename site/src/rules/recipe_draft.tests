@@ -1,7 +1,7 @@
 // Follows pasted lines all the way to the list, in the sample store.
 import sim { one_of }
 import ../sample/sample { sample_kitchen }
-import ./helpers { lines_of }
+import ./helpers { lines_of, stock }
 import ./kitchen { Kitchen, Stock }
 import ./line_text { amount_on, price_text, purchase_text }
 import ./units { Amount, Unit }
@@ -223,4 +223,20 @@ test "a number is covered in words or figures, after any lead-in" (
   ounces = one_of(["{spelled(size)}-ounce", "({spelled(size)} oz)"])
   expect_covered("{start} {ounces} box spaghetti", number * F64(size), :oz, "spaghetti", home)
   expect_covered("1 egg, plus {start} for the glaze", 1.0 + number, :whole, "eggs", home)
+}
+
+test "a dozen, and one and a half, come off the pantry" {
+  var kitchen = planned([each("1 dozen eggs", "a dozen eggs"), "1 and 1/2 cups rice"])
+  kitchen.pantry = [stock("10 eggs"), stock("5 cups rice")]
+  expect bought(kitchen) == ["eggs: 1 × carton of 6, $2.19"]
+  expect left_over(kitchen) == ["4", "3½ cups"]
+}
+
+test "an amount in two units, boxes of a size and a choice of two counts are bought" {
+  expect bought(planned(["200g/7oz mushrooms", "2 boxes (16 oz) spaghetti", "2 or 3 tomatoes"]))
+    == [
+      "mushrooms: 1 × 8 oz box, $2.29",
+      "spaghetti: 2 × 1 lb box, $2.98",
+      "tomatoes: 3 loose, $1.77",
+    ]
 }
