@@ -240,3 +240,31 @@ test "an amount in two units, boxes of a size and a choice of two counts are bou
       "tomatoes: 3 loose, $1.77",
     ]
 }
+
+test "an amount of several words is covered whole, and leaves the name alone" (
+  count: Count,
+  other: Count,
+  home: Household,
+) {
+  (words, number) = one_of([
+    ("{spelled(count)} dozen", 12.0 * F64(count)),
+    ("{one_of(["half a dozen", "a half dozen", "a half-dozen", "1/2 dozen"])}", 6.0),
+    (
+      "{spelled(count)} {one_of(["and 1/2", "and ½", "& 1/2", "and a half", "and one-half"])}",
+      F64(count) + 0.5,
+    ),
+    ("{spelled(count)} and 3/4", F64(count) + 0.75),
+    ("{spelled(count)} and a half dozen", 12.0 * F64(count) + 6.0),
+    ("{spelled(count)} or {spelled(other)}", F64(max(count, other))),
+    ("{spelled(count)} or {spelled(other)} dozen", 12.0 * F64(max(count, other))),
+    ("{spelled(count)} to {spelled(count)} and a half", F64(count) + 0.5),
+  ])
+  expect_covered(one_of(["{words} eggs", "eggs, {words}"]), number, :whole, "eggs", home)
+  expect_covered(one_of(["{words} cups rice", "rice ({words} cups)"]), number, :cup, "rice", home)
+
+  (grams, slash) = (28 * count, one_of(["/", " / ", " or "]))
+  expect_covered("{grams}g{slash}{count}oz mushrooms", F64(grams), :gram, "mushrooms", home)
+  both = "{count} oz.{slash}{grams} g"
+  line = one_of(["{other} x {both} boxes mushrooms", "{other} boxes mushrooms ({both})"])
+  expect_covered(line, F64(other * count), :oz, "mushrooms", home)
+}
