@@ -36,12 +36,14 @@ of these forms. Capitals make no difference, except that T is a tablespoon and t
 
 | Form | Examples | Read as |
 |-|-|-|
-| Numbers | 1.5, 1 1/2, 1-1/2, 1½ | 1½ |
+| Numbers | 1.5, 1 1/2, 1-1/2, 1½, 1 and 1/2, one and a half | 1½ |
 | Numbers in words | one to twelve, a, an, half, half of an | 1 to 12, or ½ |
+| Dozens | a dozen, 2 dozen, half a dozen | 12, 24, 6 |
 | Lead-ins | About 2, Juice of 2, Zest of 2, Zest and juice of 2 | 2 |
-| Ranges | 2-3, 2 to 3 | 3 |
+| Ranges | 2-3, 2 to 3, 2 or 3 | 3 |
 | The amount last | "rice, 2 cups", "rice: 2 cups", "rice (2 cups)" | 2 cups |
 | An amount in two parts | 1 lb 4 oz beef | 1¼ lb |
+| An amount restated | 200g/7oz, 200 g or 7 oz, 200 g (7 oz) | 200 g |
 | A count and a size | 2 15-oz cans, 2 x 15 oz cans, 2 (15 oz) steaks | 30 oz |
 | A container's size, in brackets anywhere | 2 boxes (16 oz) spaghetti, 2 bags rice (16 oz each) | 32 oz |
 | The size of all the containers | 2 cans tomatoes (28 oz total) | 28 oz |

@@ -55,14 +55,13 @@ pub fn read_unit(written: Str) -> Unit? {
 pub fn read_leading_amount(text: Str) -> (Amount, Text)? {
   plain = with_plain_numbers(text)
   if plain.starts_with("-") { fail ReadError.bad_number }
-  (number, rest) = try read_range(plain)
-  words = skipping(rest, ["-"]).words().list()
-  (unit, unit_words) = leading_unit(words)
+  (number, rest) = try read_dozens(plain)
+  (unit, description) = leading_unit(skipping(rest, ["-"]))
   if number.top == 0 { fail ReadError.bad_number }
 
   exact = i128(number.top) * unit.grains / number.bottom
   grains = Grains.of(max(exact, 1)) else fail ReadError.too_large
-  (Amount { grains, unit }, words[unit_words..].join(" "))
+  (Amount { grains, unit }, description)
 }
 
 // Reads a text that's an amount and nothing else.
@@ -86,11 +85,17 @@ fn starts_with_figures(text: Str) -> Bool {
   text.bytes[..end].any(byte => byte.is_digit()) and not text.bytes[end..].starts_with("%")
 }
 
-// Returns a number, and the text after it. Of a range such as "2-3", that's the larger end, so that
-// there's enough.
+// Returns a number, which may be in dozens, and the text after it.
+fn read_dozens(text: Str) -> (Fraction, Text)? {
+  (number, rest) = try read_range(text)
+  after = after_any("{rest} ", ["dozen ", "-dozen "]) else return (number, rest)
+  (Fraction { ..number, top: 12 * number.top }, after)
+}
+
+// Of a range such as "2-3" or "2 or 3", the larger end counts, so that there's enough.
 fn read_range(text: Str) -> (Fraction, Text)? {
   (low, rest) = try read_mixed_number(text)
-  next = after_any(rest, ["-", "to "]) else return (low, rest)
+  next = after_any(rest, ["-", "to ", "or "]) else return (low, rest)
 
   // "Two - 8 oz cans" is a count and a size.
   if rest.starts_with("-") and starts_with_figures(text) != starts_with_figures(next) {
@@ -100,21 +105,26 @@ fn read_range(text: Str) -> (Fraction, Text)? {
   (high, after) = read_mixed_number(next) else return (low, rest)
 
   // "2-14 oz cans" isn't a range, and guessing at it would buy too little.
-  if high.top * low.bottom > 4 * low.top * high.bottom { fail ReadError.bad_number }
+  is_choice = after_any(rest, ["or "]) is not none
+  if not is_choice and high.top * low.bottom > 4 * low.top * high.bottom {
+    fail ReadError.bad_number
+  }
+
   (if high.top * low.bottom > low.top * high.bottom { high } else { low }, after)
 }
 
-// Reads "2", "1 1/2", "1-1/2" or "half of an". "Two 1/2 lb steaks" is a count and a size.
+// Reads "2", "1 1/2", "1-1/2", "one and a half" or "half of an".
 fn read_mixed_number(text: Str) -> (Fraction, Text)? {
   (first, rest) = try leading_number(text)
   if first.is_proper() {
     return (first, after_any("{rest} ", ["a ", "an ", "of a ", "of an "]) else rest)
   }
 
-  next = skipping(rest, ["-"])
+  // Without an "and", "two 1/2 lb steaks" is a count and a size.
+  after_and = after_any(rest, ["and ", "&"])
+  next = after_and else skipping(rest, ["-"])
   if first.bottom == 1
-      and starts_with_figures(text)
-      and starts_with_figures(next)
+      and (after_and is not none or (starts_with_figures(text) and starts_with_figures(next)))
       and (leading_number(next) catch _ { none }) is some((part, after))
       and part.is_proper() {
     return (Fraction { top: first.top * part.bottom + part.top, bottom: part.bottom }, after)
@@ -138,7 +148,7 @@ const number_words = [
 
 // These only start like numbers.
 const set_phrases = [
-  "a little", "a few", "a couple", "a dozen", "half and half", "half & half", "half n half",
+  "a little", "a few", "a couple", "half and half", "half & half", "half n half",
   "five spice ", "seven spice ", "seven grain ", "three cheese blend", "four cheese blend",
   "six-pack", "six pack ",
 ]
@@ -154,7 +164,8 @@ fn leading_number_word(text: Str) -> (Fraction, Text)? {
 
     // "Five-ounce" has a number, and "five-spice" doesn't.
     touching = rest.cut(' ').0
-    if touching.is_empty() or read_unit(touching.strip_prefix("-") else "") is not none {
+    if touching.lower_ascii() is "" | "-dozen"
+        or read_unit(touching.strip_prefix("-") else "") is not none {
       return (try read_number(figures), rest.trim())
     }
   }
@@ -179,20 +190,17 @@ fn read_digits(digits: Str) -> Int? {
   if digits.size <= 6 { digits.parse_digits(10) } else { none }
 }
 
-// Returns the unit that the words start with, and how many words it took.
-fn leading_unit(words: [Str]) -> (Unit, Int) {
+const unit_endings = ascii_set("/+")
+
+// Returns the unit that a single-spaced text starts with, and what follows it.
+fn leading_unit(text: Str) -> (Unit, Text) {
+  plain = after_any(text, ["large ", "medium ", "small ", "level ", "packed ", "more ", "extra "])
+    else text
+  words = plain.cut_in(unit_endings).0.words_n(3)
   for length in [2, 1] {
-    if length <= words.size and read_unit(words[..length].join(" ")) is some(unit) {
-      return (unit, length)
-    }
+    written = words.first_items(length).join(" ")
+    if read_unit(written) is some(unit) { return (unit, plain[written.size..].trim()) }
   }
 
-  if words is [adjective, next, ..]
-      and adjective.lower_ascii() is "large" | "medium" | "small" | "level" | "packed" | "more"
-        | "extra"
-      and read_unit(next) is some(unit) {
-    return (unit, 2)
-  }
-
-  (:whole, 0)
+  (:whole, text)
 }

@@ -127,16 +127,28 @@ fn counted_portion(text: Str) -> Portion? {
   Portion { ..size, amount: times(stated.amount, size.amount), size: size.amount }
 }
 
-// Reads "1 lb beef", "1 lb 4 oz beef" or "1 cup plus 2 tbsp flour".
+// Reads an amount, and any repeats of it in other units, as in "200g/7oz". The first counts.
 fn stated_portion(text: Str) -> Portion? {
+  (amount, description) = try amount_in_parts(text)
+  var portion = Portion { amount, description }
+  while amount.unit != :whole and after_any(portion.description, ["/", "or "]) is some(next) {
+    (_, rest) = (amount_in_parts(next) catch _ { none }) else break
+    portion.description = rest
+  }
+
+  portion
+}
+
+// Reads "1 lb beef", "1 lb 4 oz beef" or "1 cup plus 2 tbsp flour".
+fn amount_in_parts(text: Str) -> (Amount, Text)? {
   (first, rest) = try read_leading_amount(text)
   if try_leading_amount(after_any(rest, ["plus ", "+"]) else rest) is some((second, description))
       and second.unit != :whole
       and second.unit.measure == first.unit.measure {
-    return Portion { amount: sum_of(first, second), description }
+    return (sum_of(first, second), description)
   }
 
-  Portion { amount: first, description: rest }
+  (first, rest)
 }
 
 fn try_leading_amount(text: Str) -> (Amount, Text)? {
