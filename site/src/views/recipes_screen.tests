@@ -75,3 +75,14 @@ test "recipes are found by an ingredient" {
   tab.type("Search recipes", "bread")
   expect tab.texts(css(".recipe .name")) == ["Melt"]
 }
+
+test "a line with an unused number is flagged, and can still be saved" {
+  tab = open_tab("/?screen=recipes")
+  tab.click("New recipe")
+  tab.type("Name", "Custard")
+  tab.type("Ingredients, one to a line", "2 large eggs, plus 1 yolk\n1 cup 2% milk")
+  expect tab.texts(css(".reading span")) == ["2 · eggs", "1 cup · 2% milk"]
+  expect tab.texts(css(".reading small")) == ["Check the amount", "Not in your store yet"]
+  tab.click("Save")
+  expect tab.is_visible("Saved Custard.")
+}
