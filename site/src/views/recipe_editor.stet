@@ -1,7 +1,4 @@
-import ../rules/amount_reading { explain }
-import ../rules/amount_text { exact_text }
-import ../rules/ingredient { read_ingredient }
-import ../rules/lines { offers_for, staple_items }
+import ../rules/preview { preview }
 import ../rules/recipe_draft { RecipeDraft }
 import ../state
 import ./editor { Editor }
@@ -65,38 +62,14 @@ pub view RecipeEditor(id: Int?, original: RecipeDraft, on.close) {
         if @draft.ingredients.is_blank() {
           <p class="muted">"Type them, or paste them from anywhere."</p>
         }
-        for at, line in @draft.ingredient_lines() key at {
-          reading = reading_of(line)
+        for at, reading in preview(@draft, state.kitchen, state.catalog) key at {
           <p class="reading">
             <span>{reading.text}</span>
-            if not reading.warning.is_empty() { <small class="warning">{reading.warning}</small> }
+            for warning in reading.warnings { <small class="warning">{warning}</small> }
           </p>
         }
       </div>
     </div>
     <label>"Method"<textarea placeholder="Optional" value={edit @draft.method}></textarea></label>
   </Editor>
-}
-
-data Reading { text: Text, warning: Text = "" }
-
-fn reading_of(line: Str) -> Reading {
-  ingredient = read_ingredient(line, state.catalog) catch error {
-    return Reading { text: line, warning: explain(error) }
-  }
-
-  measured = state.catalog.measure(ingredient.name, ingredient.amount)
-  text = "{exact_text(ingredient.amount)} · {measured.name}"
-  if staple_items(state.kitchen, state.catalog).has(measured.key.item) { return Reading { text } }
-
-  product = state.catalog.find(ingredient.name)
-    else return Reading { text, warning: "Not in your store yet" }
-  Reading {
-    text,
-    warning: if offers_for(product, measured.key).is_empty() {
-      "No package in this unit"
-    } else {
-      ""
-    },
-  }
 }

@@ -1,0 +1,34 @@
+// Says how each line of a recipe is read, and what its cook should look at.
+import ./amount_reading { explain }
+import ./amount_text { exact_text }
+import ./catalog { Catalog }
+import ./ingredient { read_ingredient }
+import ./kitchen { Kitchen }
+import ./lines { offers_for, staple_items }
+import ./recipe_draft { RecipeDraft }
+
+pub data Reading { text: Text, warnings: List<Text> }
+
+pub fn preview(draft: RecipeDraft, kitchen: Kitchen, catalog: Catalog) -> List<Reading> {
+  staples = staple_items(kitchen, catalog)
+  draft.ingredient_lines().map(line => reading_of(line, staples, catalog))
+}
+
+fn reading_of(line: Str, staples: [Text], catalog: Catalog) -> Reading {
+  ingredient = read_ingredient(line, catalog) catch error {
+    return Reading { text: line, warnings: [explain(error)] }
+  }
+
+  measured = catalog.measure(ingredient.name, ingredient.amount)
+  var warnings = List<Text>()
+  if not staples.has(measured.key.item) {
+    match catalog.find(ingredient.name) {
+      none => warnings.push("Not in your store yet")
+      some(product) if offers_for(product, measured.key).is_empty() =>
+        warnings.push("No package in this unit")
+      else => {}
+    }
+  }
+
+  Reading { text: "{exact_text(ingredient.amount)} · {measured.name}", warnings }
+}
