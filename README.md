@@ -60,6 +60,17 @@ of these forms. Capitals make no difference, except that T is a tablespoon and t
 - A line is read when its recipe is saved, with the store as it is then. So an older recipe keeps
   its reading until it's next saved.
 
+**No reader gets every line right.** If a line has a number in figures that the page made no use of,
+other than a percentage, the preview says "Check the amount" beside it. The recipe can still be
+saved. Every number in the forms above counts as used. There's no such warning for an unread number
+in words, as in "a pound and a half", or for one that was used wrongly.
+- A second amount counts as restated only if it's near the first: equal in the same unit, within a
+  quarter in the same kind of unit, within a third by the store's conversion for something counted,
+  and under double between a weight and a volume. If the store has no conversion, a weight and a
+  volume are taken to agree, and a count isn't. So "2 chicken breasts (12 oz each)" is read as 2,
+  and flagged, since the sample store's weigh 8 oz.
+- A heading, such as "For the sauce:", isn't saved. The preview shows it only to flag a number.
+
 ## The rules
 
 The rules are in site/src/rules, which has no vars or views. The list is never saved, and is worked

@@ -13,11 +13,20 @@ pub data Ingredient { name: Text, amount: Amount, written: Text = "" }
 pub Ingredient is Json
 
 pub fn read_ingredient(line: Str, catalog: Catalog) -> Ingredient {
+  read_line(line, catalog).ingredient
+}
+
+pub data LineReading { ingredient: Ingredient, has_unused_number: Bool }
+
+pub fn read_line(line: Str, catalog: Catalog) -> LineReading {
   written = without_bullet(line.trim())
   portion = after_label(written, catalog) else with_additions(written, catalog)
   name = name_in(portion.description)
   if name.is_empty() { fail ReadError.no_name }
-  Ingredient { name, amount: portion.amount, written }
+  LineReading {
+    ingredient: Ingredient { name, amount: portion.amount, written },
+    has_unused_number: portion.has_unused_number(catalog.product(name)),
+  }
 }
 
 // Reads "For the sauce: 2 cups milk". Returns none if no label is followed by an amount and a name.
@@ -89,17 +98,17 @@ fn is_addition(text: Str, first: Str, catalog: Catalog) -> Bool {
 
 // What can't be added is kept as a remark.
 fn add_to(edit portion: Portion, addition: Str, catalog: Catalog) {
-  var unused = unmeasured(addition)
   if (read_addition(addition) catch :bad_number { none }) is some(more) {
     // In "1 cup plus 2 tbsp flour", the name comes after both amounts.
     if ingredient_in(portion.description) is none and ingredient_in(more.description) is not none {
       portion.remarks.push(replace(edit portion.description, more.description))
     }
 
-    if is_more_of(more, portion, catalog) and portion.add(more) { unused = more }
+    if is_more_of(more, portion, catalog) and portion.add(more) { return }
   }
 
-  portion.remarks.extend([unused.description] + unused.remarks)
+  (plain, remarks) = split_brackets(addition)
+  portion.remarks.extend([plain] + remarks)
 }
 
 fn is_more_of(more: Portion, first: Portion, catalog: Catalog) -> Bool {

@@ -55,6 +55,7 @@ test "no part of an amount is lost, wherever it's written" {
 
 test "a plus can stand before the name, or add another container" {
   expect parts(each("1 cup (240 ml) + 2 tbsp milk", "1 cup (plus 2 tbsp) milk")) == "1⅛ cups | milk"
+  expect parts("1 cup milk, plus more (plus 1 cup)") == "2 cups | milk"
   expect parts("2 eggs, plus 1 for the glaze") == "3 | eggs"
   expect parts("1 can beans (28 oz), plus 1 can (14 oz)") == "42 oz | beans"
   expect parts("2 boxes pasta (24 oz total), plus 1 more box") == "36 oz | pasta"

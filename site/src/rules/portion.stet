@@ -2,17 +2,22 @@
 import ./amount_reading { ReadError, read_leading_amount, read_unit }
 import ./catalog { Catalog }
 import ./names { is_preparation, name_key }
+import ./product { Product }
+import ./restatement { Restatement }
 import ./units { Amount, Grains, one }
 import ./wording {
   after_any, has_figures, is_container, leading_container, name_in, skipping, split_brackets,
 }
 
+// No part of a line is thrown away. What doesn't go into the amount is kept in the description, the
+// remarks or the restatements, where `has_unused_number` looks.
 pub data Portion {
   amount: Amount,
   // The words that aren't in the amount or in brackets.
   description: Text,
-  // What stood in brackets, or after an amount that came last, and hasn't been used.
+  // Whatever else hasn't been used, such as a label or what stood in brackets.
   remarks: List<Text> = [],
+  restatements: List<Restatement> = [],
   // The size of one, if the amount comes from a count and a size, as in "2 (15 oz) cans".
   size: Amount? = none,
   // The key of what it comes in, such as a can or a box.
@@ -33,6 +38,12 @@ pub fn read_addition(text: Str) -> Portion? {
   amount_first(with_commas_apart(plain))
 }
 
+pub fn Portion.has_unused_number(self, product: Product) -> Bool {
+  has_figures(@description)
+    or @remarks.any(remark => has_figures(remark))
+    or @restatements.any(it => has_figures(it.written) and not it.holds(@amount, product))
+}
+
 // Returns false, and adds nothing, if the two aren't in the same kind of unit.
 pub fn Portion.add(edit self, more: Portion) -> Bool {
   var amount = more.amount
@@ -45,6 +56,8 @@ pub fn Portion.add(edit self, more: Portion) -> Bool {
 
   if amount.unit.measure != @amount.unit.measure { return false }
   @amount = sum_of(@amount, amount)
+  @remarks.extend([more.description] + more.remarks)
+  @restatements.extend(more.restatements)
   true
 }
 
@@ -132,7 +145,9 @@ fn stated_portion(text: Str) -> Portion? {
   (amount, description) = try amount_in_parts(text)
   var portion = Portion { amount, description }
   while amount.unit != :whole and after_any(portion.description, ["/", "or "]) is some(next) {
-    (_, rest) = (amount_in_parts(next) catch _ { none }) else break
+    (second, rest) = (amount_in_parts(next) catch _ { none }) else break
+    written = next.trim_suffix(rest)
+    portion.restatements.push(Restatement { first: amount, second, is_of_each: true, written })
     portion.description = rest
   }
 
@@ -156,8 +171,8 @@ fn try_leading_amount(text: Str) -> (Amount, Text)? {
 }
 
 const lead_ins = [
-  "the ", "finely ", "freshly ", "fresh ", "grated ", "zest and ", "zest & ", "juice and ",
-  "juice & ",
+  "the ", "finely ", "freshly ", "fresh ", "grated ",
+  "zest and ", "zest & ", "juice and ", "juice & ",
   "juice of ", "juice from ", "zest of ", "zest from ",
   "about ", "around ", "roughly ", "approximately ", "approx.", "approx ", "~",
 ]
@@ -175,19 +190,38 @@ fn Portion.is_in_containers(self) -> Bool {
   @container is not none and @size is none and not @amount.unit.is_size()
 }
 
+// The first amount in brackets is the size, if one is wanted. The others are restatements.
 fn Portion.read_brackets(edit self, remarks: [Text], takes_size: Bool) {
   for at, remark in remarks {
+    stated = read_size(remark) else {
+      @remarks.push(remark)
+      continue
+    }
+
+    @restatements.extend(stated.restatements)
     is_total =
       remark.lower_ascii().contains("total") or remarks.get(at + 1)?.lower_ascii() == "total"
-    if takes_size
-        and @size is none
-        and read_size(remark) is some(size)
-        and (size.amount.unit == :whole or size.amount.unit != @amount.unit) {
-      @size = if is_total { share_of(size.amount, @amount) } else { size.amount }
-      @amount = if is_total { size.amount } else { times(@amount, size.amount) }
+    unit = stated.amount.unit
+    if takes_size and @size is none and (unit == :whole or unit != @amount.unit) {
+      @size = if is_total { share_of(stated.amount, @amount) } else { stated.amount }
+      @amount = if is_total { stated.amount } else { times(@amount, stated.amount) }
     } else {
-      @remarks.push(remark)
+      @restate(stated.amount, remark, is_total)
     }
+  }
+}
+
+fn Portion.restate(edit self, second: Amount, written: Str, is_total: Bool) {
+  words = written.lower_ascii().replace(".", "").words().list()
+  says_each = words.any(word => word is "each" | "ea" | "apiece" | "per")
+  if is_total or (@size is none and not says_each) {
+    @restatements.push(Restatement { first: @amount, second, is_of_each: false, written })
+  } else if @size is none and @amount.unit.is_size() {
+    // "2 lb steaks (8 oz each)" doesn't say the same thing twice.
+    @remarks.push(written)
+  } else {
+    first = @size else Amount { grains: one, unit: @amount.unit }
+    @restatements.push(Restatement { first, second, is_of_each: true, written })
   }
 }
 

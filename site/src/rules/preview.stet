@@ -2,25 +2,38 @@
 import ./amount_reading { explain }
 import ./amount_text { exact_text }
 import ./catalog { Catalog }
-import ./ingredient { read_ingredient }
+import ./ingredient { LineReading, read_line }
 import ./kitchen { Kitchen }
 import ./lines { offers_for, staple_items }
-import ./recipe_draft { RecipeDraft }
+import ./recipe_draft { RecipeDraft, is_heading }
+import ./wording { has_figures }
+
+const check_the_amount = "Check the amount"
 
 pub data Reading { text: Text, warnings: List<Text> }
 
 pub fn preview(draft: RecipeDraft, kitchen: Kitchen, catalog: Catalog) -> List<Reading> {
   staples = staple_items(kitchen, catalog)
-  draft.ingredient_lines().map(line => reading_of(line, staples, catalog))
+  draft.lines().filter_map(line => reading_of(line, staples, catalog))
 }
 
-fn reading_of(line: Str, staples: [Text], catalog: Catalog) -> Reading {
-  ingredient = read_ingredient(line, catalog) catch error {
+fn reading_of(line: Str, staples: [Text], catalog: Catalog) -> Reading? {
+  // A heading isn't saved, so any number in it goes unused.
+  if is_heading(line) {
+    return if has_figures(line) {
+      Reading { text: line, warnings: [check_the_amount] }
+    } else {
+      none
+    }
+  }
+
+  LineReading { ingredient, has_unused_number } = read_line(line, catalog) catch error {
     return Reading { text: line, warnings: [explain(error)] }
   }
 
   measured = catalog.measure(ingredient.name, ingredient.amount)
   var warnings = List<Text>()
+  if has_unused_number { warnings.push(check_the_amount) }
   if not staples.has(measured.key.item) {
     match catalog.find(ingredient.name) {
       none => warnings.push("Not in your store yet")

@@ -9,6 +9,71 @@ fn readings(lines: [Str]) -> List<Reading> {
 
 fn is_flagged(reading: Reading) -> Bool { reading.warnings.has("Check the amount") }
 
+test "a number in a known form, or a percentage, gets no warning" {
+  lines = [
+    "1 can diced tomatoes (28 oz)",
+    "2 cans diced tomatoes (28 oz total)",
+    "2 cans diced tomatoes (28 oz each)",
+    "2 cups cheddar, plus 1 cup for topping",
+    "2 cups cheddar, plus more for topping",
+    "For the sauce: 2 cups milk",
+    "Optional: 1 avocado",
+    "rice: 2 cups, rinsed",
+    "Two 15-ounce cans black beans",
+    "half an onion",
+    "About 2 lb ground beef",
+    "Juice of 2 lemons",
+    "1 dozen eggs",
+    "1 and 1/2 cups rice",
+    "200g/7oz mushrooms",
+    "2 boxes (16 oz) spaghetti",
+    "2 or 3 tomatoes",
+    "2-3 carrots",
+    "1 cup 2% milk",
+    "1 cup milk (3.5 %)",
+    "1 lb ground beef, 85-90 percent lean",
+    "1 cup (240 ml) milk",
+    "1 cup (8 oz) milk",
+    "1 cup flour (120 g)",
+    "1 lb 2 oz/500 g potatoes",
+    "1 cup plus 2 tbsp (270 ml) milk",
+    "2 x 400g/14oz tins chickpeas",
+    "1 stick (113 g) butter",
+    "2 cans black beans (15 oz each, 30 oz total)",
+    "2 (15 oz; 425 g) cans black beans",
+    "1 large onion (about 8 oz)",
+    "4 salmon fillets (6 oz each)",
+    "Juice of 1 lemon (2 tbsp)",
+  ]
+  expect lines.filter(line => readings([line]).map(is_flagged) != [false]) == []
+}
+
+test "any other number gets a warning" {
+  lines = [
+    "2 large eggs, plus 1 yolk",
+    "2 cups cheddar, plus 4 oz for topping",
+    "8 (6-inch) tortillas",
+    "1 tsp salt, or 2 if coarse",
+    "Step 2: 1 cup milk",
+    "1 can diced tomatoes, 28 oz",
+    "1 cup milk, ⅙ of it warm",
+    "1 cup 2% milk, in 2 parts",
+    "Sauce (makes 2 cups):",
+    "½ cup milk:",
+    "1 cup milk (500 ml)",
+    "1 lb ground beef (20 oz)",
+    "2 cups cheddar (1 lb)",
+    "200g/2lb mushrooms",
+    "2 chicken breasts (12 oz each)",
+    "2 lb salmon (2 lb each)",
+    "2 avocados (1 lb)",
+  ]
+  expect lines.filter(line => readings([line]).map(is_flagged) != [true]) == []
+}
+
+expect readings(["2 leeks, in 3 pieces"])[0].warnings
+  == ["Check the amount", "Not in your store yet"]
+
 // Each # stands for a number.
 const starts = ["", "# ", "# oz ", "# cans ", "Step #: # lb ", "About # ", "• half a "]
 const names = ["", "cheddar", "eggs", "salt", "ale"]

@@ -24,15 +24,16 @@ pub fn draft_of(recipe: Recipe) -> RecipeDraft {
   }
 }
 
-// Leaves out blank lines, and headings such as "For the sauce:".
-pub fn RecipeDraft.ingredient_lines(self) -> List<Text> {
-  parts_of(@ingredients, '\n').filter(line => not line.ends_with(":") or line[0].is_digit())
-}
+// Leaves out blank lines.
+pub fn RecipeDraft.lines(self) -> List<Text> { parts_of(@ingredients, '\n') }
+
+// A line such as "For the sauce:" isn't an ingredient.
+pub fn is_heading(line: Str) -> Bool { line.ends_with(":") and not line[0].is_digit() }
 
 pub fn RecipeDraft.to_recipe(self, catalog: Catalog) -> Recipe {
   if @title.is_blank() { fail Mistake { message: "Give the recipe a name." } }
   serves = @serves else fail Mistake { message: "Say how many it serves." }
-  ingredients = @ingredient_lines().map(line => {
+  ingredients = @lines().filter(line => not is_heading(line)).map(line => {
     read_ingredient(line, catalog) catch error {
       fail Mistake { message: "“{line}”: {explain(error)}" }
     }

@@ -17,9 +17,15 @@ pub fn skipping(text: Str, prefixes: [Str]) -> Text {
 
 pub fn single_spaced(text: Str) -> Text { text.replace("\u{a0}", " ").words().list().join(" ") }
 
-// Whether the text has a number that isn't written in words.
+const percentage_bytes = ascii_set("0123456789./-")
+
+// Whether the text has a number that isn't written in words, other than a percentage.
 pub fn has_figures(text: Str) -> Bool {
-  text.char_list().any(char => unicode.category(char) is :decimal_number | :other_number)
+  marked = single_spaced(text).lower_ascii().replace("percent", "%").replace("–", "-")
+  marked.split_inclusive('%').any(part => {
+    rest = part.strip_suffix("%")?.trim_end().trim_end_chars(percentage_bytes) else part
+    rest.char_list().any(char => unicode.category(char) is :decimal_number | :other_number)
+  })
 }
 
 // Turns "1 can (15 oz, drained) beans" into "1 can beans", and the remarks "15 oz" and "drained".

@@ -1,0 +1,29 @@
+// Decides whether a second amount only repeats the first, as in "1 cup (240 ml)".
+import ./product { Product }
+import ./units { Amount, Unit }
+
+// `is_of_each` means that it can't be about the whole line, as in "2 steaks (8 oz each)".
+pub data Restatement { first: Amount, second: Amount, is_of_each: Bool, written: Text }
+
+// The brackets in "1 cup plus 2 tbsp (270 ml)" repeat the line's total.
+pub fn Restatement.holds(self, total: Amount, product: Product) -> Bool {
+  agree(@first, @second, product) or (not @is_of_each and agree(total, @second, product))
+}
+
+fn agree(first: Amount, second: Amount, product: Product) -> Bool {
+  (ours, theirs) = (product.convert(first), product.convert(second))
+
+  // With no conversion to check it by, a recipe is believed about what its cups weigh.
+  if ours.unit.measure != theirs.unit.measure {
+    return first.unit.is_size() and second.unit.is_size()
+  }
+
+  100 * (theirs.grains - ours.grains).abs() <= leeway_percent(first.unit, second.unit) * ours.grains
+}
+
+// Recipes round their conversions. Onions vary more than that, and what a cup holds varies most.
+fn leeway_percent(first: Unit, second: Unit) -> Int {
+  if first == second { return 0 }
+  if first.measure == second.measure { return 24 }
+  if first.is_size() and second.is_size() { 99 } else { 34 }
+}
