@@ -5,7 +5,8 @@ import ./catalog { Catalog }
 import ./portion { Portion, read_addition, read_portion, with_commas_apart }
 import ./units { Amount, a_little }
 import ./wording {
-  after_any, has_figures, ingredient_in, name_in, places_of, punctuation, split_brackets,
+  after_any, has_figures, has_own_name, ingredient_in, name_in, places_of, punctuation,
+  split_brackets,
 }
 
 // `written` is the whole line as it was typed, which is kept for the recipe's editor.
@@ -36,7 +37,7 @@ fn after_label(text: Str, catalog: Catalog) -> Portion? {
     if not can_be_label(text[start..colon], catalog) { break }
     start = colon + 1
     var portion = with_additions(with_commas_apart(text[start..]), catalog)
-    if portion.amount != a_little and ingredient_in(portion.description) is not none {
+    if portion.amount != a_little and has_own_name(portion.description) {
       portion.remarks.push(text[..colon])
       found = portion
     }

@@ -42,6 +42,11 @@ test "brackets that aren't a container's size leave the amount alone" {
 }
 
 expect parts(each("2 packs (10) tortillas", "2 bags tortillas (10 count)")) == "20 | tortillas"
+expect parts("6 packs (6 count) pitas") == "36 | pitas"
+expect parts(each("a dozen (12) eggs", "twelve (12) eggs")) == "12 | eggs"
+expect parts("two (2) cans beans") == "2 cans | beans"
+expect parts("1 can tomatoes (28 oz with juices)") == "28 oz | tomatoes"
+expect parts("1 lb brick cheese") == "1 lb | brick cheese"
 
 test "no part of an amount is lost, wherever it's written" {
   expect parts(each("rice, 2 cups", "rice: 2 cups, rinsed", "rice (about 2 cups)"))
@@ -71,6 +76,7 @@ test "the words before a colon are the name, if no other follows" {
   expect parts(each("farro: 2 cups, rinsed", "farro: 2 cups cooked", "Salad: farro: 2 cups"))
     == "2 cups | farro"
   expect parts(each("leeks: 2 large, sliced", "leeks: 2 for the stock")) == "2 | leeks"
+  expect parts(each("tofu: 14 oz firm", "tofu: 14 oz smoked")) == "14 oz | tofu"
   expect parts("1 cup ale: 1 bottle is plenty") == "1 cup | ale: 1 bottle is plenty"
 }
 

@@ -68,7 +68,10 @@ fn amount_first(text: Str) -> Portion? {
   (plain, remarks) = split_brackets(text)
   var portion = try leading_portion(plain)
   portion.read_brackets(remarks, takes_size: portion.is_in_containers() or size_follows_count(text))
-  if portion.size is not none or portion.amount.unit.is_size() {
+
+  // "15 oz can beans" has a container, but "1 lb brick cheese" may not.
+  is_in_name = after_any(portion.description, ["bar ", "brick ", "tube "]) is not none
+  if portion.size is not none or (portion.amount.unit.is_size() and not is_in_name) {
     if leading_container(portion.description) is some((_, rest)) { portion.description = rest }
   }
 
@@ -201,14 +204,19 @@ fn Portion.read_brackets(edit self, remarks: [Text], takes_size: Bool) {
     @restatements.extend(stated.restatements)
     is_total =
       remark.lower_ascii().contains("total") or remarks.get(at + 1)?.lower_ascii() == "total"
-    unit = stated.amount.unit
-    if takes_size and @size is none and (unit == :whole or unit != @amount.unit) {
+    if takes_size and @size is none and @can_have_size(stated.amount, remark) {
       @size = if is_total { share_of(stated.amount, @amount) } else { stated.amount }
       @amount = if is_total { stated.amount } else { times(@amount, stated.amount) }
     } else {
       @restate(stated.amount, remark, is_total)
     }
   }
+}
+
+// "2 packs (10) tortillas" has a size, but "two (2) cans" and "a dozen (12) eggs" don't.
+fn Portion.can_have_size(self, size: Amount, written: Str) -> Bool {
+  if size.unit != :whole { return size.unit != @amount.unit }
+  @container is not none and (size.grains != @amount.grains or written.to_int() is none)
 }
 
 fn Portion.restate(edit self, second: Amount, written: Str, is_total: Bool) {
@@ -234,7 +242,7 @@ const words_after_size = [
 // Reads a remark that's only an amount, such as "about 28 oz total", and not "1 cup for the top".
 fn read_size(remark: Str) -> Portion? {
   size = try (stated_portion(without_lead_in(skipping(remark, words_before_size))) catch _ { none })
-  words = size.description.lower_ascii().replace(".", "").words().list()
+  words = size.description.lower_ascii().cut_text("with ").0.replace(".", "").words().list()
   is_plain_count = has_figures(remark) and words.all(word => word == "total")
   if size.amount.unit == :whole and not is_plain_count { return none }
   is_bare = words.all(it => words_after_size.has(it) or is_container(it) or is_preparation(it))

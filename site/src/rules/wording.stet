@@ -124,3 +124,15 @@ pub fn ingredient_in(description: Str) -> Text? {
 
   if named.all(word => is_preparation(word)) { none } else { named.join(" ") }
 }
+
+const kinds = [
+  "dried", "dry", "frozen", "canned", "ground", "crushed", "smoked", "roasted", "firm",
+  "extra-firm", "soft", "lean", "plain", "salted", "unsalted", "red", "green", "yellow", "white",
+  "brown", "black",
+]
+
+// Whether the words after an amount could be a name by themselves. "Firm" only says what kind.
+pub fn has_own_name(description: Str) -> Bool {
+  name = ingredient_in(description) else return false
+  name.words().list().any(word => not kinds.has(word) and not is_preparation(word))
+}
