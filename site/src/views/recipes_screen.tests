@@ -1,5 +1,9 @@
 import test_tabs { css, open_tab }
 import ../page_helpers { open, total, two_dinners }
+import ../rules/amount_reading { read_amount }
+import ../rules/helpers { small_kitchen }
+import ../rules/ingredient { Ingredient }
+import ../rules/kitchen { Recipe }
 
 with test_tabs
 
@@ -85,4 +89,42 @@ test "a line with an unused number is flagged, and can still be saved" {
   expect tab.texts(css(".reading small")) == ["Check the amount", "Not in your store yet"]
   tab.click("Save")
   expect tab.is_visible("Saved Custard.")
+}
+
+test "a recipe that was saved with an older reading takes the new one when it's saved again" {
+  var kitchen = small_kitchen()
+  misread = Ingredient {
+    name: "Topping",
+    amount: read_amount("3 cups"),
+    written: "Topping: 3 cups cheddar",
+  }
+
+  kitchen.add_recipe(Recipe { title: "Bake", emoji: "🍲", serves: 4, ingredients: [misread] })
+  kitchen.add_dinner(1, :monday)
+  tab = open("recipes", kitchen)
+  list = open_tab("/?screen=list")
+  expect list.texts(css(".item .name")) == ["Topping"]
+  tab.click("Edit Bake")
+  tab.click("Save")
+  expect list.texts(css(".item .name")) == ["cheddar"] and total(list) == "$5.00"
+}
+
+test "a pasted recipe's odd lines are priced in the sample store, for twice as many eaters" {
+  tab = open_tab("/")
+  tab.click("Empty them")
+  tab.click("Recipes")
+  tab.click("New recipe")
+  tab.type("Name", "Chili")
+  tab.type(
+    "Ingredients, one to a line",
+    "Two 15-ounce cans black beans\nhalf an onion\nAbout 2 lb ground beef\nJuice of 2 lemons",
+  )
+  expect tab.texts(css(".reading"))
+    == ["30 oz · black beans", "½ · onions", "2 lb · ground beef", "2 · lemons"]
+  tab.click("Save")
+  tab.click("Plan Chili")
+  tab.click("Friday (free)")
+  tab.click("Week")
+  for _ in 0..4 { tab.click("One more for Chili on Friday") }
+  expect total(tab) == "$28.99"
 }
