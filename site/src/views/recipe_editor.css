@@ -4,4 +4,5 @@
 .ingredients { min-height: 14rem; max-height: none; line-height: 1.7 }
 .preview { padding: 0.6rem 1rem; border-radius: 10px; background: var(--table-top) }
 .preview h3 { margin-bottom: 0.2rem; font-size: 1rem }
-.reading { display: flex; flex-wrap: wrap; justify-content: space-between; align-items: baseline; column-gap: 1rem; line-height: 1.7; overflow-wrap: anywhere }
+.reading { display: flex; flex-wrap: wrap; justify-content: end; align-items: baseline; column-gap: 1rem; line-height: 1.7; overflow-wrap: anywhere }
+.reading span { margin-inline-end: auto }
