@@ -59,6 +59,8 @@ of these forms. Capitals make no difference, except that T is a tablespoon and t
   those words or they have a measured amount of their own.
 - A line is read when its recipe is saved, with the store as it is then. So an older recipe keeps
   its reading until it's next saved.
+- Hand-added items are priced by the same reading. The pantry and the store take the same numbers,
+  dozens and ranges.
 
 **No reader gets every line right.** If a line has a number in figures that the page made no use of,
 other than a percentage, the preview says "Check the amount" beside it. The recipe can still be
@@ -82,7 +84,12 @@ out again from the recipes and the pantry after each change.
   own packages, at their converted sizes (`line_for`). It buys nothing if the pantry has enough
   (`Line`). Sorting by aisle loses no line that has something to buy (`by_aisle`).
 - Only tested: reading amounts, matching names, and the arithmetic of converting units. The proofs
-  take those answers as given.
+  take those answers as given. The tests build lines in the forms above from random amounts, and
+  expect the pantry and the list to cover them for a random number of eaters.
+
+**A number in figures never goes unused without a warning, percentages apart.**
+- Only tested: changing any one number in a random line has to change its amount, or bring a
+  warning.
 
 **Removing a recipe takes away only its own contribution, and leaves hand-added items alone.**
 - Proved: removing a dinner lowers each need by exactly that dinner's share, and changes no

@@ -72,7 +72,7 @@ pub fn read_amount(text: Str) -> Amount {
 }
 
 fn with_plain_numbers(text: Str) -> Text {
-  var plain = text.replace("\u{2044}", "/").replace("–", "-").replace("\u{a0}", " ")
+  var plain = text.replace("\u{2044}", "/").replace("–", "-")
   for (sign, spelled) in fraction_signs { plain = plain.replace(sign, " {spelled}") }
   single_spaced(plain)
 }
