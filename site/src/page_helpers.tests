@@ -9,7 +9,12 @@ import ./rules/kitchen { Kitchen, Recipe }
 pub const storage_key = "groceries-kitchen"
 
 fn recipe(title: Str, lines: [Str]) -> Recipe {
-  Recipe { title, emoji: "", serves: 4, ingredients: lines.map(line => read_ingredient(line, Catalog([]))) }
+  Recipe {
+    title,
+    emoji: "",
+    serves: 4,
+    ingredients: lines.map(line => read_ingredient(line, Catalog([]))),
+  }
 }
 
 // Onions are $1 each or $3.50 for 8. Cheddar is $3 for 8 oz or $5 for 16.
