@@ -29,6 +29,7 @@ test "a number in a known form, or a percentage, gets no warning" {
     "2 boxes (16 oz) spaghetti",
     "2 or 3 tomatoes",
     "2-3 carrots",
+    "1 oz cheddar + 1 or 1/701oz",
     "1 cup 2% milk",
     "1 cup milk (3.5 %)",
     "1 lb ground beef, 85-90 percent lean",
@@ -74,14 +75,16 @@ test "any other number gets a warning" {
 expect readings(["2 leeks, in 3 pieces"])[0].warnings
   == ["Check the amount", "Not in your store yet"]
 
-// Each # stands for a number.
+// Each # stands for a number. None is a denominator, where a larger one would only lower the small
+// end of a range, which counts as used.
 const starts = ["", "# ", "# oz ", "# cans ", "Step #: # lb ", "About # ", "• half a "]
 const names = ["", "cheddar", "eggs", "salt", "ale"]
 
 const pieces = [
-  " #", " # oz", " # lb", "#g", "/#oz", " (# oz)", " [# lb each]", " (#)", " (sharp, # oz", ")",
-  "-#", " or #", " and #/2", " x # oz", " # dozen", " #-inch", " # boxes", " # yolks", " 2%",
-  ", plus # oz", " + #", " (plus # lb)", " plus more for #", ", # oz", ": # oz", ":", " cheddar",
+  " #", " # oz", " # lb", "#g", " /#oz", " # oz/#oz", " (# oz)", " [# lb each]", " (#)",
+  " (sharp, # oz", ")", "-#", " or #", " and #/2", " x # oz", " # dozen", " #-inch", " # boxes",
+  " # yolks", " 2%", ", plus # oz", " + #", " (plus # lb)", " plus more for #", ", # oz", ": # oz",
+  ":", " cheddar",
 ]
 
 // This knows nothing of how lines are read. A number is unused if the amount doesn't depend on it.
