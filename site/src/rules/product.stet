@@ -1,6 +1,6 @@
 // What the store sells, and how its units convert.
 import json { Json }
-import ./units { Amount, Grains }
+import ./units { Amount, Grains, max_grains }
 
 pub table Aisle | title: Str        | emoji: Str {
   produce       | "Produce"         | "🥬"
@@ -47,10 +47,32 @@ pub fn Product.knows(self, amount: Amount) -> Bool {
   @equivalents.any(known => known.unit.measure == amount.unit.measure)
 }
 
+// Whether `converted` is to `amount` as `to` is to `from`, with less than a grain of error. An
+// amount that would come to more than the limit is left as it is.
+spec fn is_in_proportion(converted: Amount, amount: Amount, from: Amount, to: Amount) -> Bool {
+  exact = amount.grains * to.grains
+  if exact >= (max_grains + 1) * from.grains { return converted == amount }
+  converted.unit == to.unit
+    and (converted.grains - 1) * from.grains < exact < (converted.grains + 1) * from.grains
+}
+
 // Returns an amount in the product's own unit, or else as it is.
 pub fn Product.convert(self, amount: Amount) -> Amount {
   // No conversion is ever guessed.
   claim if amount.unit != :to_taste and not @knows(amount) { result == amount }
+
+  // A conversion gives the same quantity, by what the product says.
+  claim if amount.unit != :to_taste and @knows(amount) {
+    any from in @equivalents {
+      from.unit.measure == amount.unit.measure
+        and is_in_proportion(result, amount, from, @equivalents[0])
+    }
+  }
+
+  // Whatever the product says, a weight that stays a weight is no more or less than it was.
+  claim if amount.unit != :to_taste and result.unit.measure == amount.unit.measure {
+    result.grains == amount.grains
+  }
 
   // "To taste" is the least that there can be of a package, so that there's some in the house.
   if amount.unit == :to_taste and @packages.first() is some(package) {
