@@ -113,8 +113,9 @@ only tested. The printed layout isn't tested.
 
 - A conversion belongs to a product, as in "1 = 1 cup = 6 oz" for onions, and is never guessed. "oz"
   is a weight and "fl oz" a volume. Cups and spoons are US ones.
-- Scaling and converting can drop a fraction of a millionth of a gram, milliliter or item. Amounts
-  are shown to the nearest kitchen fraction, but an amount to buy is always rounded up.
+- Converting and scaling each round by under a millionth of a gram, milliliter or item. Needs are
+  rounded down and supplies up, so that an exact fit never buys a spare package. Amounts are shown
+  to the nearest kitchen fraction, but an amount to buy is always rounded up.
 - A line with no package in its unit is listed by its amount, with no price. The total says how many
   such lines it leaves out.
 - The cheapest packages win, even if they leave more over. A product can have four sizes.

@@ -1,6 +1,6 @@
 // Finds the product that a name means, and decides which line of the list an amount belongs on.
 import ./names { name_key, without_preparation }
-import ./product { Product }
+import ./product { Product, Rounding }
 import ./units { Amount, Measure }
 
 // Amounts are merged just when they have the same key.
@@ -36,11 +36,11 @@ pub fn Catalog.product(self, name: Str) -> Frozen<Product> {
 // The part of a line's key that all the names of one product share.
 pub fn Catalog.item(self, name: Str) -> Text { name_key(@product(name).name) }
 
-pub fn Catalog.measure(self, name: Str, amount: Amount) -> Measured {
+pub fn Catalog.measure(self, name: Str, amount: Amount, rounding: Rounding = :down) -> Measured {
   claim result.key.measure == result.amount.unit.measure
 
   product = @product(name)
-  converted = product.convert(amount)
+  converted = product.convert(amount, rounding)
   key = LineKey { item: name_key(product.name), measure: converted.unit.measure }
   Measured { key, name: product.name, amount: converted }
 }

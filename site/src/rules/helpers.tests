@@ -7,7 +7,7 @@ import ./lines { Line, all_lines }
 import ./product { Cents, Package, Product }
 import ./units { People }
 
-fn package(size: Str, label: Str, cents: Cents) -> Package {
+pub fn package(size: Str, label: Str, cents: Cents) -> Package {
   Package { size: read_amount(size), label, cents }
 }
 

@@ -153,7 +153,7 @@ pub fn add_up(entries: [Entry], key: LineKey) -> Int {
 
 // A package can only cover a line whose measure it converts to.
 pub spec fn is_sold(offer: Offer, product: Product, key: LineKey) -> Bool {
-  size = product.convert(offer.package.size)
+  size = product.convert(offer.package.size, rounding: :up)
   product.packages.has(offer.package)
     and size.unit.measure == key.measure
     and size.grains == offer.grains
@@ -164,7 +164,7 @@ pub fn offers_for(product: Product, key: LineKey) -> List<Offer> {
 
   var offers = List<Offer>()
   for package in product.packages {
-    size = product.convert(package.size)
+    size = product.convert(package.size, rounding: :up)
     if size.unit.measure == key.measure and not is_trace(size.grains, size.unit) {
       offers.push(Offer { package, grains: size.grains })
     }

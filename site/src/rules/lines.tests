@@ -1,4 +1,5 @@
-import ./helpers { grains, lines_of, plan, small_kitchen, stock }
+import ./amount_reading { read_amount }
+import ./helpers { grains, lines_of, package, plan, small_kitchen, stock }
 import ./line_text { purchase_text }
 import ./units { People }
 
@@ -29,6 +30,55 @@ test "seven sevenths of an onion are one onion" {
   for _ in 0..7 { _ = plan(edit kitchen, ["1 onion"], serves: 7, eaters: 1) }
   expect lines_of(kitchen)[0].to_buy() == grains("1")
   expect lines_of(kitchen)[0].left_over() == 0
+}
+
+// The sugar is added up in cups, so a weight seldom comes to a whole number of grains.
+fn sugar_kitchen(cup_weighs: Str, bag_weighs: Str) -> Kitchen {
+  var kitchen = Kitchen()
+  kitchen.products.push(Product {
+    name: "sugar",
+    equivalents: [read_amount("1 cup"), read_amount(cup_weighs)],
+    packages: [package(bag_weighs, "bag", 379)],
+  })
+
+  kitchen
+}
+
+test "eight pounds are two bags of four" {
+  var kitchen = sugar_kitchen("7 oz", "4 lb")
+  _ = plan(edit kitchen, ["8 lb sugar"])
+  expect purchase_text(lines_of(kitchen)[0]) == "2 × 4 lb bag"
+}
+
+test "two half pounds at home are a pound" {
+  var kitchen = sugar_kitchen("7 oz", "4 lb")
+  _ = plan(edit kitchen, ["1 lb sugar"])
+  kitchen.pantry = [stock("8 oz sugar"), stock("8 oz sugar")]
+  expect lines_of(kitchen)[0].to_buy() == 0
+}
+
+// With thousands, the recipe would ask for over a ton, which the reader refuses.
+type Jars = List<u8> where it.size <= 20
+
+test "whatever a cup weighs, an exact fit buys no spare bag, and a gram more buys one" (
+  cup: u8,
+  bags: u8,
+  at_home: Jars,
+  is_gram_over: Bool,
+) {
+  var kitchen = sugar_kitchen("{Int(cup) + 1} g", "500 g")
+  jars = [1] + at_home.map(grams => Int(grams) + 1)
+  kitchen.pantry = jars.map(grams => stock("{grams} g sugar"))
+  wanted = jars.sum() + Int(bags) * 500 + Int(is_gram_over)
+  _ = plan(edit kitchen, ["{wanted} g sugar"])
+
+  line = lines_of(kitchen)[0]
+  if wanted * grains("1 cup") > (Int(cup) + 1) * grains("1000 liters") {
+    // That's too much to convert, so it's all listed by weight.
+    expect line.loose >= grains("{wanted} g")
+  } else {
+    expect line.picks.sum(pick => pick.count) == Int(bags) + Int(is_gram_over)
+  }
 }
 
 test "something that's used to taste is bought only if there's none at home" {

@@ -27,7 +27,7 @@ pub spec fn needed(kitchen: Kitchen, catalog: Catalog, key: LineKey) -> Int {
 
 pub spec fn stocked(stocks: [Stock], catalog: Catalog, key: LineKey) -> Int {
   stocks.sum(stock => {
-    measured = catalog.measure(stock.name, stock.amount)
+    measured = catalog.measure(stock.name, stock.amount, rounding: :up)
     if measured.key == key { measured.amount.grains } else { 0 }
   })
 }
@@ -84,7 +84,7 @@ pub fn stock_entries(stocks: [Stock], catalog: Catalog) -> List<Entry> {
 
   var entries = List<Entry>()
   for stock in stocks {
-    measured = catalog.measure(stock.name, stock.amount)
+    measured = catalog.measure(stock.name, stock.amount, rounding: :up)
     (unit, grains) = (measured.amount.unit, measured.amount.grains)
     entries.push(Entry { key: measured.key, name: measured.name, unit, grains })
   }

@@ -13,7 +13,7 @@ pub fn replace_stock(
   key: LineKey,
   replacement: [Stock],
 ) {
-  stocks.retain(stock => catalog.measure(stock.name, stock.amount).key != key)
+  stocks.retain(stock => catalog.measure(stock.name, stock.amount, rounding: :up).key != key)
   stocks.extend(replacement)
 }
 

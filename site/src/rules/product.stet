@@ -47,17 +47,28 @@ pub fn Product.knows(self, amount: Amount) -> Bool {
   @equivalents.any(known => known.unit.measure == amount.unit.measure)
 }
 
+// A conversion seldom comes to a whole number of grains. What's needed is rounded down, and what's
+// at home or in a package up, or else two 4 lb bags could fall a grain short of 8 lb.
+pub type Rounding = down | up
+
 // Whether `converted` is to `amount` as `to` is to `from`, with less than a grain of error. An
 // amount that would come to more than the limit is left as it is.
-spec fn is_in_proportion(converted: Amount, amount: Amount, from: Amount, to: Amount) -> Bool {
+spec fn is_in_proportion(
+  converted: Amount,
+  amount: Amount,
+  from: Amount,
+  to: Amount,
+  rounding: Rounding,
+) -> Bool {
   exact = amount.grains * to.grains
-  if exact >= (max_grains + 1) * from.grains { return converted == amount }
-  converted.unit == to.unit
-    and (converted.grains - 1) * from.grains < exact < (converted.grains + 1) * from.grains
+  if exact > max_grains * from.grains { return converted == amount }
+  error = converted.grains * from.grains - exact
+  is_rounded = if rounding == :up { error >= 0 } else { error <= 0 or converted.grains == 1 }
+  converted.unit == to.unit and -from.grains < error < from.grains and is_rounded
 }
 
 // Returns an amount in the product's own unit, or else as it is.
-pub fn Product.convert(self, amount: Amount) -> Amount {
+pub fn Product.convert(self, amount: Amount, rounding: Rounding = :down) -> Amount {
   // No conversion is ever guessed.
   claim if amount.unit != :to_taste and not @knows(amount) { result == amount }
 
@@ -65,7 +76,7 @@ pub fn Product.convert(self, amount: Amount) -> Amount {
   claim if amount.unit != :to_taste and @knows(amount) {
     any from in @equivalents {
       from.unit.measure == amount.unit.measure
-        and is_in_proportion(result, amount, from, @equivalents[0])
+        and is_in_proportion(result, amount, from, @equivalents[0], rounding)
     }
   }
 
@@ -76,16 +87,18 @@ pub fn Product.convert(self, amount: Amount) -> Amount {
 
   // "To taste" is the least that there can be of a package, so that there's some in the house.
   if amount.unit == :to_taste and @packages.first() is some(package) {
-    return Amount { grains: 1, unit: @by_equivalents(package.size).unit }
+    return Amount { grains: 1, unit: @by_equivalents(package.size, :up).unit }
   }
 
-  @by_equivalents(amount)
+  @by_equivalents(amount, rounding)
 }
 
-fn Product.by_equivalents(self, amount: Amount) -> Amount {
+fn Product.by_equivalents(self, amount: Amount, rounding: Rounding) -> Amount {
   from =
     @equivalents.first_where(known => known.unit.measure == amount.unit.measure) else return amount
   to = @equivalents[0]
-  grains = Grains.of(max(i128(amount.grains) * to.grains / from.grains, 1)) else return amount
+  exact = i128(amount.grains) * to.grains
+  most = Grains.of((exact + from.grains - 1) / from.grains) else return amount
+  grains = if rounding == :up { most } else { Int(max(exact / from.grains, 1)) }
   Amount { grains, unit: to.unit }
 }
