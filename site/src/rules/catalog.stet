@@ -1,5 +1,5 @@
 // Finds the product that a name means, and decides which line of the list an amount belongs on.
-import ./names { name_key, without_preparation }
+import ./names { cleaning_twice_changes_nothing, name_key, without_preparation }
 import ./product { Product, Rounding }
 import ./units { Amount, Measure }
 
@@ -9,23 +9,41 @@ pub data LineKey { item: Text, measure: Measure }
 // An amount of something, under the name and in the unit that the list uses for it.
 pub data Measured { key: LineKey, name: Text, amount: Amount }
 
-pub type Catalog { by_name: Map<Text, Frozen<Product>> }
+// Both are keyed by `name_key`, and another name leads to its product's key.
+pub type Catalog { products: Map<Text, Frozen<Product>>, other_names: Map<Text, Text> }
+  claim every key, product in @products { name_key(product.name) == key }
 
+// The form refuses a name that's taken, but a backup can have one. Then a product's own name wins.
 pub fn Catalog.new(products: [Product]) -> Catalog {
-  var by_name = Map<Text, Frozen<Product>>()
-  for product in products {
-    shared = Frozen.of(product)
-    by_name[name_key(product.name)] = shared
-    for name in product.other_names { by_name[name_key(name)] = shared }
+  // It has all of the store's products, under all of their names, and nothing else.
+  claim every product in products { result.products.has(name_key(product.name)) }
+  claim every product in products {
+    every name in product.other_names { result.other_names.has(name_key(name)) }
   }
 
-  Catalog { by_name }
+  claim every _, found in result.products {
+    any product in products { found == Frozen.of(product) }
+  }
+
+  var by_key = Map<Text, Frozen<Product>>(), other_names = Map<Text, Text>()
+  for product in products {
+    key = name_key(product.name)
+    by_key[key] = Frozen.of(product)
+    for name in product.other_names { other_names[name_key(name)] = key }
+  }
+
+  Catalog { products: by_key, other_names }
+}
+
+fn Catalog.with_key(self, key: Str) -> Frozen<Product>? {
+  if @products.get(key) is some(product) { return product }
+  @products.get(try @other_names.get(key))
 }
 
 // The whole name is tried first, since "diced tomatoes" may be a product of its own.
 pub fn Catalog.find(self, name: Str) -> Frozen<Product>? {
-  if @by_name.get(name_key(name)) is some(product) { return product }
-  @by_name.get(name_key(without_preparation(name)))
+  if @with_key(name_key(name)) is some(product) { return product }
+  @with_key(name_key(without_preparation(name)))
 }
 
 // Something that the store doesn't list still goes on the list, with no packages or conversions.
@@ -43,6 +61,13 @@ pub fn Catalog.measure(self, name: Str, amount: Amount, rounding: Rounding = :do
   converted = product.convert(amount, rounding)
   key = LineKey { item: name_key(product.name), measure: converted.unit.measure }
   Measured { key, name: product.name, amount: converted }
+}
+
+// Ticks and leftovers are saved under their product's name, which can't lead to another product.
+pub proof fn own_name_finds_product(catalog: Catalog, name: Str) {
+  claim catalog.product(catalog.product(name).name) == catalog.product(name)
+
+  cleaning_twice_changes_nothing(name)
 }
 
 // Two amounts in different measures never share a line, unless their product relates both.

@@ -30,6 +30,11 @@ pub fn without_preparation(name: Str) -> Text {
   if kept.is_empty() { name } else { kept.join(" ") }
 }
 
+// A name that has been cleaned can be saved, and is the same when it's cleaned again.
+pub proof fn cleaning_twice_changes_nothing(name: Str) {
+  claim without_preparation(without_preparation(name)) == without_preparation(name)
+}
+
 test "case, accents, spacing and plurals don't matter" {
   (first, second) = each(
     ("Tomatoes", " tomato"),

@@ -1,5 +1,6 @@
 import ./helpers { lines_of, plan, small_kitchen, stock }
 import ./kitchen { Extra }
+import ./product { Product }
 
 test "a tick lapses only when the cart no longer has enough" {
   var kitchen = small_kitchen()
@@ -29,4 +30,13 @@ test "a new week starts with what's left of the things that were bought" {
     expect kitchen.pantry == [stock("4 oz cheddar"), stock("2 leek")]
     expect kitchen.extras.values().map(extra => extra.text) == ["flowers"]
   }
+}
+
+test "a tick stays with its product, though a backup gave its name to another" {
+  var kitchen = small_kitchen()
+  kitchen.products[0].other_names = ["yellow onion"]
+  kitchen.products.push(Product { name: "shallots", other_names: ["onion"] })
+  _ = plan(edit kitchen, ["2 yellow onions"])
+  tick(edit kitchen, lines_of(kitchen)[0], true)
+  expect lines_of(kitchen).map(line => (line.name, line.is_ticked())) == [("onions", true)]
 }
