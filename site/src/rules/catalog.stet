@@ -55,7 +55,8 @@ pub fn Catalog.product(self, name: Str) -> Frozen<Product> {
 pub fn Catalog.item(self, name: Str) -> Text { name_key(@product(name).name) }
 
 pub fn Catalog.measure(self, name: Str, amount: Amount, rounding: Rounding = :down) -> Measured {
-  claim result.key.measure == result.amount.unit.measure
+  claim result.key.item == @item(name) and result.key.measure == result.amount.unit.measure
+  claim result.amount == @product(name).convert(amount, rounding)
 
   product = @product(name)
   converted = product.convert(amount, rounding)
@@ -70,15 +71,47 @@ pub proof fn own_name_finds_product(catalog: Catalog, name: Str) {
   cleaning_twice_changes_nothing(name)
 }
 
-// Two amounts in different measures never share a line, unless their product relates both.
+// A product of the store never shares a line with anything else.
+pub proof fn one_line_has_one_product(catalog: Catalog, name: Str, other_name: Str) {
+  require catalog.find(name) is not none
+  require catalog.item(name) == catalog.item(other_name)
+  claim catalog.product(name) == catalog.product(other_name)
+}
+
+// Two amounts in different measures never share a line, unless their product relates both. That
+// holds under any two names, and for what's needed as well as what's at home.
 pub proof fn unconvertible_amounts_stay_apart(
   catalog: Catalog,
-  name: Str,
+  first_name: Str,
   first: Amount,
+  second_name: Str,
   second: Amount,
+  roundings: (Rounding, Rounding),
 ) {
   require first.unit != :to_taste and second.unit != :to_taste
   require first.unit.measure != second.unit.measure
-  require not catalog.product(name).knows(first)
-  claim catalog.measure(name, first).key != catalog.measure(name, second).key
+  require not catalog.product(first_name).knows(first)
+  claim catalog.measure(first_name, first, roundings.0).key
+    != catalog.measure(second_name, second, roundings.1).key
+}
+
+// The reverse, without which a list that merged nothing would pass.
+pub proof fn convertible_amounts_merge(
+  catalog: Catalog,
+  first_name: Str,
+  first: Amount,
+  second_name: Str,
+  second: Amount,
+  roundings: (Rounding, Rounding),
+) {
+  spec product = catalog.product(first_name)
+
+  require catalog.item(first_name) == catalog.item(second_name)
+  require first.unit != :to_taste and second.unit != :to_taste
+  require first.unit.measure == second.unit.measure
+    or (product.knows(first) and product.knows(second))
+  require not product.is_too_large(first) and not product.is_too_large(second)
+
+  claim catalog.measure(first_name, first, roundings.0).key
+    == catalog.measure(second_name, second, roundings.1).key
 }

@@ -30,6 +30,11 @@ test "a unit that the product doesn't relate keeps its own line and amount" {
   expect exact_text(measured("2 slices onion").amount) == "2 slices"
 }
 
+test "another name for the product doesn't make its units convert" {
+  expect measured("2 slices yellow onion").key != measured("1 onion").key
+  expect measured("2 slices yellow onion").key == measured("1 slice onion").key
+}
+
 test "something that isn't in the store merges within a measure" {
   expect measured("1 cup chopped leeks").key == measured("2 tbsp leek").key
   expect measured("1 cup leeks").key != measured("2 oz leeks").key

@@ -67,6 +67,14 @@ spec fn is_in_proportion(
   converted.unit == to.unit and -from.grains < error < from.grains and is_rounded
 }
 
+// Whether an amount would convert to more than a metric ton, a thousand liters or a million items.
+pub spec fn Product.is_too_large(self, amount: Amount) -> Bool {
+  any from in @equivalents {
+    from.unit.measure == amount.unit.measure
+      and amount.grains * @equivalents[0].grains > max_grains * from.grains
+  }
+}
+
 // Returns an amount in the product's own unit, or else as it is.
 pub fn Product.convert(self, amount: Amount, rounding: Rounding = :down) -> Amount {
   // No conversion is ever guessed.
