@@ -3,9 +3,9 @@ import ./amount_text { handy_unit, is_trace }
 import ./catalog { Catalog, LineKey }
 import ./kitchen { Kitchen }
 import ./needs { Entry, Reason, needed, stock_entries, stocked, total, week_entries }
-import ./packing { Offer, Pick, choose_packages, contents, cost_of, grains_in }
-import ./product { Aisle, Product }
-import ./units { Unit }
+import ./packing { Offer, Pick, bill, choose_packages, contents, cost_of, grains_in }
+import ./product { Aisle, Package, Product }
+import ./units { Amount, Measure, Unit, one }
 
 // One ingredient in one measure. Its amounts are in grains.
 pub type Line {
@@ -26,6 +26,9 @@ pub type Line {
   claim @is_staple or @at_home + contents(@picks) + @loose >= @needed
   // Nothing is bought that's already at home.
   claim if @is_staple or @at_home >= @needed { @picks.is_empty() and @loose == 0 }
+  // An amount with no package stands alone, and is only just enough.
+  claim @loose == 0
+    or (@picks.is_empty() and 0 < @loose < @needed - @at_home + largest_step(@unit.measure))
 
 pub fn Line.to_buy(self) -> Int {
   claim result == contents(@picks) + @loose
@@ -71,7 +74,21 @@ pub fn all_lines(kitchen: Kitchen, catalog: Catalog) -> List<Line> {
   claim every line in result {
     line.needed == needed(kitchen, catalog, line.key)
       and line.at_home == stocked(kitchen.pantry, catalog, line.key)
+      and line.in_cart == stocked(kitchen.cart, catalog, line.key)
   }
+
+  // Only what was named as a staple is let off.
+  claim every line in result {
+    line.is_staple == any name in kitchen.staples { catalog.item(name) == line.key.item }
+  }
+
+  // Each line is named for its own product, and buys that product's packages.
+  claim every line in result {
+    line.unit.measure == line.key.measure
+      and if catalog.item(line.name) returns item { item == line.key.item }
+  }
+
+  claim every line in result { buys_well(line, catalog.product(line.name)) }
 
   claim every later in 0..result.size {
     every earlier in 0..later { result[earlier].key != result[later].key }
@@ -94,15 +111,43 @@ pub fn staple_items(kitchen: Kitchen, catalog: Catalog) -> List<Text> {
 spec fn is_drawn_from(line: Line, sources: Sources) -> Bool {
   line.needed == total(sources.week, line.key)
     and line.at_home == total(sources.pantry, line.key)
+    and line.in_cart == total(sources.cart, line.key)
     and line.is_staple == sources.staples.has(line.key.item)
 }
 
+// The line has only the product's real packages, at their real sizes and prices. If any package
+// fits it, then it has a price, and that's no more than buying just that size would cost.
+pub spec fn buys_well(line: Line, product: Product) -> Bool {
+  short = max(line.needed - line.at_home, 0)
+  are_real = every pick in line.picks { is_sold(pick.offer, product, line.key) }
+  is_cheap = every package in product.packages {
+    size = product.convert(package.size, rounding: :up)
+    if fits(size, line.key) {
+      line.loose == 0 and bill(line.picks) <= short.ceil_div(size.grains) * package.cents
+    }
+  }
+
+  line.aisle == product.aisle and are_real and is_cheap
+}
+
 fn merge(entries: [Entry], sources: Sources, catalog: Catalog) -> List<Line> {
+  proved require every entry in entries {
+    entry.unit.measure == entry.key.measure
+      and if catalog.item(entry.name) returns item { item == entry.key.item }
+  }
+
   claim every entry in entries {
     any line in result { line.key == entry.key }
   }
 
   claim every line in result { is_drawn_from(line, sources) }
+  claim every line in result {
+    line.unit.measure == line.key.measure
+      and if catalog.item(line.name) returns item { item == line.key.item }
+  }
+
+  claim every line in result { buys_well(line, catalog.product(line.name)) }
+
   claim every later in 0..result.size {
     every earlier in 0..later { result[earlier].key != result[later].key }
   }
@@ -118,10 +163,9 @@ fn merge(entries: [Entry], sources: Sources, catalog: Catalog) -> List<Line> {
 }
 
 fn line_for(first: Entry, product: Product, sources: Sources) -> Line {
-  claim result.key == first.key and is_drawn_from(result, sources)
-
-  // The list has only the product's real packages, at their real sizes.
-  claim every pick in result.picks { is_sold(pick.offer, product, first.key) }
+  claim result.key == first.key and result.name == first.name and result.unit == first.unit
+  claim is_drawn_from(result, sources)
+  claim buys_well(result, product)
 
   key = first.key
   (wanted, at_home) = (add_up(sources.week, key), add_up(sources.pantry, key))
@@ -159,8 +203,19 @@ pub spec fn is_sold(offer: Offer, product: Product, key: LineKey) -> Bool {
     and size.grains == offer.grains
 }
 
+// A package that's only a trace of the product's unit is never offered.
+pub spec fn fits(size: Amount, key: LineKey) -> Bool {
+  size.unit.measure == key.measure and not is_trace(size.grains, size.unit)
+}
+
 pub fn offers_for(product: Product, key: LineKey) -> List<Offer> {
   claim every offer in result { is_sold(offer, product, key) }
+  claim every package in product.packages {
+    size = product.convert(package.size, rounding: :up)
+    if fits(size, key) {
+      any offer in result { offer.package == package }
+    }
+  }
 
   var offers = List<Offer>()
   for package in product.packages {
@@ -173,9 +228,17 @@ pub fn offers_for(product: Product, key: LineKey) -> List<Offer> {
   offers
 }
 
+spec fn largest_step(measure: Measure) -> Int {
+  match measure {
+    :weight => Unit.lb.grains / 4
+    :volume => Unit.cup.grains / 4
+    else => one
+  }
+}
+
 // Rounds up to something that can be asked for, such as a whole leek or a quarter of a pound.
 fn round_up(short: Int, like: Unit) -> Int {
-  claim result >= short
+  claim short <= result < short + largest_step(like.measure)
 
   unit = handy_unit(short, like)
   step = match unit {

@@ -44,6 +44,10 @@ pub spec fn total(entries: [Entry], key: LineKey) -> Int {
 
 pub fn week_entries(kitchen: Kitchen, catalog: Catalog) -> List<Entry> {
   claim every key: LineKey { total(result, key) == needed(kitchen, catalog, key) }
+  claim every entry in result {
+    entry.unit.measure == entry.key.measure
+      and if catalog.item(entry.name) returns item { item == entry.key.item }
+  }
 
   var entries = List<Entry>()
   for dinner in kitchen.dinners { entries.append(dinner_entries(kitchen, catalog, dinner)) }
@@ -53,6 +57,11 @@ pub fn week_entries(kitchen: Kitchen, catalog: Catalog) -> List<Entry> {
 pub fn dinner_entries(kitchen: Kitchen, catalog: Catalog, dinner: Dinner) -> List<Entry> {
   claim every key: LineKey {
     total(result, key) == contribution(kitchen.recipes, catalog, dinner, key)
+  }
+
+  claim every entry in result {
+    entry.unit.measure == entry.key.measure
+      and if catalog.item(entry.name) returns item { item == entry.key.item }
   }
 
   recipe = kitchen.recipe_for(dinner)
@@ -81,6 +90,10 @@ pub fn dinner_entries(kitchen: Kitchen, catalog: Catalog, dinner: Dinner) -> Lis
 
 pub fn stock_entries(stocks: [Stock], catalog: Catalog) -> List<Entry> {
   claim every key: LineKey { total(result, key) == stocked(stocks, catalog, key) }
+  claim every entry in result {
+    entry.unit.measure == entry.key.measure
+      and if catalog.item(entry.name) returns item { item == entry.key.item }
+  }
 
   var entries = List<Entry>()
   for stock in stocks {

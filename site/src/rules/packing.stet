@@ -9,12 +9,17 @@ pub data Pick { offer: Offer, count: Int } where count >= 1
 // The search tries any number of one size, with up to this many of each other size.
 const max_of_other_sizes = 12
 
-// The same sum as `grains_in`, for claims, in which it can't overflow.
+// The same sums as `grains_in` and `cost_of`, for claims, in which they can't overflow.
 pub spec fn contents(picks: [Pick]) -> Int { picks.sum(pick => pick.count * pick.offer.grains) }
+pub spec fn bill(picks: [Pick]) -> Int { picks.sum(pick => pick.count * pick.offer.package.cents) }
 
 pub fn grains_in(picks: [Pick]) -> Int { picks.sum(pick => pick.count * pick.offer.grains) }
 
-pub fn cost_of(picks: [Pick]) -> Int { picks.sum(pick => pick.count * pick.offer.package.cents) }
+pub fn cost_of(picks: [Pick]) -> Int {
+  claim result == bill(picks)
+
+  picks.sum(pick => pick.count * pick.offer.package.cents)
+}
 
 pub fn choose_packages(offers: [Offer], short: Int) -> List<Pick> {
   claim if not offers.is_empty() { contents(result) >= short }
@@ -25,7 +30,7 @@ pub fn choose_packages(offers: [Offer], short: Int) -> List<Pick> {
   // The mix never costs more than buying just one size would.
   claim if short > 0 {
     every offer in offers {
-      cost_of(result) <= short.ceil_div(offer.grains) * offer.package.cents
+      bill(result) <= short.ceil_div(offer.grains) * offer.package.cents
     }
   }
 
@@ -46,7 +51,7 @@ fn best_mix(filler: Offer, others: [Offer], short: Int) -> List<Pick> {
   claim every pick in result { pick.offer == filler or others.has(pick.offer) }
   claim if short <= 0 { result.is_empty() }
   claim if short > 0 {
-    cost_of(result) <= short.ceil_div(filler.grains) * filler.package.cents
+    bill(result) <= short.ceil_div(filler.grains) * filler.package.cents
   }
 
   if short <= 0 { return [] }
@@ -64,6 +69,8 @@ fn best_mix(filler: Offer, others: [Offer], short: Int) -> List<Pick> {
 
 // At the same price, less waste is better, and then fewer things to carry.
 fn is_better(mix: [Pick], rival: [Pick]) -> Bool {
+  claim if result { bill(mix) <= bill(rival) } else { bill(rival) <= bill(mix) }
+
   if cost_of(mix) != cost_of(rival) { return cost_of(mix) < cost_of(rival) }
   if grains_in(mix) != grains_in(rival) { return grains_in(mix) < grains_in(rival) }
   mix.sum(pick => pick.count) < rival.sum(pick => pick.count)
