@@ -152,6 +152,7 @@ pub fn Kitchen.remove_extra(edit self, id: Int) { @extras.retain((other, _) => o
 // Every aisle, in the order in which the store is walked.
 pub fn Kitchen.aisles(self) -> List<Aisle> {
   claim every aisle: Aisle { result.has(aisle) }
+  claim every at in 0..result.size { not result[..at].has(result[at]) }
 
   Aisle.all.sorted_by(aisle => @aisle_order.find(aisle) else @aisle_order.size)
 }

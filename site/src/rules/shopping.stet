@@ -2,7 +2,7 @@
 import ./kitchen { Extra, Kitchen }
 import ./catalog { Catalog }
 import ./ingredient { read_ingredient }
-import ./packing { choose_packages, cost_of }
+import ./packing { choose_packages, contents, cost_of }
 import ./lines { Line, offers_for }
 import ./names { name_key }
 import ./product { Aisle, Cents }
@@ -11,6 +11,8 @@ pub data Section { key aisle: Aisle, lines: List<Line>, extras: List<(Int, Extra
 
 // A line that's no longer needed stays while it's in the cart, so that it can be put back.
 pub fn is_listed(line: Line) -> Bool {
+  claim result == (contents(line.picks) + line.loose > 0 or line.in_cart > 0)
+
   not line.picks.is_empty() or line.loose > 0 or line.in_cart > 0
 }
 
@@ -20,7 +22,19 @@ pub fn by_aisle(kitchen: Kitchen, lines: [Line]) -> List<Section> {
     not is_listed(line) or any section in result { section.lines.has(line) }
   }
 
+  // Each listed line and each hand-added item is there exactly once, and nothing else is.
+  claim is_permutation(result.flat_map(section => section.lines), lines.filter(is_listed))
+  claim is_permutation(result.flat_map(section => section.extras), hand_added(kitchen))
+
+  // Everything is under its own aisle's heading, and no heading stands over nothing.
+  claim every section in result {
+    section.lines.all(line => line.aisle == section.aisle)
+      and section.extras.all(((_, extra)) => extra.aisle == section.aisle)
+      and section.lines.size + section.extras.size > 0
+  }
+
   aisles = kitchen.aisles()
+  all_extras = hand_added(kitchen)
   var sections = List<Section>()
   for at, aisle in aisles {
     invariant every line in lines {
@@ -29,15 +43,31 @@ pub fn by_aisle(kitchen: Kitchen, lines: [Line]) -> List<Section> {
       }
     }
 
+    invariant every line: Line {
+      sections.flat_map(section => section.lines).count_of(line)
+        == if is_listed(line) and aisles[..at].has(line.aisle) { lines.count_of(line) } else { 0 }
+    }
+
+    invariant every item: (Int, Extra) {
+      sections.flat_map(section => section.extras).count_of(item)
+        == if aisles[..at].has(item.1.aisle) { all_extras.count_of(item) } else { 0 }
+    }
+
     here = lines_in(aisle, lines)
-    extras =
-      kitchen.extras.map((id, extra) => (id, extra)).filter(((_, extra)) => extra.aisle == aisle)
+    extras = all_extras.filter(((_, extra)) => extra.aisle == aisle)
     if not here.is_empty() or not extras.is_empty() {
       sections.push(Section { aisle, lines: here, extras })
     }
   }
 
   sections
+}
+
+fn hand_added(kitchen: Kitchen) -> List<(Int, Extra)> {
+  claim result.map(item => item.0) == kitchen.extras.keys()
+  claim result.map(item => item.1) == kitchen.extras.values()
+
+  kitchen.extras.map((id, extra) => (id, extra))
 }
 
 fn lines_in(aisle: Aisle, lines: [Line]) -> List<Line> {

@@ -8,6 +8,15 @@ test "aisles come in the chosen order, and one that the order leaves out still s
   expect by_aisle(kitchen, lines_of(kitchen)).map(it => it.aisle) == [:dairy, :produce, :other]
 }
 
+test "a route that repeats an aisle lists nothing twice, and two like items both stay" {
+  var kitchen = small_kitchen()
+  _ = plan(edit kitchen, ["1 onion", "1 oz cheddar"])
+  for _ in 0..2 { kitchen.add_extra(Extra { text: "soap", aisle: :household }) }
+  kitchen.aisle_order = [:dairy, :household, :dairy, :household]
+  expect by_aisle(kitchen, lines_of(kitchen)).map(it => (it.aisle, it.lines.size, it.extras.size))
+    == [(:dairy, 1, 0), (:household, 0, 2), (:produce, 1, 0)]
+}
+
 test "the totals count recipes' lines and hand-added items, with and without prices" {
   var kitchen = small_kitchen()
   _ = plan(edit kitchen, ["1 onion", "2 leeks", "1 oz cheddar"])
