@@ -116,6 +116,10 @@ only tested. The printed layout isn't tested.
 - Converting and scaling each round by under a millionth of a gram, milliliter or item. Needs are
   rounded down and supplies up, so that an exact fit never buys a spare package. Amounts are shown
   to the nearest kitchen fraction, but an amount to buy is always rounded up.
+- **A trace of a leftover is dropped,** if a dinner used some of that ingredient. It isn't shown,
+  doesn't count toward a suggestion, and doesn't reach next week's pantry. A trace is up to a
+  sixteenth of a teaspoon, an ounce, a gram or a milliliter, or of whatever the product is counted
+  in. The sample store counts cilantro in bunches of one cup, so that can be a whole tablespoon.
 - A line with no package in its unit is listed by its amount, with no price. The total says how many
   such lines it leaves out.
 - The cheapest packages win, even if they leave more over. A product can have four sizes.

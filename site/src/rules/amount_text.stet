@@ -1,5 +1,5 @@
 // Writes amounts for people to read. Only the text is rounded, and never the sums behind it.
-import ./units { Amount, Unit }
+import ./units { Amount, Unit, one }
 
 // In 24ths, which is the smallest part that both thirds and eighths are made of.
 const fractions = [
@@ -29,8 +29,16 @@ pub fn kitchen_text(grains: Int, like: Unit) -> Text {
   with_unit(number, grains, unit)
 }
 
+// A sixteenth of a teaspoon, of an ounce, of a gram or a milliliter, or of anything that's counted.
+pub spec fn largest_trace(like: Unit) -> Int {
+  if like.is_metric() or not like.is_size() { return one / 16 }
+  if like.measure == :volume { Unit.tsp.grains / 16 } else { Unit.oz.grains / 16 }
+}
+
 // Whether an amount is too small to measure in a kitchen.
 pub fn is_trace(grains: Int, like: Unit) -> Bool {
+  claim result == (like == :to_taste or grains <= largest_trace(like))
+
   like == :to_taste or grains <= handy_unit(grains, like).grains / 16
 }
 

@@ -1,5 +1,5 @@
 // Merges what the dinners need, takes off the pantry, and covers the rest with packages.
-import ./amount_text { handy_unit, is_trace }
+import ./amount_text { handy_unit, is_trace, largest_trace }
 import ./catalog { Catalog, LineKey }
 import ./kitchen { Kitchen }
 import ./needs { Entry, Reason, needed, stock_entries, stocked, total, week_entries }
@@ -47,10 +47,26 @@ pub fn Line.is_ticked(self) -> Bool { @in_cart > 0 and @in_cart >= @to_buy() }
 // The cart may have more than the list now asks for, if a dinner was dropped after the tick.
 pub fn Line.coming_home(self) -> Int { max(@to_buy(), @in_cart) }
 
-pub fn Line.left_over(self) -> Int { @left_after_buying(@coming_home()) }
+pub fn Line.left_over(self) -> Int {
+  claim result == remainder(self, max(contents(@picks) + @loose, @in_cart))
 
-// Scaling can leave a few grains of something that's used up, and those don't count.
+  @left_after_buying(@coming_home())
+}
+
+// What was at home, plus what's bought, less what's cooked, unless cooking leaves only a trace.
+pub spec fn remainder(line: Line, bought: Int) -> Int {
+  left = max(line.at_home + bought - line.needed, 0)
+  is_used_up = line.needed > 0 and (line.unit == :to_taste or left <= largest_trace(line.unit))
+  if is_used_up { 0 } else { left }
+}
+
+// Scaling can leave a few grains of something that's used up, so a trace doesn't count.
 pub fn Line.left_after_buying(self, bought: Int) -> Int {
+  claim result == remainder(self, bought)
+
+  // It never promises food that the dinners will eat, or that was never there.
+  claim result == 0 or 0 < result <= @at_home + bought - @needed
+
   left = @at_home + bought - @needed
   if left <= 0 or (@needed > 0 and is_trace(left, @unit)) { 0 } else { left }
 }

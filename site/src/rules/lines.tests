@@ -89,6 +89,25 @@ test "something that's used to taste is bought only if there's none at home" {
   expect lines_of(kitchen)[0].to_buy() == 0
 }
 
+test "a sixteenth of a bunch is only a trace, though it's a tablespoon of cilantro" {
+  (used, left) = each(("15 tbsp", 0), ("14 tbsp", grains("1/8 bunch")))
+  var kitchen = Kitchen()
+  kitchen.products.push(Product {
+    name: "cilantro",
+    equivalents: [read_amount("1 bunch"), read_amount("1 cup")],
+    packages: [package("1 bunch", "", 99)],
+  })
+
+  _ = plan(edit kitchen, ["{used} cilantro"])
+  expect lines_of(kitchen)[0].left_over() == left
+}
+
+test "a trace that no dinner touches is still left" {
+  var kitchen = small_kitchen()
+  kitchen.pantry = [stock("1 pinch saffron")]
+  expect lines_of(kitchen)[0].left_over() == grains("1 pinch")
+}
+
 test "a staple is never bought, in any unit" {
   var kitchen = small_kitchen()
   _ = plan(edit kitchen, ["2 onions", "3 slices onion", "1 tsp salt"])
