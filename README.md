@@ -122,6 +122,8 @@ only tested. The printed layout isn't tested.
   in. The sample store counts cilantro in bunches of one cup, so that can be a whole tablespoon.
 - A line with no package in its unit is listed by its amount, with no price. The total says how many
   such lines it leaves out.
+- An amount that would convert to over a metric ton, a thousand liters or a million items stays on
+  a line of its own. That line can't be ticked, and adds nothing to next week's pantry.
 - The cheapest packages win, even if they leave more over. A product can have four sizes.
 - An ingredient with no amount, such as "salt, to taste", needs only that some is left for it. If
   the store doesn't list it, it gets a line of its own.

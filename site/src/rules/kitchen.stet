@@ -60,6 +60,10 @@ pub Kitchen is Json
 
 pub fn Kitchen.new() -> Kitchen { Kitchen {} }
 
+pub spec fn Kitchen.differs_only_in_cart(self, other: Kitchen) -> Bool {
+  identical(self, Kitchen { ..other, cart: @cart })
+}
+
 pub fn Kitchen.recipe_for(self, dinner: Dinner) -> read Recipe {
   @recipes.get(dinner.recipe_id) else panic("every dinner has a recipe")
 }

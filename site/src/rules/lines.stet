@@ -23,6 +23,7 @@ pub type Line {
   // What to buy if no package is known in this measure. It has no price.
   pub readonly loose: Int,
 }
+  claim @unit.measure == @key.measure and @needed >= 0 and @at_home >= 0 and @in_cart >= 0
   claim @is_staple or @at_home + contents(@picks) + @loose >= @needed
   // Nothing is bought that's already at home.
   claim if @is_staple or @at_home >= @needed { @picks.is_empty() and @loose == 0 }
@@ -42,7 +43,18 @@ pub fn Line.price(self) -> Int? {
   if @loose > 0 { none } else { @cents() }
 }
 
-pub fn Line.is_ticked(self) -> Bool { @in_cart > 0 and @in_cart >= @to_buy() }
+pub fn Line.is_ticked(self) -> Bool {
+  claim result == is_all_in_cart(self)
+
+  // Nobody goes home short of something that showed a tick.
+  claim if result and not @is_staple { @at_home + @in_cart >= @needed }
+
+  @in_cart > 0 and @in_cart >= @to_buy()
+}
+
+pub spec fn is_all_in_cart(line: Line) -> Bool {
+  line.in_cart >= max(contents(line.picks) + line.loose, 1)
+}
 
 // The cart may have more than the list now asks for, if a dinner was dropped after the tick.
 pub fn Line.coming_home(self) -> Int { max(@to_buy(), @in_cart) }
@@ -100,8 +112,7 @@ pub fn all_lines(kitchen: Kitchen, catalog: Catalog) -> List<Line> {
 
   // Each line is named for its own product, and buys that product's packages.
   claim every line in result {
-    line.unit.measure == line.key.measure
-      and if catalog.item(line.name) returns item { item == line.key.item }
+    if catalog.item(line.name) returns item { item == line.key.item }
   }
 
   claim every line in result { buys_well(line, catalog.product(line.name)) }
@@ -148,8 +159,7 @@ pub spec fn buys_well(line: Line, product: Product) -> Bool {
 
 fn merge(entries: [Entry], sources: Sources, catalog: Catalog) -> List<Line> {
   proved require every entry in entries {
-    entry.unit.measure == entry.key.measure
-      and if catalog.item(entry.name) returns item { item == entry.key.item }
+    if catalog.item(entry.name) returns item { item == entry.key.item }
   }
 
   claim every entry in entries {
@@ -158,8 +168,7 @@ fn merge(entries: [Entry], sources: Sources, catalog: Catalog) -> List<Line> {
 
   claim every line in result { is_drawn_from(line, sources) }
   claim every line in result {
-    line.unit.measure == line.key.measure
-      and if catalog.item(line.name) returns item { item == line.key.item }
+    if catalog.item(line.name) returns item { item == line.key.item }
   }
 
   claim every line in result { buys_well(line, catalog.product(line.name)) }

@@ -34,6 +34,7 @@ pub spec fn stocked(stocks: [Stock], catalog: Catalog, key: LineKey) -> Int {
 
 // An amount that counts toward one line of the list.
 pub data Entry { key: LineKey, name: Text, unit: Unit, grains: Int, reason: Reason? = none }
+  where unit.measure == key.measure and grains >= 1
 
 // Which dinner asked for an entry, and for how much in the recipe's own unit.
 pub data Reason { day: Day, title: Text, grains: Int, unit: Unit }
@@ -45,8 +46,7 @@ pub spec fn total(entries: [Entry], key: LineKey) -> Int {
 pub fn week_entries(kitchen: Kitchen, catalog: Catalog) -> List<Entry> {
   claim every key: LineKey { total(result, key) == needed(kitchen, catalog, key) }
   claim every entry in result {
-    entry.unit.measure == entry.key.measure
-      and if catalog.item(entry.name) returns item { item == entry.key.item }
+    if catalog.item(entry.name) returns item { item == entry.key.item }
   }
 
   var entries = List<Entry>()
@@ -60,8 +60,7 @@ pub fn dinner_entries(kitchen: Kitchen, catalog: Catalog, dinner: Dinner) -> Lis
   }
 
   claim every entry in result {
-    entry.unit.measure == entry.key.measure
-      and if catalog.item(entry.name) returns item { item == entry.key.item }
+    if catalog.item(entry.name) returns item { item == entry.key.item }
   }
 
   recipe = kitchen.recipe_for(dinner)
@@ -91,8 +90,7 @@ pub fn dinner_entries(kitchen: Kitchen, catalog: Catalog, dinner: Dinner) -> Lis
 pub fn stock_entries(stocks: [Stock], catalog: Catalog) -> List<Entry> {
   claim every key: LineKey { total(result, key) == stocked(stocks, catalog, key) }
   claim every entry in result {
-    entry.unit.measure == entry.key.measure
-      and if catalog.item(entry.name) returns item { item == entry.key.item }
+    if catalog.item(entry.name) returns item { item == entry.key.item }
   }
 
   var entries = List<Entry>()

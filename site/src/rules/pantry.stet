@@ -4,6 +4,9 @@ import ./amount_text { handy_unit }
 import ./catalog { Catalog, LineKey }
 import ./kitchen { Kitchen, Stock }
 import ./lines { Line, all_lines }
+import ./needs { stocked }
+import ./packing { contents }
+import ./product { kept_amounts_stay }
 import ./units { Amount, Grains, max_grains }
 
 // Replaces all that counts toward one line, under any of its names and units.
@@ -13,6 +16,12 @@ pub fn replace_stock(
   key: LineKey,
   replacement: [Stock],
 ) {
+  claim every other: LineKey {
+    stocked(stocks, catalog, other)
+      == stocked(replacement, catalog, other)
+        + if other == key { 0 } else { stocked(old stocks, catalog, other) }
+  }
+
   stocks.retain(stock => catalog.measure(stock.name, stock.amount, rounding: :up).key != key)
   stocks.extend(replacement)
 }
@@ -29,11 +38,33 @@ pub fn read_correction(line: Line, typed: Str) -> List<Stock> {
   [Stock { name: line.name, amount }]
 }
 
+// An amount that's too large to convert has a line of its own. A part of it would convert, and turn
+// up as food on another line. So nothing from such a line goes into the cart or the pantry.
+fn can_stock(line: Line, catalog: Catalog) -> Bool { catalog.product(line.name).keeps(line.unit) }
+
 // Returns an amount of a line's ingredient, in as many parts as it takes to hold it.
-fn as_stock(line: Line, grains: Int) -> List<Stock> {
+fn as_stock(line: Line, catalog: Catalog, grains: Int) -> List<Stock> {
+  // It reads back as just that much, on the same line.
+  claim if catalog.item(line.name) returns item and item == line.key.item {
+    every key: LineKey {
+      stocked(result, catalog, key)
+        == if key == line.key and can_stock(line, catalog) { max(grains, 0) } else { 0 }
+    }
+  }
+
+  if not can_stock(line, catalog) { return [] }
   var stocks = List<Stock>(), rest = grains
   while Grains.of(min(rest, max_grains)) is some(part) {
-    stocks.push(Stock { name: line.name, amount: Amount { grains: part, unit: line.unit } })
+    invariant rest == grains or 0 <= rest <= grains
+    invariant if catalog.item(line.name) returns item and item == line.key.item {
+      every key: LineKey {
+        stocked(stocks, catalog, key) == if key == line.key { grains - rest } else { 0 }
+      }
+    }
+
+    amount = Amount { grains: part, unit: line.unit }
+    proof kept_amounts_stay(catalog.product(line.name), amount)
+    stocks.push(Stock { name: line.name, amount })
     rest -= part
   }
 
@@ -41,16 +72,36 @@ fn as_stock(line: Line, grains: Int) -> List<Stock> {
 }
 
 pub fn tick(edit kitchen: Kitchen, line: Line, is_ticked: Bool) {
-  picked_up = as_stock(line, if is_ticked { line.to_buy() } else { 0 })
-  replace_stock(edit kitchen.cart, Catalog(kitchen.products), line.key, picked_up)
+  claim kitchen.differs_only_in_cart(old kitchen)
+
+  // The cart comes to hold just what the line says to buy, or none of it, and no other line
+  // changes.
+  spec store = Catalog(old kitchen.products)
+  spec wanted = if is_ticked and can_stock(line, store) {
+    contents(line.picks) + line.loose
+  } else {
+    0
+  }
+
+  claim if store.item(line.name) == line.key.item {
+    every key: LineKey {
+      stocked(kitchen.cart, store, key)
+        == if key == line.key { wanted } else { stocked(old kitchen.cart, store, key) }
+    }
+  }
+
+  catalog = Catalog(kitchen.products)
+  picked_up = as_stock(line, catalog, if is_ticked { line.to_buy() } else { 0 })
+  replace_stock(edit kitchen.cart, catalog, line.key, picked_up)
 }
 
 // Takes the dinners as cooked, and makes what's left the new pantry.
 pub fn finish_week(edit kitchen: Kitchen, bought_unticked: Bool) {
-  lines = all_lines(kitchen, Catalog(kitchen.products))
+  catalog = Catalog(kitchen.products)
+  lines = all_lines(kitchen, catalog)
   kitchen.pantry = lines.flat_map(line => {
     bought = if bought_unticked { line.coming_home() } else { line.in_cart }
-    as_stock(line, line.left_after_buying(bought))
+    as_stock(line, catalog, line.left_after_buying(bought))
   })
 
   kitchen.cart = []

@@ -40,3 +40,24 @@ test "a tick stays with its product, though a backup gave its name to another" {
   tick(edit kitchen, lines_of(kitchen)[0], true)
   expect lines_of(kitchen).map(line => (line.name, line.is_ticked())) == [("onions", true)]
 }
+
+test "a line with no package can be ticked and unticked, whatever its amount" {
+  var kitchen = small_kitchen()
+  wanted = each("salt, to taste", "3 slices cheddar", "2 chopped leeks", "900 kg leeks")
+  _ = plan(edit kitchen, [wanted], eaters: 12)
+  for is_ticked in [true, true, false] {
+    tick(edit kitchen, lines_of(kitchen)[0], is_ticked)
+    [line] = lines_of(kitchen) else panic("expected one line")
+    expect line.is_ticked() == is_ticked and line.in_cart == Int(is_ticked) * line.loose
+  }
+}
+
+test "ticking a line that's too large to convert puts no food on another" {
+  var kitchen = small_kitchen()
+  kitchen.products[1].equivalents.reverse()
+  _ = plan(edit kitchen, ["1000 kg cheddar"], eaters: 1)
+  tick(edit kitchen, lines_of(kitchen)[0], true)
+  expect lines_of(kitchen).map(line => line.left_over()) == [0]
+  finish_week(edit kitchen, each(false, true))
+  expect kitchen.pantry.is_empty()
+}

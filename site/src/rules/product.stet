@@ -1,6 +1,6 @@
 // What the store sells, and how its units convert.
 import json { Json }
-import ./units { Amount, Grains, max_grains }
+import ./units { Amount, Grains, Unit, max_grains }
 
 pub table Aisle | title: Str        | emoji: Str {
   produce       | "Produce"         | "🥬"
@@ -99,6 +99,27 @@ pub fn Product.convert(self, amount: Amount, rounding: Rounding = :down) -> Amou
   }
 
   @by_equivalents(amount, rounding)
+}
+
+// Whether every amount in this unit is added up as it is, rather than converted to another measure.
+pub fn Product.keeps(self, unit: Unit) -> Bool {
+  if unit == :to_taste and not @packages.is_empty() { return false }
+  (@equivalents.find_where(known => known.unit.measure == unit.measure) else 0) == 0
+}
+
+pub proof fn kept_amounts_stay(product: Product, amount: Amount) {
+  require product.keeps(amount.unit)
+  claim product.convert(amount, rounding: :up).grains == amount.grains
+  claim product.convert(amount, rounding: :up).unit.measure == amount.unit.measure
+}
+
+// Only an amount that's too large to convert ends up in a unit that its product doesn't keep.
+pub proof fn converted_units_are_kept(product: Product, amount: Amount, rounding: Rounding) {
+  spec unit = product.convert(amount, rounding).unit
+
+  require amount.unit != :to_taste and unit != :to_taste
+
+  claim product.keeps(unit) or product.is_too_large(amount)
 }
 
 fn Product.by_equivalents(self, amount: Amount, rounding: Rounding) -> Amount {
