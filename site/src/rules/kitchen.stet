@@ -64,6 +64,15 @@ pub spec fn Kitchen.differs_only_in_cart(self, other: Kitchen) -> Bool {
   identical(self, Kitchen { ..other, cart: @cart })
 }
 
+// The recipes, the store, the staples and the household are the same.
+pub spec fn Kitchen.differs_only_in_week(self, other: Kitchen) -> Bool {
+  identical(@recipes, other.recipes)
+    and @products == other.products
+    and @aisle_order == other.aisle_order
+    and @staples == other.staples
+    and @household == other.household
+}
+
 pub fn Kitchen.recipe_for(self, dinner: Dinner) -> read Recipe {
   @recipes.get(dinner.recipe_id) else panic("every dinner has a recipe")
 }
@@ -117,7 +126,11 @@ pub fn Kitchen.remove_dinner(edit self, id: Int) {
   _ = @dinners.remove(at)
 }
 
-pub fn Kitchen.clear_dinners(edit self) { @dinners = [] }
+pub fn Kitchen.clear_dinners(edit self) {
+  claim identical(self, Kitchen { ..old self, dinners: [] })
+
+  @dinners = []
+}
 
 pub fn Kitchen.add_recipe(edit self, take recipe: Recipe) {
   @recipes[@next_id] = recipe
@@ -152,6 +165,18 @@ pub fn Kitchen.tick_extra(edit self, id: Int, is_ticked: Bool) {
 }
 
 pub fn Kitchen.remove_extra(edit self, id: Int) { @extras.retain((other, _) => other != id) }
+
+pub fn Kitchen.remove_bought_extras(edit self, bought_unticked: Bool) {
+  claim identical(self, Kitchen { ..old self, extras: @extras })
+  claim every id: Int {
+    match (old @extras).get(id) {
+      some(extra) if not extra.is_ticked and not bought_unticked => @extras.get(id) == extra
+      else => not @extras.has(id)
+    }
+  }
+
+  @extras.retain((_, extra) => not (extra.is_ticked or bought_unticked))
+}
 
 // Every aisle, in the order in which the store is walked.
 pub fn Kitchen.aisles(self) -> List<Aisle> {

@@ -98,6 +98,13 @@ pub fn all_lines(kitchen: Kitchen, catalog: Catalog) -> List<Line> {
       }
   }
 
+  claim every key: LineKey {
+    is_absent = needed(kitchen, catalog, key) == 0
+      and stocked(kitchen.pantry, catalog, key) == 0
+      and stocked(kitchen.cart, catalog, key) == 0
+    is_absent or any line in result { line.key == key }
+  }
+
   // Each line counts all the amounts that have its key, and no others.
   claim every line in result {
     line.needed == needed(kitchen, catalog, line.key)

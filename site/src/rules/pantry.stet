@@ -3,8 +3,8 @@ import ./amount_reading { read_amount }
 import ./amount_text { handy_unit }
 import ./catalog { Catalog, LineKey }
 import ./kitchen { Kitchen, Stock }
-import ./lines { Line, all_lines }
-import ./needs { stocked }
+import ./lines { Line, all_lines, remainder }
+import ./needs { needed, stocked }
 import ./packing { contents }
 import ./product { kept_amounts_stay }
 import ./units { Amount, Grains, max_grains }
@@ -38,28 +38,27 @@ pub fn read_correction(line: Line, typed: Str) -> List<Stock> {
   [Stock { name: line.name, amount }]
 }
 
-// An amount that's too large to convert has a line of its own. A part of it would convert, and turn
-// up as food on another line. So nothing from such a line goes into the cart or the pantry.
-fn can_stock(line: Line, catalog: Catalog) -> Bool { catalog.product(line.name).keeps(line.unit) }
+// Whether an amount that's saved under a line's name and unit would count toward that same line.
+// If not, it would turn up as food on another. That happens if the line is too large to convert,
+// since a part of it would convert, or if the store has changed since the line was drawn.
+fn can_stock(line: Line, catalog: Catalog) -> Bool {
+  catalog.item(line.name) == line.key.item and catalog.product(line.name).keeps(line.unit)
+}
 
 // Returns an amount of a line's ingredient, in as many parts as it takes to hold it.
 fn as_stock(line: Line, catalog: Catalog, grains: Int) -> List<Stock> {
   // It reads back as just that much, on the same line.
-  claim if catalog.item(line.name) returns item and item == line.key.item {
-    every key: LineKey {
-      stocked(result, catalog, key)
-        == if key == line.key and can_stock(line, catalog) { max(grains, 0) } else { 0 }
-    }
+  claim every key: LineKey {
+    stocked(result, catalog, key)
+      == if key == line.key and can_stock(line, catalog) { max(grains, 0) } else { 0 }
   }
 
   if not can_stock(line, catalog) { return [] }
   var stocks = List<Stock>(), rest = grains
   while Grains.of(min(rest, max_grains)) is some(part) {
     invariant rest == grains or 0 <= rest <= grains
-    invariant if catalog.item(line.name) returns item and item == line.key.item {
-      every key: LineKey {
-        stocked(stocks, catalog, key) == if key == line.key { grains - rest } else { 0 }
-      }
+    invariant every key: LineKey {
+      stocked(stocks, catalog, key) == if key == line.key { grains - rest } else { 0 }
     }
 
     amount = Amount { grains: part, unit: line.unit }
@@ -77,37 +76,105 @@ pub fn tick(edit kitchen: Kitchen, line: Line, is_ticked: Bool) {
   // The cart comes to hold just what the line says to buy, or none of it, and no other line
   // changes.
   spec store = Catalog(old kitchen.products)
-  spec wanted = if is_ticked and can_stock(line, store) {
-    contents(line.picks) + line.loose
-  } else {
-    0
+  claim every key: LineKey {
+    key == line.key or stocked(kitchen.cart, store, key) == stocked(old kitchen.cart, store, key)
   }
 
-  claim if store.item(line.name) == line.key.item {
-    every key: LineKey {
-      stocked(kitchen.cart, store, key)
-        == if key == line.key { wanted } else { stocked(old kitchen.cart, store, key) }
-    }
-  }
+  spec is_ordinary =
+    store.item(line.name) == line.key.item and store.product(line.name).keeps(line.unit)
+  claim stocked(kitchen.cart, store, line.key)
+    == if is_ticked and is_ordinary { contents(line.picks) + line.loose } else { 0 }
 
   catalog = Catalog(kitchen.products)
   picked_up = as_stock(line, catalog, if is_ticked { line.to_buy() } else { 0 })
   replace_stock(edit kitchen.cart, catalog, line.key, picked_up)
 }
 
+spec fn brought_home(line: Line, bought_unticked: Bool) -> Int {
+  if bought_unticked { max(contents(line.picks) + line.loose, line.in_cart) } else { line.in_cart }
+}
+
 // Takes the dinners as cooked, and makes what's left the new pantry.
 pub fn finish_week(edit kitchen: Kitchen, bought_unticked: Bool) {
-  catalog = Catalog(kitchen.products)
-  lines = all_lines(kitchen, catalog)
-  kitchen.pantry = lines.flat_map(line => {
-    bought = if bought_unticked { line.coming_home() } else { line.in_cart }
-    as_stock(line, catalog, line.left_after_buying(bought))
-  })
+  spec store = Catalog(old kitchen.products)
+  spec list = all_lines(old kitchen, store)
 
+  // No food is made up. All that's in the new pantry was at home or bought, and wasn't cooked.
+  claim every key: LineKey {
+    stocked(kitchen.pantry, store, key) == 0 or any line in list {
+      line.key == key
+        and stocked(kitchen.pantry, store, key) + needed(old kitchen, store, key)
+          <= stocked(old kitchen.pantry, store, key) + brought_home(line, bought_unticked)
+    }
+  }
+
+  // None is lost either, but for a trace.
+  claim every line in list {
+    if store.product(line.name).keeps(line.unit) {
+      stocked(kitchen.pantry, store, line.key)
+        == remainder(line, brought_home(line, bought_unticked))
+    }
+  }
+
+  // A hand-added item stays on the list until it's bought.
+  claim every id: Int {
+    match (old kitchen.extras).get(id) {
+      some(extra) if not extra.is_ticked and not bought_unticked => kitchen.extras.get(id) == extra
+      else => not kitchen.extras.has(id)
+    }
+  }
+
+  claim kitchen.dinners.is_empty() and kitchen.cart.is_empty()
+  claim kitchen.differs_only_in_week(old kitchen)
+
+  catalog = Catalog(kitchen.products)
+  kitchen.pantry = what_is_left(all_lines(kitchen, catalog), catalog, bought_unticked)
   kitchen.cart = []
   kitchen.is_sample = false
   kitchen.clear_dinners()
-  for id, extra in copy kitchen.extras {
-    if extra.is_ticked or bought_unticked { kitchen.remove_extra(id) }
+  kitchen.remove_bought_extras(bought_unticked)
+}
+
+fn what_is_left(lines: [Line], catalog: Catalog, bought_unticked: Bool) -> List<Stock> {
+  proved require every line in lines {
+    if catalog.item(line.name) returns item { item == line.key.item }
   }
+
+  proved require every later in 0..lines.size {
+    every earlier in 0..later { lines[earlier].key != lines[later].key }
+  }
+
+  claim every key: LineKey {
+    stocked(result, catalog, key) == 0 or any line in lines { line.key == key }
+  }
+
+  claim every line in lines {
+    stocked(result, catalog, line.key)
+      == if catalog.product(line.name).keeps(line.unit) {
+        remainder(line, brought_home(line, bought_unticked))
+      } else {
+        0
+      }
+  }
+
+  var pantry = List<Stock>()
+  for at, line in lines {
+    invariant every key: LineKey {
+      stocked(pantry, catalog, key) == 0 or any done in lines[..at] { done.key == key }
+    }
+
+    invariant every done in lines[..at] {
+      stocked(pantry, catalog, done.key)
+        == if catalog.product(done.name).keeps(done.unit) {
+          remainder(done, brought_home(done, bought_unticked))
+        } else {
+          0
+        }
+    }
+
+    bought = if bought_unticked { line.coming_home() } else { line.in_cart }
+    pantry.append(as_stock(line, catalog, line.left_after_buying(bought)))
+  }
+
+  pantry
 }

@@ -61,3 +61,12 @@ test "ticking a line that's too large to convert puts no food on another" {
   finish_week(edit kitchen, each(false, true))
   expect kitchen.pantry.is_empty()
 }
+
+test "a tick on a line that was drawn before the store changed adds no other food" {
+  var kitchen = small_kitchen()
+  _ = plan(edit kitchen, ["2 leeks"])
+  drawn = lines_of(kitchen)[0]
+  kitchen.products[0].other_names = ["leeks"]
+  tick(edit kitchen, drawn, true)
+  expect kitchen.cart.is_empty()
+}
