@@ -40,6 +40,8 @@ pub fn Line.to_buy(self) -> Int {
 pub fn Line.cents(self) -> Int { cost_of(@picks) }
 
 pub fn Line.price(self) -> Int? {
+  claim (result is none) == (@loose > 0) and (result else 0) == bill(@picks)
+
   if @loose > 0 { none } else { @cents() }
 }
 

@@ -2,12 +2,18 @@
 import ./kitchen { Extra, Kitchen }
 import ./catalog { Catalog }
 import ./ingredient { read_ingredient }
-import ./packing { choose_packages, contents, cost_of }
-import ./lines { Line, offers_for }
+import ./packing { bill, choose_packages, contents, cost_of }
+import ./lines { Line, is_all_in_cart, offers_for }
 import ./names { name_key }
 import ./product { Aisle, Cents }
 
 pub data Section { key aisle: Aisle, lines: List<Line>, extras: List<(Int, Extra)> }
+
+pub spec fn lines_under(sections: [Section]) -> [Line] { sections.flat_map(it => it.lines) }
+
+pub spec fn extras_under(sections: [Section]) -> [(Int, Extra)] {
+  sections.flat_map(it => it.extras)
+}
 
 // A line that's no longer needed stays while it's in the cart, so that it can be put back.
 pub fn is_listed(line: Line) -> Bool {
@@ -23,8 +29,8 @@ pub fn by_aisle(kitchen: Kitchen, lines: [Line]) -> List<Section> {
   }
 
   // Each listed line and each hand-added item is there exactly once, and nothing else is.
-  claim is_permutation(result.flat_map(section => section.lines), lines.filter(is_listed))
-  claim is_permutation(result.flat_map(section => section.extras), hand_added(kitchen))
+  claim is_permutation(lines_under(result), lines.filter(is_listed))
+  claim is_permutation(extras_under(result), hand_added(kitchen))
 
   // Everything is under its own aisle's heading, and no heading stands over nothing.
   claim every section in result {
@@ -44,12 +50,12 @@ pub fn by_aisle(kitchen: Kitchen, lines: [Line]) -> List<Section> {
     }
 
     invariant every line: Line {
-      sections.flat_map(section => section.lines).count_of(line)
+      lines_under(sections).count_of(line)
         == if is_listed(line) and aisles[..at].has(line.aisle) { lines.count_of(line) } else { 0 }
     }
 
     invariant every item: (Int, Extra) {
-      sections.flat_map(section => section.extras).count_of(item)
+      extras_under(sections).count_of(item)
         == if aisles[..at].has(item.1.aisle) { all_extras.count_of(item) } else { 0 }
     }
 
@@ -90,12 +96,61 @@ pub data Totals {
   ticked_cents: Int = 0,
 }
 
-pub fn totals_of(sections: [Section]) -> Totals {
-  var totals = Totals {}
-  for section in sections {
-    for line in section.lines { totals.add(line.price(), line.is_ticked()) }
+spec fn is_tally_of(totals: Totals, lines: [Line], extras: [(Int, Extra)]) -> Bool {
+  totals.items == lines.size + extras.size
+    and totals.ticked == lines.count(is_all_in_cart) + extras.count(((_, extra)) => extra.is_ticked)
+    and totals.unpriced
+      == lines.count(line => line.loose > 0) + extras.count(((_, extra)) => extra.cents is none)
+    and totals.cents
+      == lines.sum(line => bill(line.picks)) + extras.sum(((_, extra)) => extra.cents else 0)
+    and totals.ticked_cents
+      == lines.sum(line => if is_all_in_cart(line) { bill(line.picks) } else { 0 })
+        + extras.sum(((_, extra)) => if extra.is_ticked { extra.cents else 0 } else { 0 })
+}
 
-    for (_, extra) in section.extras { totals.add(extra.cents, extra.is_ticked) }
+// These follow the page from its lines, through the aisles, to the figures that it shows.
+pub proof fn totals_count_everything_once(kitchen: Kitchen, lines: [Line]) {
+  spec totals = totals_of(by_aisle(kitchen, lines))
+  claim is_tally_of(totals, lines.filter(is_listed), hand_added(kitchen))
+
+  // When the page says "That's everything!", the pantry and the cart cover every dinner.
+  claim if totals.ticked == totals.items {
+    every line in lines { line.is_staple or line.at_home + line.in_cart >= line.needed }
+  }
+
+  spec listed = lines.filter(is_listed)
+  prove is_tally_of(totals, listed, hand_added(kitchen))
+  if totals.ticked == totals.items {
+    prove listed.count(is_all_in_cart) == listed.size
+    prove every line in listed { is_all_in_cart(line) }
+    prove every line in lines { not is_listed(line) or is_all_in_cart(line) }
+  }
+}
+
+pub fn totals_of(sections: [Section]) -> Totals {
+  claim is_tally_of(result, lines_under(sections), extras_under(sections))
+
+  var totals = Totals {}
+  for at, section in sections {
+    invariant is_tally_of(totals, lines_under(sections[..at]), extras_under(sections[..at]))
+
+    spec lines_before = lines_under(sections[..at])
+    spec extras_before = extras_under(sections[..at])
+    for row, line in section.lines {
+      invariant is_tally_of(totals, lines_before + section.lines[..row], extras_before)
+
+      totals.add(line.price(), line.is_ticked())
+    }
+
+    for row, (_, extra) in section.extras {
+      invariant is_tally_of(
+        totals,
+        lines_before + section.lines,
+        extras_before + section.extras[..row],
+      )
+
+      totals.add(extra.cents, extra.is_ticked)
+    }
   }
 
   totals
