@@ -87,18 +87,29 @@ pub fn Kitchen.days_with(self, recipe_id: Int) -> List<Day> {
 
 // A change that names something does nothing if that has gone, as it may have in another tab.
 pub fn Kitchen.add_dinner(edit self, recipe_id: Int, day: Day) {
+  claim identical(self, Kitchen { ..old self, dinners: @dinners, next_id: @next_id })
+  claim (old @dinners).is_prefix_of(@dinners)
+
   if not @recipes.has(recipe_id) { return }
   @dinners.push(Dinner { id: @next_id, day, recipe_id, eaters: @household })
   @next_id += 1
 }
 
 pub fn Kitchen.set_eaters(edit self, id: Int, eaters: People) {
+  claim identical(self, Kitchen { ..old self, dinners: @dinners })
+  claim @dinners == (old @dinners).map(it => if it.id == id { Dinner { ..it, eaters } } else { it })
+
   at = @dinners.find_where(dinner => dinner.id == id) else return
   @dinners[at].eaters = eaters
 }
 
 // Puts a dinner on a day, ahead of the dinner `before`, or else last.
 pub fn Kitchen.move_dinner(edit self, id: Int, day: Day, before: Int?) {
+  claim identical(self, Kitchen { ..old self, dinners: @dinners })
+  claim every catalog: Catalog {
+    every key: LineKey { needed(self, catalog, key) == needed(old self, catalog, key) }
+  }
+
   from = @dinners.find_where(dinner => dinner.id == id) else return
   moved = @dinners.remove(from)
   to = @dinners.find_where(dinner => dinner.id == before) else @dinners.size
@@ -139,6 +150,9 @@ pub fn Kitchen.add_recipe(edit self, take recipe: Recipe) {
 
 // If the recipe was deleted while it was being edited, it's saved as a new one.
 pub fn Kitchen.save_recipe(edit self, id: Int?, take recipe: Recipe) {
+  claim identical(self, Kitchen { ..old self, recipes: @recipes, next_id: @next_id })
+  claim every other, saved in old @recipes { other == id or @recipes.get(other) == saved }
+
   if id is some(known) and @recipes.has(known) {
     @recipes[known] = recipe
   } else {
@@ -150,21 +164,41 @@ pub fn Kitchen.delete_recipe(edit self, id: Int) {
   claim identical(self, Kitchen { ..old self, dinners: @dinners, recipes: @recipes })
   claim @dinners == (old @dinners).filter(dinner => dinner.recipe_id != id)
   claim every other, recipe in old @recipes { other == id or @recipes.get(other) == recipe }
+  claim not @recipes.has(id)
 
   @dinners.retain(dinner => dinner.recipe_id != id)
   _ = @recipes.swap_remove(id)
 }
 
 pub fn Kitchen.add_extra(edit self, take extra: Extra) {
+  claim identical(self, Kitchen { ..old self, extras: @extras, next_id: @next_id })
+  claim @extras.values() == (old @extras).values() + [old extra]
+
   @extras[@next_id] = extra
   @next_id += 1
 }
 
 pub fn Kitchen.tick_extra(edit self, id: Int, is_ticked: Bool) {
+  claim identical(self, Kitchen { ..old self, extras: @extras })
+  claim every other: Int {
+    other == id or @extras.get(other) == (old @extras).get(other)
+  }
+
+  claim @extras.get(id) == (old @extras).get(id).map(extra => Extra { ..extra, is_ticked })
+
   if edit @extras.get(id) is some(extra) { extra.is_ticked = is_ticked }
 }
 
-pub fn Kitchen.remove_extra(edit self, id: Int) { @extras.retain((other, _) => other != id) }
+pub fn Kitchen.remove_extra(edit self, id: Int) {
+  claim identical(self, Kitchen { ..old self, extras: @extras })
+  claim every other: Int {
+    other == id or @extras.get(other) == (old @extras).get(other)
+  }
+
+  claim not @extras.has(id)
+
+  @extras.retain((other, _) => other != id)
+}
 
 pub fn Kitchen.remove_bought_extras(edit self, bought_unticked: Bool) {
   claim identical(self, Kitchen { ..old self, extras: @extras })
