@@ -59,10 +59,16 @@ pub spec fn is_all_in_cart(line: Line) -> Bool {
 }
 
 // The cart may have more than the list now asks for, if a dinner was dropped after the tick.
-pub fn Line.coming_home(self) -> Int { max(@to_buy(), @in_cart) }
+pub spec fn all_bought(line: Line) -> Int { max(contents(line.picks) + line.loose, line.in_cart) }
+
+pub fn Line.coming_home(self) -> Int {
+  claim result == all_bought(self)
+
+  max(@to_buy(), @in_cart)
+}
 
 pub fn Line.left_over(self) -> Int {
-  claim result == remainder(self, max(contents(@picks) + @loose, @in_cart))
+  claim result == remainder(self, all_bought(self))
 
   @left_after_buying(@coming_home())
 }

@@ -3,7 +3,7 @@ import ./amount_reading { read_amount }
 import ./amount_text { handy_unit }
 import ./catalog { Catalog, LineKey }
 import ./kitchen { Kitchen, Stock }
-import ./lines { Line, all_lines, remainder }
+import ./lines { Line, all_bought, all_lines, remainder }
 import ./needs { needed, stocked }
 import ./packing { contents }
 import ./product { kept_amounts_stay }
@@ -91,7 +91,7 @@ pub fn tick(edit kitchen: Kitchen, line: Line, is_ticked: Bool) {
 }
 
 spec fn brought_home(line: Line, bought_unticked: Bool) -> Int {
-  if bought_unticked { max(contents(line.picks) + line.loose, line.in_cart) } else { line.in_cart }
+  if bought_unticked { all_bought(line) } else { line.in_cart }
 }
 
 // Takes the dinners as cooked, and makes what's left the new pantry.

@@ -1,8 +1,8 @@
 // How well each saved recipe fits what the week will leave over.
 import ./catalog { Catalog, LineKey }
 import ./kitchen { Dinner, Kitchen }
-import ./lines { Line, add_up, all_lines, staple_items }
-import ./needs { dinner_entries }
+import ./lines { Line, add_up, all_bought, all_lines, remainder, staple_items }
+import ./needs { contribution, dinner_entries, total }
 
 // A recipe's ingredients, by whether enough of each is left over to feed the household.
 // Staples are in neither list, since salt and water would make any recipe look thrifty.
@@ -61,13 +61,36 @@ fn idea_for(kitchen: Kitchen, catalog: Catalog, lines: [Line], recipe_id: Int) -
   }
 }
 
+spec fn is_left(lines: [Line], key: LineKey, wanted: Int) -> Bool {
+  any line in lines {
+    line.key == key and remainder(line, all_bought(line)) >= wanted
+  }
+}
+
 fn fit_of(kitchen: Kitchen, catalog: Catalog, lines: [Line], recipe_id: Int) -> Fit {
+  // When the page says "Nothing more to buy", the leftovers and the staples feed the household.
+  spec meal = Dinner { id: 0, day: :saturday, recipe_id, eaters: kitchen.household }
+  claim if result.missing.is_empty() {
+    every key: LineKey {
+      wanted = contribution(kitchen.recipes, catalog, meal, key)
+      wanted == 0 or staple_items(kitchen, catalog).has(key.item) or is_left(lines, key, wanted)
+    }
+  }
+
   dinner = Dinner { id: 0, day: :saturday, recipe_id, eaters: kitchen.household }
   entries = dinner_entries(kitchen, catalog, dinner)
   staples = staple_items(kitchen, catalog)
 
   var fit = Fit {}, seen = Set<LineKey>()
-  for entry in entries {
+  for at, entry in entries {
+    invariant every key: LineKey {
+      total(entries[..at], key) == 0 or staples.has(key.item) or seen.has(key)
+    }
+
+    invariant if fit.missing.is_empty() {
+      every key in seen { is_left(lines, key, total(entries, key)) }
+    }
+
     if staples.has(entry.key.item) or seen.has(entry.key) { continue }
     seen.add(entry.key)
     left = lines.first_where(line => line.key == entry.key)?.left_over() else 0

@@ -23,3 +23,25 @@ test "an ingredient counts only if there's enough for all its lines, and for the
   expect suggested(["4 oz cheddar", "3 oz cheddar", "1/2 onion"]).is_empty()
   expect suggested(["4 oz cheddar", "1/4 onion"], serves: 2).is_empty()
 }
+
+type Ounces = Int where 1 <= it <= 8
+
+// Half an onion weighs 3 oz, and the household is four.
+test "a recipe is suggested just when enough is left of most of it" (
+  cheese: (Ounces, Ounces),
+  onion: Ounces,
+  has_leek: Bool,
+) {
+  serves = each(2, 4, 8)
+  var recipe: List<Text> = [
+    "{cheese.0} oz cheddar",
+    "{onion} oz onions",
+    "{cheese.1} oz cheddar",
+    "salt",
+  ]
+  if has_leek { recipe.push("1 leek") }
+  on_hand = Int((cheese.0 + cheese.1) * 4 <= 6 * serves) + Int(onion * 4 <= 3 * serves)
+  ideas = suggested(recipe.map(line => line[..]), u8(serves))
+  expect ideas.size == Int(on_hand == 2)
+  expect ideas.all(idea => idea.fit.on_hand.size == 2 and idea.fit.missing.size == Int(has_leek))
+}
