@@ -1,0 +1,156 @@
+// The proofs stop at what the rules return. This shops through the page itself, and compares what's
+// drawn with a plain model that shares none of its sums.
+import random
+import test_tabs { BrowserTab, css }
+import ./page_helpers { open, total, two_dinners }
+import ./rules/amount_text { kitchen_text }
+import ./rules/money { dollars }
+import ./rules/units { Unit }
+
+// Amounts are in eighths of an onion or of an ounce. Tart and soup are for one person, and a
+// package is a size and a price.
+table Food | unit: Unit | tart: Int | soup: Int | small: (Int, Int) | large: (Int, Int) {
+  onions   | :whole     | 3         | 4         | (8, 100)          | (64, 350)
+  cheddar  | :oz        | 8         | 12        | (64, 300)         | (128, 500)
+}
+
+type Few = Int where 1 <= it <= 12
+type Step = tart_for(Few) | soup_for(Few) | drop_soup | stock(Food, Few) | tick(Food) | add_onion
+
+// A week takes seconds to click through, so a few seeds stand in for hundreds of generated lists.
+fn steps_from(seed: Int) -> List<Step> {
+  var rng = random.new(seed), steps = List<Step>()
+  for _ in 0..12 {
+    (food, count) = (Food.all[rng.below(2)], rng.below(12) + 1)
+    steps.push(match rng.below(12) {
+      0 | 1 => :tart_for(count)
+      2 | 3 => :soup_for(count)
+      4 => :drop_soup
+      5 => :stock(food, count)
+      6 => :add_onion
+      else => :tick(food)
+    })
+  }
+
+  steps
+}
+
+data Model {
+  tart_eaters: Int = 4,
+  soup_eaters: Int = 4,
+  pantry: List<Int> = [8, 0],
+  cart: List<Int> = [0, 0],
+  hand_added_onions: Int = 0,
+}
+
+fn Model.short(self, food: Food) -> Int {
+  food.tart * @tart_eaters + food.soup * @soup_eaters - @pantry[Int(food)]
+}
+
+// Returns the lowest price that covers what's short, and the least that it buys.
+fn Model.purchase(self, food: Food) -> (Int, Int) {
+  var best = (Int.max_value(), 0)
+  for small in 0..=12 {
+    for large in 0..=12 {
+      size = small * food.small.0 + large * food.large.0
+      mix = (small * food.small.1 + large * food.large.1, size)
+      if size >= @short(food) and mix < best { best = mix }
+    }
+  }
+
+  best
+}
+
+fn Model.to_buy(self, food: Food) -> Int { @purchase(food).1 }
+fn Model.is_listed(self, food: Food) -> Bool { @to_buy(food) + @cart[Int(food)] > 0 }
+
+fn Model.is_ticked(self, food: Food) -> Bool {
+  @is_listed(food) and @cart[Int(food)] >= @to_buy(food)
+}
+
+fn Model.left(self, food: Food, bought_unticked: Bool) -> Text? {
+  bought = max(@cart[Int(food)], if bought_unticked { @to_buy(food) } else { 0 })
+  eighths = bought - @short(food)
+  if eighths > 0 { kitchen_text(eighths * food.unit.grains / 8, food.unit) } else { none }
+}
+
+fn take_step(tab: BrowserTab, edit model: Model, step: Step) {
+  match step {
+    :tart_for(eaters) => {
+      set_eaters(tab, "Tart on Monday", eaters)
+      model.tart_eaters = eaters
+    }
+    :soup_for(eaters) => if model.soup_eaters > 0 {
+      set_eaters(tab, "Soup on Tuesday", eaters)
+      model.soup_eaters = eaters
+    }
+    :drop_soup => if model.soup_eaters > 0 {
+      tab.click("Week")
+      tab.click("Remove Soup on Tuesday")
+      model.soup_eaters = 0
+    }
+    :stock(food, count) => {
+      tab.click("Pantry")
+      tab.type("Ingredient", food.name)
+      tab.type("Amount", "{count} {food.unit.plural}")
+      tab.press("enter")
+      model.pantry[Int(food)] += 8 * count
+    }
+    :tick(food) => if model.is_listed(food) {
+      tab.click(css(".item .name", text: food.name))
+      model.cart[Int(food)] = if model.is_ticked(food) { 0 } else { model.to_buy(food) }
+    }
+    :add_onion => {
+      tab.type("Item", "1 onion")
+      tab.press("enter")
+      model.hand_added_onions += 1
+    }
+  }
+}
+
+fn set_eaters(tab: BrowserTab, dinner: Str, eaters: Int) {
+  tab.click("Week")
+  tab.type("People for {dinner}", "{eaters}")
+  tab.press("enter")
+}
+
+fn expect_list(tab: BrowserTab, model: Model) {
+  tab.click("List")
+  listed = Food.all.filter(food => model.is_listed(food))
+  ticked = listed.filter(food => model.is_ticked(food))
+  prices = listed.map(food => model.purchase(food).0) + List.filled(model.hand_added_onions, 100)
+  expect tab.texts(css(".price")).sorted() == prices.map(dollars).sorted()
+  expect total(tab) == dollars(prices.sum())
+  expect tab.texts(css(".ticked .name")).join(" ") == ticked.map(food => food.name).join(" ")
+  expect tab.texts(css(".spent")) == [dollars(ticked.sum(food => model.purchase(food).0))]
+  expect tab.is_visible("That's everything!") == (prices.size > 0 and ticked.size == prices.size)
+}
+
+test "the list, the leftovers and next week's pantry agree with a plain model" with test_tabs {
+  set_time_limit(120s)
+  seed = each(0..20)
+  bought_unticked = seed % 2 == 0
+  tab = open("list", two_dinners())
+  var model = Model {}
+  for step in steps_from(seed) {
+    take_step(tab, edit model, step)
+    expect_list(tab, model)
+  }
+
+  tab.click("Leftovers")
+  expect tab.texts(css(".leftover .amount")).sorted()
+    == Food.all.filter_map(food => model.left(food, true)).map(it => "{it} left").sorted()
+
+  tab.click("Start next week")
+  also_bought = css("dialog input")
+  if bought_unticked and tab.count(also_bought) > 0 { tab.click(also_bought) }
+  tab.click("Clear the week")
+  tab.click("Pantry")
+  for food in Food.all {
+    field = "Amount of {food.name}"
+    match model.left(food, bought_unticked) {
+      some(amount) => expect tab.value(field) == amount
+      none => expect tab.count(field) == 0
+    }
+  }
+}
