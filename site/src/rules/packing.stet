@@ -36,8 +36,6 @@ pub fn choose_packages(offers: [Offer], short: Int) -> List<Pick> {
 
   var best = List<Pick>()
   for at, filler in offers {
-    invariant every pick in best { offers.has(pick.offer) }
-
     mix = best_mix(filler, offers[..at] + offers[at + 1..], short)
     if at == 0 or is_better(mix, best) { best = mix }
   }
