@@ -4,7 +4,7 @@ import ./catalog { Catalog, LineKey }
 import ./kitchen { Kitchen }
 import ./needs { Entry, Reason, needed, stock_entries, stocked, total, week_entries }
 import ./packing { Offer, Pick, bill, choose_packages, contents, cost_of, grains_in }
-import ./product { Aisle, Package, Product }
+import ./product { Aisle, Product }
 import ./units { Amount, Measure, Unit, one }
 
 // One ingredient in one measure. Its amounts are in grains.
@@ -106,6 +106,7 @@ pub fn all_lines(kitchen: Kitchen, catalog: Catalog) -> List<Line> {
       }
   }
 
+  // Nothing in the pantry or the cart goes without a line, so a new week can't overlook it.
   claim every key: LineKey {
     is_absent = needed(kitchen, catalog, key) == 0
       and stocked(kitchen.pantry, catalog, key) == 0

@@ -71,15 +71,15 @@ fn as_stock(line: Line, catalog: Catalog, grains: Int) -> List<Stock> {
 }
 
 pub fn tick(edit kitchen: Kitchen, line: Line, is_ticked: Bool) {
-  claim kitchen.differs_only_in_cart(old kitchen)
-
-  // The cart comes to hold just what the line says to buy, or none of it, and no other line
-  // changes.
   spec store = Catalog(old kitchen.products)
+
+  // Only this line's part of the cart changes.
+  claim kitchen.differs_only_in_cart(old kitchen)
   claim every key: LineKey {
     key == line.key or stocked(kitchen.cart, store, key) == stocked(old kitchen.cart, store, key)
   }
 
+  // The cart comes to hold just what the line says to buy, or else none of it.
   spec is_ordinary =
     store.item(line.name) == line.key.item and store.product(line.name).keeps(line.unit)
   claim stocked(kitchen.cart, store, line.key)
