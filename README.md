@@ -79,13 +79,16 @@ The rules are in site/src/rules, which has no vars or views. The list is never s
 out again from the recipes and the pantry after each change.
 
 **The pantry and the list together cover every chosen recipe.**
-- Proved: for each ingredient but your staples, what's at home plus what its line says to buy is at
-  least what the dinners need, scaled to their eaters (`all_lines`). A line has only its product's
-  own packages, at their converted sizes (`line_for`). It buys nothing if the pantry has enough
-  (`Line`). Sorting by aisle loses no line that has something to buy (`by_aisle`).
-- Only tested: reading amounts, matching names, and the arithmetic of converting units. The proofs
-  take those answers as given. The tests build lines in the forms above from random amounts, and
-  expect the pantry and the list to cover them for a random number of eaters.
+- Proved: for each ingredient but the staples that you named, what's at home plus what its line says
+  to buy is at least what the dinners need, scaled to their eaters. A line has only its own
+  product's packages, at their converted sizes (`all_lines`). It buys nothing if the pantry has
+  enough (`Line`).
+- Proved: converting and scaling give the right quantity, but for the rounding that's described
+  below (`Product.convert`, `scale`).
+- Only tested: reading amounts, the size of each unit, which spellings mean one product, and what
+  "to taste" comes to. The proofs take those answers as given. The tests build lines in the forms
+  above from random amounts, and expect the pantry and the list to cover them for a random number of
+  eaters.
 
 **A number in figures never goes unused without a warning, percentages apart.**
 - Only tested: changing any one number in a random line has to change its amount, or bring a
@@ -95,19 +98,58 @@ out again from the recipes and the pantry after each change.
 - Proved: removing a dinner lowers each need by exactly that dinner's share, and changes no
   hand-added item, nothing in the cart and nothing in the pantry (`remove_dinner`). Deleting a saved
   recipe removes just its own dinners, and leaves the same things alone (`delete_recipe`).
+- Proved: adding or moving a dinner, setting its eaters and saving a recipe leave those things alone
+  too. Adding, ticking or removing a hand-added item changes no other (kitchen.stet).
 
 **Amounts in units that can't be converted stay on separate lines.**
-- Proved: an amount never shares a line with one in another kind of unit, unless the product's
-  conversion names both kinds (`unconvertible_amounts_stay_apart`). Each line counts all of its own
-  amounts and no others, and no line appears twice (`all_lines`). "To taste" isn't an amount, and is
-  left out of the first of these.
+- Proved: under any two names, an amount never shares a line with one in another kind of unit,
+  unless the product's conversion names both kinds (`unconvertible_amounts_stay_apart`). Amounts of
+  one product that can be converted do share a line, unless they're too large
+  (`convertible_amounts_merge`). "To taste" isn't an amount, and is left out of both.
+- Proved: a product of the store never shares a line with anything else
+  (`one_line_has_one_product`). Each line counts all of its own amounts and no others, and no line
+  appears twice (`all_lines`).
 
-It's also proved that the chosen packages never cost more than buying any one size would
-(`choose_packages`). That they're the cheapest mix is only tested, against a full search of small
-cases. The search tries any number of one size, with up to 12 of each other.
+**The list has everything once, and its total adds up.**
+- Proved: each hand-added item, and each line with something to buy or in the cart, is listed
+  exactly once, under its own aisle. Nothing else is listed (`by_aisle`).
+- Proved: the total is the price of those lines' packages plus that of the hand-added items. The
+  ticked total is exact too, as are the counts of items, ticks and missing prices
+  (`totals_count_everything_once`).
+- Proved: if a package of more than a trace converts to a line's unit, the line has a price, and
+  that's no more than buying just that size would cost (`all_lines`). Otherwise it asks for less
+  than a quarter pound, a quarter cup or one item more than is short (`Line`).
+- Only tested: the order of the list, the price and aisle that are guessed for a hand-added item,
+  and that the packages are the cheapest mix. That's compared with a full search of small cases. The
+  page's search tries any number of one size, with up to 12 of each other.
 
-Totals, ticks, leftovers, suggestions, starting a new week, saving, Undo and all that's drawn are
-only tested. The printed layout isn't tested.
+**A tick means that the cart has enough.**
+- Proved: a line is ticked just when the cart has some of it, and all that it says to buy. The
+  pantry and the cart then cover it, unless it's a staple (`Line.is_ticked`). Once everything is
+  ticked, they cover the whole week (`totals_count_everything_once`).
+- Proved: ticking puts just that amount in the cart, unticking takes it out, and neither changes
+  anything else (`tick`). Nothing is put in for a line that's too large to convert, or whose product
+  has changed its name or unit since the line was drawn. That's checked on every call.
+
+**Leftovers are real food.**
+- Proved: what's left is what was at home, plus what's bought, less what the dinners need, except
+  that a trace is dropped (`Line.left_over`). What's bought is the list's amount, or the cart's if
+  that's more.
+- Proved: "Start next week" makes up no food. The new pantry has no more of anything than was at
+  home or bought, less what was cooked. It has no less either, but for a trace or a line that's too
+  large to convert. Hand-added items go only if they were bought, and the recipes, the staples and
+  the store stay as they were (`finish_week`).
+- Proved: if a suggestion is short of nothing, the leftovers and the staples cover it for the
+  household (`fit_of`).
+- Only tested: which recipes count as mostly leftovers, their order, and what each would add to the
+  bill.
+
+**Where the proofs stop.** They're about the numbers that the rules return, and say nothing of a
+call that panics. That no sum overflows is checked at run time, as is a saved kitchen when it's
+read. Putting amounts and prices into words, passing the rules their values, saving, Undo and all
+that's drawn are only tested. site/src/week_model.tests shops through the page in 20 random weeks,
+and compares its prices, ticks, leftovers and new pantry with a plain model. The printed layout
+isn't tested.
 
 ## Choices that the brief left open
 
@@ -124,9 +166,13 @@ only tested. The printed layout isn't tested.
   such lines it leaves out.
 - An amount that would convert to over a metric ton, a thousand liters or a million items stays on
   a line of its own. That line can't be ticked, and adds nothing to next week's pantry.
-- The cheapest packages win, even if they leave more over. A product can have four sizes.
-- An ingredient with no amount, such as "salt, to taste", needs only that some is left for it. If
-  the store doesn't list it, it gets a line of its own.
+- The cheapest packages win, even if they leave more over. A product can have four sizes. One that's
+  only a trace is never chosen.
+- An ingredient with no amount, such as "salt, to taste", needs only that some is left for it,
+  however little, even what rounding leaves. If the store doesn't list it, it gets a line of its
+  own.
+- If a backup gives two products the same name, it means the one whose own name it is, or else the
+  last.
 - Hand-added items are never merged with a recipe's, and never go into the pantry.
 - A tick remembers how much was picked up, and lapses if the list comes to ask for more. The prices
   shown are always those of the list as it is now.
