@@ -268,3 +268,8 @@ test "an amount of several words is covered whole, and leaves the name alone" (
   line = one_of(["{other} x {both} boxes mushrooms", "{other} boxes mushrooms ({both})"])
   expect_covered(line, F64(other * count), :oz, "mushrooms", home)
 }
+
+test "a hyphen between a count and a size buys every can" {
+  expect bought(planned(["4-15 oz cans black beans", "2 - 6 oz cans tomato paste"]))
+    == ["black beans: 4 × 15 oz can, $4.36", "tomato paste: 2 × 6 oz can, $1.98"]
+}
