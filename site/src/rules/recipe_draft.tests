@@ -273,3 +273,34 @@ test "a hyphen between a count and a size buys every can" {
   expect bought(planned(["4-15 oz cans black beans", "2 - 6 oz cans tomato paste"]))
     == ["black beans: 4 × 15 oz can, $4.36", "tomato paste: 2 × 6 oz can, $1.98"]
 }
+
+test "any count and size are covered with a hyphen between them, and a range stays a range" (
+  count: Count,
+  size: Count,
+  home: Household,
+) {
+  dash = one_of(["-", " - ", " – "])
+  both = "{count}{dash}{size}{one_of([" oz", "oz.", "-ounce"])}"
+  containers = one_of(["cans", "blocks", "boxes", "large bags", "pkgs."])
+  line = one_of(["{both} {containers} cheddar", "cheddar, {both} {containers}"])
+  expect_covered(line, F64(count * size), :oz, "cheddar", home)
+  if size >= 2 * count {
+    expect_covered("{both} pkg cheddar", F64(count * size), :oz, "cheddar", home)
+  }
+
+  if count <= 6 {
+    expect_covered("{both} salmon fillets, skinned", F64(count * size), :oz, "salmon", home)
+  }
+
+  range = "{count}{dash}{count + 1}"
+  (other, ounces) = one_of([
+    ("{range} oz cheddar", count + 1),
+    ("{range} oz block cheddar", count + 1),
+    ("{size} {range} oz blocks cheddar", size * (count + 1)),
+    ("{size} ({range} oz) blocks cheddar", size * (count + 1)),
+    ("{range} {size}-oz blocks cheddar", size * (count + 1)),
+    ("{count}-1/2 oz blocks cheddar, plus 1/2 oz", count + 1),
+  ])
+  expect_covered(other, F64(ounces), :oz, "cheddar", home)
+  expect_covered("{range} lb salmon fillets", F64(count + 1), :lb, "salmon", home)
+}
