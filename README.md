@@ -45,6 +45,7 @@ of these forms. Capitals make no difference, except that T is a tablespoon and t
 | An amount in two parts | 1 lb 4 oz beef | 1¼ lb |
 | An amount restated | 200g/7oz, 200 g or 7 oz, 200 g (7 oz) | 200 g |
 | A count and a size | 2 15-oz cans, 2 x 15 oz cans, 2 (15 oz) steaks | 30 oz |
+| The same with a hyphen | 2-15 oz cans, 2-15 oz can, 2-15 oz steaks | 30 oz |
 | A container's size, in brackets anywhere | 2 boxes (16 oz) spaghetti, 2 bags rice (16 oz each) | 32 oz |
 | The size of all the containers | 2 cans tomatoes (28 oz total) | 28 oz |
 | More after "plus" or "+" | "2 cups cheddar, plus 1 cup for topping" | 3 cups |
@@ -53,6 +54,9 @@ of these forms. Capitals make no difference, except that T is a tablespoon and t
 
 - Containers are cans, jars, boxes, bags, tubs and the like, as listed in
   site/src/rules/wording.stet.
+- A hyphen joins a count of up to 12 to a size if the container is plural, or the size is at least
+  double the count. It also joins a count of up to 6 to the ounces of fillets, steaks and the like.
+  Otherwise it's a range, as in "14-15 oz can" or "4-6 oz cheddar".
 - An amount after a plus is added only if it's in the same kind of unit, and names no other
   ingredient. "Plus more" adds nothing.
 - The words before a colon are a label if both an amount and a name follow, unless the store lists

@@ -6,7 +6,8 @@ import ./product { Product }
 import ./restatement { Restatement }
 import ./units { Amount, Grains, one }
 import ./wording {
-  after_any, has_figures, is_container, leading_container, name_in, skipping, split_brackets,
+  after_any, has_figures, is_container, is_plural, leading_container, name_in, names_cuts, skipping,
+  split_brackets,
 }
 
 // No part of a line is thrown away. What doesn't go into the amount is kept in the description, the
@@ -136,11 +137,30 @@ fn leading_portion(text: Str) -> Portion? {
 
 // Reads "2 cups rice", or a count and a size, as in "2 15-oz cans" or "2 x 400g tins".
 fn counted_portion(text: Str) -> Portion? {
-  stated = try stated_portion(text)
+  stated = try stated_portion(with_count_apart(text) else text)
   if stated.amount.unit != :whole { return stated }
   size = (stated_portion(skipping(stated.description, ["x "])) catch _ { none }) else return stated
   if size.amount.unit == :whole { return stated }
   Portion { ..size, amount: times(stated.amount, size.amount), size: size.amount }
+}
+
+// Turns "4-15 oz cans" into "4 x 15 oz cans". Returns none for a range, such as "14-15 oz can".
+fn with_count_apart(text: Str) -> Text? {
+  hyphenated = text.replace("–", "-")
+  (before, some(after)) = hyphenated.cut('-') else return none
+  count = try before.trim().parse_digits(10)
+  size = try (stated_portion(after) catch _ { none })
+  (grains, unit) = (size.amount.grains, size.amount.unit)
+
+  // "1-1/2 lb" is a mixed number.
+  if not 1 <= count <= 12 or not unit.is_size() or grains < unit.grains { return none }
+  is_count = match leading_container(size.description) {
+    some((word, _)) => is_plural(word) or grains >= 2 * count * unit.grains
+    // Six ounces are too little for several steaks.
+    none => unit == :oz and count <= 6 and names_cuts(size.description)
+  }
+
+  if is_count { "{count} x {after}" } else { none }
 }
 
 // Reads an amount, and any repeats of it in other units, as in "200g/7oz". The first counts.

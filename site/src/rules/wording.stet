@@ -78,6 +78,15 @@ pub fn leading_container(text: Str) -> (Text, Text)? {
   if is_container(word) { (word, rest else "") } else { none }
 }
 
+pub fn is_plural(container: Str) -> Bool { container.lower_ascii().trim_suffix(".").ends_with("s") }
+
+const cuts = ["fillets", "filets", "steaks", "breasts", "chops", "cutlets", "patties"]
+
+// Whether the words after an amount name several pieces of meat or fish.
+pub fn names_cuts(description: Str) -> Bool {
+  name_in(description).lower_ascii().words().list().any(word => cuts.has(word))
+}
+
 // Leaves out the remarks, as in "of parsley, chopped". The brackets have gone already.
 pub fn name_in(description: Str) -> Text {
   var plain = ""
