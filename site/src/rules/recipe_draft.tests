@@ -304,3 +304,16 @@ test "any count and size are covered with a hyphen between them, and a range sta
   expect_covered(other, F64(ounces), :oz, "cheddar", home)
   expect_covered("{range} lb salmon fillets", F64(count + 1), :lb, "salmon", home)
 }
+
+test "a comma between adjectives doesn't cut off the ingredient" {
+  expect bought(planned([
+    "1 cup cooked, shredded chicken",
+    "1 cup cooked, diced ham",
+    "2 medium, ripe avocados",
+  ]))
+    == [
+      "cooked chicken: 1 cup, no price",
+      "cooked ham: 1 cup, no price",
+      "avocados: 2 loose, $2.38",
+    ]
+}
