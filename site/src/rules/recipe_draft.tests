@@ -317,3 +317,16 @@ test "a comma between adjectives doesn't cut off the ingredient" {
       "avocados: 2 loose, $2.38",
     ]
 }
+
+test "a line buys the same with commas between its adjectives as without" (count: Count) {
+  adjectives = List.filled_by(count % 3 + 2, _ => one_of([
+    "Cooked", "medium", "cold", "fresh", "finely chopped", "thawed", "bone-in", "lean", "raw",
+  ]))
+  (label, name) = one_of([("", "shrimp"), ("", "salmon"), ("Filling: ", "salmon")])
+  ending = one_of(["", ", cut up", ", plus 2 oz", ", plus 2 oz melted, cooled", ", plus 2 oz milk"])
+  [with_commas, without] = [", ", " "].map(between => {
+    bought(planned(["{label}{count} oz {adjectives.join(between)} {name}{ending}"]))
+  }) else panic("expected two lists")
+
+  expect with_commas == without and with_commas[0].contains(name)
+}
