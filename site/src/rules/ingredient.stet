@@ -6,7 +6,7 @@ import ./portion { Portion, read_addition, read_portion, with_commas_apart }
 import ./units { Amount, a_little }
 import ./wording {
   after_any, has_figures, has_own_name, ingredient_in, name_in, places_of, punctuation,
-  split_brackets,
+  split_brackets, with_adjectives_joined, without_adjectives,
 }
 
 // `written` is the whole line as it was typed, which is kept for the recipe's editor.
@@ -22,7 +22,7 @@ pub data LineReading { ingredient: Ingredient, has_unused_number: Bool }
 pub fn read_line(line: Str, catalog: Catalog) -> LineReading {
   written = without_bullet(line.trim())
   portion = after_label(written, catalog) else with_additions(written, catalog)
-  name = name_in(portion.description)
+  name = name_in(with_adjectives_joined(portion.description))
   if name.is_empty() { fail ReadError.no_name }
   LineReading {
     ingredient: Ingredient { name, amount: portion.amount, written },
@@ -37,13 +37,22 @@ fn after_label(text: Str, catalog: Catalog) -> Portion? {
     if not can_be_label(text[start..colon], catalog) { break }
     start = colon + 1
     var portion = with_additions(with_commas_apart(text[start..]), catalog)
-    if portion.amount != a_little and has_own_name(portion.description) {
+    if portion.amount != a_little and has_name(portion.description, catalog) {
       portion.remarks.push(text[..colon])
       found = portion
     }
   }
 
   found
+}
+
+// After an adjective and a comma, only the store can tell a name from a remark.
+fn has_name(description: Str, catalog: Catalog) -> Bool {
+  if has_own_name(description) { return true }
+  with_adjectives_joined(description) != description
+    and description.split(',').list().any(clause => {
+      catalog.find(clause) is not none or catalog.find(without_adjectives(clause)) is not none
+    })
 }
 
 // Words aren't a label if the store lists them, or if they measure something, as "1 cup ale" does.
@@ -101,7 +110,7 @@ fn is_addition(text: Str, first: Str, catalog: Catalog) -> Bool {
 fn add_to(edit portion: Portion, addition: Str, catalog: Catalog) {
   if (read_addition(addition) catch :bad_number { none }) is some(more) {
     // In "1 cup plus 2 tbsp flour", the name comes after both amounts.
-    if ingredient_in(portion.description) is none and ingredient_in(more.description) is not none {
+    if main_ingredient(portion) is none and ingredient_in(more.description) is not none {
       portion.remarks.push(replace(edit portion.description, more.description))
     }
 
@@ -114,7 +123,11 @@ fn add_to(edit portion: Portion, addition: Str, catalog: Catalog) {
 
 fn is_more_of(more: Portion, first: Portion, catalog: Catalog) -> Bool {
   name = ingredient_in(more.description) else return true
-  ingredient_in(first.description).map(it => catalog.item(it)) == catalog.item(name)
+  main_ingredient(first).map(it => catalog.item(it)) == catalog.item(name)
+}
+
+fn main_ingredient(portion: Portion) -> Text? {
+  ingredient_in(with_adjectives_joined(portion.description))
 }
 
 fn unmeasured(text: Str) -> Portion {

@@ -104,3 +104,10 @@ expect parts(each("two 1/2 lb steaks", "2 half-pound steaks", "Two - 1/2 lb stea
 expect parts("2 cups") fails ReadError.no_name
 expect parts("0 eggs") fails ReadError.bad_number
 expect parts("9999 (900 kg) bags rice") fails ReadError.too_large
+
+test "an adjective after a plus or a colon can still be followed by a remark" {
+  expect parts("1 cup lard, plus 1 cup cold, cut up") == "2 cups | lard"
+  expect parts("lard: 2 cups cold, cut up") == "2 cups | lard"
+}
+
+expect parts("1 cup flaxseed, ground") == "1 cup | flaxseed"

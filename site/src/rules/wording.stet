@@ -110,9 +110,13 @@ fn is_only_adjective(words: Str) -> Bool {
 
 const words_that_start_a_remark = ["for", "to", "as", "if", "when", "at", "on", "in", "or", "with"]
 
-const words_that_name_nothing = [
+const fillers = [
   "more", "extra", "additional", "of", "the", "and", "total", "each", "optional", "divided",
-  "reserved", "topping", "garnish", "packed", "heaping", "lightly", "well", "cold", "warm", "hot",
+  "reserved", "topping", "garnish",
+]
+
+const conditions = [
+  "packed", "heaping", "lightly", "well", "cold", "warm", "hot",
   "room", "temperature", "whole", "raw", "cooked", "uncooked", "rinsed", "washed", "drained",
   "trimmed", "halved", "quartered", "cubed", "crumbled", "sifted", "beaten", "toasted", "juiced",
 ]
@@ -126,7 +130,7 @@ pub fn ingredient_in(description: Str) -> Text? {
   for written in name_in(description).lower_ascii().words() {
     word = written.trim_chars(punctuation)
     if words_that_start_a_remark.has(word) { break }
-    if not (word.is_empty() or words_that_name_nothing.has(word) or is_container(word)) {
+    if not (word.is_empty() or fillers.has(word) or conditions.has(word) or is_container(word)) {
       named.push(word)
     }
   }
@@ -144,4 +148,30 @@ const kinds = [
 pub fn has_own_name(description: Str) -> Bool {
   name = ingredient_in(description) else return false
   name.words().list().any(word => not kinds.has(word) and not is_preparation(word))
+}
+
+// Turns "cooked, diced ham, warmed" into "cooked diced ham, warmed". It's for words that have to
+// hold a name, which those after a plus or a colon needn't, as in "plus 2 tbsp cold, cut up".
+pub fn with_adjectives_joined(description: Str) -> Text {
+  var joined: Text = description
+  while joined.cut(',') is (before, some(after))
+      and not before.is_blank()
+      and before.lower_ascii().words().list().all(word => is_adjective(word)) {
+    joined = "{before} {after}"
+  }
+
+  joined
+}
+
+pub fn without_adjectives(words: Str) -> Text {
+  words.lower_ascii().words().list().filter(word => not is_adjective(word)).join(" ")
+}
+
+fn is_adjective(word: Str) -> Bool {
+  is_participle = word.ends_with("ed") and not word.ends_with("eed")
+  is_participle
+    or is_preparation(word)
+    or is_only_adjective(word)
+    or kinds.has(word)
+    or conditions.has(word)
 }
