@@ -111,3 +111,7 @@ test "an adjective after a plus or a colon can still be followed by a remark" {
 }
 
 expect parts("1 cup flaxseed, ground") == "1 cup | flaxseed"
+
+test "capitals don't keep a remark in the name" {
+  expect parts(each("Salt To Taste", "Salt FOR SERVING", "Salt to Serve")) == "a little | Salt"
+}
