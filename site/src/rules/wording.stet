@@ -97,7 +97,7 @@ pub fn name_in(description: Str) -> Text {
 
   var name = skipping(single_spaced(plain), ["of ", "a little "])
   for suffix in [" to taste", " for serving", " to serve"] {
-    name = copy (name.strip_suffix(suffix) else name)
+    if name.bytes.ends_with_no_case_ascii(suffix) { name.truncate(name.size - suffix.size) }
   }
 
   name
