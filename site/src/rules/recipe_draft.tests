@@ -330,3 +330,8 @@ test "a line buys the same with commas between its adjectives as without" (count
 
   expect with_commas == without and with_commas[0].contains(name)
 }
+
+test "a pound and a half is two packs" {
+  line = each("ground beef, a pound and a half", "A pound and a half of ground beef")
+  expect bought(planned([line])) == ["ground beef: 2 × 1 lb pack, $11.98"]
+}
