@@ -335,3 +335,15 @@ test "a pound and a half is two packs" {
   line = each("ground beef, a pound and a half", "A pound and a half of ground beef")
   expect bought(planned([line])) == ["ground beef: 2 × 1 lb pack, $11.98"]
 }
+
+test "a half is covered on either side of its unit" (count: Count, home: Household) {
+  (word, unit, name, per_word) = one_of([
+    ("pounds", Unit.lb, "ground beef", 1.0),
+    ("cups", Unit.cup, "milk", 1.0),
+    ("cans", Unit.can, "chickpeas", 1.0),
+    ("dozen", Unit.whole, "eggs", 12.0),
+  ])
+  amount = "{spelled(count)} {one_of(["{word} and a half", "and a half {word}"])}"
+  line = one_of(["{amount} of {name}", "{name}, {amount}", "{name} ({amount})"])
+  expect_covered(line, (F64(count) + 0.5) * per_word, unit, name, home)
+}
