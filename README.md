@@ -42,7 +42,7 @@ of these forms. Capitals make no difference, except that T is a tablespoon and t
 | Lead-ins | About 2, Juice of 2, Zest of 2, Zest and juice of 2 | 2 |
 | Ranges | 2-3, 2 to 3, 2 or 3 | 3 |
 | The amount last | "rice, 2 cups", "rice: 2 cups", "rice (2 cups)" | 2 cups |
-| An amount in two parts | 1 lb 4 oz beef | 1¼ lb |
+| An amount in two parts | 1 lb 8 oz, a pound and a half | 1½ lb |
 | An amount restated | 200g/7oz, 200 g or 7 oz, 200 g (7 oz) | 200 g |
 | A count and a size | 2 15-oz cans, 2 x 15 oz cans, 2 (15 oz) steaks | 30 oz |
 | The same with a hyphen | 2-15 oz cans, 2-15 oz can, 2-15 oz steaks | 30 oz |
@@ -69,7 +69,7 @@ of these forms. Capitals make no difference, except that T is a tablespoon and t
 **No reader gets every line right.** If a line has a number in figures that the page made no use of,
 other than a percentage, the preview says "Check the amount" beside it. The recipe can still be
 saved. Every number in the forms above counts as used. There's no such warning for an unread number
-in words, as in "a pound and a half", or for one that was used wrongly.
+in words, as in "eggs, fifteen", or for one that was used wrongly.
 - A second amount counts as restated only if it's near the first: equal in the same unit, within a
   quarter in the same kind of unit, within a third by the store's conversion for something counted,
   and under double between a weight and a volume. If the store has no conversion, a weight and a

@@ -55,8 +55,9 @@ pub fn read_unit(written: Str) -> Unit? {
 pub fn read_leading_amount(text: Str) -> (Amount, Text)? {
   plain = with_plain_numbers(text)
   if plain.starts_with("-") { fail ReadError.bad_number }
-  (number, rest) = try read_dozens(plain)
-  (unit, description) = leading_unit(skipping(rest, ["-"]))
+  (count, rest) = try read_dozens(plain)
+  (unit, after_unit) = leading_unit(skipping(rest, ["-"]))
+  (number, description) = and_a_half(count, after_unit)
   if number.top == 0 { fail ReadError.bad_number }
 
   exact = i128(number.top) * unit.grains / number.bottom
@@ -89,7 +90,17 @@ fn starts_with_figures(text: Str) -> Bool {
 fn read_dozens(text: Str) -> (Fraction, Text)? {
   (number, rest) = try read_range(text)
   after = after_any("{rest} ", ["dozen ", "-dozen "]) else return (number, rest)
-  (Fraction { ..number, top: 12 * number.top }, after)
+  (dozens, description) = and_a_half(number, after)
+  (Fraction { ..dozens, top: 12 * dozens.top }, description)
+}
+
+// Adds the half that may follow a unit, as in "a pound and a half".
+fn and_a_half(number: Fraction, after_unit: Str) -> (Fraction, Text) {
+  if number.bottom == 1 and after_any("{after_unit} ", ["and a half "]) is some(rest) {
+    return (Fraction { top: 2 * number.top + 1, bottom: 2 }, rest)
+  }
+
+  (number, after_unit)
 }
 
 // Of a range such as "2-3" or "2 or 3", the larger end counts, so that there's enough.
