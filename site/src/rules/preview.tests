@@ -110,3 +110,8 @@ fn is_noticed(line: Str, amounts_before: [Text]) -> Bool {
     is_flagged(reading) or not amounts_before.has(amount)
   })
 }
+
+test "a second ingredient isn't dropped without a word" {
+  expect readings(["cheddar, salsa, and sour cream, for serving"])[0].warnings
+    == ["Put salsa on its own line", "Put sour cream on its own line"]
+}
