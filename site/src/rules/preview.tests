@@ -115,3 +115,16 @@ test "a second ingredient isn't dropped without a word" {
   expect readings(["cheddar, salsa, and sour cream, for serving"])[0].warnings
     == ["Put salsa on its own line", "Put sour cream on its own line"]
 }
+
+test "any other product after a comma is named in a warning, unless it's a staple" (
+  picks: (u8, u8),
+) {
+  products = first_visit.products
+  (first, second) = (products[picks.0 % products.size], products[picks.1 % products.size])
+  name = one_of([second.name] + second.other_names)
+  start = "{one_of(["", "2 cups ", "Topping: two "])}{first.name}{one_of(["", ", chopped"])}"
+  rest = one_of(["{name}", "and {name} to taste", "two {name}", "salt and {name}", "plus a {name}"])
+  is_left_out = first != second and not first_visit.staples.has(second.name)
+  expect readings(["{start}, {rest}"])[0].warnings.filter(it => it.starts_with("Put "))
+    == List.filled(Int(is_left_out), "Put {second.name} on its own line")
+}
