@@ -30,6 +30,19 @@ pub fn read_line(line: Str, catalog: Catalog) -> LineReading {
   }
 }
 
+// Returns the store's products that a line lists after a comma, as in "cheddar, salsa and a lime".
+pub fn products_in_remarks(ingredient: Ingredient, catalog: Catalog) -> List<Text> {
+  (plain, _) = split_brackets(ingredient.written.lower_ascii())
+
+  // A name may have a comma of its own, as "cooked, diced bacon" does.
+  end_of_name = ingredient.name.lower_ascii().words().list().last() else return []
+  remarks = plain.cut_text(end_of_name).1?.cut(',').1 else return []
+  remarks.replace(" and ", ",").replace(" plus ", ",").split(',').list().filter_map(remark => {
+    named = read_ingredient(remark, catalog) catch _ { return none }
+    catalog.find(named.name)?.name
+  })
+}
+
 // Reads "For the sauce: 2 cups milk". Returns none if no label is followed by an amount and a name.
 fn after_label(text: Str, catalog: Catalog) -> Portion? {
   var found: Portion? = none, start = 0

@@ -2,7 +2,7 @@
 import ./amount_reading { explain }
 import ./amount_text { exact_text }
 import ./catalog { Catalog }
-import ./ingredient { LineReading, read_line }
+import ./ingredient { LineReading, products_in_remarks, read_line }
 import ./kitchen { Kitchen }
 import ./lines { offers_for, staple_items }
 import ./recipe_draft { RecipeDraft, is_heading }
@@ -34,6 +34,13 @@ fn reading_of(line: Str, staples: [Text], catalog: Catalog) -> Reading? {
   measured = catalog.measure(ingredient.name, ingredient.amount)
   var warnings = List<Text>()
   if has_unused_number { warnings.push(check_the_amount) }
+  for name in products_in_remarks(ingredient, catalog) {
+    item = catalog.item(name)
+    if item != measured.key.item and not staples.has(item) {
+      warnings.push("Put {name} on its own line")
+    }
+  }
+
   if not staples.has(measured.key.item) {
     match catalog.find(ingredient.name) {
       none => warnings.push("Not in your store yet")

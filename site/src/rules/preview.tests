@@ -128,3 +128,6 @@ test "any other product after a comma is named in a warning, unless it's a stapl
   expect readings(["{start}, {rest}"])[0].warnings.filter(it => it.starts_with("Put "))
     == List.filled(Int(is_left_out), "Put {second.name} on its own line")
 }
+
+expect readings(["1 cup cooked, diced bacon"])[0].warnings == ["Not in your store yet"]
+expect readings(["1 cup cheddar, or mozzarella"])[0].warnings == []
