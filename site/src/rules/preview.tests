@@ -131,3 +131,7 @@ test "any other product after a comma is named in a warning, unless it's a stapl
 
 expect readings(["1 cup cooked, diced bacon"])[0].warnings == ["Not in your store yet"]
 expect readings(["1 cup cheddar, or mozzarella"])[0].warnings == []
+
+test "a stated weight that the list would fall short of gets a warning" {
+  expect is_flagged(readings([each("4 salmon fillets (8 oz each)", "2 cups cheddar (12 oz)")])[0])
+}
