@@ -135,3 +135,18 @@ expect readings(["1 cup cheddar, or mozzarella"])[0].warnings == []
 test "a stated weight that the list would fall short of gets a warning" {
   expect is_flagged(readings([each("4 salmon fillets (8 oz each)", "2 cups cheddar (12 oz)")])[0])
 }
+
+// The sample store sells each of these by weight, and takes one to weigh that many ounces.
+test "a weight beside cups or a count is nearly covered, or else flagged" (count: u8, more: u8) {
+  (words, ounces) = one_of([
+    ("salmon fillets", 6),
+    ("chicken thighs", 4),
+    ("cups cheddar", 4),
+    ("slices bacon", 1),
+    ("sticks butter", 4),
+  ])
+  (how_many, percent) = (Int(count) % 12 + 1, Int(more) + 100)
+  weight = one_of(["{how_many * ounces * percent}/100 oz", "{how_many * ounces * percent}/1600 lb"])
+  line = "{how_many} {words} ({weight})"
+  expect (line, is_flagged(readings([line])[0])) == (line, percent > 112)
+}
