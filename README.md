@@ -74,7 +74,8 @@ in words, as in "eggs, fifteen", or for one that was used wrongly.
   quarter in the same kind of unit, within a third by the store's conversion for something counted,
   and under double between a weight and a volume. If the store has no conversion, a weight and a
   volume are taken to agree, and a count isn't. So "2 chicken breasts (12 oz each)" is read as 2,
-  and flagged, since the sample store's weigh 8 oz.
+  and flagged, since the sample store's weigh 8 oz. If only the second is in the kind of unit that
+  the packages are, it can be at most 12% more than the first.
 - A line is one ingredient. If it lists another of the store's products after a comma, other than a
   staple, the preview asks you to put that on its own line.
 - A heading, such as "For the sauce:", isn't saved. The preview shows it only to flag a number.

@@ -18,8 +18,20 @@ fn agree(first: Amount, second: Amount, product: Product) -> Bool {
     return first.unit.is_size() and second.unit.is_size()
   }
 
-  100 * (theirs.grains - ours.grains).abs() <= leeway_percent(first.unit, second.unit) * ours.grains
+  // If it's the second that the packages are measured in, the list would fall short of it.
+  is_short = theirs.grains > ours.grains
+    and is_sold_by(product, second.unit)
+    and not is_sold_by(product, first.unit)
+  leeway = if is_short { shortfall_percent } else { leeway_percent(first.unit, second.unit) }
+  100 * (theirs.grains - ours.grains).abs() <= leeway * ours.grains
 }
+
+fn is_sold_by(product: Product, unit: Unit) -> Bool {
+  product.packages.any(package => package.size.unit.measure == unit.measure)
+}
+
+// This leaves room for calling a pound 500 g.
+const shortfall_percent = 12
 
 // Recipes round their conversions. Onions vary more than that, and what a cup holds varies most.
 fn leeway_percent(first: Unit, second: Unit) -> Int {
