@@ -347,3 +347,7 @@ test "a half is covered on either side of its unit" (count: Count, home: Househo
   line = one_of(["{amount} of {name}", "{name}, {amount}", "{name} ({amount})"])
   expect_covered(line, (F64(count) + 0.5) * per_word, unit, name, home)
 }
+
+test "a can of tomatoes isn't seven fresh ones" {
+  expect bought(planned(["1 (28 oz) can peeled tomatoes"])) == ["canned tomatoes: 1¾ lb, no price"]
+}
