@@ -351,3 +351,18 @@ test "a half is covered on either side of its unit" (count: Count, home: Househo
 test "a can of tomatoes isn't seven fresh ones" {
   expect bought(planned(["1 (28 oz) can peeled tomatoes"])) == ["canned tomatoes: 1¾ lb, no price"]
 }
+
+test "nothing fresh or frozen is bought for a can, but a bag of it is" (pick: u8, count: Count) {
+  product = store[pick % store.size]
+  (container, is_can) = one_of([("cans", true), ("tins", true), ("bags", false)])
+  line = one_of([
+    "{count} (15 oz) {container} {product.name}",
+    "{count} x 400g {container} of {product.name}, drained",
+    "{count} oz {container} {product.name}",
+    "{count} {container} {product.name} (15 oz)",
+    "{product.name}, {count} 15-oz {container}",
+  ])
+  is_other_food = is_can and product.aisle is :produce | :meat | :frozen
+  expect (line, lines_of(planned([line]))[0].name)
+    == (line, "{if is_other_food { "canned " } else { "" }}{product.name}")
+}
