@@ -57,6 +57,8 @@ of these forms. Capitals make no difference, except that T is a tablespoon and t
 - A hyphen joins a count of up to 12 to a size if the container is plural, or the size is at least
   double the count. It also joins a count of up to 6 to the ounces of fillets, steaks and the like.
   Otherwise it's a range, as in "14-15 oz can" or "4-6 oz cheddar".
+- A can of a stated size is never met with what the store sells fresh or frozen. "1 (28 oz) can
+  tomatoes" is listed as "canned tomatoes".
 - An amount after a plus is added only if it's in the same kind of unit, and names no other
   ingredient. "Plus more" adds nothing.
 - The words before a colon are a label if both an amount and a name follow, unless the store lists

@@ -22,8 +22,16 @@ pub data LineReading { ingredient: Ingredient, has_unused_number: Bool }
 pub fn read_line(line: Str, catalog: Catalog) -> LineReading {
   written = without_bullet(line.trim())
   portion = after_label(written, catalog) else with_additions(written, catalog)
-  name = name_in(with_adjectives_joined(portion.description))
+  var name = name_in(with_adjectives_joined(portion.description))
   if name.is_empty() { fail ReadError.no_name }
+
+  // As just "28 oz tomatoes", a can would be met with fresh ones.
+  if portion.container == "can"
+      and portion.amount.unit != :can
+      and catalog.product(name).is_fresh() {
+    name = "canned {name}"
+  }
+
   LineReading {
     ingredient: Ingredient { name, amount: portion.amount, written },
     has_unused_number: portion.has_unused_number(catalog.product(name)),

@@ -43,6 +43,12 @@ pub fn Product.picture(self) -> Str {
   if @emoji.is_empty() { @aisle.emoji } else { @emoji }
 }
 
+// Whether it's sold fresh or frozen, and not in a can.
+pub fn Product.is_fresh(self) -> Bool {
+  @aisle is :produce | :meat | :frozen
+    and not @packages.any(it => it.size.unit == :can or it.label.lower_ascii() is "can" | "tin")
+}
+
 pub fn Product.knows(self, amount: Amount) -> Bool {
   @equivalents.any(known => known.unit.measure == amount.unit.measure)
 }
