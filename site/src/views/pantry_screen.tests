@@ -59,3 +59,11 @@ test "a staple stays off the list" {
   tab.click("List")
   expect tab.texts(css(".item .name")) == ["onions", "salt"]
 }
+
+test "two to four onions at home don't count as four" {
+  tab = open("pantry", two_dinners())
+  tab.type("Amount of onions", "2 to 4")
+  tab.press("enter")
+  tab.click("List")
+  expect tab.texts(css(".purchase")) == ["2 loose", "1 × 1 lb block"]
+}
