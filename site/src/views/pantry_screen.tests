@@ -67,3 +67,21 @@ test "two to four onions at home don't count as four" {
   tab.click("List")
   expect tab.texts(css(".purchase")) == ["2 loose", "1 × 1 lb block"]
 }
+
+test "wherever a supply is typed as a range, only what's sure to be there counts" {
+  range = each("4-8 oz", "4 to 8 oz", "8 or 4 oz", "1/4 – 1/2 lb", "one or two cups")
+  tab = open("pantry", two_dinners())
+  add(tab, "cheddar", range)
+  expect tab.value("Amount of cheddar") == "4 oz"
+  tab.type("Amount of cheddar", range)
+  tab.press("enter")
+  expect tab.value("Amount of cheddar") == "4 oz"
+
+  // That leaves 6 oz to buy, which one small block isn't sure to hold.
+  tab.click("Store")
+  tab.click("Edit cheddar")
+  tab.type("Size 1", range)
+  tab.click("Save")
+  tab.click("List")
+  expect tab.texts(css(".purchase")) == ["3 loose", "1 × 1 lb block"]
+}
