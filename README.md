@@ -66,7 +66,7 @@ of these forms. Capitals make no difference, except that T is a tablespoon and t
 - A line is read when its recipe is saved, with the store as it is then. So an older recipe keeps
   its reading until it's next saved.
 - Hand-added items are priced by the same reading. The pantry and the store take the same numbers,
-  dozens and ranges.
+  dozens and ranges, but count the smaller end of a range.
 
 **No reader gets every line right.** If a line has a number in figures that the page made no use of,
 other than a percentage, the preview says "Check the amount" beside it. The recipe can still be

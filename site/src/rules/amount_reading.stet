@@ -50,12 +50,16 @@ pub fn read_unit(written: Str) -> Unit? {
     else unit_by_other_name(word)
 }
 
+// Which end of a range such as "2-3" or "2 or 3" counts. So that there's enough, a need takes the
+// larger, and what's at home or in a package the smaller.
+pub type RangeEnd = smaller | larger
+
 // Reads the amount at the start of a text, and returns it with the words that follow it.
 // Returns none if the text doesn't start with a number.
-pub fn read_leading_amount(text: Str) -> (Amount, Text)? {
+pub fn read_leading_amount(text: Str, end: RangeEnd = :larger) -> (Amount, Text)? {
   plain = with_plain_numbers(text)
   if plain.starts_with("-") { fail ReadError.bad_number }
-  (count, rest) = try read_dozens(plain)
+  (count, rest) = try read_dozens(plain, end)
   (unit, after_unit) = leading_unit(skipping(rest, ["-"]))
   (number, description) = and_a_half(count, after_unit)
   if number.top == 0 { fail ReadError.bad_number }
@@ -66,8 +70,8 @@ pub fn read_leading_amount(text: Str) -> (Amount, Text)? {
 }
 
 // Reads a text that's an amount and nothing else.
-pub fn read_amount(text: Str) -> Amount {
-  (amount, rest) = read_leading_amount(text) else fail ReadError.no_amount
+pub fn read_amount(text: Str, end: RangeEnd = :larger) -> Amount {
+  (amount, rest) = read_leading_amount(text, end) else fail ReadError.no_amount
   if not rest.is_empty() { fail ReadError.no_amount }
   amount
 }
@@ -87,8 +91,8 @@ fn starts_with_figures(text: Str) -> Bool {
 }
 
 // Returns a number, which may be in dozens, and the text after it.
-fn read_dozens(text: Str) -> (Fraction, Text)? {
-  (number, rest) = try read_range(text)
+fn read_dozens(text: Str, end: RangeEnd) -> (Fraction, Text)? {
+  (number, rest) = try read_range(text, end)
   after = after_any("{rest} ", ["dozen ", "-dozen "]) else return (number, rest)
   (dozens, description) = and_a_half(number, after)
   (Fraction { ..dozens, top: 12 * dozens.top }, description)
@@ -103,8 +107,7 @@ fn and_a_half(number: Fraction, after_unit: Str) -> (Fraction, Text) {
   (number, after_unit)
 }
 
-// Of a range such as "2-3" or "2 or 3", the larger end counts, so that there's enough.
-fn read_range(text: Str) -> (Fraction, Text)? {
+fn read_range(text: Str, end: RangeEnd) -> (Fraction, Text)? {
   (low, rest) = try read_mixed_number(text)
   next = after_any(rest, ["-", "to ", "or "]) else return (low, rest)
 
@@ -121,7 +124,8 @@ fn read_range(text: Str) -> (Fraction, Text)? {
     fail ReadError.bad_number
   }
 
-  (if high.top * low.bottom > low.top * high.bottom { high } else { low }, after)
+  is_rising = high.top * low.bottom > low.top * high.bottom
+  (if is_rising == (end == :larger) { high } else { low }, after)
 }
 
 // Reads "2", "1 1/2", "1-1/2", "one and a half" or "half of an".

@@ -30,9 +30,9 @@ pub fn replace_stock(
 // and 0 means that it's gone.
 pub fn read_correction(line: Line, typed: Str) -> List<Stock> {
   if typed.trim().cut(' ').0 == "0" { return [] }
-  var amount = read_amount(typed)
+  var amount = read_amount(typed, end: :smaller)
   if amount.unit == :whole {
-    amount = read_amount("{typed} {handy_unit(line.at_home, line.unit).plural}")
+    amount = read_amount("{typed} {handy_unit(line.at_home, line.unit).plural}", end: :smaller)
   }
 
   [Stock { name: line.name, amount }]

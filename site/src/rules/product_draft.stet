@@ -62,7 +62,7 @@ pub fn parts_of(text: Str, separator: u8) -> List<Text> {
 }
 
 fn read_size(text: Str) -> Amount {
-  read_amount(text) catch error { fail Mistake { message: explain(error) } }
+  read_amount(text, end: :smaller) catch error { fail Mistake { message: explain(error) } }
 }
 
 fn read_equivalents(text: Str) -> List<Amount> {

@@ -52,7 +52,7 @@ view StockForm() {
   var problem = ""
 
   fn add() {
-    how_much = read_amount(@amount) catch error {
+    how_much = read_amount(@amount, end: :smaller) catch error {
       @problem = explain(error)
       return
     }
