@@ -128,3 +128,12 @@ test "a pasted recipe's odd lines are priced in the sample store, for twice as m
   for _ in 0..4 { tab.click("One more for Chili on Friday") }
   expect total(tab) == "$28.99"
 }
+
+test "Back doesn't throw away a half-typed recipe" {
+  tab = open("week", two_dinners())
+  tab.click("Recipes")
+  tab.click("New recipe")
+  tab.type("Name", "Stew")
+  tab.back()
+  expect tab.is_visible("Name") and tab.value("Name") == "Stew"
+}
