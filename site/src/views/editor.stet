@@ -1,4 +1,5 @@
 import icons { Icon }
+import router
 import widgets/dialog
 
 // A form in a dialog, which asks before it throws away what was typed.
@@ -13,6 +14,12 @@ pub view Editor(
   children: view(),
   is_roomy: Bool = false,
 ) {
+  task guard_changes {
+    run while is_changed
+
+    await router.ask_before_leaving("Leave without saving?")
+  }
+
   action leave() {
     skip if running
 
