@@ -137,3 +137,15 @@ test "Back doesn't throw away a half-typed recipe" {
   tab.back()
   expect tab.is_visible("Name") and tab.value("Name") == "Stew"
 }
+
+test "saving a recipe doesn't quietly erase what another tab added to it" {
+  (first, second) = (open("recipes", two_dinners()), open_tab("/?screen=recipes"))
+  first.click("Edit Soup")
+  second.click("Edit Soup")
+  second.type("Method", "Simmer for an hour.")
+  second.click("Save")
+  first.type("Serves", "6")
+  first.click("Save")
+  second.click("Edit Soup")
+  expect second.value("Method") == "Simmer for an hour."
+}
