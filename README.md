@@ -27,7 +27,8 @@ A first visit has a sample week and pantry, which one button empties.
   with the page are rough examples, in US dollars.
 
 Undo takes back the last 50 changes, until you reload or another tab makes one. To shop with another
-device, copy the list, print it, or carry a backup across.
+device, copy the list, print it, or carry a backup across. A recipe's or a product's form asks before
+you leave it unsaved, and before it replaces a version that another tab has saved meanwhile.
 
 ## How a recipe's lines are read
 

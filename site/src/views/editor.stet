@@ -2,10 +2,12 @@ import icons { Icon }
 import router
 import widgets/dialog
 
-// A form in a dialog, which asks before it throws away what was typed.
+// A form in a dialog, which asks before it throws away what was typed, here or in another tab.
+// `is_outdated` means that what it edits has been changed since it was opened.
 pub view Editor(
   title: Str,
   is_changed: Bool,
+  is_outdated: Bool,
   can_delete: Bool,
   problem: Str,
   on.save,
@@ -18,6 +20,23 @@ pub view Editor(
     run while is_changed
 
     await router.ask_before_leaving("Leave without saving?")
+  }
+
+  action save() {
+    skip if running
+
+    if is_outdated {
+      is_sure = await dialog.confirm(
+        "Replace the newer version?",
+        detail: "This has been changed since you opened it, perhaps in another tab.",
+        accept: "Replace",
+        decline: "Keep editing",
+        is_destructive: true,
+      )
+      if not is_sure { return }
+    }
+
+    await on.save()
   }
 
   action leave() {
@@ -41,7 +60,7 @@ pub view Editor(
     aria-label={title}
     on.close={leave()}
   >
-    <form on.submit={on.save()}>
+    <form on.submit={save()}>
       <h2>{title}</h2>
       children()
       if not problem.is_empty() { <p class="alert danger" role="alert">{problem}</p> }

@@ -32,6 +32,7 @@ fn delete_product(name: Str) {
 view ProductForm(replacing: Text?, original: ProductDraft) {
   var draft = original
   var problem = ""
+  live newest = state.kitchen.products.last_where(it => it.name == replacing).map(it => draft_of(it))
 
   fn save(old_name: Text?) {
     product = @draft.to_product()
@@ -42,6 +43,7 @@ view ProductForm(replacing: Text?, original: ProductDraft) {
   <Editor
     title={if replacing is none { "New product" } else { "Edit product" }}
     is_changed={@draft != original}
+    is_outdated={@newest is not none and @newest != original}
     can_delete={replacing is not none}
     problem={@problem}
     on.save={save(replacing) catch mistake { @problem = mistake.message }}

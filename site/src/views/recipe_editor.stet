@@ -1,5 +1,5 @@
 import ../rules/preview { preview }
-import ../rules/recipe_draft { RecipeDraft }
+import ../rules/recipe_draft { RecipeDraft, draft_of }
 import ../state
 import ./editor { Editor }
 
@@ -11,6 +11,7 @@ const pictures = [
 pub view RecipeEditor(id: Int?, original: RecipeDraft, on.close) {
   var draft = original
   var problem = ""
+  live newest = if id is some(known) { state.kitchen.recipes.get(known).map(it => draft_of(it)) } else { none }
 
   fn save(recipe_id: Int?) {
     recipe = @draft.to_recipe(state.catalog) catch mistake {
@@ -32,6 +33,7 @@ pub view RecipeEditor(id: Int?, original: RecipeDraft, on.close) {
     title={if id is none { "New recipe" } else { "Edit recipe" }}
     is_roomy={true}
     is_changed={@draft != original}
+    is_outdated={@newest is not none and @newest != original}
     can_delete={id is not none}
     problem={@problem}
     on.save={save(id)}
