@@ -86,3 +86,14 @@ test "a hand-added item takes the price and aisle that it's given, once the pric
   tab.click("Remove candles")
   expect total(tab) == "$8.00"
 }
+
+test "the copy says what's already in the cart" {
+  tab = open("list", two_dinners())
+  tab.click("cheddar, 1 × 1 lb block")
+  tab.click("Week")
+  tab.type("People for Soup on Tuesday", "16")
+  tab.click("List")
+  tab.click("onions, 1 × 3 lb bag + 1 loose")
+  tab.click("Copy")
+  expect tab.copied() == "Dairy & eggs\n- cheddar: 2 × 1 lb block (already got 1 lb)"
+}
