@@ -50,13 +50,18 @@ pub fn amount_on(line: Line, grains: Int) -> Text {
   if grains == 0 { "none" } else { kitchen_text(grains, line.unit) }
 }
 
+fn row_text(line: Line) -> Text {
+  row = "- {line.name}: {purchase_text(line)}"
+  if line.in_cart > 0 { "{row} (already got {amount_on(line, line.in_cart)})" } else { row }
+}
+
 // Writes what's still to be picked up, for sending to whoever is at the store.
 pub fn list_as_text(sections: [Section]) -> Text {
   var paragraphs = List<Text>()
   for section in sections {
     var rows = List<Text>()
     for line in section.lines {
-      if not line.is_ticked() { rows.push("- {line.name}: {purchase_text(line)}") }
+      if not line.is_ticked() { rows.push(row_text(line)) }
     }
 
     for (_, extra) in section.extras {
