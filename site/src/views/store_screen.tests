@@ -1,4 +1,4 @@
-import test_tabs { css }
+import test_tabs { css, open_tab }
 import ../page_helpers { open, total, two_dinners }
 
 with test_tabs
@@ -53,4 +53,14 @@ test "the list follows the route through the aisles" {
   tab.press("space")
   tab.click("List")
   expect tab.texts(css(".aisle h2")) == ["Dairy & eggs", "Produce"]
+}
+
+test "one head of garlic in the cart isn't two, once a head is said to have fewer cloves" {
+  tab = open_tab("/?screen=list")
+  tab.click("garlic, 1 head")
+  tab.click("Why garlic, 1 head?")
+  tab.click("Edit packages and units")
+  tab.type("Conversion", "5 cloves = 1 head = 5 tsp")
+  tab.click("Save")
+  expect not tab.is_checked("garlic, 2 heads") and tab.is_visible("5 cloves in the cart")
 }
