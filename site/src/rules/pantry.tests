@@ -1,4 +1,4 @@
-import ./helpers { lines_of, plan, small_kitchen, stock }
+import ./helpers { grains, lines_of, package, plan, small_kitchen, stock }
 import ./kitchen { Extra }
 import ./product { Product }
 
@@ -69,4 +69,27 @@ test "a tick on a line that was drawn before the store changed adds no other foo
   kitchen.products[0].other_names = ["leeks"]
   tick(edit kitchen, drawn, true)
   expect kitchen.cart.is_empty()
+}
+
+type Few = Int where 1 <= it <= 40
+
+test "the cart holds the packages that were ticked, whatever they're later said to convert to" (
+  wanted: Few,
+  before: Few,
+  after: Few,
+) {
+  var kitchen = Kitchen()
+  kitchen.products.push(Product {
+    name: "garlic",
+    equivalents: [read_amount("{before} cloves"), read_amount("1 head")],
+    packages: [package("1 head", "", 70), package("3 heads", "net", 200)],
+  })
+
+  _ = plan(edit kitchen, ["{wanted} cloves garlic"])
+  tick(edit kitchen, lines_of(kitchen)[0], true)
+  kitchen.products[0].equivalents[0] = read_amount("{after} cloves")
+
+  cloves = wanted.ceil_div(before) * after
+  [line] = lines_of(kitchen) else panic("expected one line")
+  expect line.in_cart == grains("{cloves} cloves") and line.is_ticked() == (cloves >= wanted)
 }
