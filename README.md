@@ -140,6 +140,7 @@ out again from the recipes and the pantry after each change.
 - Proved: ticking puts just that amount in the cart, unticking takes it out, and neither changes
   anything else (`tick`). Nothing is put in for a line that's too large to convert, or whose product
   has changed its name or unit since the line was drawn. That's checked on every call.
+- Only tested: that the cart still has the same packages after their conversion is changed.
 
 **Leftovers are real food.**
 - Proved: what's left is what was at home, plus what's bought, less what the dinners need, except
@@ -184,8 +185,10 @@ isn't tested.
 - If a backup gives two products the same name, it means the one whose own name it is, or else the
   last.
 - Hand-added items are never merged with a recipe's, and never go into the pantry.
-- A tick remembers how much was picked up, and lapses if the list comes to ask for more. The prices
-  shown are always those of the list as it is now.
+- A tick remembers which packages were picked up, and lapses if the list comes to ask for more. The
+  prices shown are always those of the list as it is now. Next week's pantry, and a tick of over 200
+  packages of one size, are saved in the first unit of the product's conversion, so correcting that
+  conversion later doesn't correct them.
 - "Mostly from leftovers" means that enough is left of more than half of a recipe's ingredients, not
   counting staples. What's untouched in the pantry counts as left. Nothing tracks spoilage.
 

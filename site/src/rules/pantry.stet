@@ -5,7 +5,7 @@ import ./catalog { Catalog, LineKey }
 import ./kitchen { Kitchen, Stock }
 import ./lines { Line, all_bought, all_lines, remainder }
 import ./needs { needed, stocked }
-import ./packing { contents }
+import ./packing { Pick, contents }
 import ./product { kept_amounts_stay }
 import ./units { Amount, Grains, max_grains }
 
@@ -70,6 +70,62 @@ fn as_stock(line: Line, catalog: Catalog, grains: Int) -> List<Stock> {
   stocks
 }
 
+// Each package is an entry in the cart, so more than this would slow the page.
+const max_packages_kept = 200
+
+// Returns what a line says to buy. A package keeps its own unit, so that a head of garlic is still
+// one head if its conversion to cloves is corrected.
+fn purchase_of(line: Line, catalog: Catalog) -> List<Stock> {
+  claim every key: LineKey {
+    stocked(result, catalog, key)
+      == if key == line.key and can_stock(line, catalog) {
+        contents(line.picks) + line.loose
+      } else {
+        0
+      }
+  }
+
+  if not can_stock(line, catalog) { return [] }
+  var stocks = as_stock(line, catalog, line.loose)
+  for at, pick in line.picks {
+    invariant every key: LineKey {
+      stocked(stocks, catalog, key)
+        == if key == line.key { contents(line.picks[..at]) + line.loose } else { 0 }
+    }
+
+    stocks.append(as_packages(pick, line, catalog))
+  }
+
+  stocks
+}
+
+fn as_packages(pick: Pick, line: Line, catalog: Catalog) -> List<Stock> {
+  proved require can_stock(line, catalog)
+
+  claim every key: LineKey {
+    stocked(result, catalog, key)
+      == if key == line.key { pick.count * pick.offer.grains } else { 0 }
+  }
+
+  package = Stock { name: line.name, amount: pick.offer.package.size }
+  measured = catalog.measure(package.name, package.amount, rounding: :up)
+  is_as_drawn = measured.key == line.key and measured.amount.grains == pick.offer.grains
+  if not is_as_drawn or pick.count > max_packages_kept {
+    return as_stock(line, catalog, pick.count * pick.offer.grains)
+  }
+
+  var stocks = List<Stock>()
+  for done in 0..pick.count {
+    invariant every key: LineKey {
+      stocked(stocks, catalog, key) == if key == line.key { done * pick.offer.grains } else { 0 }
+    }
+
+    stocks.push(package)
+  }
+
+  stocks
+}
+
 pub fn tick(edit kitchen: Kitchen, line: Line, is_ticked: Bool) {
   spec store = Catalog(old kitchen.products)
 
@@ -86,7 +142,7 @@ pub fn tick(edit kitchen: Kitchen, line: Line, is_ticked: Bool) {
     == if is_ticked and is_ordinary { contents(line.picks) + line.loose } else { 0 }
 
   catalog = Catalog(kitchen.products)
-  picked_up = as_stock(line, catalog, if is_ticked { line.to_buy() } else { 0 })
+  picked_up = if is_ticked { purchase_of(line, catalog) } else { [] }
   replace_stock(edit kitchen.cart, catalog, line.key, picked_up)
 }
 
