@@ -32,7 +32,8 @@ fn delete_product(name: Str) {
 view ProductForm(replacing: Text?, original: ProductDraft) {
   var draft = original
   var problem = ""
-  live newest = state.kitchen.products.last_where(it => it.name == replacing).map(it => draft_of(it))
+  live newest =
+    state.kitchen.products.last_where(it => it.name == replacing).map(it => draft_of(it))
 
   fn save(old_name: Text?) {
     product = @draft.to_product()

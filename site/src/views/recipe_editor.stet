@@ -11,7 +11,11 @@ const pictures = [
 pub view RecipeEditor(id: Int?, original: RecipeDraft, on.close) {
   var draft = original
   var problem = ""
-  live newest = if id is some(known) { state.kitchen.recipes.get(known).map(it => draft_of(it)) } else { none }
+  live newest = if id is some(known) {
+    state.kitchen.recipes.get(known).map(it => draft_of(it))
+  } else {
+    none
+  }
 
   fn save(recipe_id: Int?) {
     recipe = @draft.to_recipe(state.catalog) catch mistake {
