@@ -87,6 +87,11 @@ pub fn Line.left_after_buying(self, bought: Int) -> Int {
   // It never promises food that the dinners will eat, or that was never there.
   claim result == 0 or 0 < result <= @at_home + bought - @needed
 
+  // A pack or a head may hold hundreds of servings, so even a small part of one is food.
+  claim if not @unit.is_size() and @unit != :to_taste and @at_home + bought - @needed >= one / 500 {
+    result > 0
+  }
+
   left = @at_home + bought - @needed
   if left <= 0 or (@needed > 0 and is_trace(left, @unit)) { 0 } else { left }
 }
