@@ -171,8 +171,8 @@ isn't tested.
   to the nearest kitchen fraction, but an amount to buy is always rounded up.
 - **A trace of a leftover is dropped,** if a dinner used some of that ingredient. It isn't shown,
   doesn't count toward a suggestion, and doesn't reach next week's pantry. A trace is up to a
-  sixteenth of a teaspoon, an ounce, a gram or a milliliter, or of whatever the product is counted
-  in. The sample store counts cilantro in bunches of one cup, so that can be a whole tablespoon.
+  sixteenth of a teaspoon, an ounce, a gram or a milliliter, or a thousandth of whatever the product
+  is counted in.
 - A line with no package in its unit is listed by its amount, with no price. The total says how many
   such lines it leaves out.
 - An amount that would convert to over a metric ton, a thousand liters or a million items stays on

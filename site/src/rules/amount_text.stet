@@ -29,9 +29,11 @@ pub fn kitchen_text(grains: Int, like: Unit) -> Text {
   with_unit(number, grains, unit)
 }
 
-// A sixteenth of a teaspoon, of an ounce, of a gram or a milliliter, or of anything that's counted.
+// A sixteenth of a teaspoon, an ounce, a gram or a milliliter. Of something that's counted it's
+// only a thousandth, since that may be a whole pack.
 pub spec fn largest_trace(like: Unit) -> Int {
-  if like.is_metric() or not like.is_size() { return one / 16 }
+  if not like.is_size() { return one / 1000 }
+  if like.is_metric() { return one / 16 }
   if like.measure == :volume { Unit.tsp.grains / 16 } else { Unit.oz.grains / 16 }
 }
 
@@ -39,7 +41,8 @@ pub spec fn largest_trace(like: Unit) -> Int {
 pub fn is_trace(grains: Int, like: Unit) -> Bool {
   claim result == (like == :to_taste or grains <= largest_trace(like))
 
-  like == :to_taste or grains <= handy_unit(grains, like).grains / 16
+  parts = if like.is_size() { 16 } else { 1000 }
+  like == :to_taste or grains <= handy_unit(grains, like).grains / parts
 }
 
 pub fn handy_unit(grains: Int, like: Unit) -> Unit {

@@ -89,8 +89,8 @@ test "something that's used to taste is bought only if there's none at home" {
   expect lines_of(kitchen)[0].to_buy() == 0
 }
 
-test "a sixteenth of a bunch is only a trace, though it's a tablespoon of cilantro" {
-  (used, left) = each(("15 tbsp", 0), ("14 tbsp", grains("1/8 bunch")))
+test "a sixteenth of a bunch is left over, since it's a tablespoon of cilantro" {
+  (used, left) = each(("15 tbsp", grains("1/16 bunch")), ("14 tbsp", grains("1/8 bunch")))
   var kitchen = Kitchen()
   kitchen.products.push(Product {
     name: "cilantro",
