@@ -108,8 +108,9 @@ out again from the recipes and the pantry after each change.
 - Proved: removing a dinner lowers each need by exactly that dinner's share, and changes no
   hand-added item, nothing in the cart and nothing in the pantry (`remove_dinner`). Deleting a saved
   recipe removes just its own dinners, and leaves the same things alone (`delete_recipe`).
-- Proved: adding or moving a dinner, setting its eaters and saving a recipe leave those things alone
-  too. Adding, ticking or removing a hand-added item changes no other (kitchen.stet).
+- Proved: adding or moving a dinner, setting its eaters and saving a recipe each take effect, and
+  leave those things alone too. Adding, ticking or removing a hand-added item changes no other
+  (kitchen.stet).
 
 **Amounts in units that can't be converted stay on separate lines.**
 - Proved: under any two names, an amount never shares a line with one in another kind of unit,

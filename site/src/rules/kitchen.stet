@@ -89,6 +89,10 @@ pub fn Kitchen.days_with(self, recipe_id: Int) -> List<Day> {
 pub fn Kitchen.add_dinner(edit self, recipe_id: Int, day: Day) {
   claim identical(self, Kitchen { ..old self, dinners: @dinners, next_id: @next_id })
   claim (old @dinners).is_prefix_of(@dinners)
+  claim @dinners.size == (old @dinners).size + Int(@recipes.has(recipe_id))
+  claim if @recipes.has(recipe_id) {
+    @dinners.last() == Dinner { id: old @next_id, day, recipe_id, eaters: @household }
+  }
 
   if not @recipes.has(recipe_id) { return }
   @dinners.push(Dinner { id: @next_id, day, recipe_id, eaters: @household })
@@ -108,6 +112,10 @@ pub fn Kitchen.move_dinner(edit self, id: Int, day: Day, before: Int?) {
   claim identical(self, Kitchen { ..old self, dinners: @dinners })
   claim every catalog: Catalog {
     every key: LineKey { needed(self, catalog, key) == needed(old self, catalog, key) }
+  }
+
+  claim if any dinner in old @dinners { dinner.id == id } {
+    any dinner in @dinners { dinner.id == id and dinner.day == day }
   }
 
   from = @dinners.find_where(dinner => dinner.id == id) else return
@@ -152,6 +160,10 @@ pub fn Kitchen.add_recipe(edit self, take recipe: Recipe) {
 pub fn Kitchen.save_recipe(edit self, id: Int?, take recipe: Recipe) {
   claim identical(self, Kitchen { ..old self, recipes: @recipes, next_id: @next_id })
   claim every other, saved in old @recipes { other == id or @recipes.get(other) == saved }
+  claim match id {
+    some(known) if (old @recipes).has(known) => @recipes.get(known) == old recipe
+    else => @recipes.get(old @next_id) == old recipe
+  }
 
   if id is some(known) and @recipes.has(known) {
     @recipes[known] = recipe
