@@ -11,6 +11,26 @@ It's written in Stet, whose pages are experimental. It has only been tried in Ch
     stet prove
     stet release        # writes the site to site/dist
 
+## Open questions for the owner
+
+Each of these can lead to a wrong list or lost work, and the spec doesn't settle it.
+
+1. **Should an unread number in words get "Check the amount" too?** "Eggs, fifteen" buys six, with no
+   warning. Flagging every such word would also flag "cut in half".
+2. **Should the list keep words such as "minced" for something that the store doesn't list?** They're
+   dropped, so that chopped and sliced leeks merge. But "minced beef" and "sliced beef" then merge as
+   "beef", until one is added to the store.
+3. **How much is "to taste"?** Any remainder meets it, so "4 lb sugar" and "sugar, for dusting" buy
+   one 4 lb bag. Yet a jar of paprika at home doesn't meet "paprika, to taste", unless the store
+   lists it. It could be a pinch, which any amount at home meets.
+4. **Should the sample store sell juice apart from the fruit?** Lemon juice is another name for
+   lemons, so a bottle at home counts toward "Zest of 2 lemons". The same goes for limes.
+5. **Is safer saving worth moving everyone's data?** A browser that's killed can lose its last minute
+   of changes. Stet's `:unsent` area would keep them, but it doesn't see what's saved now. And a
+   kitchen that can't be read is set aside at the next change, with no button to get it back.
+6. **Should "Empty them" spare what you've added to the sample week and pantry?** It clears that too,
+   and only Undo brings it back.
+
 ## Using it
 
 A first visit has a sample week and pantry, which one button empties.
