@@ -71,6 +71,7 @@ of these forms. Capitals make no difference, except that T is a tablespoon and t
 | The size of all the containers | 2 cans tomatoes (28 oz total) | 28 oz |
 | More after "plus" or "+" | "2 cups cheddar, plus 1 cup for topping" | 3 cups |
 | A label | "For the sauce: 2 cups milk" | 2 cups of milk |
+| Adjectives before the name | "1 cup cooked, diced ham" | 1 cup of cooked ham |
 | No amount | "salt, to taste" | a little |
 
 - Containers are cans, jars, boxes, bags, tubs and the like, as listed in
