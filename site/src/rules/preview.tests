@@ -150,3 +150,18 @@ test "a weight beside cups or a count is nearly covered, or else flagged" (count
   line = "{how_many} {words} ({weight})"
   expect (line, is_flagged(readings([line])[0])) == (line, percent > 112)
 }
+
+test "a line's number gets a warning only if no amount follows it" {
+  numbered = [
+    "1. 2 cups milk",
+    "2. 1 lb ground beef",
+    "3) 2 eggs",
+    "4. 8 oz cheddar",
+    "5. 1/2 cup sour cream",
+  ]
+  expect readings(numbered).flat_map(reading => reading.warnings) == []
+  expect readings(["2. eggs", "1.5 lb ground beef"]) == [
+    Reading { text: "a little · eggs", warnings: ["Check the amount"] },
+    Reading { text: "1½ lb · ground beef", warnings: [] },
+  ]
+}

@@ -366,3 +366,21 @@ test "nothing fresh or frozen is bought for a can, but a bag of it is" (pick: u8
   expect (line, lines_of(planned([line]))[0].name)
     == (line, "{if is_other_food { "canned " } else { "" }}{product.name}")
 }
+
+test "a numbered list buys what its lines say" {
+  kitchen = planned([
+    "1. 2 cups milk",
+    "2. 1 lb ground beef",
+    "3) 2 eggs",
+    "4. 8 oz cheddar",
+    "5. 1/2 cup sour cream",
+  ])
+  expect bought(kitchen) == [
+    "milk: 1 × 1 quart carton, $1.79",
+    "ground beef: 1 × 1 lb pack, $5.99",
+    "eggs: 1 × carton of 6, $2.19",
+    "cheddar: 1 × 8 oz block, $2.79",
+    "sour cream: 1 × 8 oz tub, $1.59",
+  ]
+  expect lines_of(kitchen).sum(line => line.cents()) == 1435
+}
