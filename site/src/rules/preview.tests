@@ -1,5 +1,7 @@
 import sim { one_of }
 import ../sample/sample { sample_kitchen }
+import ./recipe_draft { draft_of }
+import ./units { Amount }
 
 const first_visit = sample_kitchen()
 
@@ -87,14 +89,18 @@ const pieces = [
   ":", " cheddar",
 ]
 
+fn any_pattern() -> Text {
+  var pattern: Text = one_of(starts)
+  for _ in 0..Sim.below(2) { pattern.add("{one_of(pieces)} ") }
+  pattern.add(one_of(names))
+  for _ in 0..Sim.below(4) { pattern.add(one_of(pieces)) }
+  pattern
+}
+
 // This knows nothing of how lines are read. A number is unused if the amount doesn't depend on it.
 test "any number in figures either changes the amount, or gets a warning" (seed: u8) {
   for _ in 0..10 {
-    var pattern: Text = one_of(starts)
-    for _ in 0..Sim.below(2) { pattern.add("{one_of(pieces)} ") }
-    pattern.add(one_of(names))
-    for _ in 0..Sim.below(4) { pattern.add(one_of(pieces)) }
-
+    pattern = any_pattern()
     small = "{seed % 3 + 1}"
     amounts = readings([pattern.replace("#", small)]).map(it => "{it.text.cut_text(" · ").0}")
     lines = pattern.bytes.find_all_bytes("#")
@@ -164,4 +170,32 @@ test "a line's number gets a warning only if no amount follows it" {
     Reading { text: "a little · eggs", warnings: ["Check the amount"] },
     Reading { text: "1½ lb · ground beef", warnings: [] },
   ]
+}
+
+// Returns all that the list is worked out from, or none if the recipe is refused.
+fn saved(lines: [Str]) -> List<(Text, Amount)>? {
+  catalog = Catalog(first_visit.products)
+  draft = RecipeDraft { title: "Pie", ingredients: lines.join("\n") }
+  recipe = draft.to_recipe(catalog) catch _ { return none }
+  expect draft_of(recipe).to_recipe(catalog) == recipe
+  recipe.ingredients.map(ingredient => (ingredient.name, ingredient.amount))
+}
+
+test "numbering any line changes nothing that's bought, and warns only if it has no amount" (
+  number: u32,
+  count: u8,
+) {
+  for _ in 0..10 {
+    unusual = one_of(["", "For the sauce:", "# cups milk:", "- # oz cheddar", "#. # oz cheddar"])
+    line = one_of([any_pattern(), any_pattern(), unusual]).replace("#", "{count % 12 + 1}")
+    numbered = "{number}{one_of([".", ")"])}{one_of([" ", "  ", "\t", "\u{a0}"])}{line}"
+    expect (numbered, saved(["1 onion", numbered])) == (numbered, saved(["1 onion", line]))
+
+    [reading] = readings([numbered]) else panic("expected one reading")
+    match saved(["1 onion", line]) {
+      some([_, (_, amount)]) if amount.unit != :to_taste => expect [reading] == readings([line])
+      some(_) => expect is_flagged(reading)
+      none => expect reading.warnings == readings([line])[0].warnings
+    }
+  }
 }
