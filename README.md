@@ -71,9 +71,13 @@ of these forms. Capitals make no difference, except that T is a tablespoon and t
 | The size of all the containers | 2 cans tomatoes (28 oz total) | 28 oz |
 | More after "plus" or "+" | "2 cups cheddar, plus 1 cup for topping" | 3 cups |
 | A label | "For the sauce: 2 cups milk" | 2 cups of milk |
+| A numbered line | "4. 8 oz cheddar", "4) 8 oz cheddar" | 8 oz |
 | Adjectives before the name | "1 cup cooked, diced ham" | 1 cup of cooked ham |
 | No amount | "salt, to taste" | a little |
 
+- A line is numbered if it begins with a whole number, then "." or ")", then a space. A bullet may
+  come first. The rest is read as it would be alone, and the number gets "Check the amount" only if
+  the rest has no amount, as in "2. eggs".
 - Containers are cans, jars, boxes, bags, tubs and the like, as listed in
   site/src/rules/wording.stet.
 - A hyphen joins a count of up to 12 to a size if the container is plural, or the size is at least
@@ -102,7 +106,8 @@ in words, as in "eggs, fifteen", or for one that was used wrongly.
   the packages are, it can be at most 12% more than the first.
 - A line is one ingredient. If it lists another of the store's products after a comma, other than a
   staple, the preview asks you to put that on its own line.
-- A heading, such as "For the sauce:", isn't saved. The preview shows it only to flag a number.
+- A heading, such as "For the sauce:", isn't saved, and nor is a numbered line that's blank. The
+  preview shows them only to flag a number.
 
 ## The rules
 
@@ -121,7 +126,10 @@ out again from the recipes and the pantry after each change.
   above from random amounts, and expect the pantry and the list to cover them for a random number of
   eaters.
 
-**A number in figures never goes unused without a warning, percentages apart.**
+**Numbering a recipe's lines never changes what the list buys.**
+- Only tested: a random line is saved with the same name and amount, numbered or not.
+
+**Any other number in figures never goes unused without a warning, percentages apart.**
 - Only tested: changing any one number in a random line has to change its amount, or bring a
   warning.
 

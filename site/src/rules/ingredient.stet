@@ -5,8 +5,8 @@ import ./catalog { Catalog }
 import ./portion { Portion, read_addition, read_portion, with_commas_apart }
 import ./units { Amount, a_little }
 import ./wording {
-  after_any, has_figures, has_own_name, ingredient_in, name_in, places_of, punctuation,
-  split_brackets, with_adjectives_joined, without_adjectives,
+  after_any, after_line_number, has_figures, has_own_name, ingredient_in, name_in, places_of,
+  punctuation, split_brackets, with_adjectives_joined, without_adjectives,
 }
 
 // `written` is the whole line as it was typed, which is kept for the recipe's editor.
@@ -21,7 +21,8 @@ pub data LineReading { ingredient: Ingredient, has_unused_number: Bool }
 
 pub fn read_line(line: Str, catalog: Catalog) -> LineReading {
   written = without_bullet(line.trim())
-  portion = after_label(written, catalog) else with_additions(written, catalog)
+  text = without_numbering(written)
+  portion = after_label(text, catalog) else with_additions(text, catalog)
   var name = name_in(with_adjectives_joined(portion.description))
   if name.is_empty() { fail ReadError.no_name }
 
@@ -32,9 +33,12 @@ pub fn read_line(line: Str, catalog: Catalog) -> LineReading {
     name = "canned {name}"
   }
 
+  // The 2 in "2. eggs" may have been meant as the amount.
+  is_only_number = text != written and portion.amount == a_little
+
   LineReading {
     ingredient: Ingredient { name, amount: portion.amount, written },
-    has_unused_number: portion.has_unused_number(catalog.product(name)),
+    has_unused_number: is_only_number or portion.has_unused_number(catalog.product(name)),
   }
 }
 
@@ -154,6 +158,12 @@ fn main_ingredient(portion: Portion) -> Text? {
 fn unmeasured(text: Str) -> Portion {
   (description, remarks) = split_brackets(text)
   Portion { amount: a_little, description, remarks }
+}
+
+fn without_numbering(line: Str) -> Text {
+  var text: Text = line
+  while after_line_number(text) is some(rest) { text = without_bullet(rest) }
+  text
 }
 
 // Lists that are pasted from a web page often have these.

@@ -115,3 +115,6 @@ expect parts("1 cup flaxseed, ground") == "1 cup | flaxseed"
 test "capitals don't keep a remark in the name" {
   expect parts(each("Salt To Taste", "Salt FOR SERVING", "Salt to Serve")) == "a little | Salt"
 }
+
+expect parts(each("- 4. 8 oz cheddar", "4. • 8 oz cheddar", "\u{a0}4. 8 oz cheddar"))
+  == "8 oz | cheddar"

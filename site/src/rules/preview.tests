@@ -98,12 +98,13 @@ fn any_pattern() -> Text {
 }
 
 // This knows nothing of how lines are read. A number is unused if the amount doesn't depend on it.
-test "any number in figures either changes the amount, or gets a warning" (seed: u8) {
+test "any number in figures but the line's own changes the amount, or gets a warning" (seed: u8) {
   for _ in 0..10 {
     pattern = any_pattern()
     small = "{seed % 3 + 1}"
     amounts = readings([pattern.replace("#", small)]).map(it => "{it.text.cut_text(" · ").0}")
     lines = pattern.bytes.find_all_bytes("#")
+      .filter(at => not (pattern[..at].is_blank() and pattern[at..].starts_with("#) ")))
       .map(at => "{pattern[..at]}701{pattern[at + 1..]}".replace("#", small))
     expect lines.filter(line => not is_noticed(line, amounts)) == []
   }

@@ -5,6 +5,7 @@ import ./ingredient { read_ingredient }
 import ./kitchen { Recipe }
 import ./product_draft { Mistake, parts_of }
 import ./units { People }
+import ./wording { after_line_number }
 
 pub data RecipeDraft {
   title: Text = "",
@@ -27,8 +28,12 @@ pub fn draft_of(recipe: Recipe) -> RecipeDraft {
 // Leaves out blank lines.
 pub fn RecipeDraft.lines(self) -> List<Text> { parts_of(@ingredients, '\n') }
 
-// A line such as "For the sauce:" isn't an ingredient.
-pub fn is_heading(line: Str) -> Bool { line.ends_with(":") and not line[0].is_digit() }
+// A line such as "For the sauce:" isn't an ingredient, numbered or not. Nor is a number by itself.
+pub fn is_heading(line: Str) -> Bool {
+  var text = line
+  while after_line_number(text) is some(rest) { text = rest }
+  text.is_empty() or (text.ends_with(":") and not text[0].is_digit())
+}
 
 pub fn RecipeDraft.to_recipe(self, catalog: Catalog) -> Recipe {
   if @title.is_blank() { fail Mistake { message: "Give the recipe a name." } }

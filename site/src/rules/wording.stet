@@ -17,6 +17,23 @@ pub fn skipping(text: Str, prefixes: [Str]) -> Text {
 
 pub fn single_spaced(text: Str) -> Text { text.replace("\u{a0}", " ").words().list().join(" ") }
 
+const digits = ascii_set("0123456789")
+
+// Returns what follows the "4. " or "4) " of a numbered line. Trimming may have taken the space.
+pub fn after_line_number(line: Str) -> Str? {
+  text = without_indent(line)
+  marked = text.trim_start_chars(digits)
+  if marked == text or marked.first_chars(1) is not "." | ")" { return none }
+  rest = marked[1..]
+  if rest.is_empty() or without_indent(rest) != rest { without_indent(rest) } else { none }
+}
+
+fn without_indent(text: Str) -> Str {
+  var rest = text.trim_start()
+  while rest.strip_prefix("\u{a0}") is some(after) { rest = after.trim_start() }
+  rest
+}
+
 const percentage_bytes = ascii_set("0123456789./-")
 
 // Whether the text has a number that isn't written in words, other than a percentage.
