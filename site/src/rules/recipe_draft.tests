@@ -384,3 +384,21 @@ test "a numbered list buys what its lines say" {
   ]
   expect lines_of(kitchen).sum(line => line.cents()) == 1435
 }
+
+test "paprika at home meets paprika to taste, unless the week uses it up" {
+  var kitchen = planned(["paprika, to taste"])
+  kitchen.pantry = [stock("2 oz paprika")]
+  expect bought(kitchen) == [] and left_over(kitchen) == ["none", "2 oz"]
+
+  kitchen = planned(["2 tsp paprika", "paprika, to taste"])
+  kitchen.pantry = [stock("2 tsp paprika")]
+  expect bought(kitchen) == ["paprika: a little, no price"]
+}
+
+test "a bag that the recipe empties leaves nothing to dust with" {
+  expect bought(planned(["4 lb sugar"])) == ["sugar: 1 × 4 lb bag, $3.79"]
+  var kitchen = planned(["4 lb sugar", "sugar, for dusting"])
+  expect bought(kitchen) == ["sugar: 2 × 4 lb bag, $7.58"]
+  kitchen.pantry = [stock("1 cup sugar")]
+  expect bought(kitchen) == ["sugar: 1 × 4 lb bag, $3.79"]
+}

@@ -1,4 +1,4 @@
-import ./helpers { lines_of, plan, save, small_kitchen }
+import ./helpers { lines_of, plan, save, small_kitchen, stock }
 
 // The week leaves 6 oz of cheddar and half an onion.
 fn suggested(recipe: [Str], serves: u8 = 4) -> List<Idea> {
@@ -44,4 +44,12 @@ test "a recipe is suggested just when enough is left of most of it" (
   ideas = suggested(recipe.map(line => line[..]), u8(serves))
   expect ideas.size == Int(on_hand == 2)
   expect ideas.all(idea => idea.fit.on_hand.size == 2 and idea.fit.missing.size == Int(has_leek))
+}
+
+test "paprika at home counts toward a suggestion that has it to taste" {
+  var kitchen = small_kitchen()
+  kitchen.pantry = [stock("2 oz paprika")]
+  id = save(edit kitchen, ["paprika, to taste"])
+  expect fit_of(kitchen, Catalog(kitchen.products), lines_of(kitchen), id)
+    == Fit { on_hand: ["paprika"] }
 }
