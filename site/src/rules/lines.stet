@@ -2,7 +2,9 @@
 import ./amount_text { handy_unit, is_trace, largest_trace }
 import ./catalog { Catalog, LineKey }
 import ./kitchen { Kitchen }
-import ./needs { Entry, Reason, needed, stock_entries, stocked, total, week_entries }
+import ./needs {
+  Entry, Reason, needed, stock_entries, stocked, total, wanted_to_taste, week_entries,
+}
 import ./packing { Offer, Pick, bill, choose_packages, contents, cost_of, grains_in }
 import ./product { Aisle, Product }
 import ./units { Amount, Measure, Unit, one }
@@ -96,6 +98,16 @@ pub fn Line.left_after_buying(self, bought: Int) -> Int {
   if left <= 0 or (@needed > 0 and is_trace(left, @unit)) { 0 } else { left }
 }
 
+// Whether an amount will do for "to taste". It has to be more than a trace, or else "a little".
+pub spec fn is_enough_to_taste(grains: Int, unit: Unit) -> Bool {
+  grains > if unit == :to_taste { 0 } else { largest_trace(unit) }
+}
+
+// Whether the pantry and the list leave some on this line, after the week's measured amounts.
+pub spec fn leaves_some(line: Line) -> Bool {
+  is_enough_to_taste(line.at_home + contents(line.picks) + line.loose - line.needed, line.unit)
+}
+
 data Sources { week: List<Entry>, pantry: List<Entry>, cart: List<Entry>, staples: List<Text> }
 
 // Returns a line for everything that's needed, at home or in the cart.
@@ -109,6 +121,13 @@ pub fn all_lines(kitchen: Kitchen, catalog: Catalog) -> List<Line> {
           and stocked(kitchen.pantry, catalog, key) + contents(line.picks) + line.loose
             >= needed(kitchen, catalog, key)
       }
+  }
+
+  // They leave some for whatever is "to taste", in one unit or another.
+  claim every key: LineKey {
+    not wanted_to_taste(kitchen, catalog, key)
+      or staple_items(kitchen, catalog).has(key.item)
+      or any line in result { line.key.item == key.item and leaves_some(line) }
   }
 
   // Nothing in the pantry or the cart goes without a line, so a new week can't overlook it.

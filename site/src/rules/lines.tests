@@ -165,3 +165,58 @@ test "any week's cheese is covered, with less than a block to spare" (
   slack = 0.001 + short.abs() / 100_000.0
   expect short - slack <= bought <= max(short, 0.0) + 8.0 + slack
 }
+
+// These are on and around a trace, and a whole block.
+table Quantity | words: Str {
+  trace_oz     | "1/16 oz"
+  over_oz      | "1/15 oz"
+  under_block  | "7 15/16 oz"
+  block        | "8 oz"
+  pinch        | "1 pinch"
+  spoons       | "2 tsp"
+  cups         | "2 cups"
+  half_slice   | "1/2 slice"
+  slice        | "1 slice"
+}
+
+type Quantities = List<Quantity> where it.size <= 3
+
+// This gives a trace in its own figures, which are README.md's.
+fn has_more_than_a_trace(line: Line) -> Bool {
+  trace = match line.unit.measure {
+    :weight => "1/16 oz"
+    :volume => "1/16 tsp"
+    else => "1/1000"
+  }
+
+  line.at_home + line.to_buy() - line.needed > grains(trace)
+}
+
+fn purchases(lines: [Line]) -> List<Text> {
+  lines.filter(line => line.to_buy() > 0).map(line => "{line.name}: {purchase_text(line)}")
+}
+
+test "to taste adds to the list just when no more than a trace would be left, in any unit" (
+  measured: Quantities,
+  at_home: Quantities,
+  eaters: People,
+) {
+  name = each("cheddar", "paprika")
+  var kitchen = small_kitchen()
+  kitchen.pantry = [stock("1 lb leeks")] + at_home.map(it => stock("{it.words} {name}"))
+  for it in measured { _ = plan(edit kitchen, ["{it.words} {name}"]) }
+  without = lines_of(kitchen).filter(line => line.name == name)
+  for _ in 0..2 { _ = plan(edit kitchen, ["{name}, to taste"], eaters: eaters) }
+  lines = lines_of(kitchen).filter(line => line.name == name)
+
+  if without.any(has_more_than_a_trace) {
+    expect purchases(lines) == purchases(without)
+    expect lines.filter(has_more_than_a_trace).sum(line => line.left_over())
+      == without.filter(has_more_than_a_trace).sum(line => line.left_over())
+  } else if name == "paprika" {
+    expect purchases(lines) == purchases(without) + ["paprika: a little"]
+  } else {
+    expect lines.any(has_more_than_a_trace)
+    expect lines.sum(line => line.to_buy()) == without.sum(line => line.to_buy()) + grains("8 oz")
+  }
+}

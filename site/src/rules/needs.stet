@@ -3,7 +3,7 @@ import ./catalog { Catalog, LineKey }
 import ./kitchen { Day, Dinner, Kitchen, Recipe, Stock }
 import ./units { Unit, scale }
 
-// These three define the figures that the claims speak of, straight from what's saved.
+// These define the figures that the claims speak of, straight from what's saved.
 pub spec fn contribution(
   recipes: Map<Int, Recipe>,
   catalog: Catalog,
@@ -30,6 +30,24 @@ pub spec fn stocked(stocks: [Stock], catalog: Catalog, key: LineKey) -> Int {
     measured = catalog.measure(stock.name, stock.amount, rounding: :up)
     if measured.key == key { measured.amount.grains } else { 0 }
   })
+}
+
+// Whether a dinner has an ingredient with no amount, which would be bought on this line.
+pub spec fn has_to_taste(
+  recipes: Map<Int, Recipe>,
+  catalog: Catalog,
+  dinner: Dinner,
+  key: LineKey,
+) -> Bool {
+  recipe = recipes.get(dinner.recipe_id) else return false
+  any ingredient in recipe.ingredients {
+    ingredient.amount.unit == :to_taste
+      and catalog.measure(ingredient.name, ingredient.amount).key == key
+  }
+}
+
+pub spec fn wanted_to_taste(kitchen: Kitchen, catalog: Catalog, key: LineKey) -> Bool {
+  any dinner in kitchen.dinners { has_to_taste(kitchen.recipes, catalog, dinner, key) }
 }
 
 // An amount that counts toward one line of the list.

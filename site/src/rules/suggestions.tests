@@ -53,3 +53,18 @@ test "paprika at home counts toward a suggestion that has it to taste" {
   expect fit_of(kitchen, Catalog(kitchen.products), lines_of(kitchen), id)
     == Fit { on_hand: ["paprika"] }
 }
+
+// All is at home, since a suggestion doesn't count on what its own packages would leave.
+test "a recipe is short of nothing just when planning it adds nothing to the list" {
+  name = each("cheddar", "paprika")
+  var kitchen = small_kitchen()
+  kitchen.pantry = [stock("8 oz {name}"), stock("{each("1/1000", "1")} slice {name}")]
+  _ = plan(edit kitchen, ["4 oz {name}", each(name, "1 oz {name}")])
+  measured = each("1", "3", "3 14/16", "3 15/16", "4", "5")
+  recipe = each(name, "{measured} oz {name}", "{measured} oz {name}\n{name}")
+
+  id = save(edit kitchen, recipe.lines())
+  fit = fit_of(kitchen, Catalog(kitchen.products), lines_of(kitchen), id)
+  kitchen.add_dinner(id, :friday)
+  expect fit.missing.is_empty() == lines_of(kitchen).all(line => line.to_buy() == 0)
+}
