@@ -20,15 +20,12 @@ Each of these can lead to a wrong list or lost work, and the spec doesn't settle
 2. **Should the list keep words such as "minced" for something that the store doesn't list?** They're
    dropped, so that chopped and sliced leeks merge. But "minced beef" and "sliced beef" then merge as
    "beef", until one is added to the store.
-3. **How much is "to taste"?** Any remainder meets it, so "4 lb sugar" and "sugar, for dusting" buy
-   one 4 lb bag. Yet a jar of paprika at home doesn't meet "paprika, to taste", unless the store
-   lists it. It could be a pinch, which any amount at home meets.
-4. **Should the sample store sell juice apart from the fruit?** Lemon juice is another name for
+3. **Should the sample store sell juice apart from the fruit?** Lemon juice is another name for
    lemons, so a bottle at home counts toward "Zest of 2 lemons". The same goes for limes.
-5. **Is safer saving worth moving everyone's data?** A browser that's killed can lose its last minute
+4. **Is safer saving worth moving everyone's data?** A browser that's killed can lose its last minute
    of changes. Stet's `:unsent` area would keep them, but it doesn't see what's saved now. And a
    kitchen that can't be read is set aside at the next change, with no button to get it back.
-6. **Should "Empty them" spare what you've added to the sample week and pantry?** It clears that too,
+5. **Should "Empty them" spare what you've added to the sample week and pantry?** It clears that too,
    and only Undo brings it back.
 
 ## Using it
@@ -114,17 +111,19 @@ in words, as in "eggs, fifteen", or for one that was used wrongly.
 The rules are in site/src/rules, which has no vars or views. The list is never saved, and is worked
 out again from the recipes and the pantry after each change.
 
-**The pantry and the list together cover every chosen recipe.**
+**The pantry and the list together cover every chosen recipe, and leave some for "to taste".**
 - Proved: for each ingredient but the staples that you named, what's at home plus what its line says
   to buy is at least what the dinners need, scaled to their eaters. A line has only its own
   product's packages, at their converted sizes (`all_lines`). It buys nothing if the pantry has
   enough (`Line`).
+- Proved: for each of those that has no amount, they leave more than a trace in some unit after the
+  week's measured amounts, or else "a little" is on the list or at home (`all_lines`). Nothing is
+  added for it if the measured amounts leave that much already (`with_some_to_taste`).
 - Proved: converting and scaling give the right quantity, but for the rounding that's described
   below (`Product.convert`, `scale`).
-- Only tested: reading amounts, the size of each unit, which spellings mean one product, and what
-  "to taste" comes to. The proofs take those answers as given. The tests build lines in the forms
-  above from random amounts, and expect the pantry and the list to cover them for a random number of
-  eaters.
+- Only tested: reading amounts, the size of each unit and of a trace, and which spellings mean one
+  product. The proofs take those answers as given. The tests build lines in the forms above from
+  random amounts, and expect the pantry and the list to cover them for a random number of eaters.
 
 **Numbering a recipe's lines never changes what the list buys.**
 - Only tested: a random line is saved with the same name and amount, numbered or not.
@@ -181,9 +180,9 @@ out again from the recipes and the pantry after each change.
   large to convert. Hand-added items go only if they were bought, and the recipes, the staples and
   the store stay as they were (`finish_week`).
 - Proved: if a suggestion is short of nothing, the leftovers and the staples cover it for the
-  household (`fit_of`).
-- Only tested: which recipes count as mostly leftovers, their order, and what each would add to the
-  bill.
+  household, and leave some for what it has "to taste" (`fit_of`).
+- Only tested: that it also leaves some for the week's own "to taste", which recipes count as mostly
+  leftovers, their order, and what each would add to the bill.
 
 **Where the proofs stop.** They're about the numbers that the rules return, and say nothing of a
 call that panics. That no sum overflows is checked at run time, as is a saved kitchen when it's
@@ -209,9 +208,12 @@ isn't tested.
   a line of its own. That line can't be ticked, and adds nothing to next week's pantry.
 - The cheapest packages win, even if they leave more over. A product can have four sizes. One that's
   only a trace is never chosen.
-- An ingredient with no amount, such as "salt, to taste", needs only that some is left for it,
-  however little, even what rounding leaves. If the store doesn't list it, it gets a line of its
-  own.
+- An ingredient with no amount, such as "salt, to taste", is met when the pantry and the list leave
+  more than a trace of it in any unit, after all of the week's measured amounts. Otherwise the list
+  buys packages that leave that much, or asks for "a little" if the store has none. It takes nothing
+  off the leftovers, but uses up "a little". One that was bought and never used meets it next week.
+- Suggestions go by the same rule. A recipe is also short of something if it would use up what the
+  week has "to taste".
 - If a backup gives two products the same name, it means the one whose own name it is, or else the
   last.
 - Hand-added items are never merged with a recipe's, and never go into the pantry.

@@ -3,7 +3,7 @@
 import json { Json }
 import ./catalog { Catalog, LineKey }
 import ./ingredient { Ingredient }
-import ./needs { contribution, needed }
+import ./needs { contribution, needed, wanted_to_taste }
 import ./product { Aisle, Cents, Product }
 import ./units { Amount, People }
 
@@ -111,7 +111,10 @@ pub fn Kitchen.set_eaters(edit self, id: Int, eaters: People) {
 pub fn Kitchen.move_dinner(edit self, id: Int, day: Day, before: Int?) {
   claim identical(self, Kitchen { ..old self, dinners: @dinners })
   claim every catalog: Catalog {
-    every key: LineKey { needed(self, catalog, key) == needed(old self, catalog, key) }
+    every key: LineKey {
+      needed(self, catalog, key) == needed(old self, catalog, key)
+        and wanted_to_taste(self, catalog, key) == wanted_to_taste(old self, catalog, key)
+    }
   }
 
   claim if any dinner in old @dinners { dinner.id == id } {
@@ -128,6 +131,7 @@ pub fn Kitchen.remove_dinner(edit self, id: Int) {
   // Only the dinners change, so the hand-added items, the ticks and the pantry are left alone.
   claim identical(self, Kitchen { ..old self, dinners: @dinners })
   claim every dinner in @dinners { dinner.id != id }
+  claim @dinners == (old @dinners).filter(dinner => dinner.id != id)
 
   // Each need falls by just what this dinner added to it.
   claim every dinner in old @dinners {

@@ -43,7 +43,11 @@ pub fn reason_text(reason: Reason) -> Text {
 }
 
 pub fn balance_text(line: Line) -> Text {
-  "Need {amount_on(line, line.needed)}, have {amount_on(line, line.at_home)}, {amount_on(line, line.left_over())} left over"
+  "Need {need_text(line)}, have {amount_on(line, line.at_home)}, {amount_on(line, line.left_over())} left over"
+}
+
+pub fn need_text(line: Line) -> Text {
+  if line.needed == 0 and line.is_to_taste { "a little" } else { amount_on(line, line.needed) }
 }
 
 pub fn amount_on(line: Line, grains: Int) -> Text {

@@ -1,9 +1,9 @@
 // Merges what the dinners need, takes off the pantry, and covers the rest with packages.
-import ./amount_text { handy_unit, is_trace, largest_trace }
+import ./amount_text { handy_unit, is_enough_to_taste, is_trace, largest_trace, least_to_taste }
 import ./catalog { Catalog, LineKey }
 import ./kitchen { Kitchen }
 import ./needs {
-  Entry, Reason, needed, stock_entries, stocked, total, wanted_to_taste, week_entries,
+  Entry, Reason, any_to_taste, needed, stock_entries, stocked, total, wanted_to_taste, week_entries,
 }
 import ./packing { Offer, Pick, bill, choose_packages, contents, cost_of, grains_in }
 import ./product { Aisle, Product }
@@ -18,7 +18,11 @@ pub type Line {
   pub readonly unit: Unit,
   pub readonly reasons: List<Reason>,
   pub readonly is_staple: Bool,
+  // Whether a dinner has it with no amount, and it would be bought on this line.
+  pub readonly is_to_taste: Bool,
   pub readonly needed: Int,
+  // What has to be left for "to taste", if the measured amounts would leave too little.
+  pub readonly reserved: Int,
   pub readonly at_home: Int,
   pub readonly in_cart: Int,
   pub readonly picks: List<Pick>,
@@ -26,12 +30,17 @@ pub type Line {
   pub readonly loose: Int,
 }
   claim @unit.measure == @key.measure and @needed >= 0 and @at_home >= 0 and @in_cart >= 0
-  claim @is_staple or @at_home + contents(@picks) + @loose >= @needed
+  claim @is_staple or @at_home + contents(@picks) + @loose >= @needed + @reserved
+  // Only "to taste" asks for more than was measured, and then for the least that will do.
+  claim @reserved == 0 or (@is_to_taste and @reserved == least_to_taste(@unit))
   // Nothing is bought that's already at home.
-  claim if @is_staple or @at_home >= @needed { @picks.is_empty() and @loose == 0 }
+  claim if @is_staple or @at_home >= @needed + @reserved { @picks.is_empty() and @loose == 0 }
   // An amount with no package stands alone, and is only just enough.
   claim @loose == 0
-    or (@picks.is_empty() and 0 < @loose < @needed - @at_home + largest_step(@unit.measure))
+    or (@picks.is_empty()
+      and 0 < @loose < @needed + @reserved - @at_home + largest_step(@unit.measure))
+
+pub fn Line.is_used(self) -> Bool { @needed > 0 or @is_to_taste }
 
 pub fn Line.to_buy(self) -> Int {
   claim result == contents(@picks) + @loose
@@ -51,7 +60,7 @@ pub fn Line.is_ticked(self) -> Bool {
   claim result == is_all_in_cart(self)
 
   // Nobody goes home short of something that showed a tick.
-  claim if result and not @is_staple { @at_home + @in_cart >= @needed }
+  claim if result and not @is_staple { @at_home + @in_cart >= @needed + @reserved }
 
   @in_cart > 0 and @in_cart >= @to_buy()
 }
@@ -78,7 +87,8 @@ pub fn Line.left_over(self) -> Int {
 // What was at home, plus what's bought, less what's cooked, unless cooking leaves only a trace.
 pub spec fn remainder(line: Line, bought: Int) -> Int {
   left = max(line.at_home + bought - line.needed, 0)
-  is_used_up = line.needed > 0 and (line.unit == :to_taste or left <= largest_trace(line.unit))
+  is_cooked = line.needed > 0 or line.is_to_taste
+  is_used_up = is_cooked and (line.unit == :to_taste or left <= largest_trace(line.unit))
   if is_used_up { 0 } else { left }
 }
 
@@ -95,17 +105,18 @@ pub fn Line.left_after_buying(self, bought: Int) -> Int {
   }
 
   left = @at_home + bought - @needed
-  if left <= 0 or (@needed > 0 and is_trace(left, @unit)) { 0 } else { left }
-}
-
-// Whether an amount will do for "to taste". It has to be more than a trace, or else "a little".
-pub spec fn is_enough_to_taste(grains: Int, unit: Unit) -> Bool {
-  grains > if unit == :to_taste { 0 } else { largest_trace(unit) }
+  if left <= 0 or (@is_used() and is_trace(left, @unit)) { 0 } else { left }
 }
 
 // Whether the pantry and the list leave some on this line, after the week's measured amounts.
 pub spec fn leaves_some(line: Line) -> Bool {
   is_enough_to_taste(line.at_home + contents(line.picks) + line.loose - line.needed, line.unit)
+}
+
+fn Line.has_some_to_spare(self) -> Bool {
+  claim result == leaves_some(self)
+
+  @at_home + @to_buy() - @needed >= least_to_taste(@unit)
 }
 
 data Sources { week: List<Entry>, pantry: List<Entry>, cart: List<Entry>, staples: List<Text> }
@@ -130,6 +141,15 @@ pub fn all_lines(kitchen: Kitchen, catalog: Catalog) -> List<Line> {
       or any line in result { line.key.item == key.item and leaves_some(line) }
   }
 
+  // Nothing is bought for "to taste" if some is left in another unit.
+  claim every line in result {
+    every other in result {
+      if other.key.item == line.key.item and other.reserved == 0 and leaves_some(other) {
+        line.reserved == 0
+      }
+    }
+  }
+
   // Nothing in the pantry or the cart goes without a line, so a new week can't overlook it.
   claim every key: LineKey {
     is_absent = needed(kitchen, catalog, key) == 0
@@ -141,6 +161,7 @@ pub fn all_lines(kitchen: Kitchen, catalog: Catalog) -> List<Line> {
   // Each line counts all the amounts that have its key, and no others.
   claim every line in result {
     line.needed == needed(kitchen, catalog, line.key)
+      and line.is_to_taste == wanted_to_taste(kitchen, catalog, line.key)
       and line.at_home == stocked(kitchen.pantry, catalog, line.key)
       and line.in_cart == stocked(kitchen.cart, catalog, line.key)
   }
@@ -168,7 +189,32 @@ pub fn all_lines(kitchen: Kitchen, catalog: Catalog) -> List<Line> {
     staples: staple_items(kitchen, catalog),
   }
 
-  merge(sources.week + sources.pantry + sources.cart, sources, catalog)
+  measured = merge(sources.week + sources.pantry + sources.cart, sources, catalog)
+  measured.map(line => with_some_to_taste(line, measured, catalog))
+}
+
+// Buys more for "to taste", unless one of the ingredient's lines has some to spare.
+fn with_some_to_taste(line: Line, measured: [Line], catalog: Catalog) -> Line {
+  proved require line.reserved == 0 and buys_well(line, catalog.product(line.name))
+
+  spec is_met = any other in measured { other.key.item == line.key.item and leaves_some(other) }
+  claim if line.is_staple or not line.is_to_taste or is_met {
+    result == line
+  } else {
+    result.reserved > 0 and leaves_some(result)
+  }
+
+  claim result
+    == Line { ..line, reserved: result.reserved, picks: result.picks, loose: result.loose }
+  claim buys_well(result, catalog.product(line.name))
+
+  if line.is_staple or not line.is_to_taste { return line }
+  if measured.any(it => it.key.item == line.key.item and it.has_some_to_spare()) { return line }
+
+  reserved = least_to_taste(line.unit)
+  offers = offers_for(catalog.product(line.name), line.key)
+  (picks, loose) = cover(line.needed + reserved - line.at_home, offers, line.unit)
+  Line { ..line, reserved, picks, loose }
 }
 
 pub fn staple_items(kitchen: Kitchen, catalog: Catalog) -> List<Text> {
@@ -177,6 +223,7 @@ pub fn staple_items(kitchen: Kitchen, catalog: Catalog) -> List<Text> {
 
 spec fn is_drawn_from(line: Line, sources: Sources) -> Bool {
   line.needed == total(sources.week, line.key)
+    and line.is_to_taste == any_to_taste(sources.week, line.key)
     and line.at_home == total(sources.pantry, line.key)
     and line.in_cart == total(sources.cart, line.key)
     and line.is_staple == sources.staples.has(line.key.item)
@@ -185,7 +232,7 @@ spec fn is_drawn_from(line: Line, sources: Sources) -> Bool {
 // The line has only the product's real packages, at their real sizes and prices. If any package
 // fits it, then it has a price, and that's no more than buying just that size would cost.
 pub spec fn buys_well(line: Line, product: Product) -> Bool {
-  short = max(line.needed - line.at_home, 0)
+  short = max(line.needed + line.reserved - line.at_home, 0)
   are_real = every pick in line.picks { is_sold(pick.offer, product, line.key) }
   is_cheap = every package in product.packages {
     size = product.convert(package.size, rounding: :up)
@@ -206,7 +253,7 @@ fn merge(entries: [Entry], sources: Sources, catalog: Catalog) -> List<Line> {
     any line in result { line.key == entry.key }
   }
 
-  claim every line in result { is_drawn_from(line, sources) }
+  claim every line in result { is_drawn_from(line, sources) and line.reserved == 0 }
   claim every line in result {
     if catalog.item(line.name) returns item { item == line.key.item }
   }
@@ -229,14 +276,14 @@ fn merge(entries: [Entry], sources: Sources, catalog: Catalog) -> List<Line> {
 
 fn line_for(first: Entry, product: Product, sources: Sources) -> Line {
   claim result.key == first.key and result.name == first.name and result.unit == first.unit
-  claim is_drawn_from(result, sources)
+  claim is_drawn_from(result, sources) and result.reserved == 0
   claim buys_well(result, product)
 
   key = first.key
   (wanted, at_home) = (add_up(sources.week, key), add_up(sources.pantry, key))
   is_staple = sources.staples.has(key.item)
   short = if is_staple { 0 } else { wanted - at_home }
-  offers = offers_for(product, key)
+  (picks, loose) = cover(short, offers_for(product, key), first.unit)
 
   Line {
     key,
@@ -246,12 +293,29 @@ fn line_for(first: Entry, product: Product, sources: Sources) -> Line {
     unit: first.unit,
     reasons: sources.week.filter(entry => entry.key == key).filter_map(entry => entry.reason),
     is_staple,
+    is_to_taste: any_to_taste(sources.week, key),
     needed: wanted,
+    reserved: 0,
     at_home,
     in_cart: add_up(sources.cart, key),
-    picks: choose_packages(offers, short),
-    loose: if offers.is_empty() and short > 0 { round_up(short, first.unit) } else { 0 },
+    picks,
+    loose,
   }
+}
+
+// Returns the packages to buy, or else an amount with no package.
+fn cover(short: Int, offers: [Offer], like: Unit) -> (List<Pick>, Int) {
+  loose = if offers.is_empty() and short > 0 { round_up(short, like) } else { 0 }
+  (choose_packages(offers, short), loose)
+}
+
+// The lines that the week uses, with nothing to buy. "To taste" goes with any measured amount.
+pub fn already_at_home(lines: [Line]) -> List<Line> {
+  lines.filter(line => {
+    is_measured =
+      line.is_to_taste and lines.any(it => it.key.item == line.key.item and it.needed > 0)
+    line.to_buy() == 0 and (line.needed > 0 or (line.is_to_taste and not is_measured))
+  })
 }
 
 pub fn add_up(entries: [Entry], key: LineKey) -> Int {

@@ -3,7 +3,8 @@ import ./catalog { Catalog, LineKey }
 import ./kitchen { Day, Dinner, Kitchen, Recipe, Stock }
 import ./units { Unit, scale }
 
-// These define the figures that the claims speak of, straight from what's saved.
+// These define the figures that the claims speak of, straight from what's saved. "To taste" isn't
+// an amount, so it adds nothing to a need.
 pub spec fn contribution(
   recipes: Map<Int, Recipe>,
   catalog: Catalog,
@@ -13,7 +14,7 @@ pub spec fn contribution(
   recipe = recipes.get(dinner.recipe_id) else return 0
   recipe.ingredients.sum(ingredient => {
     measured = catalog.measure(ingredient.name, ingredient.amount)
-    if measured.key == key {
+    if measured.key == key and ingredient.amount.unit != :to_taste {
       scale(measured.amount.grains, recipe.serves, dinner.eaters)
     } else {
       0
@@ -51,8 +52,14 @@ pub spec fn wanted_to_taste(kitchen: Kitchen, catalog: Catalog, key: LineKey) ->
 }
 
 // An amount that counts toward one line of the list.
-pub data Entry { key: LineKey, name: Text, unit: Unit, grains: Int, reason: Reason? = none }
-  where unit.measure == key.measure and grains >= 1
+pub data Entry {
+  key: LineKey,
+  name: Text,
+  unit: Unit,
+  grains: Int,
+  is_to_taste: Bool = false,
+  reason: Reason? = none,
+} where unit.measure == key.measure and grains >= 0
 
 // Which dinner asked for an entry, and for how much in the recipe's own unit.
 pub data Reason { day: Day, title: Text, grains: Int, unit: Unit }
@@ -61,8 +68,16 @@ pub spec fn total(entries: [Entry], key: LineKey) -> Int {
   entries.sum(entry => if entry.key == key { entry.grains } else { 0 })
 }
 
+pub fn any_to_taste(entries: [Entry], key: LineKey) -> Bool {
+  entries.any(entry => entry.is_to_taste and entry.key == key)
+}
+
 pub fn week_entries(kitchen: Kitchen, catalog: Catalog) -> List<Entry> {
   claim every key: LineKey { total(result, key) == needed(kitchen, catalog, key) }
+  claim every key: LineKey {
+    any_to_taste(result, key) == wanted_to_taste(kitchen, catalog, key)
+  }
+
   claim every entry in result {
     if catalog.item(entry.name) returns item { item == entry.key.item }
   }
@@ -75,6 +90,10 @@ pub fn week_entries(kitchen: Kitchen, catalog: Catalog) -> List<Entry> {
 pub fn dinner_entries(kitchen: Kitchen, catalog: Catalog, dinner: Dinner) -> List<Entry> {
   claim every key: LineKey {
     total(result, key) == contribution(kitchen.recipes, catalog, dinner, key)
+  }
+
+  claim every key: LineKey {
+    any_to_taste(result, key) == has_to_taste(kitchen.recipes, catalog, dinner, key)
   }
 
   claim every entry in result {
@@ -92,12 +111,17 @@ pub fn dinner_entries(kitchen: Kitchen, catalog: Catalog, dinner: Dinner) -> Lis
       unit: ingredient.amount.unit,
     }
 
-    grains = scale(measured.amount.grains, recipe.serves, dinner.eaters)
+    is_to_taste = ingredient.amount.unit == :to_taste
     entries.push(Entry {
       key: measured.key,
       name: measured.name,
       unit: measured.amount.unit,
-      grains,
+      grains: if is_to_taste {
+        0
+      } else {
+        scale(measured.amount.grains, recipe.serves, dinner.eaters)
+      },
+      is_to_taste,
       reason,
     })
   }

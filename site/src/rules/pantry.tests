@@ -107,3 +107,13 @@ test "the last tortilla of a pack reaches next week's pantry" {
   _ = plan(edit kitchen, ["1 tortilla"])
   expect lines_of(kitchen)[0].to_buy() == 0
 }
+
+test "a little that was bought and never used meets next week's to taste" {
+  var kitchen = small_kitchen()
+  dinner = plan(edit kitchen, ["paprika, to taste"])
+  tick(edit kitchen, lines_of(kitchen)[0], true)
+  kitchen.remove_dinner(dinner)
+  finish_week(edit kitchen, false)
+  _ = plan(edit kitchen, ["paprika, to taste"])
+  expect lines_of(kitchen).map(line => line.to_buy()) == [0]
+}

@@ -99,7 +99,7 @@ pub fn Product.convert(self, amount: Amount, rounding: Rounding = :down) -> Amou
     result.grains == amount.grains
   }
 
-  // "To taste" is the least that there can be of a package, so that there's some in the house.
+  // "To taste" goes with the packages, as the least that there can be of one.
   if amount.unit == :to_taste and @packages.first() is some(package) {
     return Amount { grains: 1, unit: @by_equivalents(package.size, :up).unit }
   }

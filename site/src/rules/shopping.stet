@@ -115,7 +115,9 @@ pub proof fn totals_count_everything_once(kitchen: Kitchen, lines: [Line]) {
 
   // When the page says "That's everything!", the pantry and the cart cover every dinner.
   claim if totals.ticked == totals.items {
-    every line in lines { line.is_staple or line.at_home + line.in_cart >= line.needed }
+    every line in lines {
+      line.is_staple or line.at_home + line.in_cart >= line.needed + line.reserved
+    }
   }
 
   spec listed = lines.filter(is_listed)

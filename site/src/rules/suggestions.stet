@@ -1,8 +1,9 @@
 // How well each saved recipe fits what the week will leave over.
+import ./amount_text { is_enough_to_taste, least_to_taste }
 import ./catalog { Catalog, LineKey }
 import ./kitchen { Dinner, Kitchen }
 import ./lines { Line, add_up, all_bought, all_lines, remainder, staple_items }
-import ./needs { contribution, dinner_entries, total }
+import ./needs { Entry, any_to_taste, contribution, dinner_entries, has_to_taste, total }
 
 // A recipe's ingredients, by whether enough of each is left over to feed the household.
 // Staples are in neither list, since salt and water would make any recipe look thrifty.
@@ -62,7 +63,7 @@ fn idea_for(kitchen: Kitchen, catalog: Catalog, lines: [Line], recipe_id: Int) -
 }
 
 spec fn is_left(lines: [Line], key: LineKey, wanted: Int) -> Bool {
-  any line in lines {
+  wanted == 0 or any line in lines {
     line.key == key and remainder(line, all_bought(line)) >= wanted
   }
 }
@@ -73,7 +74,20 @@ fn fit_of(kitchen: Kitchen, catalog: Catalog, lines: [Line], recipe_id: Int) -> 
   claim if result.missing.is_empty() {
     every key: LineKey {
       wanted = contribution(kitchen.recipes, catalog, meal, key)
-      wanted == 0 or staple_items(kitchen, catalog).has(key.item) or is_left(lines, key, wanted)
+      staple_items(kitchen, catalog).has(key.item) or is_left(lines, key, wanted)
+    }
+  }
+
+  // After its measured amounts, some is still left for whatever it has "to taste".
+  claim if result.missing.is_empty() {
+    every key: LineKey {
+      not has_to_taste(kitchen.recipes, catalog, meal, key)
+        or staple_items(kitchen, catalog).has(key.item)
+        or any line in lines {
+          wanted = contribution(kitchen.recipes, catalog, meal, line.key)
+          line.key.item == key.item
+            and is_enough_to_taste(remainder(line, all_bought(line)) - wanted, line.unit)
+        }
     }
   }
 
@@ -83,18 +97,15 @@ fn fit_of(kitchen: Kitchen, catalog: Catalog, lines: [Line], recipe_id: Int) -> 
 
   var fit = Fit {}, seen = Set<LineKey>()
   for at, entry in entries {
-    invariant every key: LineKey {
-      total(entries[..at], key) == 0 or staples.has(key.item) or seen.has(key)
-    }
+    invariant every done in entries[..at] { staples.has(done.key.item) or seen.has(done.key) }
 
     invariant if fit.missing.is_empty() {
-      every key in seen { is_left(lines, key, total(entries, key)) }
+      every key in seen { is_on_hand(lines, entries, key) }
     }
 
     if staples.has(entry.key.item) or seen.has(entry.key) { continue }
     seen.add(entry.key)
-    left = lines.first_where(line => line.key == entry.key)?.left_over() else 0
-    if left >= add_up(entries, entry.key) {
+    if is_on_hand(lines, entries, entry.key) {
       fit.on_hand.push(entry.name)
     } else {
       fit.missing.push(entry.name)
@@ -102,4 +113,18 @@ fn fit_of(kitchen: Kitchen, catalog: Catalog, lines: [Line], recipe_id: Int) -> 
   }
 
   fit
+}
+
+// Whether the leftovers cover what a recipe's entries ask for on one line.
+fn is_on_hand(lines: [Line], entries: [Entry], key: LineKey) -> Bool {
+  left = lines.first_where(line => line.key == key)?.left_over() else 0
+  if left < add_up(entries, key) { return false }
+
+  // A recipe can't use up what the week's own dinners have "to taste" either.
+  is_to_taste =
+    any_to_taste(entries, key) or lines.any(line => line.key.item == key.item and line.is_to_taste)
+  not is_to_taste or lines.any(line => {
+    line.key.item == key.item
+      and line.left_over() - add_up(entries, line.key) >= least_to_taste(line.unit)
+  })
 }

@@ -49,10 +49,11 @@ pub view LineRow(line: Line) {
 }
 
 // Whether the same ingredient is sold, stocked or needed in a measure that this line can't join.
+// Any unit will do for "a little".
 fn is_kept_apart(line: Line) -> Bool {
-  if line.loose == 0 { return false }
+  if line.loose == 0 or line.unit == :to_taste { return false }
   is_sold = not state.catalog.product(line.name).packages.is_empty()
-  is_sold or state.lines.count(other => other.key.item == line.key.item) > 1
+  is_sold or state.lines.count(it => it.key.item == line.key.item and it.unit != :to_taste) > 1
 }
 
 pub view ExtraRow(id: Int, extra: Extra) {

@@ -1,6 +1,7 @@
 import icons { Icon }
 import widgets/toasts
 import ../rules/line_text { list_as_text }
+import ../rules/lines { already_at_home }
 import ../rules/money { dollars, price_hint, read_price }
 import ../rules/product { Aisle }
 import ../rules/shopping { guess_extra }
@@ -129,7 +130,7 @@ view ExtraForm() {
 }
 
 view AlreadyAtHome() {
-  live covered = state.lines.filter(line => line.needed > 0 and line.to_buy() == 0)
+  live covered = already_at_home(state.lines)
 
   if not @covered.is_empty() {
     <div class="paper panel stack">

@@ -1,5 +1,6 @@
 import test_tabs { css }
 import ../page_helpers { open, total, two_dinners }
+import ../rules/helpers { plan, small_kitchen, stock }
 
 with test_tabs
 
@@ -96,4 +97,39 @@ test "the copy says what's already in the cart" {
   tab.click("onions, 1 × 3 lb bag + 1 loose")
   tab.click("Copy")
   expect tab.copied() == "Dairy & eggs\n- cheddar: 2 × 1 lb block (already got 1 lb)"
+}
+
+test "every screen counts on a jar at home for what's to taste" {
+  var kitchen = small_kitchen()
+  _ = plan(edit kitchen, ["paprika, to taste"])
+  kitchen.pantry = [stock("2 oz paprika")]
+  tab = open("list", kitchen)
+  expect tab.count(css(".item")) == 0 and tab.texts(css(".at-home li")) == ["paprika"]
+  tab.click("Pantry")
+  expect tab.texts(css(".stock small")) == ["This week needs a little"]
+  tab.click("Leftovers")
+  expect tab.texts(css(".leftover .grow > *")) == ["paprika", "2 oz left", "of 2 oz"]
+}
+
+test "a little is listed once the jar is used up, and isn't left over" {
+  var kitchen = small_kitchen()
+  _ = plan(edit kitchen, ["2 tsp paprika", "paprika, to taste"])
+  kitchen.pantry = [stock("2 tsp paprika")]
+  tab = open("list", kitchen)
+  expect tab.texts(css(".item label .grow > *, .price")) == ["paprika", "a little", "no price"]
+  tab.click("Why paprika, a little?")
+  expect tab.texts(css(".why p"))
+    == ["a little for Pie (Mon)", "Need a little, have none, none left over"]
+  tab.click("paprika, a little")
+  expect tab.is_visible("That's everything!")
+  tab.click("Leftovers")
+  expect tab.is_visible("Nothing will be left over.")
+}
+
+test "what the list leaves for to taste isn't said to be at home" {
+  var kitchen = small_kitchen()
+  _ = plan(edit kitchen, ["1 1/2 leeks", "leeks, for garnish"])
+  tab = open("list", kitchen)
+  expect tab.texts(css(".item label .grow > *")) == ["leeks", "2"]
+  expect tab.count(css(".at-home li")) == 0
 }

@@ -3,7 +3,7 @@ import text_search
 import widgets/combobox
 import widgets/toasts
 import ../rules/amount_reading { explain, read_amount }
-import ../rules/line_text { amount_on }
+import ../rules/line_text { amount_on, need_text }
 import ../rules/kitchen { Stock }
 import ../rules/lines { Line }
 import ../rules/names { name_key }
@@ -127,10 +127,13 @@ view StockRow(line: Line) {
 }
 
 fn usage_text(line: Line) -> Text {
-  if line.needed > 0 { return "This week needs {amount_on(line, line.needed)}" }
-  other = state.lines.first_where(it => it.key.item == line.key.item and it.needed > 0)
-    else return "Not used this week"
-  "Can't convert this to the {amount_on(other, other.needed)} needed"
+  if line.is_used() { return "This week needs {need_text(line)}" }
+  others = state.lines.filter(it => it.key.item == line.key.item and it.is_used())
+  if others.first_where(it => it.needed > 0) is some(other) {
+    return "Can't convert this to the {need_text(other)} needed"
+  }
+
+  if others.is_empty() { "Not used this week" } else { "This week needs a little" }
 }
 
 fn as_option(name: Str) -> combobox.Option { combobox.Option { value: name, label: name } }
