@@ -48,3 +48,23 @@ test "nothing panics under random use" {
   tab = open(each("week", "list", "pantry", "recipes"), two_dinners())
   tab.run_random_steps(50)
 }
+
+test "emptying the sample asks before it takes my lentils too" {
+  tab = open_tab("/?screen=pantry")
+  tab.type("Ingredient", "lentils")
+  tab.type("Amount", "2 lb")
+  tab.press("enter")
+  pantry = open_tab("/?screen=pantry")
+  tab.click("Week")
+
+  tab.click("Empty them")
+  expect tab.has_text(css("dialog"), "Your own changes to them will go as well.")
+  tab.click("Cancel")
+  expect tab.count(css(".dinner")) == 5 and pantry.count(css(".stock")) == 10
+
+  tab.click("Empty them")
+  tab.click("Empty both")
+  expect tab.count(css(".dinner")) == 0 and pantry.count(css(".stock")) == 0
+  tab.click("Undo last change")
+  expect tab.count(css(".dinner")) == 5 and pantry.count(css(".stock")) == 10
+}
