@@ -1,5 +1,8 @@
 import test_tabs { css, open_tab }
 import ./page_helpers { open, storage_key, total, two_dinners }
+import ./rules/helpers { stock }
+import ./rules/kitchen { Extra, Kitchen }
+import ./sample/sample { sample_kitchen }
 
 with test_tabs
 
@@ -67,4 +70,56 @@ test "emptying the sample asks before it takes my lentils too" {
   expect tab.count(css(".dinner")) == 0 and pantry.count(css(".stock")) == 0
   tab.click("Undo last change")
   expect tab.count(css(".dinner")) == 5 and pantry.count(css(".stock")) == 10
+}
+
+table Tweak     | changes_them: Bool {
+  add_dinner    | true
+  remove_dinner | true
+  swap_dinner   | true
+  move_dinner   | true
+  set_eaters    | true
+  delete_recipe | true
+  add_stock     | true
+  remove_stock  | true
+  correct_stock | true
+  replan_dinner | false
+  retype_stock  | false
+  add_extra     | false
+  set_household | false
+  edit_store    | false
+}
+
+fn tweaked_sample(tweak: Tweak) -> Kitchen {
+  var kitchen = sample_kitchen()
+  tuesday = copy kitchen.dinners[1]
+  match tweak {
+    :add_dinner => kitchen.add_dinner(tuesday.recipe_id, :tuesday)
+    :remove_dinner => kitchen.remove_dinner(tuesday.id)
+    :swap_dinner | :replan_dinner => {
+      kitchen.remove_dinner(tuesday.id)
+      kitchen.add_dinner(tuesday.recipe_id + Int(tweak == :swap_dinner), :tuesday)
+    }
+    :move_dinner => kitchen.move_dinner(tuesday.id, :wednesday, kitchen.dinners[2].id)
+    :set_eaters => kitchen.set_eaters(tuesday.id, 5)
+    :delete_recipe => kitchen.delete_recipe(tuesday.recipe_id)
+    :add_stock => kitchen.pantry.push(stock("1 onion"))
+    :remove_stock => _ = kitchen.pantry.pop()
+    :correct_stock => kitchen.pantry[0] = stock("6 cups rice")
+    :retype_stock => kitchen.pantry = kitchen.pantry[1..] + [stock("5 cups Rice")]
+    :add_extra => kitchen.add_extra(Extra { text: "soap", aisle: :household })
+    :set_household => kitchen.household = 2
+    :edit_store => kitchen.products.clear()
+  }
+
+  kitchen
+}
+
+test "emptying the sample asks just when the dinners or the pantry differ from it" {
+  tweak = Tweak.all[each(0..Tweak.all.size)]
+  kitchen = tweaked_sample(tweak)
+  tab = open("week", kitchen)
+  tab.click("Empty them")
+  kept = if tweak.changes_them { kitchen.dinners.size } else { 0 }
+  expect (tweak, tab.count(css(".dinner"))) == (tweak, kept)
+  expect tab.is_visible("Empty both") == tweak.changes_them
 }
