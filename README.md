@@ -25,12 +25,11 @@ Each of these can lead to a wrong list or lost work, and the spec doesn't settle
 4. **Is safer saving worth moving everyone's data?** A browser that's killed can lose its last minute
    of changes. Stet's `:unsent` area would keep them, but it doesn't see what's saved now. And a
    kitchen that can't be read is set aside at the next change, with no button to get it back.
-5. **Should "Empty them" spare what you've added to the sample week and pantry?** It clears that too,
-   and only Undo brings it back.
 
 ## Using it
 
-A first visit has a sample week and pantry, which one button empties.
+A first visit has a sample week and pantry, which one button empties. Once the dinners or the pantry
+differ from the sample's, it asks first, since your own changes to them go as well.
 
 - **Week:** add dinners, and set how many will eat. Each recipe shows what it would add to the bill.
   Click a dinner's name for its scaled recipe.

@@ -123,3 +123,15 @@ test "emptying the sample asks just when the dinners or the pantry differ from i
   expect (tweak, tab.count(css(".dinner"))) == (tweak, kept)
   expect tab.is_visible("Empty both") == tweak.changes_them
 }
+
+test "Undo brings back what another tab changed while the question was open" {
+  first = open("week", tweaked_sample(:add_stock))
+  second = open_tab("/")
+  first.click("Empty them")
+  second.click("One more for Beef tacos on Monday")
+  second.click("Keep them")
+  first.click("Empty both")
+  expect second.count(css(".dinner")) == 0
+  first.click("Undo last change")
+  expect second.value("People for Beef tacos on Monday") == "7"
+}

@@ -2,6 +2,8 @@
 import ../rules/catalog { Catalog }
 import ../rules/ingredient { read_ingredient }
 import ../rules/kitchen { Day, Kitchen, Recipe, Stock }
+import ../rules/lines { add_up }
+import ../rules/needs { stock_entries }
 import ../rules/product { Aisle, Product }
 import ../rules/product_draft { PackageDraft, ProductDraft, parts_of }
 import ../rules/recipe_draft { RecipeDraft }
@@ -19,6 +21,18 @@ const pantry = [
 
 pub fn sample_kitchen() -> Kitchen {
   read_sample() catch _ { panic("the tests read the sample") }
+}
+
+// Whether the dinners and the pantry are still the sample's, however they came to be entered.
+pub fn has_sample_week(kitchen: Kitchen, catalog: Catalog) -> Bool {
+  sample = sample_kitchen()
+  (ours, theirs) = (stock_entries(kitchen.pantry, catalog), stock_entries(sample.pantry, catalog))
+  menu(kitchen) == menu(sample)
+    and (ours + theirs).all(entry => add_up(ours, entry.key) == add_up(theirs, entry.key))
+}
+
+fn menu(kitchen: Kitchen) -> List<(Int, Int, Int)> {
+  kitchen.dinners.map(dinner => (Int(dinner.day), dinner.recipe_id, Int(dinner.eaters))).sorted()
 }
 
 fn read_sample() -> Kitchen {

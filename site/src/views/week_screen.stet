@@ -1,6 +1,8 @@
 import icons { Icon }
 import extra/sortable
+import widgets/dialog
 import ../rules/kitchen { Day, Dinner }
+import ../sample/sample { has_sample_week }
 import ../state
 import ./cooking_card { CookingCard }
 import ./ideas { RecipePicker, Suggestions }
@@ -35,7 +37,19 @@ pub view WeekScreen() {
 }
 
 view SampleNote() {
-  fn start_fresh() {
+  action start_fresh() {
+    skip if running
+
+    if not has_sample_week(state.kitchen, state.catalog) {
+      is_sure = await dialog.confirm(
+        "Empty the week and the pantry?",
+        detail: "Your own changes to them will go as well.",
+        accept: "Empty both",
+        is_destructive: true,
+      )
+      if not is_sure { return }
+    }
+
     state.change(
       it => {
         it.clear_dinners()
