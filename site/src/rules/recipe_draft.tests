@@ -402,3 +402,18 @@ test "a bag that the recipe empties leaves nothing to dust with" {
   kitchen.pantry = [stock("1 cup sugar")]
   expect bought(kitchen) == ["sugar: 1 × 4 lb bag, $3.79"]
 }
+
+test "minced beef isn't sliced beef" {
+  expect bought(planned([
+    "1 lb minced beef",
+    "8 oz sliced beef",
+    "2 shallots, minced",
+    "2 tsp minced garlic",
+  ]))
+    == [
+      "minced beef: 1 lb, no price",
+      "beef: 8 oz, no price",
+      "shallots: 2, no price",
+      "garlic: 1 head, $0.69",
+    ]
+}
