@@ -1,3 +1,4 @@
+import sim { one_of }
 import ./amount_reading { read_amount }
 import ./amount_text { exact_text }
 import ./ingredient { read_ingredient }
@@ -42,3 +43,27 @@ test "something that isn't in the store merges within a measure" {
 
 expect measured("1 cup diced tomatoes").key != measured("1 cup tomatoes").key
 expect measured("onion, to taste").key == measured("1 onion").key
+
+test "minced before a name is its own food, unless the store lists only the plain one" (
+  lists_plain: Bool,
+  lists_minced: Bool,
+) {
+  food = one_of(["beef", "lamb shoulder"])
+  var products = List<Product>()
+  if lists_plain { products.push(Product { name: food }) }
+  if lists_minced { products.push(Product { name: "minced {food}" }) }
+  catalog = Catalog(products)
+
+  others = ["", "finely ", "fresh ", "sliced ", "boneless, ", "fresh, chopped "]
+  minced = one_of(["", "minced ", "Minced "])
+  ending = one_of(["", ", minced", " (minced)", " minced", " minced finely"])
+  name = "{one_of(others)}{minced}{one_of(others)}{food}{ending}"
+  is_minced = not minced.is_empty() and (lists_minced or not lists_plain)
+
+  ingredient = read_ingredient("1 lb {name}", catalog)
+  product = catalog.product(ingredient.name)
+  expect (name, product.name.lower_ascii())
+    == (name, "{if is_minced { "minced " } else { "" }}{food}")
+  expect (catalog.find(ingredient.name) is not none)
+    == if is_minced { lists_minced } else { lists_plain }
+}
