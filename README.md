@@ -17,12 +17,9 @@ Each of these can lead to a wrong list or lost work, and the spec doesn't settle
 
 1. **Should an unread number in words get "Check the amount" too?** "Eggs, fifteen" buys six, with no
    warning. Flagging every such word would also flag "cut in half".
-2. **Should the list keep words such as "minced" for something that the store doesn't list?** They're
-   dropped, so that chopped and sliced leeks merge. But "minced beef" and "sliced beef" then merge as
-   "beef", until one is added to the store.
-3. **Should the sample store sell juice apart from the fruit?** Lemon juice is another name for
+2. **Should the sample store sell juice apart from the fruit?** Lemon juice is another name for
    lemons, so a bottle at home counts toward "Zest of 2 lemons". The same goes for limes.
-4. **Is safer saving worth moving everyone's data?** A browser that's killed can lose its last minute
+3. **Is safer saving worth moving everyone's data?** A browser that's killed can lose its last minute
    of changes. Stet's `:unsent` area would keep them, but it doesn't see what's saved now. And a
    kitchen that can't be read is set aside at the next change, with no button to get it back.
 
@@ -81,6 +78,10 @@ of these forms. Capitals make no difference, except that T is a tablespoon and t
   Otherwise it's a range, as in "14-15 oz can" or "4-6 oz cheddar".
 - A can of a stated size is never met with what the store sells fresh or frozen. "1 (28 oz) can
   tomatoes" is listed as "canned tomatoes".
+- Words such as "chopped" and "sliced" are dropped from a name, unless they're in the store's name
+  for it. "Minced" stays before a name that the store doesn't list, as in "minced beef" or "lean,
+  minced beef", and is dropped after one, as in "shallots, minced". So if the store lists "beef",
+  minced beef counts as that until it's added too.
 - An amount after a plus is added only if it's in the same kind of unit, and names no other
   ingredient. "Plus more" adds nothing.
 - The words before a colon are a label if both an amount and a name follow, unless the store lists

@@ -1,5 +1,5 @@
 // Finds the product that a name means, and decides which line of the list an amount belongs on.
-import ./names { cleaning_twice_changes_nothing, name_key, without_preparation }
+import ./names { as_bought, cleaning_twice_changes_nothing, name_key, without_preparation }
 import ./product { Product, Rounding }
 import ./units { Amount, Measure }
 
@@ -43,12 +43,13 @@ fn Catalog.with_key(self, key: Str) -> Frozen<Product>? {
 // The whole name is tried first, since "diced tomatoes" may be a product of its own.
 pub fn Catalog.find(self, name: Str) -> Frozen<Product>? {
   if @with_key(name_key(name)) is some(product) { return product }
+  if @with_key(name_key(as_bought(name))) is some(product) { return product }
   @with_key(name_key(without_preparation(name)))
 }
 
 // Something that the store doesn't list still goes on the list, with no packages or conversions.
 pub fn Catalog.product(self, name: Str) -> Frozen<Product> {
-  @find(name) else Frozen.of(Product { name: without_preparation(name) })
+  @find(name) else Frozen.of(Product { name: as_bought(name) })
 }
 
 // The part of a line's key that all the names of one product share.
@@ -57,7 +58,7 @@ pub fn Catalog.item(self, name: Str) -> Text { name_key(@product(name).name) }
 pub fn Catalog.measure(self, name: Str, amount: Amount, rounding: Rounding = :down) -> Measured {
   claim result.key.item == @item(name) and result.key.measure == result.amount.unit.measure
   claim result.amount == @product(name).convert(amount, rounding)
-  claim @product(result.name) == @product(name)
+  claim if @product(result.name) returns found { found == @product(name) }
 
   proof own_name_finds_product(self, name)
   product = @product(name)

@@ -15,7 +15,7 @@ fn stem(word: Str) -> Text {
   singular.strip_suffix("e") else singular
 }
 
-// These don't change what's bought. Words such as "dried", "ground" and "crushed" do, so they stay.
+// These don't change which product it is. Words such as "dried" and "ground" do, so they stay.
 const preparations = [
   "large", "medium", "small", "ripe", "fresh", "freshly", "finely", "roughly", "thinly",
   "chopped", "diced", "minced", "sliced", "grated", "shredded", "peeled", "melted", "softened",
@@ -30,9 +30,40 @@ pub fn without_preparation(name: Str) -> Text {
   if kept.is_empty() { name } else { kept.join(" ") }
 }
 
+// The same, but "minced" stays before a name, since minced beef is bought that way.
+pub fn as_bought(name: Str) -> Text {
+  words = name.words().list()
+  last = words.find_last_where(word => not is_preparation(word)) else return name
+  words[..last + 1].filter(word => is_bought_so(word)).join(" ")
+}
+
+fn is_bought_so(word: Str) -> Bool { not is_preparation(word) or word.lower_ascii() == "minced" }
+
 // A name that has been cleaned can be saved, and is the same when it's cleaned again.
 pub proof fn cleaning_twice_changes_nothing(name: Str) {
-  claim without_preparation(without_preparation(name)) == without_preparation(name)
+  claim as_bought(as_bought(name)) == as_bought(name)
+  claim without_preparation(as_bought(name)) == without_preparation(name)
+
+  spec words = name.words().list()
+  if words.find_last_where(word => not is_preparation(word)) is some(last) {
+    spec kept = words[..last + 1].filter(word => is_bought_so(word))
+    prove as_bought(name).words().list() == kept
+    prove kept == words[..last].filter(word => is_bought_so(word)) + [words[last]]
+    prove kept.find_last_where(word => not is_preparation(word)) == kept.size - 1
+    prove kept.filter(word => is_bought_so(word)) == kept
+    prove words == words[..last + 1] + words[last + 1..]
+    prove words[last + 1..].filter(word => not is_preparation(word)).is_empty()
+    the_food_stays(words[..last + 1])
+    prove kept.filter(word => not is_preparation(word))
+      == words.filter(word => not is_preparation(word))
+  }
+}
+
+proof fn the_food_stays(words: [Str]) {
+  claim words.filter(word => is_bought_so(word)).filter(word => not is_preparation(word))
+    == words.filter(word => not is_preparation(word))
+
+  if words.size > 0 { the_food_stays(words[..words.size - 1]) }
 }
 
 test "case, accents, spacing and plurals don't matter" {
