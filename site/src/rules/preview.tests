@@ -47,6 +47,9 @@ test "a number in a known form, or a percentage, gets no warning" {
     "1 large onion (about 8 oz)",
     "4 salmon fillets (6 oz each)",
     "Juice of 1 lemon (2 tbsp)",
+    "2 cans black beans (about 3 cups)",
+    "2 cans black beans (1 1/2 cups)",
+    "2 cartons chicken broth (4 cups)",
   ]
   expect lines.filter(line => readings([line]).map(is_flagged) != [false]) == []
 }

@@ -417,3 +417,10 @@ test "minced beef isn't sliced beef" {
       "garlic: 1 head, $0.69",
     ]
 }
+
+test "two cans that come to about three cups are two cans" {
+  line = each("2 cans black beans (about 3 cups)", "2 cans black beans (1 1/2 cups)")
+  expect bought(planned([line])) == ["black beans: 2 × 15 oz can, $2.18"]
+  expect bought(planned(["2 cartons chicken broth (4 cups)"]))
+    == ["chicken broth: 2 × 1 quart carton, $4.98"]
+}
