@@ -424,3 +424,31 @@ test "two cans that come to about three cups are two cans" {
   expect bought(planned(["2 cartons chicken broth (4 cups)"]))
     == ["chicken broth: 2 × 1 quart carton, $4.98"]
 }
+
+// A can of black beans is 24 tbsp in the sample store. Eighths of it are exact as floats.
+test "cups or spoons after the name restate the cans if they're near, and else are each can's" (
+  count: Count,
+  percent: u8,
+  home: Household,
+) {
+  tbsp = 3 * max(8 * count * Int(percent) / 100, 1)
+  volume = one_of(["{tbsp} tbsp", "about {3 * tbsp} tsp", "{tbsp}/16 cups", "{tbsp} T drained"])
+  is_near = 100 * (tbsp - 24 * count).abs() <= 34 * 24 * count
+  (as_each, as_total) = (F64(count * tbsp) / 24.0, F64(tbsp) / 24.0)
+  plain = if is_near { F64(count) } else { as_each }
+
+  (line, cans) = one_of([
+    ("{count} cans black beans ({volume})", plain),
+    ("Filling: {count} large tins of black beans, rinsed [{volume}]", plain),
+    ("{count} cans (low salt) black beans ({volume})", plain),
+    ("black beans, {count} cans ({volume})", plain),
+    ("black beans ({volume}): {count} cans", plain),
+    ("{count} cans ({volume}) black beans", as_each),
+    ("{count} ({volume}) cans black beans", as_each),
+    ("{count} cans black beans ({volume}{one_of([" each", ", each", " per can"])})", as_each),
+    ("{count} cans black beans ({volume}{one_of([" total", ", total"])})", as_total),
+    ("{count} cans black beans ({tbsp}/2 fl oz)", as_each),
+    ("{count} bags black beans ({volume})", as_each),
+  ])
+  expect_covered(line, cans, :can, "black beans", home)
+}
