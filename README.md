@@ -62,6 +62,7 @@ of these forms. Capitals make no difference, except that T is a tablespoon and t
 | The same with a hyphen | 2-15 oz cans, 2-15 oz can, 2-15 oz steaks | 30 oz |
 | A container's size, in brackets anywhere | 2 boxes (16 oz) spaghetti, 2 bags rice (16 oz each) | 32 oz |
 | The size of all the containers | 2 cans tomatoes (28 oz total) | 28 oz |
+| Their count restated | 2 cans black beans (about 3 cups) | 2 cans |
 | More after "plus" or "+" | "2 cups cheddar, plus 1 cup for topping" | 3 cups |
 | A label | "For the sauce: 2 cups milk" | 2 cups of milk |
 | A numbered line | "4. 8 oz cheddar", "4) 8 oz cheddar" | 8 oz |
@@ -76,6 +77,11 @@ of these forms. Capitals make no difference, except that T is a tablespoon and t
 - A hyphen joins a count of up to 12 to a size if the container is plural, or the size is at least
   double the count. It also joins a count of up to 6 to the ounces of fillets, steaks and the like.
   Otherwise it's a range, as in "14-15 oz can" or "4-6 oz cheddar".
+- Cups or spoons in brackets after the name, with no "each" or "total", restate the count if the
+  store's conversion puts them near it, by the rule for a restated amount below. **Otherwise they're
+  each container's size, with no warning,** even if they were meant as the total. So "2 cartons
+  chicken broth (4 cups)" is 8 cups. A conversion can name cans, jars and packs, and no other
+  container.
 - A can of a stated size is never met with what the store sells fresh or frozen. "1 (28 oz) can
   tomatoes" is listed as "canned tomatoes".
 - Words such as "chopped" and "sliced" are dropped from a name, unless they're in the store's name

@@ -126,14 +126,15 @@ fn is_addition(text: Str, first: Str, catalog: Catalog) -> Bool {
     return true
   }
 
-  more = read_addition(text) else return false
+  more = read_addition(text, catalog) else return false
   has_figures(text)
     or is_more_of(more, read_portion(first, catalog) else unmeasured(first), catalog)
 }
 
 // What can't be added is kept as a remark.
 fn add_to(edit portion: Portion, addition: Str, catalog: Catalog) {
-  if (read_addition(addition) catch :bad_number { none }) is some(more) {
+  if (read_addition(addition, catalog, portion.description) catch :bad_number { none })
+      is some(more) {
     // In "1 cup plus 2 tbsp flour", the name comes after both amounts.
     if main_ingredient(portion) is none and ingredient_in(more.description) is not none {
       portion.remarks.push(replace(edit portion.description, more.description))

@@ -3,11 +3,11 @@ import ./amount_reading { ReadError, read_leading_amount, read_unit }
 import ./catalog { Catalog }
 import ./names { is_preparation, name_key }
 import ./product { Product }
-import ./restatement { Restatement }
+import ./restatement { Restatement, agree }
 import ./units { Amount, Grains, one }
 import ./wording {
-  after_any, has_figures, is_container, is_plural, leading_container, name_in, names_cuts, skipping,
-  split_brackets,
+  after_any, has_figures, has_own_name, is_container, is_plural, leading_container, name_in,
+  names_cuts, places_of, skipping, split_brackets, with_adjectives_joined,
 }
 
 // No part of a line is thrown away. What doesn't go into the amount is kept in the description, the
@@ -28,15 +28,16 @@ pub data Portion {
 // Returns none if the text has no amount.
 pub fn read_portion(text: Str, catalog: Catalog) -> Portion? {
   // A product's own name may start like an amount, as "three bean salad" does.
-  if catalog.find(text.cut_in(name_endings).0) is not none { return amount_last(text) }
-  amount_first(text) else amount_last(text)
+  if catalog.find(text.cut_in(name_endings).0) is not none { return amount_last(text, catalog) }
+  amount_first(text, catalog) else amount_last(text, catalog)
 }
 
-// Reads what follows a plus, such as "an extra 2 tbsp, melted".
-pub fn read_addition(text: Str) -> Portion? {
+// Reads what follows a plus, such as "an extra 2 tbsp, melted". `earlier` is the description
+// before the plus, which may be the only one with a name.
+pub fn read_addition(text: Str, catalog: Catalog, earlier: Str = "") -> Portion? {
   plain =
     skipping(text, ["about ", "another ", "an extra ", "an additional ", "a further ", "extra "])
-  amount_first(with_commas_apart(plain))
+  amount_first(with_commas_apart(plain), catalog, earlier)
 }
 
 pub fn Portion.has_unused_number(self, product: Product) -> Bool {
@@ -65,10 +66,14 @@ pub fn Portion.add(edit self, more: Portion) -> Bool {
 const opening_brackets = ascii_set("([")
 const name_endings = ascii_set(",:([")
 
-fn amount_first(text: Str) -> Portion? {
+fn amount_first(text: Str, catalog: Catalog, earlier: Str = "") -> Portion? {
   (plain, remarks) = split_brackets(text)
   var portion = try leading_portion(plain)
-  portion.read_brackets(remarks, takes_size: portion.is_in_containers() or size_follows_count(text))
+  words = leading_container(portion.description)?.1 else portion.description
+  is_named = earlier.is_empty() or has_own_name(words)
+  subject = subject_of(text, if is_named { words } else { earlier }, catalog)
+  takes_size = portion.is_in_containers() or size_follows_count(text)
+  portion.read_brackets(remarks, takes_size, subject)
 
   // "15 oz can beans" has a container, but "1 lb brick cheese" may not.
   is_in_name = after_any(portion.description, ["bar ", "brick ", "tube "]) is not none
@@ -87,7 +92,7 @@ fn size_follows_count(text: Str) -> Bool {
 }
 
 // Reads "rice, 2 cups", "rice: 2 cups" or "rice (2 cups)".
-fn amount_last(text: Str) -> Portion? {
+fn amount_last(text: Str, catalog: Catalog) -> Portion? {
   (plain, remarks) = split_brackets(text)
   (name, after) = plain.cut_in(name_endings)
   is_bracket_first = text.bytes.find_in(opening_brackets) == text.bytes.find_in(name_endings)
@@ -103,7 +108,7 @@ fn amount_last(text: Str) -> Portion? {
   }
 
   var portion = try trailing_portion(clauses[0])
-  portion.read_brackets(clauses[1..], takes_size: portion.is_in_containers())
+  portion.read_brackets(clauses[1..], portion.is_in_containers(), subject_of(text, name, catalog))
   portion.remarks.push(replace(edit portion.description, name))
   portion
 }
@@ -213,8 +218,26 @@ fn Portion.is_in_containers(self) -> Bool {
   @container is not none and @size is none and not @amount.unit.is_size()
 }
 
-// The first amount in brackets is the size, if one is wanted. The others are restatements.
-fn Portion.read_brackets(edit self, remarks: [Text], takes_size: Bool) {
+// How many cans, jars or packs there are. The store has no conversion for other containers.
+fn Portion.container_count(self) -> Amount? {
+  unit = try read_unit(try @container)
+  size = @size else return if @amount.unit == unit { @amount } else { none }
+  Amount { grains: try Grains.of(i128(@amount.grains) * one / size.grains), unit }
+}
+
+// The product that a text names, and how many of its remarks in brackets come before the name.
+data Subject { product: Frozen<Product>, remarks_before: Int }
+
+fn subject_of(text: Str, description: Str, catalog: Catalog) -> Subject {
+  name = name_in(with_adjectives_joined(description))
+  at = places_of(text, [name.cut_last(' ').1 else name]).first() else 0
+  Subject { product: catalog.product(name), remarks_before: split_brackets(text[..at]).1.size }
+}
+
+// The first amount in brackets is the size, if one is wanted. The others are restatements. So are
+// cups or spoons after the name that come to about the count, and any amount after them that does.
+fn Portion.read_brackets(edit self, remarks: [Text], takes_size: Bool, subject: Subject) {
+  var has_repeated_count = false
   for at, remark in remarks {
     stated = read_size(remark) else {
       @remarks.push(remark)
@@ -222,9 +245,22 @@ fn Portion.read_brackets(edit self, remarks: [Text], takes_size: Bool) {
     }
 
     @restatements.extend(stated.restatements)
-    is_total =
-      remark.lower_ascii().contains("total") or remarks.get(at + 1)?.lower_ascii() == "total"
-    if takes_size and @size is none and @can_have_size(stated.amount, remark) {
+    next = remarks.get(at + 1)?.lower_ascii() else ""
+    is_total = remark.lower_ascii().contains("total") or next == "total"
+    repeats_count = at >= subject.remarks_before
+      and (stated.amount.unit is :cup | :tbsp | :tsp or has_repeated_count)
+      and not (is_total or says_each(remark) or next == "each")
+      and @container_count().map(count => agree(count, stated.amount, subject.product)) == true
+
+    if repeats_count {
+      has_repeated_count = true
+      @restatements.push(Restatement {
+        first: @size else @amount,
+        second: stated.amount,
+        is_of_each: false,
+        written: remark,
+      })
+    } else if takes_size and @size is none and @can_have_size(stated.amount, remark) {
       @size = if is_total { share_of(stated.amount, @amount) } else { stated.amount }
       @amount = if is_total { stated.amount } else { times(@amount, stated.amount) }
     } else {
@@ -240,9 +276,7 @@ fn Portion.can_have_size(self, size: Amount, written: Str) -> Bool {
 }
 
 fn Portion.restate(edit self, second: Amount, written: Str, is_total: Bool) {
-  words = written.lower_ascii().replace(".", "").words().list()
-  says_each = words.any(word => word is "each" | "ea" | "apiece" | "per")
-  if is_total or (@size is none and not says_each) {
+  if is_total or (@size is none and not says_each(written)) {
     @restatements.push(Restatement { first: @amount, second, is_of_each: false, written })
   } else if @size is none and @amount.unit.is_size() {
     // "2 lb steaks (8 oz each)" doesn't say the same thing twice.
@@ -251,6 +285,11 @@ fn Portion.restate(edit self, second: Amount, written: Str, is_total: Bool) {
     first = @size else Amount { grains: one, unit: @amount.unit }
     @restatements.push(Restatement { first, second, is_of_each: true, written })
   }
+}
+
+fn says_each(remark: Str) -> Bool {
+  words = remark.lower_ascii().replace(".", "").words().list()
+  words.any(word => word is "each" | "ea" | "apiece" | "per")
 }
 
 const words_before_size = ["a total ", "total", "net ", "weight", ":", "of ", "each "]

@@ -50,6 +50,10 @@ test "a number in a known form, or a percentage, gets no warning" {
     "2 cans black beans (about 3 cups)",
     "2 cans black beans (1 1/2 cups)",
     "2 cartons chicken broth (4 cups)",
+    "2 (15 oz) cans black beans (about 3 cups)",
+    "2 15-oz cans black beans (about 3 cups)",
+    "2 cans black beans (3 cups, 720 ml)",
+    "1 can black beans (1 1/2 cups), plus 2 cans (3 cups)",
   ]
   expect lines.filter(line => readings([line]).map(is_flagged) != [false]) == []
 }
@@ -73,6 +77,8 @@ test "any other number gets a warning" {
     "2 chicken breasts (12 oz each)",
     "2 lb salmon (2 lb each)",
     "2 avocados (1 lb)",
+    "2 (15 oz) cans black beans (5 cups)",
+    "4 (5 oz) cans black beans (6 cups)",
   ]
   expect lines.filter(line => readings([line]).map(is_flagged) != [true]) == []
 }

@@ -452,3 +452,17 @@ test "cups or spoons after the name restate the cans if they're near, and else a
   ])
   expect_covered(line, cans, :can, "black beans", home)
 }
+
+test "cans that are restated in cups can have a size too, or another can after a plus" {
+  line = each(
+    "3 cans black beans (4 1/2 cups, 1 liter)",
+    "3 cans black beans (about 4 cups, 15 oz each)",
+    "3 cans black beans (about 4 cups) (15 oz)",
+    "3 (15 oz) cans black beans (about 5 cups)",
+    "1 can black beans (1 1/2 cups), plus 2 cans (about 3 cups)",
+  )
+  expect bought(planned([line])) == ["black beans: 3 × 15 oz can, $3.27"]
+}
+
+// The store's count is of onions, and says nothing of a bag.
+expect bought(planned(["2 bags onions (2 cups)"])) == ["onions: 1 × 3 lb bag, $3.49"]

@@ -10,7 +10,7 @@ pub fn Restatement.holds(self, total: Amount, product: Product) -> Bool {
   agree(@first, @second, product) or (not @is_of_each and agree(total, @second, product))
 }
 
-fn agree(first: Amount, second: Amount, product: Product) -> Bool {
+pub fn agree(first: Amount, second: Amount, product: Product) -> Bool {
   (ours, theirs) = (product.convert(first), product.convert(second))
 
   // With no conversion to check it by, a recipe is believed about what its cups weigh.
