@@ -466,3 +466,10 @@ test "cans that are restated in cups can have a size too, or another can after a
 
 // The store's count is of onions, and says nothing of a bag.
 expect bought(planned(["2 bags onions (2 cups)"])) == ["onions: 1 × 3 lb bag, $3.49"]
+
+test "a rib eye isn't a stalk, but a rib of celery is" {
+  kitchen = planned(["2 rib eye steaks", "1 rib roast", "2 ribs celery"])
+  expect bought(kitchen)
+    == ["rib eye steaks: 2, no price", "rib roast: 1, no price", "celery: 1 bunch, $1.99"]
+  expect left_over(kitchen) == ["none", "none", "6 stalks"]
+}
