@@ -473,3 +473,38 @@ test "a rib eye isn't a stalk, but a rib of celery is" {
     == ["rib eye steaks: 2, no price", "rib roast: 1, no price", "celery: 1 bunch, $1.99"]
   expect left_over(kitchen) == ["none", "none", "6 stalks"]
 }
+
+test "a rib is a stalk of celery in any form, and part of any other name" (
+  count: Count,
+  home: Household,
+) {
+  (number, ribs) = (spelled(count), one_of(["rib", "ribs", "Ribs"]))
+  celery = one_of([
+    "{number} {ribs} celery",
+    "{number} large {ribs} of chopped celery, leaves and all",
+    "{number} {ribs} (washed) celery",
+    "For the stock: {number} {ribs} celery",
+    "celery{one_of([",", ":"])} {number} {ribs}",
+    "celery ({number} {ribs}), sliced",
+    "{number} celery {ribs}",
+    "1/2 {ribs} celery, plus {2 * count - 1}/2 {ribs} for the top",
+  ])
+  expect_covered(celery, F64(count), :stalk, "celery", home)
+
+  name = one_of([
+    "{ribs}",
+    "{ribs} eye steaks",
+    "{ribs}-eye steaks",
+    "{ribs} of beef",
+    "short {ribs}",
+    "{ribs} chops with celery",
+  ])
+  (line, listed): (Text, Text) = one_of([
+    ("{number} {name}", name),
+    ("{number} large {name}, with celery", name),
+    ("Main: {number} {name} (not celery)", name),
+    ("{name}, {count}", name),
+    ("lamb, {count} {ribs}", "lamb {ribs}"),
+  ])
+  expect (line, bought(planned([line]))) == (line, ["{listed}: {count}, no price"])
+}

@@ -85,3 +85,23 @@ test "wherever a supply is typed as a range, only what's sure to be there counts
   tab.click("List")
   expect tab.texts(css(".purchase")) == ["3 loose", "1 × 1 lb block"]
 }
+
+test "wherever a supply is typed, only celery comes in ribs" {
+  name = each("celery", "pork")
+  is_celery = name == "celery"
+  tab = open("pantry", two_dinners())
+  add(tab, name, "4 ribs")
+  expect tab.is_visible("Give an amount, such as 3, 2 cups or 8 oz.") != is_celery
+  add(tab, name, "1 stalk")
+  tab.type("Amount of {name}", "3 ribs")
+  tab.press("enter")
+  expect tab.value("Amount of {name}") == if is_celery { "3 stalks" } else { "1 stalk" }
+
+  tab.click("Store")
+  tab.click("New product")
+  tab.type("Name", name)
+  tab.type("Size 1", "8 ribs")
+  tab.type("Price 1", "2")
+  tab.click("Save")
+  expect tab.is_visible("8 stalks for $2.00") == is_celery
+}
