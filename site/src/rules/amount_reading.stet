@@ -1,6 +1,7 @@
 // Reads amounts as cooks write them, such as "1 1/2 cups", "½ lb", "400g" or "half a cup".
+import ./product { Product }
 import ./units { Amount, Grains, Unit }
-import ./wording { after_any, single_spaced, skipping }
+import ./wording { after_any, single_spaced, skipping, with_ribs_as_stalks }
 
 pub type ReadError = bad_number | too_large | no_amount | no_name
 
@@ -35,7 +36,6 @@ table unit_by_other_name(word: Str) -> Unit? {
   "gram" or "grams"                          => :gram
   "kilogram" or "kilograms" or "kilo" or "kilos" => :kg
   "each" or "count" or "ct"                  => :whole
-  "rib" or "ribs"                            => :stalk
   "tin" or "tins"                            => :can
   "package" or "packages" or "packet" or "packets" => :pack
   else                                       => none
@@ -74,6 +74,11 @@ pub fn read_amount(text: Str, end: RangeEnd = :larger) -> Amount {
   (amount, rest) = read_leading_amount(text, end) else fail ReadError.no_amount
   if not rest.is_empty() { fail ReadError.no_amount }
   amount
+}
+
+// Reads how much of a product is at home or in a package, or one side of its conversion.
+pub fn read_supply(text: Str, product: Product) -> Amount {
+  read_amount(if product.is_celery() { with_ribs_as_stalks(text) } else { text }, end: :smaller)
 }
 
 fn with_plain_numbers(text: Str) -> Text {

@@ -6,7 +6,7 @@ import ./portion { Portion, read_addition, read_portion, with_commas_apart }
 import ./units { Amount, a_little }
 import ./wording {
   after_any, after_line_number, has_figures, has_own_name, ingredient_in, name_in, places_of,
-  punctuation, split_brackets, with_adjectives_joined, without_adjectives,
+  punctuation, split_brackets, with_adjectives_joined, with_ribs_as_stalks, without_adjectives,
 }
 
 // `written` is the whole line as it was typed, which is kept for the recipe's editor.
@@ -22,6 +22,23 @@ pub data LineReading { ingredient: Ingredient, has_unused_number: Bool }
 pub fn read_line(line: Str, catalog: Catalog) -> LineReading {
   written = without_bullet(line.trim())
   text = without_numbering(written)
+  var reading = as_ribs_of_celery(text, catalog) else read_words(text, catalog)
+  reading.ingredient.written = written
+
+  // The 2 in "2. eggs" may have been meant as the amount.
+  if text != written and reading.ingredient.amount == a_little { reading.has_unused_number = true }
+  reading
+}
+
+// Only the name can tell whether ribs are a unit, so they're tried as stalks first.
+fn as_ribs_of_celery(text: Str, catalog: Catalog) -> LineReading? {
+  in_stalks = with_ribs_as_stalks(text)
+  if in_stalks == text { return none }
+  reading = read_words(in_stalks, catalog) catch _ { return none }
+  if catalog.product(reading.ingredient.name).is_celery() { reading } else { none }
+}
+
+fn read_words(text: Str, catalog: Catalog) -> LineReading {
   portion = after_label(text, catalog) else with_additions(text, catalog)
   var name = name_in(with_adjectives_joined(portion.description))
   if name.is_empty() { fail ReadError.no_name }
@@ -33,12 +50,9 @@ pub fn read_line(line: Str, catalog: Catalog) -> LineReading {
     name = "canned {name}"
   }
 
-  // The 2 in "2. eggs" may have been meant as the amount.
-  is_only_number = text != written and portion.amount == a_little
-
   LineReading {
-    ingredient: Ingredient { name, amount: portion.amount, written },
-    has_unused_number: is_only_number or portion.has_unused_number(catalog.product(name)),
+    ingredient: Ingredient { name, amount: portion.amount },
+    has_unused_number: portion.has_unused_number(catalog.product(name)),
   }
 }
 

@@ -1,12 +1,12 @@
 // Changes to the pantry and the cart.
-import ./amount_reading { read_amount }
+import ./amount_reading { read_supply }
 import ./amount_text { handy_unit }
 import ./catalog { Catalog, LineKey }
 import ./kitchen { Kitchen, Stock }
 import ./lines { Line, all_bought, all_lines, remainder }
 import ./needs { needed, stocked }
 import ./packing { Pick, contents }
-import ./product { kept_amounts_stay }
+import ./product { Product, kept_amounts_stay }
 import ./units { Amount, Grains, max_grains }
 
 // Replaces all that counts toward one line, under any of its names and units.
@@ -28,11 +28,11 @@ pub fn replace_stock(
 
 // Reads what was typed over a pantry line's amount. A bare number keeps the unit that was shown,
 // and 0 means that it's gone.
-pub fn read_correction(line: Line, typed: Str) -> List<Stock> {
+pub fn read_correction(line: Line, product: Product, typed: Str) -> List<Stock> {
   if typed.trim().cut(' ').0 == "0" { return [] }
-  var amount = read_amount(typed, end: :smaller)
+  var amount = read_supply(typed, product)
   if amount.unit == :whole {
-    amount = read_amount("{typed} {handy_unit(line.at_home, line.unit).plural}", end: :smaller)
+    amount = read_supply("{typed} {handy_unit(line.at_home, line.unit).plural}", product)
   }
 
   [Stock { name: line.name, amount }]

@@ -1,6 +1,6 @@
+import ./amount_reading { read_amount }
 import ./helpers { grains, lines_of, package, plan, small_kitchen, stock }
 import ./kitchen { Extra }
-import ./product { Product }
 
 test "a tick lapses only when the cart no longer has enough" {
   var kitchen = small_kitchen()

@@ -6,7 +6,7 @@ import ./product { Product }
 import ./restatement { Restatement, agree }
 import ./units { Amount, Grains, one }
 import ./wording {
-  after_any, has_figures, has_own_name, is_container, is_plural, leading_container, name_in,
+  after_any, has_figures, has_own_name, is_container, is_plural, is_rib, leading_container, name_in,
   names_cuts, places_of, skipping, split_brackets, with_adjectives_joined,
 }
 
@@ -109,7 +109,12 @@ fn amount_last(text: Str, catalog: Catalog) -> Portion? {
 
   var portion = try trailing_portion(clauses[0])
   portion.read_brackets(clauses[1..], portion.is_in_containers(), subject_of(text, name, catalog))
-  portion.remarks.push(replace(edit portion.description, name))
+
+  // "Lamb, 8 ribs" are lamb ribs.
+  counted = name_in(portion.description)
+  is_in_name = is_rib(counted) and not is_rib(last_word(name.trim()))
+  whole_name: Text = if is_in_name { "{name} {counted}" } else { name }
+  portion.remarks.push(replace(edit portion.description, whole_name))
   portion
 }
 
@@ -121,7 +126,11 @@ fn trailing_portion(text: Str) -> Portion? {
 
   // Remarks such as "half for the top" and "a handful" only start like counts.
   words = name_in(portion.description).words().list()
-  if words.all(word => is_preparation(word) or is_container(word)) { portion } else { none }
+  if words.all(word => is_preparation(word) or is_container(word) or is_rib(word)) {
+    portion
+  } else {
+    none
+  }
 }
 
 // Where no name has to follow an amount, a comma may touch its unit. Elsewhere, as in "4 cloves,
@@ -230,9 +239,11 @@ data Subject { product: Frozen<Product>, remarks_before: Int }
 
 fn subject_of(text: Str, description: Str, catalog: Catalog) -> Subject {
   name = name_in(with_adjectives_joined(description))
-  at = places_of(text, [name.cut_last(' ').1 else name]).first() else 0
+  at = places_of(text, [last_word(name)]).first() else 0
   Subject { product: catalog.product(name), remarks_before: split_brackets(text[..at]).1.size }
 }
+
+fn last_word(name: Str) -> Str { name.cut_last(' ').1 else name }
 
 // The first amount in brackets is the size, if one is wanted. The others are restatements. So are
 // cups or spoons after the name that come to about the count, and any amount after them that does.

@@ -1,6 +1,7 @@
 // What the store sells, and how its units convert.
 import json { Json }
 import ./units { Amount, Grains, Unit, max_grains }
+import ./wording { ingredient_in }
 
 pub table Aisle | title: Str        | emoji: Str {
   produce       | "Produce"         | "🥬"
@@ -47,6 +48,13 @@ pub fn Product.picture(self) -> Str {
 pub fn Product.is_fresh(self) -> Bool {
   @aisle is :produce | :meat | :frozen
     and not @packages.any(it => it.size.unit == :can or it.label.lower_ascii() is "can" | "tin")
+}
+
+// "Rib" is a unit only of celery.
+pub fn Product.is_celery(self) -> Bool {
+  ([@name] + @other_names)
+    .filter_map(name => ingredient_in(name))
+    .any(name => name.words().list().has("celery"))
 }
 
 pub fn Product.knows(self, amount: Amount) -> Bool {

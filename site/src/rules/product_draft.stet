@@ -1,5 +1,5 @@
 // A product as it's typed into its form.
-import ./amount_reading { explain, read_amount }
+import ./amount_reading { explain, read_supply }
 import ./amount_text { exact_text }
 import ./kitchen { Kitchen }
 import ./money { dollars, price_hint, read_price }
@@ -43,14 +43,15 @@ pub fn ProductDraft.to_product(self) -> Product {
   filled =
     @packages.filter(package => not "{package.size}{package.label}{package.price}".is_blank())
 
+  named = Product { name: @name.trim(), other_names: parts_of(@other_names, ',') }
+
   Product {
-    name: @name.trim(),
+    ..named,
     emoji: @emoji,
     aisle: @aisle,
-    other_names: parts_of(@other_names, ','),
-    equivalents: read_equivalents(@equivalents),
+    equivalents: read_equivalents(@equivalents, named),
     packages: filled.map(package => Package {
-      size: read_size(package.size),
+      size: read_size(package.size, named),
       label: package.label.trim(),
       cents: read_price(package.price) else fail Mistake { message: price_hint },
     }),
@@ -61,12 +62,12 @@ pub fn parts_of(text: Str, separator: u8) -> List<Text> {
   text.split(separator).list().filter(part => not part.is_blank()).map(part => "{part.trim()}")
 }
 
-fn read_size(text: Str) -> Amount {
-  read_amount(text, end: :smaller) catch error { fail Mistake { message: explain(error) } }
+fn read_size(text: Str, product: Product) -> Amount {
+  read_supply(text, product) catch error { fail Mistake { message: explain(error) } }
 }
 
-fn read_equivalents(text: Str) -> List<Amount> {
-  amounts = parts_of(text, '=').map(part => read_size(part))
+fn read_equivalents(text: Str, product: Product) -> List<Amount> {
+  amounts = parts_of(text, '=').map(part => read_size(part, product))
   measures = Set.of(amounts.map(amount => amount.unit.measure))
   if amounts.size == 1 or measures.size < amounts.size {
     fail Mistake { message: "A conversion joins different kinds of unit, as in 1 cup = 4 oz." }

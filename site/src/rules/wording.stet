@@ -192,3 +192,23 @@ fn is_adjective(word: Str) -> Bool {
     or kinds.has(word)
     or conditions.has(word)
 }
+
+pub fn is_rib(word: Str) -> Bool { word.lower_ascii() is "rib" | "ribs" }
+
+// Turns "2 ribs celery" into "2 stalks celery". In "2 celery ribs", they're already in the name.
+pub fn with_ribs_as_stalks(text: Str) -> Text {
+  var changed = "", word = ""
+  for char in "{text} ".chars {
+    if unicode.is_letter(char) {
+      word.push_char(char)
+      continue
+    }
+
+    is_unit = is_rib(word) and not changed.bytes.ends_with_no_case_ascii("celery ")
+    changed.add(if is_unit { "stalks" } else { word })
+    changed.push_char(char)
+    word.clear()
+  }
+
+  changed.trim_suffix(" ")
+}

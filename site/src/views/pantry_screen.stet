@@ -2,7 +2,7 @@ import icons { Icon }
 import text_search
 import widgets/combobox
 import widgets/toasts
-import ../rules/amount_reading { explain, read_amount }
+import ../rules/amount_reading { explain, read_supply }
 import ../rules/line_text { amount_on, need_text }
 import ../rules/kitchen { Stock }
 import ../rules/lines { Line }
@@ -52,7 +52,7 @@ view StockForm() {
   var problem = ""
 
   fn add() {
-    how_much = read_amount(@amount, end: :smaller) catch error {
+    how_much = read_supply(@amount, state.catalog.product(@name)) catch error {
       @problem = explain(error)
       return
     }
@@ -102,7 +102,7 @@ fn set_stock(line: Line, stocks: [Stock], notice: Str = "") {
 
 view StockRow(line: Line) {
   fn correct(typed: Str) {
-    stocks = read_correction(line, typed) catch error {
+    stocks = read_correction(line, state.catalog.product(line.name), typed) catch error {
       toasts.show(explain(error), kind: :error)
       return
     }
