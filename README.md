@@ -11,18 +11,6 @@ It's written in Stet, whose pages are experimental. It has only been tried in Ch
     stet prove
     stet release        # writes the site to site/dist
 
-## Open questions for the owner
-
-Each of these can lead to a wrong list or lost work, and the spec doesn't settle it.
-
-1. **Should an unread number in words get "Check the amount" too?** "Eggs, fifteen" buys six, with no
-   warning. Flagging every such word would also flag "cut in half".
-2. **Should the sample store sell juice apart from the fruit?** Lemon juice is another name for
-   lemons, so a bottle at home counts toward "Zest of 2 lemons". The same goes for limes.
-3. **Is safer saving worth moving everyone's data?** A browser that's killed can lose its last minute
-   of changes. Stet's `:unsent` area would keep them, but it doesn't see what's saved now. And a
-   kitchen that can't be read is set aside at the next change, with no button to get it back.
-
 ## Using it
 
 A first visit has a sample week and pantry, which one button empties. Once the dinners or the pantry
@@ -88,8 +76,8 @@ of these forms. Capitals make no difference, except that T is a tablespoon and t
   for it. "Minced" stays before a name that the store doesn't list, as in "minced beef" or "lean,
   minced beef", and is dropped after one, as in "shallots, minced". So if the store lists "beef",
   minced beef counts as that until it's added too.
-- "Rib" is a unit only of celery, where it's a stalk. Anywhere else it's part of the name, as in "2 rib
-  eye steaks", so the pantry and the store don't take it as an amount of anything else.
+- "Rib" is a unit only of celery, where it's a stalk. Anywhere else it's part of the name, as in
+  "2 rib eye steaks", so the pantry and the store don't take it as an amount of anything else.
 - An amount after a plus is added only if it's in the same kind of unit, and names no other
   ingredient. "Plus more" adds nothing.
 - The words before a colon are a label if both an amount and a name follow, unless the store lists
@@ -231,6 +219,16 @@ isn't tested.
   conversion later doesn't correct them.
 - "Mostly from leftovers" means that enough is left of more than half of a recipe's ingredients, not
   counting staples. What's untouched in the pantry counts as left. Nothing tracks spoilage.
+
+## Limits
+
+- An unread number in words gets no warning, so "Eggs, fifteen" buys six.
+- The sample store counts lemon and lime juice as the fruit, so a bottle at home counts toward "Zest
+  of 2 lemons". To change that, take the juice out of the fruit's other names in the store.
+- A browser that's killed can lose its last changes. A save that can't be read is set aside at the
+  next change, and there's no button to recover it.
+- The list must cover the recipe, so 454 g buys two 1 lb packs, and a 15 oz can buys two of 14½ oz.
+- By keyboard, a dinner changes day with Left and Right, though the days run down the page.
 
 ## Stet's parts
 
