@@ -190,7 +190,15 @@ pub fn all_lines(kitchen: Kitchen, catalog: Catalog) -> List<Line> {
   }
 
   measured = merge(sources.week + sources.pantry + sources.cart, sources, catalog)
-  measured.map(line => with_some_to_taste(line, measured, catalog))
+  lines = measured.map(line => with_some_to_taste(line, measured, catalog))
+
+  // Buying for "to taste" loses no line.
+  prove every at, line in measured { lines[at].key == line.key }
+  prove every entry in sources.week + sources.pantry + sources.cart {
+    any line in lines { line.key == entry.key }
+  }
+
+  lines
 }
 
 // Buys more for "to taste", unless one of the ingredient's lines has some to spare.

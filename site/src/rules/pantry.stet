@@ -56,7 +56,6 @@ fn as_stock(line: Line, catalog: Catalog, grains: Int) -> List<Stock> {
   if not can_stock(line, catalog) { return [] }
   var stocks = List<Stock>(), rest = grains
   while Grains.of(min(rest, max_grains)) is some(part) {
-    invariant rest == grains or 0 <= rest <= grains
     invariant every key: LineKey {
       stocked(stocks, catalog, key) == if key == line.key { grains - rest } else { 0 }
     }
