@@ -20,16 +20,39 @@ differ from the sample's, it asks first, since your own changes to them go as we
   Click a dinner's name for its scaled recipe.
 - **List:** tick things off, aisle by aisle, and add anything else by hand. Open a line to see which
   dinners it's for.
-- **Leftovers:** see what will remain, and the saved recipes that it would mostly make. "Start next
-  week" turns it into the new pantry.
-- **Pantry:** enter what's at home, and name the staples that never run out.
+- **Leftovers:** see what will remain, what won't keep, and the saved recipes that it would mostly
+  make. "Start next week" asks about what won't keep, and turns the rest into the new pantry.
+- **Pantry:** enter what's at home, frozen or not, and see what's to be used this week. Name the
+  staples that never run out.
 - **Recipes:** type or paste ingredients, and see how each line is read.
-- **Store:** set package sizes, prices, conversions and the order of the aisles. Those that come
-  with the page are rough examples, in US dollars.
+- **Store:** set package sizes, prices, conversions, how long things keep and the order of the
+  aisles. Those that come with the page are rough examples, in US dollars.
 
 Undo takes back the last 50 changes, until you reload or another tab makes one. To shop with another
 device, copy the list, print it, or carry a backup across. A recipe's or a product's form asks before
 you leave it unsaved, and before it replaces a version that another tab has saved meanwhile.
+
+## What won't keep
+
+- A product keeps for 1 to 52 whole weeks, or always if that's blank. Staples, frozen food and
+  whatever the store doesn't list keep always.
+- Food is in its first week when it's bought or typed in, and only "Start next week" ages it. It's
+  in its last week once its age reaches or passes its product's time. Food that keeps always ages
+  too, so a time that's set or changed applies at once. That removes nothing.
+- Dinners use the oldest food first, then this week's shopping, and frozen food last. All of it
+  comes off the list, whatever its age.
+- Correcting an amount downward takes food off in that order, and correcting it upward adds new,
+  unfrozen food. A correction in a unit that can't be converted is neither, so all of it gets the
+  age of the row's oldest food, and is frozen only if the whole row was.
+- "Won't keep" has what the dinners leave of food in its last week. A trace of that is dropped, and
+  never listed.
+- Suggestions with measured amounts of the most ingredients from "Won't keep" come first, and name
+  them. "To taste" doesn't count, and nor does an amount that can't be converted to the leftover's
+  unit. The list of all recipes under "Add dinner" isn't reordered.
+- "Start next week" throws out what won't keep, unless you choose "Freeze" or "Still good". What's
+  still good is a week older, so it's asked about again.
+- A save or a backup from before there were times opens with all its food in its first week. Each
+  product whose own name is a sample product's, capitals and plurals apart, gets that time, once.
 
 ## How a recipe's lines are read
 
@@ -218,10 +241,13 @@ isn't tested.
   packages of one size, are saved in the first unit of the product's conversion, so correcting that
   conversion later doesn't correct them.
 - "Mostly from leftovers" means that enough is left of more than half of a recipe's ingredients, not
-  counting staples. What's untouched in the pantry counts as left. Nothing tracks spoilage.
+  counting staples. What's untouched in the pantry counts as left.
 
 ## Limits
 
+- **All food is taken as good through its last week.** The page counts weeks and not days, so meat
+  that's bought on Sunday counts toward Saturday's dinner. It can't tell how old food was when you
+  typed it in, or that a week has passed unless you start the next. Check the food itself.
 - An unread number in words gets no warning, so "Eggs, fifteen" buys six.
 - The sample store counts lemon and lime juice as the fruit, so a bottle at home counts toward "Zest
   of 2 lemons". To change that, take the juice out of the fruit's other names in the store.
