@@ -58,9 +58,10 @@ pub fn Catalog.item(self, name: Str) -> Text { name_key(@product(name).name) }
 pub fn Catalog.measure(self, name: Str, amount: Amount, rounding: Rounding = :down) -> Measured {
   claim result.key.item == @item(name) and result.key.measure == result.amount.unit.measure
   claim result.amount == @product(name).convert(amount, rounding)
-  claim if @product(result.name) returns found { found == @product(name) }
+  claim @product(result.name) == @product(name)
 
   proof own_name_finds_product(self, name)
+  proof cleaning_twice_changes_nothing(name)
   product = @product(name)
   converted = product.convert(amount, rounding)
   key = LineKey { item: name_key(product.name), measure: converted.unit.measure }

@@ -67,3 +67,19 @@ test "minced before a name is its own food, unless the store lists only the plai
   expect (catalog.find(ingredient.name) is not none)
     == if is_minced { lists_minced } else { lists_plain }
 }
+
+test "the name under which an amount is listed leads back to its own product" {
+  pieces = ["", "beef", "Minced", "minced beef", "fresh", "diced tomatoes", "tomatoes", " \t"]
+  catalog = Catalog([
+    Product { name: one_of(["beef", "minced beef", "fresh beef"]), other_names: ["tomato"] },
+    Product { name: one_of(["diced tomatoes", "tomatoes", "minced"]), other_names: ["beef"] },
+  ])
+
+  for first in pieces {
+    for second in pieces {
+      name = "{first} {second} {one_of(pieces)}"
+      listed = catalog.measure(name, read_amount("1 lb")).name
+      expect (name, catalog.product(listed)) == (name, catalog.product(name))
+    }
+  }
+}

@@ -44,10 +44,20 @@ pub proof fn cleaning_twice_changes_nothing(name: Str) {
   claim as_bought(as_bought(name)) == as_bought(name)
   claim without_preparation(as_bought(name)) == without_preparation(name)
 
+  // The second cleaning builds no longer a list than the first, so it can't run out of room.
+  claim if as_bought(name) returns bought { as_bought(bought) returns _ }
+  claim if as_bought(name) returns bought and without_preparation(name) returns _ {
+    without_preparation(bought) returns _
+  }
+
   spec words = name.words().list()
   if words.find_last_where(word => not is_preparation(word)) is some(last) {
     spec kept = words[..last + 1].filter(word => is_bought_so(word))
+    prove as_bought(name).words().list() returns _
     prove as_bought(name).words().list() == kept
+    prove every word in words[last..] { is_preparation(word) returns _ }
+    prove every word in words { is_preparation(word) returns _ }
+    prove every word in kept { is_bought_so(word) returns _ }
     prove kept == words[..last].filter(word => is_bought_so(word)) + [words[last]]
     prove kept.find_last_where(word => not is_preparation(word)) == kept.size - 1
     prove kept.filter(word => is_bought_so(word)) == kept
