@@ -27,6 +27,10 @@ pub Package is Json
 // The search for the cheapest packages grows quickly with each size.
 pub const max_package_sizes = 4
 
+pub const max_weeks = 52
+
+pub type Weeks = Int where 1 <= it <= max_weeks
+
 pub data Product {
   name: Text,
   emoji: Text = "",
@@ -36,6 +40,8 @@ pub data Product {
   // up in the unit of the first.
   equivalents: List<Amount> = [],
   packages: List<Package> = [],
+  // None means always.
+  keeps_for: Weeks? = none,
 } where packages.size <= max_package_sizes
 
 pub Product is Json

@@ -4,7 +4,7 @@ import ./amount_text { exact_text }
 import ./kitchen { Kitchen }
 import ./money { dollars, price_hint, read_price }
 import ./names { name_key }
-import ./product { Aisle, Package, Product }
+import ./product { Aisle, Package, Product, Weeks, max_weeks }
 import ./units { Amount }
 
 // What's wrong with a form, in words for whoever filled it in.
@@ -19,6 +19,7 @@ pub data ProductDraft {
   other_names: Text = "",
   equivalents: Text = "",
   packages: List<PackageDraft> = [],
+  keeps_for: Text = "",
 }
 
 pub fn draft_of(product: Product) -> ProductDraft {
@@ -35,6 +36,7 @@ pub fn draft_of(product: Product) -> ProductDraft {
     other_names: product.other_names.join(", "),
     equivalents: product.equivalents.map(exact_text).join(" = "),
     packages: if packages.is_empty() { [PackageDraft {}] } else { packages },
+    keeps_for: product.keeps_for.map(weeks => "{weeks}") else "",
   }
 }
 
@@ -55,6 +57,7 @@ pub fn ProductDraft.to_product(self) -> Product {
       label: package.label.trim(),
       cents: read_price(package.price) else fail Mistake { message: price_hint },
     }),
+    keeps_for: read_weeks(@keeps_for),
   }
 }
 
@@ -74,6 +77,15 @@ fn read_equivalents(text: Str, product: Product) -> List<Amount> {
   }
 
   amounts
+}
+
+fn read_weeks(text: Str) -> Weeks? {
+  if text.is_blank() { return none }
+  if text.trim().parse_digits(10) is some(number) and Weeks.of(number) is some(weeks) {
+    return weeks
+  }
+
+  fail Mistake { message: "Give 1 to {max_weeks} whole weeks, or leave it blank for always." }
 }
 
 // Saves a product, in place of the one named `replacing` if there is one.

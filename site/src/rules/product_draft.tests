@@ -24,3 +24,20 @@ test "a conversion can't contradict the units, or have only one side" {
 
   expect draft.to_product() fails Mistake { .. }
 }
+
+fn time_of(keeps_for: Str) -> Int? {
+  ProductDraft { name: "rice", keeps_for }.to_product().keeps_for
+}
+
+test "a product keeps for 1 to 52 whole weeks, or always" {
+  for weeks in 1..=52 {
+    expect time_of("{weeks}") == weeks and time_of(" {weeks} ") == weeks
+  }
+
+  expect time_of("") is none and time_of("  ") is none
+}
+
+test "any other time is refused" {
+  typed = each("0", "53", "1.5", "1/2", "-1", "+2", "1e1", "1 2", "2 days", "two", "9".repeat(30))
+  expect time_of(typed) fails Mistake { .. }
+}

@@ -8,7 +8,7 @@ import ../rules/product { Aisle, Product }
 import ../rules/product_draft { PackageDraft, ProductDraft, parts_of }
 import ../rules/recipe_draft { RecipeDraft }
 
-// Under each "# aisle" are lines of "emoji | name | other names | equivalents | packages".
+// Under each "# aisle" are lines of "emoji | name | other names | equivalents | packages | weeks".
 const store_text: Str = embed "store.txt"
 
 // Each paragraph has a line of "emoji | title | serves | method", and then the ingredients.
@@ -76,13 +76,14 @@ fn read_store() -> List<Product> {
 }
 
 fn read_product(line: Str, aisle: Aisle) -> Product {
-  [emoji, name, other_names, equivalents, sizes] = columns(line, '|') else panic("bad product")
+  [emoji, name, other_names, equivalents, sizes, keeps_for] =
+    columns(line, '|') else panic("bad product")
   packages = columns(sizes, ';').map(package => {
     [size, label, price] = columns(package, ',') else panic("bad package")
     PackageDraft { size, label, price }
   })
 
-  ProductDraft { name, emoji, aisle, other_names, equivalents, packages }.to_product()
+  ProductDraft { name, emoji, aisle, other_names, equivalents, packages, keeps_for }.to_product()
 }
 
 fn read_recipe(paragraph: Str, catalog: Catalog) -> Recipe {

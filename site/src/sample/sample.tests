@@ -15,3 +15,18 @@ test "each sample product can be opened and saved unchanged, and shares no name"
     save_product(edit kitchen, product.name, product)
   }
 }
+
+test "only the sample's produce, bakery, meat and dairy have times" {
+  for product in sample_kitchen().products {
+    is_tender = product.name is "spinach" | "mushrooms" | "cilantro" | "parsley" | "basil"
+    if product.aisle == :meat or is_tender {
+      expect product.keeps_for == 1
+    } else if product.name is "milk" | "sour cream" {
+      expect product.keeps_for == 2
+    } else if product.aisle is :produce | :bakery | :dairy {
+      expect product.keeps_for is some(weeks) and weeks >= 2
+    } else {
+      expect product.keeps_for is none
+    }
+  }
+}

@@ -62,6 +62,19 @@ view ProductForm(replacing: Text?, original: ProductDraft) {
     </div>
     <Packages packages={edit @draft.packages}/>
     <label>
+      "Keeps for"
+      <span class="input weeks">
+        <input
+          aria-label="Keeps for"
+          inputmode="numeric"
+          autocomplete="off"
+          value={edit @draft.keeps_for}
+        />
+        "weeks"
+      </span>
+      <small>"Leave it blank for always. Staples and frozen food always keep."</small>
+    </label>
+    <label>
       "Conversion"
       <input aria-label="Conversion" autocomplete="off" value={edit @draft.equivalents}/>
       <small>

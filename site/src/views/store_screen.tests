@@ -64,3 +64,21 @@ test "one head of garlic in the cart isn't two, once a head is said to have fewe
   tab.click("Save")
   expect not tab.is_checked("garlic, 2 heads") and tab.is_visible("5 cloves in the cart")
 }
+
+test "a product's time is refused unless it's whole weeks, and outlasts a new name and a reload" {
+  tab = open_tab("/?screen=store")
+  tab.click("Edit bacon")
+  expect tab.value("Keeps for") == "1"
+  tab.type("Keeps for", each("0", "53", "1.5"))
+  tab.click("Save")
+  expect tab.is_visible("Give 1 to 52 whole weeks, or leave it blank for always.")
+  tab.type("Keeps for", "3")
+  tab.click("Save")
+
+  tab.click("Edit bacon")
+  tab.type("Name", "back bacon")
+  tab.click("Save")
+  tab.reload()
+  tab.click("Edit back bacon")
+  expect tab.value("Keeps for") == "3"
+}
