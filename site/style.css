@@ -13,6 +13,8 @@
   --leaf-tint: light-dark(#e9f2e4, #1e2b21);
   --glass: light-dark(#cdbf9f, #6b6252);
   --carrot: light-dark(#e08a2e, #e9a255);
+  --ice: light-dark(#1d5a85, #9fd0f2);
+  --ice-tint: light-dark(#e2f0fa, #1b2b38);
 }
 
 :root:has(:modal) { overflow: hidden }
@@ -46,6 +48,7 @@ hgroup p { margin-top: 0.3rem }
 .grow { flex: 1; min-width: 0; overflow-wrap: anywhere }
 .grow > small { display: block; color: var(--muted-foreground) }
 .name { display: block; font-weight: 600 }
+.badge.frozen { background: var(--ice-tint); color: var(--ice) }
 
 /* A heading belongs to what follows it, so it has more room above than below. */
 main > .stack:has(> h2) { --gap: 0.7rem }

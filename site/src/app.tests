@@ -1,5 +1,6 @@
 import test_tabs { css, open_tab }
 import ./page_helpers { open, storage_key, total, two_dinners }
+import ./rules/ages { frozen }
 import ./rules/helpers { stock }
 import ./rules/kitchen { Extra, Kitchen }
 import ./sample/sample { sample_kitchen }
@@ -82,6 +83,7 @@ table Tweak     | changes_them: Bool {
   add_stock     | true
   remove_stock  | true
   correct_stock | true
+  freeze_stock  | true
   replan_dinner | false
   retype_stock  | false
   add_extra     | false
@@ -105,6 +107,7 @@ fn tweaked_sample(tweak: Tweak) -> Kitchen {
     :add_stock => kitchen.pantry.push(stock("1 onion"))
     :remove_stock => _ = kitchen.pantry.pop()
     :correct_stock => kitchen.pantry[0] = stock("6 cups rice")
+    :freeze_stock => kitchen.pantry[0].age = frozen
     :retype_stock => kitchen.pantry = kitchen.pantry[1..] + [stock("5 cups Rice")]
     :add_extra => kitchen.add_extra(Extra { text: "soap", aisle: :household })
     :set_household => kitchen.household = 2

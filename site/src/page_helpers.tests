@@ -4,7 +4,8 @@ import test_tabs { BrowserTab, css, open_tab }
 import ./rules/catalog { Catalog }
 import ./rules/helpers { small_kitchen, stock }
 import ./rules/ingredient { read_ingredient }
-import ./rules/kitchen { Kitchen, Recipe }
+import ./rules/kitchen { Kitchen, Recipe, Stock }
+import ./sample/sample { sample_kitchen }
 
 pub const storage_key = "groceries-kitchen"
 
@@ -32,6 +33,15 @@ pub fn two_dinners() -> Kitchen {
   kitchen.add_dinner(2, :tuesday)
   kitchen.pantry = [stock("1 onion")]
   kitchen.staples = ["salt"]
+  kitchen
+}
+
+// The sample's store, recipes and staples, with no dinners.
+pub fn sample_store(pantry: [Stock] = []) -> Kitchen {
+  var kitchen = sample_kitchen()
+  kitchen.clear_dinners()
+  kitchen.pantry = pantry
+  kitchen.is_sample = false
   kitchen
 }
 

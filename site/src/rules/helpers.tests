@@ -1,4 +1,5 @@
 // A small store and its helpers, for the tests of the rules.
+import ./ages { Age, first_week }
 import ./amount_reading { read_amount }
 import ./catalog { Catalog }
 import ./ingredient { read_ingredient }
@@ -46,9 +47,9 @@ pub fn plan(edit kitchen: Kitchen, lines: [Str], serves: People = 4, eaters: Peo
   id
 }
 
-pub fn stock(line: Str) -> Stock {
+pub fn stock(line: Str, age: Age = first_week) -> Stock {
   ingredient = read_ingredient(line, Catalog([]))
-  Stock { name: ingredient.name, amount: ingredient.amount }
+  Stock { name: ingredient.name, amount: ingredient.amount, age }
 }
 
 pub fn grains(amount: Str) -> Int { read_amount(amount).grains }

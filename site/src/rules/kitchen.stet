@@ -1,6 +1,7 @@
 // Everything that the page saves. The grocery list isn't part of it. That's worked out afresh from
 // a Kitchen, so nothing that a recipe put there can outlast the recipe.
 import json { Json }
+import ./ages { Age, first_week }
 import ./catalog { Catalog, LineKey }
 import ./ingredient { Ingredient }
 import ./needs { contribution, needed, wanted_to_taste }
@@ -28,7 +29,7 @@ pub data Recipe {
 pub data Dinner { key id: Int, day: Day, recipe_id: Int, eaters: People }
 
 // An amount of something, in the pantry or in the cart.
-pub data Stock { name: Text, amount: Amount }
+pub data Stock { name: Text, amount: Amount, age: Age = first_week }
 
 // An item that was added to the list by hand. It's never merged with what the recipes need.
 pub data Extra { text: Text, aisle: Aisle, cents: Cents? = none, is_ticked: Bool = false }

@@ -1,4 +1,5 @@
 // Merges what the dinners need, takes off the pantry, and covers the rest with packages.
+import ./ages { Batch, forever }
 import ./amount_text { handy_unit, is_enough_to_taste, is_trace, largest_trace, least_to_taste }
 import ./catalog { Catalog, LineKey }
 import ./kitchen { Kitchen }
@@ -24,6 +25,10 @@ pub type Line {
   // What has to be left for "to taste", if the measured amounts would leave too little.
   pub readonly reserved: Int,
   pub readonly at_home: Int,
+  // What's at home, by age.
+  pub readonly batches: List<Batch>,
+  // The age at which it's in its last week, or `forever`.
+  pub readonly keeps_for: Int,
   pub readonly in_cart: Int,
   pub readonly picks: List<Pick>,
   // What to buy if no package is known in this measure. It has no price.
@@ -305,10 +310,18 @@ fn line_for(first: Entry, product: Product, sources: Sources) -> Line {
     needed: wanted,
     reserved: 0,
     at_home,
+    batches: batches_on(sources.pantry, key),
+    keeps_for: if is_staple { forever } else { product.keeps_for else forever },
     in_cart: add_up(sources.cart, key),
     picks,
     loose,
   }
+}
+
+fn batches_on(pantry: [Entry], key: LineKey) -> List<Batch> {
+  pantry.filter_map(entry => {
+    if entry.key == key { Batch { age: entry.age, grains: entry.grains } } else { none }
+  })
 }
 
 // Returns the packages to buy, or else an amount with no package.

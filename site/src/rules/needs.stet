@@ -1,4 +1,5 @@
 // What the week's dinners need, and what's at home.
+import ./ages { Age, first_week }
 import ./catalog { Catalog, LineKey }
 import ./kitchen { Day, Dinner, Kitchen, Recipe, Stock }
 import ./units { Unit, scale }
@@ -59,6 +60,7 @@ pub data Entry {
   grains: Int,
   is_to_taste: Bool = false,
   reason: Reason? = none,
+  age: Age = first_week,
 } where unit.measure == key.measure and grains >= 0
 
 // Which dinner asked for an entry, and for how much in the recipe's own unit.
@@ -139,7 +141,7 @@ pub fn stock_entries(stocks: [Stock], catalog: Catalog) -> List<Entry> {
   for stock in stocks {
     measured = catalog.measure(stock.name, stock.amount, rounding: :up)
     (unit, grains) = (measured.amount.unit, measured.amount.grains)
-    entries.push(Entry { key: measured.key, name: measured.name, unit, grains })
+    entries.push(Entry { key: measured.key, name: measured.name, unit, grains, age: stock.age })
   }
 
   entries

@@ -1,4 +1,5 @@
 // The kitchen that a first visit starts with. Its text goes through the same readers as the forms.
+import ../rules/ages { first_week }
 import ../rules/catalog { Catalog }
 import ../rules/ingredient { read_ingredient }
 import ../rules/kitchen { Day, Kitchen, Recipe, Stock }
@@ -28,6 +29,7 @@ pub fn has_sample_week(kitchen: Kitchen, catalog: Catalog) -> Bool {
   sample = sample_kitchen()
   (ours, theirs) = (stock_entries(kitchen.pantry, catalog), stock_entries(sample.pantry, catalog))
   menu(kitchen) == menu(sample)
+    and kitchen.pantry.all(stock => stock.age == first_week)
     and (ours + theirs).all(entry => add_up(ours, entry.key) == add_up(theirs, entry.key))
 }
 

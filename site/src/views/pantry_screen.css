@@ -1,6 +1,7 @@
 .stock-form {
   display: grid;
-  grid-template-columns: minmax(0, 3fr) minmax(0, 2fr) auto;
+  grid-template-columns: minmax(0, 3fr) minmax(0, 2fr) auto auto;
+  align-items: center;
   gap: 0.6rem;
   max-width: none;
   padding: 1rem;
@@ -10,10 +11,11 @@
 .stock { display: flex; align-items: center; gap: 0.6rem; padding: 0.55rem 0.5rem 0.55rem 1rem }
 .stock:not(:first-child) { border-top: 1px solid var(--border) }
 .stock input { width: 7rem; text-align: end }
+.stock .badge { margin: 0.2rem 0.3rem 0 0; white-space: normal }
 .picture { font-size: 1.4rem }
 .staples { --gap: 0.6rem; padding: 1.1rem }
 
 @media (max-width: 600px) {
-  .stock-form { grid-template-columns: minmax(0, 1fr) auto }
+  .stock-form { grid-template-columns: minmax(0, 1fr) auto auto }
   .stock-form > :global(:first-child) { grid-column: 1 / -1 }
 }

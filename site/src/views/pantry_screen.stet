@@ -2,7 +2,10 @@ import icons { Icon }
 import text_search
 import widgets/combobox
 import widgets/toasts
+import ../rules/ages { first_week, frozen }
 import ../rules/amount_reading { explain, read_supply }
+import ../rules/amount_text { is_trace }
+import ../rules/keeping { frozen_at_home, to_use_this_week }
 import ../rules/line_text { amount_on, need_text }
 import ../rules/kitchen { Stock }
 import ../rules/lines { Line }
@@ -49,6 +52,7 @@ fn names_like(typed: Str) -> List<Text> {
 view StockForm() {
   var name = ""
   var amount = ""
+  var is_frozen = false
   var problem = ""
 
   fn add() {
@@ -57,10 +61,12 @@ view StockForm() {
       return
     }
 
-    stock = Stock { name: @name.trim(), amount: how_much }
+    age = if @is_frozen { frozen } else { first_week }
+    stock = Stock { name: @name.trim(), amount: how_much, age }
     state.change(it => it.pantry.push(stock), notice: "Added {@amount.trim()} {stock.name}.")
     @name = ""
     @amount = ""
+    @is_frozen = false
     @problem = ""
     Window.focus("stock-name")
   }
@@ -88,6 +94,7 @@ view StockForm() {
       autocomplete="off"
       value={edit @amount}
     />
+    <label><input type="checkbox" checked={edit @is_frozen}/>"Frozen"</label>
     <button class="primary" disabled={@name.is_blank()}>"Add"</button>
     if not @problem.is_empty() { <p class="danger" role="alert">{@problem}</p> }
   </form>
@@ -114,7 +121,11 @@ view StockRow(line: Line) {
 
   <li class="stock">
     <span class="picture" aria-hidden="true">{line.picture}</span>
-    <div class="grow"><span class="name">{line.name}</span><small>{usage_text(line)}</small></div>
+    <div class="grow">
+      <span class="name">{line.name}</span>
+      <small>{usage_text(line)}</small>
+      <AgeNotes line={line}/>
+    </div>
     <input
       aria-label="Amount of {line.name}"
       value={amount_on(line, line.at_home)}
@@ -124,6 +135,18 @@ view StockRow(line: Line) {
       <Icon name={icons.x}/>
     </button>
   </li>
+}
+
+view AgeNotes(line: Line) {
+  (to_use, in_freezer) = (to_use_this_week(line), frozen_at_home(line))
+
+  // Rounding can leave a trace of an older part, which isn't worth a mention.
+  if to_use == line.at_home or not is_trace(to_use, line.unit) {
+    <span class="badge warning">"{amount_on(line, to_use)} to be used this week"</span>
+  }
+  if in_freezer > 0 {
+    <span class="badge frozen">"{amount_on(line, in_freezer)} frozen"</span>
+  }
 }
 
 fn usage_text(line: Line) -> Text {

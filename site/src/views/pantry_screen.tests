@@ -1,5 +1,7 @@
 import test_tabs { BrowserTab, css }
-import ../page_helpers { open, total, two_dinners }
+import ../page_helpers { open, sample_store, total, two_dinners }
+import ../rules/ages { frozen }
+import ../rules/helpers { stock }
 
 with test_tabs
 
@@ -104,4 +106,43 @@ test "wherever a supply is typed, only celery comes in ribs" {
   tab.type("Price 1", "2")
   tab.click("Save")
   expect tab.is_visible("8 stalks for $2.00") == is_celery
+}
+
+fn notes(tab: BrowserTab) -> List<Text> { tab.texts(css(".stock .badge")) }
+
+test "one row has frozen and unfrozen food, and only what was marked is frozen" {
+  tab = open("pantry", sample_store())
+  tab.click("Frozen")
+  add(tab, "chicken breast", "1 lb")
+  expect notes(tab) == ["1 lb frozen"]
+  add(tab, "chicken breast", "8 oz")
+  add(tab, "leeks", "2")
+  expect tab.value("Amount of chicken breast") == "1½ lb" and tab.count(css(".stock")) == 2
+  expect notes(tab) == ["8 oz to be used this week", "1 lb frozen"]
+}
+
+test "a changed time applies at once and removes nothing, and a staple keeps always" {
+  milk = [stock("1 cup milk"), stock("2 cups milk", age: 2), stock("4 cups milk", age: 3)]
+  tab = open("pantry", sample_store(milk + [stock("8 cups milk", age: frozen)]))
+  for (weeks, cups) in [("4", 0), ("3", 4), ("", 0), ("1", 7), ("2", 6)] {
+    tab.click("Store")
+    tab.type("Search products", "milk")
+    tab.click("Edit milk")
+    tab.type("Keeps for", weeks)
+    tab.click("Save")
+    tab.click("Pantry")
+    to_use: List<Text> = if cups == 0 { [] } else { ["{cups} cups to be used this week"] }
+    expect notes(tab) == to_use + ["8 cups frozen"] and tab.value("Amount of milk") == "15 cups"
+  }
+
+  tab.type("Staples", "whole milk")
+  tab.press("enter")
+  expect notes(tab) == ["8 cups frozen"]
+}
+
+test "a trace in its last week is mentioned only if it's all that there is" {
+  tab = open("pantry", sample_store([stock("1 pinch milk", age: 2)]))
+  expect notes(tab) == ["a little to be used this week"]
+  add(tab, "milk", "1 cup")
+  expect notes(tab).is_empty()
 }

@@ -1,0 +1,25 @@
+// How old food is, and which of it is used first.
+import ./product { max_weeks }
+
+// Which week food is in. Frozen food has no age, so it's used last and never reaches its time.
+pub type Age = Int where 0 <= it <= max_weeks
+
+pub const frozen: Age = 0
+pub const first_week: Age = 1
+
+// All food is younger than this, so it's the time of whatever keeps always.
+pub const forever = max_weeks + 1
+
+// The part of an ingredient that has one age.
+pub data Batch { age: Age, grains: Int } where grains >= 0
+
+// Frozen food is younger than any other.
+pub spec fn younger(batches: [Batch], age: Int) -> Int {
+  batches.sum(batch => if batch.age < age { batch.grains } else { 0 })
+}
+
+pub fn add_up_younger(batches: [Batch], age: Int) -> Int {
+  claim result == younger(batches, age)
+
+  batches.sum(batch => if batch.age < age { batch.grains } else { 0 })
+}
