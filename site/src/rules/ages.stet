@@ -23,3 +23,17 @@ pub fn add_up_younger(batches: [Batch], age: Int) -> Int {
 
   batches.sum(batch => if batch.age < age { batch.grains } else { 0 })
 }
+
+// Uses the oldest food first and frozen food last, until no more than `left` remains. Returns that,
+// with one batch for each age.
+pub fn use_down_to(batches: [Batch], left: Int) -> List<Batch> {
+  require left >= 0
+
+  var kept = List<Batch>()
+  for age in 0..forever {
+    grains = min(left, add_up_younger(batches, age + 1)) - min(left, add_up_younger(batches, age))
+    if grains > 0 { kept.push(Batch { age, grains }) }
+  }
+
+  kept
+}

@@ -1,4 +1,5 @@
 // Changes to the pantry and the cart.
+import ./ages { Batch, first_week, use_down_to }
 import ./amount_reading { read_supply }
 import ./amount_text { handy_unit }
 import ./catalog { Catalog, LineKey }
@@ -6,7 +7,7 @@ import ./kitchen { Kitchen, Stock }
 import ./lines { Line, all_bought, all_lines, remainder }
 import ./needs { needed, stocked }
 import ./packing { Pick, contents }
-import ./product { Product, kept_amounts_stay }
+import ./product { kept_amounts_stay }
 import ./units { Amount, Grains, max_grains }
 
 // Replaces all that counts toward one line, under any of its names and units.
@@ -28,14 +29,37 @@ pub fn replace_stock(
 
 // Reads what was typed over a pantry line's amount. A bare number keeps the unit that was shown,
 // and 0 means that it's gone.
-pub fn read_correction(line: Line, product: Product, typed: Str) -> List<Stock> {
+pub fn read_correction(line: Line, catalog: Catalog, typed: Str) -> List<Stock> {
   if typed.trim().cut(' ').0 == "0" { return [] }
+  product = catalog.product(line.name)
   var amount = read_supply(typed, product)
   if amount.unit == :whole {
     amount = read_supply("{typed} {handy_unit(line.at_home, line.unit).plural}", product)
   }
 
-  [Stock { name: line.name, amount }]
+  corrected(line, catalog, amount)
+}
+
+// Less comes off in the order that dinners would use it, and more is new food.
+fn corrected(line: Line, catalog: Catalog, amount: Amount) -> List<Stock> {
+  measured = catalog.measure(line.name, amount, rounding: :up)
+
+  // An amount that can't be compared is the same food in other words, so it gets no younger.
+  if measured.key != line.key or not can_stock(line, catalog) {
+    oldest = line.batches.map(batch => batch.age).max() else first_week
+    return [Stock { name: line.name, amount, age: oldest }]
+  }
+
+  added = Batch { age: first_week, grains: max(measured.amount.grains - line.at_home, 0) }
+  batches = use_down_to(line.batches + [added], measured.amount.grains)
+
+  // Unless it has to be split, it stays as it was typed, in case its conversion is corrected.
+  if batches is [only] { return [Stock { name: line.name, amount, age: only.age }] }
+  batches.map(batch => Stock {
+    name: line.name,
+    amount: Amount { grains: batch.grains, unit: measured.amount.unit },
+    age: batch.age,
+  })
 }
 
 // Whether an amount that's saved under a line's name and unit would count toward that same line.

@@ -1,6 +1,7 @@
 import ./amount_reading { read_amount }
 import ./helpers { grains, lines_of, package, plan, small_kitchen, stock }
 import ./kitchen { Extra }
+import ./product { Product }
 
 test "a tick lapses only when the cart no longer has enough" {
   var kitchen = small_kitchen()
@@ -116,4 +117,11 @@ test "a little that was bought and never used meets next week's to taste" {
   finish_week(edit kitchen, false)
   _ = plan(edit kitchen, ["paprika, to taste"])
   expect lines_of(kitchen).map(line => line.to_buy()) == [0]
+}
+
+test "a corrected amount of one age follows a later change to its conversion" {
+  var kitchen = small_kitchen()
+  kitchen.pantry = [stock("1 lb cheddar", age: 3)]
+  kitchen.pantry = read_correction(lines_of(kitchen)[0], Catalog(kitchen.products), "2 cups")
+  expect kitchen.pantry == [stock("2 cups cheddar", age: 3)]
 }

@@ -109,7 +109,7 @@ fn set_stock(line: Line, stocks: [Stock], notice: Str = "") {
 
 view StockRow(line: Line) {
   fn correct(typed: Str) {
-    stocks = read_correction(line, state.catalog.product(line.name), typed) catch error {
+    stocks = read_correction(line, state.catalog, typed) catch error {
       toasts.show(explain(error), kind: :error)
       return
     }

@@ -146,3 +146,32 @@ test "a trace in its last week is mentioned only if it's all that there is" {
   add(tab, "milk", "1 cup")
   expect notes(tab).is_empty()
 }
+
+fn correct(tab: BrowserTab, name: Str, amount: Str) {
+  tab.type("Amount of {name}", amount)
+  tab.press("enter")
+}
+
+test "a correction takes off the oldest food first and frozen food last, and adds new food" {
+  milk = [stock("2 cups milk", age: frozen), stock("4 cups milk"), stock("3 cups milk", age: 2)]
+  tab = open("pantry", sample_store(milk))
+  correct(tab, "milk", "7")
+  expect notes(tab) == ["1 cup to be used this week", "2 cups frozen"]
+  correct(tab, "milk", "2 quarts")
+  expect notes(tab) == ["1 cup to be used this week", "2 cups frozen"]
+  correct(tab, "milk", "3")
+  expect notes(tab) == ["2 cups frozen"]
+  correct(tab, "milk", "1")
+  expect notes(tab) == ["1 cup frozen"]
+  correct(tab, "milk", "500 ml")
+  expect notes(tab) == ["237 ml frozen"] and tab.value("Amount of milk") == "500 ml"
+}
+
+test "a correction in a unit that can't be converted makes no food younger" {
+  milk = [stock("1 cup milk", age: frozen), stock("3 cups milk", age: 2)]
+  beef = stock("1 lb ground beef", age: frozen)
+  tab = open("pantry", sample_store(milk + [beef]))
+  correct(tab, "milk", "2 lb")
+  correct(tab, "ground beef", "1 pack")
+  expect notes(tab) == ["1 pack frozen", "2 lb to be used this week"]
+}
