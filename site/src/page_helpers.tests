@@ -2,7 +2,7 @@
 import json
 import test_tabs { BrowserTab, css, open_tab }
 import ./rules/catalog { Catalog }
-import ./rules/helpers { small_kitchen, stock }
+import ./rules/helpers { plan, small_kitchen, stock }
 import ./rules/ingredient { read_ingredient }
 import ./rules/kitchen { Kitchen, Recipe, Stock }
 import ./sample/sample { sample_kitchen }
@@ -45,6 +45,13 @@ pub fn sample_store(pantry: [Stock] = []) -> Kitchen {
   kitchen
 }
 
+// The same, with one dinner for four.
+pub fn one_dinner(lines: [Str], pantry: [Stock] = []) -> Kitchen {
+  var kitchen = sample_store(pantry)
+  _ = plan(edit kitchen, lines)
+  kitchen
+}
+
 pub fn open(screen: Str, kitchen: Kitchen) -> BrowserTab {
   tab = open_tab("/?screen={screen}")
   tab.store(:local, storage_key, json.encode(kitchen))
@@ -52,3 +59,9 @@ pub fn open(screen: Str, kitchen: Kitchen) -> BrowserTab {
 }
 
 pub fn total(tab: BrowserTab) -> Text { tab.texts(css(".total")).join(" ") }
+
+pub fn wont_keep(tab: BrowserTab) -> List<Text> { tab.texts(css(".urgent .name, .urgent .amount")) }
+
+pub fn other_shelves(tab: BrowserTab) -> List<Text> {
+  tab.texts(css(".shelf:not(.urgent) :is(h2, .name, .amount, .badge)"))
+}

@@ -1,6 +1,9 @@
 .tiles { grid-template-columns: repeat(auto-fill, minmax(min(13rem, 46%), 1fr)) }
 .leftover { display: flex; align-items: center; gap: 0.7rem; padding: 0.7rem }
 .amount { color: var(--leaf); font-weight: 600 }
+.urgent .leftover { border-color: var(--carrot) }
+.urgent .amount { color: light-dark(#9a4a00, var(--carrot)) }
+.badge { white-space: normal }
 
 .jar {
   position: relative;

@@ -1,5 +1,9 @@
 import test_tabs { css }
-import ../page_helpers { open, total, two_dinners }
+import ../page_helpers {
+  one_dinner, open, other_shelves, sample_store, total, two_dinners, wont_keep,
+}
+import ../rules/ages { frozen }
+import ../rules/helpers { stock }
 
 with test_tabs
 
@@ -39,4 +43,31 @@ test "what was picked up for a dinner that's then dropped is left over" {
   tab.click("Remove Soup on Tuesday")
   tab.click("Leftovers")
   expect tab.texts(css(".leftover .amount")) == ["12 oz left", "½ left"]
+}
+
+test "the first shelf has what's left of food in its last week, and the others the remainder" {
+  milk = [stock("1 cup milk", age: frozen), stock("2 cups milk"), stock("4 cups milk", age: 2)]
+  tab = open("leftovers", one_dinner(["1/2 cup milk", "1 cup rice"], milk))
+  expect tab.texts(css(".shelf h2"))[0] == "Won't keep"
+  expect wont_keep(tab) == ["milk", "3½ cups left"]
+  expect other_shelves(tab) == [
+    "From this week's shopping", "rice", "4 cups left",
+    "Still in the pantry", "milk", "3 cups left", "1 cup frozen",
+  ]
+}
+
+test "frozen food is left in the pantry, and what's bought beside it won't keep" {
+  tab = open(
+    "leftovers",
+    one_dinner(["12 oz ground beef"], [stock("3 oz ground beef", age: frozen)]),
+  )
+  expect wont_keep(tab) == ["ground beef", "4 oz left"]
+  expect other_shelves(tab) == ["Still in the pantry", "ground beef", "3 oz left", "3 oz frozen"]
+}
+
+test "a trace that won't keep is on no shelf, though no dinner touches it" {
+  tab = open("leftovers", sample_store([stock("1/16 oz ground beef")]))
+  expect tab.count(css(".leftover")) == 0 and tab.is_visible("Nothing will be left over.")
+  tab_with_more = open("leftovers", sample_store([stock("1/8 oz ground beef")]))
+  expect wont_keep(tab_with_more) == ["ground beef", "⅛ oz left"]
 }
