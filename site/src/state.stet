@@ -22,15 +22,16 @@ pub live totals = totals_of(@sections)
 pub live can_undo = @history.can_undo()
 pub live is_unreadable = @saved.is_unreadable
 
-// Saves a change as one step of Undo. If it changes anything, its notice is shown.
-pub fn change<E>(make_change: pure fn(edit Kitchen) fails E, notice: Str = "") fails E {
+// Saves a change as one step of Undo. If it changes anything, its notice is shown. With
+// `always_counts`, it's a step and has its notice even if it changes nothing.
+pub fn change<E>(make_change: pure fn(edit Kitchen) fails E, notice: Str = "", always_counts: Bool = false) fails E {
   before = @saved.change(it => {
     unchanged = copy it
     make_change(edit it)
     unchanged
   })
 
-  if before == @kitchen { return }
+  if before == @kitchen and not always_counts { return }
   offer_undo.stop()
   @history.record(before)
   if not notice.is_empty() { offer_undo(notice) }

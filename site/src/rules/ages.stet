@@ -37,3 +37,8 @@ pub fn use_down_to(batches: [Batch], left: Int) -> List<Batch> {
 
   kept
 }
+
+// No product keeps for longer than `max_weeks`, so older food needn't be told apart.
+pub fn a_week_older(age: Age) -> Age {
+  if age == frozen { frozen } else { min(age + 1, max_weeks) }
+}

@@ -83,6 +83,16 @@ pub fn Line.coming_home(self) -> Int {
   max(@to_buy(), @in_cart)
 }
 
+pub spec fn brought_home(line: Line, bought_unticked: Bool) -> Int {
+  if bought_unticked { all_bought(line) } else { line.in_cart }
+}
+
+pub fn Line.bought(self, bought_unticked: Bool) -> Int {
+  claim result == brought_home(self, bought_unticked)
+
+  if bought_unticked { @coming_home() } else { @in_cart }
+}
+
 pub fn Line.left_over(self) -> Int {
   claim result == remainder(self, all_bought(self))
 

@@ -1,10 +1,11 @@
 // Changes to the pantry and the cart.
-import ./ages { Batch, first_week, use_down_to }
+import ./ages { Age, Batch, first_week, use_down_to }
 import ./amount_reading { read_supply }
 import ./amount_text { handy_unit }
 import ./catalog { Catalog, LineKey }
+import ./keeping { Fate, carried_over, fate_of }
 import ./kitchen { Kitchen, Stock }
-import ./lines { Line, all_bought, all_lines, remainder }
+import ./lines { Line, all_lines, brought_home, remainder }
 import ./needs { needed, stocked }
 import ./packing { Pick, contents }
 import ./product { kept_amounts_stay }
@@ -70,7 +71,7 @@ fn can_stock(line: Line, catalog: Catalog) -> Bool {
 }
 
 // Returns an amount of a line's ingredient, in as many parts as it takes to hold it.
-fn as_stock(line: Line, catalog: Catalog, grains: Int) -> List<Stock> {
+fn as_stock(line: Line, catalog: Catalog, grains: Int, age: Age = first_week) -> List<Stock> {
   // It reads back as just that much, on the same line.
   claim every key: LineKey {
     stocked(result, catalog, key)
@@ -86,7 +87,7 @@ fn as_stock(line: Line, catalog: Catalog, grains: Int) -> List<Stock> {
 
     amount = Amount { grains: part, unit: line.unit }
     proof kept_amounts_stay(catalog.product(line.name), amount)
-    stocks.push(Stock { name: line.name, amount })
+    stocks.push(Stock { name: line.name, amount, age })
     rest -= part
   }
 
@@ -169,12 +170,13 @@ pub fn tick(edit kitchen: Kitchen, line: Line, is_ticked: Bool) {
   replace_stock(edit kitchen.cart, catalog, line.key, picked_up)
 }
 
-spec fn brought_home(line: Line, bought_unticked: Bool) -> Int {
-  if bought_unticked { all_bought(line) } else { line.in_cart }
-}
-
-// Takes the dinners as cooked, and makes what's left the new pantry.
-pub fn finish_week(edit kitchen: Kitchen, bought_unticked: Bool) {
+// Takes the dinners as cooked, and makes what's left the new pantry, a week older. What won't keep
+// is thrown out, unless its line has another fate.
+pub fn finish_week(
+  edit kitchen: Kitchen,
+  bought_unticked: Bool,
+  fates: Map<LineKey, Fate> = Map(),
+) {
   spec store = Catalog(old kitchen.products)
   spec list = all_lines(old kitchen, store)
 
@@ -207,14 +209,19 @@ pub fn finish_week(edit kitchen: Kitchen, bought_unticked: Bool) {
   claim kitchen.differs_only_in_week(old kitchen)
 
   catalog = Catalog(kitchen.products)
-  kitchen.pantry = what_is_left(all_lines(kitchen, catalog), catalog, bought_unticked)
+  kitchen.pantry = what_is_left(all_lines(kitchen, catalog), catalog, bought_unticked, fates)
   kitchen.cart = []
   kitchen.is_sample = false
   kitchen.clear_dinners()
   kitchen.remove_bought_extras(bought_unticked)
 }
 
-fn what_is_left(lines: [Line], catalog: Catalog, bought_unticked: Bool) -> List<Stock> {
+fn what_is_left(
+  lines: [Line],
+  catalog: Catalog,
+  bought_unticked: Bool,
+  fates: Map<LineKey, Fate>,
+) -> List<Stock> {
   proved require every line in lines {
     if catalog.item(line.name) returns item { item == line.key.item }
   }
@@ -251,8 +258,9 @@ fn what_is_left(lines: [Line], catalog: Catalog, bought_unticked: Bool) -> List<
         }
     }
 
-    bought = if bought_unticked { line.coming_home() } else { line.in_cart }
-    pantry.append(as_stock(line, catalog, line.left_after_buying(bought)))
+    for batch in carried_over(line, line.bought(bought_unticked), fate_of(fates, line.key)) {
+      pantry.append(as_stock(line, catalog, batch.grains, batch.age))
+    }
   }
 
   pantry

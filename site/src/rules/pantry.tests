@@ -25,10 +25,10 @@ test "a new week starts with what's left of the things that were bought" {
   finish_week(edit kitchen, bought_unticked)
   expect kitchen.dinners.is_empty() and kitchen.cart.is_empty()
   if bought_unticked {
-    expect kitchen.pantry == [stock("4 oz cheddar"), stock("1/2 onions"), stock("2 leek")]
+    expect kitchen.pantry == ["4 oz cheddar", "1/2 onions", "2 leek"].map(it => stock(it, age: 2))
     expect kitchen.extras.size == 0
   } else {
-    expect kitchen.pantry == [stock("4 oz cheddar"), stock("2 leek")]
+    expect kitchen.pantry == ["4 oz cheddar", "2 leek"].map(it => stock(it, age: 2))
     expect kitchen.extras.values().map(extra => extra.text) == ["flowers"]
   }
 }

@@ -23,7 +23,7 @@ test "next week's pantry has only what was ticked" {
   tab.click("Start next week")
   tab.click("Clear the week")
   expect tab.texts(css(".leftover .grow > *")) == ["cheddar", "6 oz left", "of 6 oz"]
-  expect tab.is_visible("Still in the pantry") and tab.is_disabled("Start next week")
+  expect tab.is_visible("Still in the pantry") and not tab.is_disabled("Start next week")
 }
 
 test "someone who shopped from paper can count the unticked items, and can undo it all" {

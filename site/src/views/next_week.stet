@@ -1,14 +1,16 @@
 import widgets/dialog
+import ../rules/catalog { LineKey }
+import ../rules/keeping { Fate, Spoiling, fate_of, what_wont_keep }
+import ../rules/line_text { amount_on }
+import ../rules/names { name_key }
 import ../rules/pantry { finish_week }
 import ../state
 
 pub view NextWeekButton() {
   var is_finishing = false
+  live is_bare = state.kitchen.dinners.is_empty() and state.kitchen.pantry.is_empty()
 
-  <button
-    disabled={state.kitchen.dinners.is_empty() and state.totals.items == 0}
-    on.click={@is_finishing = true}
-  >
+  <button disabled={@is_bare and state.totals.items == 0} on.click={@is_finishing = true}>
     "Start next week"
   </button>
   if @is_finishing { <NextWeekDialog on.close={@is_finishing = false}/> }
@@ -16,18 +18,26 @@ pub view NextWeekButton() {
 
 view NextWeekDialog(on.close) {
   var bought_unticked = false
+  var fates = Map<LineKey, Fate>()
   live unticked = state.totals.items - state.totals.ticked
+  live spoiling =
+    what_wont_keep(state.lines, @bought_unticked).sorted_by(it => name_key(it.line.name))
 
-  fn finish(bought_all: Bool) {
-    state.change(it => finish_week(edit it, bought_all), notice: "The leftovers are in the pantry.")
+  // A week of just frozen food changes nothing, but Undo still mustn't reach past it.
+  fn finish(bought_all: Bool, chosen: Map<LineKey, Fate>) {
+    state.change(
+      it => finish_week(edit it, bought_all, chosen),
+      notice: "The leftovers are in the pantry.",
+      always_counts: true,
+    )
     on.close()
   }
 
   <dialog.Dialog aria-label="Start next week?" on.close={on.close()}>
-    <form on.submit={finish(@bought_unticked)}>
+    <form on.submit={finish(@bought_unticked, @fates)}>
       <h2>"Start next week?"</h2>
       <p>
-        "This takes the dinners as cooked, and clears them. What's left of the pantry and of everything that you ticked becomes next week's pantry."
+        "This takes the dinners as cooked, and clears them. What's left of the pantry and of everything that you ticked becomes next week's pantry, a week older."
       </p>
       if @unticked > 0 {
         <label>
@@ -35,10 +45,48 @@ view NextWeekDialog(on.close) {
           "I also bought the {@unticked.with_noun("unticked item", "unticked items")}"
         </label>
       }
+      if not @spoiling.is_empty() {
+        <div>
+          <h3>"{@spoiling.size.with_noun("thing", "things")} won't keep"</h3>
+          <ul class="bare-list">
+            for item in @spoiling {
+              <Question
+                item={item}
+                chosen={fate_of(@fates, item.key)}
+                on.choose={@fates[item.key] = value}
+              />
+            }
+          </ul>
+        </div>
+      }
       <footer>
         <button type="button" on.click={on.close()}>"Not yet"</button>
         <button class="primary">"Clear the week"</button>
       </footer>
     </form>
   </dialog.Dialog>
+}
+
+view Question(item: Spoiling, chosen: Fate, on.choose: Fate) {
+  live amount = amount_on(item.line, item.grains)
+
+  <li class="spoiling">
+    <div class="food">
+      <span aria-hidden="true">{item.line.picture}</span>
+      <span class="name grow">{item.line.name}</span>
+      <span class="amount">{@amount}</span>
+    </div>
+    <div class="segmented" role="group" aria-label="{item.line.name}, {@amount}">
+      for fate in Fate.all {
+        <button
+          type="button"
+          aria-label="{fate.title}: {item.line.name}, {@amount}"
+          aria-pressed={fate == chosen}
+          on.click={on.choose(fate)}
+        >
+          {fate.title}
+        </button>
+      }
+    </div>
+  </li>
 }

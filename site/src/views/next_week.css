@@ -1,0 +1,16 @@
+.spoiling { display: grid; gap: 0.35rem; padding: 0.55rem 0 }
+.food { display: flex; align-items: baseline; gap: 0.5rem }
+.segmented { display: grid; grid-template-columns: repeat(3, minmax(0, 1fr)); width: 100% }
+.segmented button { min-height: 44px; padding-inline: 0 }
+.segmented button[aria-pressed="true"] { background: var(--leaf); color: var(--paper) }
+
+/* The buttons stay in reach while a long list scrolls behind them. */
+form:has(.spoiling) > footer {
+  position: sticky;
+  bottom: -1.5rem;
+  margin-bottom: -1.5rem;
+  padding-bottom: 1rem;
+  background: var(--popover);
+}
+
+.spoiling button { scroll-margin-bottom: 5rem }
