@@ -121,11 +121,7 @@ view StockRow(line: Line) {
 
   <li class="stock">
     <span class="picture" aria-hidden="true">{line.picture}</span>
-    <div class="grow">
-      <span class="name">{line.name}</span>
-      <small>{usage_text(line)}</small>
-      <AgeNotes line={line}/>
-    </div>
+    <div class="grow"><span class="name">{line.name}</span><small>{usage_text(line)}</small></div>
     <input
       aria-label="Amount of {line.name}"
       value={amount_on(line, line.at_home)}
@@ -134,6 +130,7 @@ view StockRow(line: Line) {
     <button class="ghost icon" aria-label="Remove {line.name}" on.click={remove()}>
       <Icon name={icons.x}/>
     </button>
+    <div class="notes"><AgeNotes line={line}/></div>
   </li>
 }
 

@@ -70,9 +70,9 @@ view ProductForm(replacing: Text?, original: ProductDraft) {
           autocomplete="off"
           value={edit @draft.keeps_for}
         />
-        "weeks"
+        <span>"weeks"</span>
       </span>
-      <small>"Leave it blank for always. Staples and frozen food always keep."</small>
+      <small>"Leave it blank for always. Staples, and food that you freeze, keep always."</small>
     </label>
     <label>
       "Conversion"
