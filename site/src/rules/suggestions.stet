@@ -1,6 +1,7 @@
 // How well each saved recipe fits what the week will leave over.
 import ./amount_text { is_enough_to_taste, least_to_taste }
 import ./catalog { Catalog, LineKey }
+import ./keeping { Spoiling, what_wont_keep }
 import ./kitchen { Dinner, Kitchen }
 import ./lines { Line, add_up, all_bought, all_lines, remainder, staple_items }
 import ./needs { Entry, any_to_taste, contribution, dinner_entries, has_to_taste }
@@ -21,6 +22,8 @@ pub data Idea {
   // How much the list's total would rise if it were planned.
   added_cents: Int,
   is_planned: Bool,
+  // What won't keep that it has a measured amount of. Only a suggestion has this.
+  rescues: List<Text> = [],
 }
 
 pub fn Idea.is_suggested(self) -> Bool { @fit.is_mostly_leftovers() and not @is_planned }
@@ -30,13 +33,35 @@ pub fn all_ideas(kitchen: Kitchen, catalog: Catalog, lines: [Line]) -> List<Idea
   ranked(kitchen.recipes.keys().map(id => idea_for(kitchen, catalog, lines, id)))
 }
 
-// Pricing an idea takes a whole new list, so this only prices those that fit.
+// Pricing an idea takes a whole new list, so this only prices those that fit. Those that use the
+// most of what won't keep come first.
 pub fn suggestions(kitchen: Kitchen, catalog: Catalog, lines: [Line]) -> List<Idea> {
   fitting =
     kitchen.recipes.keys().filter(id => fit_of(kitchen, catalog, lines, id).is_mostly_leftovers())
-  ranked(
+  ideas =
     fitting.map(id => idea_for(kitchen, catalog, lines, id)).filter(idea => idea.is_suggested())
-  )
+  spoiling = what_wont_keep(lines, true)
+
+  ranked(ideas)
+    .map(idea => Idea { ..idea, rescues: rescued_by(kitchen, catalog, idea.recipe_id, spoiling) })
+    .sorted_by(idea => -idea.rescues.size)
+}
+
+// An ingredient counts once, even if it's left over in two units.
+fn rescued_by(
+  kitchen: Kitchen,
+  catalog: Catalog,
+  recipe_id: Int,
+  spoiling: [Spoiling],
+) -> List<Text> {
+  dinner = Dinner { id: 0, day: :saturday, recipe_id, eaters: kitchen.household }
+  var names = List<Text>()
+  for entry in dinner_entries(kitchen, catalog, dinner) {
+    is_rescued = not entry.is_to_taste and spoiling.any(it => it.key == entry.key)
+    if is_rescued and not names.has(entry.name) { names.push(entry.name) }
+  }
+
+  names
 }
 
 fn ranked(ideas: [Idea]) -> List<Idea> {

@@ -68,3 +68,30 @@ test "a recipe is short of nothing just when planning it adds nothing to the lis
   kitchen.add_dinner(id, :friday)
   expect fit.missing.is_empty() == lines_of(kitchen).all(line => line.to_buy() == 0)
 }
+
+test "suggestions that measure the most of what won't keep come first, and ties keep their order" {
+  var kitchen = small_kitchen()
+  kitchen.pantry =
+    ["8 oz cheddar", "4 slices cheddar", "2 onions", "9 leeks", "9 figs"].map(it => stock(it))
+  extras = [
+    "1 leek",
+    "onion, to taste",
+    "1 slice onion",
+    "1 oz cheddar\n1 slice cheddar",
+    "3 onions",
+    "1 cup cheddar\n1 oz onion",
+  ]
+  for extra in extras { _ = save(edit kitchen, "1 leek\n1 fig\n{extra}".lines()) }
+  catalog = Catalog(kitchen.products)
+  expect suggestions(kitchen, catalog, lines_of(kitchen)).map(idea => idea.recipe_id)
+    == [1, 2, 4, 6, 3, 5]
+
+  for edit product in kitchen.products { product.keeps_for = 1 }
+  timed = Catalog(kitchen.products)
+  ideas = suggestions(kitchen, timed, lines_of(kitchen))
+  expect ideas.map(idea => idea.recipe_id) == [6, 4, 5, 1, 2, 3]
+  expect ideas.map(idea => idea.rescues.join(", "))
+    == ["cheddar, onions", "cheddar", "onions", "", "", ""]
+  expect all_ideas(kitchen, timed, lines_of(kitchen)).map(idea => idea.recipe_id)
+    == [1, 2, 4, 6, 3, 5]
+}

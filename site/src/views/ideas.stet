@@ -85,7 +85,12 @@ view Suggestion(idea: Idea) {
       </div>
       <span class="cost">{added_cost_text(idea)}</span>
     </div>
-    <p class="muted">"Uses {idea.fit.on_hand.join(", ")}."</p>
+    <div>
+      if not idea.rescues.is_empty() {
+        <p class="rescues warning">"Uses what won't keep: {idea.rescues.join(", ")}."</p>
+      }
+      <p class="muted">"Uses {idea.fit.on_hand.join(", ")}."</p>
+    </div>
     <div class="heading">
       <p class="grow">
         if idea.fit.missing.is_empty() {

@@ -1,5 +1,5 @@
-import test_tabs { css }
-import ../page_helpers { open, total, two_dinners }
+import test_tabs { css, open_tab }
+import ../page_helpers { open, total, two_dinners, wont_keep }
 
 with test_tabs
 
@@ -31,4 +31,26 @@ test "the household's size sets new dinners and suggestions, but not those alrea
   tab.click(css(".idea .name", text: "Melt"))
   expect tab.value("People for Melt on Monday") == "5"
     and tab.value("People for Tart on Monday") == "4"
+}
+
+test "on a first visit the frittata leads, until spinach is said to keep for two weeks" {
+  tab = open_tab("/")
+  expect total(tab) == "$72.33"
+  tab.click("Leftovers")
+  expect wont_keep(tab) == ["spinach", "3 oz left", "ground beef", "12 oz left"]
+  expect tab.texts(css(".suggestion .name"))
+    == ["Spinach frittata", "Egg fried rice", "Black bean quesadillas", "Minestrone"]
+  expect tab.texts(css(".rescues")) == ["Uses what won't keep: spinach."]
+  expect tab.count(css(".suggestion:first-child .rescues")) == 1
+
+  tab.click("Store")
+  tab.type("Search products", "spinach")
+  tab.click("Edit spinach")
+  tab.type("Keeps for", "2")
+  tab.click("Save")
+  tab.click("Leftovers")
+  expect wont_keep(tab) == ["ground beef", "12 oz left"] and tab.count(css(".rescues")) == 0
+  expect tab.texts(css(".suggestion .name"))[0] == "Egg fried rice"
+  tab.click("Week")
+  expect total(tab) == "$72.33"
 }
