@@ -65,3 +65,9 @@ pub fn wont_keep(tab: BrowserTab) -> List<Text> { tab.texts(css(".urgent .name, 
 pub fn other_shelves(tab: BrowserTab) -> List<Text> {
   tab.texts(css(".shelf:not(.urgent) :is(h2, .name, .amount, .badge)"))
 }
+
+pub fn restore_from(tab: BrowserTab, backup: [u8]) {
+  tab.add_file("groceries.json", "application/json", backup)
+  tab.type(css("input[type=file]"), "groceries.json")
+  tab.click("Replace")
+}

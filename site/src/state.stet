@@ -1,4 +1,5 @@
 // The saved kitchen, what follows from it, and the one way to change it.
+import json
 import storage
 import extra/undo
 import widgets/toasts
@@ -6,11 +7,13 @@ import ./rules/catalog { Catalog }
 import ./rules/kitchen { Kitchen }
 import ./rules/lines { all_lines }
 import ./rules/shopping { by_aisle, totals_of }
-import ./sample/sample { sample_kitchen }
+import ./sample/sample { sample_kitchen, with_times }
 
 // Undo can't go back past another tab's change, since it would erase it.
 live saved =
-  storage.slot("groceries-kitchen", sample_kitchen(), on.outside_change: forget_history())
+  storage.slot("groceries-kitchen", sample_kitchen(), from_text: read_kitchen, on.outside_change: forget_history())
+
+fn read_kitchen(text: Str) -> Kitchen? { with_times(try json.try_decode<Kitchen>(text)) }
 
 var history = undo.History<Kitchen>.new(max_steps: 50)
 

@@ -4,6 +4,7 @@ import ../rules/catalog { Catalog }
 import ../rules/ingredient { read_ingredient }
 import ../rules/kitchen { Day, Kitchen, Recipe, Stock }
 import ../rules/lines { add_up }
+import ../rules/names { name_key }
 import ../rules/needs { stock_entries }
 import ../rules/product { Aisle, Product }
 import ../rules/product_draft { PackageDraft, ProductDraft, parts_of }
@@ -31,6 +32,18 @@ pub fn has_sample_week(kitchen: Kitchen, catalog: Catalog) -> Bool {
   menu(kitchen) == menu(sample)
     and kitchen.pantry.all(stock => stock.age == first_week)
     and (ours + theirs).all(entry => add_up(ours, entry.key) == add_up(theirs, entry.key))
+}
+
+// Brings an older save or backup up to date, by giving its products the sample's times.
+pub fn with_times(take kitchen: Kitchen) -> Kitchen {
+  if kitchen.has_times { return kitchen }
+  times = Map.of(sample_kitchen().products, it => (name_key(it.name), it.keeps_for))
+  for edit product in kitchen.products {
+    if times.get(name_key(product.name)) is some(weeks) { product.keeps_for = weeks }
+  }
+
+  kitchen.has_times = true
+  kitchen
 }
 
 fn menu(kitchen: Kitchen) -> List<(Int, Int, Int)> {

@@ -4,6 +4,7 @@ import uploads
 import widgets/dialog
 import widgets/toasts
 import ../rules/kitchen { Kitchen }
+import ../sample/sample { with_times }
 import ../state
 
 // A backup that has been read, and waits for a yes. `dialog.confirm` would withdraw its question
@@ -19,7 +20,7 @@ action restore(file: File) {
     return
   }
 
-  @offered = restored.kitchen
+  @offered = with_times(restored.kitchen)
 }
 
 fn replace_kitchen(kitchen: Kitchen) {
