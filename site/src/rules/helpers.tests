@@ -32,9 +32,9 @@ pub fn small_kitchen() -> Kitchen {
 }
 
 // Saves a recipe, and returns its id.
-pub fn save(edit kitchen: Kitchen, lines: [Str], serves: People = 4) -> Int {
+pub fn save(edit kitchen: Kitchen, lines: [Str], serves: People = 4, title: Str = "Pie") -> Int {
   ingredients = lines.map(line => read_ingredient(line, Catalog(kitchen.products)))
-  kitchen.add_recipe(Recipe { title: "Pie", emoji: "", serves, ingredients })
+  kitchen.add_recipe(Recipe { title, emoji: "", serves, ingredients })
   kitchen.recipes.keys().max() else panic("a recipe was just added")
 }
 
