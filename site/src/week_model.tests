@@ -5,6 +5,7 @@ import test_tabs { BrowserTab, css }
 import ./page_helpers { open, total, two_dinners }
 import ./rules/amount_text { kitchen_text }
 import ./rules/money { dollars }
+import ./rules/product { Weeks }
 import ./rules/units { Unit }
 
 // Amounts are in eighths of an onion or of an ounce. Tart and soup are for one person, and a
@@ -15,7 +16,14 @@ table Food | unit: Unit | tart: Int | soup: Int | small: (Int, Int) | large: (In
 }
 
 type Few = Int where 1 <= it <= 12
-type Step = tart_for(Few) | soup_for(Few) | drop_soup | stock(Food, Few) | tick(Food) | add_onion
+
+type Step =
+  | tart_for(Few)
+  | soup_for(Few)
+  | drop_soup
+  | stock(Food, Few, Bool)
+  | tick(Food)
+  | add_onion
 
 // A week takes seconds to click through, so a few seeds stand in for hundreds of generated lists.
 fn steps_from(seed: Int) -> List<Step> {
@@ -26,7 +34,7 @@ fn steps_from(seed: Int) -> List<Step> {
       0 | 1 => :tart_for(count)
       2 | 3 => :soup_for(count)
       4 => :drop_soup
-      5 => :stock(food, count)
+      5 => :stock(food, count, count % 3 == 0)
       6 => :add_onion
       else => :tick(food)
     })
@@ -35,16 +43,19 @@ fn steps_from(seed: Int) -> List<Step> {
   steps
 }
 
+data Eighth { week: Int = 1, is_frozen: Bool = false }
+
 data Model {
+  times: List<Int?>,
   tart_eaters: Int = 4,
   soup_eaters: Int = 4,
-  pantry: List<Int> = [8, 0],
+  pantry: List<List<Eighth>> = [List.filled(8, Eighth { week: 2 }), []],
   cart: List<Int> = [0, 0],
   hand_added_onions: Int = 0,
 }
 
 fn Model.short(self, food: Food) -> Int {
-  food.tart * @tart_eaters + food.soup * @soup_eaters - @pantry[Int(food)]
+  food.tart * @tart_eaters + food.soup * @soup_eaters - @pantry[Int(food)].size
 }
 
 // Returns the lowest price that covers what's short, and the least that it buys.
@@ -68,10 +79,22 @@ fn Model.is_ticked(self, food: Food) -> Bool {
   @is_listed(food) and @cart[Int(food)] >= @to_buy(food)
 }
 
-fn Model.left(self, food: Food, bought_unticked: Bool) -> Text? {
+// Lines the food up in the order that dinners use it, and returns what they don't reach.
+fn Model.left(self, food: Food, bought_unticked: Bool) -> List<Eighth> {
   bought = max(@cart[Int(food)], if bought_unticked { @to_buy(food) } else { 0 })
-  eighths = bought - @short(food)
-  if eighths > 0 { kitchen_text(eighths * food.unit.grains / 8, food.unit) } else { none }
+  all = @pantry[Int(food)] + List.filled(bought, Eighth {})
+  queue = all.sorted_by(it => (it.is_frozen, -it.week))
+  queue[queue.size - max(bought - @short(food), 0)..]
+}
+
+fn Model.is_due(self, food: Food, eighth: Eighth) -> Bool {
+  not eighth.is_frozen and @times[Int(food)] is some(weeks) and eighth.week >= weeks
+}
+
+// Puts so many eighths into words, unless there are none.
+fn said(food: Food, eighths: Int, after: Str = "") -> List<Text> {
+  if eighths == 0 { return [] }
+  ["{kitchen_text(eighths * food.unit.grains / 8, food.unit)}{after}"]
 }
 
 fn take_step(tab: BrowserTab, edit model: Model, step: Step) {
@@ -89,12 +112,13 @@ fn take_step(tab: BrowserTab, edit model: Model, step: Step) {
       tab.click("Remove Soup on Tuesday")
       model.soup_eaters = 0
     }
-    :stock(food, count) => {
+    :stock(food, count, is_frozen) => {
       tab.click("Pantry")
+      if is_frozen { tab.click("Frozen") }
       tab.type("Ingredient", food.name)
       tab.type("Amount", "{count} {food.unit.plural}")
       tab.press("enter")
-      model.pantry[Int(food)] += 8 * count
+      model.pantry[Int(food)] += List.filled(8 * count, Eighth { is_frozen })
     }
     :tick(food) => if model.is_listed(food) {
       tab.click(css(".item .name", text: food.name))
@@ -126,31 +150,79 @@ fn expect_list(tab: BrowserTab, model: Model) {
   expect tab.is_visible("That's everything!") == (prices.size > 0 and ticked.size == prices.size)
 }
 
+fn expect_shelves(tab: BrowserTab, model: Model) {
+  var urgent = List<Text>(), others = List<Text>(), notes = List<Text>()
+  for food in Food.all {
+    left = model.left(food, true)
+    due = left.count(it => model.is_due(food, it))
+    urgent += said(food, due, " left")
+    others += said(food, left.size - due, " left")
+    notes += said(food, left.count(it => it.is_frozen), " frozen")
+  }
+
+  tab.click("Leftovers")
+  expect tab.texts(css(".urgent .amount")).sorted() == urgent.sorted()
+  expect tab.texts(css(".shelf:not(.urgent) .amount")).sorted() == others.sorted()
+  expect tab.texts(css(".leftover .badge")).sorted() == notes.sorted()
+}
+
+fn expect_pantry(tab: BrowserTab, model: Model) {
+  tab.click("Pantry")
+  var notes = List<Text>()
+  for food in Food.all {
+    (field, held) = ("Amount of {food.name}", model.pantry[Int(food)])
+    match said(food, held.size).first() {
+      some(amount) => expect tab.value(field) == amount
+      none => expect tab.count(field) == 0
+    }
+
+    notes += said(food, held.count(it => model.is_due(food, it)), " to be used this week")
+    notes += said(food, held.count(it => it.is_frozen), " frozen")
+  }
+
+  expect tab.texts(css(".stock .badge")).sorted() == notes.sorted()
+}
+
 test "the list, the leftovers and next week's pantry agree with a plain model" with test_tabs {
   set_time_limit(120s)
   seed = each(0..20)
   bought_unticked = seed % 2 == 0
-  tab = open("list", two_dinners())
-  var model = Model {}
+  choice = ["Throw out", "Freeze", "Still good"][seed % 3]
+  times: List<Int?> = [none, 1, 2, 3, 1]
+  var model = Model { times: [times[seed % 5], times[seed / 4]] }, kitchen = two_dinners()
+  kitchen.pantry[0].age = 2
+  for at, weeks in model.times {
+    kitchen.products[at].keeps_for = Weeks.of(weeks else continue)
+  }
+
+  tab = open("list", kitchen)
   for step in steps_from(seed) {
     take_step(tab, edit model, step)
     expect_list(tab, model)
   }
 
-  tab.click("Leftovers")
-  expect tab.texts(css(".leftover .amount")).sorted()
-    == Food.all.filter_map(food => model.left(food, true)).map(it => "{it} left").sorted()
-
+  expect_shelves(tab, model)
   tab.click("Start next week")
   also_bought = css("dialog input")
   if bought_unticked and tab.count(also_bought) > 0 { tab.click(also_bought) }
-  tab.click("Clear the week")
-  tab.click("Pantry")
+
+  var asked = List<Text>()
   for food in Food.all {
-    field = "Amount of {food.name}"
-    match model.left(food, bought_unticked) {
-      some(amount) => expect tab.value(field) == amount
-      none => expect tab.count(field) == 0
+    left = model.left(food, bought_unticked)
+    for amount in said(food, left.count(it => model.is_due(food, it))) {
+      asked.push(amount)
+      tab.click("{choice}: {food.name}, {amount}")
     }
+
+    model.pantry[Int(food)] = left
+      .filter(it => not model.is_due(food, it) or choice != "Throw out")
+      .map(it => Eighth {
+        week: it.week + 1,
+        is_frozen: it.is_frozen or (model.is_due(food, it) and choice == "Freeze"),
+      })
   }
+
+  expect tab.texts(css(".spoiling .amount")).sorted() == asked.sorted()
+  tab.click("Clear the week")
+  expect_pantry(tab, model)
 }
