@@ -10,8 +10,12 @@ import ./rules/shopping { by_aisle, totals_of }
 import ./sample/sample { sample_kitchen, with_times }
 
 // Undo can't go back past another tab's change, since it would erase it.
-live saved =
-  storage.slot("groceries-kitchen", sample_kitchen(), from_text: read_kitchen, on.outside_change: forget_history())
+live saved = storage.slot(
+  "groceries-kitchen",
+  sample_kitchen(),
+  from_text: read_kitchen,
+  on.outside_change: forget_history(),
+)
 
 fn read_kitchen(text: Str) -> Kitchen? { with_times(try json.try_decode<Kitchen>(text)) }
 
@@ -27,7 +31,11 @@ pub live is_unreadable = @saved.is_unreadable
 
 // Saves a change as one step of Undo. If it changes anything, its notice is shown. With
 // `always_counts`, it's a step and has its notice even if it changes nothing.
-pub fn change<E>(make_change: pure fn(edit Kitchen) fails E, notice: Str = "", always_counts: Bool = false) fails E {
+pub fn change<E>(
+  make_change: pure fn(edit Kitchen) fails E,
+  notice: Str = "",
+  always_counts: Bool = false,
+) fails E {
   before = @saved.change(it => {
     unchanged = copy it
     make_change(edit it)

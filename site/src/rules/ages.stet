@@ -29,8 +29,16 @@ pub fn add_up_younger(batches: [Batch], age: Int) -> Int {
 pub fn use_down_to(batches: [Batch], left: Int) -> List<Batch> {
   require left >= 0
 
+  // Food of any age is touched only once all that's older has gone.
+  claim every age in 0..=forever { younger(result, age) == min(left, younger(batches, age)) }
+  claim every batch in result { 0 < batch.grains <= left }
+
   var kept = List<Batch>()
   for age in 0..forever {
+    invariant every limit in 0..=forever {
+      younger(kept, limit) == min(left, younger(batches, min(limit, age)))
+    }
+
     grains = min(left, add_up_younger(batches, age + 1)) - min(left, add_up_younger(batches, age))
     if grains > 0 { kept.push(Batch { age, grains }) }
   }
@@ -38,7 +46,27 @@ pub fn use_down_to(batches: [Batch], left: Int) -> List<Batch> {
   kept
 }
 
-// No product keeps for longer than `max_weeks`, so older food needn't be told apart.
-pub fn a_week_older(age: Age) -> Age {
-  if age == frozen { frozen } else { min(age + 1, max_weeks) }
+// Food that's younger than `age` next week is younger than this now.
+pub spec fn a_week_before(age: Int) -> Int {
+  if first_week < age < forever { age - 1 } else { age }
+}
+
+// Returns the food that's younger than `limit`, a week older.
+pub fn a_week_on(batches: [Batch], limit: Int) -> List<Batch> {
+  claim every age in first_week..=forever {
+    younger(result, age) == younger(batches, min(a_week_before(age), limit))
+  }
+
+  var kept = List<Batch>()
+  for at, batch in batches {
+    invariant every age in first_week..=forever {
+      younger(kept, age) == younger(batches[..at], min(a_week_before(age), limit))
+    }
+
+    // No product keeps for longer than `max_weeks`, so older food needn't be told apart.
+    older = if batch.age == frozen { frozen } else { min(batch.age + 1, max_weeks) }
+    if batch.age < limit { kept.push(Batch { ..batch, age: older }) }
+  }
+
+  kept
 }

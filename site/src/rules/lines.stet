@@ -1,10 +1,11 @@
 // Merges what the dinners need, takes off the pantry, and covers the rest with packages.
-import ./ages { Batch, forever }
+import ./ages { Batch, first_week, forever, younger }
 import ./amount_text { handy_unit, is_enough_to_taste, is_trace, largest_trace, least_to_taste }
 import ./catalog { Catalog, LineKey }
 import ./kitchen { Kitchen }
 import ./needs {
-  Entry, Reason, any_to_taste, needed, stock_entries, stocked, total, wanted_to_taste, week_entries,
+  Entry, Reason, any_to_taste, needed, stock_entries, stocked, stocked_younger, total,
+  total_younger, wanted_to_taste, week_entries,
 }
 import ./packing { Offer, Pick, bill, choose_packages, contents, cost_of, grains_in }
 import ./product { Aisle, Product }
@@ -35,6 +36,7 @@ pub type Line {
   pub readonly loose: Int,
 }
   claim @unit.measure == @key.measure and @needed >= 0 and @at_home >= 0 and @in_cart >= 0
+  claim younger(@batches, forever) == @at_home and first_week <= @keeps_for <= forever
   claim @is_staple or @at_home + contents(@picks) + @loose >= @needed + @reserved
   // Only "to taste" asks for more than was measured, and then for the least that will do.
   claim @reserved == 0 or (@is_to_taste and @reserved == least_to_taste(@unit))
@@ -181,6 +183,15 @@ pub fn all_lines(kitchen: Kitchen, catalog: Catalog) -> List<Line> {
       and line.in_cart == stocked(kitchen.cart, catalog, line.key)
   }
 
+  // Each line knows how old its food is, and how long it keeps.
+  claim every line in result {
+    every age: Int {
+      younger(line.batches, age) == stocked_younger(kitchen.pantry, catalog, line.key, age)
+    }
+  }
+
+  claim every line in result { has_its_time(line, catalog.product(line.name)) }
+
   // Only what was named as a staple is let off.
   claim every line in result {
     line.is_staple == any name in kitchen.staples { catalog.item(name) == line.key.item }
@@ -250,6 +261,13 @@ spec fn is_drawn_from(line: Line, sources: Sources) -> Bool {
     and line.at_home == total(sources.pantry, line.key)
     and line.in_cart == total(sources.cart, line.key)
     and line.is_staple == sources.staples.has(line.key.item)
+    and every age: Int {
+      younger(line.batches, age) == total_younger(sources.pantry, line.key, age)
+    }
+}
+
+pub spec fn has_its_time(line: Line, product: Product) -> Bool {
+  line.keeps_for == if line.is_staple { forever } else { product.keeps_for else forever }
 }
 
 // The line has only the product's real packages, at their real sizes and prices. If any package
@@ -282,6 +300,7 @@ fn merge(entries: [Entry], sources: Sources, catalog: Catalog) -> List<Line> {
   }
 
   claim every line in result { buys_well(line, catalog.product(line.name)) }
+  claim every line in result { has_its_time(line, catalog.product(line.name)) }
 
   claim every later in 0..result.size {
     every earlier in 0..later { result[earlier].key != result[later].key }
@@ -300,7 +319,7 @@ fn merge(entries: [Entry], sources: Sources, catalog: Catalog) -> List<Line> {
 fn line_for(first: Entry, product: Product, sources: Sources) -> Line {
   claim result.key == first.key and result.name == first.name and result.unit == first.unit
   claim is_drawn_from(result, sources) and result.reserved == 0
-  claim buys_well(result, product)
+  claim buys_well(result, product) and has_its_time(result, product)
 
   key = first.key
   (wanted, at_home) = (add_up(sources.week, key), add_up(sources.pantry, key))
@@ -329,6 +348,9 @@ fn line_for(first: Entry, product: Product, sources: Sources) -> Line {
 }
 
 fn batches_on(pantry: [Entry], key: LineKey) -> List<Batch> {
+  claim every age: Int { younger(result, age) == total_younger(pantry, key, age) }
+  claim younger(result, forever) == total(pantry, key)
+
   pantry.filter_map(entry => {
     if entry.key == key { Batch { age: entry.age, grains: entry.grains } } else { none }
   })

@@ -34,6 +34,14 @@ pub spec fn stocked(stocks: [Stock], catalog: Catalog, key: LineKey) -> Int {
   })
 }
 
+// The part of that which is frozen, or younger than an age.
+pub spec fn stocked_younger(stocks: [Stock], catalog: Catalog, key: LineKey, age: Int) -> Int {
+  stocks.sum(stock => {
+    measured = catalog.measure(stock.name, stock.amount, rounding: :up)
+    if measured.key == key and stock.age < age { measured.amount.grains } else { 0 }
+  })
+}
+
 // Whether a dinner has an ingredient with no amount, which would be bought on this line.
 pub spec fn has_to_taste(
   recipes: Map<Int, Recipe>,
@@ -68,6 +76,10 @@ pub data Reason { day: Day, title: Text, grains: Int, unit: Unit }
 
 pub spec fn total(entries: [Entry], key: LineKey) -> Int {
   entries.sum(entry => if entry.key == key { entry.grains } else { 0 })
+}
+
+pub spec fn total_younger(entries: [Entry], key: LineKey, age: Int) -> Int {
+  entries.sum(entry => if entry.key == key and entry.age < age { entry.grains } else { 0 })
 }
 
 pub fn any_to_taste(entries: [Entry], key: LineKey) -> Bool {
@@ -133,6 +145,12 @@ pub fn dinner_entries(kitchen: Kitchen, catalog: Catalog, dinner: Dinner) -> Lis
 
 pub fn stock_entries(stocks: [Stock], catalog: Catalog) -> List<Entry> {
   claim every key: LineKey { total(result, key) == stocked(stocks, catalog, key) }
+  claim every key: LineKey {
+    every age: Int {
+      total_younger(result, key, age) == stocked_younger(stocks, catalog, key, age)
+    }
+  }
+
   claim every entry in result {
     if catalog.item(entry.name) returns item { item == entry.key.item }
   }

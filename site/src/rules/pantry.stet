@@ -1,12 +1,12 @@
 // Changes to the pantry and the cart.
-import ./ages { Age, Batch, first_week, use_down_to }
+import ./ages { Age, Batch, first_week, forever, use_down_to, younger }
 import ./amount_reading { read_supply }
 import ./amount_text { handy_unit }
 import ./catalog { Catalog, LineKey }
-import ./keeping { Fate, carried_over, fate_of }
+import ./keeping { Fate, carried_over, carried_younger, fate_of, spoiled_trace, spoils }
 import ./kitchen { Kitchen, Stock }
 import ./lines { Line, all_lines, brought_home, remainder }
-import ./needs { needed, stocked }
+import ./needs { needed, stocked, stocked_younger }
 import ./packing { Pick, contents }
 import ./product { kept_amounts_stay }
 import ./units { Amount, Grains, max_grains }
@@ -43,6 +43,15 @@ pub fn read_correction(line: Line, catalog: Catalog, typed: Str) -> List<Stock> 
 
 // Less comes off in the order that dinners would use it, and more is new food.
 fn corrected(line: Line, catalog: Catalog, amount: Amount) -> List<Stock> {
+  spec typed = catalog.measure(line.name, amount, rounding: :up)
+  claim if typed.key == line.key and can_stock(line, catalog) {
+    every age in 0..=forever {
+      more = if age > first_week { max(typed.amount.grains - line.at_home, 0) } else { 0 }
+      stocked_younger(result, catalog, line.key, age)
+        == min(typed.amount.grains, younger(line.batches, age) + more)
+    }
+  }
+
   measured = catalog.measure(line.name, amount, rounding: :up)
 
   // An amount that can't be compared is the same food in other words, so it gets no younger.
@@ -54,13 +63,35 @@ fn corrected(line: Line, catalog: Catalog, amount: Amount) -> List<Stock> {
   added = Batch { age: first_week, grains: max(measured.amount.grains - line.at_home, 0) }
   batches = use_down_to(line.batches + [added], measured.amount.grains)
 
+  prove every age: Int {
+    younger(line.batches + [added], age)
+      == younger(line.batches, age) + if age > first_week { added.grains } else { 0 }
+  }
+
+  prove younger(batches, forever) == measured.amount.grains
+
   // Unless it has to be split, it stays as it was typed, in case its conversion is corrected.
-  if batches is [only] { return [Stock { name: line.name, amount, age: only.age }] }
-  batches.map(batch => Stock {
-    name: line.name,
-    amount: Amount { grains: batch.grains, unit: measured.amount.unit },
-    age: batch.age,
-  })
+  if batches is [only] {
+    prove every age: Int {
+      younger(batches, age) == if only.age < age { only.grains } else { 0 }
+    }
+
+    prove only.grains == measured.amount.grains
+    return [Stock { name: line.name, amount, age: only.age }]
+  }
+
+  var stocks = List<Stock>()
+  for at, batch in batches {
+    invariant every age: Int {
+      stocked_younger(stocks, catalog, line.key, age) == younger(batches[..at], age)
+    }
+
+    part = Amount { grains: batch.grains, unit: measured.amount.unit }
+    proof kept_amounts_stay(catalog.product(line.name), part)
+    stocks.push(Stock { name: line.name, amount: part, age: batch.age })
+  }
+
+  stocks
 }
 
 // Whether an amount that's saved under a line's name and unit would count toward that same line.
@@ -78,6 +109,8 @@ fn as_stock(line: Line, catalog: Catalog, grains: Int, age: Age = first_week) ->
       == if key == line.key and can_stock(line, catalog) { max(grains, 0) } else { 0 }
   }
 
+  claim every stock in result { stock.age == age }
+
   if not can_stock(line, catalog) { return [] }
   var stocks = List<Stock>(), rest = grains
   while Grains.of(min(rest, max_grains)) is some(part) {
@@ -89,6 +122,39 @@ fn as_stock(line: Line, catalog: Catalog, grains: Int, age: Age = first_week) ->
     proof kept_amounts_stay(catalog.product(line.name), amount)
     stocks.push(Stock { name: line.name, amount, age })
     rest -= part
+  }
+
+  stocks
+}
+
+fn as_aged_stock(line: Line, catalog: Catalog, batches: [Batch]) -> List<Stock> {
+  proved require can_stock(line, catalog)
+
+  claim every key: LineKey {
+    every age: Int {
+      stocked_younger(result, catalog, key, age)
+        == if key == line.key { younger(batches, age) } else { 0 }
+    }
+  }
+
+  var stocks = List<Stock>()
+  for at, batch in batches {
+    invariant every key: LineKey {
+      every age: Int {
+        stocked_younger(stocks, catalog, key, age)
+          == if key == line.key { younger(batches[..at], age) } else { 0 }
+      }
+    }
+
+    part = as_stock(line, catalog, batch.grains, batch.age)
+    prove every key: LineKey {
+      every age: Int {
+        stocked_younger(part, catalog, key, age)
+          == if batch.age < age { stocked(part, catalog, key) } else { 0 }
+      }
+    }
+
+    stocks.append(part)
   }
 
   stocks
@@ -189,12 +255,31 @@ pub fn finish_week(
     }
   }
 
-  // None is lost either, but for a trace.
+  // None is lost either, but for a trace and what's thrown out.
   claim every line in list {
+    bought = brought_home(line, bought_unticked)
+    thrown_out = if fate_of(fates, line.key) == :throw_out { spoils(line, bought) } else { 0 }
     if store.product(line.name).keeps(line.unit) {
-      stocked(kitchen.pantry, store, line.key)
-        == remainder(line, brought_home(line, bought_unticked))
+      stocked(kitchen.pantry, store, line.key) + thrown_out + spoiled_trace(line, bought)
+        == remainder(line, bought)
     }
+  }
+
+  // Food in its last week stays behind, unless it was frozen or said to be still good. So the new
+  // pantry has no more than there was of younger food.
+  claim every line in list {
+    if store.product(line.name).keeps_for is some(weeks)
+        and not line.is_staple
+        and fate_of(fates, line.key) == :throw_out {
+      stocked(kitchen.pantry, store, line.key)
+        <= stocked_younger(old kitchen.pantry, store, line.key, weeks)
+          + if weeks > first_week { brought_home(line, bought_unticked) } else { 0 }
+    }
+  }
+
+  // What stays is a week older, or else frozen.
+  claim every line in list {
+    is_carried_over(line, kitchen.pantry, store, bought_unticked, fates)
   }
 
   // A hand-added item stays on the list until it's bought.
@@ -210,10 +295,52 @@ pub fn finish_week(
 
   catalog = Catalog(kitchen.products)
   kitchen.pantry = what_is_left(all_lines(kitchen, catalog), catalog, bought_unticked, fates)
+
+  prove every key: LineKey {
+    stocked(kitchen.pantry, store, key) == stocked_younger(kitchen.pantry, store, key, forever)
+  }
+
+  prove every line in list {
+    stocked(kitchen.pantry, store, line.key)
+      == if store.product(line.name).keeps(line.unit) {
+        carried_younger(
+          line,
+          brought_home(line, bought_unticked),
+          fate_of(fates, line.key),
+          forever,
+        )
+      } else {
+        0
+      }
+  }
+
+  prove every line in list {
+    0
+      <= stocked(kitchen.pantry, store, line.key)
+      <= remainder(line, brought_home(line, bought_unticked))
+  }
+
   kitchen.cart = []
   kitchen.is_sample = false
   kitchen.clear_dinners()
   kitchen.remove_bought_extras(bought_unticked)
+}
+
+spec fn is_carried_over(
+  line: Line,
+  pantry: [Stock],
+  catalog: Catalog,
+  bought_unticked: Bool,
+  fates: Map<LineKey, Fate>,
+) -> Bool {
+  every age in first_week..=forever {
+    stocked_younger(pantry, catalog, line.key, age)
+      == if catalog.product(line.name).keeps(line.unit) {
+        carried_younger(line, brought_home(line, bought_unticked), fate_of(fates, line.key), age)
+      } else {
+        0
+      }
+  }
 }
 
 fn what_is_left(
@@ -235,31 +362,44 @@ fn what_is_left(
   }
 
   claim every line in lines {
-    stocked(result, catalog, line.key)
-      == if catalog.product(line.name).keeps(line.unit) {
-        remainder(line, brought_home(line, bought_unticked))
-      } else {
-        0
-      }
+    is_carried_over(line, result, catalog, bought_unticked, fates)
   }
 
   var pantry = List<Stock>()
   for at, line in lines {
     invariant every key: LineKey {
-      stocked(pantry, catalog, key) == 0 or any done in lines[..at] { done.key == key }
+      every age: Int {
+        stocked_younger(pantry, catalog, key, age) == 0
+          or any done in lines[..at] { done.key == key }
+      }
     }
 
     invariant every done in lines[..at] {
-      stocked(pantry, catalog, done.key)
-        == if catalog.product(done.name).keeps(done.unit) {
-          remainder(done, brought_home(done, bought_unticked))
-        } else {
-          0
-        }
+      is_carried_over(done, pantry, catalog, bought_unticked, fates)
     }
 
-    for batch in carried_over(line, line.bought(bought_unticked), fate_of(fates, line.key)) {
-      pantry.append(as_stock(line, catalog, batch.grains, batch.age))
+    if not can_stock(line, catalog) { continue }
+    batches = carried_over(line, line.bought(bought_unticked), fate_of(fates, line.key))
+    part = as_aged_stock(line, catalog, batches)
+    spec before = pantry
+    spec added = part
+    pantry.append(part)
+
+    prove every key: LineKey {
+      every age: Int {
+        stocked_younger(pantry, catalog, key, age)
+          == stocked_younger(before, catalog, key, age) + stocked_younger(added, catalog, key, age)
+      }
+    }
+
+    prove every age: Int { stocked_younger(before, catalog, line.key, age) == 0 }
+    prove can_stock(line, catalog) == catalog.product(line.name).keeps(line.unit)
+    prove is_carried_over(line, pantry, catalog, bought_unticked, fates)
+    prove every done in lines[..at] {
+      every age: Int {
+        stocked_younger(pantry, catalog, done.key, age)
+          == stocked_younger(before, catalog, done.key, age)
+      }
     }
   }
 
