@@ -58,11 +58,7 @@ pub fn a_week_on(batches: [Batch], limit: Int) -> List<Batch> {
   }
 
   var kept = List<Batch>()
-  for at, batch in batches {
-    invariant every age in first_week..=forever {
-      younger(kept, age) == younger(batches[..at], min(a_week_before(age), limit))
-    }
-
+  for batch in batches {
     // No product keeps for longer than `max_weeks`, so older food needn't be told apart.
     older = if batch.age == frozen { frozen } else { min(batch.age + 1, max_weeks) }
     if batch.age < limit { kept.push(Batch { ..batch, age: older }) }

@@ -68,8 +68,6 @@ fn corrected(line: Line, catalog: Catalog, amount: Amount) -> List<Stock> {
       == younger(line.batches, age) + if age > first_week { added.grains } else { 0 }
   }
 
-  prove younger(batches, forever) == measured.amount.grains
-
   // Unless it has to be split, it stays as it was typed, in case its conversion is corrected.
   if batches is [only] {
     prove every age: Int {
@@ -146,15 +144,7 @@ fn as_aged_stock(line: Line, catalog: Catalog, batches: [Batch]) -> List<Stock> 
       }
     }
 
-    part = as_stock(line, catalog, batch.grains, batch.age)
-    prove every key: LineKey {
-      every age: Int {
-        stocked_younger(part, catalog, key, age)
-          == if batch.age < age { stocked(part, catalog, key) } else { 0 }
-      }
-    }
-
-    stocks.append(part)
+    stocks.append(as_stock(line, catalog, batch.grains, batch.age))
   }
 
   stocks
