@@ -44,6 +44,8 @@ you leave it unsaved, and before it replaces a version that another tab has save
 - Correcting an amount downward takes food off in that order, and correcting it upward adds new,
   unfrozen food. A correction in a unit that can't be converted is neither, so all of it gets the
   age of the row's oldest food, and is frozen only if the whole row was.
+- Food is frozen as it's added, or when a week starts. There's no thawing, other than by a dinner.
+  The "Frozen" aisle doesn't mark anything as frozen.
 - "Won't keep" has what the dinners leave of food in its last week. A trace of that is dropped, and
   never listed.
 - Suggestions with measured amounts of the most ingredients from "Won't keep" come first, and name
@@ -195,20 +197,37 @@ out again from the recipes and the pantry after each change.
   that a trace is dropped (`Line.left_over`). What's bought is the list's amount, or the cart's if
   that's more.
 - Proved: "Start next week" makes up no food. The new pantry has no more of anything than was at
-  home or bought, less what was cooked. It has no less either, but for a trace or a line that's too
-  large to convert. Hand-added items go only if they were bought, and the recipes, the staples and
-  the store stay as they were (`finish_week`).
+  home or bought, less what was cooked. It has no less either, but for what's thrown out, a trace
+  or a line that's too large to convert. Hand-added items go only if they were bought, and the
+  recipes, the staples and the store stay as they were (`finish_week`).
+- Proved: what's thrown out is what the rules list for the dialog, in just those amounts
+  (`what_wont_keep`).
 - Proved: if a suggestion is short of nothing, the leftovers and the staples cover it for the
   household, and leave some for what it has "to taste" (`fit_of`).
 - Only tested: that it also leaves some for the week's own "to taste", which recipes count as mostly
   leftovers, their order, and what each would add to the bill.
 
+**Food in its last week never reaches next week's pantry, unless it's frozen or still good.**
+- Proved: with neither choice, the new pantry has no more of a product than there was of its frozen
+  food and of food younger than its time. What stays is a week older, counting up to 52, or else
+  frozen. A choice applies to just the amount listed (`finish_week`).
+- Proved: each line has its food's saved ages, and its product's time unless it's a staple
+  (`all_lines`). What's left is what dinners would leave by using the oldest first, then the
+  shopping, and frozen food last (`leftover_of`).
+- Proved: a correction that converts takes food off in that order, or adds the difference in its
+  first week (`corrected`).
+- Proved: the name under which an amount is listed, and so saved, leads back to its own product
+  (`Catalog.measure`).
+- Only tested: reading a time, the times that an older save gets, a correction that doesn't convert,
+  and which shelf a leftover is on. site/src/rules/keeping.tests follows each ounce through random
+  runs of weeks, and compares it with a plain model.
+
 **Where the proofs stop.** They're about the numbers that the rules return, and say nothing of a
 call that panics. That no sum overflows is checked at run time, as is a saved kitchen when it's
 read. Putting amounts and prices into words, passing the rules their values, saving, Undo and all
 that's drawn are only tested. site/src/week_model.tests shops through the page in 20 random weeks,
-and compares its prices, ticks, leftovers and new pantry with a plain model. The printed layout
-isn't tested.
+and compares its prices, ticks, shelves, questions and new pantry with a plain model. The printed
+layout isn't tested.
 
 ## Choices that the brief left open
 
@@ -224,13 +243,15 @@ isn't tested.
 - A line with no package in its unit is listed by its amount, with no price. The total says how many
   such lines it leaves out.
 - An amount that would convert to over a metric ton, a thousand liters or a million items stays on
-  a line of its own. That line can't be ticked, and adds nothing to next week's pantry.
+  a line of its own. That line can't be ticked, and adds nothing to next week's pantry, even if
+  you choose "Freeze" or "Still good".
 - The cheapest packages win, even if they leave more over. A product can have four sizes. One that's
   only a trace is never chosen.
 - An ingredient with no amount, such as "salt, to taste", is met when the pantry and the list leave
   more than a trace of it in any unit, after all of the week's measured amounts. Otherwise the list
   buys packages that leave that much, or asks for "a little" if the store has none. It takes nothing
-  off the leftovers, but uses up "a little". One that was bought and never used meets it next week.
+  off the leftovers, but uses up "a little". One that was bought and never used meets it next week,
+  if it keeps that long.
 - Suggestions go by the same rule. A recipe is also short of something if it would use up what the
   week has "to taste".
 - If a backup gives two products the same name, it means the one whose own name it is, or else the
