@@ -21,7 +21,8 @@ differ from the sample's, it asks first, since your own changes to them go as we
 - **List:** tick things off, aisle by aisle, and add anything else by hand. Open a line to see which
   dinners it's for.
 - **Leftovers:** see what will remain, what won't keep, and the saved recipes that it would mostly
-  make. "Start next week" asks about what won't keep, and turns the rest into the new pantry.
+  make. "Start next week" asks which dinners you didn't cook and what to do with what won't keep,
+  and turns the rest into the new pantry.
 - **Pantry:** enter what's at home, frozen or not, and see what's to be used this week. Name the
   staples that never run out.
 - **Recipes:** type or paste ingredients, and see how each line is read.
@@ -55,6 +56,20 @@ you leave it unsaved, and before it replaces a version that another tab has save
   still good is a week older, so it's asked about again.
 - A save or a backup from before there were times opens with all its food in its first week. Each
   product whose own name is a sample product's, capitals and plurals apart, gets that time, once.
+
+## A dinner that wasn't cooked
+
+- "Start next week" lists the dinners in the week's order, none of them marked. Each one that you
+  mark "Didn't cook" stays, on its day and for its number of people. The others are taken as cooked.
+- A mark doesn't change what was bought, which goes by the whole list as it stood. The new week has
+  no ticks, so what you never bought for a kept dinner is on its list again.
+- The cooked dinners use the oldest food first, and a kept dinner's food stays in the pantry, a week
+  older like the rest.
+- **A mark doesn't make food keep longer.** If a kept dinner's food is in its last week, the dialog
+  says so and asks about it. It's thrown out and bought again, unless you choose "Freeze" or "Still
+  good".
+- "A little" of something stays if a kept dinner has it "to taste", even if a cooked one had it too.
+  A trace stays if it's enough for the kept dinners. Neither does if it's in its last week.
 
 ## How a recipe's lines are read
 
