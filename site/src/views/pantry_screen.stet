@@ -153,7 +153,7 @@ fn usage_text(line: Line) -> Text {
     return "Can't convert this to the {need_text(other)} needed"
   }
 
-  if others.is_empty() { "Not used this week" } else { "This week needs a little" }
+  if others.is_empty() { "No dinner needs it" } else { "This week needs a little" }
 }
 
 fn as_option(name: Str) -> combobox.Option { combobox.Option { value: name, label: name } }

@@ -29,6 +29,12 @@ test "an amount that can't be converted covers nothing, and says so" {
   expect total(tab) == "$8.00"
 }
 
+test "food that's in none of the week's recipes says that no dinner needs it" {
+  tab = open("pantry", two_dinners())
+  add(tab, "rice", "2 cups")
+  expect tab.texts(css(".stock small")) == ["This week needs 3½", "No dinner needs it"]
+}
+
 test "an amount is needed, and the name is kept meanwhile" {
   tab = open("pantry", two_dinners())
   add(tab, "cheddar", "lots")
