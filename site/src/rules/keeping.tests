@@ -2,6 +2,7 @@
 import ./catalog { Catalog }
 import ./helpers { grains, lines_of, plan, small_kitchen, stock }
 import ./kitchen { Kitchen }
+import ./lines { set_aside }
 import ./pantry { finish_week, read_correction, tick }
 import ./product { Weeks }
 
@@ -11,7 +12,8 @@ data Model {
   time: Int? = 2,
   is_staple: Bool = false,
   pantry: List<Ounce> = [],
-  needed: Int = 0,
+  // The ounces that each dinner needs.
+  dinners: List<Int> = [],
   cart: Int = 0,
 }
 
@@ -21,21 +23,35 @@ fn Model.is_due(self, ounce: Ounce) -> Bool {
 
 // The cheapest blocks always come to the next multiple of 8 oz.
 fn Model.to_buy(self) -> Int {
-  if @is_staple { 0 } else { max(@needed - @pantry.size, 0).ceil_div(8) * 8 }
+  if @is_staple { 0 } else { max(@dinners.sum() - @pantry.size, 0).ceil_div(8) * 8 }
 }
 
 fn after_using(ounces: [Ounce], count: Int) -> List<Ounce> {
   ounces.sorted_by(it => (it.is_frozen, -it.week))[min(count, ounces.size)..]
 }
 
-fn Model.left(self, bought_unticked: Bool) -> List<Ounce> {
-  bought = if bought_unticked { max(@cart, @to_buy()) } else { @cart }
-  after_using(@pantry + List.filled(bought, Ounce {}), @needed)
+// Each bit says whether a dinner wasn't cooked.
+data Marks { bits: u8 = 0 }
+
+fn Marks.pick(self, dinners: [Int]) -> List<Int> {
+  var marked = List<Int>()
+  for at, dinner in dinners {
+    if (Int(@bits) >> (at % 8)) % 2 == 1 { marked.push(dinner) }
+  }
+
+  marked
 }
 
-fn Model.next_week(edit self, bought_unticked: Bool, fate: Fate) {
+fn Marks.ids(self, kitchen: Kitchen) -> Set<Int> { Set.of(@pick(kitchen.dinners.map(it => it.id))) }
+
+fn Model.left(self, bought_unticked: Bool, marks: Marks) -> List<Ounce> {
+  bought = if bought_unticked { max(@cart, @to_buy()) } else { @cart }
+  after_using(@pantry + List.filled(bought, Ounce {}), @dinners.sum() - marks.pick(@dinners).sum())
+}
+
+fn Model.next_week(edit self, bought_unticked: Bool, fate: Fate, marks: Marks) {
   var pantry = List<Ounce>()
-  for ounce in @left(bought_unticked) {
+  for ounce in @left(bought_unticked, marks) {
     if not @is_due(ounce) or fate == :still_good {
       pantry.push(Ounce { ..ounce, week: ounce.week + 1 })
     } else if fate == :freeze {
@@ -43,7 +59,7 @@ fn Model.next_week(edit self, bought_unticked: Bool, fate: Fate) {
     }
   }
 
-  self = Model { time: @time, is_staple: @is_staple, pantry }
+  self = Model { time: @time, is_staple: @is_staple, pantry, dinners: marks.pick(@dinners) }
 }
 
 type Few = Int where 1 <= it <= 20
@@ -57,6 +73,7 @@ type Step =
   | keep_for(Short?)
   | set_staple(Bool)
   | next_week(bought_unticked: Bool, Fate)
+  | next_week_keeping(Marks, bought_unticked: Bool, Fate)
 
 fn take_step(edit kitchen: Kitchen, edit model: Model, step: Step) {
   lines = lines_of(kitchen)
@@ -73,7 +90,7 @@ fn take_step(edit kitchen: Kitchen, edit model: Model, step: Step) {
     }
     :cook(count) => {
       _ = plan(edit kitchen, ["{count} oz cheddar"])
-      model.needed += count
+      model.dinners.push(count)
     }
     :shop => for line in lines {
       tick(edit kitchen, line, true)
@@ -89,7 +106,13 @@ fn take_step(edit kitchen: Kitchen, edit model: Model, step: Step) {
     }
     :next_week(bought_unticked, fate) => {
       finish_week(edit kitchen, bought_unticked, Map.of(lines, line => (line.key, fate)))
-      model.next_week(bought_unticked, fate)
+      model.next_week(bought_unticked, fate, Marks {})
+    }
+    :next_week_keeping(marks, bought_unticked, fate) => {
+      kept = marks.ids(kitchen)
+      expect_leftovers(set_aside(lines, kitchen, Catalog(kitchen.products), kept), model, marks)
+      finish_week(edit kitchen, bought_unticked, Map.of(lines, line => (line.key, fate)), kept)
+      model.next_week(bought_unticked, fate, marks)
     }
   }
 }
@@ -100,9 +123,14 @@ fn expect_agreement(kitchen: Kitchen, model: Model) {
   expect lines.sum(line => line.to_buy()) == model.to_buy() * ounce
   expect lines.sum(to_use_this_week) == model.pantry.count(it => model.is_due(it)) * ounce
   expect lines.sum(frozen_at_home) == model.pantry.count(it => it.is_frozen) * ounce
+  expect lines.sum(line => line.needed) == model.dinners.sum() * ounce
+  expect_leftovers(lines, model, Marks {})
+}
 
+fn expect_leftovers(lines: [Line], model: Model, marks: Marks) {
+  ounce = grains("1 oz")
   for bought_unticked in [false, true] {
-    left = model.left(bought_unticked)
+    left = model.left(bought_unticked, marks)
     due = left.count(it => model.is_due(it))
     parts = lines.map(line => leftover_of(line, line.bought(bought_unticked)))
     expect what_wont_keep(lines, bought_unticked).sum(it => it.grains) == due * ounce

@@ -158,6 +158,13 @@ pub fn Kitchen.clear_dinners(edit self) {
   @dinners = []
 }
 
+pub fn Kitchen.keep_dinners(edit self, kept: Set<Int>) {
+  claim identical(self, Kitchen { ..old self, dinners: @dinners })
+  claim @dinners == (old @dinners).filter(dinner => kept.has(dinner.id))
+
+  @dinners.retain(dinner => kept.has(dinner.id))
+}
+
 pub fn Kitchen.add_recipe(edit self, take recipe: Recipe) {
   @recipes[@next_id] = recipe
   @next_id += 1

@@ -4,7 +4,7 @@ import ./amount_text { handy_unit, is_enough_to_taste, is_trace, largest_trace, 
 import ./catalog { Catalog, LineKey }
 import ./kitchen { Kitchen }
 import ./needs {
-  Entry, Reason, any_to_taste, needed, stock_entries, stocked, stocked_younger, total,
+  Entry, Reason, any_to_taste, kept_entries, needed, stock_entries, stocked, stocked_younger, total,
   total_younger, wanted_to_taste, week_entries,
 }
 import ./packing { Offer, Pick, bill, choose_packages, contents, cost_of, grains_in }
@@ -23,6 +23,10 @@ pub type Line {
   // Whether a dinner has it with no amount, and it would be bought on this line.
   pub readonly is_to_taste: Bool,
   pub readonly needed: Int,
+  // The part of what's needed that's for kept dinners, and whether one of those has it with no
+  // amount. No dinner is kept until `set_aside` says so.
+  pub readonly kept: Int = 0,
+  pub readonly is_kept_to_taste: Bool = false,
   // What has to be left for "to taste", if the measured amounts would leave too little.
   pub readonly reserved: Int,
   pub readonly at_home: Int,
@@ -36,6 +40,7 @@ pub type Line {
   pub readonly loose: Int,
 }
   claim @unit.measure == @key.measure and @needed >= 0 and @at_home >= 0 and @in_cart >= 0
+  claim 0 <= @kept <= @needed
   claim younger(@batches, forever) == @at_home and first_week <= @keeps_for <= forever
   claim @is_staple or @at_home + contents(@picks) + @loose >= @needed + @reserved
   // Only "to taste" asks for more than was measured, and then for the least that will do.
@@ -102,11 +107,13 @@ pub fn Line.left_over(self) -> Int {
 }
 
 // What was at home, plus what's bought, less what's cooked, unless cooking leaves only a trace.
+// Even that stays if it's all that the kept dinners need, as a pinch may be.
 pub spec fn remainder(line: Line, bought: Int) -> Int {
-  left = max(line.at_home + bought - line.needed, 0)
-  is_cooked = line.needed > 0 or line.is_to_taste
+  cooked = line.needed - line.kept
+  left = max(line.at_home + bought - cooked, 0)
+  is_cooked = cooked > 0 or (line.is_to_taste and not line.is_kept_to_taste)
   is_used_up = is_cooked and (line.unit == :to_taste or left <= largest_trace(line.unit))
-  if is_used_up { 0 } else { left }
+  if is_used_up and not (0 < line.kept <= left) { 0 } else { left }
 }
 
 // Scaling can leave a few grains of something that's used up, so a trace doesn't count.
@@ -114,15 +121,17 @@ pub fn Line.left_after_buying(self, bought: Int) -> Int {
   claim result == remainder(self, bought)
 
   // It never promises food that the dinners will eat, or that was never there.
-  claim result == 0 or 0 < result <= @at_home + bought - @needed
+  claim result == 0 or 0 < result <= @at_home + bought - (@needed - @kept)
 
   // A pack or a head may hold hundreds of servings, so even a small part of one is food.
   claim if not @unit.is_size() and @unit != :to_taste and @at_home + bought - @needed >= one / 500 {
     result > 0
   }
 
-  left = @at_home + bought - @needed
-  if left <= 0 or (@is_used() and is_trace(left, @unit)) { 0 } else { left }
+  left = @at_home + bought - (@needed - @kept)
+  if 0 < @kept <= left { return left }
+  is_cooked = @needed > @kept or (@is_to_taste and not @is_kept_to_taste)
+  if left <= 0 or (is_cooked and is_trace(left, @unit)) { 0 } else { left }
 }
 
 // Whether the pantry and the list leave some on this line, after the week's measured amounts.
@@ -225,6 +234,16 @@ pub fn all_lines(kitchen: Kitchen, catalog: Catalog) -> List<Line> {
   }
 
   lines
+}
+
+// Returns the week's lines, with the kept dinners' food set aside. What they buy stays the same.
+pub fn set_aside(lines: [Line], kitchen: Kitchen, catalog: Catalog, kept: Set<Int>) -> List<Line> {
+  entries = kept_entries(kitchen, catalog, kept)
+  lines.map(line => Line {
+    ..line,
+    kept: add_up(entries, line.key),
+    is_kept_to_taste: any_to_taste(entries, line.key),
+  })
 }
 
 // Buys more for "to taste", unless one of the ingredient's lines has some to spare.

@@ -60,6 +60,24 @@ pub spec fn wanted_to_taste(kitchen: Kitchen, catalog: Catalog, key: LineKey) ->
   any dinner in kitchen.dinners { has_to_taste(kitchen.recipes, catalog, dinner, key) }
 }
 
+// The part of a need that's for the dinners which weren't cooked, and are kept for next week.
+pub spec fn needed_by_kept(kitchen: Kitchen, catalog: Catalog, kept: Set<Int>, key: LineKey) -> Int {
+  kitchen.dinners.sum(dinner => {
+    if kept.has(dinner.id) { contribution(kitchen.recipes, catalog, dinner, key) } else { 0 }
+  })
+}
+
+pub spec fn kept_has_to_taste(
+  kitchen: Kitchen,
+  catalog: Catalog,
+  kept: Set<Int>,
+  key: LineKey,
+) -> Bool {
+  any dinner in kitchen.dinners {
+    kept.has(dinner.id) and has_to_taste(kitchen.recipes, catalog, dinner, key)
+  }
+}
+
 // An amount that counts toward one line of the list.
 pub data Entry {
   key: LineKey,
@@ -98,6 +116,15 @@ pub fn week_entries(kitchen: Kitchen, catalog: Catalog) -> List<Entry> {
 
   var entries = List<Entry>()
   for dinner in kitchen.dinners { entries.append(dinner_entries(kitchen, catalog, dinner)) }
+  entries
+}
+
+pub fn kept_entries(kitchen: Kitchen, catalog: Catalog, kept: Set<Int>) -> List<Entry> {
+  var entries = List<Entry>()
+  for dinner in kitchen.dinners {
+    if kept.has(dinner.id) { entries.append(dinner_entries(kitchen, catalog, dinner)) }
+  }
+
   entries
 }
 

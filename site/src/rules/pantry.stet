@@ -5,8 +5,8 @@ import ./amount_text { handy_unit }
 import ./catalog { Catalog, LineKey }
 import ./keeping { Fate, carried_over, carried_younger, fate_of, spoiled_trace, spoils }
 import ./kitchen { Kitchen, Stock }
-import ./lines { Line, all_lines, brought_home, remainder }
-import ./needs { needed, stocked, stocked_younger }
+import ./lines { Line, all_lines, brought_home, remainder, set_aside }
+import ./needs { needed, needed_by_kept, stocked, stocked_younger }
 import ./packing { Pick, contents }
 import ./product { kept_amounts_stay }
 import ./units { Amount, Grains, max_grains }
@@ -226,21 +226,23 @@ pub fn tick(edit kitchen: Kitchen, line: Line, is_ticked: Bool) {
   replace_stock(edit kitchen.cart, catalog, line.key, picked_up)
 }
 
-// Takes the dinners as cooked, and makes what's left the new pantry, a week older. What won't keep
-// is thrown out, unless its line has another fate.
+// Takes the dinners as cooked, but for those whose ids are in `kept`, and makes what's left the new
+// pantry, a week older. What won't keep is thrown out, unless its line has another fate.
 pub fn finish_week(
   edit kitchen: Kitchen,
   bought_unticked: Bool,
   fates: Map<LineKey, Fate> = Map(),
+  kept: Set<Int> = Set(),
 ) {
   spec store = Catalog(old kitchen.products)
-  spec list = all_lines(old kitchen, store)
+  spec list = set_aside(all_lines(old kitchen, store), old kitchen, store, kept)
 
   // No food is made up. All that's in the new pantry was at home or bought, and wasn't cooked.
   claim every key: LineKey {
+    cooked = needed(old kitchen, store, key) - needed_by_kept(old kitchen, store, kept, key)
     stocked(kitchen.pantry, store, key) == 0 or any line in list {
       line.key == key
-        and stocked(kitchen.pantry, store, key) + needed(old kitchen, store, key)
+        and stocked(kitchen.pantry, store, key) + cooked
           <= stocked(old kitchen.pantry, store, key) + brought_home(line, bought_unticked)
     }
   }
@@ -280,11 +282,14 @@ pub fn finish_week(
     }
   }
 
-  claim kitchen.dinners.is_empty() and kitchen.cart.is_empty()
+  // The new week has just the kept dinners, each once and as it was, and no ticks.
+  claim kitchen.dinners == (old kitchen.dinners).filter(dinner => kept.has(dinner.id))
+  claim kitchen.cart.is_empty()
   claim kitchen.differs_only_in_week(old kitchen)
 
   catalog = Catalog(kitchen.products)
-  kitchen.pantry = what_is_left(all_lines(kitchen, catalog), catalog, bought_unticked, fates)
+  lines = set_aside(all_lines(kitchen, catalog), kitchen, catalog, kept)
+  kitchen.pantry = what_is_left(lines, catalog, bought_unticked, fates)
 
   prove every key: LineKey {
     stocked(kitchen.pantry, store, key) == stocked_younger(kitchen.pantry, store, key, forever)
@@ -312,7 +317,7 @@ pub fn finish_week(
 
   kitchen.cart = []
   kitchen.is_sample = false
-  kitchen.clear_dinners()
+  kitchen.keep_dinners(kept)
   kitchen.remove_bought_extras(bought_unticked)
 }
 

@@ -119,6 +119,34 @@ test "a little that was bought and never used meets next week's to taste" {
   expect lines_of(kitchen).map(line => line.to_buy()) == [0]
 }
 
+test "a kept dinner's food isn't bought again, however little it is" {
+  var kitchen = small_kitchen()
+  wanted = each("paprika, to taste", "cheddar, to taste", "1 pinch saffron", "1/3 onion", "1 leek")
+  if wanted == "1 pinch saffron" { kitchen.pantry = [stock("2 pinches saffron")] }
+  _ = plan(edit kitchen, [wanted])
+  kept = plan(edit kitchen, [wanted])
+  finish_week(edit kitchen, true, kept: Set.of([kept]))
+  expect kitchen.dinners.map(dinner => dinner.id) == [kept]
+  expect lines_of(kitchen).map(line => (line.at_home > 0, line.to_buy())) == [(true, 0)]
+}
+
+test "a trace is dropped if a cooked dinner left it, and it won't do for the kept one" {
+  var kitchen = small_kitchen()
+  kitchen.pantry = [stock("4 1/16 oz cheddar"), stock("1 pinch saffron")]
+  _ = plan(edit kitchen, ["4 oz cheddar"])
+  kept = plan(edit kitchen, ["4 oz cheddar", "1 tsp saffron"])
+  finish_week(edit kitchen, false, kept: Set.of([kept]))
+  expect kitchen.pantry.map(it => it.name) == ["saffron"]
+}
+
+test "a cooked dinner uses up a little, if the kept one doesn't have it" {
+  var kitchen = small_kitchen()
+  _ = plan(edit kitchen, ["paprika, to taste"])
+  kept = plan(edit kitchen, ["1 leek"])
+  finish_week(edit kitchen, true, kept: Set.of([kept]))
+  expect kitchen.pantry == [stock("1 leek", age: 2)]
+}
+
 test "a corrected amount of one age follows a later change to its conversion" {
   var kitchen = small_kitchen()
   kitchen.pantry = [stock("1 lb cheddar", age: 3)]
