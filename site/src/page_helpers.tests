@@ -60,6 +60,17 @@ pub fn open(screen: Str, kitchen: Kitchen) -> BrowserTab {
 
 pub fn total(tab: BrowserTab) -> Text { tab.texts(css(".total")).join(" ") }
 
+pub fn tick_all(tab: BrowserTab) {
+  tab.click("List")
+  for name in tab.texts(css(".item .name")) { tab.click(css(".item .name", text: name)) }
+}
+
+pub fn pantry(tab: BrowserTab) -> List<Text> {
+  tab.click("Pantry")
+  rows = tab.texts(css(".stock .name")).map(name => "{name}: {tab.value("Amount of {name}")}")
+  rows + tab.texts(css(".stock .badge"))
+}
+
 pub fn wont_keep(tab: BrowserTab) -> List<Text> { tab.texts(css(".urgent .name, .urgent .amount")) }
 
 pub fn other_shelves(tab: BrowserTab) -> List<Text> {

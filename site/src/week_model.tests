@@ -203,7 +203,7 @@ test "the list, the leftovers and next week's pantry agree with a plain model" w
 
   expect_shelves(tab, model)
   tab.click("Start next week")
-  also_bought = css("dialog input")
+  also_bought = css("dialog form > label input")
   if bought_unticked and tab.count(also_bought) > 0 { tab.click(also_bought) }
 
   var asked = List<Text>()

@@ -1,6 +1,8 @@
 // Follows food through several weeks, on the page itself.
 import test_tabs { BrowserTab, css, open_tab }
-import ./page_helpers { open, other_shelves, restore_from, sample_store, total, wont_keep }
+import ./page_helpers {
+  open, other_shelves, pantry, restore_from, sample_store, tick_all, total, wont_keep,
+}
 import ./rules/helpers { save }
 
 with test_tabs
@@ -22,8 +24,7 @@ fn shop_for(tab: BrowserTab, recipe: Str) -> List<Text> {
   tab.type("Search recipes", recipe)
   tab.click(css(".idea"))
   cost = total(tab)
-  tab.click("List")
-  for name in tab.texts(css(".item .name")) { tab.click(css(".item .name", text: name)) }
+  tick_all(tab)
   tab.texts(css(".purchase")) + [cost]
 }
 
@@ -35,12 +36,6 @@ fn next_week(tab: BrowserTab, choice: Str? = none) -> List<Text> {
   if choice is some(title) { tab.click(css(".spoiling button", text: title)) }
   tab.click("Clear the week")
   asked
-}
-
-fn pantry(tab: BrowserTab) -> List<Text> {
-  tab.click("Pantry")
-  rows = tab.texts(css(".stock .name")).map(name => "{name}: {tab.value("Amount of {name}")}")
-  rows + tab.texts(css(".stock .badge"))
 }
 
 fn add(tab: BrowserTab, name: Str, amount: Str) {

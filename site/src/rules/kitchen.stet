@@ -84,6 +84,13 @@ pub fn Kitchen.dinners_on(self, day: Day) -> List<Dinner> {
   @dinners.filter(dinner => dinner.day == day)
 }
 
+pub fn Kitchen.dinners_in_order(self) -> List<Dinner> {
+  claim is_permutation(result, @dinners)
+  claim every at in 1..result.size { Int(result[at - 1].day) <= Int(result[at].day) }
+
+  @dinners.sorted_by(dinner => Int(dinner.day))
+}
+
 pub fn Kitchen.days_with(self, recipe_id: Int) -> List<Day> {
   Day.all.filter(day => @dinners_on(day).any(dinner => dinner.recipe_id == recipe_id))
 }

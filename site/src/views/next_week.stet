@@ -1,7 +1,9 @@
 import widgets/dialog
 import ../rules/catalog { LineKey }
 import ../rules/keeping { Fate, Spoiling, fate_of, what_wont_keep }
+import ../rules/kitchen { Dinner }
 import ../rules/line_text { amount_on }
+import ../rules/lines { set_aside }
 import ../rules/names { name_key }
 import ../rules/pantry { finish_week }
 import ../state
@@ -19,14 +21,17 @@ pub view NextWeekButton() {
 view NextWeekDialog(on.close) {
   var bought_unticked = false
   var fates = Map<LineKey, Fate>()
+  var kept = Set<Int>()
+  live dinners = state.kitchen.dinners_in_order()
+  live staying = @dinners.count(dinner => @kept.has(dinner.id))
+  live lines = set_aside(state.lines, state.kitchen, state.catalog, @kept)
   live unticked = state.totals.items - state.totals.ticked
-  live spoiling =
-    what_wont_keep(state.lines, @bought_unticked).sorted_by(it => name_key(it.line.name))
+  live spoiling = what_wont_keep(@lines, @bought_unticked).sorted_by(it => name_key(it.line.name))
 
   // A week of just frozen food changes nothing, but Undo still mustn't reach past it.
-  fn finish(bought_all: Bool, chosen: Map<LineKey, Fate>) {
+  fn finish(bought_all: Bool, chosen: Map<LineKey, Fate>, marked: Set<Int>) {
     state.change(
-      it => finish_week(edit it, bought_all, chosen),
+      it => finish_week(edit it, bought_all, chosen, marked),
       notice: "The leftovers are in the pantry.",
       always_counts: true,
     )
@@ -34,16 +39,33 @@ view NextWeekDialog(on.close) {
   }
 
   <dialog.Dialog aria-label="Start next week?" on.close={on.close()}>
-    <form on.submit={finish(@bought_unticked, @fates)}>
+    <form on.submit={finish(@bought_unticked, @fates, @kept)}>
       <h2>"Start next week?"</h2>
       <p>
-        "This takes the dinners as cooked, and clears them. What's left of the pantry and of everything that you ticked becomes next week's pantry, a week older."
+        if not @dinners.is_empty() {
+          "This clears the dinners that you cooked, and keeps any that you didn't. "
+        }
+        "What's left of the pantry and of everything that you ticked becomes next week's pantry, a week older."
       </p>
       if @unticked > 0 {
         <label>
           <input type="checkbox" checked={edit @bought_unticked}/>
           "I also bought the {@unticked.with_noun("unticked item", "unticked items")}"
         </label>
+      }
+      if not @dinners.is_empty() {
+        <div>
+          <h3>"This week's dinners"</h3>
+          <ul class="bare-list">
+            for dinner in @dinners {
+              <DinnerMark
+                dinner={dinner}
+                is_kept={@kept.has(dinner.id)}
+                on.mark={if value { @kept.add(dinner.id) } else { @kept.swap_remove(dinner.id) }}
+              />
+            }
+          </ul>
+        </div>
       }
       if not @spoiling.is_empty() {
         <div>
@@ -61,10 +83,34 @@ view NextWeekDialog(on.close) {
       }
       <footer>
         <button type="button" on.click={on.close()}>"Not yet"</button>
-        <button class="primary">"Clear the week"</button>
+        <button class="primary">
+          if @staying == 0 {
+            "Clear the week"
+          } else {
+            "Start with {@staying.with_noun("dinner", "dinners")}"
+          }
+        </button>
       </footer>
     </form>
   </dialog.Dialog>
+}
+
+view DinnerMark(dinner: Dinner, is_kept: Bool, on.mark: Bool) {
+  live title = state.kitchen.recipe_for(dinner).title
+  live when = "{dinner.day.title}, for {dinner.eaters}"
+
+  <li class="mark">
+    <label>
+      <span class="grow"><span class="name">{@title}</span><small>{@when}</small></span>
+      <input
+        type="checkbox"
+        aria-label="Didn't cook {@title} on {@when}"
+        checked={is_kept}
+        on.change={on.mark(checked)}
+      />
+      "Didn't cook"
+    </label>
+  </li>
 }
 
 view Question(item: Spoiling, chosen: Fate, on.choose: Fate) {
