@@ -12,6 +12,7 @@ fn open_week(dinners: [(Str, Str)]) -> BrowserTab {
   for id in kitchen.recipes.keys() { kitchen.delete_recipe(id) }
   _ = save(edit kitchen, ["12 oz spaghetti", "1 (28 oz) can crushed tomatoes"], title: "Pasta")
   _ = save(edit kitchen, ["2 cups rice", "1 onion"], title: "Pilaf")
+  _ = save(edit kitchen, ["12 oz ground beef", "1 cup rice"], title: "Hash")
   tab = open("week", kitchen)
   for (title, day) in dinners {
     tab.click("Add dinner on {day}")
@@ -71,7 +72,7 @@ fn with_pasta_kept() -> BrowserTab {
   tick_all(tab)
   open_dialog(tab)
   tab.click(pasta)
-  tab.click("Start with 1 dinner")
+  tab.click("Keep 1 dinner")
   tab
 }
 
@@ -87,7 +88,7 @@ test "the unticked items are still the whole list, and a reload changes nothing"
   open_dialog(tab)
   tab.click(pasta)
   tab.click("I also bought the 4 unticked items")
-  tab.click("Start with 1 dinner")
+  tab.click("Keep 1 dinner")
   expect_just_pasta(tab)
   tab.reload()
   expect_just_pasta(tab)
@@ -99,7 +100,7 @@ test "what was never bought for a kept dinner is on the new list, unticked" {
   tab.click(css(".item .name", text: "spaghetti"))
   open_dialog(tab)
   tab.click(pasta)
-  tab.click("Start with 1 dinner")
+  tab.click("Keep 1 dinner")
   expect pantry(tab) == ["spaghetti: 1 lb"]
   expect list(tab) == ["crushed tomatoes", "1 × 28 oz can"] and ticks(tab) == 0
 }
@@ -124,7 +125,7 @@ test "two dinners of one recipe are listed in the week's order, and marked separ
   expect listed(tab) == ["Pasta", "Monday, for 4", "Pasta", "Thursday, for 6"]
   tab.click("Didn't cook Pasta on Thursday, for 6")
   expect marks(tab) == 1
-  tab.click("Start with 1 dinner")
+  tab.click("Keep 1 dinner")
 
   saved = json.decode<Kitchen>(tab.stored(:local, storage_key) else "")
   expect saved.pantry.map(it => Int(it.amount.grains)) == [grains("20 oz"), grains("43 oz")]
@@ -146,7 +147,7 @@ test "every dinner can be kept, and removing one then leaves the pantry and the 
   open_dialog(tab)
   tab.click(pasta)
   tab.click("Didn't cook Pilaf on Tuesday, for 4")
-  tab.click("Start with 2 dinners")
+  tab.click("Keep 2 dinners")
   expect week(tab) == both
 
   food: List<Text> = ["crushed tomatoes: 1¾ lb", "onions: 1", "rice: 5 cups", "spaghetti: 1 lb"]
@@ -173,6 +174,30 @@ test "Not yet forgets the marks, and so does a second click" {
   expect week(tab).is_empty()
 }
 
+test "a kept dinner's beef is asked about, and is bought again only if it's thrown out" {
+  tab = open_week([("Hash", "Monday"), ("Pilaf", "Tuesday")])
+  tick_all(tab)
+  open_dialog(tab)
+  tab.click("Didn't cook Pilaf on Tuesday, for 4")
+  expect tab.texts(css(".spoiling .amount")) == ["4 oz"] and tab.count(css(".mark p")) == 0
+  tab.click("Didn't cook Hash on Monday, for 4")
+  expect tab.texts(css(".spoiling .amount")) == ["1 lb"]
+  expect tab.texts(css(".mark p")) == ["Won't keep: ground beef. Choose below."]
+
+  choice = each("Throw out", "Freeze", "Still good")
+  if choice != "Throw out" { tab.click("{choice}: ground beef, 1 lb") }
+  expect tab.is_visible("1 thing will be thrown out.") == (choice == "Throw out")
+  tab.click("Keep 2 dinners")
+
+  others: List<Text> = ["onions: 1", "rice: 5 cups"]
+  if choice == "Throw out" {
+    expect pantry(tab) == others and list(tab) == ["ground beef", "1 × 1 lb pack"]
+  } else {
+    note = if choice == "Freeze" { "1 lb frozen" } else { "1 lb to be used this week" }
+    expect pantry(tab) == ["ground beef: 1 lb"] + others + [note] and list(tab).is_empty()
+  }
+}
+
 test "a mark follows its dinner while another tab changes the week" {
   first = pasta_and_pilaf()
   second = open_tab("/")
@@ -182,7 +207,7 @@ test "a mark follows its dinner while another tab changes the week" {
   second.click("Remove Pasta on Monday")
   second.click("One more for Pilaf on Tuesday")
   expect listed(first) == ["Pilaf", "Tuesday, for 5"] and marks(first) == 1
-  first.click("Start with 1 dinner")
+  first.click("Keep 1 dinner")
   expect week(second) == ["Pilaf on Tuesday, for 5"]
 }
 
@@ -223,4 +248,17 @@ test "on a phone, the sample's dinners are easy to hit, and the buttons stay in 
 
   tab.click("Clear the week")
   expect week(tab).is_empty()
+}
+
+test "on a phone, the foot of the dialog counts what will be thrown out, and stays in view" {
+  tab = open_tab("/")
+  tab.resize(320, 568)
+  tab.click("Start next week")
+  wait(1s)
+  tab.click("I also bought the 25 unticked items")
+  for count in 1..=5 { tab.click(css(".mark:nth-child({count}) label")) }
+  expect tab.texts(css("dialog footer p")) == ["3 things will be thrown out."]
+  (cancel, confirm) = (tab.bounding_box("Not yet"), tab.bounding_box("Keep 5 dinners"))
+  expect cancel.y == confirm.y and confirm.y + confirm.height < 568.0
+  expect not tab.overflows_horizontally(css("dialog"))
 }

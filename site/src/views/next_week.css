@@ -2,6 +2,7 @@
 .mark label { display: flex; align-items: center; gap: 0.5rem; width: auto; min-height: 44px; padding: 0.35rem 0; font-weight: 400; cursor: pointer }
 .mark:not(:first-child) { border-top: 1px solid var(--border) }
 .mark input { flex: none; width: 1.4rem; height: 1.4rem; margin: 0 }
+.mark p { padding-bottom: 0.45rem; font-size: 0.92rem }
 
 .spoiling { display: grid; gap: 0.35rem; padding: 0.55rem 0 }
 .food { display: flex; align-items: baseline; gap: 0.5rem }
@@ -18,4 +19,5 @@ form:has(.mark, .spoiling) > footer {
   background: var(--popover);
 }
 
-.mark input, .spoiling button { scroll-margin-bottom: 5rem }
+footer p { flex-basis: 100%; font-size: 0.92rem }
+.mark input, .spoiling button { scroll-margin-bottom: 7rem }

@@ -5,6 +5,7 @@ import ../rules/kitchen { Dinner }
 import ../rules/line_text { amount_on }
 import ../rules/lines { set_aside }
 import ../rules/names { name_key }
+import ../rules/needs { dinner_entries }
 import ../rules/pantry { finish_week }
 import ../state
 
@@ -27,6 +28,7 @@ view NextWeekDialog(on.close) {
   live lines = set_aside(state.lines, state.kitchen, state.catalog, @kept)
   live unticked = state.totals.items - state.totals.ticked
   live spoiling = what_wont_keep(@lines, @bought_unticked).sorted_by(it => name_key(it.line.name))
+  live thrown_out = @spoiling.count(item => fate_of(@fates, item.key) == :throw_out)
 
   // A week of just frozen food changes nothing, but Undo still mustn't reach past it.
   fn finish(bought_all: Bool, chosen: Map<LineKey, Fate>, marked: Set<Int>) {
@@ -61,6 +63,7 @@ view NextWeekDialog(on.close) {
               <DinnerMark
                 dinner={dinner}
                 is_kept={@kept.has(dinner.id)}
+                spoiling={@spoiling}
                 on.mark={if value { @kept.add(dinner.id) } else { @kept.swap_remove(dinner.id) }}
               />
             }
@@ -82,12 +85,18 @@ view NextWeekDialog(on.close) {
         </div>
       }
       <footer>
+        // The dinners can push the questions off a phone's screen.
+        if @thrown_out > 0 and not @dinners.is_empty() {
+          <p class="warning">
+            "{@thrown_out.with_noun("thing", "things")} will be thrown out."
+          </p>
+        }
         <button type="button" on.click={on.close()}>"Not yet"</button>
         <button class="primary">
           if @staying == 0 {
             "Clear the week"
           } else {
-            "Start with {@staying.with_noun("dinner", "dinners")}"
+            "Keep {@staying.with_noun("dinner", "dinners")}"
           }
         </button>
       </footer>
@@ -95,7 +104,7 @@ view NextWeekDialog(on.close) {
   </dialog.Dialog>
 }
 
-view DinnerMark(dinner: Dinner, is_kept: Bool, on.mark: Bool) {
+view DinnerMark(dinner: Dinner, is_kept: Bool, spoiling: [Spoiling], on.mark: Bool) {
   live title = state.kitchen.recipe_for(dinner).title
   live when = "{dinner.day.title}, for {dinner.eaters}"
 
@@ -110,6 +119,13 @@ view DinnerMark(dinner: Dinner, is_kept: Bool, on.mark: Bool) {
       />
       "Didn't cook"
     </label>
+    if is_kept {
+      entries = dinner_entries(state.kitchen, state.catalog, dinner)
+      names = spoiling.filter(item => entries.any(it => it.key == item.key)).map(it => it.line.name)
+      if not names.is_empty() {
+        <p class="warning" role="status">"Won't keep: {names.join(", ")}. Choose below."</p>
+      }
+    }
   </li>
 }
 
