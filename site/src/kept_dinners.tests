@@ -211,6 +211,18 @@ test "a mark follows its dinner while another tab changes the week" {
   expect week(second) == ["Pilaf on Tuesday, for 5"]
 }
 
+test "a marked dinner leaves the dialog if another tab deletes its recipe" {
+  first = pasta_and_pilaf()
+  second = open_tab("/?screen=recipes")
+  open_dialog(first)
+  first.click(pasta)
+  second.click("Edit Pasta")
+  second.click("Delete")
+  expect listed(first) == ["Pilaf", "Tuesday, for 4"] and marks(first) == 0
+  first.click("Clear the week")
+  expect week(second).is_empty()
+}
+
 test "with no dinners, the dialog leaves that part out" {
   tab = if each(true, false) {
     pasta_and_pilaf()

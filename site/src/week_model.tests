@@ -52,6 +52,8 @@ data Model {
   pantry: List<List<Eighth>> = [List.filled(8, Eighth { week: 2 }), []],
   cart: List<Int> = [0, 0],
   hand_added_onions: Int = 0,
+  keeps_tart: Bool = false,
+  keeps_soup: Bool = false,
 }
 
 fn Model.short(self, food: Food) -> Int {
@@ -84,7 +86,9 @@ fn Model.left(self, food: Food, bought_unticked: Bool) -> List<Eighth> {
   bought = max(@cart[Int(food)], if bought_unticked { @to_buy(food) } else { 0 })
   all = @pantry[Int(food)] + List.filled(bought, Eighth {})
   queue = all.sorted_by(it => (it.is_frozen, -it.week))
-  queue[queue.size - max(bought - @short(food), 0)..]
+  tart = if @keeps_tart { 0 } else { food.tart * @tart_eaters }
+  soup = if @keeps_soup { 0 } else { food.soup * @soup_eaters }
+  queue[min(tart + soup, queue.size)..]
 }
 
 fn Model.is_due(self, food: Food, eighth: Eighth) -> Bool {
@@ -185,7 +189,17 @@ fn expect_pantry(tab: BrowserTab, model: Model) {
 
 test "the list, the leftovers and next week's pantry agree with a plain model" with test_tabs {
   set_time_limit(120s)
-  seed = each(0..20)
+  shop_and_start_next_week(each(0..20))
+}
+
+test "so do next week's dinners, pantry and list, if dinners are kept" with test_tabs {
+  set_time_limit(120s)
+  seed = each(0..12)
+  (keeps_tart, keeps_soup) = [(true, false), (false, true), (true, true)][seed / 4]
+  shop_and_start_next_week(seed, keeps_tart, keeps_soup)
+}
+
+fn shop_and_start_next_week(seed: Int, keeps_tart: Bool = false, keeps_soup: Bool = false) {
   bought_unticked = seed % 2 == 0
   choice = ["Throw out", "Freeze", "Still good"][seed % 3]
   times: List<Int?> = [none, 1, 2, 3, 1]
@@ -206,6 +220,16 @@ test "the list, the leftovers and next week's pantry agree with a plain model" w
   also_bought = css("dialog form > label input")
   if bought_unticked and tab.count(also_bought) > 0 { tab.click(also_bought) }
 
+  model.keeps_tart = keeps_tart
+  model.keeps_soup = keeps_soup and model.soup_eaters > 0
+  if model.keeps_tart {
+    tab.click("Didn't cook Tart on Monday, for {model.tart_eaters}")
+  }
+
+  if model.keeps_soup {
+    tab.click("Didn't cook Soup on Tuesday, for {model.soup_eaters}")
+  }
+
   var asked = List<Text>()
   for food in Food.all {
     left = model.left(food, bought_unticked)
@@ -223,6 +247,14 @@ test "the list, the leftovers and next week's pantry agree with a plain model" w
   }
 
   expect tab.texts(css(".spoiling .amount")).sorted() == asked.sorted()
-  tab.click("Clear the week")
+  tab.click(css("dialog .primary"))
   expect_pantry(tab, model)
+
+  if not model.keeps_tart { model.tart_eaters = 0 }
+  if not model.keeps_soup { model.soup_eaters = 0 }
+  if bought_unticked { model.hand_added_onions = 0 }
+  model.cart = [0, 0]
+  tab.click("Week")
+  expect tab.count(css(".dinner")) == Int(model.keeps_tart) + Int(model.keeps_soup)
+  if model.keeps_tart or model.keeps_soup { expect_list(tab, model) }
 }
