@@ -2,7 +2,7 @@
 import ./catalog { Catalog }
 import ./helpers { grains, lines_of, plan, small_kitchen, stock }
 import ./kitchen { Kitchen }
-import ./lines { set_aside }
+import ./lines { lines_keeping }
 import ./pantry { finish_week, read_correction, tick }
 import ./product { Weeks }
 
@@ -110,7 +110,7 @@ fn take_step(edit kitchen: Kitchen, edit model: Model, step: Step) {
     }
     :next_week_keeping(marks, bought_unticked, fate) => {
       kept = marks.ids(kitchen)
-      expect_leftovers(set_aside(lines, kitchen, Catalog(kitchen.products), kept), model, marks)
+      expect_leftovers(lines_keeping(kitchen, Catalog(kitchen.products), kept), model, marks)
       finish_week(edit kitchen, bought_unticked, Map.of(lines, line => (line.key, fate)), kept)
       model.next_week(bought_unticked, fate, marks)
     }

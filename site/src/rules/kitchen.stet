@@ -4,7 +4,7 @@ import json { Json }
 import ./ages { Age, first_week }
 import ./catalog { Catalog, LineKey }
 import ./ingredient { Ingredient }
-import ./needs { contribution, needed, wanted_to_taste }
+import ./needs { contribution, needed, needed_by_kept, wanted_to_taste }
 import ./product { Aisle, Cents, Product }
 import ./units { Amount, People }
 
@@ -168,6 +168,11 @@ pub fn Kitchen.clear_dinners(edit self) {
 pub fn Kitchen.keep_dinners(edit self, kept: Set<Int>) {
   claim identical(self, Kitchen { ..old self, dinners: @dinners })
   claim @dinners == (old @dinners).filter(dinner => kept.has(dinner.id))
+  claim every catalog: Catalog {
+    every key: LineKey {
+      needed(self, catalog, key) == needed_by_kept(old self, catalog, kept, key)
+    }
+  }
 
   @dinners.retain(dinner => kept.has(dinner.id))
 }

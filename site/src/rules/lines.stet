@@ -4,8 +4,8 @@ import ./amount_text { handy_unit, is_enough_to_taste, is_trace, largest_trace, 
 import ./catalog { Catalog, LineKey }
 import ./kitchen { Kitchen }
 import ./needs {
-  Entry, Reason, any_to_taste, kept_entries, needed, stock_entries, stocked, stocked_younger, total,
-  total_younger, wanted_to_taste, week_entries,
+  Entry, Reason, any_to_taste, kept_entries, kept_has_to_taste, needed, needed_by_kept,
+  stock_entries, stocked, stocked_younger, total, total_younger, wanted_to_taste, week_entries,
 }
 import ./packing { Offer, Pick, bill, choose_packages, contents, cost_of, grains_in }
 import ./product { Aisle, Product }
@@ -24,7 +24,7 @@ pub type Line {
   pub readonly is_to_taste: Bool,
   pub readonly needed: Int,
   // The part of what's needed that's for kept dinners, and whether one of those has it with no
-  // amount. No dinner is kept until `set_aside` says so.
+  // amount. No dinner is kept except by `lines_keeping`.
   pub readonly kept: Int = 0,
   pub readonly is_kept_to_taste: Bool = false,
   // What has to be left for "to taste", if the measured amounts would leave too little.
@@ -192,6 +192,9 @@ pub fn all_lines(kitchen: Kitchen, catalog: Catalog) -> List<Line> {
       and line.in_cart == stocked(kitchen.cart, catalog, line.key)
   }
 
+  // Every dinner counts as one that will be cooked.
+  claim every line in result { line.kept == 0 and not line.is_kept_to_taste }
+
   // Each line knows how old its food is, and how long it keeps.
   claim every line in result {
     every age: Int {
@@ -237,9 +240,17 @@ pub fn all_lines(kitchen: Kitchen, catalog: Catalog) -> List<Line> {
 }
 
 // Returns the week's lines, with the kept dinners' food set aside. What they buy stays the same.
-pub fn set_aside(lines: [Line], kitchen: Kitchen, catalog: Catalog, kept: Set<Int>) -> List<Line> {
+pub fn lines_keeping(kitchen: Kitchen, catalog: Catalog, kept: Set<Int>) -> List<Line> {
+  spec list = all_lines(kitchen, catalog)
+  claim result.size == list.size
+  claim every at, line in result {
+    line == Line { ..list[at], kept: line.kept, is_kept_to_taste: line.is_kept_to_taste }
+      and line.kept == needed_by_kept(kitchen, catalog, kept, line.key)
+      and line.is_kept_to_taste == kept_has_to_taste(kitchen, catalog, kept, line.key)
+  }
+
   entries = kept_entries(kitchen, catalog, kept)
-  lines.map(line => Line {
+  all_lines(kitchen, catalog).map(line => Line {
     ..line,
     kept: add_up(entries, line.key),
     is_kept_to_taste: any_to_taste(entries, line.key),
@@ -277,6 +288,8 @@ pub fn staple_items(kitchen: Kitchen, catalog: Catalog) -> List<Text> {
 spec fn is_drawn_from(line: Line, sources: Sources) -> Bool {
   line.needed == total(sources.week, line.key)
     and line.is_to_taste == any_to_taste(sources.week, line.key)
+    and line.kept == 0
+    and not line.is_kept_to_taste
     and line.at_home == total(sources.pantry, line.key)
     and line.in_cart == total(sources.cart, line.key)
     and line.is_staple == sources.staples.has(line.key.item)

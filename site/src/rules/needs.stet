@@ -61,7 +61,12 @@ pub spec fn wanted_to_taste(kitchen: Kitchen, catalog: Catalog, key: LineKey) ->
 }
 
 // The part of a need that's for the dinners which weren't cooked, and are kept for next week.
-pub spec fn needed_by_kept(kitchen: Kitchen, catalog: Catalog, kept: Set<Int>, key: LineKey) -> Int {
+pub spec fn needed_by_kept(
+  kitchen: Kitchen,
+  catalog: Catalog,
+  kept: Set<Int>,
+  key: LineKey,
+) -> Int {
   kitchen.dinners.sum(dinner => {
     if kept.has(dinner.id) { contribution(kitchen.recipes, catalog, dinner, key) } else { 0 }
   })
@@ -120,8 +125,29 @@ pub fn week_entries(kitchen: Kitchen, catalog: Catalog) -> List<Entry> {
 }
 
 pub fn kept_entries(kitchen: Kitchen, catalog: Catalog, kept: Set<Int>) -> List<Entry> {
+  claim every key: LineKey {
+    total(result, key) == needed_by_kept(kitchen, catalog, kept, key)
+  }
+
+  claim every key: LineKey { total(result, key) <= needed(kitchen, catalog, key) }
+  claim every key: LineKey {
+    any_to_taste(result, key) == kept_has_to_taste(kitchen, catalog, kept, key)
+  }
+
   var entries = List<Entry>()
-  for dinner in kitchen.dinners {
+  for at, dinner in kitchen.dinners {
+    invariant every key: LineKey {
+      total(entries, key) == kitchen.dinners[..at].sum(done => {
+        if kept.has(done.id) { contribution(kitchen.recipes, catalog, done, key) } else { 0 }
+      })
+    }
+
+    invariant every key: LineKey {
+      any_to_taste(entries, key) == any done in kitchen.dinners[..at] {
+        kept.has(done.id) and has_to_taste(kitchen.recipes, catalog, done, key)
+      }
+    }
+
     if kept.has(dinner.id) { entries.append(dinner_entries(kitchen, catalog, dinner)) }
   }
 

@@ -5,7 +5,7 @@ import ./amount_text { handy_unit }
 import ./catalog { Catalog, LineKey }
 import ./keeping { Fate, carried_over, carried_younger, fate_of, spoiled_trace, spoils }
 import ./kitchen { Kitchen, Stock }
-import ./lines { Line, all_lines, brought_home, remainder, set_aside }
+import ./lines { Line, all_lines, brought_home, lines_keeping, remainder }
 import ./needs { needed, needed_by_kept, stocked, stocked_younger }
 import ./packing { Pick, contents }
 import ./product { kept_amounts_stay }
@@ -235,7 +235,7 @@ pub fn finish_week(
   kept: Set<Int> = Set(),
 ) {
   spec store = Catalog(old kitchen.products)
-  spec list = set_aside(all_lines(old kitchen, store), old kitchen, store, kept)
+  spec list = lines_keeping(old kitchen, store, kept)
 
   // No food is made up. All that's in the new pantry was at home or bought, and wasn't cooked.
   claim every key: LineKey {
@@ -274,6 +274,24 @@ pub fn finish_week(
     is_carried_over(line, kitchen.pantry, store, bought_unticked, fates)
   }
 
+  // Nobody pays twice for a kept dinner. If the week had enough of something, the new pantry has
+  // enough for the new week, but for what wouldn't keep.
+  claim every line in list {
+    bought = brought_home(line, bought_unticked)
+    thrown_out = if fate_of(fates, line.key) == :throw_out { spoils(line, bought) } else { 0 }
+    had_enough =
+      stocked(old kitchen.pantry, store, line.key) + bought >= needed(old kitchen, store, line.key)
+    if had_enough and store.product(line.name).keeps(line.unit) {
+      stocked(kitchen.pantry, store, line.key) + thrown_out + spoiled_trace(line, bought)
+        >= needed(kitchen, store, line.key)
+    }
+  }
+
+  // With no dinner kept, all of the above is about the list as it's shown.
+  claim if every dinner in old kitchen.dinners { not kept.has(dinner.id) } {
+    list == all_lines(old kitchen, store)
+  }
+
   // A hand-added item stays on the list until it's bought.
   claim every id: Int {
     match (old kitchen.extras).get(id) {
@@ -288,7 +306,7 @@ pub fn finish_week(
   claim kitchen.differs_only_in_week(old kitchen)
 
   catalog = Catalog(kitchen.products)
-  lines = set_aside(all_lines(kitchen, catalog), kitchen, catalog, kept)
+  lines = lines_keeping(kitchen, catalog, kept)
   kitchen.pantry = what_is_left(lines, catalog, bought_unticked, fates)
 
   prove every key: LineKey {

@@ -3,7 +3,7 @@ import ../rules/catalog { LineKey }
 import ../rules/keeping { Fate, Spoiling, fate_of, what_wont_keep }
 import ../rules/kitchen { Dinner }
 import ../rules/line_text { amount_on }
-import ../rules/lines { set_aside }
+import ../rules/lines { lines_keeping }
 import ../rules/names { name_key }
 import ../rules/needs { dinner_entries }
 import ../rules/pantry { finish_week }
@@ -25,7 +25,12 @@ view NextWeekDialog(on.close) {
   var kept = Set<Int>()
   live dinners = state.kitchen.dinners_in_order()
   live staying = @dinners.count(dinner => @kept.has(dinner.id))
-  live lines = set_aside(state.lines, state.kitchen, state.catalog, @kept)
+  live lines = if @staying == 0 {
+    state.lines
+  } else {
+    lines_keeping(state.kitchen, state.catalog, @kept)
+  }
+
   live unticked = state.totals.items - state.totals.ticked
   live spoiling = what_wont_keep(@lines, @bought_unticked).sorted_by(it => name_key(it.line.name))
   live thrown_out = @spoiling.count(item => fate_of(@fates, item.key) == :throw_out)
@@ -87,9 +92,7 @@ view NextWeekDialog(on.close) {
       <footer>
         // The dinners can push the questions off a phone's screen.
         if @thrown_out > 0 and not @dinners.is_empty() {
-          <p class="warning">
-            "{@thrown_out.with_noun("thing", "things")} will be thrown out."
-          </p>
+          <p class="warning">"{@thrown_out.with_noun("thing", "things")} will be thrown out."</p>
         }
         <button type="button" on.click={on.close()}>"Not yet"</button>
         <button class="primary">
