@@ -67,9 +67,9 @@ you leave it unsaved, and before it replaces a version that another tab has save
   older like the rest.
 - **A mark doesn't make food keep longer.** If a kept dinner's food is in its last week, the dialog
   says so and asks about it. It's thrown out and bought again, unless you choose "Freeze" or "Still
-  good".
+  good". While there are dinners to list, the foot of the dialog counts what will be thrown out.
 - "A little" of something stays if a kept dinner has it "to taste", even if a cooked one had it too.
-  A trace stays if it's enough for the kept dinners. Neither does if it's in its last week.
+  A trace stays if it's enough for the kept dinners. In its last week, either is dropped unasked.
 
 ## How a recipe's lines are read
 
@@ -237,12 +237,26 @@ out again from the recipes and the pantry after each change.
   and which shelf a leftover is on. site/src/rules/keeping.tests follows each ounce through random
   runs of weeks, and compares it with a plain model.
 
+**Next week starts with just the dinners that you marked, each once, with its day and its people.**
+- Proved: the new week has those dinners unchanged, no others, and no ticks (`finish_week`).
+- Proved: marking changes nothing that a line buys or has in the cart, and sets aside just the marked
+  dinners' share of it (`lines_keeping`).
+- Proved: if what was at home or bought covered the week's measured amounts of something, the new
+  pantry covers the kept dinners' too. That's but for what's thrown out, a trace that won't keep, or
+  a line that's too large to convert (`finish_week`).
+- Proved: the rules give the dialog each dinner once, from Sunday to Saturday (`dinners_in_order`).
+- Only tested: the boxes, the dialog's warnings, and that a kept dinner's "to taste" is still met.
+
+**With none marked, the new week takes every dinner as cooked.**
+- Proved: it's then worked out from the list just as it's shown, with nothing set aside
+  (`finish_week`, `all_lines`).
+
 **Where the proofs stop.** They're about the numbers that the rules return, and say nothing of a
 call that panics. That no sum overflows is checked at run time, as is a saved kitchen when it's
 read. Putting amounts and prices into words, passing the rules their values, saving, Undo and all
 that's drawn are only tested. site/src/week_model.tests shops through the page in 20 random weeks,
-and compares its prices, ticks, shelves, questions and new pantry with a plain model. The printed
-layout isn't tested.
+and in 12 that end by keeping dinners. It compares the prices, ticks, shelves, questions and new
+pantry with a plain model. The printed layout isn't tested.
 
 ## Choices that the brief left open
 
@@ -254,7 +268,7 @@ layout isn't tested.
 - **A trace of a leftover is dropped,** if a dinner used some of that ingredient. It isn't shown,
   doesn't count toward a suggestion, and doesn't reach next week's pantry. A trace is up to a
   sixteenth of a teaspoon, an ounce, a gram or a milliliter, or a thousandth of whatever the product
-  is counted in.
+  is counted in. The one exception is for a dinner that wasn't cooked, above.
 - A line with no package in its unit is listed by its amount, with no price. The total says how many
   such lines it leaves out.
 - An amount that would convert to over a metric ton, a thousand liters or a million items stays on
