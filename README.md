@@ -145,43 +145,46 @@ in words, as in "eggs, fifteen", or for one that was used wrongly.
 ## The rules
 
 The rules are in site/src/rules, which has no vars or views. The list is never saved, and is worked
-out again from the recipes and the pantry after each change.
+out again from the recipes and the pantry after each change. The names in brackets say where to find
+each proof.
+
+**The proofs start from a recipe as it was read.** Reading amounts, the size of each unit and of a
+trace, and which names mean the same food are only tested. So a line that's misread, or matched to
+the wrong product or to a staple, can leave a dinner short with every proof still true. REVIEWS.md
+has some that do.
 
 **The pantry and the list together cover every chosen recipe, and leave some for "to taste".**
-- Proved: for each ingredient but the staples that you named, what's at home plus what its line says
-  to buy is at least what the dinners need, scaled to their eaters. A line has only its own
-  product's packages, at their converted sizes (`all_lines`). It buys nothing if the pantry has
-  enough (`Line`).
-- Proved: for each of those that has no amount, they leave more than a trace in some unit after the
-  week's measured amounts, or else "a little" is on the list or at home (`all_lines`). Nothing is
-  added for it if the measured amounts leave that much already (`with_some_to_taste`).
+- Proved: what's at home plus what the list says to buy is at least what the dinners need, scaled to
+  their eaters. Your staples are taken to be at home. Each line of the list buys only its own
+  product's packages (`all_lines`), and buys nothing if the pantry has enough (`Line`).
+- Proved: if an ingredient has no amount and isn't a staple, more than a trace of it is left after
+  the week's measured amounts, or else "a little" is on the list or at home (`all_lines`). Nothing
+  extra is bought if that much would be left anyway (`with_some_to_taste`).
 - Proved: converting and scaling give the right quantity, but for the rounding that's described
   below (`Product.convert`, `scale`).
-- Only tested: reading amounts, the size of each unit and of a trace, and which spellings mean one
-  product. The proofs take those answers as given. The tests build lines in the forms above from
-  random amounts, and expect the pantry and the list to cover them for a random number of eaters.
+- Only tested: that recipe lines in the forms above are covered, for random amounts and eaters.
 
 **Numbering a recipe's lines never changes what the list buys.**
 - Only tested: a random line is saved with the same name and amount, numbered or not.
 
-**Any other number in figures never goes unused without a warning, percentages apart.**
+**A number in figures is used or gets a warning, unless it's a line's number or a percentage.**
 - Only tested: changing any one number in a random line has to change its amount, or bring a
-  warning.
+  warning. REVIEWS.md has lines that break this rule.
 
 **Removing a recipe takes away only its own contribution, and leaves hand-added items alone.**
-- Proved: removing a dinner lowers each need by exactly that dinner's share, and changes no
-  hand-added item, nothing in the cart and nothing in the pantry (`remove_dinner`). Deleting a saved
-  recipe removes just its own dinners, and leaves the same things alone (`delete_recipe`).
+- Proved: removing a dinner lowers each need by exactly that dinner's share, and leaves the
+  hand-added items, the cart and the pantry alone (`remove_dinner`). Deleting a saved recipe removes
+  just its own dinners, and leaves the same things alone (`delete_recipe`).
 - Proved: adding or moving a dinner, setting its eaters and saving a recipe each take effect, and
   leave those things alone too. Adding, ticking or removing a hand-added item changes no other
   (kitchen.stet).
 
 **Amounts in units that can't be converted stay on separate lines.**
-- Proved: under any two names, an amount never shares a line with one in another kind of unit,
-  unless the product's conversion names both kinds (`unconvertible_amounts_stay_apart`). Amounts of
-  one product that can be converted do share a line, unless they're too large
-  (`convertible_amounts_merge`). "To taste" isn't an amount, and is left out of both.
-- Proved: a product of the store never shares a line with anything else
+- Proved: two kinds of unit, such as cups and ounces, share a line only if the product's conversion
+  names both (`unconvertible_amounts_stay_apart`). Amounts of one product that can be converted do
+  share a line, unless they're too large (`convertible_amounts_merge`). Neither proof is about "to
+  taste", which isn't an amount.
+- Proved: a product's line has only the names that were matched to that product
   (`one_line_has_one_product`). Each line counts all of its own amounts and no others, and no line
   appears twice (`all_lines`).
 
@@ -191,72 +194,76 @@ out again from the recipes and the pantry after each change.
 - Proved: the total is the price of those lines' packages plus that of the hand-added items. The
   ticked total is exact too, as are the counts of items, ticks and missing prices
   (`totals_count_everything_once`).
-- Proved: if a package of more than a trace converts to a line's unit, the line has a price, and
-  that's no more than buying just that size would cost (`all_lines`). Otherwise it asks for less
-  than a quarter pound, a quarter cup or one item more than is short (`Line`).
+- Proved: a line has a price if one of its packages converts to its unit and holds more than a
+  trace. It never costs more than buying just one size would (`all_lines`). A line with no such
+  package is rounded up by less than a quarter pound, a quarter cup or one item (`Line`).
 - Only tested: the order of the list, the price and aisle that are guessed for a hand-added item,
   and that the packages are the cheapest mix. That's compared with a full search of small cases. The
   page's search tries any number of one size, with up to 12 of each other.
 
 **A tick means that the cart has enough.**
-- Proved: a line is ticked just when the cart has some of it, and all that it says to buy. The
-  pantry and the cart then cover it, unless it's a staple (`Line.is_ticked`). Once everything is
-  ticked, they cover the whole week (`totals_count_everything_once`).
-- Proved: ticking puts just that amount in the cart, unticking takes it out, and neither changes
-  anything else (`tick`). Nothing is put in for a line that's too large to convert, or whose product
-  has changed its name or unit since the line was drawn. That's checked on every call.
+- Proved: a line is ticked just when it's in the cart, in at least the amount that it says to
+  buy. The pantry and the cart then cover it (`Line.is_ticked`). Once everything is ticked, they
+  cover the whole week, staples apart (`totals_count_everything_once`).
+- Proved: ticking sets the cart to just that amount, in place of any that was there. Unticking takes
+  it all out, and neither changes anything else (`tick`). A tick puts nothing in if the line is too
+  large to convert, or if its product's name or unit has changed since it was shown. That's checked
+  on every call.
 - Only tested: that the cart still has the same packages after their conversion is changed.
 
 **Leftovers are real food.**
 - Proved: what's left is what was at home, plus what's bought, less what the dinners need, except
   that a trace is dropped (`Line.left_over`). What's bought is the list's amount, or the cart's if
   that's more.
-- Proved: "Start next week" makes up no food. The new pantry has no more of anything than was at
-  home or bought, less what was cooked. It has no less either, but for what's thrown out, a trace
-  or a line that's too large to convert. Hand-added items go only if they were bought, and the
-  recipes, the staples and the store stay as they were (`finish_week`).
-- Proved: what's thrown out is what the rules list for the dialog, in just those amounts
+- Proved: "Start next week" makes up no food. The new pantry has what was at home or bought, less
+  what was cooked. All that's missing from it is what's thrown out, traces, and lines that are too
+  large to convert. Hand-added items go only if they were bought, and the recipes, the staples and
+  the store stay as they were (`finish_week`).
+- Proved: what's thrown out is what's listed for the dialog, in just those amounts
   (`what_wont_keep`).
 - Proved: if a suggestion is short of nothing, the leftovers and the staples cover it for the
   household, and leave some for what it has "to taste" (`fit_of`).
-- Only tested: that it also leaves some for the week's own "to taste", which recipes count as mostly
-  leftovers, their order, and what each would add to the bill.
+- Only tested: that such a suggestion also leaves some for the week's own "to taste", which recipes
+  count as mostly leftovers, their order, and what each would add to the bill.
 
 **Food in its last week never reaches next week's pantry, unless it's frozen or still good.**
-- Proved: with neither choice, the new pantry has no more of a product than there was of its frozen
-  food and of food younger than its time. What stays is a week older, counting up to 52, or else
-  frozen. A choice applies to just the amount listed (`finish_week`).
-- Proved: each line has its food's saved ages, and its product's time unless it's a staple
-  (`all_lines`). What's left is what dinners would leave by using the oldest first, then the
-  shopping, and frozen food last (`leftover_of`).
-- Proved: a correction that converts takes food off in that order, or adds the difference in its
-  first week (`corrected`).
-- Proved: the name under which an amount is listed, and so saved, leads back to its own product
-  (`Catalog.measure`).
-- Only tested: reading a time, the times that an older save gets, a correction that doesn't convert,
-  and which shelf a leftover is on. site/src/rules/keeping.tests follows each ounce through random
-  runs of weeks, and compares it with a plain model.
+- Proved: with "Throw out", only frozen food and food that's younger than its product's time reach
+  the new pantry. "Freeze" and "Still good" save just the amount listed. What isn't frozen gets a
+  week older, counting up to 52 (`finish_week`).
+- Proved: each line goes by its food's saved ages and its product's time, and a staple keeps always
+  (`all_lines`). Dinners use the oldest food first, then the shopping, and frozen food last
+  (`leftover_of`).
+- Proved: correcting a pantry amount works out the right ages, if its unit converts. Less comes off
+  in that same order, and more is new food (`corrected`).
+- Proved: leftovers are saved under a name that means their own product, in the store as it is then
+  (`Catalog.measure`). **Nothing is proved about editing a product.** REVIEWS.md has an edit after
+  which food in the pantry loses its time, and is never asked about.
+- Only tested: that each food gets the choice that you made for it, or else "Throw out". So are
+  storing a correction's ages in the pantry, a correction that doesn't convert, reading a time, the
+  times that an older save gets, and which shelf a leftover is on. site/src/rules/keeping.tests
+  follows each ounce through random runs of weeks, and compares it with a plain model.
 
 **Next week starts with just the dinners that you marked, each once, with its day and its people.**
 - Proved: the new week has those dinners unchanged, no others, and no ticks (`finish_week`).
-- Proved: marking changes nothing that a line buys or has in the cart, and sets aside just the marked
-  dinners' share of it (`lines_keeping`).
-- Proved: if what was at home or bought covered the week's measured amounts of something, the new
-  pantry covers the kept dinners' too. That's but for what's thrown out, a trace that won't keep, or
-  a line that's too large to convert (`finish_week`).
-- Proved: the rules give the dialog each dinner once, from Sunday to Saturday (`dinners_in_order`).
+- Proved: a mark doesn't change what was bought. It only stops that dinner's food from counting as
+  cooked (`lines_keeping`).
+- Proved: if you had enough of something for the whole week, the new pantry has enough for the kept
+  dinners' measured amounts. The exceptions are food that won't keep and isn't saved, and lines that
+  are too large to convert (`finish_week`).
+- Proved: with no marks, every dinner counts as cooked, and the new week is worked out from the list
+  just as it's shown (`finish_week`, `all_lines`).
+- Proved: the dinners to mark come once each, from Sunday to Saturday (`dinners_in_order`).
 - Only tested: the boxes, the dialog's warnings, and that a kept dinner's "to taste" is still met.
-
-**With none marked, the new week takes every dinner as cooked.**
-- Proved: it's then worked out from the list just as it's shown, with nothing set aside
-  (`finish_week`, `all_lines`).
 
 **Where the proofs stop.** They're about the numbers that the rules return, and say nothing of a
 call that panics. That no sum overflows is checked at run time, as is a saved kitchen when it's
-read. Putting amounts and prices into words, passing the rules their values, saving, Undo and all
-that's drawn are only tested. site/src/week_model.tests shops through the page in 20 random weeks,
-and in 12 that end by keeping dinners. It compares the prices, ticks, shelves, questions and new
-pantry with a plain model. The printed layout isn't tested.
+read. These are only tested:
+- that a line of just "a little" can be ticked, and reaches next week's pantry if it isn't used.
+- passing the rules their values, putting amounts and prices into words, saving, Undo and all that's
+  drawn. The printed layout isn't tested.
+
+site/src/week_model.tests shops through the page in 20 random weeks, and in 12 that end by keeping
+dinners. It compares the prices, ticks, shelves, questions and new pantry with a plain model.
 
 ## Choices that the brief left open
 
