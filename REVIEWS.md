@@ -77,3 +77,84 @@ already settled aren't repeated.
 7. **Should "Start next week" close when another tab starts the week?** It stays open, and shows the
    new week. Pressing "Clear the week" there starts a second one, and takes the dinner that was just
    kept as cooked. Only that tab's Undo brings it back.
+
+## 2027-01-08, second review, at f3b2970
+
+The program hasn't changed since the review above, whose findings aren't repeated. I drove the
+released page in Chromium, and looked at store edits in mid-week, pantry corrections, hand-added
+items, suggestions, the scaled recipe and about 110 more odd lines. Cases start as they do above.
+
+No proved rule failed in the built JavaScript. In 150 random weeks, with up to 99 eaters, mixed ages
+and kept dinners, the prices, the cart and the next pantry matched a model in exact fractions. I also
+found nothing wrong with double clicks, dragging a dinner and undoing it, bad numbers of eaters, Back
+or Escape over an unsaved recipe, a pantry correction while another tab ticks, or a save that's cut
+short. "Add dinner" opened in 0.3 s with 300 recipes, and in 1 s with 1,000.
+
+### Bugs, worst first
+
+1. **A can is met with fresh food, if "can" is inside the brackets.**
+   - Input: "1 (28 oz can) tomatoes", "2 (6 oz cans) salmon" or "1 (15 oz can) peas".
+   - Right: canned tomatoes, as for "1 (28 oz) can tomatoes", and so on. README.md says that a can
+     of a stated size is never met with what's sold fresh or frozen.
+   - Seen: no warning. The list buys 7 loose tomatoes, or nothing if 7 fresh ones are at home. The
+     salmon is a fresh pack for $8.99, and the peas are read as frozen peas.
+2. **A count and a size that's a fraction are added together.**
+   - Input: "4 1/4-lb salmon fillets", or "2 1/2-lb packs ground beef".
+   - Right: 1 lb of each, or else "Check the amount". They're a count and a size, like "2 15-oz
+     cans", and "two 1/2-lb packs ground beef" is read as 1 lb.
+   - Seen: 4¼ lb and 2½ lb, with no warning. The salmon costs $46.96, and the beef $14.99 where
+     $5.99 would do.
+3. **An amount that's restated with no slash or brackets is doubled.**
+   - Input: "1 lb 450 g ground beef", "200g 7oz mushrooms" or "1 cup 250 ml milk".
+   - Right: the first amount, as in "200g/7oz", or else "Check the amount". Nobody gives one amount
+     in two parts that are equal, with one of them metric.
+   - Seen: 1.992 lb, 398.447 g and 2.057 cups, with no warning. The list buys two packs of beef.
+4. **Changing only a price changes the product's conversion.**
+   - Input: give bacon a 1 lb pack and the conversion "1 slice = 1/16 lb". Plan "16 slices bacon",
+     and tick its one pack. Now change only its price, to 5.99.
+   - Right: still one pack, and still ticked. README.md says that an exact fit never buys a spare.
+   - Seen: the conversion has become "1 slice = 0.063 lb". The tick lapses, with "15⅞ slices in the
+     cart", and the list buys two packs for $11.98. With "1 slice = 1/12 lb", 12 slices at home
+     likewise stop covering "1 lb bacon".
+5. **Giving a price to something that was bought as "a little" buys it again.**
+   - Input: plan "paprika, to taste", tick it, and start next week with that dinner marked "Didn't
+     cook". There's rightly nothing to buy. Now add paprika to the store, as a 2 oz jar for $2.99.
+   - Right: still nothing to buy. README.md says that "a little" which was bought and never used
+     meets "to taste" next week.
+   - Seen: the list buys a jar, while the pantry has "a little" and says "This week needs a little".
+     Adding the product straight after the tick makes the tick lapse.
+6. **"Cane" is taken for a can, and dropped from the name.**
+   - Input: put 2 cups of "cane syrup" in the pantry, and plan "1/2 cup cane syrup".
+   - Right: nothing to buy.
+   - Seen: the list has "syrup, ½ cup", and the pantry says "No dinner needs it". That's so even after
+     adding "cane syrup" to the store and saving the recipe again. "1 lb bottle gourd" is "gourd".
+7. **A wide range stops the recipe from being saved.**
+   - Input: "1 to 6 tbsp milk", "2 to 10 dried chilies" or "1/4 to 2 tsp chili powder".
+   - Right: the larger end. README.md gives no limit on a range, and "to" can't join a count to a size.
+   - Seen: Save is refused with "Use a number above zero", which doesn't say what's wrong.
+8. **A suggestion counts one ingredient twice.**
+   - Input: put 2 tbsp of paprika in the pantry. Save, but don't plan, "1 tsp paprika", "paprika, for
+     garnish" and "1 lb ground beef".
+   - Right: it isn't suggested, since one ingredient of two isn't more than half.
+   - Seen: it's under "Mostly from leftovers", with "2 of 3 on hand" and "Uses paprika, paprika."
+
+### For the owner to decide
+
+1. **Should a dinner's scaled recipe keep what was written?** It's the one to cook from, but it
+   drops remarks and rounds even when nothing is scaled. "2 eggs, plus 1 yolk" is shown as "2 eggs",
+   "2 cups rice, cooked" as "2 cups rice", and "7 tbsp butter" as "⅜ cup", which is 6 tbsp.
+2. **Should a staple such as "minced onion" stand for fresh onions?** With that jar among the
+   staples, "3 onions" puts nothing on the list.
+3. **Should the pantry keep a name as it was typed?** "shredded coconut" is saved as "coconut" when a
+   week starts. If "shredded coconut" is added to the store after that, it's bought again, and the
+   2 cups at home say "No dinner needs it". Added before the week starts, it matches.
+4. **Should a hand-added item get a price when only part of it was read?** "milk, eggs, bread" and
+   "milk, x2" each count as $1.79, and "eggs, large, 2 dozen" as $2.19. Nothing says that the total
+   is too low.
+5. **Should the total count what's in the cart but no longer needed?** Tick a dinner's beef and
+   rice, and remove the dinner. The list says "$0.00 of $0.00" with $8.48 in the cart, and the recipe
+   is suggested with both "Nothing more to buy" and "+$8.48".
+6. **Should a size in inches count as an amount?** With no other amount on the line, "potatoes
+   (1/2-inch dice)" is half a potato, and "tortillas (8-inch)" is eight. Neither gets a warning.
+7. **Should Delete ask, as Save does, if another tab has changed the recipe?** It deletes the newer
+   version unseen, and only that tab's Undo brings it back.
