@@ -1,0 +1,44 @@
+// Types recipes into the page, and reads back that the list buys the food that they mean.
+import test_tabs { BrowserTab, css }
+import ./page_helpers { open, sample_store, total }
+import ./rules/helpers { stock }
+
+with test_tabs
+
+// Saves a recipe for four and plans it. Returns the preview's warnings, and ends on the list.
+fn plan_recipe(tab: BrowserTab, lines: [Str], title: Str = "Pie") -> List<Text> {
+  tab.click("Recipes")
+  tab.click("New recipe")
+  tab.type("Name", title)
+  tab.type("Ingredients, one to a line", lines.join("\n"))
+  warnings = tab.texts(css(".reading small"))
+  tab.click("Save")
+  tab.click("Plan {title}")
+  tab.click("Friday (free)")
+  tab.click("List")
+  warnings
+}
+
+fn listed(tab: BrowserTab) -> List<Text> {
+  tab.texts(css(".item :is(.name, .purchase, .price)")).chunks(3).map(row => row.join(" | "))
+}
+
+test "a can in brackets, or the remark canned, isn't met with fresh food" {
+  tab = open("list", sample_store([stock("7 tomatoes")]))
+  lines: List<Str> = ["1 (28 oz can) tomatoes", "2 (6 oz cans) salmon", "1 (15 oz can) peas"]
+  (more, tomatoes) = each(("", "1¾ lb"), ("14 oz tomatoes, canned", "2⅝ lb"))
+  _ = plan_recipe(tab, lines + [more])
+  expect listed(tab) == [
+    "canned peas | 15 oz | no price",
+    "canned salmon | 12 oz | no price",
+    "canned tomatoes | {tomatoes} | no price",
+  ]
+  tab.click("Pantry")
+  expect tab.texts(css(".stock small")) == ["No dinner needs it"]
+}
+
+test "a can in brackets still buys what the store sells in cans" {
+  tab = open("list", sample_store())
+  expect plan_recipe(tab, ["1 (28 oz can) crushed tomatoes"]) == []
+  expect listed(tab) == ["crushed tomatoes | 1 × 28 oz can | $2.19"] and total(tab) == "$2.19"
+}
