@@ -4,6 +4,7 @@ import ../sample/sample { sample_kitchen }
 import ./helpers { lines_of, stock }
 import ./kitchen { Kitchen, Stock }
 import ./line_text { amount_on, price_text, purchase_text }
+import ./lines { Line }
 import ./units { Amount, Unit }
 
 const store = sample_kitchen().products
@@ -365,6 +366,76 @@ test "nothing fresh or frozen is bought for a can, but a bag of it is" (pick: u8
   is_other_food = is_can and product.aisle is :produce | :meat | :frozen
   expect (line, lines_of(planned([line]))[0].name)
     == (line, "{if is_other_food { "canned " } else { "" }}{product.name}")
+}
+
+fn is_fresh_or_frozen(line: Line) -> Bool { line.aisle is :produce | :meat | :frozen }
+
+test "nothing fresh or frozen meets a can of a stated size, wherever the line says can" (pick: u8) {
+  product = store[pick % store.size]
+  for _ in 0..5 {
+    food = "{one_of(["", "", "finely diced "])}{one_of([product.name] + product.other_names)}"
+    size = one_of(["15 oz", "14.5-ounce", "400g", "400 g/14 oz", "2 cups", "about 12 fl. oz."])
+    can = one_of(["can", "cans", "Can", "tin", "large cans", "can, drained", "can with juices"])
+    count = one_of(["1", "2", "one", "a"])
+    remark = one_of([
+      "{can}", "{count} {can}", "from {count} {can}", "in {count} {can}", "{count} {size} {can}",
+      "drained from the {can}", "canned", "Tinned", "canned and drained", "rinsed, canned",
+    ])
+    line = one_of([
+      "{count} ({size} {can}) {food}",
+      "{count} [{size} BPA-free {can}] {food}",
+      "{count} ({can} of {size}) {food}",
+      "{count} {food} ({size} {can})",
+      "{count} {food} ({size} per {can})",
+      "{count} can {food}, {size}",
+      "{count} can {food} ({size})",
+      "{size} ({remark}) {food}",
+      "{size} {food} ({remark})",
+      "{size} {food}, {remark}",
+      "{size}/1 can {food}",
+      "{food} ({size} {can})",
+      "{food} ({remark}), {size}",
+      "{food}, {size}, {remark}",
+      "{food}: {size} canned",
+      "From a can: {size} {food}",
+    ])
+    written = "{one_of(["", "", "3. ", "Sauce: "])}{line}"
+    expect (written, lines_of(planned([written])).any(is_fresh_or_frozen)) == (written, false)
+  }
+}
+
+test "a can after a plus is never added to fresh food, but is to another can" (pick: u8) {
+  product = store[pick % store.size]
+  can = one_of(["1 (8 oz) can", "1 (8 oz can)", "an 8 oz can", "8 oz canned", "1 tin (8 oz)"])
+  more = one_of([", plus {can}", " + {can}"])
+  for line in lines_of(planned(["4 oz {product.name}{more}"])).filter(is_fresh_or_frozen) {
+    expect (more, line.needed) == (more, lines_of(planned(["4 oz {product.name}"]))[0].needed)
+  }
+
+  expect bought(planned(["1 (4 oz can) {product.name}{more}"]))
+    == bought(planned(["12 oz can {product.name}"]))
+}
+
+test "a remark that only mentions a can leaves the food as it is" (pick: u8) {
+  name = store[pick % store.size].name
+  remark = one_of([
+    "fresh or canned",
+    "canned or fresh",
+    "fresh, canned, or frozen",
+    "not canned",
+    "not from a can",
+    "or a 14 oz can",
+    "canned will do",
+    "a 14 oz can is fine",
+    "can be frozen",
+    "ripe if you can",
+    "you can use less",
+    "for the tin",
+    "to fill a 9-inch tin",
+    "cane",
+  ])
+  line = one_of(["8 oz {name}, {remark}", "8 oz {name} ({remark})"])
+  expect (line, bought(planned([line]))) == (line, bought(planned(["8 oz {name}"])))
 }
 
 test "a numbered list buys what its lines say" {
