@@ -456,6 +456,8 @@ fn round_up(short: Int, like: Unit) -> Int {
 
   unit = handy_unit(short, like)
   step = match unit {
+    // 42 oz is just 2⅝ lb, which is three 14 oz cans. Rounding it up would ask for a fourth.
+    :lb if short % (unit.grains / 8) == 0 => unit.grains / 8
     :tsp | :tbsp | :cup | :lb => unit.grains / 4
     :kg | :liter => unit.grains / 100
     else => unit.grains

@@ -220,3 +220,10 @@ test "to taste adds to the list just when no more than a trace would be left, in
     expect lines.sum(line => line.to_buy()) == without.sum(line => line.to_buy()) + grains("8 oz")
   }
 }
+
+test "a weight with no package is rounded up to a quarter pound, unless it's in whole eighths" {
+  (wanted, listed) = each((41, 44), (42, 42), (43, 44), (44, 44))
+  var kitchen = small_kitchen()
+  _ = plan(edit kitchen, ["{wanted} oz lentils"])
+  expect lines_of(kitchen)[0].loose == grains("{listed} oz")
+}
