@@ -110,8 +110,11 @@ of these forms. Capitals make no difference, except that T is a tablespoon and t
   each container's size, with no warning,** even if they were meant as the total. So "2 cartons
   chicken broth (4 cups)" is 8 cups. A conversion can name cans, jars and packs, and no other
   container.
-- A can of a stated size is never met with what the store sells fresh or frozen. "1 (28 oz) can
-  tomatoes" is listed as "canned tomatoes".
+- A can of a stated size is never met with what the store sells fresh or frozen, which is what it has
+  in Produce, Meat & fish or Frozen, and not in a can. "1 (28 oz) can tomatoes", "1 (28 oz can)
+  tomatoes", "28 oz tomatoes, from a can" and "28 oz tomatoes, canned" are all listed as "canned
+  tomatoes". A remark that offers a choice, such as "fresh or canned", changes nothing. A can after
+  a plus isn't added to fresh food, so its size gets "Check the amount".
 - Words such as "chopped" and "sliced" are dropped from a name, unless they're in the store's name
   for it. "Minced" stays before a name that the store doesn't list, as in "minced beef" or "lean,
   minced beef", and is dropped after one, as in "shallots, minced". So if the store lists "beef",

@@ -1,6 +1,7 @@
 // Reads a line of a recipe, such as "2 (15 oz) cans black beans, drained".
 import json { Json }
 import ./amount_reading { ReadError }
+import ./cans { says_canned }
 import ./catalog { Catalog }
 import ./portion { Portion, read_addition, read_portion, with_commas_apart }
 import ./units { Amount, a_little }
@@ -40,15 +41,14 @@ fn as_ribs_of_celery(text: Str, catalog: Catalog) -> LineReading? {
 
 fn read_words(text: Str, catalog: Catalog) -> LineReading {
   portion = after_label(text, catalog) else with_additions(text, catalog)
-  var name = name_in(with_adjectives_joined(portion.description))
+  var name = name_of(portion)
   if name.is_empty() { fail ReadError.no_name }
 
-  // As just "28 oz tomatoes", a can would be met with fresh ones.
-  if portion.container == "can"
-      and portion.amount.unit != :can
-      and catalog.product(name).is_fresh() {
-    name = "canned {name}"
-  }
+  // As just "28 oz tomatoes", a can would be met with fresh ones. Cans with no size have a line of
+  // their own already.
+  product = catalog.product(name)
+  has_no_size = portion.amount.unit == :can and not portion.has_unused_number(product)
+  if portion.is_canned() and not has_no_size and product.is_fresh() { name = "canned {name}" }
 
   LineReading {
     ingredient: Ingredient { name, amount: portion.amount },
@@ -78,6 +78,7 @@ fn after_label(text: Str, catalog: Catalog) -> Portion? {
     var portion = with_additions(with_commas_apart(text[start..]), catalog)
     if portion.amount != a_little and has_name(portion.description, catalog) {
       portion.remarks.push(text[..colon])
+      if says_canned(text[..colon]) { portion.is_called_canned = true }
       found = portion
     }
   }
@@ -154,7 +155,11 @@ fn add_to(edit portion: Portion, addition: Str, catalog: Catalog) {
       portion.remarks.push(replace(edit portion.description, more.description))
     }
 
-    if is_more_of(more, portion, catalog) and portion.add(more) { return }
+    if is_more_of(more, portion, catalog)
+        and not is_can_beside_fresh(more, portion, catalog)
+        and portion.add(more) {
+      return
+    }
   }
 
   (plain, remarks) = split_brackets(addition)
@@ -166,13 +171,19 @@ fn is_more_of(more: Portion, first: Portion, catalog: Catalog) -> Bool {
   main_ingredient(first).map(it => catalog.item(it)) == catalog.item(name)
 }
 
+fn is_can_beside_fresh(more: Portion, first: Portion, catalog: Catalog) -> Bool {
+  more.is_canned() and not first.is_canned() and catalog.product(name_of(first)).is_fresh()
+}
+
+fn name_of(portion: Portion) -> Text { name_in(with_adjectives_joined(portion.description)) }
+
 fn main_ingredient(portion: Portion) -> Text? {
   ingredient_in(with_adjectives_joined(portion.description))
 }
 
 fn unmeasured(text: Str) -> Portion {
   (description, remarks) = split_brackets(text)
-  Portion { amount: a_little, description, remarks }
+  Portion { amount: a_little, description, remarks, is_called_canned: says_canned(text) }
 }
 
 fn without_numbering(line: Str) -> Text {

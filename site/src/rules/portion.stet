@@ -1,5 +1,6 @@
 // Reads one amount of something, with its containers and brackets, as in "2 cans beans (15 oz)".
 import ./amount_reading { ReadError, read_leading_amount, read_unit }
+import ./cans { says_canned }
 import ./catalog { Catalog }
 import ./names { is_preparation, name_key }
 import ./product { Product }
@@ -23,6 +24,8 @@ pub data Portion {
   size: Amount? = none,
   // The key of what it comes in, such as a can or a box.
   container: Text? = none,
+  // Whether a remark or a label says that it's canned.
+  is_called_canned: Bool = false,
 }
 
 // Returns none if the text has no amount.
@@ -44,6 +47,10 @@ pub fn Portion.has_unused_number(self, product: Product) -> Bool {
   has_figures(@description)
     or @remarks.any(remark => has_figures(remark))
     or @restatements.any(it => has_figures(it.written) and not it.holds(@amount, product))
+}
+
+pub fn Portion.is_canned(self) -> Bool {
+  @container == "can" or @is_called_canned or @restatements.any(it => it.second.unit == :can)
 }
 
 // Returns false, and adds nothing, if the two aren't in the same kind of unit.
@@ -74,6 +81,7 @@ fn amount_first(text: Str, catalog: Catalog, earlier: Str = "") -> Portion? {
   subject = subject_of(text, if is_named { words } else { earlier }, catalog)
   takes_size = portion.is_in_containers() or size_follows_count(text)
   portion.read_brackets(remarks, takes_size, subject)
+  portion.is_called_canned = says_canned(text)
 
   // "15 oz can beans" has a container, but "1 lb brick cheese" may not.
   is_in_name = after_any(portion.description, ["bar ", "brick ", "tube "]) is not none
@@ -109,6 +117,7 @@ fn amount_last(text: Str, catalog: Catalog) -> Portion? {
 
   var portion = try trailing_portion(clauses[0])
   portion.read_brackets(clauses[1..], portion.is_in_containers(), subject_of(text, name, catalog))
+  portion.is_called_canned = says_canned(text)
 
   // "Lamb, 8 ribs" are lamb ribs.
   counted = name_in(portion.description)

@@ -412,6 +412,8 @@ test "a can after a plus is never added to fresh food, but is to another can" (p
     expect (more, line.needed) == (more, lines_of(planned(["4 oz {product.name}"]))[0].needed)
   }
 
+  // Without the word "can", it's taken for another ingredient, and gets a warning.
+  if can == "8 oz canned" { return }
   expect bought(planned(["1 (4 oz can) {product.name}{more}"]))
     == bought(planned(["12 oz can {product.name}"]))
 }
