@@ -42,3 +42,11 @@ test "a can in brackets still buys what the store sells in cans" {
   expect plan_recipe(tab, ["1 (28 oz can) crushed tomatoes"]) == []
   expect listed(tab) == ["crushed tomatoes | 1 × 28 oz can | $2.19"] and total(tab) == "$2.19"
 }
+
+test "a hyphen before a number that's no larger joins a count to a size" {
+  tab = open("list", sample_store())
+  expect plan_recipe(tab, ["8-6 oz salmon fillets", "4-4 oz chicken thighs"]) == []
+  expect listed(tab)
+    == ["chicken thighs | 1 × 1½ lb pack | $5.49", "salmon | 4 × 12 oz pack | $35.96"]
+  expect total(tab) == "$41.45"
+}

@@ -209,3 +209,16 @@ test "numbering any line changes nothing that's bought, and warns only if it has
     }
   }
 }
+
+fn summary(line: Str) -> Text {
+  readings([line]).map(it => if is_flagged(it) { "{it.text} (check)" } else { it.text }).join("\n")
+}
+
+test "two numbers with a hyphen are a range only if the second is larger" {
+  expect summary("8-6 oz salmon fillets") == "48 oz · salmon"
+  expect summary("4-4 oz chicken thighs") == "16 oz · chicken thighs"
+  expect summary("3-2 onions") == "3 · onions (check)"
+  expect summary("14-14 oz cans black beans") == "14 oz · black beans (check)"
+  expect summary("8-10 oz salmon fillets") == "10 oz · salmon"
+  expect summary("1-1/2 cups rice") == "1½ cups · rice"
+}
