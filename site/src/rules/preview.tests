@@ -222,3 +222,37 @@ test "two numbers with a hyphen are a range only if the second is larger" {
   expect summary("8-10 oz salmon fillets") == "10 oz · salmon"
   expect summary("1-1/2 cups rice") == "1½ cups · rice"
 }
+
+test "a hyphen that doesn't rise is a count and a size, or gets a warning, wherever it stands" (
+  seed: u8,
+) {
+  for _ in 0..10 {
+    count = seed % 20 + 1
+    size = Sim.below(count) + 1
+    unit = one_of(["oz", "lb", "g", "cups", "fl oz", "", "cans", "slices", "dozen"])
+    pair = "{count}{one_of(["-", " - ", "–"])}{size} {unit}"
+    pattern = one_of([
+      "# cheddar",
+      "About # salmon fillets",
+      "# bags rice",
+      "Sauce: # cheddar, grated",
+      "cheddar, #",
+      "cheddar (#)",
+      "2 boxes (#) cheddar",
+      "2 x # cheddar",
+      "1 {unit} cheddar, plus #",
+      "1 {unit} # cheddar",
+      "{count * size} {unit}/# cheddar",
+      "{count * size} {unit} cheddar (#)",
+    ])
+    line = pattern.replace("#", pair)
+    if count <= 12 and unit is "oz" | "lb" | "g" | "cups" | "fl oz" {
+      expect (line, summary(line)) == (line, summary(pattern.replace("#", "{count * size} {unit}")))
+    } else {
+      expect (line, is_flagged(readings([line])[0])) == (line, true)
+    }
+  }
+}
+
+expect summary("8-6.5 oz salmon fillets") == "52 oz · salmon"
+expect summary("2-1 1/2 lb chicken thighs") == "3 lb · chicken thighs"
