@@ -87,7 +87,7 @@ of these forms. Capitals make no difference, except that T is a tablespoon and t
 | An amount in two parts | 1 lb 8 oz, a pound and a half | 1½ lb |
 | An amount restated | 200g/7oz, 200 g or 7 oz, 200 g (7 oz) | 200 g |
 | A count and a size | 2 15-oz cans, 2 x 15 oz cans, 2 (15 oz) steaks | 30 oz |
-| The same with a hyphen | 2-15 oz cans, 2-15 oz can, 2-15 oz steaks | 30 oz |
+| The same with a hyphen | 2-15 oz cans, 2-15 oz can, 2-15 oz steaks, 6-5 oz thighs | 30 oz |
 | A container's size, in brackets anywhere | 2 boxes (16 oz) spaghetti, 2 bags rice (16 oz each) | 32 oz |
 | The size of all the containers | 2 cans tomatoes (28 oz total) | 28 oz |
 | Their count restated | 2 cans black beans (about 3 cups) | 2 cans |
@@ -102,9 +102,12 @@ of these forms. Capitals make no difference, except that T is a tablespoon and t
   the rest has no amount, as in "2. eggs".
 - Containers are cans, jars, boxes, bags, tubs and the like, as listed in
   site/src/rules/wording.stet.
-- A hyphen joins a count of up to 12 to a size if the container is plural, or the size is at least
-  double the count. It also joins a count of up to 6 to the ounces of fillets, steaks and the like.
-  Otherwise it's a range, as in "14-15 oz can" or "4-6 oz cheddar".
+- Two numbers with a hyphen are a range only if the second is larger. Otherwise they're a count and a
+  size, if the count is at most 12 and a weight or a volume follows, so "8-6 oz salmon fillets" is
+  48 oz. If not, as in "3-2 onions", the first counts, with "Check the amount".
+- Where the second is larger, a hyphen still joins a count of up to 12 to a size if the container is
+  plural, or the size is at least double the count. It also joins a count of up to 6 to the ounces of
+  fillets, steaks and the like. Otherwise it's a range, as in "14-15 oz can" or "8-10 oz fillets".
 - Cups or spoons in brackets after the name, with no "each" or "total", restate the count if the
   store's conversion puts them near it, by the rule for a restated amount below. **Otherwise they're
   each container's size, with no warning,** even if they were meant as the total. So "2 cartons
@@ -128,7 +131,7 @@ of these forms. Capitals make no difference, except that T is a tablespoon and t
 - A line is read when its recipe is saved, with the store as it is then. So an older recipe keeps
   its reading until it's next saved.
 - Hand-added items are priced by the same reading. The pantry and the store take the same numbers,
-  dozens and ranges, but count the smaller end of a range.
+  dozens and ranges, but count the smaller end of a range. They refuse a count and a size.
 
 **No reader gets every line right.** If a line has a number in figures that the page made no use of,
 other than a percentage, the preview says "Check the amount" beside it. The recipe can still be

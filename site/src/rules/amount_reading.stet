@@ -72,8 +72,19 @@ pub fn read_leading_amount(text: Str, end: RangeEnd = :larger) -> (Amount, Text)
 // Reads a text that's an amount and nothing else.
 pub fn read_amount(text: Str, end: RangeEnd = :larger) -> Amount {
   (amount, rest) = read_leading_amount(text, end) else fail ReadError.no_amount
-  if not rest.is_empty() { fail ReadError.no_amount }
+  if not rest.is_empty() or split_false_range(text) is not none { fail ReadError.no_amount }
   amount
+}
+
+// "8-6 oz" isn't a range, since its second number is no larger. Returns the 8, and "6 oz".
+pub fn split_false_range(text: Str) -> (Int, Text)? {
+  (before, some(after)) = with_plain_numbers(text).cut('-') else return none
+  first = try read_digits(before.trim())
+  (second, _) = try (read_mixed_number(after.trim()) catch _ { none })
+
+  // "1-1/2" is a mixed number.
+  if 0 < second.top < second.bottom or second.top > first * second.bottom { return none }
+  (first, after.trim())
 }
 
 // Reads how much of a product is at home or in a package, or one side of its conversion.

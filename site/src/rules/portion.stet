@@ -1,5 +1,5 @@
 // Reads one amount of something, with its containers and brackets, as in "2 cans beans (15 oz)".
-import ./amount_reading { ReadError, read_leading_amount, read_unit }
+import ./amount_reading { ReadError, read_leading_amount, read_unit, split_false_range }
 import ./cans { says_canned }
 import ./catalog { Catalog }
 import ./names { is_preparation, name_key }
@@ -164,8 +164,15 @@ fn counted_portion(text: Str) -> Portion? {
   if stated.amount.unit != :whole { return stated }
   size = (stated_portion(skipping(stated.description, ["x "])) catch _ { none }) else return stated
   if size.amount.unit == :whole { return stated }
-  Portion { ..size, amount: times(stated.amount, size.amount), size: size.amount }
+  Portion { ..size.repeated(stated.amount), remarks: stated.remarks + size.remarks }
 }
+
+fn Portion.repeated(self, count: Amount) -> Portion {
+  Portion { ..self, amount: times(count, @amount), size: @amount }
+}
+
+// A larger number before a hyphen is seldom a count.
+const max_hyphenated_count = 12
 
 // Turns "4-15 oz cans" into "4 x 15 oz cans". Returns none for a range, such as "14-15 oz can".
 fn with_count_apart(text: Str) -> Text? {
@@ -176,7 +183,10 @@ fn with_count_apart(text: Str) -> Text? {
   (grains, unit) = (size.amount.grains, size.amount.unit)
 
   // "1-1/2 lb" is a mixed number.
-  if not 1 <= count <= 12 or not unit.is_size() or grains < unit.grains { return none }
+  if not 1 <= count <= max_hyphenated_count or not unit.is_size() or grains < unit.grains {
+    return none
+  }
+
   is_count = match leading_container(size.description) {
     some((word, _)) => is_plural(word) or grains >= 2 * count * unit.grains
     // Six ounces are too little for several steaks.
@@ -188,28 +198,55 @@ fn with_count_apart(text: Str) -> Text? {
 
 // Reads an amount, and any repeats of it in other units, as in "200g/7oz". The first counts.
 fn stated_portion(text: Str) -> Portion? {
-  (amount, description) = try amount_in_parts(text)
-  var portion = Portion { amount, description }
-  while amount.unit != :whole and after_any(portion.description, ["/", "or "]) is some(next) {
-    (second, rest) = (amount_in_parts(next) catch _ { none }) else break
-    written = next.trim_suffix(rest)
-    portion.restatements.push(Restatement { first: amount, second, is_of_each: true, written })
-    portion.description = rest
+  var portion = try amount_in_parts(text)
+  first = portion.size else portion.amount
+  while first.unit != :whole and after_any(portion.description, ["/", "or "]) is some(next) {
+    other = (amount_in_parts(next) catch _ { none }) else break
+    written = next.trim_suffix(other.description)
+    portion.restatements.push(Restatement {
+      first,
+      second: other.amount,
+      is_of_each: true,
+      written,
+    })
+
+    portion.remarks.extend(other.remarks)
+    portion.description = other.description
   }
 
   portion
 }
 
 // Reads "1 lb beef", "1 lb 4 oz beef" or "1 cup plus 2 tbsp flour".
-fn amount_in_parts(text: Str) -> (Amount, Text)? {
-  (first, rest) = try read_leading_amount(text)
-  if try_leading_amount(after_any(rest, ["plus ", "+"]) else rest) is some((second, description))
-      and second.unit != :whole
-      and second.unit.measure == first.unit.measure {
-    return (sum_of(first, second), description)
+fn amount_in_parts(text: Str) -> Portion? {
+  first = try one_amount(text)
+  rest = after_any(first.description, ["plus ", "+"]) else first.description
+  if (one_amount(rest) catch _ { none }) is some(second)
+      and second.amount.unit != :whole
+      and second.amount.unit.measure == first.amount.unit.measure {
+    return Portion {
+      amount: sum_of(first.amount, second.amount),
+      description: second.description,
+      remarks: first.remarks + second.remarks,
+    }
   }
 
-  (first, rest)
+  first
+}
+
+// Reads "2-3 lb" as a range, and "8-6 oz" as a count and a size. "3-2 onions" is neither, so it
+// counts as 3, and is kept as a remark too.
+fn one_amount(text: Str) -> Portion? {
+  (amount, description) = try read_leading_amount(text)
+  (count, after) = split_false_range(text) else return Portion { amount, description }
+  if 1 <= count <= max_hyphenated_count
+      and try_leading_amount(after) is some((size, rest))
+      and size.unit.is_size() {
+    each = Portion { amount: size, description: rest }
+    return each.repeated(Amount { grains: count * one, unit: :whole })
+  }
+
+  Portion { amount, description, remarks: ["{count}-{after.trim_suffix(description)}"] }
 }
 
 fn try_leading_amount(text: Str) -> (Amount, Text)? {
@@ -264,6 +301,7 @@ fn Portion.read_brackets(edit self, remarks: [Text], takes_size: Bool, subject: 
       continue
     }
 
+    @remarks.extend(stated.remarks)
     @restatements.extend(stated.restatements)
     next = remarks.get(at + 1)?.lower_ascii() else ""
     is_total = remark.lower_ascii().contains("total") or next == "total"
