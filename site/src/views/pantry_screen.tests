@@ -1,7 +1,9 @@
+import json
 import test_tabs { BrowserTab, css }
-import ../page_helpers { open, sample_store, total, two_dinners }
+import ../page_helpers { open, sample_store, storage_key, total, two_dinners }
 import ../rules/ages { frozen }
 import ../rules/helpers { stock }
+import ../rules/kitchen { Kitchen }
 
 with test_tabs
 
@@ -66,6 +68,33 @@ test "a staple stays off the list" {
   tab.click("Remove: salt")
   tab.click("List")
   expect tab.texts(css(".item .name")) == ["onions", "salt"]
+}
+
+// Returns the staples that aren't the sample's.
+fn added_staples(tab: BrowserTab) -> List<Text> {
+  saved = json.decode<Kitchen>(tab.stored(:local, storage_key) else panic("nothing is saved"))
+  saved.staples[sample_store().staples.size..]
+}
+
+test "Enter adds the staple that was typed, and not a suggestion" {
+  tab = open("pantry", sample_store())
+  typed = each("pepper", "egg")
+  tab.type("Staples", typed)
+  tab.press("enter")
+  expect added_staples(tab) == [typed]
+}
+
+test "a suggested staple can be chosen by the mouse or the arrow keys" {
+  tab = open("pantry", sample_store())
+  tab.type("Staples", "egg")
+  if each(true, false) {
+    tab.click(css("[role=option]", text: "egg noodles"))
+  } else {
+    tab.press("down")
+    tab.press("enter")
+  }
+
+  expect added_staples(tab) == ["egg noodles"]
 }
 
 test "two to four onions at home don't count as four" {
