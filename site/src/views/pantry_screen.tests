@@ -1,4 +1,5 @@
 import json
+import sim { one_of }
 import test_tabs { BrowserTab, css }
 import ../page_helpers { open, sample_store, storage_key, total, two_dinners }
 import ../rules/ages { frozen }
@@ -82,6 +83,22 @@ test "Enter adds the staple that was typed, and not a suggestion" {
   tab.type("Staples", typed)
   tab.press("enter")
   expect added_staples(tab) == [typed]
+}
+
+test "Enter never adds a staple that wasn't typed, even if the field is blank or repeats one" (
+  pick: u8,
+) {
+  kitchen = sample_store()
+  name = kitchen.products[pick % kitchen.products.size].name
+  from = Sim.below(name.size)
+  typed = one_of([name[from..], name[..from], " {name} ", name.upper_ascii(), "salt", " "])
+  tab = open("pantry", kitchen)
+  for _ in 0..2 {
+    tab.type("Staples", typed)
+    tab.press("enter")
+    is_new = not typed.is_blank() and not kitchen.staples.has(typed.trim())
+    expect added_staples(tab) == List.filled(Int(is_new), "{typed.trim()}")
+  }
 }
 
 test "a suggested staple can be chosen by the mouse or the arrow keys" {
