@@ -24,7 +24,7 @@ differ from the sample's, it asks first, since your own changes to them go as we
   make. "Start next week" asks which dinners you didn't cook and what to do with what won't keep,
   and turns the rest into the new pantry.
 - **Pantry:** enter what's at home, frozen or not, and see what's to be used this week. Name the
-  staples that never run out.
+  staples that never run out. Enter adds the one that you typed, unless you've moved to a suggestion.
 - **Recipes:** type or paste ingredients, and see how each line is read.
 - **Store:** set package sizes, prices, conversions, how long things keep and the order of the
   aisles. Those that come with the page are rough examples, in US dollars.

@@ -158,6 +158,24 @@ fn usage_text(line: Line) -> Text {
 
 fn as_option(name: Str) -> combobox.Option { combobox.Option { value: name, label: name } }
 
+// Enter picks a MultiSelect's first option, so that has to be what was typed. The space in its
+// value keeps it from being left out when it's a staple already.
+fn staple_options(search: Str) -> List<combobox.Option> {
+  typed = search.trim()
+  others = names_like(typed).filter(name => name != typed)
+  if typed.is_empty() or others.is_empty() { return [] }
+  [combobox.Option { value: " {typed}", label: typed }] + others.map(name => as_option(name))
+}
+
+fn set_staples(chosen: [combobox.Option]) {
+  var names = List<Text>()
+  for option in chosen {
+    if not names.has(option.label) { names.push(option.label) }
+  }
+
+  state.change(it => it.staples = names)
+}
+
 view Staples() {
   var search = ""
 
@@ -169,9 +187,9 @@ view Staples() {
       allows_custom={true}
       no_options=""
       chosen={state.kitchen.staples.map(name => as_option(name))}
-      options={names_like(@search).map(name => as_option(name))}
+      options={staple_options(@search)}
       on.search={@search = value}
-      on.change={state.change(it => it.staples = value.map(option => option.value))}
+      on.change={set_staples(value)}
     />
   </div>
 }

@@ -1,5 +1,4 @@
 import json
-import sim { one_of }
 import test_tabs { BrowserTab, css }
 import ../page_helpers { open, sample_store, storage_key, total, two_dinners }
 import ../rules/ages { frozen }
@@ -85,19 +84,18 @@ test "Enter adds the staple that was typed, and not a suggestion" {
   expect added_staples(tab) == [typed]
 }
 
-test "Enter never adds a staple that wasn't typed, even if the field is blank or repeats one" (
-  pick: u8,
-) {
+test "Enter never adds a staple that wasn't typed, even if the field is blank or repeats one" {
   kitchen = sample_store()
-  name = kitchen.products[pick % kitchen.products.size].name
-  from = Sim.below(name.size)
-  typed = one_of([name[from..], name[..from], " {name} ", name.upper_ascii(), "salt", " "])
+  name = kitchen.products[8 * each(0..10)].name
   tab = open("pantry", kitchen)
-  for _ in 0..2 {
-    tab.type("Staples", typed)
-    tab.press("enter")
-    is_new = not typed.is_blank() and not kitchen.staples.has(typed.trim())
-    expect added_staples(tab) == List.filled(Int(is_new), "{typed.trim()}")
+  var staples = copy kitchen.staples
+  for typed in ["{name[..2]}", "{name[1..]}", " {name} ", name.upper_ascii(), "salt", " "] {
+    if not typed.is_blank() and not staples.has(typed.trim()) { staples.push(typed.trim()) }
+    for _ in 0..2 {
+      tab.type("Staples", typed)
+      tab.press("enter")
+      expect kitchen.staples + added_staples(tab) == staples
+    }
   }
 }
 
@@ -112,6 +110,16 @@ test "a suggested staple can be chosen by the mouse or the arrow keys" {
   }
 
   expect added_staples(tab) == ["egg noodles"]
+}
+
+test "a staple that's corrected becomes just what was typed" {
+  tab = open("pantry", sample_store())
+  for typed in ["eg", "egg"] {
+    if typed == "egg" { tab.click("eg") }
+    tab.type("Staples", typed)
+    tab.press("enter")
+    expect added_staples(tab) == [typed]
+  }
 }
 
 test "two to four onions at home don't count as four" {
