@@ -50,3 +50,16 @@ test "a hyphen before a number that's no larger joins a count to a size" {
     == ["chicken thighs | 1 × 1½ lb pack | $5.49", "salmon | 4 × 12 oz pack | $35.96"]
   expect total(tab) == "$41.45"
 }
+
+test "with pepper as a staple, peppers are still bought" {
+  tab = open("pantry", sample_store())
+  tab.type("Staples", "pepper")
+  tab.press("enter")
+  _ = plan_recipe(tab, [
+    "3 large peppers, sliced",
+    "1 pepper, diced",
+    "1/2 tsp pepper",
+    "2 bell peppers",
+  ])
+  expect listed(tab) == ["bell peppers | 2 loose | $2.58", "peppers | 4 | no price"]
+}
