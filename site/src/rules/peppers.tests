@@ -1,0 +1,81 @@
+// Pepper is a spice, and peppers are a vegetable. Neither may ever stand for the other.
+import sim { one_of }
+import ./helpers { lines_of, package, plan, stock }
+import ./kitchen { Kitchen }
+import ./product { Product }
+import ./product_draft { save_product }
+
+fn spice_line() -> Str {
+  one_of([
+    "1 tsp pepper", "2 oz Pepper", "pepper", "pepper, to taste", "a pinch of fresh pepper",
+    "pepper (1 tbsp)", "1 (2 oz) jar pepper",
+  ])
+}
+
+fn vegetable_line() -> Str {
+  one_of([
+    "3 large peppers", "1 pepper", "half a Pepper, diced", "2 small fresh pepper", "pepper, 2",
+    "1 (8 oz) pepper", "4 slices pepper", "2 oz peppers", "1 tsp minced peppers", "fresh peppers",
+    "PEPPERS, to taste",
+  ])
+}
+
+// The store may sell either or both, under their own names or others.
+fn any_store() -> Kitchen {
+  jar = Product { name: "pepper", packages: [package("2 oz", "jar", 300)] }
+  loose = Product { name: one_of(["peppers", "pepper"]), packages: [package("1", "", 100)] }
+  var kitchen = Kitchen()
+  for (product, long_name) in [(jar, "black pepper"), (loose, "bell peppers")] {
+    named = one_of([
+      product,
+      Product { ..product, name: long_name, other_names: [product.name] },
+      Product { ..product, name: long_name },
+    ])
+    save_product(edit kitchen, none, named)
+  }
+
+  kitchen
+}
+
+fn bought(kitchen: Kitchen) -> List<(Text, Int)> {
+  lines_of(kitchen).filter(line => line.to_buy() > 0).map(line => (line.name, line.to_buy()))
+}
+
+test "having, needing or never running out of the one buys no less of the other" (is_spice: Bool) {
+  for _ in 0..20 {
+    (wanted, other, staple) = if is_spice {
+      (spice_line(), vegetable_line(), one_of(["peppers", "Large peppers"]))
+    } else {
+      (vegetable_line(), spice_line(), one_of(["pepper", "fresh Pepper"]))
+    }
+
+    var kitchen = any_store()
+    _ = plan(edit kitchen, [wanted])
+    [alone] = bought(kitchen) else panic("expected one line")
+
+    kitchen.pantry = List.filled(9, stock(other))
+    if one_of([true, false]) { kitchen.staples = [staple] }
+    _ = plan(edit kitchen, [other])
+    expect (wanted, other, bought(kitchen).has(alone)) == (wanted, other, true)
+  }
+}
+
+test "each is met by its own kind, as a staple or in the pantry" (is_spice: Bool) {
+  for _ in 0..20 {
+    (wanted, staple) = if is_spice {
+      (spice_line(), "pepper")
+    } else {
+      (vegetable_line(), "peppers")
+    }
+
+    var kitchen = any_store()
+    _ = plan(edit kitchen, [wanted])
+    if one_of([true, false]) and not wanted.contains("minced") {
+      kitchen.staples = [staple]
+    } else {
+      kitchen.pantry = [stock(wanted)]
+    }
+
+    expect (wanted, bought(kitchen)) == (wanted, [])
+  }
+}
