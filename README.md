@@ -122,6 +122,9 @@ of these forms. Capitals make no difference, except that T is a tablespoon and t
   for it. "Minced" stays before a name that the store doesn't list, as in "minced beef" or "lean,
   minced beef", and is dropped after one, as in "shallots, minced". So if the store lists "beef",
   minced beef counts as that until it's added too.
+- "Pepper" by itself is the spice, unless it's plural or counted, whole or in slices. Then it's saved
+  as "peppers", in a recipe, in the pantry, and in the store if it's sold loose. So is counted pepper
+  in an older save or backup. The spice and the vegetable never stand for each other.
 - "Rib" is a unit only of celery, where it's a stalk. Anywhere else it's part of the name, as in
   "2 rib eye steaks", so the pantry and the store don't take it as an amount of anything else.
 - An amount after a plus is added only if it's in the same kind of unit, and names no other

@@ -1,7 +1,11 @@
 // Types recipes into the page, and reads back that the list buys the food that they mean.
+import json
 import test_tabs { BrowserTab, css }
-import ./page_helpers { open, sample_store, total }
+import ./page_helpers { open, pantry, restore_from, sample_store, storage_key, total }
+import ./rules/amount_reading { read_amount }
 import ./rules/helpers { stock }
+import ./rules/ingredient { Ingredient }
+import ./rules/kitchen { Recipe, Stock }
 
 with test_tabs
 
@@ -62,4 +66,43 @@ test "with pepper as a staple, peppers are still bought" {
     "2 bell peppers",
   ])
   expect listed(tab) == ["bell peppers | 2 loose | $2.58", "peppers | 4 | no price"]
+}
+
+fn add_to_pantry(tab: BrowserTab, name: Str, amount: Str) {
+  tab.click("Pantry")
+  tab.type("Ingredient", name)
+  tab.type("Amount", amount)
+  tab.press("enter")
+}
+
+test "pepper in the pantry is the vegetable just when it's counted" {
+  tab = open("pantry", sample_store())
+  (amount, still_needed) = each(("2", "pepper | a little"), ("2 oz", "peppers | 2"))
+  add_to_pantry(tab, "pepper", amount)
+  _ = plan_recipe(tab, ["2 peppers", "pepper, to taste"])
+  expect listed(tab) == ["{still_needed} | no price"]
+}
+
+test "an older save or backup opens with all its pepper, and the counted ones as peppers" {
+  var kitchen = sample_store()
+  amounts = [read_amount("1"), read_amount("4"), read_amount("2 tsp")]
+  kitchen.pantry = [amounts[0], amounts[2]].map(amount => Stock { name: "pepper", amount })
+  kitchen.cart = [Stock { name: "pepper", amount: read_amount("3") }]
+  kitchen.staples = ["pepper"]
+  ingredients = amounts[1..].map(amount => Ingredient { name: "pepper", amount })
+  kitchen.add_recipe(Recipe { title: "Pie", emoji: "", serves: 4, ingredients })
+  kitchen.add_dinner(kitchen.recipes.keys().max() else 0, :monday)
+  older = json.encode(kitchen).replace(`"has_peppers_apart":true,`, "")
+  expect not older.contains("has_peppers_apart")
+
+  tab = open("store", sample_store())
+  if each(true, false) {
+    tab.store(:local, storage_key, older)
+  } else {
+    restore_from(tab, `{"groceries_from_recipes":` + older + "}")
+  }
+
+  tab.click("List")
+  expect listed(tab) == ["peppers | 3 | no price"] and tab.is_checked("peppers, 3")
+  expect pantry(tab) == ["pepper: 2 tsp", "peppers: 1"]
 }

@@ -7,7 +7,7 @@ import ./rules/catalog { Catalog }
 import ./rules/kitchen { Kitchen }
 import ./rules/lines { all_lines }
 import ./rules/shopping { by_aisle, totals_of }
-import ./sample/sample { sample_kitchen, with_times }
+import ./sample/sample { brought_up_to_date, sample_kitchen }
 
 // Undo can't go back past another tab's change, since it would erase it.
 live saved = storage.slot(
@@ -17,7 +17,7 @@ live saved = storage.slot(
   on.outside_change: forget_history(),
 )
 
-fn read_kitchen(text: Str) -> Kitchen? { with_times(try json.try_decode<Kitchen>(text)) }
+fn read_kitchen(text: Str) -> Kitchen? { brought_up_to_date(try json.try_decode<Kitchen>(text)) }
 
 var history = undo.History<Kitchen>.new(max_steps: 50)
 

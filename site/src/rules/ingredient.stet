@@ -3,6 +3,7 @@ import json { Json }
 import ./amount_reading { ReadError }
 import ./cans { says_canned }
 import ./catalog { Catalog }
+import ./peppers { as_counted, name_for }
 import ./portion { Portion, read_addition, read_portion, with_commas_apart }
 import ./units { Amount, a_little }
 import ./wording {
@@ -43,6 +44,11 @@ fn read_words(text: Str, catalog: Catalog) -> LineReading {
   portion = after_label(text, catalog) else with_additions(text, catalog)
   var name = name_of(portion)
   if name.is_empty() { fail ReadError.no_name }
+
+  // "1 (8 oz) pepper" is counted, and "pepper, 1 bottle" isn't.
+  if portion.container is none {
+    name = if portion.size is none { name_for(name, portion.amount) } else { as_counted(name) }
+  }
 
   // As just "28 oz tomatoes", a can would be met with fresh ones. Cans with no size have a line of
   // their own already.

@@ -49,6 +49,8 @@ pub type Kitchen {
   pub is_sample: Bool = false,
   // False in what was saved before products had times, whose blanks nobody chose.
   pub has_times: Bool = false,
+  // False in what was saved while "pepper" could mean the vegetable.
+  pub has_peppers_apart: Bool = false,
   next_id: Int = 1,
 }
   claim every dinner in @dinners { @recipes.has(dinner.recipe_id) and dinner.id < @next_id }
@@ -61,7 +63,7 @@ pub type Kitchen {
 
 pub Kitchen is Json
 
-pub fn Kitchen.new() -> Kitchen { Kitchen { has_times: true } }
+pub fn Kitchen.new() -> Kitchen { Kitchen { has_times: true, has_peppers_apart: true } }
 
 pub spec fn Kitchen.differs_only_in_cart(self, other: Kitchen) -> Bool {
   identical(self, Kitchen { ..other, cart: @cart })

@@ -4,7 +4,14 @@ import text_search
 // Gives "Tomatoes" and " tomato" the same key. A key is only compared and never shown, so it
 // doesn't have to be a real word.
 pub fn name_key(name: Str) -> Text {
-  text_search.fold(name).replace("-", " ").words().list().map(stem).join(" ")
+  words = text_search.fold(name).replace("-", " ").words().list()
+
+  // Peppers aren't more of the spice.
+  if words.has("peppers") and words.all(word => word == "peppers" or is_preparation(word)) {
+    return words.map(word => if word == "peppers" { "peppers" } else { stem(word) }).join(" ")
+  }
+
+  words.map(stem).join(" ")
 }
 
 fn stem(word: Str) -> Text {

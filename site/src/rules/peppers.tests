@@ -1,14 +1,12 @@
 // Pepper is a spice, and peppers are a vegetable. Neither may ever stand for the other.
 import sim { one_of }
 import ./helpers { lines_of, package, plan, stock }
-import ./kitchen { Kitchen }
-import ./product { Product }
 import ./product_draft { save_product }
 
 fn spice_line() -> Str {
   one_of([
     "1 tsp pepper", "2 oz Pepper", "pepper", "pepper, to taste", "a pinch of fresh pepper",
-    "pepper (1 tbsp)", "1 (2 oz) jar pepper",
+    "pepper (1 tbsp)", "1 (2 oz) jar pepper", "pepper, 1 bottle",
   ])
 }
 
@@ -73,9 +71,19 @@ test "each is met by its own kind, as a staple or in the pantry" (is_spice: Bool
     if one_of([true, false]) and not wanted.contains("minced") {
       kitchen.staples = [staple]
     } else {
-      kitchen.pantry = [stock(wanted)]
+      // The pantry takes only measured amounts.
+      is_measured = stock(wanted).amount.unit != :to_taste
+      kitchen.pantry = [stock(if is_measured { wanted } else { "2 oz {wanted}" })]
     }
 
     expect (wanted, bought(kitchen)) == (wanted, [])
   }
+}
+
+test "a product that's renamed from the one to the other doesn't answer to both" {
+  (before, after) = each(("pepper", "peppers"), ("peppers", "pepper"))
+  var kitchen = Kitchen()
+  save_product(edit kitchen, none, Product { name: before })
+  save_product(edit kitchen, before, Product { name: after })
+  expect kitchen.products == [Product { name: after }]
 }

@@ -4,6 +4,7 @@ import ./amount_text { exact_text }
 import ./kitchen { Kitchen }
 import ./money { dollars, price_hint, read_price }
 import ./names { name_key }
+import ./peppers { as_counted, with_counted_names }
 import ./product { Aisle, Package, Product, Weeks, max_weeks }
 import ./units { Amount }
 
@@ -90,10 +91,14 @@ fn read_weeks(text: Str) -> Weeks? {
 
 // Saves a product, in place of the one named `replacing` if there is one.
 pub fn save_product(edit kitchen: Kitchen, replacing: Text?, take product: Product) {
-  // The recipes and the pantry still say the old name, so it has to go on matching.
-  if replacing is some(old_name) and not is_called(product, old_name) {
-    product.other_names.push(old_name)
+  // The recipes and the pantry still say the old name, so it has to go on matching. But "pepper"
+  // never stands for "peppers".
+  if replacing is some(old_name) {
+    keys = names_of(product).map(name => name_key(as_counted(name)))
+    if not keys.has(name_key(as_counted(old_name))) { product.other_names.push(old_name) }
   }
+
+  product = with_counted_names(product)
 
   for other in kitchen.products {
     if other.name == replacing { continue }

@@ -6,6 +6,7 @@ import ../rules/kitchen { Day, Kitchen, Recipe, Stock }
 import ../rules/lines { add_up }
 import ../rules/names { name_key }
 import ../rules/needs { stock_entries }
+import ../rules/peppers { with_peppers_apart }
 import ../rules/product { Aisle, Product }
 import ../rules/product_draft { PackageDraft, ProductDraft, parts_of }
 import ../rules/recipe_draft { RecipeDraft }
@@ -34,8 +35,11 @@ pub fn has_sample_week(kitchen: Kitchen, catalog: Catalog) -> Bool {
     and (ours + theirs).all(entry => add_up(ours, entry.key) == add_up(theirs, entry.key))
 }
 
-// Brings an older save or backup up to date, by giving its products the sample's times.
-pub fn with_times(take kitchen: Kitchen) -> Kitchen {
+// Opens a save or a backup of any age.
+pub fn brought_up_to_date(take kitchen: Kitchen) -> Kitchen { with_peppers_apart(with_times(kitchen)) }
+
+// Gives an older kitchen's products the sample's times.
+fn with_times(take kitchen: Kitchen) -> Kitchen {
   if kitchen.has_times { return kitchen }
   times = Map.of(sample_kitchen().products, it => (name_key(it.name), it.keeps_for))
   for edit product in kitchen.products {

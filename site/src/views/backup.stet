@@ -4,7 +4,7 @@ import uploads
 import widgets/dialog
 import widgets/toasts
 import ../rules/kitchen { Kitchen }
-import ../sample/sample { with_times }
+import ../sample/sample { brought_up_to_date }
 import ../state
 
 // A backup that has been read, and waits for a yes. `dialog.confirm` would withdraw its question
@@ -20,7 +20,7 @@ action restore(file: File) {
     return
   }
 
-  @offered = with_times(restored.kitchen)
+  @offered = brought_up_to_date(restored.kitchen)
 }
 
 fn replace_kitchen(kitchen: Kitchen) {
