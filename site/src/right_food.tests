@@ -106,3 +106,25 @@ test "an older save or backup opens with all its pepper, and the counted ones as
   expect listed(tab) == ["peppers | 3 | no price"] and tab.is_checked("peppers, 3")
   expect pantry(tab) == ["pepper: 2 tsp", "peppers: 1"]
 }
+
+fn save_with(tab: BrowserTab, fields: [(Str, Str)]) {
+  for (label, text) in fields { tab.type(label, text) }
+  tab.click("Save")
+}
+
+test "sliced fresh mozzarella is fresh mozzarella" {
+  tab = open("store", sample_store())
+  tab.click("New product")
+  save_with(tab, [("Name", "fresh mozzarella"), ("Size 1", "8 oz"), ("Price 1", "4.99")])
+  add_to_pantry(tab, "fresh mozzarella", "8 oz")
+  is_more = each(false, true)
+  more: Str = if is_more { "4 oz shredded mozzarella" } else { "" }
+  expect plan_recipe(tab, ["8 oz sliced fresh mozzarella", more]) == []
+  expect listed(tab) == List.filled(Int(is_more), "mozzarella | 1 × 8 oz bag | $2.79")
+}
+
+test "finely diced tomatoes are fresh ones" {
+  tab = open("list", sample_store())
+  _ = plan_recipe(tab, ["2 cups {each("finely", "fresh")} diced tomatoes"])
+  expect listed(tab) == ["tomatoes | 4 loose | $2.36"]
+}
