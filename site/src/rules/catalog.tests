@@ -83,3 +83,41 @@ test "the name under which an amount is listed leads back to its own product" {
     }
   }
 }
+
+// Each bit of `chosen` keeps one of the words before the food.
+fn cheese_with(chosen: Int) -> Text {
+  words = ["small", "thinly", "shredded", "ripe"]
+  var name = ""
+  for at, word in words {
+    if (chosen >> at) & 1 == 1 { name.add("{word} ") }
+  }
+
+  "{name}goat cheese"
+}
+
+test "the store's longest name that fits wins, unless it alone would make the food canned" (
+  listed: u16,
+  canned: u16,
+  is_other_name: Bool,
+) {
+  sold = List.filled_by(16, at => at).filter(at => (listed >> at) & 1 == 1)
+  cans = sold.filter(at => (canned >> at) & 1 == 1)
+  products = sold.map(at => Product {
+    name: if is_other_name { "brand {at}" } else { cheese_with(at) },
+    other_names: List.filled(Int(is_other_name), cheese_with(at).upper_ascii()),
+    emoji: "{at}",
+    aisle: if cans.has(at) { :canned } else { :dairy },
+  })
+
+  catalog = Catalog(one_of([products, products.reversed()]))
+
+  for written in 0..16 {
+    fitting = sold.filter(at => {
+      at & written == at and (at == written or not cans.has(at) or cans.has(0))
+    })
+
+    found = catalog.find(cheese_with(written)).map(it => it.emoji.to_int() else panic("a number"))
+    expect found.map(at => fitting.has(at)) != false
+    expect found.map(at => cheese_with(at).size) == fitting.map(at => cheese_with(at).size).max()
+  }
+}
