@@ -118,10 +118,13 @@ of these forms. Capitals make no difference, except that T is a tablespoon and t
   tomatoes", "28 oz tomatoes, from a can" and "28 oz tomatoes, canned" are all listed as "canned
   tomatoes". A remark that offers a choice, such as "fresh or canned", changes nothing. A can after
   a plus isn't added to fresh food, so its size gets "Check the amount".
-- Words such as "chopped" and "sliced" are dropped from a name, unless they're in the store's name
-  for it. "Minced" stays before a name that the store doesn't list, as in "minced beef" or "lean,
-  minced beef", and is dropped after one, as in "shallots, minced". So if the store lists "beef",
-  minced beef counts as that until it's added too.
+- Words such as "chopped" and "sliced" are dropped from a name, and the store's longest name that
+  then fits wins. So "sliced fresh mozzarella" is "fresh mozzarella", if the store lists that. A name
+  for a can or a jar is passed over, unless the line says "can" or the store has the plain food
+  canned too. So "diced tomatoes" are the store's can, and "finely diced tomatoes" are fresh.
+- "Minced" stays before a name that the store doesn't list, as in "minced beef" or "lean, minced
+  beef", and is dropped after one, as in "shallots, minced". So if the store lists "beef", minced
+  beef counts as that until it's added too.
 - "Pepper" by itself is the spice, unless it's plural or counted, whole or in slices. Then it's saved
   as "peppers", in a recipe, in the pantry, and in the store if it's sold loose. So is counted pepper
   in an older save or backup. The spice and the vegetable never stand for each other.

@@ -1,5 +1,8 @@
 // Finds the product that a name means, and decides which line of the list an amount belongs on.
-import ./names { as_bought, cleaning_twice_changes_nothing, name_key, without_preparation }
+import ./names {
+  as_bought, can_shorten_to, cleaning_twice_changes_nothing, name_key, plain_key,
+  without_preparation,
+}
 import ./product { Product, Rounding }
 import ./units { Amount, Measure }
 
@@ -9,8 +12,13 @@ pub data LineKey { item: Text, measure: Measure }
 // An amount of something, under the name and in the unit that the list uses for it.
 pub data Measured { key: LineKey, name: Text, amount: Amount }
 
-// Both are keyed by `name_key`, and another name leads to its product's key.
-pub type Catalog { products: Map<Text, Frozen<Product>>, other_names: Map<Text, Text> }
+pub type Catalog {
+  // Both are keyed by `name_key`, and another name leads to its product's key.
+  products: Map<Text, Frozen<Product>>,
+  other_names: Map<Text, Text>,
+  // The names that have a word such as "fresh" or "diced", by `plain_key`, and the longest first.
+  longer_names: Map<Text, List<Text>>,
+}
   claim every key, product in @products { name_key(product.name) == key }
 
 // The form refuses a name that's taken, but a backup can have one. Then a product's own name wins.
@@ -32,7 +40,18 @@ pub fn Catalog.new(products: [Product]) -> Catalog {
     for name in product.other_names { other_names[name_key(name)] = key }
   }
 
-  Catalog { products: by_key, other_names }
+  Catalog { products: by_key, other_names, longer_names: longer_names_of(products) }
+}
+
+fn longer_names_of(products: [Product]) -> Map<Text, List<Text>> {
+  names = products
+    .flat_map(product => [product.name] + product.other_names)
+    .filter(name => without_preparation(name).size < name.size)
+    .sorted_by(name => (without_preparation(name).size - name.size, name_key(name)))
+
+  var by_key = Map<Text, List<Text>>()
+  for name in names { by_key.get_or_insert(plain_key(name), []).push(name) }
+  by_key
 }
 
 fn Catalog.with_key(self, key: Str) -> Frozen<Product>? {
@@ -43,9 +62,35 @@ fn Catalog.with_key(self, key: Str) -> Frozen<Product>? {
 // The whole name is tried first, since "diced tomatoes" may be a product of its own.
 pub fn Catalog.find(self, name: Str) -> Frozen<Product>? {
   if @with_key(name_key(name)) is some(product) { return product }
+  if as_bought(name) != name and @longest_name_in(name) is some(longest) {
+    return @with_key(name_key(longest))
+  }
+
   if @with_key(name_key(as_bought(name))) is some(product) { return product }
   @with_key(name_key(without_preparation(name)))
 }
+
+// Finds "fresh mozzarella" in "sliced fresh mozzarella". It passes over the can of "diced tomatoes"
+// in "finely diced tomatoes", since those aren't canned otherwise.
+fn Catalog.longest_name_in(self, name: Str) -> Text? {
+  @longer_names_in(name).first_where(longer => {
+    not @means_a_can(longer)
+      or @means_a_can(without_preparation(name))
+      or name.lower_ascii().words().list().has("canned")
+  })
+}
+
+// The same for a line that says that it's a can.
+pub fn Catalog.canned_name_in(self, name: Str) -> Text? {
+  @longer_names_in(name).first_where(longer => @means_a_can(longer))
+}
+
+fn Catalog.longer_names_in(self, name: Str) -> List<Text> {
+  names = @longer_names.get(plain_key(name)) else return []
+  names.filter(longer => can_shorten_to(name, longer))
+}
+
+fn Catalog.means_a_can(self, name: Str) -> Bool { @with_key(name_key(name))?.is_canned() == true }
 
 // Something that the store doesn't list still goes on the list, with no packages or conversions.
 pub fn Catalog.product(self, name: Str) -> Frozen<Product> {

@@ -50,6 +50,10 @@ fn read_words(text: Str, catalog: Catalog) -> LineReading {
     name = if portion.size is none { name_for(name, portion.amount) } else { as_counted(name) }
   }
 
+  if portion.is_canned() and not catalog.product(name).is_canned() {
+    name = catalog.canned_name_in(name) else name
+  }
+
   // As just "28 oz tomatoes", a can would be met with fresh ones. Cans with no size have a line of
   // their own already.
   product = catalog.product(name)

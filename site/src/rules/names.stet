@@ -37,7 +37,22 @@ pub fn without_preparation(name: Str) -> Text {
   if kept.is_empty() { name } else { kept.join(" ") }
 }
 
-// The same, but "minced" stays before a name, since minced beef is bought that way.
+// The key that a name shares with all that differ from it only in those words.
+pub fn plain_key(name: Str) -> Text { name_key(without_preparation(name.replace("-", " "))) }
+
+// Whether leaving some words out of a name can give the shorter one.
+pub fn can_shorten_to(name: Str, shorter: Str) -> Bool {
+  wanted = name_key(shorter).words().list().map(word => "{word}")
+  var found = 0
+  for word in name_key(name).words() {
+    if wanted.get(found) == word { found += 1 }
+  }
+
+  found == wanted.size
+}
+
+// Like `without_preparation`, but "minced" stays before a name, since minced beef is bought that
+// way.
 pub fn as_bought(name: Str) -> Text {
   words = name.words().list()
   last = words.find_last_where(word => not is_preparation(word)) else return name

@@ -52,8 +52,18 @@ pub fn Product.picture(self) -> Str {
 
 // Whether it's sold fresh or frozen, and not in a can.
 pub fn Product.is_fresh(self) -> Bool {
-  @aisle is :produce | :meat | :frozen
-    and not @packages.any(it => it.size.unit == :can or it.label.lower_ascii() is "can" | "tin")
+  @aisle is :produce | :meat | :frozen and not @comes_in_a_can()
+}
+
+// Whether it's sold in a can or a jar.
+pub fn Product.is_canned(self) -> Bool {
+  @aisle == :canned
+    or @comes_in_a_can()
+    or @packages.any(it => it.size.unit == :jar or it.label.lower_ascii() == "jar")
+}
+
+fn Product.comes_in_a_can(self) -> Bool {
+  @packages.any(it => it.size.unit == :can or it.label.lower_ascii() is "can" | "tin")
 }
 
 // "Rib" is a unit only of celery.

@@ -368,6 +368,11 @@ test "nothing fresh or frozen is bought for a can, but a bag of it is" (pick: u8
     == (line, "{if is_other_food { "canned " } else { "" }}{product.name}")
 }
 
+test "finely diced tomatoes are the store's can of them, if the line says can" {
+  line = each("1 (14.5 oz) can finely diced tomatoes", "1 can peeled diced tomatoes")
+  expect bought(planned([line])) == ["diced tomatoes: 1 × 14½ oz can, $1.19"]
+}
+
 fn is_fresh_or_frozen(line: Line) -> Bool { line.aisle is :produce | :meat | :frozen }
 
 test "nothing fresh or frozen meets a can of a stated size, wherever the line says can" (pick: u8) {
