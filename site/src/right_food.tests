@@ -128,3 +128,44 @@ test "finely diced tomatoes are fresh ones" {
   _ = plan_recipe(tab, ["2 cups {each("finely", "fresh")} diced tomatoes"])
   expect listed(tab) == ["tomatoes | 4 loose | $2.36"]
 }
+
+fn edit_bacon(tab: BrowserTab, fields: [(Str, Str)]) {
+  tab.click("Store")
+  tab.click("Edit bacon")
+  save_with(tab, fields)
+  tab.click("List")
+}
+
+test "a new price leaves the tick on the one pack" {
+  tab = open("store", sample_store())
+  edit_bacon(tab, [("Size 1", "1 lb"), ("Conversion", "1 slice = 1/16 lb")])
+  _ = plan_recipe(tab, ["16 slices bacon"])
+  tab.click("bacon, 1 × 1 lb pack")
+  edit_bacon(tab, [("Price 1", "5.99")])
+  expect listed(tab) == ["bacon | 1 × 1 lb pack | $5.99"] and tab.is_checked("bacon, 1 × 1 lb pack")
+
+  tab.click("Store")
+  tab.click("Edit bacon")
+  expect tab.value("Conversion") == "1 slice = 1/16 lb"
+}
+
+test "after a new price, twelve slices at home are still a pound" {
+  tab = open("store", sample_store([stock("12 slices bacon")]))
+  edit_bacon(tab, [("Size 1", "1 lb"), ("Conversion", "1 slice = 1/12 lb")])
+  _ = plan_recipe(tab, ["1 lb bacon"])
+  expect listed(tab) == []
+  edit_bacon(tab, [("Price 1", "5.99")])
+  expect listed(tab) == []
+}
+
+test "a new price keeps an old name that has a comma" {
+  tab = open("store", sample_store())
+  edit_bacon(tab, [("Name", "bacon, smoked")])
+  add_to_pantry(tab, "bacon, smoked", "12 oz")
+  tab.click("Store")
+  tab.click("Edit bacon, smoked")
+  save_with(tab, [("Name", "bacon")])
+  _ = plan_recipe(tab, ["12 oz bacon"])
+  edit_bacon(tab, [("Price 1", "5.99")])
+  expect listed(tab) == [] and pantry(tab)[0] == "bacon: 12 slices"
+}
