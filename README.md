@@ -27,7 +27,8 @@ differ from the sample's, it asks first, since your own changes to them go as we
   staples that never run out. Enter adds the one that you typed, unless you've moved to a suggestion.
 - **Recipes:** type or paste ingredients, and see how each line is read.
 - **Store:** set package sizes, prices, conversions, how long things keep and the order of the
-  aisles. Those that come with the page are rough examples, in US dollars.
+  aisles. Those that come with the page are rough examples, in US dollars. Whatever you don't edit in
+  a product's form stays exactly as it was.
 
 Undo takes back the last 50 changes, until you reload or another tab makes one. To shop with another
 device, copy the list, print it, or carry a backup across. A recipe's or a product's form asks before

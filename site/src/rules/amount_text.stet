@@ -7,13 +7,41 @@ const fractions = [
   (15, "⅝"), (16, "⅔"), (18, "¾"), (21, "⅞"), (24, ""),
 ]
 
-// Writes an amount in its own unit, closely enough to be edited and read back.
+// Writes an amount in its own unit, as a kitchen fraction or else to three decimal places.
 pub fn exact_text(amount: Amount) -> Text {
   (grains, unit) = (amount.grains, amount.unit)
-  is_fraction = fractions.any(((parts, _)) => grains % unit.grains * 24 == parts * unit.grains)
-  number = if is_fraction { as_fraction(grains, unit) } else { as_decimal(grains, unit, 3) }
+  number = if is_kitchen_fraction(amount) {
+    as_fraction(grains, unit)
+  } else {
+    as_decimal(grains, unit, 3)
+  }
 
   with_unit(number, grains, unit)
+}
+
+fn is_kitchen_fraction(amount: Amount) -> Bool {
+  (grains, unit) = (amount.grains, amount.unit)
+  fractions.any(((parts, _)) => grains % unit.grains * 24 == parts * unit.grains)
+}
+
+// The same for a form, where "1/16 lb" shouldn't come back as "0.063 lb".
+pub fn field_text(amount: Amount) -> Text {
+  (grains, unit) = (amount.grains, amount.unit)
+  if is_kitchen_fraction(amount) or top_of(amount, 1000) is not none { return exact_text(amount) }
+  for bottom in 2..1000 {
+    top = top_of(amount, bottom) else continue
+    (whole, rest) = (top / bottom, top % bottom)
+    number = if whole == 0 { "{rest}/{bottom}" } else { "{whole} {rest}/{bottom}" }
+    return with_unit(number, grains, unit)
+  }
+
+  exact_text(amount)
+}
+
+// The top of a fraction that's read as just this amount, if there's one with that bottom.
+fn top_of(amount: Amount, bottom: Int) -> Int? {
+  top = (amount.grains * bottom).ceil_div(amount.unit.grains)
+  if top * amount.unit.grains / bottom == amount.grains { top } else { none }
 }
 
 // Writes an amount as a cook would say it, in the unit that suits its size. That's metric if

@@ -32,3 +32,12 @@ test "an amount that's opened for editing reads back the same" (top: u8, unit: U
   amount = read_amount("{Int(top) + 1}/{each(1, 3, 8, 100)} {unit.plural}")
   expect read_amount(exact_text(amount)) == amount
 }
+
+test "a form shows any fraction so that it reads back the same" (top: u8, bottom: u8, unit: Unit) {
+  if unit == :to_taste { return }
+  amount = read_amount("{Int(top) + 1}/{Int(bottom) + 2} {unit.plural}")
+  expect read_amount(field_text(amount)) == amount
+}
+
+expect field_text(read_amount("17/16 lb")) == "1 1/16 lb"
+expect field_text(read_amount("16.9 fl oz")) == "16.9 fl oz"

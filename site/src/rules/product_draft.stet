@@ -1,6 +1,6 @@
 // A product as it's typed into its form.
 import ./amount_reading { explain, read_supply }
-import ./amount_text { exact_text }
+import ./amount_text { field_text }
 import ./kitchen { Kitchen }
 import ./money { dollars, price_hint, read_price }
 import ./names { name_key }
@@ -11,7 +11,14 @@ import ./units { Amount }
 // What's wrong with a form, in words for whoever filled it in.
 pub data Mistake { message: Text }
 
-pub data PackageDraft { size: Text = "", label: Text = "", price: Text = "" }
+// A draft keeps what it was `opened` from, since text can't hold every amount or list of names.
+// Whatever still reads as it did then is taken from there.
+pub data PackageDraft {
+  size: Text = "",
+  label: Text = "",
+  price: Text = "",
+  opened: Package? = none,
+}
 
 pub data ProductDraft {
   name: Text = "",
@@ -21,44 +28,61 @@ pub data ProductDraft {
   equivalents: Text = "",
   packages: List<PackageDraft> = [],
   keeps_for: Text = "",
+  opened: Product = Product { name: "" },
 }
 
 pub fn draft_of(product: Product) -> ProductDraft {
   packages = product.packages.map(package => PackageDraft {
-    size: exact_text(package.size),
+    size: field_text(package.size),
     label: package.label,
     price: dollars(package.cents),
+    opened: package,
   })
 
   ProductDraft {
     name: product.name,
     emoji: product.emoji,
     aisle: product.aisle,
-    other_names: product.other_names.join(", "),
-    equivalents: product.equivalents.map(exact_text).join(" = "),
+    other_names: names_text(product.other_names),
+    equivalents: equivalents_text(product.equivalents),
     packages: if packages.is_empty() { [PackageDraft {}] } else { packages },
     keeps_for: product.keeps_for.map(weeks => "{weeks}") else "",
+    opened: product,
   }
 }
+
+fn names_text(names: [Text]) -> Text { names.join(", ") }
+
+fn equivalents_text(amounts: [Amount]) -> Text { amounts.map(field_text).join(" = ") }
 
 pub fn ProductDraft.to_product(self) -> Product {
   if @name.is_blank() { fail Mistake { message: "Give the product a name." } }
   filled =
     @packages.filter(package => not "{package.size}{package.label}{package.price}".is_blank())
 
-  named = Product { name: @name.trim(), other_names: parts_of(@other_names, ',') }
+  named = Product {
+    name: if @name == @opened.name { @name } else { @name.trim() },
+    other_names: read_names(@other_names, @opened.other_names),
+  }
 
   Product {
     ..named,
     emoji: @emoji,
     aisle: @aisle,
-    equivalents: read_equivalents(@equivalents, named),
-    packages: filled.map(package => Package {
-      size: read_size(package.size, named),
-      label: package.label.trim(),
-      cents: read_price(package.price) else fail Mistake { message: price_hint },
-    }),
+    equivalents: read_equivalents(@equivalents, @opened.equivalents, named),
+    packages: filled.map(package => package.to_package(named)),
     keeps_for: read_weeks(@keeps_for),
+  }
+}
+
+fn PackageDraft.to_package(self, product: Product) -> Package {
+  Package {
+    size: match @opened {
+      some(opened) if @size == field_text(opened.size) => opened.size
+      else => read_size(@size, product)
+    },
+    label: if @label == @opened?.label { @label } else { @label.trim() },
+    cents: read_price(@price) else fail Mistake { message: price_hint },
   }
 }
 
@@ -66,12 +90,35 @@ pub fn parts_of(text: Str, separator: u8) -> List<Text> {
   text.split(separator).list().filter(part => not part.is_blank()).map(part => "{part.trim()}")
 }
 
+// A name may have commas of its own, such as "beef, ground", if it was once the product's own.
+fn read_names(text: Str, opened: [Text]) -> List<Text> {
+  if text == names_text(opened) { return opened }
+  var names = parts_of(text, ',')
+  for name in opened {
+    parts = parts_of(name, ',')
+    for at in 0..names.size {
+      if parts.is_empty() or not names[at..].starts_with(parts) { continue }
+      names.remove_range(at, at + parts.size)
+      names.insert(at, name)
+      break
+    }
+  }
+
+  names
+}
+
 fn read_size(text: Str, product: Product) -> Amount {
   read_supply(text, product) catch error { fail Mistake { message: explain(error) } }
 }
 
-fn read_equivalents(text: Str, product: Product) -> List<Amount> {
-  amounts = parts_of(text, '=').map(part => read_size(part, product))
+fn read_equivalents(text: Str, opened: [Amount], product: Product) -> List<Amount> {
+  if text == equivalents_text(opened) { return opened }
+  var amounts = List<Amount>()
+  for part in parts_of(text, '=') {
+    unedited = opened.first_where(amount => field_text(amount) == part and not amounts.has(amount))
+    amounts.push(unedited else read_size(part, product))
+  }
+
   measures = Set.of(amounts.map(amount => amount.unit.measure))
   if amounts.size == 1 or measures.size < amounts.size {
     fail Mistake { message: "A conversion joins different kinds of unit, as in 1 cup = 4 oz." }
@@ -107,8 +154,9 @@ pub fn save_product(edit kitchen: Kitchen, replacing: Text?, take product: Produ
     }
   }
 
+  at = kitchen.products.find_where(other => other.name == replacing) else kitchen.products.size
   kitchen.products.retain(other => other.name != replacing)
-  kitchen.products.push(product)
+  kitchen.products.insert(at, product)
 }
 
 fn names_of(product: Product) -> List<Text> { [product.name] + product.other_names }

@@ -36,7 +36,9 @@ pub fn has_sample_week(kitchen: Kitchen, catalog: Catalog) -> Bool {
 }
 
 // Opens a save or a backup of any age.
-pub fn brought_up_to_date(take kitchen: Kitchen) -> Kitchen { with_peppers_apart(with_times(kitchen)) }
+pub fn brought_up_to_date(take kitchen: Kitchen) -> Kitchen {
+  with_peppers_apart(with_times(kitchen))
+}
 
 // Gives an older kitchen's products the sample's times.
 fn with_times(take kitchen: Kitchen) -> Kitchen {
