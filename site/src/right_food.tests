@@ -169,3 +169,12 @@ test "a new price keeps an old name that has a comma" {
   edit_bacon(tab, [("Price 1", "5.99")])
   expect listed(tab) == [] and pantry(tab)[0] == "bacon: 12 slices"
 }
+
+test "a blend or a size in inches isn't an amount" {
+  tab = open("list", sample_store())
+  expect plan_recipe(tab, ["ground beef (80/20)", "tortillas, 6-inch"])
+    == ["Check the amount", "Check the amount"]
+  expect listed(tab)
+    == ["tortillas | 1 × pack of 10 | $2.79", "ground beef | 1 × 1 lb pack | $5.99"]
+  expect total(tab) == "$8.78"
+}

@@ -256,3 +256,10 @@ test "a hyphen that doesn't rise is a count and a size, or gets a warning, where
 
 expect summary("8-6.5 oz salmon fillets") == "52 oz · salmon"
 expect summary("2-1 1/2 lb chicken thighs") == "3 lb · chicken thighs"
+
+test "a blend or a size in inches leaves a line with the amount that it had, or none" {
+  expect summary("ground beef (80/20)") == "a little · ground beef (check)"
+  expect summary("tortillas, 6-inch") == "a little · tortillas (check)"
+  expect summary("1 lb ground beef (80/20)") == "1 lb · ground beef (check)"
+  expect summary("8 tortillas, 6-inch") == "8 · tortillas (check)"
+}
