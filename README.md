@@ -101,6 +101,9 @@ of these forms. Capitals make no difference, except that T is a tablespoon and t
 - A line is numbered if it begins with a whole number, then "." or ")", then a space. A bullet may
   come first. The rest is read as it would be alone, and the number gets "Check the amount" only if
   the rest has no amount, as in "2. eggs".
+- After the name, a length such as "6-inch" or "2 cm" is never the amount, and nor is a blend whose
+  two numbers add up to 100, such as "80/20". Such a line gets "Check the amount", and is read as a
+  little if it has no other.
 - Containers are cans, jars, boxes, bags, tubs and the like, as listed in
   site/src/rules/wording.stet.
 - Two numbers with a hyphen are a range only if the second is larger. Otherwise they're a count and a

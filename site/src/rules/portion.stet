@@ -2,10 +2,11 @@
 import ./amount_reading { ReadError, read_leading_amount, read_unit, split_false_range }
 import ./cans { says_canned }
 import ./catalog { Catalog }
+import ./descriptions { starts_with_length_or_blend }
 import ./names { is_preparation, name_key }
 import ./product { Product }
 import ./restatement { Restatement, agree }
-import ./units { Amount, Grains, one }
+import ./units { Amount, Grains, a_little, one }
 import ./wording {
   after_any, has_figures, has_own_name, is_container, is_plural, is_rib, leading_container, name_in,
   names_cuts, places_of, skipping, split_brackets, with_adjectives_joined,
@@ -40,8 +41,12 @@ pub fn read_portion(text: Str, catalog: Catalog) -> Portion? {
 pub fn read_addition(text: Str, catalog: Catalog, earlier: Str = "") -> Portion? {
   plain =
     skipping(text, ["about ", "another ", "an extra ", "an additional ", "a further ", "extra "])
+  if is_no_amount(plain) { return none }
   amount_first(with_commas_apart(plain), catalog, earlier)
 }
+
+// After the name, "6-inch" and "80/20" only start like amounts.
+pub fn is_no_amount(text: Str) -> Bool { starts_with_length_or_blend(without_lead_in(text.trim())) }
 
 pub fn Portion.has_unused_number(self, product: Product) -> Bool {
   has_figures(@description)
@@ -115,7 +120,14 @@ fn amount_last(text: Str, catalog: Catalog) -> Portion? {
     clauses.swap(0, 1)
   }
 
-  var portion = try trailing_portion(clauses[0])
+  // The colon in "tortillas: 6-inch" ends the name, though no amount follows.
+  is_described = is_no_amount(clauses[0]) and catalog.find(name) is not none
+  var portion = if is_described {
+    Portion { amount: a_little, description: clauses[0] }
+  } else {
+    try trailing_portion(clauses[0])
+  }
+
   portion.read_brackets(clauses[1..], portion.is_in_containers(), subject_of(text, name, catalog))
   portion.is_called_canned = says_canned(text)
 
@@ -128,6 +140,7 @@ fn amount_last(text: Str, catalog: Catalog) -> Portion? {
 }
 
 fn trailing_portion(text: Str) -> Portion? {
+  if is_no_amount(text) { return none }
   portion = try leading_portion(with_commas_apart(text))
   if portion.amount.unit != :whole or has_figures(without_lead_in(text.trim()).first_chars(2)) {
     return portion
@@ -358,6 +371,7 @@ const words_after_size = [
 
 // Reads a remark that's only an amount, such as "about 28 oz total", and not "1 cup for the top".
 fn read_size(remark: Str) -> Portion? {
+  if is_no_amount(remark) { return none }
   size = try (stated_portion(without_lead_in(skipping(remark, words_before_size))) catch _ { none })
   words = size.description.lower_ascii().cut_text("with ").0.replace(".", "").words().list()
   is_plain_count = has_figures(remark) and words.all(word => word == "total")
