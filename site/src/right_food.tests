@@ -178,3 +178,16 @@ test "a blend or a size in inches isn't an amount" {
     == ["tortillas | 1 × pack of 10 | $2.79", "ground beef | 1 × 1 lb pack | $5.99"]
   expect total(tab) == "$8.78"
 }
+
+test "grams that are restated as a pound buy one pack" {
+  tab = open("list", sample_store())
+  expect plan_recipe(tab, ["454 g (1 lb) ground beef", "227g/8oz cheddar"]) == []
+  expect listed(tab) == ["ground beef | 1 × 1 lb pack | $5.99", "cheddar | 1 × 8 oz block | $2.79"]
+  expect total(tab) == "$8.78"
+}
+
+test "grams that aren't restated, or only roughly, still count" {
+  tab = open("list", sample_store())
+  _ = plan_recipe(tab, [each("454 g ground beef", "500 g (1 lb) ground beef")])
+  expect listed(tab) == ["ground beef | 2 × 1 lb pack | $11.98"]
+}
