@@ -270,6 +270,37 @@ test "an amount of several words is covered whole, and leaves the name alone" (
   expect_covered(line, F64(other * count), :oz, "mushrooms", home)
 }
 
+test "ounces or pounds count in place of grams just when they're less by at most 1%" (
+  size: Count,
+  count: Count,
+) {
+  unit = one_of([Unit.oz, Unit.lb])
+  grams = size * unit.grains * (990 + Sim.below(30)) / 1000 / Unit.gram.grains
+  (metric, imperial) = (grams * Unit.gram.grains, size * unit.grains)
+  wanted = if 99 * metric <= 100 * imperial < 100 * metric { imperial } else { metric }
+
+  first = one_of(["{grams} g", "{grams}grams", "{grams}/1000 kg"])
+  second = "{size} {unit.plural}"
+  (line, times) = one_of([
+    ("{first} ({second}) cheddar", 1),
+    ("{first}{one_of(["/", " or "])}{second} cheddar", 1),
+    ("{first} cheddar (about {second})", 1),
+    ("cheddar, {first} ({second})", 1),
+    ("cheddar ({first}, {second})", 1),
+    ("{first} ({second}) cheddar, plus {first}/{second}", 2),
+    ("{grams - 9} g plus 9 g ({second}) cheddar", 1),
+    ("{count} x {first} ({second}) blocks cheddar", count),
+    ("{count} ({first}/{second}) blocks cheddar", count),
+    ("{count} blocks cheddar ({first}, {second} each)", count),
+    ("{count} x {first} blocks cheddar ({count * size} {unit.plural} total)", count),
+  ])
+  expect (line, lines_of(planned([line]))[0].needed) == (line, times * wanted)
+  expect lines_of(planned(["{second} ({first}) cheddar"]))[0].needed == imperial
+}
+
+// Only weights are taken that way.
+expect bought(planned(["950 ml (1 quart) milk"])) == ["milk: 1 × ½ gallon jug, $2.49"]
+
 test "a hyphen between a count and a size buys every can" {
   expect bought(planned(["4-15 oz cans black beans", "2 - 6 oz cans tomato paste"]))
     == ["black beans: 4 × 15 oz can, $4.36", "tomato paste: 2 × 6 oz can, $1.98"]
