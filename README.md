@@ -87,6 +87,7 @@ of these forms. Capitals make no difference, except that T is a tablespoon and t
 | The amount last | "rice, 2 cups", "rice: 2 cups", "rice (2 cups)" | 2 cups |
 | An amount in two parts | 1 lb 8 oz, a pound and a half | 1½ lb |
 | An amount restated | 200g/7oz, 200 g or 7 oz, 200 g (7 oz) | 200 g |
+| Grams restated as up to 1% less | 454 g (1 lb), 454g/16oz | 1 lb |
 | A count and a size | 2 15-oz cans, 2 x 15 oz cans, 2 (15 oz) steaks | 30 oz |
 | The same with a hyphen | 2-15 oz cans, 2-15 oz can, 2-15 oz steaks, 6-5 oz thighs | 30 oz |
 | A container's size, in brackets anywhere | 2 boxes (16 oz) spaghetti, 2 bags rice (16 oz each) | 32 oz |
@@ -112,6 +113,8 @@ of these forms. Capitals make no difference, except that T is a tablespoon and t
 - Where the second is larger, a hyphen still joins a count of up to 12 to a size if the container is
   plural, or the size is at least double the count. It also joins a count of up to 6 to the ounces of
   fillets, steaks and the like. Otherwise it's a range, as in "14-15 oz can" or "8-10 oz fillets".
+- Of an amount and its restatement, the first counts, unless it's in grams or kilograms, and the
+  second is in ounces or pounds that come to less by at most 1%. So "500 g (1 lb)" is 500 g.
 - Cups or spoons in brackets after the name, with no "each" or "total", restate the count if the
   store's conversion puts them near it, by the rule for a restated amount below. **Otherwise they're
   each container's size, with no warning,** even if they were meant as the total. So "2 cartons
@@ -326,7 +329,8 @@ dinners. It compares the prices, ticks, shelves, questions and new pantry with a
   of 2 lemons". To change that, take the juice out of the fruit's other names in the store.
 - A browser that's killed can lose its last changes. A save that can't be read is set aside at the
   next change, and there's no button to recover it.
-- The list must cover the recipe, so 454 g buys two 1 lb packs, and a 15 oz can buys two of 14½ oz.
+- The list must cover the recipe, so "454 g" by itself buys two 1 lb packs, and a 15 oz can buys two
+  of 14½ oz.
 - By keyboard, a dinner changes day with Left and Right, though the days run down the page.
 
 ## Stet's parts

@@ -5,7 +5,7 @@ import ./catalog { Catalog }
 import ./descriptions { starts_with_length_or_blend }
 import ./names { is_preparation, name_key }
 import ./product { Product }
-import ./restatement { Restatement, agree }
+import ./restatement { Restatement, agree, amount_meant }
 import ./units { Amount, Grains, a_little, one }
 import ./wording {
   after_any, has_figures, has_own_name, is_container, is_plural, is_rib, leading_container, name_in,
@@ -72,7 +72,23 @@ pub fn Portion.add(edit self, more: Portion) -> Bool {
   @amount = sum_of(@amount, amount)
   @remarks.extend([more.description] + more.remarks)
   @restatements.extend(more.restatements)
+
+  // The brackets in "400 g plus 54 g (1 lb)" repeat the sum.
+  for it in more.restatements {
+    if not it.is_of_each { @amount = amount_meant(@amount, it.second) }
+  }
+
   true
+}
+
+fn Portion.add_restatement(edit self, take restatement: Restatement) {
+  (first, meant) = (restatement.first, amount_meant(restatement.first, restatement.second))
+  if meant != first {
+    @amount = scaled(@amount, first, meant)
+    @size = @size.map(size => scaled(size, first, meant))
+  }
+
+  @restatements.push(restatement)
 }
 
 const opening_brackets = ascii_set("([")
@@ -212,16 +228,12 @@ fn with_count_apart(text: Str) -> Text? {
 // Reads an amount, and any repeats of it in other units, as in "200g/7oz". The first counts.
 fn stated_portion(text: Str) -> Portion? {
   var portion = try amount_in_parts(text)
-  first = portion.size else portion.amount
-  while first.unit != :whole and after_any(portion.description, ["/", "or "]) is some(next) {
+  while portion.amount.unit != :whole
+      and after_any(portion.description, ["/", "or "]) is some(next) {
+    first = copy (portion.size else portion.amount)
     other = (amount_in_parts(next) catch _ { none }) else break
     written = next.trim_suffix(other.description)
-    portion.restatements.push(Restatement {
-      first,
-      second: other.amount,
-      is_of_each: true,
-      written,
-    })
+    portion.add_restatement(Restatement { first, second: other.amount, is_of_each: true, written })
 
     portion.remarks.extend(other.remarks)
     portion.description = other.description
@@ -348,13 +360,13 @@ fn Portion.can_have_size(self, size: Amount, written: Str) -> Bool {
 
 fn Portion.restate(edit self, second: Amount, written: Str, is_total: Bool) {
   if is_total or (@size is none and not says_each(written)) {
-    @restatements.push(Restatement { first: @amount, second, is_of_each: false, written })
+    @add_restatement(Restatement { first: @amount, second, is_of_each: false, written })
   } else if @size is none and @amount.unit.is_size() {
     // "2 lb steaks (8 oz each)" doesn't say the same thing twice.
     @remarks.push(written)
   } else {
     first = @size else Amount { grains: one, unit: @amount.unit }
-    @restatements.push(Restatement { first, second, is_of_each: true, written })
+    @add_restatement(Restatement { first, second, is_of_each: true, written })
   }
 }
 
@@ -388,6 +400,12 @@ fn sum_of(first: Amount, second: Amount) -> Amount {
 fn times(count: Amount, size: Amount) -> Amount {
   grains = Grains.of(max(i128(count.grains) * size.grains / one, 1)) else fail ReadError.too_large
   Amount { grains, unit: size.unit }
+}
+
+// Returns what's to `amount` as `to` is to `from`.
+fn scaled(amount: Amount, from: Amount, to: Amount) -> Amount {
+  exact = i128(amount.grains) * to.grains / from.grains
+  Amount { grains: Grains.of(max(exact, 1)) else fail ReadError.too_large, unit: to.unit }
 }
 
 fn share_of(total: Amount, count: Amount) -> Amount {

@@ -10,6 +10,18 @@ pub fn Restatement.holds(self, total: Amount, product: Product) -> Bool {
   agree(@first, @second, product) or (not @is_of_each and agree(total, @second, product))
 }
 
+// Of an amount and its restatement, the first counts. But 454 g is only a pound, rounded up.
+pub fn amount_meant(first: Amount, second: Amount) -> Amount {
+  // It never takes more than a hundredth off what a recipe asks for, or changes its kind of unit.
+  claim 99 * first.grains <= 100 * result.grains <= 100 * first.grains
+  claim result.unit.measure == first.unit.measure
+
+  is_rounded = first.unit is :gram | :kg
+    and second.unit is :oz | :lb
+    and 0 < 100 * (first.grains - second.grains) <= first.grains
+  if is_rounded { second } else { first }
+}
+
 pub fn agree(first: Amount, second: Amount, product: Product) -> Bool {
   (ours, theirs) = (product.convert(first), product.convert(second))
 
