@@ -191,3 +191,9 @@ test "grams that aren't restated, or only roughly, still count" {
   _ = plan_recipe(tab, [each("454 g ground beef", "500 g (1 lb) ground beef")])
   expect listed(tab) == ["ground beef | 2 × 1 lb pack | $11.98"]
 }
+
+test "a line's number needs no space after its bracket" {
+  tab = open("list", sample_store())
+  expect plan_recipe(tab, ["4)8 oz cheddar"]) == []
+  expect listed(tab) == ["cheddar | 1 × 8 oz block | $2.79"]
+}

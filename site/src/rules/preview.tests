@@ -298,3 +298,6 @@ test "a number that only looks like a blend or a length is still the amount" {
   expect summary("eggs, 2 in total") == "2 · eggs"
   expect summary(each("tortillas, 8 6-inch", "tortillas, 8 x 6-inch")) == "8 · tortillas (check)"
 }
+
+expect summary("4)8 oz cheddar") == "8 oz · cheddar"
+expect summary("4.8 oz cheddar") == "4.8 oz · cheddar"
