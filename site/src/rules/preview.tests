@@ -198,7 +198,8 @@ test "numbering any line changes nothing that's bought, and warns only if it has
   for _ in 0..10 {
     unusual = one_of(["", "For the sauce:", "# cups milk:", "- # oz cheddar", "#. # oz cheddar"])
     line = one_of([any_pattern(), any_pattern(), unusual]).replace("#", "{count % 12 + 1}")
-    numbered = "{number}{one_of([".", ")"])}{one_of([" ", "  ", "\t", "\u{a0}"])}{line}"
+    space = one_of([" ", "  ", "\t", "\u{a0}"])
+    numbered = "{number}{one_of([".{space}", "){space}", ")"])}{line}"
     expect (numbered, saved(["1 onion", numbered])) == (numbered, saved(["1 onion", line]))
 
     [reading] = readings([numbered]) else panic("expected one reading")
