@@ -95,13 +95,13 @@ of these forms. Capitals make no difference, except that T is a tablespoon and t
 | Their count restated | 2 cans black beans (about 3 cups) | 2 cans |
 | More after "plus" or "+" | "2 cups cheddar, plus 1 cup for topping" | 3 cups |
 | A label | "For the sauce: 2 cups milk" | 2 cups of milk |
-| A numbered line | "4. 8 oz cheddar", "4) 8 oz cheddar" | 8 oz |
+| A numbered line | "4. 8 oz cheddar", "4) 8 oz cheddar", "4)8 oz cheddar" | 8 oz |
 | Adjectives before the name | "1 cup cooked, diced ham" | 1 cup of cooked ham |
 | No amount | "salt, to taste" | a little |
 
-- A line is numbered if it begins with a whole number, then "." or ")", then a space. A bullet may
-  come first. The rest is read as it would be alone, and the number gets "Check the amount" only if
-  the rest has no amount, as in "2. eggs".
+- A line is numbered if it begins with a whole number, then either ")", or "." and a space. A bullet
+  may come first. The rest is read as it would be alone, and the number gets "Check the amount" only
+  if the rest has no amount, as in "2. eggs".
 - After the name, a length such as "6-inch" or "2 cm" is never the amount, and nor is a blend whose
   two numbers add up to 100, such as "80/20". Such a line gets "Check the amount", and is read as a
   little if it has no other.

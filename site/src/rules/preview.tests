@@ -113,7 +113,7 @@ test "any number in figures but the line's own changes the amount, or gets a war
     small = "{seed % 3 + 1}"
     amounts = readings([pattern.replace("#", small)]).map(it => "{it.text.cut_text(" · ").0}")
     lines = pattern.bytes.find_all_bytes("#")
-      .filter(at => not (pattern[..at].is_blank() and pattern[at..].starts_with("#) ")))
+      .filter(at => not (pattern[..at].is_blank() and pattern[at..].starts_with("#)")))
       .map(at => "{pattern[..at]}701{pattern[at + 1..]}".replace("#", small))
     expect lines.filter(line => not is_noticed(line, amounts)) == []
   }

@@ -19,13 +19,15 @@ pub fn single_spaced(text: Str) -> Text { text.replace("\u{a0}", " ").words().li
 
 const digits = ascii_set("0123456789")
 
-// Returns what follows the "4. " or "4) " of a numbered line. Trimming may have taken the space.
+// Returns what follows the "4. " or "4)" of a numbered line. Without its space, "4.8" is an amount,
+// but trimming may have taken the space from a line that's blank.
 pub fn after_line_number(line: Str) -> Str? {
   text = without_indent(line)
   marked = text.trim_start_chars(digits)
   if marked == text or marked.first_chars(1) is not "." | ")" { return none }
   rest = marked[1..]
-  if rest.is_empty() or without_indent(rest) != rest { without_indent(rest) } else { none }
+  is_decimal = marked.starts_with(".") and not rest.is_empty() and without_indent(rest) == rest
+  if is_decimal { none } else { without_indent(rest) }
 }
 
 fn without_indent(text: Str) -> Str {
