@@ -92,7 +92,7 @@ pub fn read_supply(text: Str, product: Product) -> Amount {
   read_amount(if product.is_celery() { with_ribs_as_stalks(text) } else { text }, end: :smaller)
 }
 
-fn with_plain_numbers(text: Str) -> Text {
+pub fn with_plain_numbers(text: Str) -> Text {
   var plain = text.replace("\u{2044}", "/").replace("–", "-")
   for (sign, spelled) in fraction_signs { plain = plain.replace(sign, " {spelled}") }
   single_spaced(plain)

@@ -1,15 +1,16 @@
 // Decides whether a line's remarks say that its food comes from a can.
 import ./amount_reading { read_leading_amount, read_unit }
 import ./names { is_preparation }
-import ./wording { has_figures, punctuation, split_brackets }
+import ./wording { has_figures, places_of, punctuation, split_brackets }
 
 // "28 oz can", "from a tin" and "canned" say so. "Fresh or canned" and "can be frozen" don't.
 pub fn says_canned(text: Str) -> Bool {
-  (plain, in_brackets) = split_brackets(text.lower_ascii().replace(";", ",").replace(":", ","))
+  // In "4 tomatoes, or 1 (14 oz can)" and "fresh, canned, or frozen", it's only one of the choices.
+  end = places_of(text, [", or "]).first() else text.size
+  (plain, in_brackets) =
+    split_brackets(text[..end].lower_ascii().replace(";", ",").replace(":", ","))
   clauses = ([plain] + in_brackets).join(",").split(',').list().map(words_of)
-
-  // In "fresh, canned, or frozen", canned is only one of the choices.
-  is_choice = clauses.any(words => words.first() == "or")
+  is_choice = end < text.size or clauses.any(words => words.first() == "or")
   clauses.any(words => {
     is_about(words, ["can", "cans", "tin", "tins"])
       or (not is_choice and is_about(words, ["canned", "tinned"]))
@@ -17,7 +18,7 @@ pub fn says_canned(text: Str) -> Bool {
 }
 
 fn words_of(clause: Str) -> List<Text> {
-  clause.words().list().map(word => "{word.trim_chars(punctuation)}")
+  clause.replace("-", " ").words().list().map(word => "{word.trim_chars(punctuation)}")
 }
 
 // Whether a clause has one of the words for a can, and says only how large it is or what's in it.
@@ -28,7 +29,7 @@ fn is_about(words: [Text], can_words: [Str]) -> Bool {
 
   // After its size, a can may be described in any words, as in "15 oz low-salt can".
   words[..other].any(word => has_figures(word))
-    and not words[other..at].any(word => word is "or" | "for" | "not")
+    and not words[other..at].any(word => word is "or" | "for" | "not" | "inch")
 }
 
 const words_beside_a_can = [

@@ -1,5 +1,5 @@
 // Numbers that say what kind of thing it is, and not how much: "6-inch" and "80/20".
-import ./amount_reading { read_leading_amount }
+import ./amount_reading { read_leading_amount, with_plain_numbers }
 import ./wording { after_any, punctuation }
 
 pub fn starts_with_length_or_blend(text: Str) -> Bool {
@@ -35,7 +35,7 @@ const blend_marks = ascii_set("/:-")
 
 // "40-60" is a range, and "80/20 cups" a fraction.
 fn starts_with_blend(text: Str) -> Bool {
-  plain = text.replace("–", "-")
+  plain = with_plain_numbers(text)
   (before, some(after)) = plain.cut_in(blend_marks) else return false
   end = after.trim_start().bytes.skip(0, digits)
   first = before.trim().parse_digits(10) else return false

@@ -271,7 +271,7 @@ test "no blend or length after the name is the amount, or any part of it" (perce
     inches = one_of(["{size % 20 + 1}", "1/2", "1½", "6-8", "6- to 8", "9x13", "9 by 13"])
     word = one_of(["-inch", " inches", "inch", " in", "-in.", "\"", "”", " Inch", " cm"])
     what = one_of([
-      "{lean}{one_of(["/", " / "])}{100 - lean}{one_of(["", " blend", " lean", " pack"])}",
+      "{lean}{one_of(["/", " / ", "\u{2044}"])}{100 - lean}{one_of(["", " blend", " lean", " pack"])}",
       "{max(lean, 100 - lean)}{one_of(["-", ":"])}{min(lean, 100 - lean)}",
       "{one_of(["", "about "])}{inches}{word}{one_of(["", " dice", " thick"])}",
     ])

@@ -420,6 +420,8 @@ test "nothing fresh or frozen meets a can of a stated size, wherever the line sa
     line = one_of([
       "{count} ({size} {can}) {food}",
       "{count} [{size} BPA-free {can}] {food}",
+      "{count} ({size}-{can}) {food}",
+      "{count} ({size} {can}) {food}, or 7 fresh",
       "{count} ({can} of {size}) {food}",
       "{count} {food} ({size} {can})",
       "{count} {food} ({size} per {can})",
@@ -471,10 +473,13 @@ test "a remark that only mentions a can leaves the food as it is" (pick: u8) {
     "for the tin",
     "to fill a 9-inch tin",
     "cane",
+    "in a 9-inch tin",
   ])
   line = one_of(["8 oz {name}, {remark}", "8 oz {name} ({remark})"])
   expect (line, bought(planned([line]))) == (line, bought(planned(["8 oz {name}"])))
 }
+
+expect bought(planned(["4 tomatoes, or 1 (14 oz can)"])) == ["tomatoes: 4 loose, $2.36"]
 
 test "a numbered list buys what its lines say" {
   kitchen = planned([
