@@ -61,9 +61,13 @@ fn Catalog.with_key(self, key: Str) -> Frozen<Product>? {
 
 // The whole name is tried first, since "diced tomatoes" may be a product of its own.
 pub fn Catalog.find(self, name: Str) -> Frozen<Product>? {
+  claim if result is some(product) { @products.get(name_key(product.name)) == product }
+
   if @with_key(name_key(name)) is some(product) { return product }
-  if as_bought(name) != name and @longest_name_in(name) is some(longest) {
-    return @with_key(name_key(longest))
+  if as_bought(name) != name
+      and @longest_name_in(name) is some(longest)
+      and @with_key(name_key(longest)) is some(product) {
+    return product
   }
 
   if @with_key(name_key(as_bought(name))) is some(product) { return product }

@@ -69,6 +69,10 @@ pub spec fn Kitchen.differs_only_in_cart(self, other: Kitchen) -> Bool {
   identical(self, Kitchen { ..other, cart: @cart })
 }
 
+pub spec fn Kitchen.differs_only_in_products(self, other: Kitchen) -> Bool {
+  identical(self, Kitchen { ..other, products: @products })
+}
+
 // The recipes, the store, the staples and the household are the same.
 pub spec fn Kitchen.differs_only_in_week(self, other: Kitchen) -> Bool {
   identical(@recipes, other.recipes)

@@ -57,8 +57,7 @@ fn equivalents_text(amounts: [Amount]) -> Text { amounts.map(field_text).join(" 
 
 pub fn ProductDraft.to_product(self) -> Product {
   if @name.is_blank() { fail Mistake { message: "Give the product a name." } }
-  filled =
-    @packages.filter(package => not "{package.size}{package.label}{package.price}".is_blank())
+  filled = @packages.filter(package => not package.is_blank())
 
   named = Product {
     name: if @name == @opened.name { @name } else { @name.trim() },
@@ -75,6 +74,10 @@ pub fn ProductDraft.to_product(self) -> Product {
   }
 }
 
+fn PackageDraft.is_blank(self) -> Bool {
+  @size.is_blank() and @label.is_blank() and @price.is_blank()
+}
+
 fn PackageDraft.to_package(self, product: Product) -> Package {
   Package {
     size: match @opened {
@@ -84,6 +87,31 @@ fn PackageDraft.to_package(self, product: Product) -> Package {
     label: if @label == @opened?.label { @label } else { @label.trim() },
     cents: read_price(@price) else fail Mistake { message: price_hint },
   }
+}
+
+// A form in which only prices were typed gives the same product, but for those prices.
+pub proof fn only_prices_change(product: Product, draft: ProductDraft) {
+  spec opened = draft_of(product)
+
+  require draft == ProductDraft { ..opened, packages: draft.packages }
+  require draft.packages.size == product.packages.size
+  require every at, row in draft.packages {
+    row == PackageDraft { ..opened.packages[at], price: row.price } and not row.price.is_blank()
+  }
+
+  claim if draft.to_product() returns saved {
+    saved == Product { ..product, packages: saved.packages }
+      and saved.packages.size == product.packages.size
+      and every at, package in saved.packages {
+        package == Package { ..product.packages[at], cents: package.cents }
+          and read_price(draft.packages[at].price) == package.cents
+      }
+  }
+
+  prove read_names(draft.other_names, draft.opened.other_names) == product.other_names
+  prove every row in draft.packages { not row.is_blank() }
+  prove draft.packages.filter(package => not package.is_blank()) == draft.packages
+  prove if read_weeks(draft.keeps_for) returns weeks { weeks == product.keeps_for }
 }
 
 pub fn parts_of(text: Str, separator: u8) -> List<Text> {
@@ -138,6 +166,12 @@ fn read_weeks(text: Str) -> Weeks? {
 
 // Saves a product, in place of the one named `replacing` if there is one.
 pub fn save_product(edit kitchen: Kitchen, replacing: Text?, take product: Product) {
+  // The pantry, the cart and the recipes are left alone, and so is every other product.
+  claim kitchen.differs_only_in_products(old kitchen)
+  claim every other in old kitchen.products {
+    other.name == replacing or kitchen.products.has(other)
+  }
+
   // The recipes and the pantry still say the old name, so it has to go on matching. But "pepper"
   // never stands for "peppers".
   if replacing is some(old_name) {
