@@ -42,13 +42,8 @@ fn as_ribs_of_celery(text: Str, catalog: Catalog) -> LineReading? {
 
 fn read_words(text: Str, catalog: Catalog) -> LineReading {
   portion = after_label(text, catalog) else with_additions(text, catalog)
-  var name = name_of(portion)
+  var name = as_meant(name_of(portion), portion)
   if name.is_empty() { fail ReadError.no_name }
-
-  // "1 (8 oz) pepper" is counted, and "pepper, 1 bottle" isn't.
-  if portion.container is none {
-    name = if portion.size is none { name_for(name, portion.amount) } else { as_counted(name) }
-  }
 
   if portion.is_canned() and not catalog.product(name).is_canned() {
     name = catalog.canned_name_in(name) else name
@@ -71,7 +66,10 @@ pub fn products_in_remarks(ingredient: Ingredient, catalog: Catalog) -> List<Tex
   (plain, _) = split_brackets(ingredient.written.lower_ascii())
 
   // A name may have a comma of its own, as "cooked, diced bacon" does.
-  end_of_name = ingredient.name.lower_ascii().words().list().last() else return []
+  last = ingredient.name.lower_ascii().words().list().last() else return []
+
+  // The name may have been saved as a plural, as "1 pepper" is.
+  end_of_name = if plain.contains(last) { last } else { last.trim_suffix("s").trim_suffix("e") }
   remarks = plain.cut_text(end_of_name).1?.cut(',').1 else return []
   remarks.replace(" and ", ",").replace(" plus ", ",").split(',').list().filter_map(remark => {
     named = read_ingredient(remark, catalog) catch _ { return none }
@@ -178,7 +176,8 @@ fn add_to(edit portion: Portion, addition: Str, catalog: Catalog) {
 
 fn is_more_of(more: Portion, first: Portion, catalog: Catalog) -> Bool {
   name = ingredient_in(more.description) else return true
-  main_ingredient(first).map(it => catalog.item(it)) == catalog.item(name)
+  main_ingredient(first).map(it => catalog.item(as_meant(it, first)))
+    == catalog.item(as_meant(name, more))
 }
 
 fn is_can_beside_fresh(more: Portion, first: Portion, catalog: Catalog) -> Bool {
@@ -186,6 +185,12 @@ fn is_can_beside_fresh(more: Portion, first: Portion, catalog: Catalog) -> Bool 
 }
 
 fn name_of(portion: Portion) -> Text { name_in(with_adjectives_joined(portion.description)) }
+
+// "1 (8 oz) pepper" is counted, and "pepper, 1 bottle" isn't.
+fn as_meant(name: Str, portion: Portion) -> Text {
+  if portion.container is not none { return name }
+  if portion.size is none { name_for(name, portion.amount) } else { as_counted(name) }
+}
 
 fn main_ingredient(portion: Portion) -> Text? {
   ingredient_in(with_adjectives_joined(portion.description))

@@ -225,7 +225,7 @@ fn with_count_apart(text: Str) -> Text? {
   if is_count { "{count} x {after}" } else { none }
 }
 
-// Reads an amount, and any repeats of it in other units, as in "200g/7oz". The first counts.
+// Reads an amount, and any repeats of it in other units, as in "200g/7oz".
 fn stated_portion(text: Str) -> Portion? {
   var portion = try amount_in_parts(text)
   while portion.amount.unit != :whole
@@ -234,7 +234,6 @@ fn stated_portion(text: Str) -> Portion? {
     other = (amount_in_parts(next) catch _ { none }) else break
     written = next.trim_suffix(other.description)
     portion.add_restatement(Restatement { first, second: other.amount, is_of_each: true, written })
-
     portion.remarks.extend(other.remarks)
     portion.description = other.description
   }

@@ -302,3 +302,8 @@ test "a number that only looks like a blend or a length is still the amount" {
 
 expect summary("4)8 oz cheddar") == "8 oz · cheddar"
 expect summary("4.8 oz cheddar") == "4.8 oz · cheddar"
+
+test "one pepper can be added to others, and followed by another ingredient" {
+  expect summary(each("2 peppers, plus 1 pepper", "1 pepper, plus 2 peppers")) == "3 · peppers"
+  expect readings(["1 pepper, onion"])[0].warnings.has("Put onions on its own line")
+}
