@@ -67,8 +67,9 @@ you leave it unsaved, and before it replaces a version that another tab has save
 - The cooked dinners use the oldest food first, and a kept dinner's food stays in the pantry, a week
   older like the rest.
 - **A mark doesn't make food keep longer.** If a kept dinner's food is in its last week, the dialog
-  says so and asks about it. It's thrown out and bought again, unless you choose "Freeze" or "Still
-  good". While there are dinners to list, the foot of the dialog counts what will be thrown out.
+  asks about it, and the dinner's row names any that it has a measured amount of. It's thrown out and
+  bought again, unless you choose "Freeze" or "Still good". While there are dinners to list, the foot
+  of the dialog counts what will be thrown out.
 - "A little" of something stays if a kept dinner has it "to taste", even if a cooked one had it too.
   A trace stays if it's enough for the kept dinners. In its last week, either is dropped unasked.
 
@@ -105,6 +106,8 @@ of these forms. Capitals make no difference, except that T is a tablespoon and t
 - After the name, a length such as "6-inch" or "2 cm" is never the amount, and nor is a blend whose
   two numbers add up to 100, such as "80/20". Such a line gets "Check the amount", and is read as a
   little if it has no other.
+- A range whose top is over four times its bottom, such as "1 to 6 tbsp", is refused, unless it has
+  "or".
 - Containers are cans, jars, boxes, bags, tubs and the like, as listed in
   site/src/rules/wording.stet.
 - Two numbers with a hyphen are a range only if the second is larger. Otherwise they're a count and a
@@ -149,13 +152,13 @@ of these forms. Capitals make no difference, except that T is a tablespoon and t
 **No reader gets every line right.** If a line has a number in figures that the page made no use of,
 other than a percentage, the preview says "Check the amount" beside it. The recipe can still be
 saved. Every number in the forms above counts as used. There's no such warning for an unread number
-in words, as in "eggs, fifteen", or for one that was used wrongly.
+in words, as in "eggs, fifteen", or for one that was used wrongly. Limits, below, has those known.
 - A second amount counts as restated only if it's near the first: equal in the same unit, within a
   quarter in the same kind of unit, within a third by the store's conversion for something counted,
-  and under double between a weight and a volume. If the store has no conversion, a weight and a
-  volume are taken to agree, and a count isn't. So "2 chicken breasts (12 oz each)" is read as 2,
-  and flagged, since the sample store's weigh 8 oz. If only the second is in the kind of unit that
-  the packages are, it can be at most 12% more than the first.
+  and from a hundredth of it to under double between a weight and a volume. If the store has no
+  conversion, a weight and a volume are taken to agree, and a count isn't. So "2 chicken breasts
+  (12 oz each)" is read as 2, and flagged, since the sample store's weigh 8 oz. If only the second is
+  in the kind of unit that the packages are, it can be at most 12% more than the first.
 - A line is one ingredient. If it lists another of the store's products after a comma, other than a
   staple, the preview asks you to put that on its own line.
 - A heading, such as "For the sauce:", isn't saved, and nor is a numbered line that's blank. The
@@ -169,8 +172,8 @@ each proof.
 
 **The proofs start from a recipe as it was read.** Reading amounts, the size of each unit and of a
 trace, and which names mean the same food are only tested. So a line that's misread, or matched to
-the wrong product or to a staple, can leave a dinner short with every proof still true. REVIEWS.md
-has some that do.
+the wrong product or to a staple, can leave a dinner short with every proof still true. Limits,
+below, has some that do.
 
 **The pantry and the list together cover every chosen recipe, and leave some for "to taste".**
 - Proved: what's at home plus what the list says to buy is at least what the dinners need, scaled to
@@ -181,14 +184,27 @@ has some that do.
   extra is bought if that much would be left anyway (`with_some_to_taste`).
 - Proved: converting and scaling give the right quantity, but for the rounding that's described
   below (`Product.convert`, `scale`).
+- Proved: choosing between an amount and its restatement never takes off more than 1%
+  (`amount_meant`).
 - Only tested: that recipe lines in the forms above are covered, for random amounts and eaters.
+
+**A can of a stated size isn't met with fresh or frozen food, nor peppers with pepper.**
+- Only tested: random products with "can" in each place on a line, and pepper of both kinds in random
+  wordings and stores. So is which of the store's names wins. Limits has the exceptions.
+
+**Changing only a product's price changes nothing else about it, or in the pantry or the cart.**
+- Proved: if only prices were typed in a product's form, and the form is accepted, it gives the same
+  product but for those prices (`only_prices_change`). Saving a product changes nothing outside the
+  store, and loses no other product (`save_product`).
+- Only tested: that the form is accepted and its product is stored as it is, and that editing any
+  other field leaves the rest exact too.
 
 **Numbering a recipe's lines never changes what the list buys.**
 - Only tested: a random line is saved with the same name and amount, numbered or not.
 
-**A number in figures is used or gets a warning, unless it's a line's number or a percentage.**
+**A number in figures that isn't used nearly always gets a warning.**
 - Only tested: changing any one number in a random line has to change its amount, or bring a
-  warning. REVIEWS.md has lines that break this rule.
+  warning, unless it's the line's number or a percentage. Limits has lines that get none.
 
 **Removing a recipe takes away only its own contribution, and leaves hand-added items alone.**
 - Proved: removing a dinner lowers each need by exactly that dinner's share, and leaves the
@@ -255,8 +271,8 @@ has some that do.
 - Proved: correcting a pantry amount works out the right ages, if its unit converts. Less comes off
   in that same order, and more is new food (`corrected`).
 - Proved: leftovers are saved under a name that means their own product, in the store as it is then
-  (`Catalog.measure`). **Nothing is proved about editing a product.** REVIEWS.md has an edit after
-  which food in the pantry loses its time, and is never asked about.
+  (`Catalog.measure`). Food loses its time if you delete its product, or the name that it's saved
+  under.
 - Only tested: that each food gets the choice that you made for it, or else "Throw out". So are
   storing a correction's ages in the pantry, a correction that doesn't convert, reading a time, the
   times that an older save gets, and which shelf a leftover is on. site/src/rules/keeping.tests
@@ -306,7 +322,7 @@ dinners. It compares the prices, ticks, shelves, questions and new pantry with a
   more than a trace of it in any unit, after all of the week's measured amounts. Otherwise the list
   buys packages that leave that much, or asks for "a little" if the store has none. It takes nothing
   off the leftovers, but uses up "a little". One that was bought and never used meets it next week,
-  if it keeps that long.
+  if it keeps that long and the store still has no package of it.
 - Suggestions go by the same rule. A recipe is also short of something if it would use up what the
   week has "to taste".
 - If a backup gives two products the same name, it means the one whose own name it is, or else the
@@ -317,21 +333,58 @@ dinners. It compares the prices, ticks, shelves, questions and new pantry with a
   packages of one size, are saved in the first unit of the product's conversion, so correcting that
   conversion later doesn't correct them.
 - "Mostly from leftovers" means that enough is left of more than half of a recipe's ingredients, not
-  counting staples. What's untouched in the pantry counts as left.
+  counting staples. What's untouched in the pantry counts as left. An ingredient counts once for each
+  line that it would have on the list.
 
 ## Limits
 
 - **All food is taken as good through its last week.** The page counts weeks and not days, so meat
   that's bought on Sunday counts toward Saturday's dinner. It can't tell how old food was when you
   typed it in, or that a week has passed unless you start the next. Check the food itself.
-- An unread number in words gets no warning, so "Eggs, fifteen" buys six.
-- The sample store counts lemon and lime juice as the fruit, so a bottle at home counts toward "Zest
-  of 2 lemons". To change that, take the juice out of the fruit's other names in the store.
 - A browser that's killed can lose its last changes. A save that can't be read is set aside at the
   next change, and there's no button to recover it.
 - The list must cover the recipe, so "454 g" by itself buys two 1 lb packs, and a 15 oz can buys two
   of 14½ oz.
 - By keyboard, a dinner changes day with Left and Right, though the days run down the page.
+
+**Amounts that are misread, with no "Check the amount".** The preview shows how each was read.
+- Too little: "Eggs, fifteen" buys six, and "1 000 g flour" is 1 g. "2-8 oz cheddar" is a range, so
+  8 oz. "1 salmon fillet (per person)" is one in all.
+- Too much: "4 1/4-lb fillets" is 4¼ lb, "1 lb 450 g beef" is the sum of the two, and "2 cans black
+  beans (30 oz)" is 30 oz in each can. "4 cups (4 oz) Parmesan" goes by the cups, which weigh 12 oz.
+- Before the name, a length or a blend is still read as the amount, so "6-inch tortillas" is 6, and
+  "80/20 ground beef" is 4.
+- After a comma, an ingredient that the store doesn't list is dropped, as the paprika is in "salt,
+  pepper, and paprika".
+- A hand-added item is priced by what was read of it, so "milk, eggs, bread" costs only the milk.
+- A dinner's scaled recipe drops remarks, and rounds: "2 eggs, plus 1 yolk" is shown as "2 eggs", and
+  7 tbsp as ⅜ cup. The list goes by the exact amounts.
+
+**Names that can mean the wrong food.**
+- **Only "pepper" by itself is told apart by its plural or its count.** Any other name is one food,
+  singular or plural, so with "red pepper" as a staple, "2 red peppers" buys nothing. Give the two
+  different names, such as "red pepper flakes". "1 cup diced pepper" is the spice, so write "peppers".
+- Canned and fresh are kept apart only for food that the store listed as fresh or frozen when the
+  recipe was saved. Otherwise "2 (5 oz) cans tuna" and "1 lb fresh tuna" share a line. A recipe that
+  was saved with a misread can stays so until it's saved again.
+- Nothing else is kept apart that way. In the sample store, "fresh peas" buys frozen ones, and a jar of
+  mushrooms buys fresh ones. A staple such as "minced onion" stands for all onions.
+- A word that looks like a container is dropped after a weight or a volume, so "½ cup cane syrup" is
+  syrup, and "1 lb bottle gourd" is gourd.
+- The sample store counts lemon and lime juice as the fruit, so a bottle at home counts toward "Zest
+  of 2 lemons". To change that, take the juice out of the fruit's other names in the store.
+
+**The pantry and the cart.**
+- Cans in the pantry under a fresh product's name, such as 3 cans of "salmon", get that product's
+  time, and are thrown out by default.
+- A new week saves food under the name on the list, so "shredded coconut" becomes "coconut". If you
+  then add "shredded coconut" to the store, it's bought again. So is anything that was bought as "a
+  little", once you give it a package.
+- Ticking a line again replaces what was in the cart for it. If both came home, correct next week's
+  pantry. The total leaves out what's in the cart but no longer needed.
+- A kept dinner's row doesn't name a garnish that won't keep, though the dialog asks about it.
+- "Start next week" stays open when another tab starts the week, and would then start a second one.
+  Delete doesn't ask if another tab has changed the recipe. Undo, in the same tab, takes either back.
 
 ## Stet's parts
 
