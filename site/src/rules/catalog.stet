@@ -64,37 +64,37 @@ pub fn Catalog.find(self, name: Str) -> Frozen<Product>? {
   claim if result is some(product) { @products.get(name_key(product.name)) == product }
 
   if @with_key(name_key(name)) is some(product) { return product }
-  if as_bought(name) != name
-      and @longest_name_in(name) is some(longest)
+  (bought, plain) = (as_bought(name), plain_key(name))
+  if bought != name
+      and @longest_name_in(name, plain) is some(longest)
       and @with_key(name_key(longest)) is some(product) {
     return product
   }
 
-  if @with_key(name_key(as_bought(name))) is some(product) { return product }
-  @with_key(name_key(without_preparation(name)))
+  if @with_key(name_key(bought)) is some(product) { return product }
+  @with_key(plain)
 }
 
 // Finds "fresh mozzarella" in "sliced fresh mozzarella". It passes over the can of "diced tomatoes"
-// in "finely diced tomatoes", since those aren't canned otherwise.
-fn Catalog.longest_name_in(self, name: Str) -> Text? {
-  @longer_names_in(name).first_where(longer => {
-    not @means_a_can(longer)
-      or @means_a_can(without_preparation(name))
-      or name.lower_ascii().words().list().has("canned")
+// in "finely diced tomatoes", since those aren't canned otherwise. `plain` is the name's
+// `plain_key`.
+fn Catalog.longest_name_in(self, name: Str, plain: Str) -> Text? {
+  @longer_names_in(name, plain).first_where(longer => {
+    not @means_a_can(name_key(longer)) or @means_a_can(plain) or plain.words().list().has("canned")
   })
 }
 
 // The same for a line that says that it's a can.
 pub fn Catalog.canned_name_in(self, name: Str) -> Text? {
-  @longer_names_in(name).first_where(longer => @means_a_can(longer))
+  @longer_names_in(name, plain_key(name)).first_where(longer => @means_a_can(name_key(longer)))
 }
 
-fn Catalog.longer_names_in(self, name: Str) -> List<Text> {
-  names = @longer_names.get(plain_key(name)) else return []
+fn Catalog.longer_names_in(self, name: Str, plain: Str) -> List<Text> {
+  names = @longer_names.get(plain) else return []
   names.filter(longer => can_shorten_to(name, longer))
 }
 
-fn Catalog.means_a_can(self, name: Str) -> Bool { @with_key(name_key(name))?.is_canned() == true }
+fn Catalog.means_a_can(self, key: Str) -> Bool { @with_key(key)?.is_canned() == true }
 
 // Something that the store doesn't list still goes on the list, with no packages or conversions.
 pub fn Catalog.product(self, name: Str) -> Frozen<Product> {

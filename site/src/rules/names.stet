@@ -38,7 +38,7 @@ pub fn without_preparation(name: Str) -> Text {
 }
 
 // The key that a name shares with all that differ from it only in those words.
-pub fn plain_key(name: Str) -> Text { name_key(without_preparation(name.replace("-", " "))) }
+pub fn plain_key(name: Str) -> Text { name_key(without_preparation(name)) }
 
 // Whether leaving some words out of a name can give the shorter one.
 pub fn can_shorten_to(name: Str, shorter: Str) -> Bool {
