@@ -1,5 +1,5 @@
 import test_tabs { css, open_tab }
-import ./page_helpers { open, storage_key, total, two_dinners }
+import ./page_helpers { add_to_pantry, open, storage_key, total, two_dinners }
 import ./rules/ages { frozen }
 import ./rules/helpers { stock }
 import ./rules/kitchen { Extra, Kitchen }
@@ -55,9 +55,7 @@ test "nothing panics under random use" {
 
 test "emptying the sample asks before it takes my lentils too" {
   tab = open_tab("/?screen=pantry")
-  tab.type("Ingredient", "lentils")
-  tab.type("Amount", "2 lb")
-  tab.press("enter")
+  add_to_pantry(tab, "lentils", "2 lb")
   pantry = open_tab("/?screen=pantry")
   tab.click("Week")
 

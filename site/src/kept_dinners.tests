@@ -1,7 +1,9 @@
 // Keeps dinners that weren't cooked, on the page itself.
 import json
 import test_tabs { BrowserTab, css, open_tab, wait }
-import ./page_helpers { open, pantry, sample_store, storage_key, tick_all, total }
+import ./page_helpers {
+  add_dinner, groceries, open, pantry, sample_store, storage_key, tick_all, total,
+}
 import ./rules/helpers { grains, save, stock }
 import ./rules/kitchen { Kitchen }
 
@@ -14,12 +16,7 @@ fn open_week(dinners: [(Str, Str)]) -> BrowserTab {
   _ = save(edit kitchen, ["2 cups rice", "1 onion"], title: "Pilaf")
   _ = save(edit kitchen, ["12 oz ground beef", "1 cup rice"], title: "Hash")
   tab = open("week", kitchen)
-  for (title, day) in dinners {
-    tab.click("Add dinner on {day}")
-    tab.type("Search recipes", title)
-    tab.click(css(".idea"))
-  }
-
+  for (title, day) in dinners { add_dinner(tab, title, day) }
   tab
 }
 
@@ -30,7 +27,7 @@ fn open_dialog(tab: BrowserTab) {
   tab.click("Start next week")
 }
 
-fn listed(tab: BrowserTab) -> List<Text> { tab.texts(css(".mark .name, .mark small")) }
+fn dinners_to_mark(tab: BrowserTab) -> List<Text> { tab.texts(css(".mark .name, .mark small")) }
 fn marks(tab: BrowserTab) -> Int { tab.count(css(".mark input:checked")) }
 
 fn week(tab: BrowserTab) -> List<Text> {
@@ -43,11 +40,6 @@ fn week(tab: BrowserTab) -> List<Text> {
   }
 
   dinners
-}
-
-fn list(tab: BrowserTab) -> List<Text> {
-  tab.click("List")
-  tab.texts(css(".item .name, .item .purchase"))
 }
 
 fn ticks(tab: BrowserTab) -> Int {
@@ -63,7 +55,7 @@ fn expect_just_pasta(tab: BrowserTab) {
   expect pantry(tab) == ["crushed tomatoes: 1¾ lb", "rice: 3 cups", "spaghetti: 1 lb"]
   expect tab.texts(css(".stock small"))
     == ["This week needs 1¾ lb", "No dinner needs it", "This week needs 12 oz"]
-  expect list(tab).is_empty() and total(tab) == "$0.00"
+  expect groceries(tab).is_empty() and total(tab) == "$0.00"
 }
 
 fn with_pasta_kept() -> BrowserTab {
@@ -102,13 +94,13 @@ test "what was never bought for a kept dinner is on the new list, unticked" {
   tab.click(pasta)
   tab.click("Keep 1 dinner")
   expect pantry(tab) == ["spaghetti: 1 lb"]
-  expect list(tab) == ["crushed tomatoes", "1 × 28 oz can"] and ticks(tab) == 0
+  expect groceries(tab) == ["crushed tomatoes | 1 × 28 oz can | $2.19"] and ticks(tab) == 0
 }
 
 test "a kept dinner is unmarked the next time, and is then cooked like any other" {
   tab = with_pasta_kept()
   open_dialog(tab)
-  expect listed(tab) == ["Pasta", "Monday, for 4"] and marks(tab) == 0
+  expect dinners_to_mark(tab) == ["Pasta", "Monday, for 4"] and marks(tab) == 0
   tab.click("Clear the week")
   expect week(tab).is_empty() and pantry(tab) == ["rice: 3 cups", "spaghetti: 4 oz"]
 }
@@ -117,12 +109,14 @@ test "two dinners of one recipe are listed in the week's order, and marked separ
   tab = open_week([("Pasta", "Thursday"), ("Pasta", "Monday")])
   tab.type("People for Pasta on Thursday", "6")
   tab.press("enter")
-  expect list(tab)
-    == ["spaghetti", "2 × 1 lb box", "crushed tomatoes", "2 × 28 oz can + 1 × 15 oz can"]
+  expect groceries(tab) == [
+    "spaghetti | 2 × 1 lb box | $2.98",
+    "crushed tomatoes | 2 × 28 oz can + 1 × 15 oz can | $5.77",
+  ]
   expect total(tab) == "$8.75"
   tick_all(tab)
   open_dialog(tab)
-  expect listed(tab) == ["Pasta", "Monday, for 4", "Pasta", "Thursday, for 6"]
+  expect dinners_to_mark(tab) == ["Pasta", "Monday, for 4", "Pasta", "Thursday, for 6"]
   tab.click("Didn't cook Pasta on Thursday, for 6")
   expect marks(tab) == 1
   tab.click("Keep 1 dinner")
@@ -131,11 +125,13 @@ test "two dinners of one recipe are listed in the week's order, and marked separ
   expect saved.pantry.map(it => Int(it.amount.grains)) == [grains("20 oz"), grains("43 oz")]
 
   // The 43 oz of tomatoes are shown to the nearest kitchen fraction of a pound.
-  expect pantry(tab) == ["crushed tomatoes: 2⅔ lb", "spaghetti: 1¼ lb"] and list(tab).is_empty()
+  expect pantry(tab) == ["crushed tomatoes: 2⅔ lb", "spaghetti: 1¼ lb"]
+    and groceries(tab).is_empty()
   expect week(tab) == ["Pasta on Thursday, for 6"]
   tab.type("People for Pasta on Thursday", "8")
   tab.press("enter")
-  expect list(tab) == ["spaghetti", "1 × 1 lb box", "crushed tomatoes", "1 × 15 oz can"]
+  expect groceries(tab)
+    == ["spaghetti | 1 × 1 lb box | $1.49", "crushed tomatoes | 1 × 15 oz can | $1.39"]
   expect total(tab) == "$2.88"
 }
 
@@ -151,10 +147,10 @@ test "every dinner can be kept, and removing one then leaves the pantry and the 
   expect week(tab) == both
 
   food: List<Text> = ["crushed tomatoes: 1¾ lb", "onions: 1", "rice: 5 cups", "spaghetti: 1 lb"]
-  expect pantry(tab) == food and list(tab) == ["paper towels", "added by hand"]
+  expect pantry(tab) == food and groceries(tab) == ["paper towels | added by hand | $4.49"]
   tab.click("Week")
   tab.click("Remove Pilaf on Tuesday")
-  expect pantry(tab) == food and list(tab) == ["paper towels", "added by hand"]
+  expect pantry(tab) == food and groceries(tab) == ["paper towels | added by hand | $4.49"]
 }
 
 test "Not yet forgets the marks, and so does a second click" {
@@ -191,10 +187,10 @@ test "a kept dinner's beef is asked about, and is bought again only if it's thro
 
   others: List<Text> = ["onions: 1", "rice: 5 cups"]
   if choice == "Throw out" {
-    expect pantry(tab) == others and list(tab) == ["ground beef", "1 × 1 lb pack"]
+    expect pantry(tab) == others and groceries(tab) == ["ground beef | 1 × 1 lb pack | $5.99"]
   } else {
     note = if choice == "Freeze" { "1 lb frozen" } else { "1 lb to be used this week" }
-    expect pantry(tab) == ["ground beef: 1 lb"] + others + [note] and list(tab).is_empty()
+    expect pantry(tab) == ["ground beef: 1 lb"] + others + [note] and groceries(tab).is_empty()
   }
 }
 
@@ -206,7 +202,7 @@ test "a mark follows its dinner while another tab changes the week" {
   first.click("Didn't cook Pilaf on Tuesday, for 4")
   second.click("Remove Pasta on Monday")
   second.click("One more for Pilaf on Tuesday")
-  expect listed(first) == ["Pilaf", "Tuesday, for 5"] and marks(first) == 1
+  expect dinners_to_mark(first) == ["Pilaf", "Tuesday, for 5"] and marks(first) == 1
   first.click("Keep 1 dinner")
   expect week(second) == ["Pilaf on Tuesday, for 5"]
 }
@@ -218,7 +214,7 @@ test "a marked dinner leaves the dialog if another tab deletes its recipe" {
   first.click(pasta)
   second.click("Edit Pasta")
   second.click("Delete")
-  expect listed(first) == ["Pilaf", "Tuesday, for 4"] and marks(first) == 0
+  expect dinners_to_mark(first) == ["Pilaf", "Tuesday, for 4"] and marks(first) == 0
   first.click("Clear the week")
   expect week(second).is_empty()
 }

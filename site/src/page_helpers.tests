@@ -60,6 +60,12 @@ pub fn open(screen: Str, kitchen: Kitchen) -> BrowserTab {
 
 pub fn total(tab: BrowserTab) -> Text { tab.texts(css(".total")).join(" ") }
 
+// Returns the list's rows, such as "cheddar | 1 × 8 oz block | $2.79".
+pub fn groceries(tab: BrowserTab) -> List<Text> {
+  tab.click("List")
+  tab.texts(css(".item :is(.name, .purchase, .price)")).chunks(3).map(row => row.join(" | "))
+}
+
 pub fn tick_all(tab: BrowserTab) {
   tab.click("List")
   for name in tab.texts(css(".item .name")) { tab.click(css(".item .name", text: name)) }
@@ -81,4 +87,54 @@ pub fn restore_from(tab: BrowserTab, backup: [u8]) {
   tab.add_file("groceries.json", "application/json", backup)
   tab.type(css("input[type=file]"), "groceries.json")
   tab.click("Replace")
+}
+
+// Returns what the open "Start next week" dialog says won't keep.
+pub fn asked_about(tab: BrowserTab) -> List<Text> {
+  tab.texts(css(".spoiling .name, .spoiling .amount"))
+}
+
+pub fn add_to_pantry(tab: BrowserTab, name: Str, amount: Str, is_frozen: Bool = false) {
+  tab.click("Pantry")
+  if is_frozen { tab.click("Frozen") }
+  tab.type("Ingredient", name)
+  tab.type("Amount", amount)
+  tab.press("enter")
+}
+
+pub fn correct_pantry(tab: BrowserTab, name: Str, amount: Str) {
+  tab.type("Amount of {name}", amount)
+  tab.press("enter")
+}
+
+pub fn add_dinner(tab: BrowserTab, title: Str, day: Str) {
+  tab.click("Week")
+  tab.click("Add dinner on {day}")
+  tab.type("Search recipes", title)
+  tab.click(css(".idea"))
+}
+
+// Saves a recipe for four and plans it. Returns the preview's warnings, and ends on the list.
+pub fn plan_recipe(tab: BrowserTab, lines: [Str], title: Str = "Pie") -> List<Text> {
+  tab.click("Recipes")
+  tab.click("New recipe")
+  tab.type("Name", title)
+  tab.type("Ingredients, one to a line", lines.join("\n"))
+  warnings = tab.texts(css(".reading small"))
+  tab.click("Save")
+  tab.click("Plan {title}")
+  tab.click("Friday (free)")
+  tab.click("List")
+  warnings
+}
+
+pub fn save_with(tab: BrowserTab, fields: [(Str, Str)]) {
+  for (label, text) in fields { tab.type(label, text) }
+  tab.click("Save")
+}
+
+pub fn edit_product(tab: BrowserTab, name: Str, fields: [(Str, Str)]) {
+  tab.click("Store")
+  tab.click("Edit {name}")
+  save_with(tab, fields)
 }

@@ -1,7 +1,10 @@
 // Types recipes into the page, and reads back that the list buys the food that they mean.
 import json
 import test_tabs { BrowserTab, css }
-import ./page_helpers { open, pantry, restore_from, sample_store, storage_key, total }
+import ./page_helpers {
+  add_to_pantry, edit_product, groceries, open, pantry, plan_recipe, restore_from, sample_store,
+  save_with, storage_key, total,
+}
 import ./rules/amount_reading { read_amount }
 import ./rules/helpers { stock }
 import ./rules/ingredient { Ingredient }
@@ -9,30 +12,12 @@ import ./rules/kitchen { Recipe, Stock }
 
 with test_tabs
 
-// Saves a recipe for four and plans it. Returns the preview's warnings, and ends on the list.
-fn plan_recipe(tab: BrowserTab, lines: [Str], title: Str = "Pie") -> List<Text> {
-  tab.click("Recipes")
-  tab.click("New recipe")
-  tab.type("Name", title)
-  tab.type("Ingredients, one to a line", lines.join("\n"))
-  warnings = tab.texts(css(".reading small"))
-  tab.click("Save")
-  tab.click("Plan {title}")
-  tab.click("Friday (free)")
-  tab.click("List")
-  warnings
-}
-
-fn listed(tab: BrowserTab) -> List<Text> {
-  tab.texts(css(".item :is(.name, .purchase, .price)")).chunks(3).map(row => row.join(" | "))
-}
-
 test "a can in brackets, or the remark canned, isn't met with fresh food" {
   tab = open("list", sample_store([stock("7 tomatoes")]))
   lines: List<Str> = ["1 (28 oz can) tomatoes", "2 (6 oz cans) salmon", "1 (15 oz can) peas"]
   (more, tomatoes) = each(("", "1¾ lb"), ("14 oz tomatoes, canned", "2⅝ lb"))
   _ = plan_recipe(tab, lines + [more])
-  expect listed(tab) == [
+  expect groceries(tab) == [
     "canned peas | 15 oz | no price",
     "canned salmon | 12 oz | no price",
     "canned tomatoes | {tomatoes} | no price",
@@ -44,13 +29,13 @@ test "a can in brackets, or the remark canned, isn't met with fresh food" {
 test "a can in brackets still buys what the store sells in cans" {
   tab = open("list", sample_store())
   expect plan_recipe(tab, ["1 (28 oz can) crushed tomatoes"]) == []
-  expect listed(tab) == ["crushed tomatoes | 1 × 28 oz can | $2.19"] and total(tab) == "$2.19"
+  expect groceries(tab) == ["crushed tomatoes | 1 × 28 oz can | $2.19"] and total(tab) == "$2.19"
 }
 
 test "a hyphen before a number that's no larger joins a count to a size" {
   tab = open("list", sample_store())
   expect plan_recipe(tab, ["8-6 oz salmon fillets", "4-4 oz chicken thighs"]) == []
-  expect listed(tab)
+  expect groceries(tab)
     == ["chicken thighs | 1 × 1½ lb pack | $5.49", "salmon | 4 × 12 oz pack | $35.96"]
   expect total(tab) == "$41.45"
 }
@@ -65,14 +50,7 @@ test "with pepper as a staple, peppers are still bought" {
     "1/2 tsp pepper",
     "2 bell peppers",
   ])
-  expect listed(tab) == ["bell peppers | 2 loose | $2.58", "peppers | 4 | no price"]
-}
-
-fn add_to_pantry(tab: BrowserTab, name: Str, amount: Str) {
-  tab.click("Pantry")
-  tab.type("Ingredient", name)
-  tab.type("Amount", amount)
-  tab.press("enter")
+  expect groceries(tab) == ["bell peppers | 2 loose | $2.58", "peppers | 4 | no price"]
 }
 
 test "pepper in the pantry is the vegetable just when it's counted" {
@@ -80,7 +58,7 @@ test "pepper in the pantry is the vegetable just when it's counted" {
   (amount, still_needed) = each(("2", "pepper | a little"), ("2 oz", "peppers | 2"))
   add_to_pantry(tab, "pepper", amount)
   _ = plan_recipe(tab, ["2 peppers", "pepper, to taste"])
-  expect listed(tab) == ["{still_needed} | no price"]
+  expect groceries(tab) == ["{still_needed} | no price"]
 }
 
 test "an older save or backup opens with all its pepper, and the counted ones as peppers" {
@@ -102,14 +80,8 @@ test "an older save or backup opens with all its pepper, and the counted ones as
     restore_from(tab, `{"groceries_from_recipes":` + older + "}")
   }
 
-  tab.click("List")
-  expect listed(tab) == ["peppers | 3 | no price"] and tab.is_checked("peppers, 3")
+  expect groceries(tab) == ["peppers | 3 | no price"] and tab.is_checked("peppers, 3")
   expect pantry(tab) == ["pepper: 2 tsp", "peppers: 1"]
-}
-
-fn save_with(tab: BrowserTab, fields: [(Str, Str)]) {
-  for (label, text) in fields { tab.type(label, text) }
-  tab.click("Save")
 }
 
 test "sliced fresh mozzarella is fresh mozzarella" {
@@ -120,29 +92,23 @@ test "sliced fresh mozzarella is fresh mozzarella" {
   is_more = each(false, true)
   more: Str = if is_more { "4 oz shredded mozzarella" } else { "" }
   expect plan_recipe(tab, ["8 oz sliced fresh mozzarella", more]) == []
-  expect listed(tab) == List.filled(Int(is_more), "mozzarella | 1 × 8 oz bag | $2.79")
+  expect groceries(tab) == List.filled(Int(is_more), "mozzarella | 1 × 8 oz bag | $2.79")
 }
 
 test "finely diced tomatoes are fresh ones" {
   tab = open("list", sample_store())
   _ = plan_recipe(tab, ["2 cups {each("finely", "fresh")} diced tomatoes"])
-  expect listed(tab) == ["tomatoes | 4 loose | $2.36"]
-}
-
-fn edit_bacon(tab: BrowserTab, fields: [(Str, Str)]) {
-  tab.click("Store")
-  tab.click("Edit bacon")
-  save_with(tab, fields)
-  tab.click("List")
+  expect groceries(tab) == ["tomatoes | 4 loose | $2.36"]
 }
 
 test "a new price leaves the tick on the one pack" {
   tab = open("store", sample_store())
-  edit_bacon(tab, [("Size 1", "1 lb"), ("Conversion", "1 slice = 1/16 lb")])
+  edit_product(tab, "bacon", [("Size 1", "1 lb"), ("Conversion", "1 slice = 1/16 lb")])
   _ = plan_recipe(tab, ["16 slices bacon"])
   tab.click("bacon, 1 × 1 lb pack")
-  edit_bacon(tab, [("Price 1", "5.99")])
-  expect listed(tab) == ["bacon | 1 × 1 lb pack | $5.99"] and tab.is_checked("bacon, 1 × 1 lb pack")
+  edit_product(tab, "bacon", [("Price 1", "5.99")])
+  expect groceries(tab) == ["bacon | 1 × 1 lb pack | $5.99"]
+    and tab.is_checked("bacon, 1 × 1 lb pack")
 
   tab.click("Store")
   tab.click("Edit bacon")
@@ -151,30 +117,28 @@ test "a new price leaves the tick on the one pack" {
 
 test "after a new price, twelve slices at home are still a pound" {
   tab = open("store", sample_store([stock("12 slices bacon")]))
-  edit_bacon(tab, [("Size 1", "1 lb"), ("Conversion", "1 slice = 1/12 lb")])
+  edit_product(tab, "bacon", [("Size 1", "1 lb"), ("Conversion", "1 slice = 1/12 lb")])
   _ = plan_recipe(tab, ["1 lb bacon"])
-  expect listed(tab) == []
-  edit_bacon(tab, [("Price 1", "5.99")])
-  expect listed(tab) == []
+  expect groceries(tab) == []
+  edit_product(tab, "bacon", [("Price 1", "5.99")])
+  expect groceries(tab) == []
 }
 
 test "a new price keeps an old name that has a comma" {
   tab = open("store", sample_store())
-  edit_bacon(tab, [("Name", "bacon, smoked")])
+  edit_product(tab, "bacon", [("Name", "bacon, smoked")])
   add_to_pantry(tab, "bacon, smoked", "12 oz")
-  tab.click("Store")
-  tab.click("Edit bacon, smoked")
-  save_with(tab, [("Name", "bacon")])
+  edit_product(tab, "bacon, smoked", [("Name", "bacon")])
   _ = plan_recipe(tab, ["12 oz bacon"])
-  edit_bacon(tab, [("Price 1", "5.99")])
-  expect listed(tab) == [] and pantry(tab)[0] == "bacon: 12 slices"
+  edit_product(tab, "bacon", [("Price 1", "5.99")])
+  expect groceries(tab) == [] and pantry(tab)[0] == "bacon: 12 slices"
 }
 
 test "a blend or a size in inches isn't an amount" {
   tab = open("list", sample_store())
   expect plan_recipe(tab, ["ground beef (80/20)", "tortillas, 6-inch"])
     == ["Check the amount", "Check the amount"]
-  expect listed(tab)
+  expect groceries(tab)
     == ["tortillas | 1 × pack of 10 | $2.79", "ground beef | 1 × 1 lb pack | $5.99"]
   expect total(tab) == "$8.78"
 }
@@ -182,18 +146,19 @@ test "a blend or a size in inches isn't an amount" {
 test "grams that are restated as a pound buy one pack" {
   tab = open("list", sample_store())
   expect plan_recipe(tab, ["454 g (1 lb) ground beef", "227g/8oz cheddar"]) == []
-  expect listed(tab) == ["ground beef | 1 × 1 lb pack | $5.99", "cheddar | 1 × 8 oz block | $2.79"]
+  expect groceries(tab)
+    == ["ground beef | 1 × 1 lb pack | $5.99", "cheddar | 1 × 8 oz block | $2.79"]
   expect total(tab) == "$8.78"
 }
 
 test "grams that aren't restated, or only roughly, still count" {
   tab = open("list", sample_store())
   _ = plan_recipe(tab, [each("454 g ground beef", "500 g (1 lb) ground beef")])
-  expect listed(tab) == ["ground beef | 2 × 1 lb pack | $11.98"]
+  expect groceries(tab) == ["ground beef | 2 × 1 lb pack | $11.98"]
 }
 
 test "a line's number needs no space after its bracket" {
   tab = open("list", sample_store())
   expect plan_recipe(tab, ["4)8 oz cheddar"]) == []
-  expect listed(tab) == ["cheddar | 1 × 8 oz block | $2.79"]
+  expect groceries(tab) == ["cheddar | 1 × 8 oz block | $2.79"]
 }

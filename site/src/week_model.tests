@@ -2,7 +2,7 @@
 // drawn with a plain model that shares none of its sums.
 import random
 import test_tabs { BrowserTab, css }
-import ./page_helpers { open, total, two_dinners }
+import ./page_helpers { add_to_pantry, open, total, two_dinners }
 import ./rules/amount_text { kitchen_text }
 import ./rules/money { dollars }
 import ./rules/product { Weeks }
@@ -117,11 +117,7 @@ fn take_step(tab: BrowserTab, edit model: Model, step: Step) {
       model.soup_eaters = 0
     }
     :stock(food, count, is_frozen) => {
-      tab.click("Pantry")
-      if is_frozen { tab.click("Frozen") }
-      tab.type("Ingredient", food.name)
-      tab.type("Amount", "{count} {food.unit.plural}")
-      tab.press("enter")
+      add_to_pantry(tab, food.name, "{count} {food.unit.plural}", is_frozen)
       model.pantry[Int(food)] += List.filled(8 * count, Eighth { is_frozen })
     }
     :tick(food) => if model.is_listed(food) {

@@ -1,7 +1,8 @@
 // Follows food through several weeks, on the page itself.
 import test_tabs { BrowserTab, css, open_tab }
 import ./page_helpers {
-  open, other_shelves, pantry, restore_from, sample_store, tick_all, total, wont_keep,
+  add_dinner, add_to_pantry, asked_about, correct_pantry, open, other_shelves, pantry, restore_from,
+  sample_store, tick_all, total, wont_keep,
 }
 import ./rules/helpers { save }
 
@@ -19,10 +20,7 @@ fn open_with(recipes: [Str]) -> BrowserTab {
 
 // Plans a dinner and ticks the whole list. Returns what was bought, and then the total.
 fn shop_for(tab: BrowserTab, recipe: Str) -> List<Text> {
-  tab.click("Week")
-  tab.click("Add dinner on Monday")
-  tab.type("Search recipes", recipe)
-  tab.click(css(".idea"))
+  add_dinner(tab, recipe, "Monday")
   cost = total(tab)
   tick_all(tab)
   tab.texts(css(".purchase")) + [cost]
@@ -32,16 +30,10 @@ fn shop_for(tab: BrowserTab, recipe: Str) -> List<Text> {
 fn next_week(tab: BrowserTab, choice: Str? = none) -> List<Text> {
   tab.click("Leftovers")
   tab.click("Start next week")
-  asked = tab.texts(css(".spoiling .name, .spoiling .amount"))
+  asked = asked_about(tab)
   if choice is some(title) { tab.click(css(".spoiling button", text: title)) }
   tab.click("Clear the week")
   asked
-}
-
-fn add(tab: BrowserTab, name: Str, amount: Str) {
-  tab.type("Ingredient", name)
-  tab.type("Amount", amount)
-  tab.press("enter")
 }
 
 const beef_and_rice = "12 oz ground beef and 1 cup rice"
@@ -108,11 +100,10 @@ test "old milk is used before new, and what's still good is asked about again" {
 
 test "ages and freezing survive corrections, a reload, a backup and a new name" {
   tab = with_week_old_milk()
-  add(tab, "milk", "4 cups")
+  add_to_pantry(tab, "milk", "4 cups")
   expect pantry(tab) == ["milk: 7 cups", "3 cups to be used this week"]
   for cups in ["5 cups", "6 cups"] {
-    tab.type("Amount of milk", cups)
-    tab.press("enter")
+    correct_pantry(tab, "milk", cups)
     expect pantry(tab) == ["milk: {cups}", "1 cup to be used this week"]
   }
 
@@ -137,11 +128,9 @@ test "ages and freezing survive corrections, a reload, a backup and a new name" 
 
 test "a dinner uses unfrozen chicken first, and what the store doesn't list keeps" {
   tab = open_with(["12 oz chicken breast"])
-  tab.click("Pantry")
-  tab.click("Frozen")
-  add(tab, "chicken breast", "1 lb")
-  add(tab, "chicken breast", "8 oz")
-  add(tab, "leeks", "2")
+  add_to_pantry(tab, "chicken breast", "1 lb", is_frozen: true)
+  add_to_pantry(tab, "chicken breast", "8 oz")
+  add_to_pantry(tab, "leeks", "2")
   expect shop_for(tab, "12 oz chicken breast") == ["$0.00"]
   expect next_week(tab).is_empty()
   expect pantry(tab) == ["chicken breast: 12 oz", "leeks: 2", "12 oz frozen"]

@@ -4,6 +4,7 @@ import ./amount_reading { read_amount }
 import ./catalog { Catalog }
 import ./ingredient { read_ingredient }
 import ./kitchen { Kitchen, Recipe, Stock }
+import ./line_text { price_text, purchase_text }
 import ./lines { Line, all_lines }
 import ./product { Cents, Package, Product }
 import ./units { People }
@@ -55,3 +56,10 @@ pub fn stock(line: Str, age: Age = first_week) -> Stock {
 pub fn grains(amount: Str) -> Int { read_amount(amount).grains }
 
 pub fn lines_of(kitchen: Kitchen) -> List<Line> { all_lines(kitchen, Catalog(kitchen.products)) }
+
+// Returns what the list buys, such as "cheddar: 1 × 8 oz block, $2.79".
+pub fn bought(kitchen: Kitchen) -> List<Text> {
+  lines_of(kitchen)
+    .filter(line => line.to_buy() > 0)
+    .map(line => "{line.name}: {purchase_text(line)}, {price_text(line.price())}")
+}

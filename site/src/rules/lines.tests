@@ -1,5 +1,5 @@
 import ./amount_reading { read_amount }
-import ./helpers { grains, lines_of, package, plan, small_kitchen, stock }
+import ./helpers { bought, grains, lines_of, package, plan, small_kitchen, stock }
 import ./line_text { purchase_text }
 import ./units { People }
 
@@ -158,12 +158,12 @@ test "any week's cheese is covered, with less than a block to spare" (
   }
 
   [line] = lines_of(kitchen) else panic("expected one line")
-  bought =
+  ounces =
     F64(line.picks.sum(pick => pick.count * (if pick.offer.package.cents == 300 { 8 } else { 16 })))
 
   // The gram above is given to five figures.
   slack = 0.001 + short.abs() / 100_000.0
-  expect short - slack <= bought <= max(short, 0.0) + 8.0 + slack
+  expect short - slack <= ounces <= max(short, 0.0) + 8.0 + slack
 }
 
 // These are on and around a trace, and a whole block.
@@ -192,10 +192,6 @@ fn has_more_than_a_trace(line: Line) -> Bool {
   line.at_home + line.to_buy() - line.needed > grains(trace)
 }
 
-fn purchases(lines: [Line]) -> List<Text> {
-  lines.filter(line => line.to_buy() > 0).map(line => "{line.name}: {purchase_text(line)}")
-}
-
 test "to taste adds to the list just when no more than a trace would be left, in any unit" (
   measured: Quantities,
   at_home: Quantities,
@@ -205,16 +201,17 @@ test "to taste adds to the list just when no more than a trace would be left, in
   var kitchen = small_kitchen()
   kitchen.pantry = [stock("1 lb leeks")] + at_home.map(it => stock("{it.words} {name}"))
   for it in measured { _ = plan(edit kitchen, ["{it.words} {name}"]) }
+  bought_without = bought(kitchen)
   without = lines_of(kitchen).filter(line => line.name == name)
   for _ in 0..2 { _ = plan(edit kitchen, ["{name}, to taste"], eaters: eaters) }
   lines = lines_of(kitchen).filter(line => line.name == name)
 
   if without.any(has_more_than_a_trace) {
-    expect purchases(lines) == purchases(without)
+    expect bought(kitchen) == bought_without
     expect lines.filter(has_more_than_a_trace).sum(line => line.left_over())
       == without.filter(has_more_than_a_trace).sum(line => line.left_over())
   } else if name == "paprika" {
-    expect purchases(lines) == purchases(without) + ["paprika: a little"]
+    expect bought(kitchen) == bought_without + ["paprika: a little, no price"]
   } else {
     expect lines.any(has_more_than_a_trace)
     expect lines.sum(line => line.to_buy()) == without.sum(line => line.to_buy()) + grains("8 oz")

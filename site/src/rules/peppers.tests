@@ -1,6 +1,6 @@
 // Pepper is a spice, and peppers are a vegetable. Neither may ever stand for the other.
 import sim { one_of }
-import ./helpers { lines_of, package, plan, stock }
+import ./helpers { bought, package, plan, stock }
 import ./product_draft { save_product }
 
 fn spice_line() -> Str {
@@ -33,10 +33,6 @@ fn any_store() -> Kitchen {
   }
 
   kitchen
-}
-
-fn bought(kitchen: Kitchen) -> List<(Text, Int)> {
-  lines_of(kitchen).filter(line => line.to_buy() > 0).map(line => (line.name, line.to_buy()))
 }
 
 test "having, needing or never running out of the one buys no less of the other" (is_spice: Bool) {

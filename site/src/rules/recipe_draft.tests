@@ -1,9 +1,9 @@
 // Follows pasted lines all the way to the list, in the sample store.
 import sim { one_of }
 import ../sample/sample { sample_kitchen }
-import ./helpers { lines_of, stock }
+import ./helpers { bought, lines_of, stock }
 import ./kitchen { Kitchen, Stock }
-import ./line_text { amount_on, price_text, purchase_text }
+import ./line_text { amount_on }
 import ./lines { Line }
 import ./units { Amount, Unit }
 
@@ -18,12 +18,6 @@ fn planned(lines: [Str], eaters: People = 4) -> Kitchen {
   kitchen.add_recipe(draft.to_recipe(Catalog(store)))
   kitchen.add_dinner(1, :monday)
   kitchen
-}
-
-fn bought(kitchen: Kitchen) -> List<Text> {
-  lines_of(kitchen)
-    .filter(line => line.to_buy() > 0)
-    .map(line => "{line.name}: {purchase_text(line)}, {price_text(line.price())}")
 }
 
 fn left_over(kitchen: Kitchen) -> List<Text> {

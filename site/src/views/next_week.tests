@@ -1,11 +1,9 @@
-import test_tabs { BrowserTab, css, wait }
-import ../page_helpers { one_dinner, open, other_shelves, sample_store, wont_keep }
+import test_tabs { css, wait }
+import ../page_helpers { asked_about, one_dinner, open, other_shelves, sample_store, wont_keep }
 import ../rules/ages { frozen }
 import ../rules/helpers { stock }
 
 with test_tabs
-
-fn asked(tab: BrowserTab) -> List<Text> { tab.texts(css(".spoiling .name, .spoiling .amount")) }
 
 test "a new week needs a dinner, a list or a pantry" {
   expect open("leftovers", sample_store()).is_disabled("Start next week")
@@ -17,9 +15,9 @@ test "unticked items are asked about only if they were bought" {
   tab.click("spinach, 1 × 5 oz bag")
   tab.click("Week")
   tab.click("Start next week")
-  expect asked(tab) == ["spinach", "3 oz"]
+  expect asked_about(tab) == ["spinach", "3 oz"]
   tab.click("I also bought the 1 unticked item")
-  expect asked(tab) == ["ground beef", "4 oz", "spinach", "3 oz"]
+  expect asked_about(tab) == ["ground beef", "4 oz", "spinach", "3 oz"]
 
   tab.click("Freeze: ground beef, 4 oz")
   tab.click("I also bought the 1 unticked item")

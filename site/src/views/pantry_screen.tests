@@ -1,22 +1,18 @@
 import json
 import test_tabs { BrowserTab, css }
-import ../page_helpers { open, sample_store, storage_key, total, two_dinners }
+import ../page_helpers {
+  add_to_pantry, correct_pantry, open, sample_store, storage_key, total, two_dinners,
+}
 import ../rules/ages { frozen }
 import ../rules/helpers { stock }
 import ../rules/kitchen { Kitchen }
 
 with test_tabs
 
-fn add(tab: BrowserTab, name: Str, amount: Str) {
-  tab.type("Ingredient", name)
-  tab.type("Amount", amount)
-  tab.press("enter")
-}
-
 test "amounts in different units add up, and come off the list" {
   tab = open("pantry", two_dinners())
-  add(tab, "Cheddar", "2 cups")
-  add(tab, "cheddar", "2 oz")
+  add_to_pantry(tab, "Cheddar", "2 cups")
+  add_to_pantry(tab, "cheddar", "2 oz")
   expect tab.value("Amount of cheddar") == "10 oz"
   expect tab.texts(css(".stock small")) == ["This week needs 10 oz", "This week needs 3½"]
   tab.click("List")
@@ -25,7 +21,7 @@ test "amounts in different units add up, and come off the list" {
 
 test "an amount that can't be converted covers nothing, and says so" {
   tab = open("pantry", two_dinners())
-  add(tab, "cheddar", "40 slices")
+  add_to_pantry(tab, "cheddar", "40 slices")
   expect tab.is_visible("Can't convert this to the 10 oz needed")
   tab.click("List")
   expect total(tab) == "$8.00"
@@ -33,28 +29,26 @@ test "an amount that can't be converted covers nothing, and says so" {
 
 test "food that's in none of the week's recipes says that no dinner needs it" {
   tab = open("pantry", two_dinners())
-  add(tab, "rice", "2 cups")
+  add_to_pantry(tab, "rice", "2 cups")
   expect tab.texts(css(".stock small")) == ["This week needs 3½", "No dinner needs it"]
 }
 
 test "an amount is needed, and the name is kept meanwhile" {
   tab = open("pantry", two_dinners())
-  add(tab, "cheddar", "lots")
+  add_to_pantry(tab, "cheddar", "lots")
   expect tab.is_visible("Give an amount, such as 3, 2 cups or 8 oz.")
   expect tab.value("Ingredient") == "cheddar" and tab.count(css(".stock")) == 1
 }
 
 test "an amount can be corrected in place, where a bare number keeps the unit" {
   tab = open("pantry", two_dinners())
-  add(tab, "cheddar", "1 cup")
+  add_to_pantry(tab, "cheddar", "1 cup")
   for (typed, shown) in [("3", "3 oz"), ("1/2 cup", "2 oz"), ("some", "2 oz")] {
-    tab.type("Amount of cheddar", typed)
-    tab.press("enter")
+    correct_pantry(tab, "cheddar", typed)
     expect tab.value("Amount of cheddar") == shown
   }
 
-  tab.type("Amount of cheddar", "0 oz")
-  tab.press("enter")
+  correct_pantry(tab, "cheddar", "0 oz")
   tab.click("Remove onions")
   expect tab.count(css(".stock")) == 0
   tab.click("List")
@@ -124,8 +118,7 @@ test "a staple that's corrected becomes just what was typed" {
 
 test "two to four onions at home don't count as four" {
   tab = open("pantry", two_dinners())
-  tab.type("Amount of onions", "2 to 4")
-  tab.press("enter")
+  correct_pantry(tab, "onions", "2 to 4")
   tab.click("List")
   expect tab.texts(css(".purchase")) == ["2 loose", "1 × 1 lb block"]
 }
@@ -133,10 +126,9 @@ test "two to four onions at home don't count as four" {
 test "wherever a supply is typed as a range, only what's sure to be there counts" {
   range = each("4-8 oz", "4 to 8 oz", "8 or 4 oz", "1/4 – 1/2 lb", "one or two cups")
   tab = open("pantry", two_dinners())
-  add(tab, "cheddar", range)
+  add_to_pantry(tab, "cheddar", range)
   expect tab.value("Amount of cheddar") == "4 oz"
-  tab.type("Amount of cheddar", range)
-  tab.press("enter")
+  correct_pantry(tab, "cheddar", range)
   expect tab.value("Amount of cheddar") == "4 oz"
 
   // That leaves 6 oz to buy, which one small block isn't sure to hold.
@@ -152,11 +144,10 @@ test "wherever a supply is typed, only celery comes in ribs" {
   name = each("celery", "pork")
   is_celery = name == "celery"
   tab = open("pantry", two_dinners())
-  add(tab, name, "4 ribs")
+  add_to_pantry(tab, name, "4 ribs")
   expect tab.is_visible("Give an amount, such as 3, 2 cups or 8 oz.") != is_celery
-  add(tab, name, "1 stalk")
-  tab.type("Amount of {name}", "3 ribs")
-  tab.press("enter")
+  add_to_pantry(tab, name, "1 stalk")
+  correct_pantry(tab, name, "3 ribs")
   expect tab.value("Amount of {name}") == if is_celery { "3 stalks" } else { "1 stalk" }
 
   tab.click("Store")
@@ -172,11 +163,10 @@ fn notes(tab: BrowserTab) -> List<Text> { tab.texts(css(".stock .badge")) }
 
 test "one row has frozen and unfrozen food, and only what was marked is frozen" {
   tab = open("pantry", sample_store())
-  tab.click("Frozen")
-  add(tab, "chicken breast", "1 lb")
+  add_to_pantry(tab, "chicken breast", "1 lb", is_frozen: true)
   expect notes(tab) == ["1 lb frozen"]
-  add(tab, "chicken breast", "8 oz")
-  add(tab, "leeks", "2")
+  add_to_pantry(tab, "chicken breast", "8 oz")
+  add_to_pantry(tab, "leeks", "2")
   expect tab.value("Amount of chicken breast") == "1½ lb" and tab.count(css(".stock")) == 2
   expect notes(tab) == ["8 oz to be used this week", "1 lb frozen"]
 }
@@ -203,27 +193,22 @@ test "a changed time applies at once and removes nothing, and a staple keeps alw
 test "a trace in its last week is mentioned only if it's all that there is" {
   tab = open("pantry", sample_store([stock("1 pinch milk", age: 2)]))
   expect notes(tab) == ["a little to be used this week"]
-  add(tab, "milk", "1 cup")
+  add_to_pantry(tab, "milk", "1 cup")
   expect notes(tab).is_empty()
-}
-
-fn correct(tab: BrowserTab, name: Str, amount: Str) {
-  tab.type("Amount of {name}", amount)
-  tab.press("enter")
 }
 
 test "a correction takes off the oldest food first and frozen food last, and adds new food" {
   milk = [stock("2 cups milk", age: frozen), stock("4 cups milk"), stock("3 cups milk", age: 2)]
   tab = open("pantry", sample_store(milk))
-  correct(tab, "milk", "7")
+  correct_pantry(tab, "milk", "7")
   expect notes(tab) == ["1 cup to be used this week", "2 cups frozen"]
-  correct(tab, "milk", "2 quarts")
+  correct_pantry(tab, "milk", "2 quarts")
   expect notes(tab) == ["1 cup to be used this week", "2 cups frozen"]
-  correct(tab, "milk", "3")
+  correct_pantry(tab, "milk", "3")
   expect notes(tab) == ["2 cups frozen"]
-  correct(tab, "milk", "1")
+  correct_pantry(tab, "milk", "1")
   expect notes(tab) == ["1 cup frozen"]
-  correct(tab, "milk", "500 ml")
+  correct_pantry(tab, "milk", "500 ml")
   expect notes(tab) == ["237 ml frozen"] and tab.value("Amount of milk") == "500 ml"
 }
 
@@ -231,7 +216,7 @@ test "a correction in a unit that can't be converted makes no food younger" {
   milk = [stock("1 cup milk", age: frozen), stock("3 cups milk", age: 2)]
   beef = stock("1 lb ground beef", age: frozen)
   tab = open("pantry", sample_store(milk + [beef]))
-  correct(tab, "milk", "2 lb")
-  correct(tab, "ground beef", "1 pack")
+  correct_pantry(tab, "milk", "2 lb")
+  correct_pantry(tab, "ground beef", "1 pack")
   expect notes(tab) == ["1 pack frozen", "2 lb to be used this week"]
 }
