@@ -1,10 +1,6 @@
 import ./amount_text { exact_text }
 import ./product { Product }
-
-fn parts(line: Str) -> Text {
-  ingredient = read_ingredient(line, Catalog([]))
-  "{exact_text(ingredient.amount)} | {ingredient.name}"
-}
+import ./reading_helpers { parts }
 
 test "a line has an amount and a name, and its remarks are left out" {
   expect parts("2 cups rice") == "2 cups | rice"
@@ -21,33 +17,6 @@ test "a line needn't have an amount" {
     == "a little | salt"
 }
 
-test "containers of a stated size count as what's in them" {
-  line = each("2 (15 oz) cans beans, drained", "2 15-ounce cans of beans", "2 cans (15 oz) beans")
-  expect parts(line) == "30 oz | beans"
-  expect parts("4 (6 oz) salmon fillets") == "24 oz | salmon fillets"
-  expect parts("2 cans beans") == "2 cans | beans"
-}
-
-test "brackets that aren't a container's size leave the amount alone" {
-  expect parts(
-    each(
-      "2 cans beans (1 cup for the top)",
-      "2 cans beans (1 drained)",
-      "2 cans beans (1 can drained)",
-    )
-  ) == "2 cans | beans"
-  expect parts(each("2 avocados (6 oz each)", "2 (about 1 lb) avocados")) == "2 | avocados"
-  expect parts("2 (15 oz) cans beans (425 g)") == "30 oz | beans"
-  expect parts("chicken (2 lb), 1-inch cubes") == "2 lb | chicken"
-}
-
-expect parts(each("2 packs (10) tortillas", "2 bags tortillas (10 count)")) == "20 | tortillas"
-expect parts("6 packs (6 count) pitas") == "36 | pitas"
-expect parts(each("a dozen (12) eggs", "twelve (12) eggs")) == "12 | eggs"
-expect parts("two (2) cans beans") == "2 cans | beans"
-expect parts("1 can tomatoes (28 oz with juices)") == "28 oz | tomatoes"
-expect parts("1 lb brick cheese") == "1 lb | brick cheese"
-
 test "no part of an amount is lost, wherever it's written" {
   expect parts(each("rice, 2 cups", "rice: 2 cups, rinsed", "rice (about 2 cups)"))
     == "2 cups | rice"
@@ -56,28 +25,6 @@ test "no part of an amount is lost, wherever it's written" {
   expect parts("2 x 400g tins beans") == "800 g | beans"
   expect parts("15 oz can beans") == "15 oz | beans"
   expect parts("2 large cloves garlic") == "2 cloves | garlic"
-}
-
-test "a plus can stand before the name, or add another container" {
-  expect parts(each("1 cup (240 ml) + 2 tbsp milk", "1 cup (plus 2 tbsp) milk")) == "1⅛ cups | milk"
-  expect parts("1 cup milk, plus more (plus 1 cup)") == "2 cups | milk"
-  expect parts("2 eggs, plus 1 for the glaze") == "3 | eggs"
-  expect parts("1 can beans (28 oz), plus 1 can (14 oz)") == "42 oz | beans"
-  expect parts("2 boxes pasta (24 oz total), plus 1 more box") == "36 oz | pasta"
-}
-
-test "a plus doesn't always add" {
-  expect parts("2 onions, plus 1 bag") == "2 | onions"
-  expect parts("10 tbsp butter (1 stick plus 2 tbsp)") == "10 tbsp | butter"
-  expect parts("salt + pepper, 1 tsp") == "1 tsp | salt + pepper"
-}
-
-test "the words before a colon are the name, if no other follows" {
-  expect parts(each("farro: 2 cups, rinsed", "farro: 2 cups cooked", "Salad: farro: 2 cups"))
-    == "2 cups | farro"
-  expect parts(each("leeks: 2 large, sliced", "leeks: 2 for the stock")) == "2 | leeks"
-  expect parts(each("tofu: 14 oz firm", "tofu: 14 oz smoked")) == "14 oz | tofu"
-  expect parts("1 cup ale: 1 bottle is plenty") == "1 cup | ale: 1 bottle is plenty"
 }
 
 test "a name or a remark may only start like a number" {
@@ -96,7 +43,6 @@ expect parts(each("dill, a handful", "dill (half for the top)", "A little dill")
   == "a little | dill"
 
 expect parts("roughly chopped dill") == "a little | roughly chopped dill"
-expect parts("1 cup milk plus an egg") == "1 cup | milk plus an egg"
 
 expect parts(each("two 1/2 lb steaks", "2 half-pound steaks", "Two - 1/2 lb steaks"))
   == "1 lb | steaks"
@@ -104,11 +50,6 @@ expect parts(each("two 1/2 lb steaks", "2 half-pound steaks", "Two - 1/2 lb stea
 expect parts("2 cups") fails ReadError.no_name
 expect parts("0 eggs") fails ReadError.bad_number
 expect parts("9999 (900 kg) bags rice") fails ReadError.too_large
-
-test "an adjective after a plus or a colon can still be followed by a remark" {
-  expect parts("1 cup lard, plus 1 cup cold, cut up") == "2 cups | lard"
-  expect parts("lard: 2 cups cold, cut up") == "2 cups | lard"
-}
 
 expect parts("1 cup flaxseed, ground") == "1 cup | flaxseed"
 

@@ -1,15 +1,7 @@
 import sim { one_of }
-import ../sample/sample { sample_kitchen }
+import ./reading_helpers { any_pattern, first_visit, is_flagged, readings, summary }
 import ./recipe_draft { draft_of }
 import ./units { Amount }
-
-const first_visit = sample_kitchen()
-
-fn readings(lines: [Str]) -> List<Reading> {
-  preview(RecipeDraft { ingredients: lines.join("\n") }, first_visit, Catalog(first_visit.products))
-}
-
-fn is_flagged(reading: Reading) -> Bool { reading.warnings.has("Check the amount") }
 
 test "a number in a known form, or a percentage, gets no warning" {
   lines = [
@@ -85,26 +77,6 @@ test "any other number gets a warning" {
 
 expect readings(["2 leeks, in 3 pieces"])[0].warnings
   == ["Check the amount", "Not in your store yet"]
-
-// Each # stands for a number. None is a denominator, where a larger one would only lower the small
-// end of a range, which counts as used.
-const starts = ["", "# ", "# oz ", "# cans ", "Step #: # lb ", "About # ", "• half a "]
-const names = ["", "cheddar", "eggs", "salt", "ale"]
-
-const pieces = [
-  " #", " # oz", " # lb", "#g", " /#oz", " # oz/#oz", " (# oz)", " [# lb each]", " (#)",
-  " (sharp, # oz", ")", "-#", " or #", " and #/2", " x # oz", " # dozen", " #-inch", " # boxes",
-  " # yolks", " 2%", ", plus # oz", " + #", " (plus # lb)", " plus more for #", ", # oz", ": # oz",
-  ":", " cheddar",
-]
-
-fn any_pattern() -> Text {
-  var pattern: Text = one_of(starts)
-  for _ in 0..Sim.below(2) { pattern.add("{one_of(pieces)} ") }
-  pattern.add(one_of(names))
-  for _ in 0..Sim.below(4) { pattern.add(one_of(pieces)) }
-  pattern
-}
 
 // This knows nothing of how lines are read. A number is unused if the amount doesn't depend on it.
 test "any number in figures but the line's own changes the amount, or gets a warning" (seed: u8) {
@@ -209,10 +181,6 @@ test "numbering any line changes nothing that's bought, and warns only if it has
       none => expect reading.warnings == readings([line])[0].warnings
     }
   }
-}
-
-fn summary(line: Str) -> Text {
-  readings([line]).map(it => if is_flagged(it) { "{it.text} (check)" } else { it.text }).join("\n")
 }
 
 test "two numbers with a hyphen are a range only if the second is larger" {

@@ -1,169 +1,9 @@
 // Follows pasted lines all the way to the list, in the sample store.
 import sim { one_of }
-import ../sample/sample { sample_kitchen }
 import ./helpers { bought, lines_of, stock }
-import ./kitchen { Kitchen, Stock }
-import ./line_text { amount_on }
 import ./lines { Line }
-import ./units { Amount, Unit }
-
-const store = sample_kitchen().products
-
-// Has an empty pantry, and one dinner of a recipe that serves 4.
-fn planned(lines: [Str], eaters: People = 4) -> Kitchen {
-  var kitchen = Kitchen()
-  kitchen.products = store
-  kitchen.household = eaters
-  draft = RecipeDraft { title: "Pie", serves: 4, ingredients: lines.join("\n") }
-  kitchen.add_recipe(draft.to_recipe(Catalog(store)))
-  kitchen.add_dinner(1, :monday)
-  kitchen
-}
-
-fn left_over(kitchen: Kitchen) -> List<Text> {
-  lines_of(kitchen).map(line => amount_on(line, line.left_over()))
-}
-
-type Count = Int where 1 <= it <= 12
-
-// How many eat, and how many of the ingredient's unit are at home.
-data Household { eaters: People, at_home: u8 }
-
-// Expects that a line asks for `number` of `unit`, scaled to the eaters, and that the pantry and
-// the store's packages cover it. `unit` has to be of the kind that the product is added up in.
-fn expect_covered(written: Str, number: F64, unit: Unit, name: Str, home: Household) {
-  var kitchen = planned([one_of([written, written.upper_ascii()])], eaters: home.eaters)
-  at_home = Int(home.at_home) * unit.grains
-  if at_home > 0 {
-    kitchen.pantry = [Stock { name, amount: Amount { grains: at_home, unit } }]
-  }
-
-  // Scaling drops a part of a grain, as README.md says.
-  wanted = (number * F64(unit.grains) * F64(home.eaters) / 4.0).floor()
-
-  lines = lines_of(kitchen)
-  expect (written, lines.map(line => (line.name, F64(line.needed)))) == (written, [(name, wanted)])
-  expect F64(at_home + lines[0].to_buy()) >= wanted and lines[0].price() is not none
-}
-
-test "a size in brackets is bought, after the name or after a box" {
-  line = each("1 can diced tomatoes (28 oz)", "2 cans diced tomatoes (28 oz total)")
-  expect bought(planned([line])) == ["diced tomatoes: 2 × 14½ oz can, $2.38"]
-  expect bought(planned(["2 cans diced tomatoes (28 oz each)"]))
-    == ["diced tomatoes: 4 × 14½ oz can, $4.76"]
-  expect bought(planned(["1 box (16 oz) spaghetti"])) == ["spaghetti: 1 × 1 lb box, $1.49"]
-}
-
-test "any container's size is covered, wherever its brackets stand" (
-  count: Count,
-  size: Count,
-  is_total: Bool,
-  home: Household,
-) {
-  container = one_of([
-    "can", "cans", "tins", "jars", "box", "boxes", "bags", "large bags", "bottles", "cartons",
-    "blocks", "packages", "packets", "pkg.", "tubs", "containers", "pouches",
-  ])
-  ounces = "{size}{one_of([" oz", "-ounce", "oz.", " ounces"])}"
-  inside = if is_total {
-    one_of(["{ounces} total", "about {ounces} in total", "total {ounces}", "{ounces}, total"])
-  } else {
-    one_of([ounces, "{ounces} each", "about {ounces}", "{ounces}, grated", "sharp, {ounces}"])
-  }
-
-  note = one_of(["({inside})", "[{inside}]"])
-  line = one_of([
-    "{count} {note} {container} cheddar",
-    "{count} {container} {note} of cheddar",
-    "{count} {container} cheddar {note}",
-    "{count} {container} of cheddar{note}, grated",
-    "{count} {container} cheddar (sharp), grated {note}",
-    "cheddar: {count} {container} {note}",
-    "cheddar, {count} {note} {container}",
-    "cheddar {note}, {count} {container}",
-  ])
-  expect_covered(line, F64(if is_total { size } else { count * size }), :oz, "cheddar", home)
-}
-
-test "an amount after plus is bought, and plus more adds nothing" {
-  kitchen = planned(["2 cups cheddar, plus 1 cup for topping"])
-  expect bought(kitchen) == ["cheddar: 1 × 1 lb block, $4.99"] and left_over(kitchen) == ["4 oz"]
-  expect bought(planned(["2 cups cheddar, plus more for topping"]))
-    == ["cheddar: 1 × 8 oz block, $2.79"]
-}
-
-type Addition = cups(Count) | spoons(Count) | more | other_unit | other_ingredient
-
-test "every amount after a plus is covered, if it's of the same ingredient and kind of unit" (
-  first: Count,
-  additions: List<Addition>,
-  home: Household,
-) {
-  var line =
-    one_of(["{first} cups cheddar", "cheddar: {first} cups", "{first} cups cheddar, grated"])
-  var cups = F64(first)
-  for addition in additions.first_items(3) {
-    purpose = one_of([
-      "",
-      " for topping",
-      " more",
-      " extra to serve",
-      ", shredded",
-      " grated cheddar cheese",
-      " of cheddar for the eggs",
-    ])
-    words: Text = match addition {
-      :cups(count) => "{one_of(["", "about ", "an extra ", "another "])}{count} cups{purpose}"
-      :spoons(count) => "{count} tbsp{purpose}"
-      :more => "{one_of(["more", "extra", "a little more"])}{purpose}"
-      :other_unit => "4 oz{purpose}"
-      :other_ingredient => "1 cup {one_of(["Parmesan", "Gruyère for topping", "cheddar crackers"])}"
-    }
-
-    plus = one_of(["plus ", "+ ", "+"])
-    line.add(one_of([", {plus}{words}", " {plus}{words}", "; {plus}{words}", " ({plus}{words})"]))
-    if addition is :cups(count) { cups += F64(count) }
-    if addition is :spoons(count) { cups += F64(count) / 16.0 }
-  }
-
-  expect_covered(line, 4.0 * cups, :oz, "cheddar", home)
-}
-
-test "what follows a label is bought, and the label isn't" {
-  expect bought(planned([
-    "For the sauce: 2 cups milk",
-    "Optional: 1 avocado",
-    "rice: 2 cups, rinsed",
-  ]))
-    == ["milk: 1 × 1 quart carton, $1.79", "avocados: 1 loose, $1.19", "rice: 1 × 2 lb bag, $2.49"]
-}
-
-test "a line is covered under any label, but a product before a colon isn't a label" (
-  count: Count,
-  home: Household,
-) {
-  label = one_of([
-    "For the sauce", "Optional", "For the rice", "Cheese", "Step 2", "Topping (optional)",
-    "A quick topping", "Oil + cheese, to finish", "To serve: optional",
-  ])
-  line = one_of([
-    "{count} oz cheddar",
-    "{count} (1 oz) bags of cheddar, grated",
-    "cheddar, {count} oz",
-    "cheddar: {count} oz",
-    "{count} oz cheddar, plus more (note: 2 cups milk will do)",
-  ])
-  expect_covered("{label}{one_of([": ", ":", " : "])}{line}", F64(count), :oz, "cheddar", home)
-
-  remark = one_of(["", ", grated", " sharp", " of any hard cheese"])
-  expect_covered(
-    "{one_of(["cheddar", "Grated cheddar cheese (aged)"])}: {count} oz{remark}",
-    F64(count),
-    :oz,
-    "cheddar",
-    home,
-  )
-}
+import ./reading_helpers { Count, Household, expect_covered, left_over, planned, spelled, store }
+import ./units { Unit }
 
 test "amounts in words, or after a lead-in, are bought for twice as many eaters" {
   kitchen = planned(
@@ -181,12 +21,6 @@ test "amounts in words, or after a lead-in, are bought for twice as many eaters"
     "ground beef: 1 × 3 lb pack + 1 × 1 lb pack, $20.98",
     "lemons: 4 loose, $2.76",
   ]
-}
-
-// Writes a number in figures, or as a word.
-fn spelled(count: Count) -> Text {
-  words = "One two Three four five Six seven eight Nine ten eleven Twelve".words().list()
-  one_of(["{count}", "{words[count - 1]}"])
 }
 
 test "a number is covered in words or figures, after any lead-in" (
@@ -525,55 +359,6 @@ test "minced beef isn't sliced beef" {
       "garlic: 1 head, $0.69",
     ]
 }
-
-test "two cans that come to about three cups are two cans" {
-  line = each("2 cans black beans (about 3 cups)", "2 cans black beans (1 1/2 cups)")
-  expect bought(planned([line])) == ["black beans: 2 × 15 oz can, $2.18"]
-  expect bought(planned(["2 cartons chicken broth (4 cups)"]))
-    == ["chicken broth: 2 × 1 quart carton, $4.98"]
-}
-
-// A can of black beans is 24 tbsp in the sample store. Eighths of it are exact as floats.
-test "cups or spoons after the name restate the cans if they're near, and else are each can's" (
-  count: Count,
-  percent: u8,
-  home: Household,
-) {
-  tbsp = 3 * max(8 * count * Int(percent) / 100, 1)
-  volume = one_of(["{tbsp} tbsp", "about {3 * tbsp} tsp", "{tbsp}/16 cups", "{tbsp} T drained"])
-  is_near = 100 * (tbsp - 24 * count).abs() <= 34 * 24 * count
-  (as_each, as_total) = (F64(count * tbsp) / 24.0, F64(tbsp) / 24.0)
-  plain = if is_near { F64(count) } else { as_each }
-
-  (line, cans) = one_of([
-    ("{count} cans black beans ({volume})", plain),
-    ("Filling: {count} large tins of black beans, rinsed [{volume}]", plain),
-    ("{count} cans (low salt) black beans ({volume})", plain),
-    ("black beans, {count} cans ({volume})", plain),
-    ("black beans ({volume}): {count} cans", plain),
-    ("{count} cans ({volume}) black beans", as_each),
-    ("{count} ({volume}) cans black beans", as_each),
-    ("{count} cans black beans ({volume}{one_of([" each", ", each", " per can"])})", as_each),
-    ("{count} cans black beans ({volume}{one_of([" total", ", total"])})", as_total),
-    ("{count} cans black beans ({tbsp}/2 fl oz)", as_each),
-    ("{count} bags black beans ({volume})", as_each),
-  ])
-  expect_covered(line, cans, :can, "black beans", home)
-}
-
-test "cans that are restated in cups can have a size too, or another can after a plus" {
-  line = each(
-    "3 cans black beans (4 1/2 cups, 1 liter)",
-    "3 cans black beans (about 4 cups, 15 oz each)",
-    "3 cans black beans (about 4 cups) (15 oz)",
-    "3 (15 oz) cans black beans (about 5 cups)",
-    "1 can black beans (1 1/2 cups), plus 2 cans (about 3 cups)",
-  )
-  expect bought(planned([line])) == ["black beans: 3 × 15 oz can, $3.27"]
-}
-
-// The store's count is of onions, and says nothing of a bag.
-expect bought(planned(["2 bags onions (2 cups)"])) == ["onions: 1 × 3 lb bag, $3.49"]
 
 test "a rib eye isn't a stalk, but a rib of celery is" {
   kitchen = planned(["2 rib eye steaks", "1 rib roast", "2 ribs celery"])
