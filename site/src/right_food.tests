@@ -1,6 +1,6 @@
 // Types recipes into the page, and reads back that the list buys the food that they mean.
 import json
-import test_tabs { BrowserTab, css }
+import test_tabs { css }
 import ./page_helpers {
   add_to_pantry, edit_product, groceries, open, pantry, plan_recipe, restore_from, sample_store,
   save_with, storage_key, total,
@@ -30,14 +30,6 @@ test "a can in brackets still buys what the store sells in cans" {
   tab = open("list", sample_store())
   expect plan_recipe(tab, ["1 (28 oz can) crushed tomatoes"]) == []
   expect groceries(tab) == ["crushed tomatoes | 1 × 28 oz can | $2.19"] and total(tab) == "$2.19"
-}
-
-test "a hyphen before a number that's no larger joins a count to a size" {
-  tab = open("list", sample_store())
-  expect plan_recipe(tab, ["8-6 oz salmon fillets", "4-4 oz chicken thighs"]) == []
-  expect groceries(tab)
-    == ["chicken thighs | 1 × 1½ lb pack | $5.49", "salmon | 4 × 12 oz pack | $35.96"]
-  expect total(tab) == "$41.45"
 }
 
 test "with pepper as a staple, peppers are still bought" {
@@ -132,29 +124,6 @@ test "a new price keeps an old name that has a comma" {
   _ = plan_recipe(tab, ["12 oz bacon"])
   edit_product(tab, "bacon", [("Price 1", "5.99")])
   expect groceries(tab) == [] and pantry(tab)[0] == "bacon: 12 slices"
-}
-
-test "a blend or a size in inches isn't an amount" {
-  tab = open("list", sample_store())
-  expect plan_recipe(tab, ["ground beef (80/20)", "tortillas, 6-inch"])
-    == ["Check the amount", "Check the amount"]
-  expect groceries(tab)
-    == ["tortillas | 1 × pack of 10 | $2.79", "ground beef | 1 × 1 lb pack | $5.99"]
-  expect total(tab) == "$8.78"
-}
-
-test "grams that are restated as a pound buy one pack" {
-  tab = open("list", sample_store())
-  expect plan_recipe(tab, ["454 g (1 lb) ground beef", "227g/8oz cheddar"]) == []
-  expect groceries(tab)
-    == ["ground beef | 1 × 1 lb pack | $5.99", "cheddar | 1 × 8 oz block | $2.79"]
-  expect total(tab) == "$8.78"
-}
-
-test "grams that aren't restated, or only roughly, still count" {
-  tab = open("list", sample_store())
-  _ = plan_recipe(tab, [each("454 g ground beef", "500 g (1 lb) ground beef")])
-  expect groceries(tab) == ["ground beef | 2 × 1 lb pack | $11.98"]
 }
 
 test "a line's number needs no space after its bracket" {

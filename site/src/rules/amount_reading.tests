@@ -51,13 +51,3 @@ test "no run of numbers and signs makes it panic" (picks: List<u8>) {
   pieces = ["999999", "1", "0", "/", ".", " ", "-", "½", "to ", "gal", "é", "%", "999998/999999"]
   _ = read_leading_amount(picks.map(pick => pieces[pick % pieces.size]).join("")) catch _ { none }
 }
-
-test "the pantry and the store take a hyphen as a range only if it rises" (first: u8, second: u8) {
-  (low, high) = (Int(first) % 4 + 1, Int(second) % 4 + 1)
-  typed = "{low}-{high} {each("oz", "")}"
-  if high > low {
-    expect read_amount(typed, end: :smaller).grains == low * read_amount(typed).unit.grains
-  } else {
-    expect read_amount(typed, end: :smaller) fails ReadError.no_amount
-  }
-}

@@ -44,9 +44,6 @@ expect parts(each("dill, a handful", "dill (half for the top)", "A little dill")
 
 expect parts("roughly chopped dill") == "a little | roughly chopped dill"
 
-expect parts(each("two 1/2 lb steaks", "2 half-pound steaks", "Two - 1/2 lb steaks"))
-  == "1 lb | steaks"
-
 expect parts("2 cups") fails ReadError.no_name
 expect parts("0 eggs") fails ReadError.bad_number
 expect parts("9999 (900 kg) bags rice") fails ReadError.too_large

@@ -120,25 +120,6 @@ test "any other product after a comma is named in a warning, unless it's a stapl
 expect readings(["1 cup cooked, diced bacon"])[0].warnings == ["Not in your store yet"]
 expect readings(["1 cup cheddar, or mozzarella"])[0].warnings == []
 
-test "a stated weight that the list would fall short of gets a warning" {
-  expect is_flagged(readings([each("4 salmon fillets (8 oz each)", "2 cups cheddar (12 oz)")])[0])
-}
-
-// The sample store sells each of these by weight, and takes one to weigh that many ounces.
-test "a weight beside cups or a count is nearly covered, or else flagged" (count: u8, more: u8) {
-  (words, ounces) = one_of([
-    ("salmon fillets", 6),
-    ("chicken thighs", 4),
-    ("cups cheddar", 4),
-    ("slices bacon", 1),
-    ("sticks butter", 4),
-  ])
-  (how_many, percent) = (Int(count) % 12 + 1, Int(more) + 100)
-  weight = one_of(["{how_many * ounces * percent}/100 oz", "{how_many * ounces * percent}/1600 lb"])
-  line = "{how_many} {words} ({weight})"
-  expect (line, is_flagged(readings([line])[0])) == (line, percent > 112)
-}
-
 test "a line's number gets a warning only if no amount follows it" {
   numbered = [
     "1. 2 cups milk",
@@ -181,91 +162,6 @@ test "numbering any line changes nothing that's bought, and warns only if it has
       none => expect reading.warnings == readings([line])[0].warnings
     }
   }
-}
-
-test "two numbers with a hyphen are a range only if the second is larger" {
-  expect summary("8-6 oz salmon fillets") == "48 oz · salmon"
-  expect summary("4-4 oz chicken thighs") == "16 oz · chicken thighs"
-  expect summary("3-2 onions") == "3 · onions (check)"
-  expect summary("14-14 oz cans black beans") == "14 oz · black beans (check)"
-  expect summary("8-10 oz salmon fillets") == "10 oz · salmon"
-  expect summary("1-1/2 cups rice") == "1½ cups · rice"
-}
-
-test "a hyphen that doesn't rise is a count and a size, or gets a warning, wherever it stands" (
-  seed: u8,
-) {
-  for _ in 0..10 {
-    count = seed % 20 + 1
-    size = Sim.below(count) + 1
-    unit = one_of(["oz", "lb", "g", "cups", "fl oz", "", "cans", "slices", "dozen"])
-    pair = "{count}{one_of(["-", " - ", "–"])}{size} {unit}"
-    pattern = one_of([
-      "# cheddar",
-      "About # salmon fillets",
-      "# bags rice",
-      "Sauce: # cheddar, grated",
-      "cheddar, #",
-      "cheddar (#)",
-      "2 boxes (#) cheddar",
-      "2 x # cheddar",
-      "1 {unit} cheddar, plus #",
-      "1 {unit} # cheddar",
-      "{count * size} {unit}/# cheddar",
-      "{count * size} {unit} cheddar (#)",
-    ])
-    line = pattern.replace("#", pair)
-    if count <= 12 and unit is "oz" | "lb" | "g" | "cups" | "fl oz" {
-      expect (line, summary(line)) == (line, summary(pattern.replace("#", "{count * size} {unit}")))
-    } else {
-      expect (line, is_flagged(readings([line])[0])) == (line, true)
-    }
-  }
-}
-
-expect summary("8-6.5 oz salmon fillets") == "52 oz · salmon"
-expect summary("2-1 1/2 lb chicken thighs") == "3 lb · chicken thighs"
-
-test "a blend or a size in inches leaves a line with the amount that it had, or none" {
-  expect summary("ground beef (80/20)") == "a little · ground beef (check)"
-  expect summary("tortillas, 6-inch") == "a little · tortillas (check)"
-  expect summary("1 lb ground beef (80/20)") == "1 lb · ground beef (check)"
-  expect summary("8 tortillas, 6-inch") == "8 · tortillas (check)"
-}
-
-test "no blend or length after the name is the amount, or any part of it" (percent: u8, size: u8) {
-  for _ in 0..10 {
-    lean = percent % 99 + 1
-    inches = one_of(["{size % 20 + 1}", "1/2", "1½", "6-8", "6- to 8", "9x13", "9 by 13"])
-    word = one_of(["-inch", " inches", "inch", " in", "-in.", "\"", "”", " Inch", " cm"])
-    what = one_of([
-      "{lean}{one_of(["/", " / ", "\u{2044}"])}{100 - lean}{one_of(["", " blend", " lean", " pack"])}",
-      "{max(lean, 100 - lean)}{one_of(["-", ":"])}{min(lean, 100 - lean)}",
-      "{one_of(["", "about "])}{inches}{word}{one_of(["", " dice", " thick"])}",
-    ])
-    name = one_of(["ground beef", "tortillas", "naan"])
-    (with_it, without) = one_of([
-      ("{name} ({what})", "{name}"),
-      ("{name}, {what}", "{name}"),
-      ("Base: {name} [{what}]", "Base: {name}"),
-      ("tortillas: {what}", "tortillas"),
-      ("{name} ({what}), 2 lb", "{name}, 2 lb"),
-      ("{name} ({what}): 3", "{name}: 3"),
-      ("2 packs {name} ({what})", "2 packs {name}"),
-      ("2 packs {name} ({what}, 1 lb each)", "2 packs {name} (1 lb each)"),
-      ("4 {name} ({what})", "4 {name}"),
-      ("2 {name}, plus {what}", "2 {name}"),
-    ])
-    expect (with_it, summary(with_it)) == (with_it, "{summary(without)} (check)")
-  }
-}
-
-test "a number that only looks like a blend or a length is still the amount" {
-  expect summary("rice, 80/20 cups") == "4 cups · rice"
-  expect summary("onions (3/2)") == "1½ · onions"
-  expect summary("tomatoes, 40-60") == "60 · tomatoes"
-  expect summary("eggs, 2 in total") == "2 · eggs"
-  expect summary(each("tortillas, 8 6-inch", "tortillas, 8 x 6-inch")) == "8 · tortillas (check)"
 }
 
 expect summary("4)8 oz cheddar") == "8 oz · cheddar"

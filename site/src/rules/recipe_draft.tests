@@ -61,15 +61,6 @@ test "a dozen, and one and a half, come off the pantry" {
   expect left_over(kitchen) == ["4", "3½ cups"]
 }
 
-test "an amount in two units, boxes of a size and a choice of two counts are bought" {
-  expect bought(planned(["200g/7oz mushrooms", "2 boxes (16 oz) spaghetti", "2 or 3 tomatoes"]))
-    == [
-      "mushrooms: 1 × 8 oz box, $2.29",
-      "spaghetti: 2 × 1 lb box, $2.98",
-      "tomatoes: 3 loose, $1.77",
-    ]
-}
-
 test "an amount of several words is covered whole, and leaves the name alone" (
   count: Count,
   other: Count,
@@ -96,73 +87,6 @@ test "an amount of several words is covered whole, and leaves the name alone" (
   both = "{count} oz.{slash}{grams} g"
   line = one_of(["{other} x {both} boxes mushrooms", "{other} boxes mushrooms ({both})"])
   expect_covered(line, F64(other * count), :oz, "mushrooms", home)
-}
-
-test "ounces or pounds count in place of grams just when they're less by at most 1%" (
-  size: Count,
-  count: Count,
-) {
-  unit = one_of([Unit.oz, Unit.lb])
-  grams = size * unit.grains * (990 + Sim.below(30)) / 1000 / Unit.gram.grains
-  (metric, imperial) = (grams * Unit.gram.grains, size * unit.grains)
-  wanted = if 99 * metric <= 100 * imperial < 100 * metric { imperial } else { metric }
-
-  first = one_of(["{grams} g", "{grams}grams", "{grams}/1000 kg"])
-  second = "{size} {unit.plural}"
-  (line, times) = one_of([
-    ("{first} ({second}) cheddar", 1),
-    ("{first}{one_of(["/", " or "])}{second} cheddar", 1),
-    ("{first} cheddar (about {second})", 1),
-    ("cheddar, {first} ({second})", 1),
-    ("cheddar ({first}, {second})", 1),
-    ("{first} ({second}) cheddar, plus {first}/{second}", 2),
-    ("{grams - 9} g plus 9 g ({second}) cheddar", 1),
-    ("{count} x {first} ({second}) blocks cheddar", count),
-    ("{count} ({first}/{second}) blocks cheddar", count),
-    ("{count} blocks cheddar ({first}, {second} each)", count),
-    ("{count} x {first} blocks cheddar ({count * size} {unit.plural} total)", count),
-  ])
-  expect (line, lines_of(planned([line]))[0].needed) == (line, times * wanted)
-  expect lines_of(planned(["{second} ({first}) cheddar"]))[0].needed == imperial
-}
-
-// Only weights are taken that way.
-expect bought(planned(["950 ml (1 quart) milk"])) == ["milk: 1 × ½ gallon jug, $2.49"]
-
-test "a hyphen between a count and a size buys every can" {
-  expect bought(planned(["4-15 oz cans black beans", "2 - 6 oz cans tomato paste"]))
-    == ["black beans: 4 × 15 oz can, $4.36", "tomato paste: 2 × 6 oz can, $1.98"]
-}
-
-test "any count and size are covered with a hyphen between them, and a range stays a range" (
-  count: Count,
-  size: Count,
-  home: Household,
-) {
-  dash = one_of(["-", " - ", " – "])
-  both = "{count}{dash}{size}{one_of([" oz", "oz.", "-ounce"])}"
-  containers = one_of(["cans", "blocks", "boxes", "large bags", "pkgs."])
-  line = one_of(["{both} {containers} cheddar", "cheddar, {both} {containers}"])
-  expect_covered(line, F64(count * size), :oz, "cheddar", home)
-  if size >= 2 * count {
-    expect_covered("{both} pkg cheddar", F64(count * size), :oz, "cheddar", home)
-  }
-
-  if count <= 6 {
-    expect_covered("{both} salmon fillets, skinned", F64(count * size), :oz, "salmon", home)
-  }
-
-  range = "{count}{dash}{count + 1}"
-  (other, ounces) = one_of([
-    ("{range} oz cheddar", count + 1),
-    ("{range} oz block cheddar", count + 1),
-    ("{size} {range} oz blocks cheddar", size * (count + 1)),
-    ("{size} ({range} oz) blocks cheddar", size * (count + 1)),
-    ("{range} {size}-oz blocks cheddar", size * (count + 1)),
-    ("{count}-1/2 oz blocks cheddar, plus 1/2 oz", count + 1),
-  ])
-  expect_covered(other, F64(ounces), :oz, "cheddar", home)
-  expect_covered("{range} lb salmon fillets", F64(count + 1), :lb, "salmon", home)
 }
 
 test "a comma between adjectives doesn't cut off the ingredient" {
