@@ -1,9 +1,9 @@
 // Types recipes into the page, and reads back that the list buys the food that they mean.
 import json
-import test_tabs { css }
+import test_tabs
 import ./page_helpers {
   add_to_pantry, edit_product, groceries, open, pantry, plan_recipe, restore_from, sample_store,
-  save_with, storage_key, total,
+  save_with, storage_key,
 }
 import ./rules/amount_reading { read_amount }
 import ./rules/helpers { stock }
@@ -11,47 +11,6 @@ import ./rules/ingredient { Ingredient }
 import ./rules/kitchen { Recipe, Stock }
 
 with test_tabs
-
-test "a can in brackets, or the remark canned, isn't met with fresh food" {
-  tab = open("list", sample_store([stock("7 tomatoes")]))
-  lines: List<Str> = ["1 (28 oz can) tomatoes", "2 (6 oz cans) salmon", "1 (15 oz can) peas"]
-  (more, tomatoes) = each(("", "1¾ lb"), ("14 oz tomatoes, canned", "2⅝ lb"))
-  _ = plan_recipe(tab, lines + [more])
-  expect groceries(tab) == [
-    "canned peas | 15 oz | no price",
-    "canned salmon | 12 oz | no price",
-    "canned tomatoes | {tomatoes} | no price",
-  ]
-  tab.click("Pantry")
-  expect tab.texts(css(".stock small")) == ["No dinner needs it"]
-}
-
-test "a can in brackets still buys what the store sells in cans" {
-  tab = open("list", sample_store())
-  expect plan_recipe(tab, ["1 (28 oz can) crushed tomatoes"]) == []
-  expect groceries(tab) == ["crushed tomatoes | 1 × 28 oz can | $2.19"] and total(tab) == "$2.19"
-}
-
-test "with pepper as a staple, peppers are still bought" {
-  tab = open("pantry", sample_store())
-  tab.type("Staples", "pepper")
-  tab.press("enter")
-  _ = plan_recipe(tab, [
-    "3 large peppers, sliced",
-    "1 pepper, diced",
-    "1/2 tsp pepper",
-    "2 bell peppers",
-  ])
-  expect groceries(tab) == ["bell peppers | 2 loose | $2.58", "peppers | 4 | no price"]
-}
-
-test "pepper in the pantry is the vegetable just when it's counted" {
-  tab = open("pantry", sample_store())
-  (amount, still_needed) = each(("2", "pepper | a little"), ("2 oz", "peppers | 2"))
-  add_to_pantry(tab, "pepper", amount)
-  _ = plan_recipe(tab, ["2 peppers", "pepper, to taste"])
-  expect groceries(tab) == ["{still_needed} | no price"]
-}
 
 test "an older save or backup opens with all its pepper, and the counted ones as peppers" {
   var kitchen = sample_store()

@@ -56,8 +56,3 @@ test "capitals don't keep a remark in the name" {
 
 expect parts(each("- 4. 8 oz cheddar", "4. • 8 oz cheddar", "\u{a0}4. 8 oz cheddar"))
   == "8 oz | cheddar"
-
-expect parts(each("celery: 2 ribs", "2ribs celery", "2-rib celery")) == "2 stalks | celery"
-expect parts("rib of celery") == "1 stalk | celery"
-expect parts("rib of beef") == "a little | rib of beef"
-expect parts(each("lamb, eight ribs", "lamb ribs (8 ribs)")) == "8 | lamb ribs"

@@ -1,7 +1,10 @@
 // Pepper is a spice, and peppers are a vegetable. Neither may ever stand for the other.
 import sim { one_of }
+import test_tabs
+import ../page_helpers { add_to_pantry, groceries, open, plan_recipe, sample_store }
 import ./helpers { bought, package, plan, stock }
 import ./product_draft { save_product }
+import ./reading_helpers { readings, summary }
 
 fn spice_line() -> Str {
   one_of([
@@ -82,4 +85,30 @@ test "a product that's renamed from the one to the other doesn't answer to both"
   save_product(edit kitchen, none, Product { name: before })
   save_product(edit kitchen, before, Product { name: after })
   expect kitchen.products == [Product { name: after }]
+}
+
+test "one pepper can be added to others, and followed by another ingredient" {
+  expect summary(each("2 peppers, plus 1 pepper", "1 pepper, plus 2 peppers")) == "3 · peppers"
+  expect readings(["1 pepper, onion"])[0].warnings.has("Put onions on its own line")
+}
+
+test "with pepper as a staple, peppers are still bought" with test_tabs {
+  tab = open("pantry", sample_store())
+  tab.type("Staples", "pepper")
+  tab.press("enter")
+  _ = plan_recipe(tab, [
+    "3 large peppers, sliced",
+    "1 pepper, diced",
+    "1/2 tsp pepper",
+    "2 bell peppers",
+  ])
+  expect groceries(tab) == ["bell peppers | 2 loose | $2.58", "peppers | 4 | no price"]
+}
+
+test "pepper in the pantry is the vegetable just when it's counted" with test_tabs {
+  tab = open("pantry", sample_store())
+  (amount, still_needed) = each(("2", "pepper | a little"), ("2 oz", "peppers | 2"))
+  add_to_pantry(tab, "pepper", amount)
+  _ = plan_recipe(tab, ["2 peppers", "pepper, to taste"])
+  expect groceries(tab) == ["{still_needed} | no price"]
 }

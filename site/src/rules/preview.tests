@@ -166,8 +166,3 @@ test "numbering any line changes nothing that's bought, and warns only if it has
 
 expect summary("4)8 oz cheddar") == "8 oz · cheddar"
 expect summary("4.8 oz cheddar") == "4.8 oz · cheddar"
-
-test "one pepper can be added to others, and followed by another ingredient" {
-  expect summary(each("2 peppers, plus 1 pepper", "1 pepper, plus 2 peppers")) == "3 · peppers"
-  expect readings(["1 pepper, onion"])[0].warnings.has("Put onions on its own line")
-}

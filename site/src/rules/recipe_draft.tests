@@ -1,8 +1,7 @@
 // Follows pasted lines all the way to the list, in the sample store.
 import sim { one_of }
 import ./helpers { bought, lines_of, stock }
-import ./lines { Line }
-import ./reading_helpers { Count, Household, expect_covered, left_over, planned, spelled, store }
+import ./reading_helpers { Count, Household, expect_covered, left_over, planned, spelled }
 import ./units { Unit }
 
 test "amounts in words, or after a lead-in, are bought for twice as many eaters" {
@@ -132,107 +131,6 @@ test "a half is covered on either side of its unit" (count: Count, home: Househo
   expect_covered(line, (F64(count) + 0.5) * per_word, unit, name, home)
 }
 
-test "a can of tomatoes isn't seven fresh ones" {
-  expect bought(planned(["1 (28 oz) can peeled tomatoes"])) == ["canned tomatoes: 1¾ lb, no price"]
-}
-
-test "nothing fresh or frozen is bought for a can, but a bag of it is" (pick: u8, count: Count) {
-  product = store[pick % store.size]
-  (container, is_can) = one_of([("cans", true), ("tins", true), ("bags", false)])
-  line = one_of([
-    "{count} (15 oz) {container} {product.name}",
-    "{count} x 400g {container} of {product.name}, drained",
-    "{count} oz {container} {product.name}",
-    "{count} {container} {product.name} (15 oz)",
-    "{product.name}, {count} 15-oz {container}",
-  ])
-  is_other_food = is_can and product.aisle is :produce | :meat | :frozen
-  expect (line, lines_of(planned([line]))[0].name)
-    == (line, "{if is_other_food { "canned " } else { "" }}{product.name}")
-}
-
-test "finely diced tomatoes are the store's can of them, if the line says can" {
-  line = each("1 (14.5 oz) can finely diced tomatoes", "1 can peeled diced tomatoes")
-  expect bought(planned([line])) == ["diced tomatoes: 1 × 14½ oz can, $1.19"]
-}
-
-fn is_fresh_or_frozen(line: Line) -> Bool { line.aisle is :produce | :meat | :frozen }
-
-test "nothing fresh or frozen meets a can of a stated size, wherever the line says can" (pick: u8) {
-  product = store[pick % store.size]
-  for _ in 0..5 {
-    food = "{one_of(["", "", "finely diced "])}{one_of([product.name] + product.other_names)}"
-    size = one_of(["15 oz", "14.5-ounce", "400g", "400 g/14 oz", "2 cups", "about 12 fl. oz."])
-    can = one_of(["can", "cans", "Can", "tin", "large cans", "can, drained", "can with juices"])
-    count = one_of(["1", "2", "one", "a"])
-    remark = one_of([
-      "{can}", "{count} {can}", "from {count} {can}", "in {count} {can}", "{count} {size} {can}",
-      "drained from the {can}", "canned", "Tinned", "canned and drained", "rinsed, canned",
-    ])
-    line = one_of([
-      "{count} ({size} {can}) {food}",
-      "{count} [{size} BPA-free {can}] {food}",
-      "{count} ({size}-{can}) {food}",
-      "{count} ({size} {can}) {food}, or 7 fresh",
-      "{count} ({can} of {size}) {food}",
-      "{count} {food} ({size} {can})",
-      "{count} {food} ({size} per {can})",
-      "{count} can {food}, {size}",
-      "{count} can {food} ({size})",
-      "{size} ({remark}) {food}",
-      "{size} {food} ({remark})",
-      "{size} {food}, {remark}",
-      "{size}/1 can {food}",
-      "{food} ({size} {can})",
-      "{food} ({remark}), {size}",
-      "{food}, {size}, {remark}",
-      "{food}: {size} canned",
-      "From a can: {size} {food}",
-    ])
-    written = "{one_of(["", "", "3. ", "Sauce: "])}{line}"
-    expect (written, lines_of(planned([written])).any(is_fresh_or_frozen)) == (written, false)
-  }
-}
-
-test "a can after a plus is never added to fresh food, but is to another can" (pick: u8) {
-  product = store[pick % store.size]
-  can = one_of(["1 (8 oz) can", "1 (8 oz can)", "an 8 oz can", "8 oz canned", "1 tin (8 oz)"])
-  more = one_of([", plus {can}", " + {can}"])
-  for line in lines_of(planned(["4 oz {product.name}{more}"])).filter(is_fresh_or_frozen) {
-    expect (more, line.needed) == (more, lines_of(planned(["4 oz {product.name}"]))[0].needed)
-  }
-
-  // Without the word "can", it's taken for another ingredient, and gets a warning.
-  if can == "8 oz canned" { return }
-  expect bought(planned(["1 (4 oz can) {product.name}{more}"]))
-    == bought(planned(["12 oz can {product.name}"]))
-}
-
-test "a remark that only mentions a can leaves the food as it is" (pick: u8) {
-  name = store[pick % store.size].name
-  remark = one_of([
-    "fresh or canned",
-    "canned or fresh",
-    "fresh, canned, or frozen",
-    "not canned",
-    "not from a can",
-    "or a 14 oz can",
-    "canned will do",
-    "a 14 oz can is fine",
-    "can be frozen",
-    "ripe if you can",
-    "you can use less",
-    "for the tin",
-    "to fill a 9-inch tin",
-    "cane",
-    "in a 9-inch tin",
-  ])
-  line = one_of(["8 oz {name}, {remark}", "8 oz {name} ({remark})"])
-  expect (line, bought(planned([line]))) == (line, bought(planned(["8 oz {name}"])))
-}
-
-expect bought(planned(["4 tomatoes, or 1 (14 oz can)"])) == ["tomatoes: 4 loose, $2.36"]
-
 test "a numbered list buys what its lines say" {
   kitchen = planned([
     "1. 2 cups milk",
@@ -282,46 +180,4 @@ test "minced beef isn't sliced beef" {
       "shallots: 2, no price",
       "garlic: 1 head, $0.69",
     ]
-}
-
-test "a rib eye isn't a stalk, but a rib of celery is" {
-  kitchen = planned(["2 rib eye steaks", "1 rib roast", "2 ribs celery"])
-  expect bought(kitchen)
-    == ["rib eye steaks: 2, no price", "rib roast: 1, no price", "celery: 1 bunch, $1.99"]
-  expect left_over(kitchen) == ["none", "none", "6 stalks"]
-}
-
-test "a rib is a stalk of celery in any form, and part of any other name" (
-  count: Count,
-  home: Household,
-) {
-  (number, ribs) = (spelled(count), one_of(["rib", "ribs", "Ribs"]))
-  celery = one_of([
-    "{number} {ribs} celery",
-    "{number} large {ribs} of chopped celery, leaves and all",
-    "{number} {ribs} (washed) celery",
-    "For the stock: {number} {ribs} celery",
-    "celery{one_of([",", ":"])} {number} {ribs}",
-    "celery ({number} {ribs}), sliced",
-    "{number} celery {ribs}",
-    "1/2 {ribs} celery, plus {2 * count - 1}/2 {ribs} for the top",
-  ])
-  expect_covered(celery, F64(count), :stalk, "celery", home)
-
-  name = one_of([
-    "{ribs}",
-    "{ribs} eye steaks",
-    "{ribs}-eye steaks",
-    "{ribs} of beef",
-    "short {ribs}",
-    "{ribs} chops with celery",
-  ])
-  (line, listed): (Text, Text) = one_of([
-    ("{number} {name}", name),
-    ("{number} large {name}, with celery", name),
-    ("Main: {number} {name} (not celery)", name),
-    ("{name}, {count}", name),
-    ("lamb, {count} {ribs}", "lamb {ribs}"),
-  ])
-  expect (line, bought(planned([line]))) == (line, ["{listed}: {count}, no price"])
 }

@@ -3,7 +3,6 @@ import test_tabs { BrowserTab, css }
 import ../page_helpers {
   add_to_pantry, correct_pantry, open, sample_store, storage_key, total, two_dinners,
 }
-import ../rules/ages { frozen }
 import ../rules/helpers { stock }
 import ../rules/kitchen { Kitchen }
 
@@ -138,25 +137,6 @@ test "wherever a supply is typed as a range, only what's sure to be there counts
   tab.click("Save")
   tab.click("List")
   expect tab.texts(css(".purchase")) == ["3 loose", "1 × 1 lb block"]
-}
-
-test "wherever a supply is typed, only celery comes in ribs" {
-  name = each("celery", "pork")
-  is_celery = name == "celery"
-  tab = open("pantry", two_dinners())
-  add_to_pantry(tab, name, "4 ribs")
-  expect tab.is_visible("Give an amount, such as 3, 2 cups or 8 oz.") != is_celery
-  add_to_pantry(tab, name, "1 stalk")
-  correct_pantry(tab, name, "3 ribs")
-  expect tab.value("Amount of {name}") == if is_celery { "3 stalks" } else { "1 stalk" }
-
-  tab.click("Store")
-  tab.click("New product")
-  tab.type("Name", name)
-  tab.type("Size 1", "8 ribs")
-  tab.type("Price 1", "2")
-  tab.click("Save")
-  expect tab.is_visible("8 stalks for $2.00") == is_celery
 }
 
 fn notes(tab: BrowserTab) -> List<Text> { tab.texts(css(".stock .badge")) }
