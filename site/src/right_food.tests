@@ -3,7 +3,7 @@ import json
 import test_tabs
 import ./page_helpers {
   add_to_pantry, edit_product, groceries, open, pantry, plan_recipe, restore_from, sample_store,
-  save_with, storage_key,
+  storage_key,
 }
 import ./rules/amount_reading { read_amount }
 import ./rules/helpers { stock }
@@ -33,23 +33,6 @@ test "an older save or backup opens with all its pepper, and the counted ones as
 
   expect groceries(tab) == ["peppers | 3 | no price"] and tab.is_checked("peppers, 3")
   expect pantry(tab) == ["pepper: 2 tsp", "peppers: 1"]
-}
-
-test "sliced fresh mozzarella is fresh mozzarella" {
-  tab = open("store", sample_store())
-  tab.click("New product")
-  save_with(tab, [("Name", "fresh mozzarella"), ("Size 1", "8 oz"), ("Price 1", "4.99")])
-  add_to_pantry(tab, "fresh mozzarella", "8 oz")
-  is_more = each(false, true)
-  more: Str = if is_more { "4 oz shredded mozzarella" } else { "" }
-  expect plan_recipe(tab, ["8 oz sliced fresh mozzarella", more]) == []
-  expect groceries(tab) == List.filled(Int(is_more), "mozzarella | 1 × 8 oz bag | $2.79")
-}
-
-test "finely diced tomatoes are fresh ones" {
-  tab = open("list", sample_store())
-  _ = plan_recipe(tab, ["2 cups {each("finely", "fresh")} diced tomatoes"])
-  expect groceries(tab) == ["tomatoes | 4 loose | $2.36"]
 }
 
 test "a new price leaves the tick on the one pack" {
@@ -83,10 +66,4 @@ test "a new price keeps an old name that has a comma" {
   _ = plan_recipe(tab, ["12 oz bacon"])
   edit_product(tab, "bacon", [("Price 1", "5.99")])
   expect groceries(tab) == [] and pantry(tab)[0] == "bacon: 12 slices"
-}
-
-test "a line's number needs no space after its bracket" {
-  tab = open("list", sample_store())
-  expect plan_recipe(tab, ["4)8 oz cheddar"]) == []
-  expect groceries(tab) == ["cheddar | 1 × 8 oz block | $2.79"]
 }

@@ -1,8 +1,12 @@
 import sim { one_of }
+import test_tabs
+import ../page_helpers { add_to_pantry, groceries, open, plan_recipe, sample_store, save_with }
 import ./amount_reading { read_amount }
 import ./amount_text { exact_text }
+import ./helpers { bought }
 import ./ingredient { read_ingredient }
 import ./product { Package }
+import ./reading_helpers { planned }
 
 fn measured(line: Str) -> Measured {
   bag = Package { size: read_amount("3 lb"), label: "bag", cents: 300 }
@@ -120,4 +124,36 @@ test "the store's longest name that fits wins, unless it alone would make the fo
     expect found.map(at => fitting.has(at)) != false
     expect found.map(at => cheese_with(at).size) == fitting.map(at => cheese_with(at).size).max()
   }
+}
+
+test "minced beef isn't sliced beef" {
+  expect bought(planned([
+    "1 lb minced beef",
+    "8 oz sliced beef",
+    "2 shallots, minced",
+    "2 tsp minced garlic",
+  ]))
+    == [
+      "minced beef: 1 lb, no price",
+      "beef: 8 oz, no price",
+      "shallots: 2, no price",
+      "garlic: 1 head, $0.69",
+    ]
+}
+
+test "sliced fresh mozzarella is fresh mozzarella" with test_tabs {
+  tab = open("store", sample_store())
+  tab.click("New product")
+  save_with(tab, [("Name", "fresh mozzarella"), ("Size 1", "8 oz"), ("Price 1", "4.99")])
+  add_to_pantry(tab, "fresh mozzarella", "8 oz")
+  is_more = each(false, true)
+  more: Str = if is_more { "4 oz shredded mozzarella" } else { "" }
+  expect plan_recipe(tab, ["8 oz sliced fresh mozzarella", more]) == []
+  expect groceries(tab) == List.filled(Int(is_more), "mozzarella | 1 × 8 oz bag | $2.79")
+}
+
+test "finely diced tomatoes are fresh ones" with test_tabs {
+  tab = open("list", sample_store())
+  _ = plan_recipe(tab, ["2 cups {each("finely", "fresh")} diced tomatoes"])
+  expect groceries(tab) == ["tomatoes | 4 loose | $2.36"]
 }

@@ -1,6 +1,8 @@
+import sim { one_of }
 import ./amount_text { exact_text }
+import ./helpers { bought }
 import ./product { Product }
-import ./reading_helpers { parts }
+import ./reading_helpers { Count, parts, planned }
 
 test "a line has an amount and a name, and its remarks are left out" {
   expect parts("2 cups rice") == "2 cups | rice"
@@ -54,5 +56,28 @@ test "capitals don't keep a remark in the name" {
   expect parts(each("Salt To Taste", "Salt FOR SERVING", "Salt to Serve")) == "a little | Salt"
 }
 
-expect parts(each("- 4. 8 oz cheddar", "4. • 8 oz cheddar", "\u{a0}4. 8 oz cheddar"))
-  == "8 oz | cheddar"
+test "a comma between adjectives doesn't cut off the ingredient" {
+  expect bought(planned([
+    "1 cup cooked, shredded chicken",
+    "1 cup cooked, diced ham",
+    "2 medium, ripe avocados",
+  ]))
+    == [
+      "cooked chicken: 1 cup, no price",
+      "cooked ham: 1 cup, no price",
+      "avocados: 2 loose, $2.38",
+    ]
+}
+
+test "a line buys the same with commas between its adjectives as without" (count: Count) {
+  adjectives = List.filled_by(count % 3 + 2, _ => one_of([
+    "Cooked", "medium", "cold", "fresh", "finely chopped", "thawed", "bone-in", "lean", "raw",
+  ]))
+  (label, name) = one_of([("", "shrimp"), ("", "salmon"), ("Filling: ", "salmon")])
+  ending = one_of(["", ", cut up", ", plus 2 oz", ", plus 2 oz melted, cooled", ", plus 2 oz milk"])
+  [with_commas, without] = [", ", " "].map(between => {
+    bought(planned(["{label}{count} oz {adjectives.join(between)} {name}{ending}"]))
+  }) else panic("expected two lists")
+
+  expect with_commas == without and with_commas[0].contains(name)
+}

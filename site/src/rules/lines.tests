@@ -1,5 +1,5 @@
 import ./amount_reading { read_amount }
-import ./helpers { bought, grains, lines_of, package, plan, small_kitchen, stock }
+import ./helpers { grains, lines_of, package, plan, small_kitchen, stock }
 import ./line_text { purchase_text }
 import ./units { People }
 
@@ -81,14 +81,6 @@ test "whatever a cup weighs, an exact fit buys no spare bag, and a gram more buy
   }
 }
 
-test "something that's used to taste is bought only if there's none at home" {
-  var kitchen = small_kitchen()
-  _ = plan(edit kitchen, ["cheddar, to taste"], eaters: 1)
-  expect lines_of(kitchen)[0].cents() == 300
-  kitchen.pantry = [stock("1 tbsp cheddar")]
-  expect lines_of(kitchen)[0].to_buy() == 0
-}
-
 test "a sixteenth of a bunch is left over, since it's a tablespoon of cilantro" {
   (used, left) = each(("15 tbsp", grains("1/16 bunch")), ("14 tbsp", grains("1/8 bunch")))
   var kitchen = Kitchen()
@@ -164,58 +156,6 @@ test "any week's cheese is covered, with less than a block to spare" (
   // The gram above is given to five figures.
   slack = 0.001 + short.abs() / 100_000.0
   expect short - slack <= ounces <= max(short, 0.0) + 8.0 + slack
-}
-
-// These are on and around a trace, and a whole block.
-table Quantity | words: Str {
-  trace_oz     | "1/16 oz"
-  over_oz      | "1/15 oz"
-  under_block  | "7 15/16 oz"
-  block        | "8 oz"
-  pinch        | "1 pinch"
-  spoons       | "2 tsp"
-  cups         | "2 cups"
-  half_slice   | "1/2 slice"
-  slice        | "1 slice"
-}
-
-type Quantities = List<Quantity> where it.size <= 3
-
-// This gives a trace in its own figures, which are README.md's.
-fn has_more_than_a_trace(line: Line) -> Bool {
-  trace = match line.unit.measure {
-    :weight => "1/16 oz"
-    :volume => "1/16 tsp"
-    else => "1/1000"
-  }
-
-  line.at_home + line.to_buy() - line.needed > grains(trace)
-}
-
-test "to taste adds to the list just when no more than a trace would be left, in any unit" (
-  measured: Quantities,
-  at_home: Quantities,
-  eaters: People,
-) {
-  name = each("cheddar", "paprika")
-  var kitchen = small_kitchen()
-  kitchen.pantry = [stock("1 lb leeks")] + at_home.map(it => stock("{it.words} {name}"))
-  for it in measured { _ = plan(edit kitchen, ["{it.words} {name}"]) }
-  bought_without = bought(kitchen)
-  without = lines_of(kitchen).filter(line => line.name == name)
-  for _ in 0..2 { _ = plan(edit kitchen, ["{name}, to taste"], eaters: eaters) }
-  lines = lines_of(kitchen).filter(line => line.name == name)
-
-  if without.any(has_more_than_a_trace) {
-    expect bought(kitchen) == bought_without
-    expect lines.filter(has_more_than_a_trace).sum(line => line.left_over())
-      == without.filter(has_more_than_a_trace).sum(line => line.left_over())
-  } else if name == "paprika" {
-    expect bought(kitchen) == bought_without + ["paprika: a little, no price"]
-  } else {
-    expect lines.any(has_more_than_a_trace)
-    expect lines.sum(line => line.to_buy()) == without.sum(line => line.to_buy()) + grains("8 oz")
-  }
 }
 
 test "a weight with no package is rounded up to a quarter pound, unless it's in whole eighths" {

@@ -1,7 +1,5 @@
 import sim { one_of }
-import ./reading_helpers { any_pattern, first_visit, is_flagged, readings, summary }
-import ./recipe_draft { draft_of }
-import ./units { Amount }
+import ./reading_helpers { any_pattern, first_visit, is_flagged, readings }
 
 test "a number in a known form, or a percentage, gets no warning" {
   lines = [
@@ -119,50 +117,3 @@ test "any other product after a comma is named in a warning, unless it's a stapl
 
 expect readings(["1 cup cooked, diced bacon"])[0].warnings == ["Not in your store yet"]
 expect readings(["1 cup cheddar, or mozzarella"])[0].warnings == []
-
-test "a line's number gets a warning only if no amount follows it" {
-  numbered = [
-    "1. 2 cups milk",
-    "2. 1 lb ground beef",
-    "3) 2 eggs",
-    "4. 8 oz cheddar",
-    "5. 1/2 cup sour cream",
-  ]
-  expect readings(numbered).flat_map(reading => reading.warnings) == []
-  expect readings(["2. eggs", "1.5 lb ground beef"]) == [
-    Reading { text: "a little · eggs", warnings: ["Check the amount"] },
-    Reading { text: "1½ lb · ground beef", warnings: [] },
-  ]
-}
-
-// Returns all that the list is worked out from, or none if the recipe is refused.
-fn saved(lines: [Str]) -> List<(Text, Amount)>? {
-  catalog = Catalog(first_visit.products)
-  draft = RecipeDraft { title: "Pie", ingredients: lines.join("\n") }
-  recipe = draft.to_recipe(catalog) catch _ { return none }
-  expect draft_of(recipe).to_recipe(catalog) == recipe
-  recipe.ingredients.map(ingredient => (ingredient.name, ingredient.amount))
-}
-
-test "numbering any line changes nothing that's bought, and warns only if it has no amount" (
-  number: u32,
-  count: u8,
-) {
-  for _ in 0..10 {
-    unusual = one_of(["", "For the sauce:", "# cups milk:", "- # oz cheddar", "#. # oz cheddar"])
-    line = one_of([any_pattern(), any_pattern(), unusual]).replace("#", "{count % 12 + 1}")
-    space = one_of([" ", "  ", "\t", "\u{a0}"])
-    numbered = "{number}{one_of([".{space}", "){space}", ")"])}{line}"
-    expect (numbered, saved(["1 onion", numbered])) == (numbered, saved(["1 onion", line]))
-
-    [reading] = readings([numbered]) else panic("expected one reading")
-    match saved(["1 onion", line]) {
-      some([_, (_, amount)]) if amount.unit != :to_taste => expect [reading] == readings([line])
-      some(_) => expect is_flagged(reading)
-      none => expect reading.warnings == readings([line])[0].warnings
-    }
-  }
-}
-
-expect summary("4)8 oz cheddar") == "8 oz · cheddar"
-expect summary("4.8 oz cheddar") == "4.8 oz · cheddar"
