@@ -1,4 +1,8 @@
 import sim { one_of }
+import test_tabs
+import ../page_helpers {
+  add_to_pantry, edit_product, groceries, open, pantry, plan_recipe, sample_store,
+}
 import ./amount_reading { read_amount }
 import ./helpers { lines_of, plan, small_kitchen, stock }
 import ./product { Cents }
@@ -113,4 +117,37 @@ test "saving a new price changes nothing else in the kitchen" (
   draft.packages[0].price = dollars(cents)
   save_product(edit kitchen, product.name, draft.to_product())
   expect kitchen == expected
+}
+
+test "a new price leaves the tick on the one pack" with test_tabs {
+  tab = open("store", sample_store())
+  edit_product(tab, "bacon", [("Size 1", "1 lb"), ("Conversion", "1 slice = 1/16 lb")])
+  _ = plan_recipe(tab, ["16 slices bacon"])
+  tab.click("bacon, 1 × 1 lb pack")
+  edit_product(tab, "bacon", [("Price 1", "5.99")])
+  expect groceries(tab) == ["bacon | 1 × 1 lb pack | $5.99"]
+    and tab.is_checked("bacon, 1 × 1 lb pack")
+
+  tab.click("Store")
+  tab.click("Edit bacon")
+  expect tab.value("Conversion") == "1 slice = 1/16 lb"
+}
+
+test "after a new price, twelve slices at home are still a pound" with test_tabs {
+  tab = open("store", sample_store([stock("12 slices bacon")]))
+  edit_product(tab, "bacon", [("Size 1", "1 lb"), ("Conversion", "1 slice = 1/12 lb")])
+  _ = plan_recipe(tab, ["1 lb bacon"])
+  expect groceries(tab) == []
+  edit_product(tab, "bacon", [("Price 1", "5.99")])
+  expect groceries(tab) == []
+}
+
+test "a new price keeps an old name that has a comma" with test_tabs {
+  tab = open("store", sample_store())
+  edit_product(tab, "bacon", [("Name", "bacon, smoked")])
+  add_to_pantry(tab, "bacon, smoked", "12 oz")
+  edit_product(tab, "bacon, smoked", [("Name", "bacon")])
+  _ = plan_recipe(tab, ["12 oz bacon"])
+  edit_product(tab, "bacon", [("Price 1", "5.99")])
+  expect groceries(tab) == [] and pantry(tab)[0] == "bacon: 12 slices"
 }

@@ -1,4 +1,4 @@
-// Follows food through several weeks, on the page itself.
+// Follows food that won't keep through several weeks, on the page itself.
 import test_tabs { BrowserTab, css, open_tab }
 import ./page_helpers {
   add_dinner, add_to_pantry, asked_about, correct_pantry, open, other_shelves, pantry, restore_from,
