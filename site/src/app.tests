@@ -1,5 +1,5 @@
 import test_tabs { css, open_tab }
-import ./page_helpers { add_to_pantry, open, storage_key, total, two_dinners }
+import ./page_helpers { add_to_pantry, open, sample_store, storage_key, total, two_dinners }
 import ./rules/ages { frozen }
 import ./rules/helpers { stock }
 import ./rules/kitchen { Extra, Kitchen }
@@ -16,6 +16,25 @@ test "a first visit has a sample week, which can be emptied for good" {
   expect tab.is_visible("Nothing to buy yet.") and not tab.is_visible("Empty them")
   tab.click("Leftovers")
   expect tab.is_visible("Nothing will be left over.")
+}
+
+test "the sample can be kept, which takes away its note for good" {
+  note = "This is a sample week and pantry to play with."
+  tab = open_tab("/")
+  expect tab.is_visible(note)
+  tab.click("Keep them")
+  expect not tab.is_visible(note)
+  tab.reload()
+  expect not tab.is_visible(note) and tab.count(css(".dinner")) == 5 and total(tab) == "$72.33"
+}
+
+test "Undo takes back just the last 50 changes" {
+  set_time_limit(120s)
+  tab = open("week", sample_store())
+  for _ in 0..51 { tab.click("One more for new dinners") }
+  expect tab.value("People for new dinners") == "55"
+  for _ in 0..50 { tab.click("Undo last change") }
+  expect tab.value("People for new dinners") == "5" and tab.is_disabled("Undo last change")
 }
 
 test "saved text that can't be read is reported" {

@@ -2,7 +2,7 @@
 import json
 import test_tabs { css, open_tab }
 import ./page_helpers {
-  groceries, open, pantry, restore_from, sample_store, storage_key, wont_keep,
+  add_to_pantry, groceries, open, pantry, restore_from, sample_store, storage_key, wont_keep,
 }
 import ./rules/amount_reading { read_amount }
 import ./rules/ingredient { Ingredient }
@@ -74,4 +74,24 @@ test "an older save or backup opens with all its pepper, and the counted ones as
 
   expect groceries(tab) == ["peppers | 3 | no price"] and tab.is_checked("peppers, 3")
   expect pantry(tab) == ["pepper: 2 tsp", "peppers: 1"]
+}
+
+// This has 1 lb of beef, 3 "pepper" and 2 tsp of "pepper".
+const kitchen_before_both = `{"recipes":[],"dinners":[],"household":4,"pantry":[`
+  + `{"name":"ground beef","amount":{"grains":544310400,"unit":"lb"}},`
+  + `{"name":"pepper","amount":{"grains":3600000,"unit":"whole"}},`
+  + `{"name":"pepper","amount":{"grains":11829600,"unit":"tsp"}}],`
+  + `"staples":[],"cart":[],"extras":[],"products":[`
+  + `{"name":"ground beef","emoji":"","aisle":"meat","other_names":[],"equivalents":[],"packages":[]}],`
+  + `"aisle_order":[],"is_sample":false,"next_id":1}`
+
+test "a save from before both times and peppers gets both, and stays so once it's saved again" {
+  tab = open_tab("/")
+  tab.store(:local, storage_key, kitchen_before_both)
+  tab.reload()
+  food: List<Text> = ["ground beef: 1 lb", "pepper: 2 tsp", "peppers: 3"]
+  expect pantry(tab) == food + ["1 lb to be used this week"]
+  add_to_pantry(tab, "rice", "1 cup")
+  tab.reload()
+  expect pantry(tab) == food + ["rice: 1 cup", "1 lb to be used this week"]
 }

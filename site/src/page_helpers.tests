@@ -83,9 +83,13 @@ pub fn other_shelves(tab: BrowserTab) -> List<Text> {
   tab.texts(css(".shelf:not(.urgent) :is(h2, .name, .amount, .badge)"))
 }
 
-pub fn restore_from(tab: BrowserTab, backup: [u8]) {
+pub fn choose_backup(tab: BrowserTab, backup: [u8]) {
   tab.add_file("groceries.json", "application/json", backup)
   tab.type(css("input[type=file]"), "groceries.json")
+}
+
+pub fn restore_from(tab: BrowserTab, backup: [u8]) {
+  choose_backup(tab, backup)
   tab.click("Replace")
 }
 
@@ -114,12 +118,17 @@ pub fn add_dinner(tab: BrowserTab, title: Str, day: Str) {
   tab.click(css(".idea"))
 }
 
-// Saves a recipe for four and plans it. Returns the preview's warnings, and ends on the list.
-pub fn plan_recipe(tab: BrowserTab, lines: [Str], title: Str = "Pie") -> List<Text> {
+// Fills in a new recipe for four, and leaves its form open.
+pub fn type_recipe(tab: BrowserTab, lines: [Str], title: Str = "Pie") {
   tab.click("Recipes")
   tab.click("New recipe")
   tab.type("Name", title)
   tab.type("Ingredients, one to a line", lines.join("\n"))
+}
+
+// Saves a recipe for four and plans it. Returns the preview's warnings, and ends on the list.
+pub fn plan_recipe(tab: BrowserTab, lines: [Str], title: Str = "Pie") -> List<Text> {
+  type_recipe(tab, lines, title)
   warnings = tab.texts(css(".reading small"))
   tab.click("Save")
   tab.click("Plan {title}")

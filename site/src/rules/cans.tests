@@ -1,7 +1,9 @@
 // A can of a stated size is never met with fresh or frozen food.
 import sim { one_of }
 import test_tabs { css }
-import ../page_helpers { groceries, open, plan_recipe, sample_store, total }
+import ../page_helpers {
+  add_dinner, groceries, open, plan_recipe, sample_store, total, type_recipe,
+}
 import ./helpers { bought, lines_of, stock }
 import ./lines { Line }
 import ./reading_helpers { Count, planned, store }
@@ -125,4 +127,20 @@ test "a can in brackets still buys what the store sells in cans" with test_tabs 
   tab = open("list", sample_store())
   expect plan_recipe(tab, ["1 (28 oz can) crushed tomatoes"]) == []
   expect groceries(tab) == ["crushed tomatoes | 1 × 28 oz can | $2.19"] and total(tab) == "$2.19"
+}
+
+test "cans with no size are listed as cans, and fresh food at home doesn't meet them"
+    with test_tabs {
+  tab = open("recipes", sample_store([stock("7 tomatoes")]))
+  type_recipe(tab, ["2 cans tomatoes", "200g/7oz cheddar"])
+  expect tab.texts(css(".reading > *"))
+    == ["2 cans · tomatoes", "No package in this unit", "7 oz · cheddar"]
+  tab.click("Save")
+  add_dinner(tab, "Pie", "Monday")
+  expect groceries(tab) == ["tomatoes | 2 cans | no price", "cheddar | 1 × 8 oz block | $2.79"]
+  expect tab.texts(css(".aisle h2")) == ["Produce", "Dairy & eggs"] and total(tab) == "$2.79"
+  expect tab.texts(css(".aisle:has(.badge) :is(.name, .badge)"))
+    == ["tomatoes", "Can't convert this unit"]
+  tab.click("Pantry")
+  expect tab.texts(css(".stock small")) == ["Can't convert this to the 2 cans needed"]
 }

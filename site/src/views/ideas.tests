@@ -1,5 +1,6 @@
 import test_tabs { css, open_tab }
-import ../page_helpers { open, total, two_dinners, wont_keep }
+import ../page_helpers { open, sample_store, total, two_dinners, type_recipe, wont_keep }
+import ../rules/helpers { stock }
 
 with test_tabs
 
@@ -53,4 +54,19 @@ test "on a first visit the frittata leads, until spinach is said to keep for two
   expect tab.texts(css(".suggestion .name"))[0] == "Egg fried rice"
   tab.click("Week")
   expect total(tab) == "$72.33"
+}
+
+test "a recipe that's all at home is free once, and costs its packages the second time" {
+  tab = open("recipes", sample_store([stock("1 cup rice"), stock("2 eggs")]))
+  type_recipe(tab, ["1 cup rice", "2 eggs"], title: "Bowl")
+  tab.click("Save")
+  tab.click("Week")
+  expect tab.texts(css(".suggestion :is(.name, small, .cost, p.grow)"))
+    == ["Bowl", "2 of 2 on hand", "Free", "Nothing more to buy."]
+  tab.click("Plan Bowl")
+  tab.click("Friday (free)")
+  expect tab.texts(css("#friday .name")) == ["Bowl"] and total(tab) == "$0.00"
+  tab.click("Add dinner on Monday")
+  tab.type("Search recipes", "Bowl")
+  expect tab.texts(css(".idea :is(.name, small, .cost)")) == ["Bowl", "Already this week", "+$4.68"]
 }

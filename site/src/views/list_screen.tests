@@ -1,5 +1,5 @@
 import test_tabs { css }
-import ../page_helpers { open, total, two_dinners }
+import ../page_helpers { open, sample_store, total, two_dinners }
 import ../rules/helpers { plan, small_kitchen, stock }
 
 with test_tabs
@@ -132,4 +132,19 @@ test "what the list leaves for to taste isn't said to be at home" {
   tab = open("list", kitchen)
   expect tab.texts(css(".item label .grow > *")) == ["leeks", "2"]
   expect tab.count(css(".at-home li")) == 0
+}
+
+test "a hand-added item gets the store's aisle and price, if the store lists it" {
+  tab = open("list", sample_store())
+  for item in ["4 lb ground beef", "2 cups cheddar", "birthday candles"] {
+    tab.type("Item", item)
+    tab.press("enter")
+  }
+
+  expect tab.texts(css(".aisle :is(h2, .name, .price)")) == [
+    "Meat & fish", "4 lb ground beef", "$20.98",
+    "Dairy & eggs", "2 cups cheddar", "$2.79",
+    "Everything else", "birthday candles", "no price",
+  ]
+  expect total(tab) == "$23.77" and tab.is_visible("The total leaves out 1 with no price.")
 }

@@ -1,5 +1,5 @@
 import test_tabs { css, open_tab }
-import ../page_helpers { open, total, two_dinners }
+import ../page_helpers { groceries, open, plan_recipe, sample_store, save_with, total, two_dinners }
 
 with test_tabs
 
@@ -81,4 +81,16 @@ test "a product's time is refused unless it's whole weeks, and outlasts a new na
   tab.reload()
   tab.click("Edit back bacon")
   expect tab.value("Keeps for") == "3"
+}
+
+test "a product can have a fourth size and no fifth, and the list buys it" {
+  tab = open("store", sample_store())
+  tab.type("Search products", "milk")
+  tab.click("Edit milk")
+  expect tab.is_visible("Size 3") and not tab.is_visible("Size 4")
+  tab.click("Add a size")
+  expect not tab.is_visible("Add a size")
+  save_with(tab, [("Size 4", "1 cup"), ("Container 4", "carton"), ("Price 4", "0.59")])
+  _ = plan_recipe(tab, ["5 cups milk"])
+  expect groceries(tab) == ["milk | 1 × 1 quart carton + 1 × 1 cup carton | $2.38"]
 }
