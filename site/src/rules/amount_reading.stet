@@ -1,7 +1,7 @@
 // Reads amounts as cooks write them, such as "1 1/2 cups", "½ lb", "400g" or "half a cup".
 import ./product { Product }
 import ./units { Amount, Grains, Unit }
-import ./wording { after_any, single_spaced, skipping, with_ribs_as_stalks }
+import ./wording { after_any, is_container, single_spaced, skipping, with_ribs_as_stalks }
 
 pub type ReadError = bad_number | too_large | no_amount | no_name
 
@@ -69,6 +69,11 @@ pub fn read_leading_amount(text: Str, end: RangeEnd = :larger) -> (Amount, Text)
   (Amount { grains, unit }, description)
 }
 
+// The same for a text that needn't be an amount at all, so a bad number gives none too.
+pub fn try_leading_amount(text: Str) -> (Amount, Text)? {
+  read_leading_amount(text) catch _ { none }
+}
+
 // Reads a text that's an amount and nothing else.
 pub fn read_amount(text: Str, end: RangeEnd = :larger) -> Amount {
   (amount, rest) = read_leading_amount(text, end) else fail ReadError.no_amount
@@ -90,6 +95,21 @@ pub fn split_false_range(text: Str) -> (Int, Text)? {
 // Reads how much of a product is at home or in a package, or one side of its conversion.
 pub fn read_supply(text: Str, product: Product) -> Amount {
   read_amount(if product.is_celery() { with_ribs_as_stalks(text) } else { text }, end: :smaller)
+}
+
+const lead_ins = [
+  "the ", "finely ", "freshly ", "fresh ", "grated ",
+  "zest and ", "zest & ", "juice and ", "juice & ",
+  "juice of ", "juice from ", "zest of ", "zest from ",
+  "about ", "around ", "roughly ", "approximately ", "approx.", "approx ", "~",
+]
+
+// Turns "Juice of about 2 lemons" into "2 lemons", and "pinch of salt" into "a pinch of salt".
+pub fn without_lead_in(text: Str) -> Text {
+  rest = skipping(text, lead_ins)
+  (first, some(after)) = rest.cut(' ') else return rest
+  is_one = read_unit(first) is not none or is_container(first)
+  if is_one and after_any(after, ["of "]) is not none { "a {rest}" } else { rest }
 }
 
 pub fn with_plain_numbers(text: Str) -> Text {

@@ -1,5 +1,5 @@
 // Decides whether a line's remarks say that its food comes from a can.
-import ./amount_reading { read_leading_amount, read_unit }
+import ./amount_reading { read_unit, try_leading_amount }
 import ./names { is_preparation }
 import ./wording { has_figures, places_of, punctuation, split_brackets }
 
@@ -42,5 +42,5 @@ fn goes_with_a_can(word: Str) -> Bool {
     or is_preparation(word)
     or has_figures(word)
     or read_unit(word) is not none
-    or (read_leading_amount("{word} can") catch _ { none }) is not none
+    or try_leading_amount("{word} can") is not none
 }

@@ -1,9 +1,11 @@
 // Numbers that say what kind of thing it is, and not how much: "6-inch" and "80/20".
-import ./amount_reading { read_leading_amount, with_plain_numbers }
+import ./amount_reading { try_leading_amount, with_plain_numbers, without_lead_in }
 import ./wording { after_any, punctuation }
 
+// After the name, such words only start like an amount. A lead-in such as "about" may come first.
 pub fn starts_with_length_or_blend(text: Str) -> Bool {
-  starts_with_length(text) or starts_with_blend(text)
+  plain = without_lead_in(text.trim())
+  starts_with_length(plain) or starts_with_blend(plain)
 }
 
 fn starts_with_length(text: Str) -> Bool {
@@ -26,7 +28,7 @@ fn starts_with_length(text: Str) -> Bool {
 
 // Returns what follows a number that has no unit.
 fn after_count(text: Str) -> Text? {
-  (amount, rest) = try (read_leading_amount(text) catch _ { none })
+  (amount, rest) = try try_leading_amount(text)
   if amount.unit == :whole { rest } else { none }
 }
 
@@ -41,6 +43,6 @@ fn starts_with_blend(text: Str) -> Bool {
   first = before.trim().parse_digits(10) else return false
   second = after.trim_start()[..end].parse_digits(10) else return false
   is_range = plain[before.size] == '-' and second > first
-  is_measured = (read_leading_amount(after) catch _ { none })?.0.unit.is_size() == true
+  is_measured = try_leading_amount(after)?.0.unit.is_size() == true
   first == 100 - second and not is_range and not is_measured
 }

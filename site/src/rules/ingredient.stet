@@ -3,8 +3,10 @@ import json { Json }
 import ./amount_reading { ReadError }
 import ./cans { says_canned }
 import ./catalog { Catalog }
+import ./descriptions { starts_with_length_or_blend }
 import ./peppers { as_counted, name_for }
-import ./portion { Portion, is_no_amount, read_addition, read_portion, with_commas_apart }
+import ./portion { Portion }
+import ./portion_reading { read_addition, read_portion, with_commas_apart }
 import ./units { Amount, a_little }
 import ./wording {
   after_any, after_line_number, has_figures, has_own_name, ingredient_in, name_in, places_of,
@@ -81,7 +83,11 @@ pub fn products_in_remarks(ingredient: Ingredient, catalog: Catalog) -> List<Tex
 fn after_label(text: Str, catalog: Catalog) -> Portion? {
   var found: Portion? = none, start = 0
   for colon in places_of(text, [":"]) {
-    if not can_be_label(text[start..colon], catalog) or is_no_amount(text[colon + 1..]) { break }
+    if not can_be_label(text[start..colon], catalog)
+        or starts_with_length_or_blend(text[colon + 1..]) {
+      break
+    }
+
     start = colon + 1
     var portion = with_additions(with_commas_apart(text[start..]), catalog)
     if portion.amount != a_little and has_name(portion.description, catalog) {

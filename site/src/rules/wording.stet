@@ -122,6 +122,8 @@ pub fn name_in(description: Str) -> Text {
   name
 }
 
+pub fn last_word(name: Str) -> Str { name.cut_last(' ').1 else name }
+
 // The comma in "boneless, skinless chicken" doesn't start a remark.
 fn is_only_adjective(words: Str) -> Bool {
   words.trim().lower_ascii() is "boneless" | "skinless" | "bone-in" | "large" | "small" | "ripe"
