@@ -1,4 +1,5 @@
 // Reads amounts as cooks write them, such as "1 1/2 cups", "½ lb", "400g" or "half a cup".
+import ./hyphens { after_joining_hyphen, split_at_hyphen }
 import ./product { Product }
 import ./units { Amount, Grains, Unit }
 import ./wording { after_any, is_container, single_spaced, skipping, with_ribs_as_stalks }
@@ -12,7 +13,7 @@ pub table explain(error: ReadError) -> Str {
   :no_name    => "Say what it is, as in “2 cups rice”."
 }
 
-data Fraction { top: Int, bottom: Int } where top >= 0 and bottom > 0
+pub data Fraction { top: Int, bottom: Int } where top >= 0 and bottom > 0
 
 fn Fraction.is_proper(self) -> Bool { @top < @bottom }
 
@@ -77,19 +78,9 @@ pub fn try_leading_amount(text: Str) -> (Amount, Text)? {
 // Reads a text that's an amount and nothing else.
 pub fn read_amount(text: Str, end: RangeEnd = :larger) -> Amount {
   (amount, rest) = read_leading_amount(text, end) else fail ReadError.no_amount
-  if not rest.is_empty() or split_false_range(text) is not none { fail ReadError.no_amount }
+  is_one_number = split_at_hyphen(text)?.by_its_numbers() is none | some(:one_number)
+  if not rest.is_empty() or not is_one_number { fail ReadError.no_amount }
   amount
-}
-
-// "8-6 oz" isn't a range, since its second number is no larger. Returns the 8, and "6 oz".
-pub fn split_false_range(text: Str) -> (Int, Text)? {
-  (before, some(after)) = with_plain_numbers(text).cut('-') else return none
-  first = try read_digits(before.trim())
-  (second, _) = try (read_mixed_number(after.trim()) catch _ { none })
-
-  // "1-1/2" is a mixed number.
-  if 0 < second.top < second.bottom or second.top > first * second.bottom { return none }
-  (first, after.trim())
 }
 
 // Reads how much of a product is at home or in a package, or one side of its conversion.
@@ -121,7 +112,7 @@ pub fn with_plain_numbers(text: Str) -> Text {
 const number_bytes = ascii_set("0123456789./,")
 
 // The name keeps its own numbers, as in "2% milk".
-fn starts_with_figures(text: Str) -> Bool {
+pub fn starts_with_figures(text: Str) -> Bool {
   end = text.bytes.skip(0, number_bytes)
   text.bytes[..end].any(byte => byte.is_digit()) and not text.bytes[end..].starts_with("%")
 }
@@ -145,16 +136,11 @@ fn and_a_half(number: Fraction, after_unit: Str) -> (Fraction, Text) {
 
 fn read_range(text: Str, end: RangeEnd) -> (Fraction, Text)? {
   (low, rest) = try read_mixed_number(text)
-  next = after_any(rest, ["-", "to ", "or "]) else return (low, rest)
-
-  // "Two - 8 oz cans" is a count and a size.
-  if rest.starts_with("-") and starts_with_figures(text) != starts_with_figures(next) {
-    return (low, rest)
-  }
-
+  next =
+    after_joining_hyphen(text, rest) else after_any(rest, ["to ", "or "]) else return (low, rest)
   (high, after) = read_mixed_number(next) else return (low, rest)
 
-  // "2-14 oz cans" isn't a range, and guessing at it would buy too little.
+  // So wide a range may be meant as a count and a size, and guessing at it would buy too little.
   is_choice = after_any(rest, ["or "]) is not none
   if not is_choice and high.top * low.bottom > 4 * low.top * high.bottom {
     fail ReadError.bad_number
@@ -165,7 +151,7 @@ fn read_range(text: Str, end: RangeEnd) -> (Fraction, Text)? {
 }
 
 // Reads "2", "1 1/2", "1-1/2", "one and a half" or "half of an".
-fn read_mixed_number(text: Str) -> (Fraction, Text)? {
+pub fn read_mixed_number(text: Str) -> (Fraction, Text)? {
   (first, rest) = try leading_number(text)
   if first.is_proper() {
     return (first, after_any("{rest} ", ["a ", "an ", "of a ", "of an "]) else rest)
@@ -173,7 +159,7 @@ fn read_mixed_number(text: Str) -> (Fraction, Text)? {
 
   // Without an "and", "two 1/2 lb steaks" is a count and a size.
   after_and = after_any(rest, ["and ", "&"])
-  next = after_and else skipping(rest, ["-"])
+  next = after_and else after_joining_hyphen(text, rest) else rest
   if first.bottom == 1
       and (after_and is not none or (starts_with_figures(text) and starts_with_figures(next)))
       and (leading_number(next) catch _ { none }) is some((part, after))

@@ -40,8 +40,7 @@ pub fn read_brackets(edit portion: Portion, remarks: [Text], takes_size: Bool, s
       continue
     }
 
-    portion.remarks.extend(stated.remarks)
-    portion.restatements.extend(stated.restatements)
+    portion.take_notes_of(stated)
     next = remarks.get(at + 1)?.lower_ascii() else ""
     is_total = remark.lower_ascii().contains("total") or next == "total"
     repeats_count = at >= subject.remarks_before

@@ -15,6 +15,8 @@ pub data Portion {
   // Whatever else hasn't been used, such as a label or what stood in brackets.
   remarks: List<Text> = [],
   restatements: List<Restatement> = [],
+  // Whether the amount was read from a pair such as "3-2", which leaves one of its numbers unused.
+  has_unclear_hyphen: Bool = false,
   // The size of one, if the amount comes from a count and a size, as in "2 (15 oz) cans".
   size: Amount? = none,
   // The key of what it comes in, such as a can or a box.
@@ -24,7 +26,8 @@ pub data Portion {
 }
 
 pub fn Portion.has_unused_number(self, product: Product) -> Bool {
-  has_figures(@description)
+  @has_unclear_hyphen
+    or has_figures(@description)
     or @remarks.any(remark => has_figures(remark))
     or @restatements.any(it => has_figures(it.written) and not it.holds(@amount, product))
 }
@@ -45,8 +48,8 @@ pub fn Portion.add(edit self, more: Portion) -> Bool {
 
   if amount.unit.measure != @amount.unit.measure { return false }
   @amount = sum_of(@amount, amount)
-  @remarks.extend([more.description] + more.remarks)
-  @restatements.extend(more.restatements)
+  @remarks.push(more.description)
+  @take_notes_of(more)
 
   // The brackets in "400 g plus 54 g (1 lb)" repeat the sum.
   for it in more.restatements {
@@ -54,6 +57,14 @@ pub fn Portion.add(edit self, more: Portion) -> Bool {
   }
 
   true
+}
+
+// Takes over what another portion has besides its amount and its description, so that a number
+// there that isn't used still gets its warning.
+pub fn Portion.take_notes_of(edit self, other: Portion) {
+  @remarks.extend(other.remarks)
+  @restatements.extend(other.restatements)
+  if other.has_unclear_hyphen { @has_unclear_hyphen = true }
 }
 
 pub fn Portion.add_restatement(edit self, take restatement: Restatement) {
