@@ -1,10 +1,37 @@
-// Decides whether a line's remarks say that its food comes from a can.
+// Decides whether a line's food comes from a can, and names it so that fresh food can't meet it.
 import ./amount_reading { read_unit, try_leading_amount }
+import ./catalog { Catalog }
 import ./names { is_preparation }
+import ./portion { Portion }
+import ./product { Product }
 import ./wording { has_figures, places_of, punctuation, split_brackets }
 
+// `written` is the text that the portion was read from, and `label` is any that came before it.
+// A jar isn't a can here.
+pub fn is_a_can(portion: Portion, written: Str, label: Str = "") -> Bool {
+  portion.container == "can"
+    or portion.restatements.any(it => it.second.unit == :can)
+    or says_canned(written)
+    or (not label.is_empty() and says_canned(label))
+}
+
+// Returns the name under which a can of something is saved. That's the store's own name for it, if
+// it has one. As just "28 oz tomatoes", it would be met with fresh ones.
+pub fn name_for_can(name: Str, portion: Portion, catalog: Catalog) -> Text {
+  is_listed = catalog.product(name).is_sold_in_can_or_jar()
+  listed: Text = if is_listed { name } else { catalog.can_or_jar_name_in(name) else name }
+  product = catalog.product(listed)
+  if product.is_fresh() and may_have_size(portion, product) { "canned {listed}" } else { listed }
+}
+
+// "2 cans tomatoes" has no size, so its unit already gives it a line of its own. But a number that
+// wasn't used may be a size that went unread, as in "1 can tomatoes, 28 oz".
+fn may_have_size(portion: Portion, product: Product) -> Bool {
+  portion.amount.unit != :can or portion.has_unused_number(product)
+}
+
 // "28 oz can", "from a tin" and "canned" say so. "Fresh or canned" and "can be frozen" don't.
-pub fn says_canned(text: Str) -> Bool {
+fn says_canned(text: Str) -> Bool {
   // In "4 tomatoes, or 1 (14 oz can)" and "fresh, canned, or frozen", it's only one of the choices.
   end = places_of(text, [", or "]).first() else text.size
   (plain, in_brackets) =

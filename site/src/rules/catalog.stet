@@ -80,13 +80,15 @@ pub fn Catalog.find(self, name: Str) -> Frozen<Product>? {
 // `plain_key`.
 fn Catalog.longest_name_in(self, name: Str, plain: Str) -> Text? {
   @longer_names_in(name, plain).first_where(longer => {
-    not @means_a_can(name_key(longer)) or @means_a_can(plain) or plain.words().list().has("canned")
+    not @means_can_or_jar(name_key(longer))
+      or @means_can_or_jar(plain)
+      or plain.words().list().has("canned")
   })
 }
 
 // The same for a line that says that it's a can.
-pub fn Catalog.canned_name_in(self, name: Str) -> Text? {
-  @longer_names_in(name, plain_key(name)).first_where(longer => @means_a_can(name_key(longer)))
+pub fn Catalog.can_or_jar_name_in(self, name: Str) -> Text? {
+  @longer_names_in(name, plain_key(name)).first_where(longer => @means_can_or_jar(name_key(longer)))
 }
 
 fn Catalog.longer_names_in(self, name: Str, plain: Str) -> List<Text> {
@@ -94,7 +96,9 @@ fn Catalog.longer_names_in(self, name: Str, plain: Str) -> List<Text> {
   names.filter(longer => can_shorten_to(name, longer))
 }
 
-fn Catalog.means_a_can(self, key: Str) -> Bool { @with_key(key)?.is_canned() == true }
+fn Catalog.means_can_or_jar(self, key: Str) -> Bool {
+  @with_key(key)?.is_sold_in_can_or_jar() == true
+}
 
 // Something that the store doesn't list still goes on the list, with no packages or conversions.
 pub fn Catalog.product(self, name: Str) -> Frozen<Product> {

@@ -1,16 +1,17 @@
 // Reads a line of a recipe, such as "2 (15 oz) cans black beans, drained".
 import json { Json }
+import ./additions { with_additions }
 import ./amount_reading { ReadError }
-import ./cans { says_canned }
+import ./cans { is_a_can, name_for_can }
 import ./catalog { Catalog }
 import ./descriptions { starts_with_length_or_blend }
 import ./peppers { as_counted, name_for }
 import ./portion { Portion }
-import ./portion_reading { read_addition, read_portion, with_commas_apart }
+import ./portion_reading { read_portion, with_commas_apart }
 import ./units { Amount, a_little }
 import ./wording {
-  after_any, after_line_number, has_figures, has_own_name, ingredient_in, name_in, places_of,
-  punctuation, split_brackets, with_adjectives_joined, with_ribs_as_stalks, without_adjectives,
+  after_line_number, has_own_name, name_in, places_of, split_brackets, with_adjectives_joined,
+  with_ribs_as_stalks, without_adjectives,
 }
 
 // `written` is the whole line as it was typed, which is kept for the recipe's editor.
@@ -42,25 +43,29 @@ fn as_ribs_of_celery(text: Str, catalog: Catalog) -> LineReading? {
   if catalog.product(reading.ingredient.name).is_celery() { reading } else { none }
 }
 
+// `written` is the part of the line that the portion was read from, between any label and any plus.
+data LineParts { portion: Portion, written: Text, label: Text = "" }
+
 fn read_words(text: Str, catalog: Catalog) -> LineReading {
-  portion = after_label(text, catalog) else with_additions(text, catalog)
-  var name = as_meant(name_of(portion), portion)
-  if name.is_empty() { fail ReadError.no_name }
-
-  if portion.is_canned() and not catalog.product(name).is_canned() {
-    name = catalog.canned_name_in(name) else name
-  }
-
-  // As just "28 oz tomatoes", a can would be met with fresh ones. Cans with no size have a line of
-  // their own already.
-  product = catalog.product(name)
-  has_no_size = portion.amount.unit == :can and not portion.has_unused_number(product)
-  if portion.is_canned() and not has_no_size and product.is_fresh() { name = "canned {name}" }
-
+  parts = after_label(text, catalog) else without_label(text, catalog)
+  name = saved_name(parts, catalog)
   LineReading {
-    ingredient: Ingredient { name, amount: portion.amount },
-    has_unused_number: portion.has_unused_number(catalog.product(name)),
+    ingredient: Ingredient { name, amount: parts.portion.amount },
+    has_unused_number: parts.portion.has_unused_number(catalog.product(name)),
   }
+}
+
+// The list knows a food only by its name, so that has to tell cans and peppers apart.
+fn saved_name(parts: LineParts, catalog: Catalog) -> Text {
+  LineParts { portion, written, label } = parts
+  name = as_meant(portion.name(), portion)
+  if name.is_empty() { fail ReadError.no_name }
+  if is_a_can(portion, written, label) { name_for_can(name, portion, catalog) } else { name }
+}
+
+fn without_label(text: Str, catalog: Catalog) -> LineParts {
+  (portion, written) = with_additions(text, catalog)
+  LineParts { portion, written }
 }
 
 // Returns the store's products that a line lists after a comma, as in "cheddar, salsa and a lime".
@@ -80,8 +85,8 @@ pub fn products_in_remarks(ingredient: Ingredient, catalog: Catalog) -> List<Tex
 }
 
 // Reads "For the sauce: 2 cups milk". Returns none if no label is followed by an amount and a name.
-fn after_label(text: Str, catalog: Catalog) -> Portion? {
-  var found: Portion? = none, start = 0
+fn after_label(text: Str, catalog: Catalog) -> LineParts? {
+  var found: LineParts? = none, start = 0
   for colon in places_of(text, [":"]) {
     if not can_be_label(text[start..colon], catalog)
         or starts_with_length_or_blend(text[colon + 1..]) {
@@ -89,11 +94,11 @@ fn after_label(text: Str, catalog: Catalog) -> Portion? {
     }
 
     start = colon + 1
-    var portion = with_additions(with_commas_apart(text[start..]), catalog)
-    if portion.amount != a_little and has_name(portion.description, catalog) {
-      portion.remarks.push(text[..colon])
-      if says_canned(text[..colon]) { portion.is_called_canned = true }
-      found = portion
+    var parts = without_label(with_commas_apart(text[start..]), catalog)
+    if parts.portion.amount != a_little and has_name(parts.portion.description, catalog) {
+      parts.label = text[..colon]
+      parts.portion.remarks.push(parts.label)
+      found = parts
     }
   }
 
@@ -117,94 +122,10 @@ fn can_be_label(words: Str, catalog: Catalog) -> Bool {
   portion.amount.unit == :whole and catalog.find(name_in(portion.description)) is none
 }
 
-// Reads "2 cups cheddar, plus 1 cup for topping" as 3 cups.
-fn with_additions(text: Str, catalog: Catalog) -> Portion {
-  (first, additions) = split_at_plus(text, catalog)
-  var portion = read_portion(first, catalog) else unmeasured(first)
-  for addition in additions { add_to(edit portion, addition, catalog) }
-  for remark in replace(edit portion.remarks, []) {
-    if after_any(remark, ["plus ", "+"]) is some(addition) {
-      add_to(edit portion, addition, catalog)
-    } else {
-      portion.remarks.push(remark)
-    }
-  }
-
-  portion
-}
-
-fn split_at_plus(text: Str, catalog: Catalog) -> (Text, List<Text>) {
-  marks = [" plus ", ",plus ", "+"]
-  places = places_of(text, marks)
-  var end = text.size, additions = List<Text>()
-  for at in reverse places {
-    after = after_any(text[at..end], marks) else continue
-    if (is_addition(after, text[..places[0]], catalog) catch _ { true }) {
-      additions.push(after.trim_end_chars(punctuation))
-      end = at
-    }
-  }
-
-  if additions.is_empty() { return (text, []) }
-  (text[..end].trim_end_chars(punctuation), additions.reversed())
-}
-
-// "Salt + pepper" and "milk plus an egg" stay whole as names, so that the list still shows both.
-fn is_addition(text: Str, first: Str, catalog: Catalog) -> Bool {
-  if after_any(text, ["more", "extra", "additional", "some ", "a little", "a few"]) is not none {
-    return true
-  }
-
-  more = read_addition(text, catalog) else return false
-  has_figures(text)
-    or is_more_of(more, read_portion(first, catalog) else unmeasured(first), catalog)
-}
-
-// What can't be added is kept as a remark.
-fn add_to(edit portion: Portion, addition: Str, catalog: Catalog) {
-  if (read_addition(addition, catalog, portion.description) catch :bad_number { none })
-      is some(more) {
-    // In "1 cup plus 2 tbsp flour", the name comes after both amounts.
-    if main_ingredient(portion) is none and ingredient_in(more.description) is not none {
-      portion.remarks.push(replace(edit portion.description, more.description))
-    }
-
-    if is_more_of(more, portion, catalog)
-        and not is_can_beside_fresh(more, portion, catalog)
-        and portion.add(more) {
-      return
-    }
-  }
-
-  (plain, remarks) = split_brackets(addition)
-  portion.remarks.extend([plain] + remarks)
-}
-
-fn is_more_of(more: Portion, first: Portion, catalog: Catalog) -> Bool {
-  name = ingredient_in(more.description) else return true
-  main_ingredient(first).map(it => catalog.item(as_meant(it, first)))
-    == catalog.item(as_meant(name, more))
-}
-
-fn is_can_beside_fresh(more: Portion, first: Portion, catalog: Catalog) -> Bool {
-  more.is_canned() and not first.is_canned() and catalog.product(name_of(first)).is_fresh()
-}
-
-fn name_of(portion: Portion) -> Text { name_in(with_adjectives_joined(portion.description)) }
-
 // "1 (8 oz) pepper" is counted, and "pepper, 1 bottle" isn't.
-fn as_meant(name: Str, portion: Portion) -> Text {
+pub fn as_meant(name: Str, portion: Portion) -> Text {
   if portion.container is not none { return name }
   if portion.size is none { name_for(name, portion.amount) } else { as_counted(name) }
-}
-
-fn main_ingredient(portion: Portion) -> Text? {
-  ingredient_in(with_adjectives_joined(portion.description))
-}
-
-fn unmeasured(text: Str) -> Portion {
-  (description, remarks) = split_brackets(text)
-  Portion { amount: a_little, description, remarks, is_called_canned: says_canned(text) }
 }
 
 fn without_numbering(line: Str) -> Text {

@@ -4,7 +4,7 @@ import ./amount_sums { scaled, sum_of, times }
 import ./product { Product }
 import ./restatement { Restatement, amount_meant }
 import ./units { Amount, Grains, one }
-import ./wording { has_figures }
+import ./wording { has_figures, name_in, with_adjectives_joined }
 
 // No part of a line is thrown away. What doesn't go into the amount is kept in the description, the
 // remarks or the restatements, where `has_unused_number` looks.
@@ -21,19 +21,15 @@ pub data Portion {
   size: Amount? = none,
   // The key of what it comes in, such as a can or a box.
   container: Text? = none,
-  // Whether a remark or a label says that it's canned.
-  is_called_canned: Bool = false,
 }
+
+pub fn Portion.name(self) -> Text { name_in(with_adjectives_joined(@description)) }
 
 pub fn Portion.has_unused_number(self, product: Product) -> Bool {
   @has_unclear_hyphen
     or has_figures(@description)
     or @remarks.any(remark => has_figures(remark))
     or @restatements.any(it => has_figures(it.written) and not it.holds(@amount, product))
-}
-
-pub fn Portion.is_canned(self) -> Bool {
-  @container == "can" or @is_called_canned or @restatements.any(it => it.second.unit == :can)
 }
 
 // Returns false, and adds nothing, if the two aren't in the same kind of unit.

@@ -1,7 +1,6 @@
 // Finds a line's amount, before or after its name, as in "2 cups rice" or "rice, 2 cups".
 import ./amount_reading { without_lead_in }
 import ./brackets { read_brackets, size_follows_count, subject_of }
-import ./cans { says_canned }
 import ./catalog { Catalog }
 import ./descriptions { starts_with_length_or_blend }
 import ./leading_portion { leading_portion }
@@ -10,7 +9,7 @@ import ./portion { Portion }
 import ./units { a_little }
 import ./wording {
   after_any, has_figures, has_own_name, is_container, is_rib, last_word, leading_container, name_in,
-  skipping, split_brackets,
+  split_brackets,
 }
 
 // Returns none if the text has no amount.
@@ -20,19 +19,11 @@ pub fn read_portion(text: Str, catalog: Catalog) -> Portion? {
   amount_first(text, catalog) else amount_last(text, catalog)
 }
 
-// Reads what follows a plus, such as "an extra 2 tbsp, melted". `earlier` is the description
-// before the plus, which may be the only one with a name.
-pub fn read_addition(text: Str, catalog: Catalog, earlier: Str = "") -> Portion? {
-  plain =
-    skipping(text, ["about ", "another ", "an extra ", "an additional ", "a further ", "extra "])
-  if starts_with_length_or_blend(plain) { return none }
-  amount_first(with_commas_apart(plain), catalog, earlier)
-}
-
 const opening_brackets = ascii_set("([")
 const name_endings = ascii_set(",:([")
 
-fn amount_first(text: Str, catalog: Catalog, earlier: Str = "") -> Portion? {
+// Reads "2 cups rice". If the text names nothing, it's about the `earlier` description.
+pub fn amount_first(text: Str, catalog: Catalog, earlier: Str = "") -> Portion? {
   (plain, remarks) = split_brackets(text)
   var portion = try leading_portion(plain)
   words = leading_container(portion.description)?.1 else portion.description
@@ -40,7 +31,6 @@ fn amount_first(text: Str, catalog: Catalog, earlier: Str = "") -> Portion? {
   subject = subject_of(text, if is_named { words } else { earlier }, catalog)
   takes_size = portion.is_in_containers() or size_follows_count(text)
   read_brackets(edit portion, remarks, takes_size, subject)
-  portion.is_called_canned = says_canned(text)
 
   // "15 oz can beans" has a container, but "1 lb brick cheese" may not.
   is_in_name = after_any(portion.description, ["bar ", "brick ", "tube "]) is not none
@@ -81,7 +71,6 @@ fn amount_last(text: Str, catalog: Catalog) -> Portion? {
     portion.is_in_containers(),
     subject_of(text, name, catalog),
   )
-  portion.is_called_canned = says_canned(text)
 
   // "Lamb, 8 ribs" are lamb ribs.
   counted = name_in(portion.description)

@@ -55,8 +55,7 @@ pub fn Product.is_fresh(self) -> Bool {
   @aisle is :produce | :meat | :frozen and not @comes_in_a_can()
 }
 
-// Whether it's sold in a can or a jar.
-pub fn Product.is_canned(self) -> Bool {
+pub fn Product.is_sold_in_can_or_jar(self) -> Bool {
   @aisle == :canned
     or @comes_in_a_can()
     or @packages.any(it => it.size.unit == :jar or it.label.lower_ascii() == "jar")
