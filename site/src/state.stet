@@ -3,11 +3,12 @@ import json
 import storage
 import extra/undo
 import widgets/toasts
+import ./old_saves { brought_up_to_date }
 import ./rules/catalog { Catalog }
 import ./rules/kitchen { Kitchen }
 import ./rules/lines { all_lines }
 import ./rules/shopping { by_aisle, totals_of }
-import ./sample/sample { brought_up_to_date, sample_kitchen }
+import ./sample/sample { sample_kitchen }
 
 // Undo can't go back past another tab's change, since it would erase it.
 live saved = storage.slot(

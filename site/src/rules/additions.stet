@@ -2,7 +2,7 @@
 import ./cans { is_a_can }
 import ./catalog { Catalog }
 import ./descriptions { starts_with_length_or_blend }
-import ./ingredient { as_meant }
+import ./peppers { name_pepper_by_portion }
 import ./portion { Portion }
 import ./portion_reading { amount_first, read_portion, with_commas_apart }
 import ./units { a_little }
@@ -95,8 +95,8 @@ fn add_to(edit portion: Portion, first: Str, addition: Str, catalog: Catalog) {
 
 fn is_more_of(more: Portion, first: Portion, catalog: Catalog) -> Bool {
   name = ingredient_in(more.description) else return true
-  main_ingredient(first).map(it => catalog.item(as_meant(it, first)))
-    == catalog.item(as_meant(name, more))
+  main_ingredient(first).map(it => catalog.item(name_pepper_by_portion(it, first)))
+    == catalog.item(name_pepper_by_portion(name, more))
 }
 
 fn main_ingredient(portion: Portion) -> Text? {

@@ -5,7 +5,7 @@ import ./amount_reading { ReadError }
 import ./cans { is_a_can, name_for_can }
 import ./catalog { Catalog }
 import ./descriptions { starts_with_length_or_blend }
-import ./peppers { as_counted, name_for }
+import ./peppers { name_pepper_by_portion }
 import ./portion { Portion }
 import ./portion_reading { read_portion, with_commas_apart }
 import ./units { Amount, a_little }
@@ -58,7 +58,7 @@ fn read_words(text: Str, catalog: Catalog) -> LineReading {
 // The list knows a food only by its name, so that has to tell cans and peppers apart.
 fn saved_name(parts: LineParts, catalog: Catalog) -> Text {
   LineParts { portion, written, label } = parts
-  name = as_meant(portion.name(), portion)
+  name = name_pepper_by_portion(portion.name(), portion)
   if name.is_empty() { fail ReadError.no_name }
   if is_a_can(portion, written, label) { name_for_can(name, portion, catalog) } else { name }
 }
@@ -66,22 +66,6 @@ fn saved_name(parts: LineParts, catalog: Catalog) -> Text {
 fn without_label(text: Str, catalog: Catalog) -> LineParts {
   (portion, written) = with_additions(text, catalog)
   LineParts { portion, written }
-}
-
-// Returns the store's products that a line lists after a comma, as in "cheddar, salsa and a lime".
-pub fn products_in_remarks(ingredient: Ingredient, catalog: Catalog) -> List<Text> {
-  (plain, _) = split_brackets(ingredient.written.lower_ascii())
-
-  // A name may have a comma of its own, as "cooked, diced bacon" does.
-  last = ingredient.name.lower_ascii().words().list().last() else return []
-
-  // The name may have been saved as a plural, as "1 pepper" is.
-  end_of_name = if plain.contains(last) { last } else { last.trim_suffix("s").trim_suffix("e") }
-  remarks = plain.cut_text(end_of_name).1?.cut(',').1 else return []
-  remarks.replace(" and ", ",").replace(" plus ", ",").split(',').list().filter_map(remark => {
-    named = read_ingredient(remark, catalog) catch _ { return none }
-    catalog.find(named.name)?.name
-  })
 }
 
 // Reads "For the sauce: 2 cups milk". Returns none if no label is followed by an amount and a name.
@@ -120,12 +104,6 @@ fn can_be_label(words: Str, catalog: Catalog) -> Bool {
   portion = (read_portion(plain, catalog) catch _ { none })
     else return catalog.find(plain.replace(",", " ")) is none
   portion.amount.unit == :whole and catalog.find(name_in(portion.description)) is none
-}
-
-// "1 (8 oz) pepper" is counted, and "pepper, 1 bottle" isn't.
-pub fn as_meant(name: Str, portion: Portion) -> Text {
-  if portion.container is not none { return name }
-  if portion.size is none { name_for(name, portion.amount) } else { as_counted(name) }
 }
 
 fn without_numbering(line: Str) -> Text {

@@ -1,17 +1,12 @@
 // Decides when two names mean the same ingredient.
 import text_search
+import ./peppers { is_vegetable_pepper }
 
 // Gives "Tomatoes" and " tomato" the same key. A key is only compared and never shown, so it
 // doesn't have to be a real word.
 pub fn name_key(name: Str) -> Text {
   words = text_search.fold(name).replace("-", " ").words().list()
-
-  // Peppers aren't more of the spice.
-  if words.has("peppers") and words.all(word => word == "peppers" or is_preparation(word)) {
-    return words.map(word => if word == "peppers" { "peppers" } else { stem(word) }).join(" ")
-  }
-
-  words.map(stem).join(" ")
+  words.map(word => if is_vegetable_pepper(word, words) { word } else { stem(word) }).join(" ")
 }
 
 fn stem(word: Str) -> Text {

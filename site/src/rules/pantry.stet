@@ -8,7 +8,7 @@ import ./kitchen { Kitchen, Stock }
 import ./lines { Line, all_lines, brought_home, lines_keeping, remainder }
 import ./needs { needed, needed_by_kept, stocked, stocked_younger }
 import ./packing { Pick, contents }
-import ./peppers { name_for }
+import ./peppers { name_pepper_by_amount }
 import ./product { kept_amounts_stay }
 import ./units { Amount, Grains, max_grains }
 
@@ -58,7 +58,7 @@ fn corrected(line: Line, catalog: Catalog, amount: Amount) -> List<Stock> {
   // An amount that can't be compared is the same food in other words, so it gets no younger.
   if measured.key != line.key or not can_stock(line, catalog) {
     oldest = line.batches.map(batch => batch.age).max() else first_week
-    return [Stock { name: name_for(line.name, amount), amount, age: oldest }]
+    return [Stock { name: name_pepper_by_amount(line.name, amount), amount, age: oldest }]
   }
 
   added = Batch { age: first_week, grains: max(measured.amount.grains - line.at_home, 0) }

@@ -1,14 +1,18 @@
 // "Pepper" by itself is the spice, unless it's plural or counted. Counted pepper is saved as
 // "peppers", so that from then on the name alone says which food it is.
-import ./catalog { Catalog }
-import ./ingredient { Ingredient }
-import ./kitchen { Kitchen, Recipe, Stock }
-import ./names { name_key, without_preparation }
+import ./names { is_preparation, name_key, without_preparation }
+import ./portion { Portion }
 import ./product { Product }
 import ./units { Amount }
 
+// Whether a word of a name is the plural that makes it the vegetable, as in "large peppers". Unlike
+// any other plural, that stays in the name's key. The words are in lower case.
+pub fn is_vegetable_pepper(word: Str, words: [Str]) -> Bool {
+  word == "peppers" and words.all(it => it == "peppers" or is_preparation(it))
+}
+
 // Turns "large pepper" into "large peppers", and leaves any other name as it is.
-pub fn as_counted(name: Str) -> Text {
+pub fn pepper_as_vegetable(name: Str) -> Text {
   if name_key(without_preparation(name)) != "pepper" { return name }
   name.words()
     .list()
@@ -16,43 +20,30 @@ pub fn as_counted(name: Str) -> Text {
     .join(" ")
 }
 
-// Returns the name under which an amount of something is saved.
-pub fn name_for(name: Str, amount: Amount) -> Text {
-  if amount.unit is :whole | :slice { as_counted(name) } else { name }
+// Returns the name under which an amount is saved. Any name but pepper's stays as it is.
+pub fn name_pepper_by_amount(name: Str, amount: Amount) -> Text {
+  if amount.unit is :whole | :slice { pepper_as_vegetable(name) } else { name }
+}
+
+// The same for a recipe's line. "1 (8 oz) pepper" is counted, and "pepper, 1 bottle" isn't.
+pub fn name_pepper_by_portion(name: Str, portion: Portion) -> Text {
+  if portion.container is not none { return name }
+  if portion.size is none {
+    name_pepper_by_amount(name, portion.amount)
+  } else {
+    pepper_as_vegetable(name)
+  }
 }
 
 // Pepper that's sold loose, by the piece, is counted too.
-pub fn with_counted_names(take product: Product) -> Product {
+pub fn name_pepper_by_packages(take product: Product) -> Product {
   if not product.packages.any(it => it.size.unit == :whole and it.label.is_empty()) {
     return product
   }
 
   Product {
     ..product,
-    name: as_counted(product.name),
-    other_names: product.other_names.map(name => as_counted(name)),
+    name: pepper_as_vegetable(product.name),
+    other_names: product.other_names.map(name => pepper_as_vegetable(name)),
   }
-}
-
-// Brings an older save or backup up to date. Only names change.
-pub fn with_peppers_apart(take kitchen: Kitchen) -> Kitchen {
-  if kitchen.has_peppers_apart { return kitchen }
-  kitchen.products = kitchen.products.map(product => with_counted_names(product))
-  catalog = Catalog(kitchen.products)
-  kitchen.pantry = kitchen.pantry.map(stock => renamed(stock, catalog))
-  kitchen.cart = kitchen.cart.map(stock => renamed(stock, catalog))
-  for id, recipe in copy kitchen.recipes {
-    ingredients =
-      recipe.ingredients.map(it => Ingredient { ..it, name: name_for(it.name, it.amount) })
-    kitchen.save_recipe(id, Recipe { ..recipe, ingredients })
-  }
-
-  kitchen.has_peppers_apart = true
-  kitchen
-}
-
-// If the store sells the spice as "1" jar, then a count of it is a count of jars.
-fn renamed(stock: Stock, catalog: Catalog) -> Stock {
-  if catalog.product(stock.name).packages.any(it => it.size.unit == :whole) { return stock }
-  Stock { ..stock, name: name_for(stock.name, stock.amount) }
 }

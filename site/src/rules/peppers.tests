@@ -3,6 +3,7 @@ import sim { one_of }
 import test_tabs
 import ../page_helpers { add_to_pantry, groceries, open, plan_recipe, sample_store }
 import ./helpers { bought, package, plan, stock }
+import ./kitchen { Kitchen }
 import ./product_draft { save_product }
 import ./reading_helpers { readings, summary }
 

@@ -2,11 +2,11 @@
 import ./amount_reading { explain }
 import ./amount_text { exact_text }
 import ./catalog { Catalog }
-import ./ingredient { LineReading, products_in_remarks, read_line }
+import ./ingredient { Ingredient, LineReading, read_ingredient, read_line }
 import ./kitchen { Kitchen }
 import ./lines { offers_for, staple_items }
 import ./recipe_draft { RecipeDraft, is_heading }
-import ./wording { has_figures }
+import ./wording { has_figures, split_brackets }
 
 const check_the_amount = "Check the amount"
 
@@ -51,4 +51,20 @@ fn reading_of(line: Str, staples: [Text], catalog: Catalog) -> Reading? {
   }
 
   Reading { text: "{exact_text(ingredient.amount)} · {measured.name}", warnings }
+}
+
+// Returns the store's products that a line lists after a comma, as in "cheddar, salsa and a lime".
+fn products_in_remarks(ingredient: Ingredient, catalog: Catalog) -> List<Text> {
+  (plain, _) = split_brackets(ingredient.written.lower_ascii())
+
+  // A name may have a comma of its own, as "cooked, diced bacon" does.
+  last = ingredient.name.lower_ascii().words().list().last() else return []
+
+  // A line's singular may have been saved as a plural, such as the store's name for a can.
+  end_of_name = if plain.contains(last) { last } else { last.trim_suffix("s").trim_suffix("e") }
+  remarks = plain.cut_text(end_of_name).1?.cut(',').1 else return []
+  remarks.replace(" and ", ",").replace(" plus ", ",").split(',').list().filter_map(remark => {
+    named = read_ingredient(remark, catalog) catch _ { return none }
+    catalog.find(named.name)?.name
+  })
 }

@@ -4,7 +4,7 @@ import ./amount_text { field_text }
 import ./kitchen { Kitchen }
 import ./money { dollars, price_hint, read_price }
 import ./names { name_key }
-import ./peppers { as_counted, with_counted_names }
+import ./peppers { pepper_as_vegetable, name_pepper_by_packages }
 import ./product { Aisle, Package, Product, Weeks, max_weeks }
 import ./units { Amount }
 
@@ -175,11 +175,11 @@ pub fn save_product(edit kitchen: Kitchen, replacing: Text?, take product: Produ
   // The recipes and the pantry still say the old name, so it has to go on matching. But "pepper"
   // never stands for "peppers".
   if replacing is some(old_name) {
-    keys = names_of(product).map(name => name_key(as_counted(name)))
-    if not keys.has(name_key(as_counted(old_name))) { product.other_names.push(old_name) }
+    keys = names_of(product).map(name => name_key(pepper_as_vegetable(name)))
+    if not keys.has(name_key(pepper_as_vegetable(old_name))) { product.other_names.push(old_name) }
   }
 
-  product = with_counted_names(product)
+  product = name_pepper_by_packages(product)
 
   for other in kitchen.products {
     if other.name == replacing { continue }

@@ -4,11 +4,9 @@ import ../rules/catalog { Catalog }
 import ../rules/ingredient { read_ingredient }
 import ../rules/kitchen { Day, Kitchen, Recipe, Stock }
 import ../rules/lines { add_up }
-import ../rules/names { name_key }
 import ../rules/needs { stock_entries }
-import ../rules/peppers { with_peppers_apart }
 import ../rules/product { Aisle, Product }
-import ../rules/product_draft { PackageDraft, ProductDraft, parts_of }
+import ../rules/product_draft { PackageDraft, ProductDraft }
 import ../rules/recipe_draft { RecipeDraft }
 
 // Under each "# aisle" are lines of "emoji | name | other names | equivalents | packages | weeks".
@@ -33,23 +31,6 @@ pub fn has_sample_week(kitchen: Kitchen, catalog: Catalog) -> Bool {
   menu(kitchen) == menu(sample)
     and kitchen.pantry.all(stock => stock.age == first_week)
     and (ours + theirs).all(entry => add_up(ours, entry.key) == add_up(theirs, entry.key))
-}
-
-// Opens a save or a backup of any age.
-pub fn brought_up_to_date(take kitchen: Kitchen) -> Kitchen {
-  with_peppers_apart(with_times(kitchen))
-}
-
-// Gives an older kitchen's products the sample's times.
-fn with_times(take kitchen: Kitchen) -> Kitchen {
-  if kitchen.has_times { return kitchen }
-  times = Map.of(sample_kitchen().products, it => (name_key(it.name), it.keeps_for))
-  for edit product in kitchen.products {
-    if times.get(name_key(product.name)) is some(weeks) { product.keeps_for = weeks }
-  }
-
-  kitchen.has_times = true
-  kitchen
 }
 
 fn menu(kitchen: Kitchen) -> List<(Int, Int, Int)> {

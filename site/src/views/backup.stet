@@ -3,8 +3,8 @@ import json
 import uploads
 import widgets/dialog
 import widgets/toasts
+import ../old_saves { brought_up_to_date }
 import ../rules/kitchen { Kitchen }
-import ../sample/sample { brought_up_to_date }
 import ../state
 
 // A backup that has been read, and waits for a yes. `dialog.confirm` would withdraw its question

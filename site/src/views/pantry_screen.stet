@@ -11,7 +11,7 @@ import ../rules/kitchen { Stock }
 import ../rules/lines { Line }
 import ../rules/names { name_key }
 import ../rules/pantry { read_correction, replace_stock }
-import ../rules/peppers { name_for }
+import ../rules/peppers { name_pepper_by_amount }
 import ../rules/catalog { Catalog }
 import ../state
 
@@ -63,7 +63,7 @@ view StockForm() {
     }
 
     age = if @is_frozen { frozen } else { first_week }
-    stock = Stock { name: name_for(@name.trim(), how_much), amount: how_much, age }
+    stock = Stock { name: name_pepper_by_amount(@name.trim(), how_much), amount: how_much, age }
     state.change(it => it.pantry.push(stock), notice: "Added {@amount.trim()} {stock.name}.")
     @name = ""
     @amount = ""
