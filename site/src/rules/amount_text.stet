@@ -1,5 +1,5 @@
 // Writes amounts for people to read. Only the text is rounded, and never the sums behind it.
-import ./units { Amount, Unit, one }
+import ./units { Amount, Unit, handy_unit }
 
 // In 24ths, which is the smallest part that both thirds and eighths are made of.
 const fractions = [
@@ -7,8 +7,8 @@ const fractions = [
   (15, "⅝"), (16, "⅔"), (18, "¾"), (21, "⅞"), (24, ""),
 ]
 
-// Writes an amount in its own unit, as a kitchen fraction or else to three decimal places.
-pub fn exact_text(amount: Amount) -> Text {
+// Writes an amount in its own unit, as a kitchen fraction or else rounded to three decimal places.
+pub fn own_unit_text(amount: Amount) -> Text {
   (grains, unit) = (amount.grains, amount.unit)
   number = if is_kitchen_fraction(amount) {
     as_fraction(grains, unit)
@@ -27,7 +27,10 @@ fn is_kitchen_fraction(amount: Amount) -> Bool {
 // The same for a form, where "1/16 lb" shouldn't come back as "0.063 lb".
 pub fn field_text(amount: Amount) -> Text {
   (grains, unit) = (amount.grains, amount.unit)
-  if is_kitchen_fraction(amount) or top_of(amount, 1000) is not none { return exact_text(amount) }
+  if is_kitchen_fraction(amount) or top_of(amount, 1000) is not none {
+    return own_unit_text(amount)
+  }
+
   for bottom in 2..1000 {
     top = top_of(amount, bottom) else continue
     (whole, rest) = (top / bottom, top % bottom)
@@ -35,7 +38,7 @@ pub fn field_text(amount: Amount) -> Text {
     return with_unit(number, grains, unit)
   }
 
-  exact_text(amount)
+  own_unit_text(amount)
 }
 
 // The top of a fraction that's read as just this amount, if there's one with that bottom.
@@ -55,53 +58,6 @@ pub fn kitchen_text(grains: Int, like: Unit) -> Text {
   }
 
   with_unit(number, grains, unit)
-}
-
-// A sixteenth of a teaspoon, an ounce, a gram or a milliliter. Of something that's counted it's
-// only a thousandth, since that may be a whole pack.
-pub spec fn largest_trace(like: Unit) -> Int {
-  if not like.is_size() { return one / 1000 }
-  if like.is_metric() { return one / 16 }
-  if like.measure == :volume { Unit.tsp.grains / 16 } else { Unit.oz.grains / 16 }
-}
-
-fn trace_limit(like: Unit) -> Int {
-  handy_unit(1, like).grains / if like.is_size() { 16 } else { 1000 }
-}
-
-// Whether an amount is too small to measure in a kitchen.
-pub fn is_trace(grains: Int, like: Unit) -> Bool {
-  claim result == (like == :to_taste or grains <= largest_trace(like))
-
-  like == :to_taste or grains <= trace_limit(like)
-}
-
-// Whether an amount will do for "to taste". It has to be more than a trace, or else "a little".
-pub spec fn is_enough_to_taste(grains: Int, unit: Unit) -> Bool {
-  grains > if unit == :to_taste { 0 } else { largest_trace(unit) }
-}
-
-pub fn least_to_taste(unit: Unit) -> Int {
-  claim is_enough_to_taste(result, unit) and not is_enough_to_taste(result - 1, unit)
-
-  if unit == :to_taste { 1 } else { trace_limit(unit) + 1 }
-}
-
-pub fn handy_unit(grains: Int, like: Unit) -> Unit {
-  match like.measure {
-    :volume if like.is_metric() => if grains < Unit.liter.grains { :ml } else { :liter }
-    :volume if grains < Unit.tbsp.grains => :tsp
-    :volume => if grains < Unit.cup.grains / 4 { :tbsp } else { :cup }
-    :weight if like.is_metric() => if grains < Unit.kg.grains { :gram } else { :kg }
-    :weight => if suits_pounds(grains) { :lb } else { :oz }
-    else => like
-  }
-}
-
-// "1¼ lb" is easier to shop for than "20 oz", but "1 lb" would misstate 17 oz.
-fn suits_pounds(grains: Int) -> Bool {
-  pound = Unit.lb.grains
-  grains >= 2 * pound or (grains >= pound and grains % (pound / 4) == 0)
 }
 
 fn with_unit(number: Str, grains: Int, unit: Unit) -> Text {

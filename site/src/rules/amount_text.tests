@@ -24,13 +24,16 @@ test "an amount is said to the nearest kitchen fraction" {
   expect said("0.01 tsp") == "a little"
 }
 
-expect exact_text(read_amount("14.5 ounces")) == "14½ oz"
-expect exact_text(read_amount("16.9 fl oz")) == "16.9 fl oz"
+expect own_unit_text(read_amount("14.5 ounces")) == "14½ oz"
+expect own_unit_text(read_amount("16.9 fl oz")) == "16.9 fl oz"
 
-test "an amount that's opened for editing reads back the same" (top: u8, unit: Unit) {
+test "an amount in its own unit isn't rounded if it's in thirds, eighths or hundredths" (
+  top: u8,
+  unit: Unit,
+) {
   if unit == :to_taste { return }
   amount = read_amount("{Int(top) + 1}/{each(1, 3, 8, 100)} {unit.plural}")
-  expect read_amount(exact_text(amount)) == amount
+  expect read_amount(own_unit_text(amount)) == amount
 }
 
 test "a form shows any fraction so that it reads back the same" (top: u8, bottom: u8, unit: Unit) {

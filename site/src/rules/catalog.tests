@@ -2,7 +2,7 @@ import sim { one_of }
 import test_tabs
 import ../page_helpers { add_to_pantry, groceries, open, plan_recipe, sample_store, save_with }
 import ./amount_reading { read_amount }
-import ./amount_text { exact_text }
+import ./amount_text { own_unit_text }
 import ./helpers { bought }
 import ./ingredient { read_ingredient }
 import ./product { Package }
@@ -27,12 +27,12 @@ fn measured(line: Str) -> Measured {
 test "cups, ounces and counts of one product meet on one line" {
   found = measured(each("8 tbsp chopped Onion", "3 oz yellow onions", "1/2 large onion"))
   expect found.key == measured("1 onion").key
-  expect found.name == "onions" and exact_text(found.amount) == "½"
+  expect found.name == "onions" and own_unit_text(found.amount) == "½"
 }
 
 test "a unit that the product doesn't relate keeps its own line and amount" {
   expect measured("2 slices onion").key != measured("1 onion").key
-  expect exact_text(measured("2 slices onion").amount) == "2 slices"
+  expect own_unit_text(measured("2 slices onion").amount) == "2 slices"
 }
 
 test "another name for the product doesn't make its units convert" {

@@ -1,5 +1,5 @@
 import sim { one_of }
-import ./amount_text { exact_text }
+import ./amount_text { own_unit_text }
 import ./helpers { bought }
 import ./product { Product }
 import ./reading_helpers { Count, parts, planned }
@@ -38,7 +38,7 @@ test "a name or a remark may only start like a number" {
 test "a product's name keeps its number" {
   salad =
     read_ingredient("Three bean salad, 2 cups", Catalog([Product { name: "three bean salad" }]))
-  expect salad.name == "Three bean salad" and exact_text(salad.amount) == "2 cups"
+  expect salad.name == "Three bean salad" and own_unit_text(salad.amount) == "2 cups"
 }
 
 expect parts(each("dill, a handful", "dill (half for the top)", "A little dill"))

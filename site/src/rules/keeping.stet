@@ -3,9 +3,9 @@ import ./ages {
   Batch, a_week_before, a_week_on, add_up_younger, first_week, forever, frozen, use_down_to,
   younger,
 }
-import ./amount_text { is_trace, largest_trace }
 import ./catalog { LineKey }
 import ./lines { Line, brought_home, remainder }
+import ./traces { is_trace, largest_trace }
 
 // What's at home and in its last week.
 pub fn to_use_this_week(line: Line) -> Int {

@@ -1,5 +1,5 @@
 // Puts the list's lines into words.
-import ./amount_text { exact_text, kitchen_text }
+import ./amount_text { own_unit_text, kitchen_text }
 import ./lines { Line }
 import ./money { dollars }
 import ./needs { Reason }
@@ -10,7 +10,7 @@ import ./units { Amount, Grains }
 
 // Gives "8 oz block", "pack of 10" or "1 head".
 pub fn package_text(package: Package) -> Text {
-  size = exact_text(package.size)
+  size = own_unit_text(package.size)
   if package.label.is_empty() { return size }
   if package.size.unit.measure is :volume | :weight {
     "{size} {package.label}"
@@ -22,7 +22,7 @@ pub fn package_text(package: Package) -> Text {
 fn pick_text(pick: Pick) -> Text {
   package = pick.offer.package
   if package.label.is_empty() and Grains.of(pick.count * package.size.grains) is some(grains) {
-    together = exact_text(Amount { grains, unit: package.size.unit })
+    together = own_unit_text(Amount { grains, unit: package.size.unit })
     return if package.size.unit == :whole { "{together} loose" } else { together }
   }
 

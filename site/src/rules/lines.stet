@@ -1,6 +1,5 @@
 // Merges what the dinners need, takes off the pantry, and covers the rest with packages.
 import ./ages { Batch, first_week, forever, younger }
-import ./amount_text { handy_unit, is_enough_to_taste, is_trace, largest_trace, least_to_taste }
 import ./catalog { Catalog, LineKey }
 import ./kitchen { Kitchen }
 import ./needs {
@@ -9,7 +8,8 @@ import ./needs {
 }
 import ./packing { Offer, Pick, bill, choose_packages, contents, cost_of, grains_in }
 import ./product { Aisle, Product }
-import ./units { Amount, Measure, Unit, one }
+import ./traces { is_enough_to_taste, is_trace, largest_trace, least_to_taste }
+import ./units { Amount, Measure, Unit, handy_unit, one }
 
 // One ingredient in one measure. Its amounts are in grains.
 pub type Line {

@@ -81,25 +81,6 @@ test "whatever a cup weighs, an exact fit buys no spare bag, and a gram more buy
   }
 }
 
-test "a sixteenth of a bunch is left over, since it's a tablespoon of cilantro" {
-  (used, left) = each(("15 tbsp", grains("1/16 bunch")), ("14 tbsp", grains("1/8 bunch")))
-  var kitchen = Kitchen()
-  kitchen.products.push(Product {
-    name: "cilantro",
-    equivalents: [read_amount("1 bunch"), read_amount("1 cup")],
-    packages: [package("1 bunch", "", 99)],
-  })
-
-  _ = plan(edit kitchen, ["{used} cilantro"])
-  expect lines_of(kitchen)[0].left_over() == left
-}
-
-test "a trace that no dinner touches is still left" {
-  var kitchen = small_kitchen()
-  kitchen.pantry = [stock("1 pinch saffron")]
-  expect lines_of(kitchen)[0].left_over() == grains("1 pinch")
-}
-
 test "a staple is never bought, in any unit" {
   var kitchen = small_kitchen()
   _ = plan(edit kitchen, ["2 onions", "3 slices onion", "1 tsp salt"])

@@ -1,7 +1,6 @@
 // Changes to the pantry and the cart.
 import ./ages { Age, Batch, first_week, forever, use_down_to, younger }
 import ./amount_reading { read_supply }
-import ./amount_text { handy_unit }
 import ./catalog { Catalog, LineKey }
 import ./keeping { Fate, carried_over, carried_younger, fate_of, spoiled_trace, spoils }
 import ./kitchen { Kitchen, Stock }
@@ -10,7 +9,7 @@ import ./needs { needed, needed_by_kept, stocked, stocked_younger }
 import ./packing { Pick, contents }
 import ./peppers { name_pepper_by_amount }
 import ./product { kept_amounts_stay }
-import ./units { Amount, Grains, max_grains }
+import ./units { Amount, Grains, handy_unit, max_grains }
 
 // Replaces all that counts toward one line, under any of its names and units.
 pub fn replace_stock(

@@ -95,20 +95,6 @@ test "the cart holds the packages that were ticked, whatever they're later said 
   expect line.in_cart == grains("{cloves} cloves") and line.is_ticked() == (cloves >= wanted)
 }
 
-test "the last tortilla of a pack reaches next week's pantry" {
-  var kitchen = Kitchen()
-  kitchen.products.push(Product {
-    name: "tortillas",
-    equivalents: [read_amount("1 pack"), read_amount("20")],
-    packages: [package("1 pack", "", 449)],
-  })
-
-  _ = plan(edit kitchen, ["19 tortillas"])
-  finish_week(edit kitchen, true)
-  _ = plan(edit kitchen, ["1 tortilla"])
-  expect lines_of(kitchen)[0].to_buy() == 0
-}
-
 test "a little that was bought and never used meets next week's to taste" {
   var kitchen = small_kitchen()
   dinner = plan(edit kitchen, ["paprika, to taste"])

@@ -1,6 +1,6 @@
 // Says how each line of a recipe is read, and what its cook should look at.
 import ./amount_reading { explain }
-import ./amount_text { exact_text }
+import ./amount_text { own_unit_text }
 import ./catalog { Catalog }
 import ./ingredient { Ingredient, LineReading, read_ingredient, read_line }
 import ./kitchen { Kitchen }
@@ -50,7 +50,7 @@ fn reading_of(line: Str, staples: [Text], catalog: Catalog) -> Reading? {
     }
   }
 
-  Reading { text: "{exact_text(ingredient.amount)} · {measured.name}", warnings }
+  Reading { text: "{own_unit_text(ingredient.amount)} · {measured.name}", warnings }
 }
 
 // Returns the store's products that a line lists after a comma, as in "cheddar, salsa and a lime".

@@ -1,15 +1,13 @@
 // A product as it's typed into its form.
 import ./amount_reading { explain, read_supply }
 import ./amount_text { field_text }
+import ./forms { Mistake, parts_of }
 import ./kitchen { Kitchen }
 import ./money { dollars, price_hint, read_price }
 import ./names { name_key }
 import ./peppers { pepper_as_vegetable, name_pepper_by_packages }
 import ./product { Aisle, Package, Product, Weeks, max_weeks }
 import ./units { Amount }
-
-// What's wrong with a form, in words for whoever filled it in.
-pub data Mistake { message: Text }
 
 // A draft keeps what it was `opened` from, since text can't hold every amount or list of names.
 // Whatever still reads as it did then is taken from there.
@@ -112,10 +110,6 @@ pub proof fn only_prices_change(product: Product, draft: ProductDraft) {
   prove every row in draft.packages { not row.is_blank() }
   prove draft.packages.filter(package => not package.is_blank()) == draft.packages
   prove if read_weeks(draft.keeps_for) returns weeks { weeks == product.keeps_for }
-}
-
-pub fn parts_of(text: Str, separator: u8) -> List<Text> {
-  text.split(separator).list().filter(part => not part.is_blank()).map(part => "{part.trim()}")
 }
 
 // A name may have commas of its own, such as "beef, ground", if it was once the product's own.

@@ -1,7 +1,7 @@
 // Follows a recipe's lines to the preview, or all the way to the list, in the sample store.
 import sim { one_of }
 import ../sample/sample { sample_kitchen }
-import ./amount_text { exact_text }
+import ./amount_text { own_unit_text }
 import ./catalog { Catalog }
 import ./helpers { lines_of }
 import ./ingredient { read_ingredient }
@@ -72,7 +72,7 @@ pub fn summary(line: Str) -> Text {
 // Gives "2 cups | rice". Unlike the others, this reads a line with an empty store.
 pub fn parts(line: Str) -> Text {
   ingredient = read_ingredient(line, Catalog([]))
-  "{exact_text(ingredient.amount)} | {ingredient.name}"
+  "{own_unit_text(ingredient.amount)} | {ingredient.name}"
 }
 
 // Each # stands for a number. None is a denominator, where a larger one would only lower the small

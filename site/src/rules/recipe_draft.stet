@@ -1,9 +1,9 @@
 // A recipe as it's typed or pasted into its form.
 import ./amount_reading { explain }
 import ./catalog { Catalog }
+import ./forms { Mistake, parts_of }
 import ./ingredient { read_ingredient }
 import ./kitchen { Recipe }
-import ./product_draft { Mistake, parts_of }
 import ./units { People }
 import ./wording { after_line_number }
 

@@ -1,10 +1,10 @@
 // How well each saved recipe fits what the week will leave over.
-import ./amount_text { is_enough_to_taste, least_to_taste }
 import ./catalog { Catalog, LineKey }
 import ./keeping { Spoiling, what_wont_keep }
 import ./kitchen { Dinner, Kitchen }
 import ./lines { Line, add_up, all_bought, all_lines, remainder, staple_items }
 import ./needs { Entry, any_to_taste, contribution, dinner_entries, has_to_taste }
+import ./traces { is_enough_to_taste, least_to_taste }
 
 // A recipe's ingredients, by whether enough of each is left over to feed the household.
 // Staples are in neither list, since salt and water would make any recipe look thrifty.

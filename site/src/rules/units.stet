@@ -63,6 +63,24 @@ pub fn Unit.is_metric(self) -> Bool { self is :ml | :liter | :gram | :kg }
 // Whether it says how much there is, rather than how many.
 pub fn Unit.is_size(self) -> Bool { @measure is :weight | :volume }
 
+// The unit in which a cook would give an amount, and shop for it. That's metric if `like` is.
+pub fn handy_unit(grains: Int, like: Unit) -> Unit {
+  match like.measure {
+    :volume if like.is_metric() => if grains < Unit.liter.grains { :ml } else { :liter }
+    :volume if grains < Unit.tbsp.grains => :tsp
+    :volume => if grains < Unit.cup.grains / 4 { :tbsp } else { :cup }
+    :weight if like.is_metric() => if grains < Unit.kg.grains { :gram } else { :kg }
+    :weight => if suits_pounds(grains) { :lb } else { :oz }
+    else => like
+  }
+}
+
+// "1¼ lb" is easier to shop for than "20 oz", but "1 lb" would misstate 17 oz.
+fn suits_pounds(grains: Int) -> Bool {
+  pound = Unit.lb.grains
+  grains >= 2 * pound or (grains >= pound and grains % (pound / 4) == 0)
+}
+
 // The limit is a metric ton, or a thousand liters. It keeps a week's sums far from overflowing.
 pub const max_grains = 1_000_000 * one
 

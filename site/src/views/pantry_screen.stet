@@ -4,7 +4,6 @@ import widgets/combobox
 import widgets/toasts
 import ../rules/ages { first_week, frozen }
 import ../rules/amount_reading { explain, read_supply }
-import ../rules/amount_text { is_trace }
 import ../rules/keeping { frozen_at_home, to_use_this_week }
 import ../rules/line_text { amount_on, need_text }
 import ../rules/kitchen { Stock }
@@ -13,6 +12,7 @@ import ../rules/names { name_key }
 import ../rules/pantry { read_correction, replace_stock }
 import ../rules/peppers { name_pepper_by_amount }
 import ../rules/catalog { Catalog }
+import ../rules/traces { is_trace }
 import ../state
 
 pub view PantryScreen() {
