@@ -139,8 +139,8 @@ test "emptying the sample asks just when the dinners or the pantry differ from i
   kitchen = tweaked_sample(tweak)
   tab = open("week", kitchen)
   tab.click("Empty them")
-  kept = if tweak.changes_them { kitchen.dinners.size } else { 0 }
-  expect (tweak, tab.count(css(".dinner"))) == (tweak, kept)
+  remaining = if tweak.changes_them { kitchen.dinners.size } else { 0 }
+  expect (tweak, tab.count(css(".dinner"))) == (tweak, remaining)
   expect tab.is_visible("Empty both") == tweak.changes_them
 }
 

@@ -52,8 +52,8 @@ data Model {
   pantry: List<List<Eighth>> = [List.filled(8, Eighth { week: 2 }), []],
   cart: List<Int> = [0, 0],
   hand_added_onions: Int = 0,
-  keeps_tart: Bool = false,
-  keeps_soup: Bool = false,
+  postpones_tart: Bool = false,
+  postpones_soup: Bool = false,
 }
 
 fn Model.short(self, food: Food) -> Int {
@@ -86,8 +86,8 @@ fn Model.left(self, food: Food, bought_unticked: Bool) -> List<Eighth> {
   bought = max(@cart[Int(food)], if bought_unticked { @to_buy(food) } else { 0 })
   all = @pantry[Int(food)] + List.filled(bought, Eighth {})
   queue = all.sorted_by(it => (it.is_frozen, -it.week))
-  tart = if @keeps_tart { 0 } else { food.tart * @tart_eaters }
-  soup = if @keeps_soup { 0 } else { food.soup * @soup_eaters }
+  tart = if @postpones_tart { 0 } else { food.tart * @tart_eaters }
+  soup = if @postpones_soup { 0 } else { food.soup * @soup_eaters }
   queue[min(tart + soup, queue.size)..]
 }
 
@@ -188,14 +188,14 @@ test "the list, the leftovers and next week's pantry agree with a plain model" w
   shop_and_start_next_week(each(0..20))
 }
 
-test "so do next week's dinners, pantry and list, if dinners are kept" with test_tabs {
+test "so do next week's dinners, pantry and list, if dinners are postponed" with test_tabs {
   set_time_limit(120s)
   seed = each(0..12)
-  (keeps_tart, keeps_soup) = [(true, false), (false, true), (true, true)][seed / 4]
-  shop_and_start_next_week(seed, keeps_tart, keeps_soup)
+  (postpones_tart, postpones_soup) = [(true, false), (false, true), (true, true)][seed / 4]
+  shop_and_start_next_week(seed, postpones_tart, postpones_soup)
 }
 
-fn shop_and_start_next_week(seed: Int, keeps_tart: Bool = false, keeps_soup: Bool = false) {
+fn shop_and_start_next_week(seed: Int, postpones_tart: Bool = false, postpones_soup: Bool = false) {
   bought_unticked = seed % 2 == 0
   choice = ["Throw out", "Freeze", "Still good"][seed % 3]
   times: List<Int?> = [none, 1, 2, 3, 1]
@@ -216,13 +216,13 @@ fn shop_and_start_next_week(seed: Int, keeps_tart: Bool = false, keeps_soup: Boo
   also_bought = css("dialog form > label input")
   if bought_unticked and tab.count(also_bought) > 0 { tab.click(also_bought) }
 
-  model.keeps_tart = keeps_tart
-  model.keeps_soup = keeps_soup and model.soup_eaters > 0
-  if model.keeps_tart {
+  model.postpones_tart = postpones_tart
+  model.postpones_soup = postpones_soup and model.soup_eaters > 0
+  if model.postpones_tart {
     tab.click("Didn't cook Tart on Monday, for {model.tart_eaters}")
   }
 
-  if model.keeps_soup {
+  if model.postpones_soup {
     tab.click("Didn't cook Soup on Tuesday, for {model.soup_eaters}")
   }
 
@@ -246,11 +246,11 @@ fn shop_and_start_next_week(seed: Int, keeps_tart: Bool = false, keeps_soup: Boo
   tab.click(css("dialog .primary"))
   expect_pantry(tab, model)
 
-  if not model.keeps_tart { model.tart_eaters = 0 }
-  if not model.keeps_soup { model.soup_eaters = 0 }
+  if not model.postpones_tart { model.tart_eaters = 0 }
+  if not model.postpones_soup { model.soup_eaters = 0 }
   if bought_unticked { model.hand_added_onions = 0 }
   model.cart = [0, 0]
   tab.click("Week")
-  expect tab.count(css(".dinner")) == Int(model.keeps_tart) + Int(model.keeps_soup)
-  if model.keeps_tart or model.keeps_soup { expect_list(tab, model) }
+  expect tab.count(css(".dinner")) == Int(model.postpones_tart) + Int(model.postpones_soup)
+  if model.postpones_tart or model.postpones_soup { expect_list(tab, model) }
 }

@@ -33,17 +33,17 @@ pub fn use_down_to(batches: [Batch], left: Int) -> List<Batch> {
   claim every age in 0..=forever { younger(result, age) == min(left, younger(batches, age)) }
   claim every batch in result { 0 < batch.grains <= left }
 
-  var kept = List<Batch>()
+  var remaining = List<Batch>()
   for age in 0..forever {
     invariant every limit in 0..=forever {
-      younger(kept, limit) == min(left, younger(batches, min(limit, age)))
+      younger(remaining, limit) == min(left, younger(batches, min(limit, age)))
     }
 
     grains = min(left, add_up_younger(batches, age + 1)) - min(left, add_up_younger(batches, age))
-    if grains > 0 { kept.push(Batch { age, grains }) }
+    if grains > 0 { remaining.push(Batch { age, grains }) }
   }
 
-  kept
+  remaining
 }
 
 // Food that's younger than `age` next week is younger than this now.
@@ -57,12 +57,12 @@ pub fn a_week_on(batches: [Batch], limit: Int) -> List<Batch> {
     younger(result, age) == younger(batches, min(a_week_before(age), limit))
   }
 
-  var kept = List<Batch>()
+  var aged = List<Batch>()
   for batch in batches {
     // No product keeps for longer than `max_weeks`, so older food needn't be told apart.
     older = if batch.age == frozen { frozen } else { min(batch.age + 1, max_weeks) }
-    if batch.age < limit { kept.push(Batch { ..batch, age: older }) }
+    if batch.age < limit { aged.push(Batch { ..batch, age: older }) }
   }
 
-  kept
+  aged
 }

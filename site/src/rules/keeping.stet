@@ -48,23 +48,23 @@ fn batches_left(line: Line, bought: Int) -> List<Batch> {
   use_down_to(line.batches + [shopping], line.left_after_buying(bought))
 }
 
-// What the dinners leave on a line. What's frozen is part of what keeps.
-pub data Leftover { wont_keep: Int, keeps: Int, frozen: Int }
+// What the dinners leave on a line. What's frozen is part of what will keep.
+pub data Leftover { wont_keep: Int, will_keep: Int, frozen: Int }
 
 pub fn leftover_of(line: Line, bought: Int) -> Leftover {
   require bought >= 0
 
   claim result.wont_keep == spoils(line, bought)
-  claim result.keeps == left_younger(line, bought, line.keeps_for)
+  claim result.will_keep == left_younger(line, bought, line.keeps_for)
   claim result.frozen == left_younger(line, bought, first_week)
 
   batches = batches_left(line, bought)
-  keeps = add_up_younger(batches, line.keeps_for)
-  rest = line.left_after_buying(bought) - keeps
+  will_keep = add_up_younger(batches, line.keeps_for)
+  rest = line.left_after_buying(bought) - will_keep
 
   Leftover {
     wont_keep: if is_trace(rest, line.unit) { 0 } else { rest },
-    keeps,
+    will_keep,
     frozen: add_up_younger(batches, first_week),
   }
 }

@@ -2,7 +2,7 @@
 import ./catalog { Catalog }
 import ./helpers { grains, lines_of, plan, small_kitchen, stock }
 import ./kitchen { Kitchen }
-import ./lines { lines_keeping }
+import ./lines { lines_postponing }
 import ./pantry { finish_week, read_correction, tick }
 import ./product { Weeks }
 
@@ -73,7 +73,7 @@ type Step =
   | keep_for(Short?)
   | set_staple(Bool)
   | next_week(bought_unticked: Bool, Fate)
-  | next_week_keeping(Marks, bought_unticked: Bool, Fate)
+  | next_week_postponing(Marks, bought_unticked: Bool, Fate)
 
 fn take_step(edit kitchen: Kitchen, edit model: Model, step: Step) {
   lines = lines_of(kitchen)
@@ -108,10 +108,14 @@ fn take_step(edit kitchen: Kitchen, edit model: Model, step: Step) {
       finish_week(edit kitchen, bought_unticked, Map.of(lines, line => (line.key, fate)))
       model.next_week(bought_unticked, fate, Marks {})
     }
-    :next_week_keeping(marks, bought_unticked, fate) => {
-      kept = marks.ids(kitchen)
-      expect_leftovers(lines_keeping(kitchen, Catalog(kitchen.products), kept), model, marks)
-      finish_week(edit kitchen, bought_unticked, Map.of(lines, line => (line.key, fate)), kept)
+    :next_week_postponing(marks, bought_unticked, fate) => {
+      postponed = marks.ids(kitchen)
+      expect_leftovers(
+        lines_postponing(kitchen, Catalog(kitchen.products), postponed),
+        model,
+        marks,
+      )
+      finish_week(edit kitchen, bought_unticked, Map.of(lines, line => (line.key, fate)), postponed)
       model.next_week(bought_unticked, fate, marks)
     }
   }
@@ -134,7 +138,7 @@ fn expect_leftovers(lines: [Line], model: Model, marks: Marks) {
     due = left.count(it => model.is_due(it))
     parts = lines.map(line => leftover_of(line, line.bought(bought_unticked)))
     expect what_wont_keep(lines, bought_unticked).sum(it => it.grains) == due * ounce
-    expect parts.sum(it => it.keeps) == (left.size - due) * ounce
+    expect parts.sum(it => it.will_keep) == (left.size - due) * ounce
     expect parts.sum(it => it.frozen) == left.count(it => it.is_frozen) * ounce
   }
 }

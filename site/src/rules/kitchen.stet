@@ -4,7 +4,7 @@ import json { Json }
 import ./ages { Age, first_week }
 import ./catalog { Catalog, LineKey }
 import ./ingredient { Ingredient }
-import ./needs { contribution, needed, needed_by_kept, wanted_to_taste }
+import ./needs { contribution, needed, needed_by_postponed, wanted_to_taste }
 import ./product { Aisle, Cents, Product }
 import ./units { Amount, People }
 
@@ -171,16 +171,16 @@ pub fn Kitchen.clear_dinners(edit self) {
   @dinners = []
 }
 
-pub fn Kitchen.keep_dinners(edit self, kept: Set<Int>) {
+pub fn Kitchen.remove_cooked_dinners(edit self, postponed: Set<Int>) {
   claim identical(self, Kitchen { ..old self, dinners: @dinners })
-  claim @dinners == (old @dinners).filter(dinner => kept.has(dinner.id))
+  claim @dinners == (old @dinners).filter(dinner => postponed.has(dinner.id))
   claim every catalog: Catalog {
     every key: LineKey {
-      needed(self, catalog, key) == needed_by_kept(old self, catalog, kept, key)
+      needed(self, catalog, key) == needed_by_postponed(old self, catalog, postponed, key)
     }
   }
 
-  @dinners.retain(dinner => kept.has(dinner.id))
+  @dinners.retain(dinner => postponed.has(dinner.id))
 }
 
 pub fn Kitchen.add_recipe(edit self, take recipe: Recipe) {

@@ -3,8 +3,9 @@ import ./ages { Batch, first_week, forever, younger }
 import ./catalog { Catalog, LineKey }
 import ./kitchen { Kitchen }
 import ./needs {
-  Entry, Reason, any_to_taste, kept_entries, kept_has_to_taste, needed, needed_by_kept,
-  stock_entries, stocked, stocked_younger, total, total_younger, wanted_to_taste, week_entries,
+  Entry, Reason, any_to_taste, postponed_entries, postponed_has_to_taste, needed,
+  needed_by_postponed, stock_entries, stocked, stocked_younger, total, total_younger,
+  wanted_to_taste, week_entries,
 }
 import ./packing { Offer, Pick, bill, choose_packages, contents, cost_of, grains_in }
 import ./product { Aisle, Product }
@@ -23,10 +24,10 @@ pub type Line {
   // Whether a dinner has it with no amount, and it would be bought on this line.
   pub readonly is_to_taste: Bool,
   pub readonly needed: Int,
-  // The part of what's needed that's for kept dinners, and whether one of those has it with no
-  // amount. No dinner is kept except by `lines_keeping`.
-  pub readonly kept: Int = 0,
-  pub readonly is_kept_to_taste: Bool = false,
+  // The part of what's needed that's for postponed dinners, and whether one of those has it with no
+  // amount. No dinner is postponed except by `lines_postponing`.
+  pub readonly postponed: Int = 0,
+  pub readonly is_postponed_to_taste: Bool = false,
   // What has to be left for "to taste", if the measured amounts would leave too little.
   pub readonly reserved: Int,
   pub readonly at_home: Int,
@@ -40,7 +41,7 @@ pub type Line {
   pub readonly loose: Int,
 }
   claim @unit.measure == @key.measure and @needed >= 0 and @at_home >= 0 and @in_cart >= 0
-  claim 0 <= @kept <= @needed
+  claim 0 <= @postponed <= @needed
   claim younger(@batches, forever) == @at_home and first_week <= @keeps_for <= forever
   claim @is_staple or @at_home + contents(@picks) + @loose >= @needed + @reserved
   // Only "to taste" asks for more than was measured, and then for the least that will do.
@@ -107,13 +108,13 @@ pub fn Line.left_over(self) -> Int {
 }
 
 // What was at home, plus what's bought, less what's cooked, unless cooking leaves only a trace.
-// Even that stays if it's all that the kept dinners need, as a pinch may be.
+// Even that stays if it's all that the postponed dinners need, as a pinch may be.
 pub spec fn remainder(line: Line, bought: Int) -> Int {
-  cooked = line.needed - line.kept
+  cooked = line.needed - line.postponed
   left = max(line.at_home + bought - cooked, 0)
-  is_cooked = cooked > 0 or (line.is_to_taste and not line.is_kept_to_taste)
+  is_cooked = cooked > 0 or (line.is_to_taste and not line.is_postponed_to_taste)
   is_used_up = is_cooked and (line.unit == :to_taste or left <= largest_trace(line.unit))
-  if is_used_up and not (0 < line.kept <= left) { 0 } else { left }
+  if is_used_up and not (0 < line.postponed <= left) { 0 } else { left }
 }
 
 // Scaling can leave a few grains of something that's used up, so a trace doesn't count.
@@ -121,16 +122,16 @@ pub fn Line.left_after_buying(self, bought: Int) -> Int {
   claim result == remainder(self, bought)
 
   // It never promises food that the dinners will eat, or that was never there.
-  claim result == 0 or 0 < result <= @at_home + bought - (@needed - @kept)
+  claim result == 0 or 0 < result <= @at_home + bought - (@needed - @postponed)
 
   // A pack or a head may hold hundreds of servings, so even a small part of one is food.
   claim if not @unit.is_size() and @unit != :to_taste and @at_home + bought - @needed >= one / 500 {
     result > 0
   }
 
-  left = @at_home + bought - (@needed - @kept)
-  if 0 < @kept <= left { return left }
-  is_cooked = @needed > @kept or (@is_to_taste and not @is_kept_to_taste)
+  left = @at_home + bought - (@needed - @postponed)
+  if 0 < @postponed <= left { return left }
+  is_cooked = @needed > @postponed or (@is_to_taste and not @is_postponed_to_taste)
   if left <= 0 or (is_cooked and is_trace(left, @unit)) { 0 } else { left }
 }
 
@@ -193,7 +194,7 @@ pub fn all_lines(kitchen: Kitchen, catalog: Catalog) -> List<Line> {
   }
 
   // Every dinner counts as one that will be cooked.
-  claim every line in result { line.kept == 0 and not line.is_kept_to_taste }
+  claim every line in result { line.postponed == 0 and not line.is_postponed_to_taste }
 
   // Each line knows how old its food is, and how long it keeps.
   claim every line in result {
@@ -239,21 +240,26 @@ pub fn all_lines(kitchen: Kitchen, catalog: Catalog) -> List<Line> {
   lines
 }
 
-// Returns the week's lines, with the kept dinners' food set aside. What they buy stays the same.
-pub fn lines_keeping(kitchen: Kitchen, catalog: Catalog, kept: Set<Int>) -> List<Line> {
+// Returns the week's lines, with the postponed dinners' food set aside. They buy just the same.
+pub fn lines_postponing(kitchen: Kitchen, catalog: Catalog, postponed: Set<Int>) -> List<Line> {
   spec list = all_lines(kitchen, catalog)
   claim result.size == list.size
   claim every at, line in result {
-    line == Line { ..list[at], kept: line.kept, is_kept_to_taste: line.is_kept_to_taste }
-      and line.kept == needed_by_kept(kitchen, catalog, kept, line.key)
-      and line.is_kept_to_taste == kept_has_to_taste(kitchen, catalog, kept, line.key)
+    line == Line {
+      ..list[at],
+      postponed: line.postponed,
+      is_postponed_to_taste: line.is_postponed_to_taste,
+    }
+      and line.postponed == needed_by_postponed(kitchen, catalog, postponed, line.key)
+      and line.is_postponed_to_taste
+        == postponed_has_to_taste(kitchen, catalog, postponed, line.key)
   }
 
-  entries = kept_entries(kitchen, catalog, kept)
+  entries = postponed_entries(kitchen, catalog, postponed)
   all_lines(kitchen, catalog).map(line => Line {
     ..line,
-    kept: add_up(entries, line.key),
-    is_kept_to_taste: any_to_taste(entries, line.key),
+    postponed: add_up(entries, line.key),
+    is_postponed_to_taste: any_to_taste(entries, line.key),
   })
 }
 
@@ -288,8 +294,8 @@ pub fn staple_items(kitchen: Kitchen, catalog: Catalog) -> List<Text> {
 spec fn is_drawn_from(line: Line, sources: Sources) -> Bool {
   line.needed == total(sources.week, line.key)
     and line.is_to_taste == any_to_taste(sources.week, line.key)
-    and line.kept == 0
-    and not line.is_kept_to_taste
+    and line.postponed == 0
+    and not line.is_postponed_to_taste
     and line.at_home == total(sources.pantry, line.key)
     and line.in_cart == total(sources.cart, line.key)
     and line.is_staple == sources.staples.has(line.key.item)

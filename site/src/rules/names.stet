@@ -28,8 +28,8 @@ pub fn is_preparation(word: Str) -> Bool { preparations.has(word.lower_ascii()) 
 
 // Turns "finely chopped onion" into "onion".
 pub fn without_preparation(name: Str) -> Text {
-  kept = name.words().list().filter(word => not is_preparation(word))
-  if kept.is_empty() { name } else { kept.join(" ") }
+  rest = name.words().list().filter(word => not is_preparation(word))
+  if rest.is_empty() { name } else { rest.join(" ") }
 }
 
 // The key that a name shares with all that differ from it only in those words.
@@ -69,19 +69,19 @@ pub proof fn cleaning_twice_changes_nothing(name: Str) {
 
   spec words = name.words().list()
   if words.find_last_where(word => not is_preparation(word)) is some(last) {
-    spec kept = words[..last + 1].filter(word => is_bought_so(word))
+    spec rest = words[..last + 1].filter(word => is_bought_so(word))
     prove as_bought(name).words().list() returns _
-    prove as_bought(name).words().list() == kept
+    prove as_bought(name).words().list() == rest
     prove every word in words[last..] { is_preparation(word) returns _ }
     prove every word in words { is_preparation(word) returns _ }
-    prove every word in kept { is_bought_so(word) returns _ }
-    prove kept == words[..last].filter(word => is_bought_so(word)) + [words[last]]
-    prove kept.find_last_where(word => not is_preparation(word)) == kept.size - 1
-    prove kept.filter(word => is_bought_so(word)) == kept
+    prove every word in rest { is_bought_so(word) returns _ }
+    prove rest == words[..last].filter(word => is_bought_so(word)) + [words[last]]
+    prove rest.find_last_where(word => not is_preparation(word)) == rest.size - 1
+    prove rest.filter(word => is_bought_so(word)) == rest
     prove words == words[..last + 1] + words[last + 1..]
     prove words[last + 1..].filter(word => not is_preparation(word)).is_empty()
     the_food_stays(words[..last + 1])
-    prove kept.filter(word => not is_preparation(word))
+    prove rest.filter(word => not is_preparation(word))
       == words.filter(word => not is_preparation(word))
   }
 }

@@ -60,26 +60,26 @@ pub spec fn wanted_to_taste(kitchen: Kitchen, catalog: Catalog, key: LineKey) ->
   any dinner in kitchen.dinners { has_to_taste(kitchen.recipes, catalog, dinner, key) }
 }
 
-// The part of a need that's for the dinners which weren't cooked, and are kept for next week.
-pub spec fn needed_by_kept(
+// The part of a need that's for postponed dinners, which weren't cooked and stay for next week.
+pub spec fn needed_by_postponed(
   kitchen: Kitchen,
   catalog: Catalog,
-  kept: Set<Int>,
+  postponed: Set<Int>,
   key: LineKey,
 ) -> Int {
   kitchen.dinners.sum(dinner => {
-    if kept.has(dinner.id) { contribution(kitchen.recipes, catalog, dinner, key) } else { 0 }
+    if postponed.has(dinner.id) { contribution(kitchen.recipes, catalog, dinner, key) } else { 0 }
   })
 }
 
-pub spec fn kept_has_to_taste(
+pub spec fn postponed_has_to_taste(
   kitchen: Kitchen,
   catalog: Catalog,
-  kept: Set<Int>,
+  postponed: Set<Int>,
   key: LineKey,
 ) -> Bool {
   any dinner in kitchen.dinners {
-    kept.has(dinner.id) and has_to_taste(kitchen.recipes, catalog, dinner, key)
+    postponed.has(dinner.id) and has_to_taste(kitchen.recipes, catalog, dinner, key)
   }
 }
 
@@ -124,31 +124,31 @@ pub fn week_entries(kitchen: Kitchen, catalog: Catalog) -> List<Entry> {
   entries
 }
 
-pub fn kept_entries(kitchen: Kitchen, catalog: Catalog, kept: Set<Int>) -> List<Entry> {
+pub fn postponed_entries(kitchen: Kitchen, catalog: Catalog, postponed: Set<Int>) -> List<Entry> {
   claim every key: LineKey {
-    total(result, key) == needed_by_kept(kitchen, catalog, kept, key)
+    total(result, key) == needed_by_postponed(kitchen, catalog, postponed, key)
   }
 
   claim every key: LineKey { total(result, key) <= needed(kitchen, catalog, key) }
   claim every key: LineKey {
-    any_to_taste(result, key) == kept_has_to_taste(kitchen, catalog, kept, key)
+    any_to_taste(result, key) == postponed_has_to_taste(kitchen, catalog, postponed, key)
   }
 
   var entries = List<Entry>()
   for at, dinner in kitchen.dinners {
     invariant every key: LineKey {
       total(entries, key) == kitchen.dinners[..at].sum(done => {
-        if kept.has(done.id) { contribution(kitchen.recipes, catalog, done, key) } else { 0 }
+        if postponed.has(done.id) { contribution(kitchen.recipes, catalog, done, key) } else { 0 }
       })
     }
 
     invariant every key: LineKey {
       any_to_taste(entries, key) == any done in kitchen.dinners[..at] {
-        kept.has(done.id) and has_to_taste(kitchen.recipes, catalog, done, key)
+        postponed.has(done.id) and has_to_taste(kitchen.recipes, catalog, done, key)
       }
     }
 
-    if kept.has(dinner.id) { entries.append(dinner_entries(kitchen, catalog, dinner)) }
+    if postponed.has(dinner.id) { entries.append(dinner_entries(kitchen, catalog, dinner)) }
   }
 
   entries

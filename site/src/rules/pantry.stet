@@ -4,11 +4,11 @@ import ./amount_reading { read_supply }
 import ./catalog { Catalog, LineKey }
 import ./keeping { Fate, carried_over, carried_younger, fate_of, spoiled_trace, spoils }
 import ./kitchen { Kitchen, Stock }
-import ./lines { Line, all_lines, brought_home, lines_keeping, remainder }
-import ./needs { needed, needed_by_kept, stocked, stocked_younger }
+import ./lines { Line, all_lines, brought_home, lines_postponing, remainder }
+import ./needs { needed, needed_by_postponed, stocked, stocked_younger }
 import ./packing { Pick, contents }
 import ./peppers { name_pepper_by_amount }
-import ./product { kept_amounts_stay }
+import ./product { unconverted_amounts_stay }
 import ./units { Amount, Grains, handy_unit, max_grains }
 
 // Replaces all that counts toward one line, under any of its names and units.
@@ -85,7 +85,7 @@ fn corrected(line: Line, catalog: Catalog, amount: Amount) -> List<Stock> {
     }
 
     part = Amount { grains: batch.grains, unit: measured.amount.unit }
-    proof kept_amounts_stay(catalog.product(line.name), part)
+    proof unconverted_amounts_stay(catalog.product(line.name), part)
     stocks.push(Stock { name: line.name, amount: part, age: batch.age })
   }
 
@@ -96,7 +96,7 @@ fn corrected(line: Line, catalog: Catalog, amount: Amount) -> List<Stock> {
 // If not, it would turn up as food on another. That happens if the line is too large to convert,
 // since a part of it would convert, or if the store has changed since the line was drawn.
 fn can_stock(line: Line, catalog: Catalog) -> Bool {
-  catalog.item(line.name) == line.key.item and catalog.product(line.name).keeps(line.unit)
+  catalog.item(line.name) == line.key.item and catalog.product(line.name).adds_up_in(line.unit)
 }
 
 // Returns an amount of a line's ingredient, in as many parts as it takes to hold it.
@@ -117,7 +117,7 @@ fn as_stock(line: Line, catalog: Catalog, grains: Int, age: Age = first_week) ->
     }
 
     amount = Amount { grains: part, unit: line.unit }
-    proof kept_amounts_stay(catalog.product(line.name), amount)
+    proof unconverted_amounts_stay(catalog.product(line.name), amount)
     stocks.push(Stock { name: line.name, amount, age })
     rest -= part
   }
@@ -151,7 +151,7 @@ fn as_aged_stock(line: Line, catalog: Catalog, batches: [Batch]) -> List<Stock> 
 }
 
 // Each package is an entry in the cart, so more than this would slow the page.
-const max_packages_kept = 200
+const max_packages_in_cart = 200
 
 // Returns what a line says to buy. A package keeps its own unit, so that a head of garlic is still
 // one head if its conversion to cloves is corrected.
@@ -190,7 +190,7 @@ fn as_packages(pick: Pick, line: Line, catalog: Catalog) -> List<Stock> {
   package = Stock { name: line.name, amount: pick.offer.package.size }
   measured = catalog.measure(package.name, package.amount, rounding: :up)
   is_as_drawn = measured.key == line.key and measured.amount.grains == pick.offer.grains
-  if not is_as_drawn or pick.count > max_packages_kept {
+  if not is_as_drawn or pick.count > max_packages_in_cart {
     return as_stock(line, catalog, pick.count * pick.offer.grains)
   }
 
@@ -217,7 +217,7 @@ pub fn tick(edit kitchen: Kitchen, line: Line, is_ticked: Bool) {
 
   // The cart comes to hold just what the line says to buy, or else none of it.
   spec is_ordinary =
-    store.item(line.name) == line.key.item and store.product(line.name).keeps(line.unit)
+    store.item(line.name) == line.key.item and store.product(line.name).adds_up_in(line.unit)
   claim stocked(kitchen.cart, store, line.key)
     == if is_ticked and is_ordinary { contents(line.picks) + line.loose } else { 0 }
 
@@ -226,20 +226,21 @@ pub fn tick(edit kitchen: Kitchen, line: Line, is_ticked: Bool) {
   replace_stock(edit kitchen.cart, catalog, line.key, picked_up)
 }
 
-// Takes the dinners as cooked, but for those whose ids are in `kept`, and makes what's left the new
-// pantry, a week older. What won't keep is thrown out, unless its line has another fate.
+// Takes the dinners as cooked, but for those whose ids are in `postponed`, and makes what's left
+// the new pantry, a week older. What won't keep is thrown out, unless its line has another fate.
 pub fn finish_week(
   edit kitchen: Kitchen,
   bought_unticked: Bool,
   fates: Map<LineKey, Fate> = Map(),
-  kept: Set<Int> = Set(),
+  postponed: Set<Int> = Set(),
 ) {
   spec store = Catalog(old kitchen.products)
-  spec list = lines_keeping(old kitchen, store, kept)
+  spec list = lines_postponing(old kitchen, store, postponed)
 
   // No food is made up. All that's in the new pantry was at home or bought, and wasn't cooked.
   claim every key: LineKey {
-    cooked = needed(old kitchen, store, key) - needed_by_kept(old kitchen, store, kept, key)
+    cooked =
+      needed(old kitchen, store, key) - needed_by_postponed(old kitchen, store, postponed, key)
     stocked(kitchen.pantry, store, key) == 0 or any line in list {
       line.key == key
         and stocked(kitchen.pantry, store, key) + cooked
@@ -251,7 +252,7 @@ pub fn finish_week(
   claim every line in list {
     bought = brought_home(line, bought_unticked)
     thrown_out = if fate_of(fates, line.key) == :throw_out { spoils(line, bought) } else { 0 }
-    if store.product(line.name).keeps(line.unit) {
+    if store.product(line.name).adds_up_in(line.unit) {
       stocked(kitchen.pantry, store, line.key) + thrown_out + spoiled_trace(line, bought)
         == remainder(line, bought)
     }
@@ -274,21 +275,21 @@ pub fn finish_week(
     is_carried_over(line, kitchen.pantry, store, bought_unticked, fates)
   }
 
-  // Nobody pays twice for a kept dinner. If the week had enough of something, the new pantry has
-  // enough for the new week, but for what wouldn't keep.
+  // Nobody pays twice for a postponed dinner. If the week had enough of something, the new pantry
+  // has enough for the new week, but for what wouldn't keep.
   claim every line in list {
     bought = brought_home(line, bought_unticked)
     thrown_out = if fate_of(fates, line.key) == :throw_out { spoils(line, bought) } else { 0 }
     had_enough =
       stocked(old kitchen.pantry, store, line.key) + bought >= needed(old kitchen, store, line.key)
-    if had_enough and store.product(line.name).keeps(line.unit) {
+    if had_enough and store.product(line.name).adds_up_in(line.unit) {
       stocked(kitchen.pantry, store, line.key) + thrown_out + spoiled_trace(line, bought)
         >= needed(kitchen, store, line.key)
     }
   }
 
-  // With no dinner kept, all of the above is about the list as it's shown.
-  claim if every dinner in old kitchen.dinners { not kept.has(dinner.id) } {
+  // With no dinner postponed, all of the above is about the list as it's shown.
+  claim if every dinner in old kitchen.dinners { not postponed.has(dinner.id) } {
     list == all_lines(old kitchen, store)
   }
 
@@ -300,13 +301,13 @@ pub fn finish_week(
     }
   }
 
-  // The new week has just the kept dinners, each once and as it was, and no ticks.
-  claim kitchen.dinners == (old kitchen.dinners).filter(dinner => kept.has(dinner.id))
+  // The new week has just the postponed dinners, each once and as it was, and no ticks.
+  claim kitchen.dinners == (old kitchen.dinners).filter(dinner => postponed.has(dinner.id))
   claim kitchen.cart.is_empty()
   claim kitchen.differs_only_in_week(old kitchen)
 
   catalog = Catalog(kitchen.products)
-  lines = lines_keeping(kitchen, catalog, kept)
+  lines = lines_postponing(kitchen, catalog, postponed)
   kitchen.pantry = what_is_left(lines, catalog, bought_unticked, fates)
 
   prove every key: LineKey {
@@ -315,7 +316,7 @@ pub fn finish_week(
 
   prove every line in list {
     stocked(kitchen.pantry, store, line.key)
-      == if store.product(line.name).keeps(line.unit) {
+      == if store.product(line.name).adds_up_in(line.unit) {
         carried_younger(
           line,
           brought_home(line, bought_unticked),
@@ -335,7 +336,7 @@ pub fn finish_week(
 
   kitchen.cart = []
   kitchen.is_sample = false
-  kitchen.keep_dinners(kept)
+  kitchen.remove_cooked_dinners(postponed)
   kitchen.remove_bought_extras(bought_unticked)
 }
 
@@ -348,7 +349,7 @@ spec fn is_carried_over(
 ) -> Bool {
   every age in first_week..=forever {
     stocked_younger(pantry, catalog, line.key, age)
-      == if catalog.product(line.name).keeps(line.unit) {
+      == if catalog.product(line.name).adds_up_in(line.unit) {
         carried_younger(line, brought_home(line, bought_unticked), fate_of(fates, line.key), age)
       } else {
         0
@@ -406,7 +407,7 @@ fn what_is_left(
     }
 
     prove every age: Int { stocked_younger(before, catalog, line.key, age) == 0 }
-    prove can_stock(line, catalog) == catalog.product(line.name).keeps(line.unit)
+    prove can_stock(line, catalog) == catalog.product(line.name).adds_up_in(line.unit)
     prove is_carried_over(line, pantry, catalog, bought_unticked, fates)
     prove every done in lines[..at] {
       every age: Int {

@@ -105,31 +105,31 @@ test "a little that was bought and never used meets next week's to taste" {
   expect lines_of(kitchen).map(line => line.to_buy()) == [0]
 }
 
-test "a kept dinner's food isn't bought again, however little it is" {
+test "a postponed dinner's food isn't bought again, however little it is" {
   var kitchen = small_kitchen()
   wanted = each("paprika, to taste", "cheddar, to taste", "1 pinch saffron", "1/3 onion", "1 leek")
   if wanted == "1 pinch saffron" { kitchen.pantry = [stock("2 pinches saffron")] }
   _ = plan(edit kitchen, [wanted])
-  kept = plan(edit kitchen, [wanted])
-  finish_week(edit kitchen, true, kept: Set.of([kept]))
-  expect kitchen.dinners.map(dinner => dinner.id) == [kept]
+  postponed = plan(edit kitchen, [wanted])
+  finish_week(edit kitchen, true, postponed: Set.of([postponed]))
+  expect kitchen.dinners.map(dinner => dinner.id) == [postponed]
   expect lines_of(kitchen).map(line => (line.at_home > 0, line.to_buy())) == [(true, 0)]
 }
 
-test "a trace is dropped if a cooked dinner left it, and it won't do for the kept one" {
+test "a trace is dropped if a cooked dinner left it, and it won't do for the postponed one" {
   var kitchen = small_kitchen()
   kitchen.pantry = [stock("4 1/16 oz cheddar"), stock("1 pinch saffron")]
   _ = plan(edit kitchen, ["4 oz cheddar"])
-  kept = plan(edit kitchen, ["4 oz cheddar", "1 tsp saffron"])
-  finish_week(edit kitchen, false, kept: Set.of([kept]))
+  postponed = plan(edit kitchen, ["4 oz cheddar", "1 tsp saffron"])
+  finish_week(edit kitchen, false, postponed: Set.of([postponed]))
   expect kitchen.pantry.map(it => it.name) == ["saffron"]
 }
 
-test "a cooked dinner uses up a little, if the kept one doesn't have it" {
+test "a cooked dinner uses up a little, if the postponed one doesn't have it" {
   var kitchen = small_kitchen()
   _ = plan(edit kitchen, ["paprika, to taste"])
-  kept = plan(edit kitchen, ["1 leek"])
-  finish_week(edit kitchen, true, kept: Set.of([kept]))
+  postponed = plan(edit kitchen, ["1 leek"])
+  finish_week(edit kitchen, true, postponed: Set.of([postponed]))
   expect kitchen.pantry == [stock("1 leek", age: 2)]
 }
 

@@ -131,24 +131,24 @@ pub fn Product.convert(self, amount: Amount, rounding: Rounding = :down) -> Amou
 }
 
 // Whether every amount in this unit is added up as it is, rather than converted to another measure.
-pub fn Product.keeps(self, unit: Unit) -> Bool {
+pub fn Product.adds_up_in(self, unit: Unit) -> Bool {
   if unit == :to_taste and not @packages.is_empty() { return false }
   (@equivalents.find_where(known => known.unit.measure == unit.measure) else 0) == 0
 }
 
-pub proof fn kept_amounts_stay(product: Product, amount: Amount) {
-  require product.keeps(amount.unit)
+pub proof fn unconverted_amounts_stay(product: Product, amount: Amount) {
+  require product.adds_up_in(amount.unit)
   claim product.convert(amount, rounding: :up).grains == amount.grains
   claim product.convert(amount, rounding: :up).unit.measure == amount.unit.measure
 }
 
-// Only an amount that's too large to convert ends up in a unit that its product doesn't keep.
-pub proof fn converted_units_are_kept(product: Product, amount: Amount, rounding: Rounding) {
+// Only an amount that's too large to convert ends up in a unit that its product isn't added up in.
+pub proof fn converted_units_add_up(product: Product, amount: Amount, rounding: Rounding) {
   spec unit = product.convert(amount, rounding).unit
 
   require amount.unit != :to_taste and unit != :to_taste
 
-  claim product.keeps(unit) or product.is_too_large(amount)
+  claim product.adds_up_in(unit) or product.is_too_large(amount)
 }
 
 fn Product.by_equivalents(self, amount: Amount, rounding: Rounding) -> Amount {

@@ -35,11 +35,11 @@ test "a form replaces what another tab has saved meanwhile only after a yes" {
   second.click("Save")
   first.click("Save")
   expect first.is_visible("Replace the newer version?")
-  (answer, kept) = each(("Replace", "mine"), ("Keep editing", "theirs"))
+  (answer, saved) = each(("Replace", "mine"), ("Keep editing", "theirs"))
   first.click(answer)
-  expect first.is_visible("Save") == (kept == "theirs")
+  expect first.is_visible("Save") == (saved == "theirs")
   second.click(form.button)
-  expect second.value(form.field) == kept
+  expect second.value(form.field) == saved
 }
 
 test "a form doesn't ask about another tab's change to something else" {

@@ -8,18 +8,18 @@ import ./next_week { NextWeekButton }
 // The part of a line's leftovers that's on one shelf.
 data Jar { line: Line, grains: Int, frozen: Int = 0 }
 
-data Shelves { wont_keep: List<Jar> = [], bought: List<Jar> = [], kept: List<Jar> = [] }
+data Shelves { wont_keep: List<Jar> = [], bought: List<Jar> = [], in_pantry: List<Jar> = [] }
 
 fn shelve(lines: [Line]) -> Shelves {
   var shelves = Shelves {}
   for line in lines {
     left = leftover_of(line, line.coming_home())
     if left.wont_keep > 0 { shelves.wont_keep.push(Jar { line, grains: left.wont_keep }) }
-    rest = Jar { line, grains: left.keeps, frozen: left.frozen }
-    if line.coming_home() > 0 and left.keeps > left.frozen {
+    rest = Jar { line, grains: left.will_keep, frozen: left.frozen }
+    if line.coming_home() > 0 and left.will_keep > left.frozen {
       shelves.bought.push(rest)
-    } else if left.keeps > 0 {
-      shelves.kept.push(rest)
+    } else if left.will_keep > 0 {
+      shelves.in_pantry.push(rest)
     }
   }
 
@@ -40,7 +40,7 @@ pub view LeftoversScreen() {
   <Suggestions/>
   if @shelves == (Shelves {}) { <p class="empty">"Nothing will be left over."</p> }
   <Shelf title="From this week's shopping" jars={@shelves.bought}/>
-  <Shelf title="Still in the pantry" jars={@shelves.kept}/>
+  <Shelf title="Still in the pantry" jars={@shelves.in_pantry}/>
 }
 
 fn percent_left(jar: Jar) -> Int {

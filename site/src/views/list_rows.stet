@@ -24,7 +24,7 @@ pub view LineRow(line: Line) {
         if line.in_cart > 0 and line.in_cart != line.to_buy() {
           <span class="badge warning">"{amount_on(line, line.in_cart)} in the cart"</span>
         }
-        if is_kept_apart(line) { <span class="badge warning">"Can't convert this unit"</span> }
+        if is_unconvertible(line) { <span class="badge warning">"Can't convert this unit"</span> }
       </span>
       <span class="price">{price_text(line.price())}</span>
     </label>
@@ -50,7 +50,7 @@ pub view LineRow(line: Line) {
 
 // Whether the same ingredient is sold, stocked or needed in a measure that this line can't join.
 // Any unit will do for "a little".
-fn is_kept_apart(line: Line) -> Bool {
+fn is_unconvertible(line: Line) -> Bool {
   if line.loose == 0 or line.unit == :to_taste { return false }
   is_sold = not state.catalog.product(line.name).packages.is_empty()
   is_sold or state.lines.count(it => it.key.item == line.key.item and it.unit != :to_taste) > 1

@@ -3,7 +3,7 @@ import ../rules/catalog { LineKey }
 import ../rules/keeping { Fate, Spoiling, fate_of, what_wont_keep }
 import ../rules/kitchen { Dinner }
 import ../rules/line_text { amount_on }
-import ../rules/lines { lines_keeping }
+import ../rules/lines { lines_postponing }
 import ../rules/names { name_key }
 import ../rules/needs { dinner_entries }
 import ../rules/pantry { finish_week }
@@ -22,13 +22,13 @@ pub view NextWeekButton() {
 view NextWeekDialog(on.close) {
   var bought_unticked = false
   var fates = Map<LineKey, Fate>()
-  var kept = Set<Int>()
+  var postponed = Set<Int>()
   live dinners = state.kitchen.dinners_in_order()
-  live staying = @dinners.count(dinner => @kept.has(dinner.id))
-  live lines = if @staying == 0 {
+  live postponed_count = @dinners.count(dinner => @postponed.has(dinner.id))
+  live lines = if @postponed_count == 0 {
     state.lines
   } else {
-    lines_keeping(state.kitchen, state.catalog, @kept)
+    lines_postponing(state.kitchen, state.catalog, @postponed)
   }
 
   live unticked = state.totals.items - state.totals.ticked
@@ -46,7 +46,7 @@ view NextWeekDialog(on.close) {
   }
 
   <dialog.Dialog aria-label="Start next week?" on.close={on.close()}>
-    <form on.submit={finish(@bought_unticked, @fates, @kept)}>
+    <form on.submit={finish(@bought_unticked, @fates, @postponed)}>
       <h2>"Start next week?"</h2>
       <p>
         if not @dinners.is_empty() {
@@ -67,9 +67,11 @@ view NextWeekDialog(on.close) {
             for dinner in @dinners {
               <DinnerMark
                 dinner={dinner}
-                is_kept={@kept.has(dinner.id)}
+                is_postponed={@postponed.has(dinner.id)}
                 spoiling={@spoiling}
-                on.mark={if value { @kept.add(dinner.id) } else { @kept.swap_remove(dinner.id) }}
+                on.mark={
+                  if value { @postponed.add(dinner.id) } else { @postponed.swap_remove(dinner.id) }
+                }
               />
             }
           </ul>
@@ -96,10 +98,10 @@ view NextWeekDialog(on.close) {
         }
         <button type="button" on.click={on.close()}>"Not yet"</button>
         <button class="primary">
-          if @staying == 0 {
+          if @postponed_count == 0 {
             "Clear the week"
           } else {
-            "Keep {@staying.with_noun("dinner", "dinners")}"
+            "Keep {@postponed_count.with_noun("dinner", "dinners")}"
           }
         </button>
       </footer>
@@ -107,7 +109,7 @@ view NextWeekDialog(on.close) {
   </dialog.Dialog>
 }
 
-view DinnerMark(dinner: Dinner, is_kept: Bool, spoiling: [Spoiling], on.mark: Bool) {
+view DinnerMark(dinner: Dinner, is_postponed: Bool, spoiling: [Spoiling], on.mark: Bool) {
   live title = state.kitchen.recipe_for(dinner).title
   live when = "{dinner.day.title}, for {dinner.eaters}"
 
@@ -117,12 +119,12 @@ view DinnerMark(dinner: Dinner, is_kept: Bool, spoiling: [Spoiling], on.mark: Bo
       <input
         type="checkbox"
         aria-label="Didn't cook {@title} on {@when}"
-        checked={is_kept}
+        checked={is_postponed}
         on.change={on.mark(checked)}
       />
       "Didn't cook"
     </label>
-    if is_kept {
+    if is_postponed {
       entries = dinner_entries(state.kitchen, state.catalog, dinner)
       names = spoiling.filter(item => entries.any(it => it.key == item.key)).map(it => it.line.name)
       if not names.is_empty() {

@@ -1,4 +1,4 @@
-// Keeps dinners that weren't cooked, on the page itself.
+// Postpones dinners that weren't cooked to next week, on the page itself.
 import json
 import test_tabs { BrowserTab, css, open_tab, wait }
 import ./page_helpers {
@@ -58,7 +58,7 @@ fn expect_just_pasta(tab: BrowserTab) {
   expect groceries(tab).is_empty() and total(tab) == "$0.00"
 }
 
-fn with_pasta_kept() -> BrowserTab {
+fn with_pasta_postponed() -> BrowserTab {
   tab = pasta_and_pilaf()
   expect total(tab) == "$7.06"
   tick_all(tab)
@@ -69,7 +69,7 @@ fn with_pasta_kept() -> BrowserTab {
 }
 
 test "a dinner that wasn't cooked stays with its food, and one Undo takes the new week back" {
-  tab = with_pasta_kept()
+  tab = with_pasta_postponed()
   expect_just_pasta(tab)
   tab.click("Undo last change")
   expect week(tab) == both and ticks(tab) == 4 and pantry(tab).is_empty()
@@ -86,7 +86,7 @@ test "the unticked items are still the whole list, and a reload changes nothing"
   expect_just_pasta(tab)
 }
 
-test "what was never bought for a kept dinner is on the new list, unticked" {
+test "what was never bought for a postponed dinner is on the new list, unticked" {
   tab = pasta_and_pilaf()
   tab.click("List")
   tab.click(css(".item .name", text: "spaghetti"))
@@ -97,8 +97,8 @@ test "what was never bought for a kept dinner is on the new list, unticked" {
   expect groceries(tab) == ["crushed tomatoes | 1 × 28 oz can | $2.19"] and ticks(tab) == 0
 }
 
-test "a kept dinner is unmarked the next time, and is then cooked like any other" {
-  tab = with_pasta_kept()
+test "a postponed dinner is unmarked the next time, and is then cooked like any other" {
+  tab = with_pasta_postponed()
   open_dialog(tab)
   expect dinners_to_mark(tab) == ["Pasta", "Monday, for 4"] and marks(tab) == 0
   tab.click("Clear the week")
@@ -135,7 +135,7 @@ test "two dinners of one recipe are listed in the week's order, and marked separ
   expect total(tab) == "$2.88"
 }
 
-test "every dinner can be kept, and removing one then leaves the pantry and the list alone" {
+test "every dinner can be postponed, and removing one then leaves the pantry and the list alone" {
   tab = pasta_and_pilaf()
   tick_all(tab)
   tab.type("Item", "paper towels")
@@ -170,7 +170,7 @@ test "Not yet forgets the marks, and so does a second click" {
   expect week(tab).is_empty()
 }
 
-test "a kept dinner's beef is asked about, and is bought again only if it's thrown out" {
+test "a postponed dinner's beef is asked about, and is bought again only if it's thrown out" {
   tab = open_week([("Hash", "Monday"), ("Pilaf", "Tuesday")])
   tick_all(tab)
   open_dialog(tab)
