@@ -1,9 +1,11 @@
 // Compares many weeks with a plain model, which keeps each ounce of cheddar by itself.
+import ./cart { tick }
 import ./catalog { Catalog }
 import ./helpers { grains, lines_of, plan, small_kitchen, stock }
 import ./kitchen { Kitchen }
 import ./lines { lines_postponing }
-import ./pantry { finish_week, read_correction, tick }
+import ./new_week { finish_week }
+import ./pantry { read_correction }
 import ./product { Weeks }
 
 data Ounce { week: Int = 1, is_frozen: Bool = false }

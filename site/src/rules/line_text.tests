@@ -1,5 +1,5 @@
+import ./cart { tick }
 import ./helpers { lines_of, plan, small_kitchen }
-import ./pantry { tick }
 import ./shopping { by_aisle }
 import ./units { People }
 

@@ -1,5 +1,5 @@
+import ./cart { tick }
 import ./helpers { lines_of, plan, small_kitchen }
-import ./pantry { tick }
 
 test "aisles come in the chosen order, and one that the order leaves out still shows" {
   var kitchen = small_kitchen()

@@ -1,6 +1,8 @@
 // An ingredient with no amount, as in "salt, to taste", needs more than a trace to be left.
+import ./cart { tick }
 import ./helpers { bought, grains, lines_of, plan, small_kitchen, stock }
 import ./lines { Line }
+import ./new_week { finish_week }
 import ./reading_helpers { left_over, planned }
 import ./units { People }
 
@@ -80,4 +82,14 @@ test "a bag that the recipe empties leaves nothing to dust with" {
   expect bought(kitchen) == ["sugar: 2 × 4 lb bag, $7.58"]
   kitchen.pantry = [stock("1 cup sugar")]
   expect bought(kitchen) == ["sugar: 1 × 4 lb bag, $3.79"]
+}
+
+test "a little that was bought and never used meets next week's to taste" {
+  var kitchen = small_kitchen()
+  dinner = plan(edit kitchen, ["paprika, to taste"])
+  tick(edit kitchen, lines_of(kitchen)[0], true)
+  kitchen.remove_dinner(dinner)
+  finish_week(edit kitchen, false)
+  _ = plan(edit kitchen, ["paprika, to taste"])
+  expect lines_of(kitchen).map(line => line.to_buy()) == [0]
 }

@@ -2,7 +2,7 @@
 import ./amount_reading { read_amount }
 import ./helpers { grains, lines_of, package, plan, small_kitchen, stock }
 import ./kitchen { Kitchen }
-import ./pantry { finish_week }
+import ./new_week { finish_week }
 import ./product { Product }
 
 test "a sixteenth of a bunch is left over, since it's a tablespoon of cilantro" {

@@ -1,8 +1,8 @@
 import icons { Icon }
+import ../rules/cart { tick }
 import ../rules/kitchen { Extra }
 import ../rules/line_text { amount_on, balance_text, price_text, purchase_text, reason_text }
 import ../rules/lines { Line }
-import ../rules/pantry { tick }
 import ../state
 import ./product_editor { edit_product }
 

@@ -6,7 +6,7 @@ import ../rules/line_text { amount_on }
 import ../rules/lines { lines_postponing }
 import ../rules/names { name_key }
 import ../rules/needs { dinner_entries }
-import ../rules/pantry { finish_week }
+import ../rules/new_week { finish_week }
 import ../state
 
 pub view NextWeekButton() {

@@ -9,9 +9,10 @@ import ../rules/line_text { amount_on, need_text }
 import ../rules/kitchen { Stock }
 import ../rules/lines { Line }
 import ../rules/names { name_key }
-import ../rules/pantry { read_correction, replace_stock }
+import ../rules/pantry { read_correction }
 import ../rules/peppers { name_pepper_by_amount }
 import ../rules/catalog { Catalog }
+import ../rules/stocks { replace_stock }
 import ../rules/traces { is_trace }
 import ../state
 
