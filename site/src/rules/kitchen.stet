@@ -146,7 +146,6 @@ pub fn Kitchen.move_dinner(edit self, id: Int, day: Day, before: Int?) {
 pub fn Kitchen.remove_dinner(edit self, id: Int) {
   // Only the dinners change, so the hand-added items, the ticks and the pantry are left alone.
   claim identical(self, Kitchen { ..old self, dinners: @dinners })
-  claim every dinner in @dinners { dinner.id != id }
   claim @dinners == (old @dinners).filter(dinner => dinner.id != id)
 
   // Each need falls by just what this dinner added to it.

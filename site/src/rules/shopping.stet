@@ -23,11 +23,6 @@ pub fn is_listed(line: Line) -> Bool {
 }
 
 pub fn by_aisle(kitchen: Kitchen, lines: [Line]) -> List<Section> {
-  // Nothing that has to be bought is lost in the sorting.
-  claim every line in lines {
-    not is_listed(line) or any section in result { section.lines.has(line) }
-  }
-
   // Each listed line and each hand-added item is there exactly once, and nothing else is.
   claim is_permutation(lines_under(result), lines.filter(is_listed))
   claim is_permutation(extras_under(result), hand_added(kitchen))
@@ -43,12 +38,6 @@ pub fn by_aisle(kitchen: Kitchen, lines: [Line]) -> List<Section> {
   all_extras = hand_added(kitchen)
   var sections = List<Section>()
   for at, aisle in aisles {
-    invariant every line in lines {
-      if is_listed(line) and aisles[..at].has(line.aisle) {
-        any section in sections { section.lines.has(line) }
-      }
-    }
-
     invariant every line: Line {
       lines_under(sections).count_of(line)
         == if is_listed(line) and aisles[..at].has(line.aisle) { lines.count_of(line) } else { 0 }
@@ -77,10 +66,6 @@ fn hand_added(kitchen: Kitchen) -> List<(Int, Extra)> {
 }
 
 fn lines_in(aisle: Aisle, lines: [Line]) -> List<Line> {
-  claim every line in lines {
-    if line.aisle == aisle and is_listed(line) { result.has(line) }
-  }
-
   claim is_permutation(result, lines.filter(line => line.aisle == aisle and is_listed(line)))
 
   lines
