@@ -1,11 +1,11 @@
 // "Start next week". A dinner that's marked "Didn't cook" is said to be postponed.
-import ./ages { first_week, forever }
+import ./ages { Batch, first_week, forever, younger }
 import ./catalog { Catalog, LineKey }
 import ./keeping { Fate, carried_over, carried_younger, fate_of, spoiled_trace, spoils }
 import ./kitchen { Kitchen, Stock }
 import ./lines { Line, all_lines, brought_home, lines_postponing, remainder }
 import ./needs { needed, needed_by_postponed, stocked, stocked_younger }
-import ./stocks { as_aged_stock, can_stock }
+import ./stocks { as_stock, can_stock }
 
 // Takes the dinners as cooked, but for those whose ids are in `postponed`, and makes what's left
 // the new pantry, a week older. What won't keep is thrown out, unless its line has another fate.
@@ -199,4 +199,29 @@ fn what_is_left(
   }
 
   pantry
+}
+
+fn as_aged_stock(line: Line, catalog: Catalog, batches: [Batch]) -> List<Stock> {
+  proved require can_stock(line, catalog)
+
+  claim every key: LineKey {
+    every age: Int {
+      stocked_younger(result, catalog, key, age)
+        == if key == line.key { younger(batches, age) } else { 0 }
+    }
+  }
+
+  var stocks = List<Stock>()
+  for at, batch in batches {
+    invariant every key: LineKey {
+      every age: Int {
+        stocked_younger(stocks, catalog, key, age)
+          == if key == line.key { younger(batches[..at], age) } else { 0 }
+      }
+    }
+
+    stocks.append(as_stock(line, catalog, batch.grains, batch.age))
+  }
+
+  stocks
 }

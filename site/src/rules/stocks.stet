@@ -1,9 +1,9 @@
 // Turns a line's amounts into what's saved in the pantry or the cart.
-import ./ages { Age, Batch, first_week, younger }
+import ./ages { Age, first_week }
 import ./catalog { Catalog, LineKey }
 import ./kitchen { Stock }
 import ./lines { Line }
-import ./needs { stocked, stocked_younger }
+import ./needs { stocked }
 import ./product { unconverted_amounts_stay }
 import ./units { Amount, Grains, max_grains }
 
@@ -52,31 +52,6 @@ pub fn as_stock(line: Line, catalog: Catalog, grains: Int, age: Age = first_week
     proof unconverted_amounts_stay(catalog.product(line.name), amount)
     stocks.push(Stock { name: line.name, amount, age })
     rest -= part
-  }
-
-  stocks
-}
-
-pub fn as_aged_stock(line: Line, catalog: Catalog, batches: [Batch]) -> List<Stock> {
-  proved require can_stock(line, catalog)
-
-  claim every key: LineKey {
-    every age: Int {
-      stocked_younger(result, catalog, key, age)
-        == if key == line.key { younger(batches, age) } else { 0 }
-    }
-  }
-
-  var stocks = List<Stock>()
-  for at, batch in batches {
-    invariant every key: LineKey {
-      every age: Int {
-        stocked_younger(stocks, catalog, key, age)
-          == if key == line.key { younger(batches[..at], age) } else { 0 }
-      }
-    }
-
-    stocks.append(as_stock(line, catalog, batch.grains, batch.age))
   }
 
   stocks
