@@ -1,5 +1,8 @@
 import test_tabs { css, open_tab }
-import ./page_helpers { add_to_pantry, open, sample_store, storage_key, total, two_dinners }
+import ./page_helpers {
+  add_to_pantry, groceries, open, other_shelves, sample_store, storage_key, total, two_dinners,
+  type_recipe, wont_keep,
+}
 import ./rules/ages { frozen }
 import ./rules/helpers { stock }
 import ./rules/kitchen { Extra, Kitchen }
@@ -16,6 +19,46 @@ test "a first visit has a sample week, which can be emptied for good" {
   expect tab.is_visible("Nothing to buy yet.") and not tab.is_visible("Empty them")
   tab.click("Leftovers")
   expect tab.is_visible("Nothing will be left over.")
+}
+
+test "README.md's first list comes out as it's shown there" {
+  tab = open_tab("/")
+  tab.click("Empty them")
+  add_to_pantry(tab, "rice", "1 cup")
+  add_to_pantry(tab, "cheddar", "2 oz")
+  lines: List<Str> = [
+    "12 oz ground beef",
+    "2 cups rice",
+    "1 cup shredded cheddar",
+    "salt, to taste",
+  ]
+  type_recipe(tab, lines, title: "Beef and rice")
+  tab.click("Save")
+  tab.click("Plan Beef and rice")
+  tab.click("Monday (free)")
+  tab.click("Week")
+  tab.type("People for Beef and rice on Monday", "6")
+
+  expect groceries(tab) == [
+    "ground beef | 2 × 1 lb pack | $11.98",
+    "rice | 1 × 2 lb bag | $2.49",
+    "cheddar | 1 × 8 oz block | $2.79",
+  ]
+  expect tab.texts(css(".aisle h2")) == ["Meat & fish", "Pasta & grains", "Dairy & eggs"]
+  expect total(tab) == "$17.26"
+  for row in ["ground beef, 2 × 1 lb pack", "rice, 1 × 2 lb bag", "cheddar, 1 × 8 oz block"] {
+    tab.click("Why {row}?")
+  }
+
+  expect tab.texts(css(".why strong")) == [
+    "Need 18 oz, have none, 14 oz left over",
+    "Need 3 cups, have 1 cup, 3 cups left over",
+    "Need 6 oz, have 2 oz, 4 oz left over",
+  ]
+  tab.click("Leftovers")
+  expect wont_keep(tab) == ["ground beef", "14 oz left"]
+  expect other_shelves(tab)
+    == ["From this week's shopping", "rice", "3 cups left", "cheddar", "4 oz left"]
 }
 
 test "the sample can be kept, which takes away its note for good" {

@@ -6,7 +6,7 @@ import ../page_helpers {
 }
 import ./helpers { bought, lines_of, stock }
 import ./lines { Line }
-import ./reading_helpers { Count, planned, store }
+import ./reading_helpers { Count, planned, store, summary }
 
 test "a can of tomatoes isn't seven fresh ones" {
   expect bought(planned(["1 (28 oz) can peeled tomatoes"])) == ["canned tomatoes: 1¾ lb, no price"]
@@ -106,6 +106,11 @@ test "a remark that only mentions a can leaves the food as it is" (pick: u8) {
   line = one_of(["8 oz {name}, {remark}", "8 oz {name} ({remark})"])
   expect (line, bought(planned([line]))) == (line, bought(planned(["8 oz {name}"])))
 }
+
+expect summary("1 can tomatoes, 28 oz") == "1 can · canned tomatoes (check)"
+
+// README.md gives this as a limit.
+expect bought(planned(["1 can peas"])) == ["frozen peas: 1 can, no price"]
 
 expect bought(planned(["4 tomatoes, or 1 (14 oz can)"])) == ["tomatoes: 4 loose, $2.36"]
 
